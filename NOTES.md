@@ -1,0 +1,20 @@
+# Notes
+
+## Open questions about the spec
+- **Can more than one state be pending?** We say no. The pending state is the one for the newest
+  inputs, so a group never stops at inputs that were passed over. If inputs keep changing faster
+  than replies come, the group stays where it was until they pause.
+- **When does a visible state need a request?** We say never, since a state becomes visible only
+  when it's complete. What it needs is its answers, and those are kept for as long as it's shown.
+- **Is a reply to a canceled request "still applicable" if the inputs have come back?** We say yes.
+  An answer is taken to depend only on its request's arguments. If it also depends on time, give it
+  an input that counts refreshes.
+
+## Rules that must always hold
+1. What I see in one group all comes from the same inputs. France's map is never beside Peru's
+   prices.
+2. I keep seeing the last complete set until all of the next is ready, and then I see that at once.
+3. A late reply for something I chose earlier never replaces a newer result.
+4. A request isn't canceled while what I'm looking at or waiting for could still use it.
+5. I never wait for nothing. Whatever is missing is being fetched, or I'm told what's in its way.
+6. Nothing is requested again while its answer is on the way, in hand for the next set, or on show.
