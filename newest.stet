@@ -1,0 +1,170 @@
+// Works toward the values for the newest inputs, and decides which requests that takes. Readers
+// don't see this state, since it's often incomplete.
+//
+// A change has two phases. The first forgets everything that depends on a changed input. In the
+// second, values only go from unknown to known. So no request is ever started or canceled on the
+// strength of a value that's about to change.
+
+import ./plan { Node }
+
+// The values that a request is made for, by name.
+internal type Arguments<Name: Key + Copy + Owned, Value: Equal + Owned> =
+  Frozen<Map<Name, Frozen<Value>>>
+
+// Asks the program to find the value called `name`. A graph never uses an id twice.
+pub type Request<Name: Key + Copy + Owned, Value: Equal + Owned> {
+  pub readonly id: Int,
+  pub readonly name: Name,
+  internal readonly arguments: Arguments<Name, Value>,
+}
+
+// Whether the requested value was declared to need this one.
+pub fn Request.has(self, name: Name) -> Bool { @arguments.has(name) }
+
+// One of the values that the requested value needs, as it was when the request was made.
+pub fn Request.argument(self, name: Name) -> read Value {
+  require @has(name)
+
+  @arguments[name].value
+}
+
+// A value, and the arguments that it's the answer to. An input has none.
+internal data Fact<Name: Key + Copy + Owned, Value: Equal + Owned> {
+  arguments: Arguments<Name, Value>,
+  value: Frozen<Value>,
+}
+
+// A request that's still of use, and what has come of it.
+type Job<Name: Key + Copy + Owned, Value: Equal + Owned> {
+  arguments: Arguments<Name, Value>,
+  state: JobState<Value>,
+}
+
+type JobState<Value: Owned> = running(Int) | answered(Frozen<Value>)
+
+// What one call did. A value that was replaced is in both `forgotten` and `learned`.
+internal data Changes<Name: Key + Copy + Owned, Value: Equal + Owned> {
+  started: List<Request<Name, Value>> = [],
+  canceled: List<Request<Name, Value>> = [],
+  forgotten: List<Name> = [],
+  learned: List<Name> = [],
+}
+
+internal type Newest<Name: Key + Copy + Owned, Value: Equal + Owned> {
+  internal readonly nodes: Map<Name, Node<Name>>,
+  // The values that are known for the newest inputs.
+  internal readonly facts: Map<Name, Fact<Name, Value>>,
+  // A job is kept while one of its arguments is unknown, because that may come out the same again.
+  jobs: Map<Name, Job<Name, Value>>,
+  // How many of each value's needs are unknown.
+  unknown_needs: Map<Name, Int>,
+  next_id: Int,
+}
+
+// Starts with no input set, and requests the values that need nothing.
+internal fn Newest.new(
+  take nodes: Map<Name, Node<Name>>,
+  edit changes: Changes<Name, Value>,
+) -> Newest<Name, Value> {
+  unknown_needs = Map.of_pairs(nodes.map((name, node) => (name, node.needs.size)))
+  ready = nodes.filter((_, node) => not node.is_input and node.needs.is_empty()).keys()
+  var newest = Newest<Name, Value> { nodes, facts: Map(), jobs: Map(), unknown_needs, next_id: 1 }
+  newest.advance(ready, edit changes)
+  newest
+}
+
+internal fn Newest.set(
+  edit self,
+  inputs: Map<Name, Frozen<Value>>,
+  edit changes: Changes<Name, Value>,
+) {
+  for name, value in inputs {
+    if @facts.get(name) is some(fact) and fact.value != value { @forget(name, edit changes) }
+  }
+
+  var ready = List<Name>()
+  for name, value in inputs {
+    if not @facts.has(name) {
+      @learn(name, Fact { arguments: Frozen.of(Map()), value }, edit ready, edit changes)
+    }
+  }
+
+  @advance(ready, edit changes)
+}
+
+internal fn Newest.answer(
+  edit self,
+  request: Request<Name, Value>,
+  take value: Frozen<Value>,
+  edit changes: Changes<Name, Value>,
+) {
+  edit job = @jobs.get(request.name) else return
+  if job.state != :running(request.id) { return }
+  job.state = :answered(value)
+  if @unknown_needs[request.name] == 0 { @advance([request.name], edit changes) }
+}
+
+// Forgets a known value, and all that depend on it. Their jobs stay.
+fn Newest.forget(edit self, first: Name, edit changes: Changes<Name, Value>) {
+  @facts.swap_remove(first)
+  var lost: List<Name> = [first]
+  while lost.pop() is some(name) {
+    for user in @nodes[name].users {
+      @unknown_needs[user] += 1
+      if @facts.swap_remove(user) is not none { lost.push(user) }
+    }
+
+    changes.forgotten.push(name)
+  }
+}
+
+// Records a value that was unknown, and ends the jobs that were made for a different one. Values
+// whose needs are now all known are added to `ready`.
+fn Newest.learn(
+  edit self,
+  name: Name,
+  take fact: Fact<Name, Value>,
+  edit ready: List<Name>,
+  edit changes: Changes<Name, Value>,
+) {
+  for user in @nodes[name].users {
+    if @jobs.get(user) is some(job) and job.arguments[name] != fact.value {
+      if job.state is :running(id) {
+        changes.canceled.push(Request { id, name: user, arguments: job.arguments })
+      }
+
+      @jobs.swap_remove(user)
+    }
+
+    @unknown_needs[user] -= 1
+    if @unknown_needs[user] == 0 { ready.push(user) }
+  }
+
+  @facts[name] = fact
+  changes.learned.push(name)
+}
+
+// Takes each of these unknown values, whose needs are all known, as far as it can go without
+// waiting. It then does the same for the values that this makes ready.
+fn Newest.advance(edit self, take first: List<Name>, edit changes: Changes<Name, Value>) {
+  var ready = first, at = 0
+  while at < ready.size {
+    name = copy ready[at]
+    at += 1
+    if not @jobs.has(name) { @begin(name, edit changes) }
+    job = @jobs[name]
+    if job.state is :answered(value) {
+      @learn(name, Fact { arguments: job.arguments, value }, edit ready, edit changes)
+    }
+  }
+}
+
+// Gives a job to a value whose needs are all known.
+fn Newest.begin(edit self, name: Name, edit changes: Changes<Name, Value>) {
+  var known = Map<Name, Frozen<Value>>()
+  for need in @nodes[name].needs { known[need] = @facts[need].value }
+  arguments = Frozen.of(known)
+  @jobs[name] = Job { arguments, state: :running(@next_id) }
+  changes.started.push(Request { id: @next_id, name, arguments })
+  @next_id += 1
+}
