@@ -1,0 +1,160 @@
+// A shop's page, as a user of the package would drive it.
+import derived { Graph, Plan, Request, Work }
+
+type Name = country | zoom | regions | currency | prices | map | page | till
+
+// The graph, and every request that it has made.
+type Shop { graph: Graph<Name, Text>, requests: List<Request<Name, Text>> }
+
+fn shop_plan() -> Plan<Name> {
+  var plan = Plan<Name>()
+  plan.input(:country)
+  plan.input(:zoom)
+  plan.derive(:regions, [:country])
+  plan.derive(:currency, [:country])
+  plan.derive(:prices, [:currency])
+  plan.derive(:map, [:country, :zoom])
+  plan.group(:page, [:regions, :prices, :map])
+  plan.group(:till, [:prices])
+  plan
+}
+
+fn Shop.new() -> Shop {
+  (graph, work) = Graph<Name, Text>.start(shop_plan(), [(:country, "FR"), (:zoom, "1")])
+  Shop { graph, requests: work.start }
+}
+
+// A shop that shows France, with nothing pending.
+fn in_france() -> Shop {
+  var shop = Shop()
+  _ = shop.reply("regions FR", "Alsace")
+  _ = shop.reply("currency FR", "EUR")
+  _ = shop.reply("prices EUR", "5 euros")
+  _ = shop.reply("map FR 1", "hexagon")
+  shop
+}
+
+fn label(request: Request<Name, Text>) -> Text {
+  arguments = Name.all.filter(name => request.has(name)).map(name => request.argument(name))
+  "{request.name} {arguments.join(" ")}"
+}
+
+// Keeps the requests that were started, and describes the work.
+fn Shop.note(edit self, work: Work<Name, Text>) -> Text {
+  @requests.extend(work.start)
+  (work.cancel.map(each => "-{label(each)}") + work.start.map(each => "+{label(each)}")).join(", ")
+}
+
+fn Shop.request(self, wanted: Str) -> Request<Name, Text> {
+  @requests.last_where(request => label(request) == wanted) else panic("{wanted} wasn't requested")
+}
+
+fn Shop.set(edit self, name: Name, value: Str) -> Text { @note(@graph.set(name, value)) }
+
+fn Shop.reply(edit self, wanted: Str, value: Str) -> Text {
+  @note(@graph.reply(@request(wanted), value))
+}
+
+fn Shop.shown(self, group: Name) -> Text {
+  shown = @graph.view(group).shown else return "nothing"
+  Name.all.filter(name => shown.has(name)).map(name => shown.get(name)).join(", ")
+}
+
+const france = "FR, 1, Alsace, EUR, 5 euros, hexagon"
+const peru = "PE, 1, Cusco, PEN, 20 soles, coast"
+
+test "a group shows nothing until its first set is complete" {
+  var shop = Shop()
+  expect shop.requests.map(label) == ["regions FR", "currency FR", "map FR 1"]
+  _ = shop.reply("regions FR", "Alsace")
+  expect shop.shown(:page) == "nothing" and not shop.graph.view(:page).is_current
+  expect in_france().shown(:page) == france and in_france().graph.view(:page).is_current
+}
+
+test "the old set stays until the last reply, whichever that is" {
+  var shop = in_france()
+  expect shop.set(:country, "PE") == "+regions PE, +currency PE, +map PE 1"
+  expect shop.reply("currency PE", "PEN") == "+prices PEN"
+  var replies: List<(Text, Text)> = [
+    ("regions PE", "Cusco"),
+    ("prices PEN", "20 soles"),
+    ("map PE 1", "coast"),
+  ]
+
+  while not replies.is_empty() {
+    expect shop.shown(:page) == france and not shop.graph.view(:page).is_current
+    (wanted, value) = replies.remove(each(0..replies.size))
+    _ = shop.reply(wanted, value)
+  }
+
+  expect shop.shown(:page) == peru and shop.graph.view(:page).is_current
+}
+
+test "a group doesn't wait for values outside it" {
+  var shop = in_france()
+  _ = shop.set(:country, "PE")
+  _ = shop.reply("currency PE", "PEN")
+  _ = shop.reply("prices PEN", "20 soles")
+  expect shop.shown(:till) == "PE, PEN, 20 soles" and shop.shown(:page) == france
+}
+
+test "a change only disturbs what depends on it" {
+  var shop = in_france()
+  work = shop.graph.set(:zoom, "2")
+  expect shop.note(work) == "+map FR 2" and work.redraw == [:page]
+  expect shop.graph.view(:till).is_current
+}
+
+test "a value isn't requested again if its arguments come out the same" {
+  var shop = in_france()
+  _ = shop.set(:country, "ES")
+  expect shop.reply("currency ES", "EUR") == ""
+  expect shop.shown(:till) == "ES, EUR, 5 euros"
+}
+
+test "a late reply doesn't replace a newer result" {
+  var shop = in_france()
+  _ = shop.set(:zoom, "2")
+  expect shop.set(:zoom, "3") == "-map FR 2, +map FR 3"
+  _ = shop.reply("map FR 3", "Paris")
+  expect shop.reply("map FR 2", "north") == ""
+  expect shop.shown(:page) == "FR, 3, Alsace, EUR, 5 euros, Paris"
+}
+
+test "a snapshot that a reader keeps doesn't change" {
+  var shop = in_france()
+  kept = try shop.graph.view(:page).shown
+  _ = shop.set(:zoom, "2")
+  _ = shop.reply("map FR 2", "north")
+  expect kept.get(:map) == "hexagon"
+}
+
+test "the last value of a repeated input counts" {
+  var shop = in_france()
+  expect shop.note(shop.graph.set_all([(:zoom, "2"), (:zoom, "3")])) == "+map FR 3"
+  expect shop.note(shop.graph.set_all([(:zoom, "2"), (:zoom, "3")])) == ""
+}
+
+test "a wrong name is refused, and none of that change is made" {
+  var shop = in_france()
+  expect shop.graph.set_all([(:zoom, "2"), (:map, "mine")]) fails :not_an_input(:map)
+  expect shop.graph.set(:page, "2") fails :not_declared(:page)
+  expect shop.graph.view(:map) fails :not_a_group(:map)
+  expect shop.graph.view(:page).is_current and shop.set(:zoom, "1") == ""
+}
+
+test "a value that no group needs is refused" {
+  var plan = shop_plan()
+  plan.derive(:till, [:prices])
+  expect Graph<Name, Text>.start(plan, []) fails :in_no_group(:till)
+}
+
+test "a value that needs nothing is requested at the start, and an empty group is complete" {
+  var plan = Plan<Name>()
+  plan.derive(:regions, [])
+  plan.group(:page, [:regions])
+  plan.group(:till, [])
+  (graph, work) = Graph<Name, Text>.start(plan, [])
+  expect work.start.map(request => request.name) == [:regions] and work.redraw == [:page, :till]
+  expect graph.view(:till).is_current and graph.view(:till).shown is not none
+}
