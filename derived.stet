@@ -36,12 +36,19 @@ pub fn Snapshot.get(self, name: Name) -> read Value {
   @facts[name].value.value
 }
 
-// What a reader sees of a group.
-pub data View<Name: Key + Copy + Owned, Value: Equal + Owned> {
+// What a reader sees of a group. Each value that it lacks for the newest inputs is in one of the
+// three lists, which are in the order that the values were declared.
+pub data View<Name: Key + Copy + Owned, Value: Equal + Owned, Failure: Copy + Owned = Text> {
   // The last complete set, or none until there has been one.
   shown: Snapshot<Name, Value>?,
   // Whether that set is the one for the newest inputs.
   is_current: Bool,
+  // These have been requested, or are waiting for others that are pending.
+  pending: List<Name>,
+  // These stay failed until they're retried, or their arguments change.
+  failed: List<(Name, Failure)>,
+  // These are inputs that have never been set, and values that depend on one or on a failure.
+  blocked: List<Name>,
 }
 
 type Group<Name: Key + Copy + Owned, Value: Equal + Owned> {
@@ -52,8 +59,10 @@ type Group<Name: Key + Copy + Owned, Value: Equal + Owned> {
   shown: Snapshot<Name, Value>?,
 }
 
-pub type Graph<Name: Key + Copy + Owned, Value: Equal + Owned> {
-  newest: Newest<Name, Value>,
+// Values are known by a Name, such as a variant's cases, and a request ends with a Value or a
+// Failure.
+pub type Graph<Name: Key + Copy + Owned, Value: Equal + Owned, Failure: Copy + Owned = Text> {
+  newest: Newest<Name, Value, Failure>,
   groups: Map<Name, Group<Name, Value>>,
   // The groups that cover each value.
   covered_by: Map<Name, List<Name>>,
@@ -64,7 +73,7 @@ pub type Graph<Name: Key + Copy + Owned, Value: Equal + Owned> {
 pub fn Graph.start(
   declared: Plan<Name>,
   take inputs: List<(Name, Value)>,
-) -> (Graph<Name, Value>, Work<Name, Value>) fails Problem<Name> {
+) -> (Graph<Name, Value, Failure>, Work<Name, Value>) fails Problem<Name> {
   var groups = Map<Name, Group<Name, Value>>(), covered_by = Map<Name, List<Name>>()
   for name, _ in declared.nodes { covered_by[name] = [] }
   for group, covers in declared.groups {
@@ -77,7 +86,12 @@ pub fn Graph.start(
   }
 
   var changes = Changes<Name, Value> {}
-  var graph = Graph { newest: Newest.new(declared.nodes, edit changes), groups, covered_by }
+  var graph = Graph<Name, Value, Failure> {
+    newest: Newest.new(declared.nodes, edit changes),
+    groups,
+    covered_by,
+  }
+
   graph.newest.set(graph.checked_inputs(inputs), edit changes)
   work = graph.publish(changes, Set.of(declared.groups.keys()))
   (graph, work)
@@ -109,9 +123,48 @@ pub fn Graph.reply(
   @publish(changes, Set())
 }
 
-pub fn Graph.view(self, name: Name) -> View<Name, Value> fails Problem<Name> {
+// Takes the news that a request failed. It's ignored if the request had ended or been canceled.
+pub fn Graph.reply_failed(
+  edit self,
+  request: Request<Name, Value>,
+  take failure: Failure,
+) -> Work<Name, Value> {
+  var changes = Changes<Name, Value> {}
+  @newest.record_failure(request, failure, edit changes)
+  @publish(changes, Set())
+}
+
+// Asks again for whatever has failed among a group's members and what they depend on.
+pub fn Graph.retry(edit self, name: Name) -> Work<Name, Value> fails Problem<Name> {
   group = @groups.get(name) else fail :not_a_group(name)
-  View { shown: group.shown, is_current: group.unknown == 0 }
+  var changes = Changes<Name, Value> {}
+  @newest.retry(group.covers, edit changes)
+  @publish(changes, Set())
+}
+
+pub fn Graph.view(self, name: Name) -> View<Name, Value, Failure> fails Problem<Name> {
+  group = @groups.get(name) else fail :not_a_group(name)
+  var pending = List<Name>(), failed = List<(Name, Failure)>(), blocked = List<Name>()
+  if group.unknown == 0 {
+    return View { shown: group.shown, is_current: true, pending, failed, blocked }
+  }
+
+  var stuck = Set<Name>()
+  for covered in group.covers {
+    if @newest.facts.has(covered) { continue }
+    node = @newest.nodes[covered]
+    if @newest.failure(covered) is some(failure) {
+      failed.push((covered, failure))
+      stuck.add(covered)
+    } else if node.is_input or node.needs.any(need => stuck.has(need)) {
+      blocked.push(covered)
+      stuck.add(covered)
+    } else {
+      pending.push(covered)
+    }
+  }
+
+  View { shown: group.shown, is_current: false, pending, failed, blocked }
 }
 
 fn Graph.checked_inputs(self, take inputs: List<(Name, Value)>) -> Map<Name, Frozen<Value>>
@@ -136,6 +189,7 @@ fn Graph.publish(
   var touched = also
   for name in changes.forgotten { @count_unknown(name, 1, edit touched) }
   for name in changes.learned { @count_unknown(name, -1, edit touched) }
+  for name in changes.failed_or_retried { touched.extend(@covered_by[name]) }
   for name in touched {
     edit group = @groups[name]
     if group.unknown == 0 { group.shown = snapshot(@newest.facts, group.covers) }

@@ -35,12 +35,15 @@ internal data Fact<Name: Key + Copy + Owned, Value: Equal + Owned> {
 }
 
 // A request that's still of use, and what has come of it.
-type Job<Name: Key + Copy + Owned, Value: Equal + Owned> {
+type Job<Name: Key + Copy + Owned, Value: Equal + Owned, Failure: Copy + Owned> {
   arguments: Arguments<Name, Value>,
-  state: JobState<Value>,
+  state: JobState<Value, Failure>,
 }
 
-type JobState<Value: Owned> = running(Int) | answered(Frozen<Value>)
+type JobState<Value: Owned, Failure: Owned> =
+  | running(Int)
+  | answered(Frozen<Value>)
+  | failed(Failure)
 
 // What one call did. A value that was replaced is in both `forgotten` and `learned`.
 internal data Changes<Name: Key + Copy + Owned, Value: Equal + Owned> {
@@ -48,14 +51,15 @@ internal data Changes<Name: Key + Copy + Owned, Value: Equal + Owned> {
   canceled: List<Request<Name, Value>> = [],
   forgotten: List<Name> = [],
   learned: List<Name> = [],
+  failed_or_retried: List<Name> = [],
 }
 
-internal type Newest<Name: Key + Copy + Owned, Value: Equal + Owned> {
+internal type Newest<Name: Key + Copy + Owned, Value: Equal + Owned, Failure: Copy + Owned> {
   internal readonly nodes: Map<Name, Node<Name>>,
   // The values that are known for the newest inputs.
   internal readonly facts: Map<Name, Fact<Name, Value>>,
   // A job is kept while one of its arguments is unknown, because that may come out the same again.
-  jobs: Map<Name, Job<Name, Value>>,
+  jobs: Map<Name, Job<Name, Value, Failure>>,
   // How many of each value's needs are unknown.
   unknown_needs: Map<Name, Int>,
   next_id: Int,
@@ -65,10 +69,17 @@ internal type Newest<Name: Key + Copy + Owned, Value: Equal + Owned> {
 internal fn Newest.new(
   take nodes: Map<Name, Node<Name>>,
   edit changes: Changes<Name, Value>,
-) -> Newest<Name, Value> {
+) -> Newest<Name, Value, Failure> {
   unknown_needs = Map.of_pairs(nodes.map((name, node) => (name, node.needs.size)))
   ready = nodes.filter((_, node) => not node.is_input and node.needs.is_empty()).keys()
-  var newest = Newest<Name, Value> { nodes, facts: Map(), jobs: Map(), unknown_needs, next_id: 1 }
+  var newest = Newest<Name, Value, Failure> {
+    nodes,
+    facts: Map(),
+    jobs: Map(),
+    unknown_needs,
+    next_id: 1,
+  }
+
   newest.advance(ready, edit changes)
   newest
 }
@@ -99,9 +110,43 @@ internal fn Newest.answer(
   edit changes: Changes<Name, Value>,
 ) {
   edit job = @jobs.get(request.name) else return
-  if job.state != :running(request.id) { return }
+  if not (job.state is :running(id) and id == request.id) { return }
   job.state = :answered(value)
   if @unknown_needs[request.name] == 0 { @advance([request.name], edit changes) }
+}
+
+internal fn Newest.record_failure(
+  edit self,
+  request: Request<Name, Value>,
+  take failure: Failure,
+  edit changes: Changes<Name, Value>,
+) {
+  edit job = @jobs.get(request.name) else return
+  if job.state is :running(id) and id == request.id {
+    job.state = :failed(failure)
+    changes.failed_or_retried.push(request.name)
+  }
+}
+
+// Forgets the failures among these values, so that each is requested when its needs are known.
+internal fn Newest.retry(edit self, names: [Name], edit changes: Changes<Name, Value>) {
+  var ready = List<Name>()
+  for name in names {
+    if @jobs.get(name) is some(job) and job.state is :failed(_) {
+      @jobs.swap_remove(name)
+      changes.failed_or_retried.push(name)
+      if @unknown_needs[name] == 0 { ready.push(name) }
+    }
+  }
+
+  @advance(ready, edit changes)
+}
+
+// Why this value can't be had for the newest inputs. While one of its needs is unknown, a failure
+// may be about some other request, so it doesn't count.
+internal fn Newest.failure(self, name: Name) -> Failure? {
+  job = try @jobs.get(name)
+  if job.state is :failed(failure) and @unknown_needs[name] == 0 { failure } else { none }
 }
 
 // Forgets a known value, and all that depend on it. Their jobs stay.

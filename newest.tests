@@ -2,7 +2,7 @@ import ./plan { Plan }
 
 type Sent = Changes<Text, Text>
 
-fn shop() -> Newest<Text, Text> {
+fn shop() -> Newest<Text, Text, Text> {
   var plan = Plan<Text>(), changes = Sent {}
   plan.input("country")
   plan.input("zoom")
@@ -13,13 +13,13 @@ fn shop() -> Newest<Text, Text> {
   Newest.new(plan.nodes, edit changes)
 }
 
-fn choose(edit newest: Newest<Text, Text>, inputs: [(Text, Text)]) -> Sent {
+fn choose(edit newest: Newest<Text, Text, Text>, inputs: [(Text, Text)]) -> Sent {
   var changes = Sent {}
   newest.set(Map.of(inputs, ((name, value)) => (name, Frozen.of(value))), edit changes)
   changes
 }
 
-fn reply(edit newest: Newest<Text, Text>, request: Request<Text, Text>, value: Text) -> Sent {
+fn reply(edit newest: Newest<Text, Text, Text>, request: Request<Text, Text>, value: Text) -> Sent {
   var changes = Sent {}
   newest.answer(request, Frozen.of(value), edit changes)
   changes

@@ -60,6 +60,12 @@ fn Shop.shown(self, group: Name) -> Text {
   Name.all.filter(name => shown.has(name)).map(name => shown.get(name)).join(", ")
 }
 
+fn Shop.reply_failed(edit self, wanted: Str, why: Str) -> Text {
+  @note(@graph.reply_failed(@request(wanted), why))
+}
+
+fn Shop.retry(edit self, group: Name) -> Text { @note(@graph.retry(group)) }
+
 const france = "FR, 1, Alsace, EUR, 5 euros, hexagon"
 const peru = "PE, 1, Cusco, PEN, 20 soles, coast"
 
@@ -157,4 +163,59 @@ test "a value that needs nothing is requested at the start, and an empty group i
   (graph, work) = Graph<Name, Text>.start(plan, [])
   expect work.start.map(request => request.name) == [:regions] and work.redraw == [:page, :till]
   expect graph.view(:till).is_current and graph.view(:till).shown is not none
+}
+
+test "a failure leaves the old set on show, and the view says what it holds up" {
+  var shop = in_france()
+  _ = shop.set(:country, "PE")
+  expect shop.graph.view(:page).pending == [:regions, :currency, :prices, :map]
+  _ = shop.reply("regions PE", "Cusco")
+  expect shop.graph.reply_failed(shop.request("currency PE"), "down").redraw == [:page, :till]
+  view = shop.graph.view(:page)
+  expect view.pending == [:map] and view.failed == [(:currency, "down")]
+  expect view.blocked == [:prices] and shop.shown(:page) == france
+}
+
+test "a retry asks again for only what failed in that group" {
+  var shop = in_france()
+  _ = shop.set(:country, "PE")
+  _ = shop.reply("regions PE", "Cusco")
+  _ = shop.reply_failed("currency PE", "down")
+  _ = shop.reply_failed("map PE 1", "down")
+  expect shop.retry(:till) == "+currency PE"
+  expect shop.retry(:page) == "+map PE 1"
+  expect shop.retry(:page) == ""
+  _ = shop.reply("currency PE", "PEN")
+  _ = shop.reply("prices PEN", "20 soles")
+  _ = shop.reply("map PE 1", "coast")
+  expect shop.shown(:page) == peru
+}
+
+test "the failure of an earlier try doesn't count against the retry" {
+  var shop = Shop()
+  first = shop.request("map FR 1")
+  _ = shop.graph.reply_failed(first, "down")
+  _ = shop.retry(:page)
+  expect shop.graph.reply_failed(first, "down").redraw.is_empty()
+  expect shop.graph.view(:page).failed.is_empty()
+}
+
+test "a failure isn't reported until its request turns out to be the one that's needed" {
+  var shop = Shop()
+  _ = shop.reply("currency FR", "EUR")
+  _ = shop.reply_failed("prices EUR", "down")
+  _ = shop.set(:country, "ES")
+  expect shop.graph.view(:till).failed.is_empty()
+  if each(true, false) {
+    expect shop.reply("currency ES", "EUR") == ""
+    expect shop.graph.view(:till).failed == [(:prices, "down")]
+  } else {
+    expect shop.retry(:till) == ""
+    expect shop.reply("currency ES", "EUR") == "+prices EUR"
+  }
+}
+
+test "an input that was never set blocks what depends on it" {
+  (graph, _) = Graph<Name, Text>.start(shop_plan(), [(:country, "FR")])
+  expect graph.view(:page).blocked == [:zoom, :map] and graph.view(:till).blocked.is_empty()
 }
