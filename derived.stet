@@ -6,12 +6,14 @@
 
 pub module
 
-import ./newest { Changes, Fact, Newest }
+import ./newest { Changes, Newest }
 import ./plan
+import ./visible { Visible }
 
 pub type Plan<Name: Key + Copy + Owned> = plan.Plan<Name>
 pub type Problem<Name: Owned> = plan.Problem<Name>
 pub type Request<Name: Key + Copy + Owned, Value: Equal + Owned> = newest.Request<Name, Value>
+pub type Snapshot<Name: Key + Copy + Owned, Value: Equal + Owned> = visible.Snapshot<Name, Value>
 
 // What the program should do after a call. No request is in both `cancel` and `start`.
 pub data Work<Name: Key + Copy + Owned, Value: Equal + Owned> {
@@ -19,21 +21,6 @@ pub data Work<Name: Key + Copy + Owned, Value: Equal + Owned> {
   start: List<Request<Name, Value>>,
   // The groups whose views may have changed.
   redraw: List<Name>,
-}
-
-// A group's members and all that they depend on, from one set of inputs. It never changes, and is
-// cheap to copy and keep.
-pub type Snapshot<Name: Key + Copy + Owned, Value: Equal + Owned> {
-  facts: Frozen<Map<Name, Fact<Name, Value>>>,
-}
-
-// Whether this is a member of the group, or something that a member depends on.
-pub fn Snapshot.has(self, name: Name) -> Bool { @facts.has(name) }
-
-pub fn Snapshot.get(self, name: Name) -> read Value {
-  require @has(name)
-
-  @facts[name].value.value
 }
 
 // What a reader sees of a group. Each value that it lacks for the newest inputs is in one of the
@@ -51,21 +38,11 @@ pub data View<Name: Key + Copy + Owned, Value: Equal + Owned, Failure: Copy + Ow
   blocked: List<Name>,
 }
 
-type Group<Name: Key + Copy + Owned, Value: Equal + Owned> {
-  // The members and all that they depend on. Each comes after its needs.
-  covers: List<Name>,
-  // How many of those are unknown for the newest inputs.
-  unknown: Int,
-  shown: Snapshot<Name, Value>?,
-}
-
 // Values are known by a Name, such as a variant's cases, and a request ends with a Value or a
 // Failure.
 pub type Graph<Name: Key + Copy + Owned, Value: Equal + Owned, Failure: Copy + Owned = Text> {
   newest: Newest<Name, Value, Failure>,
-  groups: Map<Name, Group<Name, Value>>,
-  // The groups that cover each value.
-  covered_by: Map<Name, List<Name>>,
+  visible: Visible<Name, Value>,
 }
 
 // Makes a graph, and returns it with its first work. An input that isn't given here holds up
@@ -74,26 +51,14 @@ pub fn Graph.start(
   declared: Plan<Name>,
   take inputs: List<(Name, Value)>,
 ) -> (Graph<Name, Value, Failure>, Work<Name, Value>) fails Problem<Name> {
-  var groups = Map<Name, Group<Name, Value>>(), covered_by = Map<Name, List<Name>>()
-  for name, _ in declared.nodes { covered_by[name] = [] }
-  for group, covers in declared.groups {
-    groups[group] = Group { covers, unknown: covers.size, shown: none }
-    for name in covers { covered_by[name].push(group) }
-  }
-
-  for name, node in declared.nodes {
-    if not node.is_input and covered_by[name].is_empty() { fail :in_no_group(name) }
-  }
-
   var changes = Changes<Name, Value> {}
   var graph = Graph<Name, Value, Failure> {
+    visible: Visible.new(declared),
     newest: Newest.new(declared.nodes, edit changes),
-    groups,
-    covered_by,
   }
 
   graph.newest.set(graph.checked_inputs(inputs), edit changes)
-  work = graph.publish(changes, Set.of(declared.groups.keys()))
+  work = Work { ..graph.finish(changes), redraw: declared.groups.keys() }
   (graph, work)
 }
 
@@ -109,7 +74,7 @@ pub fn Graph.set_all(edit self, take inputs: List<(Name, Value)>) -> Work<Name, 
     fails Problem<Name> {
   var changes = Changes<Name, Value> {}
   @newest.set(@checked_inputs(inputs), edit changes)
-  @publish(changes, Set())
+  @finish(changes)
 }
 
 // Takes the answer to a request. One that's no longer of use is ignored.
@@ -120,7 +85,7 @@ pub fn Graph.reply(
 ) -> Work<Name, Value> {
   var changes = Changes<Name, Value> {}
   @newest.answer(request, Frozen.of(value), edit changes)
-  @publish(changes, Set())
+  @finish(changes)
 }
 
 // Takes the news that a request failed. It's ignored if the request had ended or been canceled.
@@ -131,19 +96,19 @@ pub fn Graph.reply_failed(
 ) -> Work<Name, Value> {
   var changes = Changes<Name, Value> {}
   @newest.record_failure(request, failure, edit changes)
-  @publish(changes, Set())
+  @finish(changes)
 }
 
 // Asks again for whatever has failed among a group's members and what they depend on.
 pub fn Graph.retry(edit self, name: Name) -> Work<Name, Value> fails Problem<Name> {
-  group = @groups.get(name) else fail :not_a_group(name)
+  group = @visible.groups.get(name) else fail :not_a_group(name)
   var changes = Changes<Name, Value> {}
   @newest.retry(group.covers, edit changes)
-  @publish(changes, Set())
+  @finish(changes)
 }
 
 pub fn Graph.view(self, name: Name) -> View<Name, Value, Failure> fails Problem<Name> {
-  group = @groups.get(name) else fail :not_a_group(name)
+  group = @visible.groups.get(name) else fail :not_a_group(name)
   var pending = List<Name>(), failed = List<(Name, Failure)>(), blocked = List<Name>()
   if group.unknown == 0 {
     return View { shown: group.shown, is_current: true, pending, failed, blocked }
@@ -179,37 +144,10 @@ fn Graph.checked_inputs(self, take inputs: List<(Name, Value)>) -> Map<Name, Fro
   checked
 }
 
-// Shows the newest values in each group that these changes complete. `also` has any other groups
-// to look at and redraw.
-fn Graph.publish(
-  edit self,
-  take changes: Changes<Name, Value>,
-  take also: Set<Name>,
-) -> Work<Name, Value> {
-  var touched = also
-  for name in changes.forgotten { @count_unknown(name, 1, edit touched) }
-  for name in changes.learned { @count_unknown(name, -1, edit touched) }
-  for name in changes.failed_or_retried { touched.extend(@covered_by[name]) }
-  for name in touched {
-    edit group = @groups[name]
-    if group.unknown == 0 { group.shown = snapshot(@newest.facts, group.covers) }
-  }
-
-  Work { cancel: changes.canceled, start: changes.started, redraw: touched.into_list() }
-}
-
-fn Graph.count_unknown(edit self, name: Name, more: Int, edit touched: Set<Name>) {
-  for group in @covered_by[name] {
-    @groups[group].unknown += more
-    touched.add(group)
-  }
-}
-
-fn snapshot<Name: Key + Copy + Owned, Value: Equal + Owned>(
-  facts: Map<Name, Fact<Name, Value>>,
-  covers: [Name],
-) -> Snapshot<Name, Value> {
-  var chosen = Map<Name, Fact<Name, Value>>()
-  for name in covers { chosen[name] = facts[name] }
-  Snapshot { facts: Frozen.of(chosen) }
+// Ends a call. It goes as far as it can without waiting, and shows each set that's now complete.
+fn Graph.finish(edit self, take begun: Changes<Name, Value>) -> Work<Name, Value> {
+  var changes = begun
+  @newest.advance(edit changes, (name, arguments) => @visible.recall(name, arguments))
+  redraw = @visible.catch_up(@newest.facts, changes)
+  Work { cancel: changes.canceled, start: changes.started, redraw }
 }

@@ -45,13 +45,15 @@ type JobState<Value: Owned, Failure: Owned> =
   | answered(Frozen<Value>)
   | failed(Failure)
 
-// What one call did. A value that was replaced is in both `forgotten` and `learned`.
+// What one call has done so far. A value that was replaced is in both `forgotten` and `learned`.
 internal data Changes<Name: Key + Copy + Owned, Value: Equal + Owned> {
   started: List<Request<Name, Value>> = [],
   canceled: List<Request<Name, Value>> = [],
   forgotten: List<Name> = [],
   learned: List<Name> = [],
   failed_or_retried: List<Name> = [],
+  // Unknown values whose needs are all known. Each call ends with `advance`, which deals with them.
+  ready: Deque<Name> = Deque(),
 }
 
 internal type Newest<Name: Key + Copy + Owned, Value: Equal + Owned, Failure: Copy + Owned> {
@@ -65,23 +67,17 @@ internal type Newest<Name: Key + Copy + Owned, Value: Equal + Owned, Failure: Co
   next_id: Int,
 }
 
-// Starts with no input set, and requests the values that need nothing.
+// Starts with no input set.
 internal fn Newest.new(
   take nodes: Map<Name, Node<Name>>,
   edit changes: Changes<Name, Value>,
 ) -> Newest<Name, Value, Failure> {
   unknown_needs = Map.of_pairs(nodes.map((name, node) => (name, node.needs.size)))
-  ready = nodes.filter((_, node) => not node.is_input and node.needs.is_empty()).keys()
-  var newest = Newest<Name, Value, Failure> {
-    nodes,
-    facts: Map(),
-    jobs: Map(),
-    unknown_needs,
-    next_id: 1,
+  for name, node in nodes {
+    if not node.is_input and node.needs.is_empty() { changes.ready.push_back(name) }
   }
 
-  newest.advance(ready, edit changes)
-  newest
+  Newest { nodes, facts: Map(), jobs: Map(), unknown_needs, next_id: 1 }
 }
 
 internal fn Newest.set(
@@ -93,14 +89,11 @@ internal fn Newest.set(
     if @facts.get(name) is some(fact) and fact.value != value { @forget(name, edit changes) }
   }
 
-  var ready = List<Name>()
   for name, value in inputs {
     if not @facts.has(name) {
-      @learn(name, Fact { arguments: Frozen.of(Map()), value }, edit ready, edit changes)
+      @learn(name, Fact { arguments: Frozen.of(Map()), value }, edit changes)
     }
   }
-
-  @advance(ready, edit changes)
 }
 
 internal fn Newest.answer(
@@ -112,7 +105,7 @@ internal fn Newest.answer(
   edit job = @jobs.get(request.name) else return
   if not (job.state is :running(id) and id == request.id) { return }
   job.state = :answered(value)
-  if @unknown_needs[request.name] == 0 { @advance([request.name], edit changes) }
+  if @unknown_needs[request.name] == 0 { changes.ready.push_back(request.name) }
 }
 
 internal fn Newest.record_failure(
@@ -130,16 +123,13 @@ internal fn Newest.record_failure(
 
 // Forgets the failures among these values, so that each is requested when its needs are known.
 internal fn Newest.retry(edit self, names: [Name], edit changes: Changes<Name, Value>) {
-  var ready = List<Name>()
   for name in names {
     if @jobs.get(name) is some(job) and job.state is :failed(_) {
       @jobs.swap_remove(name)
       changes.failed_or_retried.push(name)
-      if @unknown_needs[name] == 0 { ready.push(name) }
+      if @unknown_needs[name] == 0 { changes.ready.push_back(name) }
     }
   }
-
-  @advance(ready, edit changes)
 }
 
 // Why this value can't be had for the newest inputs. While one of its needs is unknown, a failure
@@ -163,13 +153,11 @@ fn Newest.forget(edit self, first: Name, edit changes: Changes<Name, Value>) {
   }
 }
 
-// Records a value that was unknown, and ends the jobs that were made for a different one. Values
-// whose needs are now all known are added to `ready`.
+// Records a value that was unknown, and ends the jobs that were made for a different one.
 fn Newest.learn(
   edit self,
   name: Name,
   take fact: Fact<Name, Value>,
-  edit ready: List<Name>,
   edit changes: Changes<Name, Value>,
 ) {
   for user in @nodes[name].users {
@@ -182,34 +170,41 @@ fn Newest.learn(
     }
 
     @unknown_needs[user] -= 1
-    if @unknown_needs[user] == 0 { ready.push(user) }
+    if @unknown_needs[user] == 0 { changes.ready.push_back(user) }
   }
 
   @facts[name] = fact
   changes.learned.push(name)
 }
 
-// Takes each of these unknown values, whose needs are all known, as far as it can go without
-// waiting. It then does the same for the values that this makes ready.
-fn Newest.advance(edit self, take first: List<Name>, edit changes: Changes<Name, Value>) {
-  var ready = first, at = 0
-  while at < ready.size {
-    name = copy ready[at]
-    at += 1
-    if not @jobs.has(name) { @begin(name, edit changes) }
+// Takes each ready value as far as it can go without waiting, along with those that this makes
+// ready. `recall` returns an answer that's already in hand for a value with these arguments.
+internal fn Newest.advance(
+  edit self,
+  edit changes: Changes<Name, Value>,
+  recall: fn(Name, Arguments<Name, Value>) -> Frozen<Value>?,
+) {
+  while changes.ready.pop_front() is some(name) {
+    if not @jobs.has(name) {
+      arguments = @arguments_of(name)
+      if recall(name, arguments) is some(value) {
+        @jobs[name] = Job { arguments, state: :answered(value) }
+      } else {
+        @jobs[name] = Job { arguments, state: :running(@next_id) }
+        changes.started.push(Request { id: @next_id, name, arguments })
+        @next_id += 1
+      }
+    }
+
     job = @jobs[name]
     if job.state is :answered(value) {
-      @learn(name, Fact { arguments: job.arguments, value }, edit ready, edit changes)
+      @learn(name, Fact { arguments: job.arguments, value }, edit changes)
     }
   }
 }
 
-// Gives a job to a value whose needs are all known.
-fn Newest.begin(edit self, name: Name, edit changes: Changes<Name, Value>) {
+fn Newest.arguments_of(self, name: Name) -> Arguments<Name, Value> {
   var known = Map<Name, Frozen<Value>>()
   for need in @nodes[name].needs { known[need] = @facts[need].value }
-  arguments = Frozen.of(known)
-  @jobs[name] = Job { arguments, state: :running(@next_id) }
-  changes.started.push(Request { id: @next_id, name, arguments })
-  @next_id += 1
+  Frozen.of(known)
 }

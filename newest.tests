@@ -16,12 +16,14 @@ fn shop() -> Newest<Text, Text, Text> {
 fn choose(edit newest: Newest<Text, Text, Text>, inputs: [(Text, Text)]) -> Sent {
   var changes = Sent {}
   newest.set(Map.of(inputs, ((name, value)) => (name, Frozen.of(value))), edit changes)
+  newest.advance(edit changes, (_, _) => none)
   changes
 }
 
 fn reply(edit newest: Newest<Text, Text, Text>, request: Request<Text, Text>, value: Text) -> Sent {
   var changes = Sent {}
   newest.answer(request, Frozen.of(value), edit changes)
+  newest.advance(edit changes, (_, _) => none)
   changes
 }
 

@@ -219,3 +219,29 @@ test "an input that was never set blocks what depends on it" {
   (graph, _) = Graph<Name, Text>.start(shop_plan(), [(:country, "FR")])
   expect graph.view(:page).blocked == [:zoom, :map] and graph.view(:till).blocked.is_empty()
 }
+
+test "going back to what's on show needs no request" {
+  var shop = in_france()
+  _ = shop.set(:country, "PE")
+  _ = shop.reply("regions PE", "Cusco")
+  _ = shop.reply("currency PE", "PEN")
+  expect shop.set(:country, "FR") == "-map PE 1, -prices PEN"
+  expect shop.shown(:page) == france and shop.graph.view(:page).is_current
+}
+
+test "one group can reuse what another still shows" {
+  var shop = in_france()
+  _ = shop.set(:country, "PE")
+  _ = shop.reply("currency PE", "PEN")
+  _ = shop.reply("prices PEN", "20 soles")
+  _ = shop.set(:country, "ES")
+  expect shop.reply("currency ES", "EUR") == ""
+  expect shop.shown(:till) == "ES, EUR, 5 euros"
+}
+
+test "an answer is let go once it's neither shown nor wanted" {
+  var shop = in_france()
+  _ = shop.set(:zoom, "2")
+  _ = shop.reply("map FR 2", "north")
+  expect shop.set(:zoom, "1") == "+map FR 1"
+}

@@ -1,0 +1,96 @@
+// Keeps the last complete set of each group, which is what readers see.
+
+import ./newest { Arguments, Changes, Fact }
+import ./plan { Plan, Problem }
+
+// A group's members and all that they depend on, from one set of inputs. It never changes, and is
+// cheap to copy and keep.
+pub type Snapshot<Name: Key + Copy + Owned, Value: Equal + Owned> {
+  facts: Frozen<Map<Name, Fact<Name, Value>>>,
+}
+
+// Whether this is a member of the group, or something that a member depends on.
+pub fn Snapshot.has(self, name: Name) -> Bool { @facts.has(name) }
+
+pub fn Snapshot.get(self, name: Name) -> read Value {
+  require @has(name)
+
+  @facts[name].value.value
+}
+
+internal data Group<Name: Key + Copy + Owned, Value: Equal + Owned> {
+  // The members and all that they depend on. Each comes after its needs.
+  covers: List<Name>,
+  // How many of those are unknown for the newest inputs.
+  unknown: Int,
+  shown: Snapshot<Name, Value>?,
+}
+
+internal type Visible<Name: Key + Copy + Owned, Value: Equal + Owned> {
+  internal readonly groups: Map<Name, Group<Name, Value>>,
+  // The groups that cover each value.
+  covered_by: Map<Name, List<Name>>,
+}
+
+// Starts with no value known, so only a group with no members is complete.
+internal fn Visible.new(plan: Plan<Name>) -> Visible<Name, Value> fails Problem<Name> {
+  var groups = Map<Name, Group<Name, Value>>(), covered_by = Map<Name, List<Name>>()
+  for name, _ in plan.nodes { covered_by[name] = [] }
+  for group, covers in plan.groups {
+    shown = if covers.is_empty() { Snapshot<Name, Value> { facts: Frozen.of(Map()) } } else { none }
+    groups[group] = Group { covers, unknown: covers.size, shown }
+    for name in covers { covered_by[name].push(group) }
+  }
+
+  for name, node in plan.nodes {
+    if not node.is_input and covered_by[name].is_empty() { fail :in_no_group(name) }
+  }
+
+  Visible { groups, covered_by }
+}
+
+// Returns the answer that some group shows for a value with these arguments.
+internal fn Visible.recall(self, name: Name, arguments: Arguments<Name, Value>) -> Frozen<Value>? {
+  for group in @covered_by[name] {
+    shown = @groups[group].shown else continue
+    fact = shown.facts[name]
+    if fact.arguments == arguments { return fact.value }
+  }
+
+  none
+}
+
+// Shows the newest facts in each group that these changes complete. Returns the groups that they
+// touch.
+internal fn Visible.catch_up(
+  edit self,
+  facts: Map<Name, Fact<Name, Value>>,
+  changes: Changes<Name, Value>,
+) -> List<Name> {
+  var touched = Set<Name>()
+  for name in changes.forgotten { @count_unknown(name, 1, edit touched) }
+  for name in changes.learned { @count_unknown(name, -1, edit touched) }
+  for name in changes.failed_or_retried { touched.extend(@covered_by[name]) }
+  for name in touched {
+    edit group = @groups[name]
+    if group.unknown == 0 { group.shown = snapshot(facts, group.covers) }
+  }
+
+  touched.into_list()
+}
+
+fn Visible.count_unknown(edit self, name: Name, more: Int, edit touched: Set<Name>) {
+  for group in @covered_by[name] {
+    @groups[group].unknown += more
+    touched.add(group)
+  }
+}
+
+fn snapshot<Name: Key + Copy + Owned, Value: Equal + Owned>(
+  facts: Map<Name, Fact<Name, Value>>,
+  covers: [Name],
+) -> Snapshot<Name, Value> {
+  var chosen = Map<Name, Fact<Name, Value>>()
+  for name in covers { chosen[name] = facts[name] }
+  Snapshot { facts: Frozen.of(chosen) }
+}
