@@ -77,7 +77,8 @@ pub fn Graph.set_all(edit self, take inputs: List<(Name, Value)>) -> Work<Name, 
   @finish(changes)
 }
 
-// Takes the answer to a request. One that's no longer of use is ignored.
+// Takes the answer to a request, even one that was canceled. It's used if it's the first answer for
+// arguments that are wanted now, and is otherwise ignored.
 pub fn Graph.reply(
   edit self,
   request: Request<Name, Value>,

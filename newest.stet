@@ -45,6 +45,14 @@ type JobState<Value: Owned, Failure: Owned> =
   | answered(Frozen<Value>)
   | failed(Failure)
 
+// Whether a request asks this job's question. The id alone doesn't say, since the request may be
+// from a graph that this one replaced. But it's all there is to go by if the arguments don't equal
+// themselves, as when one holds a NaN.
+fn Job.is_for(self, request: Request<Name, Value>) -> Bool {
+  if @arguments == request.arguments { return true }
+  @arguments != @arguments and @state is :running(id) and id == request.id
+}
+
 // What one call has done so far. A value that was replaced is in both `forgotten` and `learned`.
 internal data Changes<Name: Key + Copy + Owned, Value: Equal + Owned> {
   started: List<Request<Name, Value>> = [],
@@ -96,6 +104,8 @@ internal fn Newest.set(
   }
 }
 
+// Takes the first answer for the arguments that are wanted, even from a request that was canceled
+// or had failed. A later request for the same thing is then of no more use.
 internal fn Newest.answer(
   edit self,
   request: Request<Name, Value>,
@@ -103,11 +113,17 @@ internal fn Newest.answer(
   edit changes: Changes<Name, Value>,
 ) {
   edit job = @jobs.get(request.name) else return
-  if not (job.state is :running(id) and id == request.id) { return }
+  if job.state is :answered(_) or not job.is_for(request) { return }
+  if job.state is :running(id) and id != request.id {
+    changes.canceled.push(Request { id, name: request.name, arguments: job.arguments })
+  }
+
   job.state = :answered(value)
   if @unknown_needs[request.name] == 0 { changes.ready.push_back(request.name) }
 }
 
+// Only the running request's failure counts, since an earlier one may have failed by being
+// canceled.
 internal fn Newest.record_failure(
   edit self,
   request: Request<Name, Value>,
@@ -115,7 +131,7 @@ internal fn Newest.record_failure(
   edit changes: Changes<Name, Value>,
 ) {
   edit job = @jobs.get(request.name) else return
-  if job.state is :running(id) and id == request.id {
+  if job.state is :running(id) and id == request.id and job.is_for(request) {
     job.state = :failed(failure)
     changes.failed_or_retried.push(request.name)
   }

@@ -245,3 +245,43 @@ test "an answer is let go once it's neither shown nor wanted" {
   _ = shop.reply("map FR 2", "north")
   expect shop.set(:zoom, "1") == "+map FR 1"
 }
+
+test "a canceled request's answer is used if its inputs have come back" {
+  var shop = in_france()
+  first = shop.graph.set(:zoom, "2").start[0]
+  _ = shop.set(:zoom, "3")
+  _ = shop.set(:zoom, "2")
+  second = shop.request("map FR 2")
+  expect shop.graph.reply_failed(first, "canceled").redraw.is_empty()
+  expect shop.graph.reply(first, "north").cancel.map(request => request.id) == [second.id]
+  expect shop.reply("map FR 2", "too late") == ""
+  expect shop.shown(:page) == "FR, 2, Alsace, EUR, 5 euros, north"
+}
+
+test "an answer that comes after its request was given up on is still used" {
+  var shop = in_france()
+  _ = shop.set(:zoom, "2")
+  _ = shop.reply_failed("map FR 2", "timed out")
+  expect shop.reply("map FR 2", "north") == "" and shop.graph.view(:page).is_current
+}
+
+test "a reply to another graph isn't mistaken for one with the same id" {
+  (graph, work) = Graph<Name, Text>.start(shop_plan(), [(:country, "PE"), (:zoom, "1")])
+  var shop = Shop { graph, requests: work.start }
+  stray = Shop().request("regions FR")
+  expect stray.id == shop.request("regions PE").id
+  expect shop.graph.reply(stray, "Alsace").redraw.is_empty()
+  expect shop.graph.reply_failed(stray, "down").redraw.is_empty()
+  expect shop.graph.view(:page).pending.has(:regions)
+}
+
+test "an argument that doesn't equal itself still gets its answer" {
+  var plan = Plan<Name>()
+  plan.input(:zoom)
+  plan.derive(:map, [:zoom])
+  plan.group(:page, [:map])
+  (started, work) = Graph<Name, F64>.start(plan, [(:zoom, 0.0 / 0.0)])
+  var graph = started
+  _ = graph.reply(work.start[0], 7.0)
+  expect graph.view(:page).is_current and graph.view(:page).shown?.get(:map) == 7.0
+}
