@@ -1,0 +1,90 @@
+// Runs graphs far larger than a screen needs. A step that took time in proportion to the whole
+// graph, or that recursed, would keep this from finishing.
+import derived { Graph, Plan }
+
+const size = 100_000
+
+// Sets input 0, answers each request with the same number, and returns how many there were.
+fn change_to(edit graph: Graph<Int, Int>, value: Int) -> Int {
+  var waiting = graph.set(0, value).start, count = 0
+  while waiting.pop() is some(request) {
+    waiting.append(graph.reply(request, value).start)
+    count += 1
+  }
+
+  count
+}
+
+// The plan has to have `size` derived values, which all depend on input 0 and are all in `groups`.
+fn exercise(title: Str, plan: Plan<Int>, groups: [Int]) {
+  began = Clock.monotonic()
+  (started, _) = Graph<Int, Int>.start(plan, [])
+  var graph = started
+  for value in 1..=2 {
+    if change_to(edit graph, value) != size { panic("each value should be requested once") }
+    if not groups.all(group => graph.view(group).shown?.get(0) == value) {
+      panic("each group should catch up")
+    }
+  }
+
+  abandoned = graph.set(0, 3).start
+  back = graph.set(0, 2)
+  if back.cancel.size != abandoned.size or not back.start.is_empty() {
+    panic("going back should cancel everything and request nothing")
+  }
+
+  Console.print("{title}: {Clock.monotonic() - began}")
+}
+
+fn chain() {
+  var plan = Plan<Int>()
+  plan.input(0)
+  for name in 1..=size { plan.derive(name, [name - 1]) }
+  plan.group(0, [size])
+  exercise("a chain of {size}", plan, [0])
+}
+
+fn fan() {
+  var plan = Plan<Int>()
+  plan.input(0)
+  for name in 1..size { plan.derive(name, [0]) }
+  plan.derive(size, List.filled_by(size, name => name))
+  plan.group(0, [size])
+  exercise("a value with {size} needs", plan, [0])
+}
+
+fn many_groups() {
+  var plan = Plan<Int>()
+  plan.input(0)
+  plan.derive(1, [0])
+  for name in 2..=size {
+    plan.derive(name, [1])
+    plan.group(name, [name])
+  }
+
+  exercise("{size - 1} groups that share a value", plan, List.filled_by(size - 1, at => at + 2))
+}
+
+fn many_changes() {
+  var plan = Plan<Int>()
+  plan.input(0)
+  plan.derive(1, [0])
+  plan.derive(2, [0, 1])
+  plan.group(0, [2])
+  began = Clock.monotonic()
+  (started, _) = Graph<Int, Int>.start(plan, [])
+  var graph = started
+  for value in 0..size {
+    _ = graph.set(0, -1)
+    if change_to(edit graph, value) != 2 { panic("each value should be requested once") }
+  }
+
+  Console.print("{size} changes to a small graph: {Clock.monotonic() - began}")
+}
+
+fn main() {
+  chain()
+  fan()
+  many_groups()
+  many_changes()
+}
