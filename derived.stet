@@ -6,13 +6,14 @@
 
 pub module
 
+import ./facts
 import ./newest { Changes, Newest }
 import ./plan
 import ./visible { Visible }
 
 pub type Plan<Name: Key + Copy + Owned> = plan.Plan<Name>
 pub type Problem<Name: Owned> = plan.Problem<Name>
-pub type Request<Name: Key + Copy + Owned, Value: Equal + Owned> = newest.Request<Name, Value>
+pub type Request<Name: Key + Copy + Owned, Value: Equal + Owned> = facts.Request<Name, Value>
 pub type Snapshot<Name: Key + Copy + Owned, Value: Equal + Owned> = visible.Snapshot<Name, Value>
 
 // What the program should do after a call. No request is in both `cancel` and `start`.

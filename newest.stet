@@ -5,44 +5,18 @@
 // second, values only go from unknown to known. So no request is ever started or canceled on the
 // strength of a value that's about to change.
 
+import ./facts { Arguments, Fact, Request }
 import ./plan { Node }
-
-// The values that a request is made for, by name.
-internal type Arguments<Name: Key + Copy + Owned, Value: Equal + Owned> =
-  Frozen<Map<Name, Frozen<Value>>>
-
-// Asks the program to find the value called `name`. A graph never uses an id twice.
-pub type Request<Name: Key + Copy + Owned, Value: Equal + Owned> {
-  pub readonly id: Int,
-  pub readonly name: Name,
-  internal readonly arguments: Arguments<Name, Value>,
-}
-
-// Whether the requested value was declared to need this one.
-pub fn Request.has(self, name: Name) -> Bool { @arguments.has(name) }
-
-// One of the values that the requested value needs, as it was when the request was made.
-pub fn Request.argument(self, name: Name) -> read Value {
-  require @has(name)
-
-  @arguments[name].value
-}
-
-// A value, and the arguments that it's the answer to. An input has none.
-internal data Fact<Name: Key + Copy + Owned, Value: Equal + Owned> {
-  arguments: Arguments<Name, Value>,
-  value: Frozen<Value>,
-}
 
 // A request that's still of use, and what has come of it.
 type Job<Name: Key + Copy + Owned, Value: Equal + Owned, Failure: Copy + Owned> {
   arguments: Arguments<Name, Value>,
-  state: JobState<Value, Failure>,
+  state: JobState<Name, Value, Failure>,
 }
 
-type JobState<Value: Owned, Failure: Owned> =
+type JobState<Name: Key + Copy + Owned, Value: Equal + Owned, Failure: Owned> =
   | running(Int)
-  | answered(Frozen<Value>)
+  | answered(Fact<Name, Value>)
   | failed(Failure)
 
 // Whether a request asks this job's question. The id alone doesn't say, since the request may be
@@ -98,9 +72,7 @@ internal fn Newest.set(
   }
 
   for name, value in inputs {
-    if not @facts.has(name) {
-      @learn(name, Fact { arguments: Frozen.of(Map()), value }, edit changes)
-    }
+    if not @facts.has(name) { @learn(Fact.of_input(name, value), edit changes) }
   }
 }
 
@@ -115,10 +87,10 @@ internal fn Newest.answer(
   edit job = @jobs.get(request.name) else return
   if job.state is :answered(_) or not job.is_for(request) { return }
   if job.state is :running(id) and id != request.id {
-    changes.canceled.push(Request { id, name: request.name, arguments: job.arguments })
+    changes.canceled.push(Request.new(id, request.name, job.arguments))
   }
 
-  job.state = :answered(value)
+  job.state = :answered(Fact.of_reply(request, value))
   if @unknown_needs[request.name] == 0 { changes.ready.push_back(request.name) }
 }
 
@@ -170,17 +142,11 @@ fn Newest.forget(edit self, first: Name, edit changes: Changes<Name, Value>) {
 }
 
 // Records a value that was unknown, and ends the jobs that were made for a different one.
-fn Newest.learn(
-  edit self,
-  name: Name,
-  take fact: Fact<Name, Value>,
-  edit changes: Changes<Name, Value>,
-) {
+fn Newest.learn(edit self, fact: Fact<Name, Value>, edit changes: Changes<Name, Value>) {
+  name = fact.name
   for user in @nodes[name].users {
     if @jobs.get(user) is some(job) and job.arguments[name] != fact.value {
-      if job.state is :running(id) {
-        changes.canceled.push(Request { id, name: user, arguments: job.arguments })
-      }
+      if job.state is :running(id) { changes.canceled.push(Request.new(id, user, job.arguments)) }
 
       @jobs.swap_remove(user)
     }
@@ -198,24 +164,21 @@ fn Newest.learn(
 internal fn Newest.advance(
   edit self,
   edit changes: Changes<Name, Value>,
-  recall: fn(Name, Arguments<Name, Value>) -> Frozen<Value>?,
+  recall: fn(Name, Arguments<Name, Value>) -> Fact<Name, Value>?,
 ) {
   while changes.ready.pop_front() is some(name) {
     if not @jobs.has(name) {
       arguments = @arguments_of(name)
-      if recall(name, arguments) is some(value) {
-        @jobs[name] = Job { arguments, state: :answered(value) }
+      if recall(name, arguments) is some(fact) {
+        @jobs[name] = Job { arguments, state: :answered(fact) }
       } else {
         @jobs[name] = Job { arguments, state: :running(@next_id) }
-        changes.started.push(Request { id: @next_id, name, arguments })
+        changes.started.push(Request.new(@next_id, name, arguments))
         @next_id += 1
       }
     }
 
-    job = @jobs[name]
-    if job.state is :answered(value) {
-      @learn(name, Fact { arguments: job.arguments, value }, edit changes)
-    }
+    if @jobs[name].state is :answered(fact) { @learn(fact, edit changes) }
   }
 }
 

@@ -1,6 +1,7 @@
 // Keeps the last complete set of each group, which is what readers see.
 
-import ./newest { Arguments, Changes, Fact }
+import ./facts { Arguments, Fact }
+import ./newest { Changes }
 import ./plan { Plan, Problem }
 
 // A group's members and all that they depend on, from one set of inputs. It never changes, and is
@@ -50,11 +51,15 @@ internal fn Visible.new(plan: Plan<Name>) -> Visible<Name, Value> fails Problem<
 }
 
 // Returns the answer that some group shows for a value with these arguments.
-internal fn Visible.recall(self, name: Name, arguments: Arguments<Name, Value>) -> Frozen<Value>? {
+internal fn Visible.recall(
+  self,
+  name: Name,
+  arguments: Arguments<Name, Value>,
+) -> Fact<Name, Value>? {
   for group in @covered_by[name] {
     shown = @groups[group].shown else continue
     fact = shown.facts[name]
-    if fact.arguments == arguments { return fact.value }
+    if fact.arguments == arguments { return fact }
   }
 
   none
