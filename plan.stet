@@ -21,7 +21,7 @@ pub Problem<Name: Owned + Shown> is Shown {
 }
 
 // An input or a derived value. `users` are the values that have this one among their `needs`.
-internal data Node<Name: Key + Copy + Owned> { is_input: Bool, needs: Set<Name>, users: List<Name> }
+internal data Node<Name: Key + Copy + Owned> { is_input: Bool, needs: Set<Name>, users: Set<Name> }
 
 // A value can only need those that were declared before it, so there can't be a cycle.
 pub type Plan<Name: Key + Copy + Owned> {
@@ -29,13 +29,34 @@ pub type Plan<Name: Key + Copy + Owned> {
   // Each group's members and all that they depend on, in the order that those were declared.
   internal readonly groups: Map<Name, List<Name>>,
 }
+  claim is_wired(@nodes)
+  claim every _, covers in @groups { is_closed(@nodes, covers) }
+
+// Each value's needs are declared, and `users` has the same links in the other direction.
+internal spec fn is_wired<Name: Key + Copy + Owned>(nodes: Map<Name, Node<Name>>) -> Bool {
+  every name, node in nodes {
+    (if node.is_input { node.needs.is_empty() })
+      and (every need in node.needs { nodes.has(need) and nodes[need].users.has(name) })
+      and every user in node.users { nodes.has(user) and nodes[user].needs.has(name) }
+  }
+}
+
+// These names are declared, and include all that they depend on.
+internal spec fn is_closed<Name: Key + Copy + Owned>(
+  nodes: Map<Name, Node<Name>>,
+  names: [Name],
+) -> Bool {
+  every name in names {
+    nodes.has(name) and every need in nodes[name].needs { names.has(need) }
+  }
+}
 
 pub fn Plan.new() -> Plan<Name> { Plan { nodes: Map(), groups: Map() } }
 
 // Declares a value that the program sets.
 pub fn Plan.input(edit self, name: Name) fails Problem<Name> {
   if @nodes.has(name) { fail :declared_twice(name) }
-  @nodes[name] = Node { is_input: true, needs: Set(), users: [] }
+  @nodes[name] = Node { is_input: true, needs: Set(), users: Set() }
 }
 
 // Declares a value that comes from a request, whose arguments are the values in `needs`.
@@ -43,13 +64,29 @@ pub fn Plan.derive(edit self, name: Name, needs: [Name]) fails Problem<Name> {
   if @nodes.has(name) { fail :declared_twice(name) }
   @check_declared(needs)
   distinct = Set.of(needs)
-  for need in distinct { @nodes[need].users.push(name) }
-  @nodes[name] = Node { is_input: false, needs: distinct, users: [] }
+  for need in distinct {
+    invariant every other: Name { @nodes.has(other) == (old @nodes).has(other) }
+    invariant every other, node in @nodes {
+      was = (old @nodes)[other]
+      is_done = distinct.has(other) and not _rest.has(other)
+      node.is_input == was.is_input and identical(node.needs, was.needs) and every user: Name {
+        node.users.has(user) == (was.users.has(user) or (user == name and is_done))
+      }
+    }
+
+    @nodes[need].users.add(name)
+  }
+
+  @nodes[name] = Node { is_input: false, needs: distinct, users: Set() }
 }
 
 // Declares values that must appear together. A value may be in several groups, and a group may have
 // the same name as a value.
 pub fn Plan.group(edit self, name: Name, members: [Name]) fails Problem<Name> {
+  claim if succeeds {
+    @groups.has(name) and every member in members { @groups[name].has(member) }
+  }
+
   if @groups.has(name) { fail :declared_twice(name) }
   @check_declared(members)
   @groups[name] = @with_dependencies(members)
@@ -62,8 +99,19 @@ fn Plan.check_declared(self, names: [Name]) fails Problem<Name> {
 }
 
 fn Plan.with_dependencies(self, members: [Name]) -> List<Name> {
+  proved require every member in members { @nodes.has(member) }
+  claim is_closed(@nodes, result)
+  claim every member in members { result.has(member) }
+
   var found = Set.of(members), at = 0
   while at < found.size {
+    invariant every each in found { @nodes.has(each) }
+    invariant every member in members { found.has(member) }
+    invariant at <= found.size
+    invariant every done in 0..at {
+      every need in @nodes[found.key_at(done)].needs { found.has(need) }
+    }
+
     name = copy found.key_at(at)
     found.add_all(@nodes[name].needs)
     at += 1

@@ -19,7 +19,7 @@ test "a group covers its members and what they depend on, in the order declared"
 test "a need that's listed twice counts once" {
   var plan = shop()
   plan.derive("tiles", ["zoom", "zoom"])
-  expect plan.nodes["zoom"].users == ["map", "tiles"]
+  expect plan.nodes["zoom"].users.keys() == ["map", "tiles"]
 }
 
 test "a name can't be declared twice, but a group can share a value's" {
