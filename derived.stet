@@ -45,6 +45,7 @@ pub type Graph<Name: Key + Copy + Owned, Value: Equal + Owned, Failure: Copy + O
   newest: Newest<Name, Value, Failure>,
   visible: Visible<Name, Value>,
 }
+  claim @newest.is_at_rest()
 
 // Makes a graph, and returns it with its first work. An input that isn't given here holds up
 // whatever depends on it until it's set.
@@ -53,14 +54,19 @@ pub fn Graph.start(
   take inputs: List<(Name, Value)>,
 ) -> (Graph<Name, Value, Failure>, Work<Name, Value>) fails Problem<Name> {
   var changes = Changes<Name, Value> {}
-  var graph = Graph<Name, Value, Failure> {
-    visible: Visible.new(declared),
-    newest: Newest.new(declared.nodes, edit changes),
-  }
-
-  graph.newest.set(graph.checked_inputs(inputs), edit changes)
-  work = Work { ..graph.finish(changes), redraw: declared.groups.keys() }
-  (graph, work)
+  var shown = Visible<Name, Value>.new(declared)
+  var sought = Newest<Name, Value, Failure>.new(declared.nodes, edit changes)
+  first = finish(edit sought, edit shown, changes)
+  var graph = Graph<Name, Value, Failure> { newest: sought, visible: shown }
+  second = graph.set_all(inputs)
+  (
+    graph,
+    Work {
+      cancel: second.cancel,
+      start: first.start + second.start,
+      redraw: declared.groups.keys(),
+    },
+  )
 }
 
 // Changes one input. Giving it the value that it has does nothing.
@@ -75,7 +81,7 @@ pub fn Graph.set_all(edit self, take inputs: List<(Name, Value)>) -> Work<Name, 
     fails Problem<Name> {
   var changes = Changes<Name, Value> {}
   @newest.set(@checked_inputs(inputs), edit changes)
-  @finish(changes)
+  finish(edit @newest, edit @visible, changes)
 }
 
 // Takes the answer to a request, even one that was canceled. It's used if it's the first answer for
@@ -87,7 +93,7 @@ pub fn Graph.reply(
 ) -> Work<Name, Value> {
   var changes = Changes<Name, Value> {}
   @newest.answer(request, Frozen.of(value), edit changes)
-  @finish(changes)
+  finish(edit @newest, edit @visible, changes)
 }
 
 // Takes the news that a request failed. It's ignored if the request had ended or been canceled.
@@ -98,7 +104,7 @@ pub fn Graph.reply_failed(
 ) -> Work<Name, Value> {
   var changes = Changes<Name, Value> {}
   @newest.record_failure(request, failure, edit changes)
-  @finish(changes)
+  finish(edit @newest, edit @visible, changes)
 }
 
 // Asks again for whatever has failed among a group's members and what they depend on.
@@ -106,7 +112,7 @@ pub fn Graph.retry(edit self, name: Name) -> Work<Name, Value> fails Problem<Nam
   group = @visible.groups.get(name) else fail :not_a_group(name)
   var changes = Changes<Name, Value> {}
   @newest.retry(group.covers, edit changes)
-  @finish(changes)
+  finish(edit @newest, edit @visible, changes)
 }
 
 pub fn Graph.view(self, name: Name) -> View<Name, Value, Failure> fails Problem<Name> {
@@ -147,9 +153,16 @@ fn Graph.checked_inputs(self, take inputs: List<(Name, Value)>) -> Map<Name, Fro
 }
 
 // Ends a call. It goes as far as it can without waiting, and shows each set that's now complete.
-fn Graph.finish(edit self, take begun: Changes<Name, Value>) -> Work<Name, Value> {
+fn finish<Name: Key + Copy + Owned, Value: Equal + Owned, Failure: Copy + Owned>(
+  edit sought: Newest<Name, Value, Failure>,
+  edit shown: Visible<Name, Value>,
+  take begun: Changes<Name, Value>,
+) -> Work<Name, Value> {
+  proved require sought.is_under_way(begun)
+  claim sought.is_at_rest()
+
   var changes = begun
-  @newest.advance(edit changes, (name, arguments) => @visible.recall(name, arguments))
-  redraw = @visible.catch_up(@newest.facts, changes)
+  sought.advance(shown, edit changes)
+  redraw = shown.catch_up(sought.facts, changes)
   Work { cancel: changes.canceled, start: changes.started, redraw }
 }

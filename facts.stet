@@ -47,3 +47,44 @@ internal fn Fact.of_reply(
 ) -> Fact<Name, Value> {
   Fact { name: request.name, arguments: request.arguments, value }
 }
+
+// The definitions below are for claims, and are never compiled.
+
+// Each of these arguments is among the facts, with the same value.
+internal spec fn agrees<Name: Key + Copy + Owned, Value: Equal + Owned>(
+  arguments: Arguments<Name, Value>,
+  facts: Map<Name, Fact<Name, Value>>,
+) -> Bool {
+  every need, value in arguments.value { facts.has(need) and facts[need].value == value }
+}
+
+// One of these arguments is known to have a different value. It's not enough that one is unknown.
+internal spec fn is_superseded<Name: Key + Copy + Owned, Value: Equal + Owned>(
+  arguments: Arguments<Name, Value>,
+  facts: Map<Name, Fact<Name, Value>>,
+) -> Bool {
+  any need, value in arguments.value { facts.has(need) and facts[need].value != value }
+}
+
+// Each value is the answer for the very values that are beside it. So they all come from one set of
+// inputs.
+internal spec fn is_consistent<Name: Key + Copy + Owned, Value: Equal + Owned>(
+  facts: Map<Name, Fact<Name, Value>>,
+) -> Bool {
+  every name, fact in facts { fact.name == name and agrees(fact.arguments, facts) }
+}
+
+internal spec fn is_part_of<Name: Key + Copy + Owned, Value: Equal + Owned>(
+  part: Map<Name, Fact<Name, Value>>,
+  whole: Map<Name, Fact<Name, Value>>,
+) -> Bool {
+  every name, fact in part { whole.has(name) and identical(whole[name], fact) }
+}
+
+// There's an argument for each need, and no other.
+internal spec fn is_for_needs<Name: Key + Copy + Owned, Value: Equal + Owned>(
+  arguments: Arguments<Name, Value>,
+  needs: Set<Name>,
+) -> Bool {
+  every need: Name { arguments.has(need) == needs.has(need) }
+}

@@ -5,8 +5,11 @@
 // second, values only go from unknown to known. So no request is ever started or canceled on the
 // strength of a value that's about to change.
 
-import ./facts { Arguments, Fact, Request }
-import ./plan { Node }
+import ./facts {
+  Arguments, Fact, Request, agrees, is_consistent, is_for_needs, is_part_of, is_superseded,
+}
+import ./plan { Node, is_wired }
+import ./visible { Visible }
 
 // A request that's still of use, and what has come of it.
 type Job<Name: Key + Copy + Owned, Value: Equal + Owned, Failure: Copy + Owned> {
@@ -44,18 +47,54 @@ internal type Newest<Name: Key + Copy + Owned, Value: Equal + Owned, Failure: Co
   internal readonly facts: Map<Name, Fact<Name, Value>>,
   // A job is kept while one of its arguments is unknown, because that may come out the same again.
   jobs: Map<Name, Job<Name, Value, Failure>>,
-  // How many of each value's needs are unknown.
-  unknown_needs: Map<Name, Int>,
+  unknown_needs: Map<Name, Set<Name>>,
   next_id: Int,
 }
+  claim is_wired(@nodes)
+  claim is_consistent(@facts)
+  claim every name, fact in @facts {
+    @nodes.has(name) and is_for_needs(fact.arguments, @nodes[name].needs)
+  }
+  claim lists_unknown_needs(@nodes, @facts, @unknown_needs)
+  claim every name, job in @jobs {
+    @nodes.has(name)
+      and not @nodes[name].is_input
+      and is_for_needs(job.arguments, @nodes[name].needs)
+  }
+  // A job ends as soon as it's superseded.
+  claim every _, job in @jobs { not is_superseded(job.arguments, @facts) }
+  claim every name, job in @jobs {
+    if job.state is :answered(fact) {
+      fact.name == name and fact.arguments == job.arguments
+    } else {
+      not @facts.has(name)
+    }
+  }
 
 // Starts with no input set.
 internal fn Newest.new(
   take nodes: Map<Name, Node<Name>>,
   edit changes: Changes<Name, Value>,
 ) -> Newest<Name, Value, Failure> {
-  unknown_needs = Map.of_pairs(nodes.map((name, node) => (name, node.needs.size)))
+  proved require is_wired(nodes) and changes.is_new()
+  claim result.is_under_way(changes) and identical(result.nodes, old nodes)
+
+  var unknown_needs = Map<Name, Set<Name>>()
   for name, node in nodes {
+    invariant changes.canceled.is_empty() and is_distinct(changes.ready)
+    invariant every each: Name {
+      changes.ready.has(each)
+        == (nodes.has(each)
+          and not _rest.has(each)
+          and not nodes[each].is_input
+          and nodes[each].needs.is_empty())
+    }
+
+    invariant every each, other in nodes {
+      _rest.has(each) or (unknown_needs.has(each) and identical(unknown_needs[each], other.needs))
+    }
+
+    unknown_needs[name] = node.needs
     if not node.is_input and node.needs.is_empty() { changes.ready.push_back(name) }
   }
 
@@ -67,11 +106,26 @@ internal fn Newest.set(
   inputs: Map<Name, Frozen<Value>>,
   edit changes: Changes<Name, Value>,
 ) {
+  proved require @is_at_rest() and changes.is_new()
+  proved require every name, _ in inputs { @nodes.has(name) and @nodes[name].is_input }
+  claim @is_under_way(changes) and identical(@nodes, old @nodes)
+  claim every name, value in inputs { @facts.has(name) and @facts[name].value == value }
+
   for name, value in inputs {
+    invariant @is_at_rest() and changes.is_new() and identical(@nodes, old @nodes)
+    invariant every each, wanted in inputs {
+      _rest.has(each) or not @facts.has(each) or @facts[each].value == wanted
+    }
+
     if @facts.get(name) is some(fact) and fact.value != value { @forget(name, edit changes) }
   }
 
   for name, value in inputs {
+    invariant @is_under_way(changes) and identical(@nodes, old @nodes)
+    invariant every each, wanted in inputs {
+      if @facts.has(each) { @facts[each].value == wanted } else { _rest.has(each) }
+    }
+
     if not @facts.has(name) { @learn(Fact.of_input(name, value), edit changes) }
   }
 }
@@ -84,6 +138,12 @@ internal fn Newest.answer(
   take value: Frozen<Value>,
   edit changes: Changes<Name, Value>,
 ) {
+  proved require @is_at_rest() and changes.is_new()
+  claim @is_under_way(changes) and identical(@nodes, old @nodes) and identical(@facts, old @facts)
+  claim if is_superseded(request.arguments, @facts) {
+    identical(self, old self) and identical(changes, old changes)
+  }
+
   edit job = @jobs.get(request.name) else return
   if job.state is :answered(_) or not job.is_for(request) { return }
   if job.state is :running(id) and id != request.id {
@@ -91,7 +151,7 @@ internal fn Newest.answer(
   }
 
   job.state = :answered(Fact.of_reply(request, value))
-  if @unknown_needs[request.name] == 0 { changes.ready.push_back(request.name) }
+  if @unknown_needs[request.name].is_empty() { changes.ready.push_back(request.name) }
 }
 
 // Only the running request's failure counts, since an earlier one may have failed by being
@@ -102,6 +162,12 @@ internal fn Newest.record_failure(
   take failure: Failure,
   edit changes: Changes<Name, Value>,
 ) {
+  proved require @is_at_rest() and changes.is_new()
+  claim @is_under_way(changes) and identical(@nodes, old @nodes) and identical(@facts, old @facts)
+  claim if is_superseded(request.arguments, @facts) {
+    identical(self, old self) and identical(changes, old changes)
+  }
+
   edit job = @jobs.get(request.name) else return
   if job.state is :running(id) and id == request.id and job.is_for(request) {
     job.state = :failed(failure)
@@ -111,11 +177,23 @@ internal fn Newest.record_failure(
 
 // Forgets the failures among these values, so that each is requested when its needs are known.
 internal fn Newest.retry(edit self, names: [Name], edit changes: Changes<Name, Value>) {
+  proved require @is_at_rest() and changes.is_new()
+  claim @is_under_way(changes) and identical(@nodes, old @nodes) and identical(@facts, old @facts)
+
   for name in names {
+    invariant @is_under_way(changes) and changes.canceled.is_empty()
+    invariant every each: Name {
+      if changes.ready.has(each) { not @jobs.has(each) }
+    }
+
+    invariant every each, job in @jobs {
+      (old @jobs).has(each) and identical((old @jobs)[each], job)
+    }
+
     if @jobs.get(name) is some(job) and job.state is :failed(_) {
       @jobs.swap_remove(name)
       changes.failed_or_retried.push(name)
-      if @unknown_needs[name] == 0 { changes.ready.push_back(name) }
+      if @unknown_needs[name].is_empty() { changes.ready.push_back(name) }
     }
   }
 }
@@ -124,17 +202,53 @@ internal fn Newest.retry(edit self, names: [Name], edit changes: Changes<Name, V
 // may be about some other request, so it doesn't count.
 internal fn Newest.failure(self, name: Name) -> Failure? {
   job = try @jobs.get(name)
-  if job.state is :failed(failure) and @unknown_needs[name] == 0 { failure } else { none }
+  if job.state is :failed(failure) and @unknown_needs[name].is_empty() { failure } else { none }
 }
 
-// Forgets a known value, and all that depend on it. Their jobs stay.
-fn Newest.forget(edit self, first: Name, edit changes: Changes<Name, Value>) {
-  @facts.swap_remove(first)
-  var lost: List<Name> = [first]
-  while lost.pop() is some(name) {
-    for user in @nodes[name].users {
-      @unknown_needs[user] += 1
-      if @facts.swap_remove(user) is not none { lost.push(user) }
+// Forgets an input, and all that depends on it. Their jobs stay.
+fn Newest.forget(edit self, input: Name, edit changes: Changes<Name, Value>) {
+  proved require @is_at_rest() and changes.is_new() and @nodes.has(input) and @nodes[input].is_input
+  claim @is_at_rest() and changes.is_new() and identical(@nodes, old @nodes)
+  claim is_part_of(@facts, old @facts) and not @facts.has(input)
+
+  var stale: List<Name> = [input]
+  while stale.pop() is some(name) {
+    invariant changes.is_new() and is_part_of(@facts, old @facts)
+    invariant stale.has(input) or not @facts.has(input)
+    invariant lists_unknown_needs(@nodes, @facts, @unknown_needs)
+    invariant every each: Name {
+      if stale.has(each) {
+        each == input or (@nodes.has(each) and not @unknown_needs[each].is_empty())
+      }
+    }
+
+    invariant every each, _ in @facts { stale.has(each) or @unknown_needs[each].is_empty() }
+    invariant every each, _ in @nodes { @is_attended_to(each) }
+
+    if @facts.swap_remove(name) is none { continue }
+    spec unknown_before = @unknown_needs
+    spec stale_before = stale
+    users = @nodes[name].users
+    for user in users {
+      invariant every each, _ in @nodes {
+        @unknown_needs.has(each) and every need: Name {
+          @unknown_needs[each].has(need)
+            == (unknown_before[each].has(need)
+              or (need == name and users.has(each) and not _rest.has(each)))
+        }
+      }
+
+      invariant every each, _ in @nodes {
+        @unknown_needs[each].is_empty()
+          == (unknown_before[each].is_empty() and (_rest.has(each) or not users.has(each)))
+      }
+
+      invariant every each: Name {
+        stale.has(each) == (stale_before.has(each) or (users.has(each) and not _rest.has(each)))
+      }
+
+      @unknown_needs[user].add(name)
+      stale.push(user)
     }
 
     changes.forgotten.push(name)
@@ -143,33 +257,121 @@ fn Newest.forget(edit self, first: Name, edit changes: Changes<Name, Value>) {
 
 // Records a value that was unknown, and ends the jobs that were made for a different one.
 fn Newest.learn(edit self, fact: Fact<Name, Value>, edit changes: Changes<Name, Value>) {
+  proved require @nodes.has(fact.name)
+    and not @facts.has(fact.name)
+    and not changes.ready.has(fact.name)
+  proved require is_for_needs(fact.arguments, @nodes[fact.name].needs)
+    and agrees(fact.arguments, @facts)
+  proved require if @jobs.get(fact.name) is some(job) { job.state is :answered(_) }
+  proved require @is_sound(changes)
+  proved require every other, _ in @nodes {
+    other == fact.name or changes.ready.has(other) or @is_attended_to(other)
+  }
+
+  claim @is_under_way(changes) and identical(@nodes, old @nodes)
+  claim every other: Name {
+    identical(
+      @facts.get(other),
+      if other == fact.name { some(fact) } else { (old @facts).get(other) },
+    )
+  }
+
   name = fact.name
-  for user in @nodes[name].users {
+  users = @nodes[name].users
+  for user in users {
+    invariant every each, _ in @nodes {
+      @unknown_needs.has(each) and every need: Name {
+        @unknown_needs[each].has(need)
+          == ((old @unknown_needs)[each].has(need) and (need != name or _rest.has(each)))
+      }
+    }
+
+    invariant every each, job in @jobs {
+      (old @jobs).has(each)
+        and identical((old @jobs)[each], job)
+        and (_rest.has(each) or not job.arguments.has(name) or job.arguments[name] == fact.value)
+    }
+
+    invariant every each, job in old @jobs {
+      @jobs.has(each)
+        or (not _rest.has(each) and job.arguments.has(name) and job.arguments[name] != fact.value)
+    }
+
+    invariant every each, _ in @nodes {
+      if _rest.has(each) or not users.has(each) {
+        identical(@unknown_needs[each], (old @unknown_needs)[each])
+      }
+    }
+
+    invariant is_distinct(changes.ready)
+    invariant every each: Name {
+      changes.ready.has(each)
+        == ((old changes.ready).has(each)
+          or (users.has(each) and not _rest.has(each) and @unknown_needs[each].is_empty()))
+    }
+
+    invariant every request in changes.canceled {
+      (old self).has_no_use_for(request)
+        or (request.arguments.has(name) and request.arguments[name] != fact.value)
+    }
+
     if @jobs.get(user) is some(job) and job.arguments[name] != fact.value {
       if job.state is :running(id) { changes.canceled.push(Request.new(id, user, job.arguments)) }
-
       @jobs.swap_remove(user)
     }
 
-    @unknown_needs[user] -= 1
-    if @unknown_needs[user] == 0 { changes.ready.push_back(user) }
+    @unknown_needs[user].swap_remove(name)
+    if @unknown_needs[user].is_empty() { changes.ready.push_back(user) }
   }
 
   @facts[name] = fact
   changes.learned.push(name)
+  prove every each in users { not (old @unknown_needs)[each].is_empty() }
+  prove every each in users {
+    not (old @facts).has(each) and not (old changes.ready).has(each) and each != name
+  }
+
+  prove every request in changes.canceled { @has_no_use_for(request) }
+  prove @is_sound(changes)
 }
 
 // Takes each ready value as far as it can go without waiting, along with those that this makes
-// ready. `recall` returns an answer that's already in hand for a value with these arguments.
+// ready. An answer that a group shows is reused.
 internal fn Newest.advance(
   edit self,
+  visible: Visible<Name, Value>,
   edit changes: Changes<Name, Value>,
-  recall: fn(Name, Arguments<Name, Value>) -> Fact<Name, Value>?,
 ) {
-  while changes.ready.pop_front() is some(name) {
+  proved require @is_under_way(changes)
+  claim @is_at_rest() and identical(@nodes, old @nodes) and is_part_of(old @facts, @facts)
+  claim every request in changes.canceled { @has_no_use_for(request) }
+  claim if (old changes.ready).is_empty() {
+    identical(self, old self) and identical(changes, old changes)
+  }
+
+  while not changes.ready.is_empty() {
+    invariant @is_under_way(changes)
+      and identical(@nodes, old @nodes)
+      and is_part_of(old @facts, @facts)
+    invariant if (old changes.ready).is_empty() {
+      identical(self, old self) and identical(changes, old changes)
+    }
+
+    spec queued = changes.ready
+    name = changes.ready.remove(0)
+    prove name == queued[0] and changes.ready.size == queued.size - 1
+    prove every at in 0..changes.ready.size { changes.ready[at] == queued[at + 1] }
+    prove is_distinct(changes.ready)
+    prove @nodes.has(name) and not @facts.has(name) and not changes.ready.has(name)
+    prove every need in @nodes[name].needs { @facts.has(need) }
+    prove @is_sound(changes)
+    prove every other, _ in @nodes {
+      other == name or changes.ready.has(other) or @is_attended_to(other)
+    }
+
     if not @jobs.has(name) {
       arguments = @arguments_of(name)
-      if recall(name, arguments) is some(fact) {
+      if visible.recall(name, arguments) is some(fact) {
         @jobs[name] = Job { arguments, state: :answered(fact) }
       } else {
         @jobs[name] = Job { arguments, state: :running(@next_id) }
@@ -178,12 +380,83 @@ internal fn Newest.advance(
       }
     }
 
+    prove @is_sound(changes)
+    prove every other, _ in @nodes {
+      other == name or changes.ready.has(other) or @is_attended_to(other)
+    }
+
     if @jobs[name].state is :answered(fact) { @learn(fact, edit changes) }
   }
 }
 
 fn Newest.arguments_of(self, name: Name) -> Arguments<Name, Value> {
+  proved require @nodes.has(name) and every need in @nodes[name].needs { @facts.has(need) }
+  claim is_for_needs(result, @nodes[name].needs) and agrees(result, @facts)
+
   var known = Map<Name, Frozen<Value>>()
   for need in @nodes[name].needs { known[need] = @facts[need].value }
   Frozen.of(known)
+}
+
+// The definitions below are for claims, and are never compiled.
+
+// No value is waiting for a request that nobody has been asked to make.
+internal spec fn Newest.is_at_rest(self) -> Bool {
+  every name, _ in @nodes { @is_attended_to(name) }
+}
+
+// The value is an input, is known, lacks one of its needs, or has a request that's running or
+// failed.
+spec fn Newest.is_attended_to(self, name: Name) -> Bool {
+  @nodes[name].is_input
+    or @facts.has(name)
+    or not @unknown_needs[name].is_empty()
+    or (@jobs.has(name) and @jobs[name].state is not :answered(_))
+}
+
+// The request can't be for the newest inputs, or else its answer is already in hand.
+internal spec fn Newest.has_no_use_for(self, request: Request<Name, Value>) -> Bool {
+  is_superseded(request.arguments, @facts)
+    or (@jobs.has(request.name)
+      and @jobs[request.name].state is :answered(_)
+      and identical(@jobs[request.name].arguments, request.arguments))
+}
+
+// What holds between the steps of a call.
+internal spec fn Newest.is_under_way(self, changes: Changes<Name, Value>) -> Bool {
+  @is_sound(changes)
+    and every name, _ in @nodes { changes.ready.has(name) or @is_attended_to(name) }
+}
+
+spec fn Newest.is_sound(self, changes: Changes<Name, Value>) -> Bool {
+  is_distinct(changes.ready)
+    and (every request in changes.canceled { @has_no_use_for(request) })
+    and every name: Name {
+      if changes.ready.has(name) {
+        @nodes.has(name)
+          and not @nodes[name].is_input
+          and not @facts.has(name)
+          and @unknown_needs[name].is_empty()
+      }
+    }
+}
+
+internal spec fn Changes.is_new(self) -> Bool { @ready.is_empty() and @canceled.is_empty() }
+
+spec fn is_distinct<Name: Key + Copy + Owned>(names: Deque<Name>) -> Bool {
+  every i in 0..names.size {
+    every j in 0..i { names[i] != names[j] }
+  }
+}
+
+spec fn lists_unknown_needs<Name: Key + Copy + Owned, Value: Equal + Owned>(
+  nodes: Map<Name, Node<Name>>,
+  facts: Map<Name, Fact<Name, Value>>,
+  unknown_needs: Map<Name, Set<Name>>,
+) -> Bool {
+  every name, node in nodes {
+    unknown_needs.has(name) and every need: Name {
+      unknown_needs[name].has(need) == (node.needs.has(need) and not facts.has(need))
+    }
+  }
 }

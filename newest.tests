@@ -2,28 +2,36 @@ import ./plan { Plan }
 
 type Sent = Changes<Text, Text>
 
-fn shop() -> Newest<Text, Text, Text> {
-  var plan = Plan<Text>(), changes = Sent {}
+fn shop_plan() -> Plan<Text> {
+  var plan = Plan<Text>()
   plan.input("country")
   plan.input("zoom")
   plan.derive("currency", ["country"])
   plan.derive("rate", ["currency"])
   plan.derive("map", ["country", "zoom"])
   plan.derive("label", ["country", "rate"])
-  Newest.new(plan.nodes, edit changes)
+  plan.group("page", ["map", "label"])
+  plan
 }
+
+fn shop() -> Newest<Text, Text, Text> {
+  var changes = Sent {}
+  Newest.new(shop_plan().nodes, edit changes)
+}
+
+fn nothing_shown() -> Visible<Text, Text> { Visible.new(shop_plan()) }
 
 fn choose(edit newest: Newest<Text, Text, Text>, inputs: [(Text, Text)]) -> Sent {
   var changes = Sent {}
   newest.set(Map.of(inputs, ((name, value)) => (name, Frozen.of(value))), edit changes)
-  newest.advance(edit changes, (_, _) => none)
+  newest.advance(nothing_shown(), edit changes)
   changes
 }
 
 fn reply(edit newest: Newest<Text, Text, Text>, request: Request<Text, Text>, value: Text) -> Sent {
   var changes = Sent {}
   newest.answer(request, Frozen.of(value), edit changes)
-  newest.advance(edit changes, (_, _) => none)
+  newest.advance(nothing_shown(), edit changes)
   changes
 }
 

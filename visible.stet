@@ -56,6 +56,8 @@ internal fn Visible.recall(
   name: Name,
   arguments: Arguments<Name, Value>,
 ) -> Fact<Name, Value>? {
+  claim if result is some(fact) { fact.name == name and fact.arguments == arguments }
+
   for group in @covered_by[name] {
     shown = @groups[group].shown else continue
     fact = shown.facts[name]
