@@ -6,9 +6,9 @@
 
 pub module
 
-import ./facts
+import ./facts { is_part_of, is_superseded }
 import ./newest { Changes, Newest }
-import ./plan
+import ./plan { is_closed }
 import ./visible { Visible }
 
 pub type Plan<Name: Key + Copy + Owned> = plan.Plan<Name>
@@ -46,6 +46,7 @@ pub type Graph<Name: Key + Copy + Owned, Value: Equal + Owned, Failure: Copy + O
   visible: Visible<Name, Value>,
 }
   claim @newest.is_at_rest()
+  claim every _, group in @visible.groups { is_closed(@newest.nodes, group.covers) }
 
 // Makes a graph, and returns it with its first work. An input that isn't given here holds up
 // whatever depends on it until it's set.
@@ -72,6 +73,9 @@ pub fn Graph.start(
 // Changes one input. Giving it the value that it has does nothing.
 pub fn Graph.set(edit self, take name: Name, take value: Value) -> Work<Name, Value>
     fails Problem<Name> {
+  claim if succeeds { @follows(old self, result) } else { identical(self, old self) }
+  claim if succeeds { @has_input(old name, old value) }
+
   @set_all([(name, value)])
 }
 
@@ -79,6 +83,13 @@ pub fn Graph.set(edit self, take name: Name, take value: Value) -> Work<Name, Va
 // If a name is repeated, its last value counts.
 pub fn Graph.set_all(edit self, take inputs: List<(Name, Value)>) -> Work<Name, Value>
     fails Problem<Name> {
+  claim if succeeds { @follows(old self, result) } else { identical(self, old self) }
+  claim if succeeds {
+    every at, input in old inputs {
+      if is_last_for_its_name(old inputs, at, (old inputs).size) { @has_input(input.0, input.1) }
+    }
+  }
+
   var changes = Changes<Name, Value> {}
   @newest.set(@checked_inputs(inputs), edit changes)
   finish(edit @newest, edit @visible, changes)
@@ -91,6 +102,11 @@ pub fn Graph.reply(
   request: Request<Name, Value>,
   take value: Value,
 ) -> Work<Name, Value> {
+  claim @follows(old self, result) and is_part_of(old @newest.facts, @newest.facts)
+  claim if is_superseded(request.arguments, old @newest.facts) {
+    identical(self, old self) and result.is_empty()
+  }
+
   var changes = Changes<Name, Value> {}
   @newest.answer(request, Frozen.of(value), edit changes)
   finish(edit @newest, edit @visible, changes)
@@ -102,6 +118,11 @@ pub fn Graph.reply_failed(
   request: Request<Name, Value>,
   take failure: Failure,
 ) -> Work<Name, Value> {
+  claim @follows(old self, result) and is_part_of(old @newest.facts, @newest.facts)
+  claim if is_superseded(request.arguments, old @newest.facts) {
+    identical(self, old self) and result.is_empty()
+  }
+
   var changes = Changes<Name, Value> {}
   @newest.record_failure(request, failure, edit changes)
   finish(edit @newest, edit @visible, changes)
@@ -109,6 +130,9 @@ pub fn Graph.reply_failed(
 
 // Asks again for whatever has failed among a group's members and what they depend on.
 pub fn Graph.retry(edit self, name: Name) -> Work<Name, Value> fails Problem<Name> {
+  claim if succeeds { @follows(old self, result) } else { identical(self, old self) }
+  claim is_part_of(old @newest.facts, @newest.facts)
+
   group = @visible.groups.get(name) else fail :not_a_group(name)
   var changes = Changes<Name, Value> {}
   @newest.retry(group.covers, edit changes)
@@ -116,6 +140,9 @@ pub fn Graph.retry(edit self, name: Name) -> Work<Name, Value> fails Problem<Nam
 }
 
 pub fn Graph.view(self, name: Name) -> View<Name, Value, Failure> fails Problem<Name> {
+  claim succeeds == @visible.groups.has(name)
+  claim if succeeds { identical(result.shown, @visible.groups[name].shown) }
+
   group = @visible.groups.get(name) else fail :not_a_group(name)
   var pending = List<Name>(), failed = List<(Name, Failure)>(), blocked = List<Name>()
   if group.unknown == 0 {
@@ -142,8 +169,28 @@ pub fn Graph.view(self, name: Name) -> View<Name, Value, Failure> fails Problem<
 
 fn Graph.checked_inputs(self, take inputs: List<(Name, Value)>) -> Map<Name, Frozen<Value>>
     fails Problem<Name> {
+  claim if succeeds {
+    every name, _ in result { @newest.nodes.has(name) and @newest.nodes[name].is_input }
+  }
+
+  claim if succeeds {
+    every at, input in old inputs {
+      if is_last_for_its_name(old inputs, at, (old inputs).size) {
+        result.has(input.0) and result[input.0].value == input.1
+      }
+    }
+  }
+
   var checked = Map<Name, Frozen<Value>>()
-  for (name, value) in take inputs {
+  for done, (name, value) in take inputs {
+    invariant every each, _ in checked { @newest.nodes.has(each) and @newest.nodes[each].is_input }
+    invariant every at in 0..done {
+      input = (old inputs)[at]
+      if is_last_for_its_name(old inputs, at, done) {
+        checked.has(input.0) and checked[input.0].value == input.1
+      }
+    }
+
     node = @newest.nodes.get(name) else fail :not_declared(name)
     if not node.is_input { fail :not_an_input(name) }
     checked[name] = Frozen.of(value)
@@ -159,10 +206,41 @@ fn finish<Name: Key + Copy + Owned, Value: Equal + Owned, Failure: Copy + Owned>
   take begun: Changes<Name, Value>,
 ) -> Work<Name, Value> {
   proved require sought.is_under_way(begun)
-  claim sought.is_at_rest()
+  proved require every _, group in shown.groups { is_closed(sought.nodes, group.covers) }
+  claim sought.is_at_rest() and identical(sought.nodes, old sought.nodes)
+  claim is_part_of(old sought.facts, sought.facts) and shown.follows(old shown, sought.facts)
+  claim every request in result.cancel { sought.has_no_use_for(request) }
+  claim if (old begun).is_empty() {
+    identical(sought, old sought) and identical(shown, old shown) and result.is_empty()
+  }
 
   var changes = begun
   sought.advance(shown, edit changes)
   redraw = shown.catch_up(sought.facts, changes)
   Work { cancel: changes.canceled, start: changes.started, redraw }
+}
+
+// The definitions below are for claims, and are never compiled.
+
+// What every call keeps to. Each group stays as it was or moves to a complete set for the newest
+// inputs, and a request is canceled only if it's superseded or its answer is in hand.
+spec fn Graph.follows(self, before: Graph<Name, Value, Failure>, work: Work<Name, Value>) -> Bool {
+  @visible.follows(before.visible, @newest.facts)
+    and every request in work.cancel { @newest.has_no_use_for(request) }
+}
+
+spec fn Graph.has_input(self, name: Name, value: Value) -> Bool {
+  @newest.facts.has(name) and @newest.facts[name].value.value == value
+}
+
+spec fn Work.is_empty(self) -> Bool {
+  @cancel.is_empty() and @start.is_empty() and @redraw.is_empty()
+}
+
+spec fn is_last_for_its_name<Name: Key + Copy + Owned, Value: Equal + Owned>(
+  inputs: [(Name, Value)],
+  at: Int,
+  end: Int,
+) -> Bool {
+  every later in at + 1..end { inputs[later].0 != inputs[at].0 }
 }

@@ -110,11 +110,18 @@ internal fn Newest.set(
   proved require every name, _ in inputs { @nodes.has(name) and @nodes[name].is_input }
   claim @is_under_way(changes) and identical(@nodes, old @nodes)
   claim every name, value in inputs { @facts.has(name) and @facts[name].value == value }
+  claim every name, fact in old @facts {
+    if @nodes[name].is_input and not inputs.has(name) { identical(@facts.get(name), some(fact)) }
+  }
 
   for name, value in inputs {
     invariant @is_at_rest() and changes.is_new() and identical(@nodes, old @nodes)
     invariant every each, wanted in inputs {
       _rest.has(each) or not @facts.has(each) or @facts[each].value == wanted
+    }
+
+    invariant every each, fact in old @facts {
+      if @nodes[each].is_input and not inputs.has(each) { identical(@facts.get(each), some(fact)) }
     }
 
     if @facts.get(name) is some(fact) and fact.value != value { @forget(name, edit changes) }
@@ -124,6 +131,10 @@ internal fn Newest.set(
     invariant @is_under_way(changes) and identical(@nodes, old @nodes)
     invariant every each, wanted in inputs {
       if @facts.has(each) { @facts[each].value == wanted } else { _rest.has(each) }
+    }
+
+    invariant every each, fact in old @facts {
+      if @nodes[each].is_input and not inputs.has(each) { identical(@facts.get(each), some(fact)) }
     }
 
     if not @facts.has(name) { @learn(Fact.of_input(name, value), edit changes) }
@@ -210,10 +221,17 @@ fn Newest.forget(edit self, input: Name, edit changes: Changes<Name, Value>) {
   proved require @is_at_rest() and changes.is_new() and @nodes.has(input) and @nodes[input].is_input
   claim @is_at_rest() and changes.is_new() and identical(@nodes, old @nodes)
   claim is_part_of(@facts, old @facts) and not @facts.has(input)
+  claim every name, _ in old @facts {
+    if @nodes[name].is_input and name != input { @facts.has(name) }
+  }
 
   var stale: List<Name> = [input]
   while stale.pop() is some(name) {
     invariant changes.is_new() and is_part_of(@facts, old @facts)
+    invariant every each, _ in old @facts {
+      if @nodes[each].is_input and each != input { @facts.has(each) }
+    }
+
     invariant stale.has(input) or not @facts.has(input)
     invariant lists_unknown_needs(@nodes, @facts, @unknown_needs)
     invariant every each: Name {
@@ -225,10 +243,18 @@ fn Newest.forget(edit self, input: Name, edit changes: Changes<Name, Value>) {
     invariant every each, _ in @facts { stale.has(each) or @unknown_needs[each].is_empty() }
     invariant every each, _ in @nodes { @is_attended_to(each) }
 
+    prove name == input or (@nodes.has(name) and not @unknown_needs[name].is_empty())
+    prove name == input or not @nodes[name].is_input
+    prove every each, _ in @facts {
+      each == name or stale.has(each) or @unknown_needs[each].is_empty()
+    }
+
     if @facts.swap_remove(name) is none { continue }
     spec unknown_before = @unknown_needs
     spec stale_before = stale
     users = @nodes[name].users
+    prove every each, node in @nodes { users.has(each) == node.needs.has(name) }
+    prove every each in users { @nodes.has(each) }
     for user in users {
       invariant every each, _ in @nodes {
         @unknown_needs.has(each) and every need: Name {
@@ -251,6 +277,13 @@ fn Newest.forget(edit self, input: Name, edit changes: Changes<Name, Value>) {
       stale.push(user)
     }
 
+    prove every each, _ in @facts { @nodes.has(each) and each != name }
+    prove every each, _ in @facts { stale_before.has(each) or unknown_before[each].is_empty() }
+    prove every each, _ in @facts {
+      if stale_before.has(each) or users.has(each) { stale.has(each) }
+    }
+
+    prove every each, _ in @facts { stale.has(each) or @unknown_needs[each].is_empty() }
     changes.forgotten.push(name)
   }
 }
@@ -439,6 +472,15 @@ spec fn Newest.is_sound(self, changes: Changes<Name, Value>) -> Bool {
           and @unknown_needs[name].is_empty()
       }
     }
+}
+
+// Nothing has happened that a program or a reader would notice.
+internal spec fn Changes.is_empty(self) -> Bool {
+  @is_new()
+    and @started.is_empty()
+    and @forgotten.is_empty()
+    and @learned.is_empty()
+    and @failed_or_retried.is_empty()
 }
 
 internal spec fn Changes.is_new(self) -> Bool { @ready.is_empty() and @canceled.is_empty() }

@@ -64,20 +64,40 @@ pub fn Plan.derive(edit self, name: Name, needs: [Name]) fails Problem<Name> {
   if @nodes.has(name) { fail :declared_twice(name) }
   @check_declared(needs)
   distinct = Set.of(needs)
+  prove every need in distinct { needs.has(need) }
   for need in distinct {
-    invariant every other: Name { @nodes.has(other) == (old @nodes).has(other) }
+    invariant every other, _ in old @nodes { @nodes.has(other) }
     invariant every other, node in @nodes {
-      was = (old @nodes)[other]
-      is_done = distinct.has(other) and not _rest.has(other)
-      node.is_input == was.is_input and identical(node.needs, was.needs) and every user: Name {
-        node.users.has(user) == (was.users.has(user) or (user == name and is_done))
+      (old @nodes).has(other)
+        and node.is_input == (old @nodes)[other].is_input
+        and identical(node.needs, (old @nodes)[other].needs)
+    }
+
+    invariant every other, node in old @nodes {
+      every user in node.users { @nodes[other].users.has(user) }
+    }
+
+    invariant every other, node in @nodes {
+      every user in node.users {
+        (old @nodes)[other].users.has(user) or (user == name and distinct.has(other))
       }
+    }
+
+    invariant every other in distinct {
+      @nodes.has(other) and (_rest.has(other) or @nodes[other].users.has(name))
     }
 
     @nodes[need].users.add(name)
   }
 
   @nodes[name] = Node { is_input: false, needs: distinct, users: Set() }
+  prove every other, node in old @nodes {
+    every need in node.needs { @nodes.has(need) and @nodes[need].users.has(other) }
+  }
+
+  prove every other, node in @nodes {
+    every user in node.users { @nodes.has(user) and @nodes[user].needs.has(other) }
+  }
 }
 
 // Declares values that must appear together. A value may be in several groups, and a group may have
@@ -93,6 +113,8 @@ pub fn Plan.group(edit self, name: Name, members: [Name]) fails Problem<Name> {
 }
 
 fn Plan.check_declared(self, names: [Name]) fails Problem<Name> {
+  claim succeeds == every name in names { @nodes.has(name) }
+
   for name in names {
     if not @nodes.has(name) { fail :not_declared(name) }
   }
@@ -117,5 +139,13 @@ fn Plan.with_dependencies(self, members: [Name]) -> List<Name> {
     at += 1
   }
 
-  found.keys().sorted_by(name => @nodes.position(name) else panic("every need is declared"))
+  prove every each in found {
+    every need in @nodes[each].needs { found.has(need) }
+  }
+
+  ordered =
+    found.keys().sorted_by(name => @nodes.position(name) else panic("every need is declared"))
+  prove every each in ordered { found.has(each) }
+  prove every each in found { ordered.has(each) }
+  ordered
 }

@@ -1,6 +1,6 @@
 // Keeps the last complete set of each group, which is what readers see.
 
-import ./facts { Arguments, Fact }
+import ./facts { Arguments, Fact, is_consistent, is_part_of }
 import ./newest { Changes }
 import ./plan { Plan, Problem }
 
@@ -9,12 +9,14 @@ import ./plan { Plan, Problem }
 pub type Snapshot<Name: Key + Copy + Owned, Value: Equal + Owned> {
   facts: Frozen<Map<Name, Fact<Name, Value>>>,
 }
+  claim is_consistent(@facts)
 
 // Whether this is a member of the group, or something that a member depends on.
 pub fn Snapshot.has(self, name: Name) -> Bool { @facts.has(name) }
 
 pub fn Snapshot.get(self, name: Name) -> read Value {
   require @has(name)
+  claim @facts[name].name == name and identical(result, @facts[name].value.value)
 
   @facts[name].value.value
 }
@@ -35,6 +37,12 @@ internal type Visible<Name: Key + Copy + Owned, Value: Equal + Owned> {
 
 // Starts with no value known, so only a group with no members is complete.
 internal fn Visible.new(plan: Plan<Name>) -> Visible<Name, Value> fails Problem<Name> {
+  claim if succeeds {
+    every name, group in result.groups {
+      plan.groups.has(name) and group.covers == plan.groups[name]
+    }
+  }
+
   var groups = Map<Name, Group<Name, Value>>(), covered_by = Map<Name, List<Name>>()
   for name, _ in plan.nodes { covered_by[name] = [] }
   for group, covers in plan.groups {
@@ -74,11 +82,31 @@ internal fn Visible.catch_up(
   facts: Map<Name, Fact<Name, Value>>,
   changes: Changes<Name, Value>,
 ) -> List<Name> {
+  proved require is_consistent(facts)
+  proved require every _, group in @groups { covers_arguments(group.covers, facts) }
+  claim @follows(old self, facts)
+  claim if changes.is_empty() { identical(self, old self) and result.is_empty() }
+
   var touched = Set<Name>()
-  for name in changes.forgotten { @count_unknown(name, 1, edit touched) }
-  for name in changes.learned { @count_unknown(name, -1, edit touched) }
+  for name in changes.forgotten {
+    invariant @shows_the_same(old self)
+    invariant if changes.is_empty() { identical(self, old self) and touched.is_empty() }
+
+    @count_unknown(name, 1, edit touched)
+  }
+
+  for name in changes.learned {
+    invariant @shows_the_same(old self)
+    invariant if changes.is_empty() { identical(self, old self) and touched.is_empty() }
+
+    @count_unknown(name, -1, edit touched)
+  }
+
   for name in changes.failed_or_retried { touched.extend(@covered_by[name]) }
   for name in touched {
+    invariant @follows(old self, facts)
+    invariant if changes.is_empty() { identical(self, old self) }
+
     edit group = @groups[name]
     if group.unknown == 0 { group.shown = snapshot(facts, group.covers) }
   }
@@ -87,7 +115,11 @@ internal fn Visible.catch_up(
 }
 
 fn Visible.count_unknown(edit self, name: Name, more: Int, edit touched: Set<Name>) {
+  claim @shows_the_same(old self)
+
   for group in @covered_by[name] {
+    invariant @shows_the_same(old self)
+
     @groups[group].unknown += more
     touched.add(group)
   }
@@ -97,7 +129,58 @@ fn snapshot<Name: Key + Copy + Owned, Value: Equal + Owned>(
   facts: Map<Name, Fact<Name, Value>>,
   covers: [Name],
 ) -> Snapshot<Name, Value> {
+  proved require is_consistent(facts) and covers_arguments(covers, facts)
+  claim result.is_taken_from(facts, covers)
+
   var chosen = Map<Name, Fact<Name, Value>>()
-  for name in covers { chosen[name] = facts[name] }
+  for at, name in covers {
+    invariant is_part_of(chosen, facts)
+    invariant every done in 0..at { chosen.has(covers[done]) }
+    invariant every each, _ in chosen { covers.has(each) }
+
+    chosen[name] = facts[name]
+  }
+
   Snapshot { facts: Frozen.of(chosen) }
+}
+
+// The definitions below are for claims, and are never compiled.
+
+// Each group shows what it did before, or else a complete set of these facts.
+internal spec fn Visible.follows(
+  self,
+  before: Visible<Name, Value>,
+  facts: Map<Name, Fact<Name, Value>>,
+) -> Bool {
+  (every name: Name { @groups.has(name) == before.groups.has(name) })
+    and every name, group in @groups {
+      was = before.groups[name]
+      identical(group.covers, was.covers)
+        and (identical(group.shown, was.shown)
+          or (group.shown is some(shown) and shown.is_taken_from(facts, group.covers)))
+    }
+}
+
+spec fn Snapshot.is_taken_from(self, facts: Map<Name, Fact<Name, Value>>, covers: [Name]) -> Bool {
+  is_part_of(@facts, facts) and every name in covers { @facts.has(name) }
+}
+
+spec fn Visible.shows_the_same(self, before: Visible<Name, Value>) -> Bool {
+  (every name: Name { @groups.has(name) == before.groups.has(name) })
+    and every name, group in @groups {
+      identical(group.covers, before.groups[name].covers)
+        and identical(group.shown, before.groups[name].shown)
+    }
+}
+
+// These names include the arguments of their own facts.
+internal spec fn covers_arguments<Name: Key + Copy + Owned, Value: Equal + Owned>(
+  covers: [Name],
+  facts: Map<Name, Fact<Name, Value>>,
+) -> Bool {
+  every name in covers {
+    if facts.has(name) {
+      every need, _ in facts[name].arguments.value { covers.has(need) }
+    }
+  }
 }

@@ -18,8 +18,7 @@ fn change_to(edit graph: Graph<Int, Int>, value: Int) -> Int {
 // The plan has to have `size` derived values, which all depend on input 0 and are all in `groups`.
 fn exercise(title: Str, plan: Plan<Int>, groups: [Int]) {
   began = Clock.monotonic()
-  (started, _) = Graph<Int, Int>.start(plan, [])
-  var graph = started
+  var (graph, _) = Graph<Int, Int>.start(plan, [])
   for value in 1..=2 {
     if change_to(edit graph, value) != size { panic("each value should be requested once") }
     if not groups.all(group => graph.view(group).shown?.get(0) == value) {
@@ -72,8 +71,7 @@ fn many_changes() {
   plan.derive(2, [0, 1])
   plan.group(0, [2])
   began = Clock.monotonic()
-  (started, _) = Graph<Int, Int>.start(plan, [])
-  var graph = started
+  var (graph, _) = Graph<Int, Int>.start(plan, [])
   for value in 0..size {
     _ = graph.set(0, -1)
     if change_to(edit graph, value) != 2 { panic("each value should be requested once") }

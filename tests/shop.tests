@@ -280,8 +280,7 @@ test "an argument that doesn't equal itself still gets its answer" {
   plan.input(:zoom)
   plan.derive(:map, [:zoom])
   plan.group(:page, [:map])
-  (started, work) = Graph<Name, F64>.start(plan, [(:zoom, 0.0 / 0.0)])
-  var graph = started
+  var (graph, work) = Graph<Name, F64>.start(plan, [(:zoom, 0.0 / 0.0)])
   _ = graph.reply(work.start[0], 7.0)
   expect graph.view(:page).is_current and graph.view(:page).shown?.get(:map) == 7.0
 }
