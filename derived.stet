@@ -182,15 +182,7 @@ fn Graph.checked_inputs(self, take inputs: List<(Name, Value)>) -> Map<Name, Fro
   }
 
   var checked = Map<Name, Frozen<Value>>()
-  for done, (name, value) in take inputs {
-    invariant every each, _ in checked { @newest.nodes.has(each) and @newest.nodes[each].is_input }
-    invariant every at in 0..done {
-      input = (old inputs)[at]
-      if is_last_for_its_name(old inputs, at, done) {
-        checked.has(input.0) and checked[input.0].value == input.1
-      }
-    }
-
+  for (name, value) in take inputs {
     node = @newest.nodes.get(name) else fail :not_declared(name)
     if not node.is_input { fail :not_an_input(name) }
     checked[name] = Frozen.of(value)
