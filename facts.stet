@@ -25,6 +25,7 @@ pub fn Request.has(self, name: Name) -> Bool { @arguments.has(name) }
 // One of the values that the requested value needs, as it was when the request was made.
 pub fn Request.argument(self, name: Name) -> read Value {
   require @has(name)
+  claim identical(result, @arguments[name].value)
 
   @arguments[name].value
 }
@@ -45,6 +46,9 @@ internal fn Fact.of_reply(
   request: Request<Name, Value>,
   take value: Frozen<Value>,
 ) -> Fact<Name, Value> {
+  claim result.name == request.name and identical(result.arguments, request.arguments)
+  claim identical(result.value, old value)
+
   Fact { name: request.name, arguments: request.arguments, value }
 }
 

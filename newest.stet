@@ -47,6 +47,7 @@ internal type Newest<Name: Key + Copy + Owned, Value: Equal + Owned, Failure: Co
   internal readonly facts: Map<Name, Fact<Name, Value>>,
   // A job is kept while one of its arguments is unknown, because that may come out the same again.
   jobs: Map<Name, Job<Name, Value, Failure>>,
+  // For each value, those of its needs that aren't in `facts`.
   unknown_needs: Map<Name, Set<Name>>,
   next_id: Int,
 }
@@ -240,6 +241,7 @@ fn Newest.forget(edit self, input: Name, edit changes: Changes<Name, Value>) {
       }
     }
 
+    // A value that has lost one of its needs is waiting to be forgotten.
     invariant every each, _ in @facts { stale.has(each) or @unknown_needs[each].is_empty() }
     invariant every each, _ in @nodes { @is_attended_to(each) }
 
@@ -343,6 +345,7 @@ fn Newest.learn(edit self, fact: Fact<Name, Value>, edit changes: Changes<Name, 
           or (users.has(each) and not _rest.has(each) and @unknown_needs[each].is_empty()))
     }
 
+    // Whatever is canceled here was asked for some other value of `name`.
     invariant every request in changes.canceled {
       (old self).has_no_use_for(request)
         or (request.arguments.has(name) and request.arguments[name] != fact.value)
@@ -461,6 +464,7 @@ internal spec fn Newest.is_under_way(self, changes: Changes<Name, Value>) -> Boo
     and every name, _ in @nodes { changes.ready.has(name) or @is_attended_to(name) }
 }
 
+// Each ready value is queued once and really is ready, and no canceled request is of use.
 spec fn Newest.is_sound(self, changes: Changes<Name, Value>) -> Bool {
   is_distinct(changes.ready)
     and (every request in changes.canceled { @has_no_use_for(request) })
