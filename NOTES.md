@@ -18,3 +18,13 @@
 4. A request isn't canceled while what I'm looking at or waiting for could still use it.
 5. I never wait for nothing. Whatever is missing is being fetched, or I'm told what's in its way.
 6. Nothing is requested again while its answer is on the way, in hand for the next set, or on show.
+
+## Other rules
+- An input that's left out of `start` blocks whatever depends on it until it's set.
+- Setting an input to an equal value does nothing. If `set_all` repeats a name, the last one counts.
+- The first answer for some arguments wins, even after that request was reported as failed. Any
+  later request for the same thing is then canceled.
+- A failure counts only if it's from the request that's running. It stays until a retry, or until
+  its arguments change, and it's listed only while all of those are known.
+- A failure cancels nothing. The group's other requests run on, since a retry will need them.
+- A group may have the same name as a value. One with no members is complete from the start.
