@@ -64,6 +64,21 @@ fn many_groups() {
   exercise("{size - 1} groups that share a value", plan, List.filled_by(size - 1, at => at + 2))
 }
 
+fn many_inputs() {
+  var plan = Plan<Int>()
+  names = List.filled_by(size, name => name)
+  for name in names { plan.input(name) }
+  plan.derive(size, names)
+  plan.group(0, [size])
+  began = Clock.monotonic()
+  var (graph, work) = Graph<Int, Int>.start(plan, names.map(name => (name, -name)))
+  [request] = work.start else panic("there should be one request")
+  if not names.all(name => request.argument(name) == -name) { panic("each input should be set") }
+  _ = graph.reply(request, 7)
+  if graph.view(0).shown?.get(size) != 7 { panic("the group should catch up") }
+  Console.print("a start with {size} inputs: {Clock.monotonic() - began}")
+}
+
 fn many_changes() {
   var plan = Plan<Int>()
   plan.input(0)
@@ -84,5 +99,6 @@ fn main() {
   chain()
   fan()
   many_groups()
+  many_inputs()
   many_changes()
 }

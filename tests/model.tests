@@ -198,9 +198,9 @@ fn some_of(edit rng: random.Rng, count: Int, most: Int) -> List<Int> {
   List.filled_by(rng.below(most + 1), _ => rng.below(count))
 }
 
-fn random_shape(edit rng: random.Rng) -> Shape {
+fn random_shape(edit rng: random.Rng, size: Int) -> Shape {
   var shape = Shape { needs: [none], groups: [] }
-  for name in 1..2 + rng.below(7) {
+  for name in 1..size {
     shape.needs.push(if rng.below(4) == 0 { none } else { some_of(edit rng, name, 3) })
   }
 
@@ -213,35 +213,41 @@ fn random_shape(edit rng: random.Rng) -> Shape {
   shape
 }
 
-fn Run.new(shape: Shape) -> Run {
+fn Run.new(shape: Shape, inputs: [(Int, Int)]) -> Run {
   var plan = Plan<Int>()
   for name, needs in shape.needs {
     if needs is some(names) { plan.derive(name, names) } else { plan.input(name) }
   }
 
   for name, members in shape.groups { plan.group(name, members) }
-  (graph, work) = Graph<Int, Int, Int>.start(plan, [])
-  model = Model {
+  (graph, work) = Graph<Int, Int, Int>.start(plan, inputs)
+  var model = Model {
     shape,
     values: List.filled_by(shape.needs.size, _ => none),
     wanted: Map(),
     shown: List.filled_by(shape.groups.size, _ => none),
   }
 
+  for (name, value) in inputs { model.values[name] = value }
   var run = Run { graph, model }
   run.check(work)
   run
 }
 
-test "a graph agrees with the model, whatever order things happen in" (seed: u32) {
-  var rng = random.new(seed)
-  shape = random_shape(edit rng)
+// Some inputs may be left out, and some repeated.
+fn random_inputs(edit rng: random.Rng, names: [Int], most: Int) -> List<(Int, Int)> {
+  some_of(edit rng, names.size, most).map(at => (names[at], rng.below(3)))
+}
+
+// Starts a random graph of this many values, and takes it through random steps.
+fn run_at_random(edit rng: random.Rng, size: Int) {
+  shape = random_shape(edit rng, size)
   inputs = List.filled_by(shape.needs.size, name => name).filter(name => shape.needs[name] is none)
-  var run = Run(shape)
+  var run = Run(shape, random_inputs(edit rng, inputs, 3 * inputs.size))
   for _ in 0..60 {
     value = rng.below(3)
     match rng.below(12) {
-      0..=2 => run.set(some_of(edit rng, inputs.size, 3).map(at => (inputs[at], rng.below(3))))
+      0..=2 => run.set(random_inputs(edit rng, inputs, 3))
       3..=6 => if rng.choice(run.running.values()) is some(request) { run.reply(request, value) }
       7 | 8 => if rng.choice(run.requests) is some(request) { run.reply(request, value) }
       9 => if rng.choice(run.running.values()) is some(request) { run.reply_failed(request, value) }
@@ -255,4 +261,17 @@ test "a graph agrees with the model, whatever order things happen in" (seed: u32
   for group in 0..shape.groups.size { run.retry(group) }
   while rng.choice(run.running.values()) is some(request) { run.reply(request, rng.below(3)) }
   for group in 0..shape.groups.size { expect run.graph.view(group).is_current }
+}
+
+test "a graph agrees with the model, whatever order things happen in" (seed: u32) {
+  var rng = random.new(seed)
+  size = 2 + rng.below(7)
+  run_at_random(edit rng, size)
+}
+
+test "a graph of dozens of values agrees with the model" (seed: u32) {
+  set_time_limit(120s)
+  var rng = random.new(seed)
+  size = 12 + rng.below(24)
+  run_at_random(edit rng, size)
 }

@@ -149,6 +149,15 @@ test "a wrong name is refused, and none of that change is made" {
   expect shop.graph.view(:page).is_current and shop.set(:zoom, "1") == ""
 }
 
+test "a wrong name among the first inputs is refused, wherever it is" {
+  var inputs: List<(Name, Text)> = [(:country, "FR"), (:zoom, "1"), (:country, "PE")]
+  at = each(0..=3)
+  inputs.insert(at, (:map, "mine"))
+  expect Graph<Name, Text>.start(shop_plan(), inputs) fails :not_an_input(:map)
+  inputs[at] = (:page, "mine")
+  expect Graph<Name, Text>.start(shop_plan(), inputs) fails :not_declared(:page)
+}
+
 test "a value that no group needs is refused" {
   var plan = shop_plan()
   plan.derive(:till, [:prices])
