@@ -22,6 +22,9 @@
 ## Other rules
 - An input that's left out of `start` blocks whatever depends on it until it's set.
 - Setting an input to an equal value does nothing. If `set_all` repeats a name, the last one counts.
+- A value that isn't equal to itself, such as a NaN, counts as a change whenever it's set or worked
+  out again. Only the running request can answer for it.
+- A reply to another graph's request is ignored unless it's for arguments that are wanted here.
 - The first answer for some arguments wins, even after that request was reported as failed. Any
   later request for the same thing is then canceled.
 - A failure counts only if it's from the request that's running. It stays until a retry, or until

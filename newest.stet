@@ -23,11 +23,18 @@ type JobState<Name: Key + Copy + Owned, Value: Equal + Owned, Failure: Owned> =
   | failed(Failure)
 
 // Whether a request asks this job's question. The id alone doesn't say, since the request may be
-// from a graph that this one replaced. But it's all there is to go by if the arguments don't equal
-// themselves, as when one holds a NaN.
+// from a graph that this one replaced. But it has to stand in for any argument that doesn't equal
+// itself, as when one holds a NaN.
 fn Job.is_for(self, request: Request<Name, Value>) -> Bool {
   if @arguments == request.arguments { return true }
-  @arguments != @arguments and @state is :running(id) and id == request.id
+  @arguments != @arguments
+    and @state is :running(id)
+    and id == request.id
+    and @arguments.size == request.arguments.size
+    and @arguments.all((need, ours) => {
+      request.arguments.get(need) is some(theirs)
+        and (ours == theirs or (ours != ours and theirs != theirs))
+    })
 }
 
 // What one call has done so far. A value that was replaced is in both `forgotten` and `learned`.

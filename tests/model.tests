@@ -213,14 +213,22 @@ fn random_shape(edit rng: random.Rng, size: Int) -> Shape {
   shape
 }
 
-fn Run.new(shape: Shape, inputs: [(Int, Int)]) -> Run {
+fn Shape.plan(self) -> Plan<Int> {
   var plan = Plan<Int>()
-  for name, needs in shape.needs {
+  for name, needs in @needs {
     if needs is some(names) { plan.derive(name, names) } else { plan.input(name) }
   }
 
-  for name, members in shape.groups { plan.group(name, members) }
-  (graph, work) = Graph<Int, Int, Int>.start(plan, inputs)
+  for name, members in @groups { plan.group(name, members) }
+  plan
+}
+
+fn Shape.inputs(self) -> List<Int> {
+  List.filled_by(@needs.size, name => name).filter(name => @needs[name] is none)
+}
+
+fn Run.new(shape: Shape, inputs: [(Int, Int)]) -> Run {
+  (graph, work) = Graph<Int, Int, Int>.start(shape.plan(), inputs)
   var model = Model {
     shape,
     values: List.filled_by(shape.needs.size, _ => none),
@@ -242,7 +250,7 @@ fn random_inputs(edit rng: random.Rng, names: [Int], most: Int) -> List<(Int, In
 // Starts a random graph of this many values, and takes it through random steps.
 fn run_at_random(edit rng: random.Rng, size: Int) {
   shape = random_shape(edit rng, size)
-  inputs = List.filled_by(shape.needs.size, name => name).filter(name => shape.needs[name] is none)
+  inputs = shape.inputs()
   var run = Run(shape, random_inputs(edit rng, inputs, 3 * inputs.size))
   for _ in 0..60 {
     value = rng.below(3)
@@ -274,4 +282,68 @@ test "a graph of dozens of values agrees with the model" (seed: u32) {
   var rng = random.new(seed)
   size = 12 + rng.below(24)
   run_at_random(edit rng, size)
+}
+
+// The model can't follow a value that isn't equal to itself. So in the test below, each answer is
+// worked out from its arguments, and what's shown is checked against that.
+const floats: List<F64> = [0.0, 1.0, 0.0 / 0.0]
+const float_graph_size = 5
+
+fn position_of(value: F64) -> Int { floats.find(value) else 2 }
+
+fn float_answer(name: Int, argument: fn(Int) -> F64?) -> F64 {
+  var total = name
+  for need in 0..float_graph_size {
+    if argument(need) is some(value) { total += need + position_of(value) }
+  }
+
+  floats[total % 3]
+}
+
+fn answer_to(request: Request<Int, F64>) -> F64 {
+  float_answer(request.name, need => if request.has(need) { request.argument(need) } else { none })
+}
+
+fn expect_unmixed(graph: Graph<Int, F64>, shape: Shape) {
+  for group in 0..shape.groups.size {
+    shown = graph.view(group).shown else continue
+    for name, declared in shape.needs {
+      if shown.has(name) and declared is some(needs) {
+        right = float_answer(name, need => if needs.has(need) { shown.get(need) } else { none })
+        expect position_of(shown.get(name)) == position_of(right)
+      }
+    }
+  }
+}
+
+test "NaNs and another graph's replies never mix a group or hold it up" (seed: u32) {
+  var rng = random.new(seed)
+  shape = random_shape(edit rng, float_graph_size)
+  shapes = [shape, if rng.below(2) == 0 { shape } else { random_shape(edit rng, float_graph_size) }]
+  var graphs = List<Graph<Int, F64>>(), requests = List<Request<Int, F64>>()
+  for each_shape in shapes {
+    inputs = each_shape.inputs().map(name => (name, floats[rng.below(3)]))
+    (graph, work) = Graph<Int, F64>.start(each_shape.plan(), inputs)
+    graphs.push(graph)
+    requests.extend(work.start)
+  }
+
+  for _ in 0..40 {
+    at = rng.below(2)
+    work = if rng.below(4) > 0 and rng.choice(requests) is some(request) {
+      graphs[at].reply(request, answer_to(request))
+    } else {
+      graphs[at].set(try rng.choice(shapes[at].inputs()), floats[rng.below(3)])
+    }
+
+    requests.extend(work.start)
+    expect_unmixed(graphs[at], shapes[at])
+  }
+
+  while requests.pop() is some(request) {
+    requests.extend(graphs[0].reply(request, answer_to(request)).start)
+  }
+
+  expect_unmixed(graphs[0], shape)
+  for group in 0..shape.groups.size { expect graphs[0].view(group).is_current }
 }
