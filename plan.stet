@@ -30,7 +30,8 @@ pub type Plan<Name: Key + Copy + Owned> {
   internal readonly groups: Map<Name, List<Name>>,
 }
   claim is_wired(@nodes)
-  claim every _, covers in @groups { is_closed(@nodes, covers) }
+  claim has_no_cycle(@nodes)
+  claim every _, covers in @groups { is_closed(@nodes, covers) and is_in_order(@nodes, covers) }
 
 // Each value's needs are declared, and `users` has the same links in the other direction.
 internal spec fn is_wired<Name: Key + Copy + Owned>(nodes: Map<Name, Node<Name>>) -> Bool {
@@ -38,6 +39,14 @@ internal spec fn is_wired<Name: Key + Copy + Owned>(nodes: Map<Name, Node<Name>>
     (if node.is_input { node.needs.is_empty() })
       and (every need in node.needs { nodes.has(need) and nodes[need].users.has(name) })
       and every user in node.users { nodes.has(user) and nodes[user].needs.has(name) }
+  }
+}
+
+spec fn has_no_cycle<Name: Key + Copy + Owned>(nodes: Map<Name, Node<Name>>) -> Bool {
+  every name, node in nodes {
+    every need in node.needs {
+      (nodes.position(need) else 0) < (nodes.position(name) else 0)
+    }
   }
 }
 
@@ -51,21 +60,70 @@ internal spec fn is_closed<Name: Key + Copy + Owned>(
   }
 }
 
-pub fn Plan.new() -> Plan<Name> { Plan { nodes: Map(), groups: Map() } }
+// No name is repeated, and none needs itself or a later one.
+internal spec fn is_in_order<Name: Key + Copy + Owned>(
+  nodes: Map<Name, Node<Name>>,
+  names: [Name],
+) -> Bool {
+  names.all_distinct(name => name) and every at, name in names {
+    nodes.has(name) and every later in at..names.size { not nodes[name].needs.has(names[later]) }
+  }
+}
+
+// Each of these names is a member, or is needed by another of them.
+spec fn is_only_for<Name: Key + Copy + Owned>(
+  nodes: Map<Name, Node<Name>>,
+  names: [Name],
+  members: [Name],
+) -> Bool {
+  every name in names {
+    members.has(name) or any user in names { nodes.has(user) and nodes[user].needs.has(name) }
+  }
+}
+
+// The plan has one more value than before, and the rest is declared as it was.
+spec fn Plan.adds(self, before: Plan<Name>, name: Name) -> Bool {
+  identical(@groups, before.groups)
+    and (every other: Name {
+      @nodes.has(other) == (other == name or before.nodes.has(other))
+    })
+    and every other, node in before.nodes {
+      @nodes[other].is_input == node.is_input and identical(@nodes[other].needs, node.needs)
+    }
+}
+
+pub fn Plan.new() -> Plan<Name> {
+  claim result.nodes.is_empty() and result.groups.is_empty()
+
+  Plan { nodes: Map(), groups: Map() }
+}
 
 // Declares a value that the program sets.
 pub fn Plan.input(edit self, name: Name) fails Problem<Name> {
+  claim fails == (old @nodes).has(name)
+  claim if fails { identical(self, old self) }
+  claim if succeeds { @adds(old self, name) and @nodes[name].is_input }
+
   if @nodes.has(name) { fail :declared_twice(name) }
   @nodes[name] = Node { is_input: true, needs: Set(), users: Set() }
 }
 
 // Declares a value that comes from a request, whose arguments are the values in `needs`.
 pub fn Plan.derive(edit self, name: Name, needs: [Name]) fails Problem<Name> {
+  claim fails == ((old @nodes).has(name) or any need in needs { not (old @nodes).has(need) })
+  claim if fails { identical(self, old self) }
+  claim if succeeds {
+    @adds(old self, name)
+      and not @nodes[name].is_input
+      and every need: Name { @nodes[name].needs.has(need) == needs.has(need) }
+  }
+
   if @nodes.has(name) { fail :declared_twice(name) }
   @check_declared(needs)
   distinct = Set.of(needs)
   prove every need in distinct { needs.has(need) }
   for need in distinct {
+    invariant every other: Name { @nodes.position(other) == (old @nodes).position(other) }
     invariant every other, _ in old @nodes { @nodes.has(other) }
     invariant every other, node in @nodes {
       (old @nodes).has(other)
@@ -103,8 +161,17 @@ pub fn Plan.derive(edit self, name: Name, needs: [Name]) fails Problem<Name> {
 // Declares values that must appear together. A value may be in several groups, and a group may have
 // the same name as a value.
 pub fn Plan.group(edit self, name: Name, members: [Name]) fails Problem<Name> {
+  claim fails == ((old @groups).has(name) or any member in members { not @nodes.has(member) })
+  claim if fails { identical(self, old self) }
   claim if succeeds {
     @groups.has(name) and every member in members { @groups[name].has(member) }
+  }
+
+  // A group never waits for a value that its members don't depend on.
+  claim if succeeds { is_only_for(@nodes, @groups[name], members) }
+  claim identical(@nodes, old @nodes)
+  claim every other: Name {
+    other == name or identical(@groups.get(other), (old @groups).get(other))
   }
 
   if @groups.has(name) { fail :declared_twice(name) }
@@ -122,7 +189,8 @@ fn Plan.check_declared(self, names: [Name]) fails Problem<Name> {
 
 fn Plan.with_dependencies(self, members: [Name]) -> List<Name> {
   proved require every member in members { @nodes.has(member) }
-  claim is_closed(@nodes, result)
+  claim is_closed(@nodes, result) and is_in_order(@nodes, result)
+  claim is_only_for(@nodes, result, members)
   claim every member in members { result.has(member) }
 
   var found = Set.of(members), at = 0
@@ -130,6 +198,10 @@ fn Plan.with_dependencies(self, members: [Name]) -> List<Name> {
     invariant every each in found { @nodes.has(each) }
     invariant every member in members { found.has(member) }
     invariant at <= found.size
+    invariant every each in found {
+      members.has(each) or any user in found { @nodes[user].needs.has(each) }
+    }
+
     invariant every done in 0..at {
       every need in @nodes[found.key_at(done)].needs { found.has(need) }
     }
