@@ -6,7 +6,7 @@
 
 pub module
 
-import ./facts { is_part_of, is_superseded }
+import ./facts { Fact, is_part_of, is_superseded }
 import ./newest { Changes, Newest }
 import ./plan { is_closed }
 import ./visible { Visible }
@@ -47,6 +47,8 @@ pub type Graph<Name: Key + Copy + Owned, Value: Equal + Owned, Failure: Copy + O
 }
   claim @newest.is_at_rest()
   claim every _, group in @visible.groups { is_closed(@newest.nodes, group.covers) }
+  // A group shows the newest values as soon as all of its own are known.
+  claim @visible.is_caught_up(@newest.facts)
 
 // Makes a graph, and returns it with its first work. An input that isn't given here holds up
 // whatever depends on it until it's set.
@@ -57,7 +59,7 @@ pub fn Graph.start(
   var changes = Changes<Name, Value> {}
   var shown = Visible<Name, Value>.new(declared)
   var sought = Newest<Name, Value, Failure>.new(declared.nodes, edit changes)
-  first = finish(edit sought, edit shown, changes)
+  first = finish(edit sought, edit shown, changes, proof_only(sought.facts))
   var graph = Graph<Name, Value, Failure> { newest: sought, visible: shown }
   second = graph.set_all(inputs)
   (
@@ -91,8 +93,9 @@ pub fn Graph.set_all(edit self, take inputs: List<(Name, Value)>) -> Work<Name, 
   }
 
   var changes = Changes<Name, Value> {}
+  spec before = @newest.facts
   @newest.set(@checked_inputs(inputs), edit changes)
-  finish(edit @newest, edit @visible, changes)
+  finish(edit @newest, edit @visible, changes, proof_only(before))
 }
 
 // Takes the answer to a request, even one that was canceled. It's used if it's the first answer for
@@ -109,7 +112,7 @@ pub fn Graph.reply(
 
   var changes = Changes<Name, Value> {}
   @newest.answer(request, Frozen.of(value), edit changes)
-  finish(edit @newest, edit @visible, changes)
+  finish(edit @newest, edit @visible, changes, proof_only(@newest.facts))
 }
 
 // Takes the news that a request failed. It's ignored if the request had ended or been canceled.
@@ -125,7 +128,7 @@ pub fn Graph.reply_failed(
 
   var changes = Changes<Name, Value> {}
   @newest.record_failure(request, failure, edit changes)
-  finish(edit @newest, edit @visible, changes)
+  finish(edit @newest, edit @visible, changes, proof_only(@newest.facts))
 }
 
 // Asks again for whatever has failed among a group's members and what they depend on.
@@ -136,12 +139,21 @@ pub fn Graph.retry(edit self, name: Name) -> Work<Name, Value> fails Problem<Nam
   group = @visible.groups.get(name) else fail :not_a_group(name)
   var changes = Changes<Name, Value> {}
   @newest.retry(group.covers, edit changes)
-  finish(edit @newest, edit @visible, changes)
+  finish(edit @newest, edit @visible, changes, proof_only(@newest.facts))
 }
 
 pub fn Graph.view(self, name: Name) -> View<Name, Value, Failure> fails Problem<Name> {
   claim succeeds == @visible.groups.has(name)
   claim if succeeds { identical(result.shown, @visible.groups[name].shown) }
+
+  // It's current exactly when all of its values are known, and then those are what it shows.
+  claim if succeeds {
+    covers = @visible.groups[name].covers
+    result.is_current == (every covered in covers { @newest.facts.has(covered) })
+      and if result.is_current {
+        result.shown is some(shown) and shown.is_taken_from(@newest.facts, covers)
+      }
+  }
 
   group = @visible.groups.get(name) else fail :not_a_group(name)
   var pending = List<Name>(), failed = List<(Name, Failure)>(), blocked = List<Name>()
@@ -196,11 +208,14 @@ fn finish<Name: Key + Copy + Owned, Value: Equal + Owned, Failure: Copy + Owned>
   edit sought: Newest<Name, Value, Failure>,
   edit shown: Visible<Name, Value>,
   take begun: Changes<Name, Value>,
+  before: ProofOnly<Map<Name, Fact<Name, Value>>>,
 ) -> Work<Name, Value> {
+  proved require shown.is_caught_up(before) and begun.leads(before, sought.facts)
   proved require sought.is_under_way(begun)
   proved require every _, group in shown.groups { is_closed(sought.nodes, group.covers) }
   claim sought.is_at_rest() and identical(sought.nodes, old sought.nodes)
   claim is_part_of(old sought.facts, sought.facts) and shown.follows(old shown, sought.facts)
+  claim shown.is_caught_up(sought.facts)
   claim every request in result.cancel { sought.has_no_use_for(request) }
   claim if (old begun).is_empty() {
     identical(sought, old sought) and identical(shown, old shown) and result.is_empty()
@@ -208,7 +223,7 @@ fn finish<Name: Key + Copy + Owned, Value: Equal + Owned, Failure: Copy + Owned>
 
   var changes = begun
   sought.advance(shown, edit changes)
-  redraw = shown.catch_up(sought.facts, changes)
+  redraw = shown.catch_up(sought.facts, changes, before)
   Work { cancel: changes.canceled, start: changes.started, redraw }
 }
 

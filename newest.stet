@@ -86,6 +86,7 @@ internal fn Newest.new(
 ) -> Newest<Name, Value, Failure> {
   proved require is_wired(nodes) and changes.is_new()
   claim result.is_under_way(changes) and identical(result.nodes, old nodes)
+  claim result.facts.is_empty()
 
   var unknown_needs = Map<Name, Set<Name>>()
   for name, node in nodes {
@@ -114,9 +115,10 @@ internal fn Newest.set(
   inputs: Map<Name, Frozen<Value>>,
   edit changes: Changes<Name, Value>,
 ) {
-  proved require @is_at_rest() and changes.is_new()
+  proved require @is_at_rest() and changes.is_empty()
   proved require every name, _ in inputs { @nodes.has(name) and @nodes[name].is_input }
   claim @is_under_way(changes) and identical(@nodes, old @nodes)
+  claim changes.leads(old @facts, @facts)
   claim every name, value in inputs { @facts.has(name) and @facts[name].value == value }
   claim every name, fact in old @facts {
     if @nodes[name].is_input and not inputs.has(name) { identical(@facts.get(name), some(fact)) }
@@ -124,6 +126,7 @@ internal fn Newest.set(
 
   for name, value in inputs {
     invariant @is_at_rest() and changes.is_new() and identical(@nodes, old @nodes)
+    invariant changes.leads(old @facts, @facts) and changes.learned.is_empty()
     invariant every each, wanted in inputs {
       _rest.has(each) or not @facts.has(each) or @facts[each].value == wanted
     }
@@ -137,6 +140,7 @@ internal fn Newest.set(
 
   for name, value in inputs {
     invariant @is_under_way(changes) and identical(@nodes, old @nodes)
+    invariant changes.leads(old @facts, @facts)
     invariant every each, wanted in inputs {
       if @facts.has(each) { @facts[each].value == wanted } else { _rest.has(each) }
     }
@@ -229,6 +233,7 @@ fn Newest.forget(edit self, input: Name, edit changes: Changes<Name, Value>) {
   proved require @is_at_rest() and changes.is_new() and @nodes.has(input) and @nodes[input].is_input
   claim @is_at_rest() and changes.is_new() and identical(@nodes, old @nodes)
   claim is_part_of(@facts, old @facts) and not @facts.has(input)
+  claim adds_difference(changes.forgotten, old changes.forgotten, old @facts, @facts)
   claim every name, _ in old @facts {
     if @nodes[name].is_input and name != input { @facts.has(name) }
   }
@@ -236,6 +241,7 @@ fn Newest.forget(edit self, input: Name, edit changes: Changes<Name, Value>) {
   var stale: List<Name> = [input]
   while stale.pop() is some(name) {
     invariant changes.is_new() and is_part_of(@facts, old @facts)
+    invariant adds_difference(changes.forgotten, old changes.forgotten, old @facts, @facts)
     invariant every each, _ in old @facts {
       if @nodes[each].is_input and each != input { @facts.has(each) }
     }
@@ -311,6 +317,7 @@ fn Newest.learn(edit self, fact: Fact<Name, Value>, edit changes: Changes<Name, 
   }
 
   claim @is_under_way(changes) and identical(@nodes, old @nodes)
+  claim changes.learned == old changes.learned + [fact.name]
   claim every other: Name {
     identical(
       @facts.get(other),
@@ -387,6 +394,7 @@ internal fn Newest.advance(
 ) {
   proved require @is_under_way(changes)
   claim @is_at_rest() and identical(@nodes, old @nodes) and is_part_of(old @facts, @facts)
+  claim adds_difference(changes.learned, old changes.learned, @facts, old @facts)
   claim every request in changes.canceled { @has_no_use_for(request) }
   claim if (old changes.ready).is_empty() {
     identical(self, old self) and identical(changes, old changes)
@@ -396,6 +404,7 @@ internal fn Newest.advance(
     invariant @is_under_way(changes)
       and identical(@nodes, old @nodes)
       and is_part_of(old @facts, @facts)
+    invariant adds_difference(changes.learned, old changes.learned, @facts, old @facts)
     invariant if (old changes.ready).is_empty() {
       identical(self, old self) and identical(changes, old changes)
     }
@@ -492,6 +501,33 @@ internal spec fn Changes.is_empty(self) -> Bool {
     and @forgotten.is_empty()
     and @learned.is_empty()
     and @failed_or_retried.is_empty()
+}
+
+// `forgotten` and `learned` say how the first facts became the second, and each lists a name once.
+internal spec fn Changes.leads(
+  self,
+  before: Map<Name, Fact<Name, Value>>,
+  after: Map<Name, Fact<Name, Value>>,
+) -> Bool {
+  every name: Name {
+    lost = @forgotten.count_of(name)
+    gained = @learned.count_of(name)
+    lost <= Int(before.has(name))
+      and Int(after.has(name)) == Int(before.has(name)) - lost + gained
+      and (lost > 0 or gained > 0 or identical(after.get(name), before.get(name)))
+  }
+}
+
+// The list has gained each name that's in `more` and not in `fewer`, once.
+spec fn adds_difference<Name: Key + Copy + Owned, Value: Equal + Owned>(
+  names: [Name],
+  before: [Name],
+  more: Map<Name, Fact<Name, Value>>,
+  fewer: Map<Name, Fact<Name, Value>>,
+) -> Bool {
+  every name: Name {
+    names.count_of(name) == before.count_of(name) + Int(more.has(name) and not fewer.has(name))
+  }
 }
 
 internal spec fn Changes.is_new(self) -> Bool { @ready.is_empty() and @canceled.is_empty() }

@@ -34,6 +34,10 @@ internal type Visible<Name: Key + Copy + Owned, Value: Equal + Owned> {
   // The groups that cover each value.
   covered_by: Map<Name, List<Name>>,
 }
+  claim is_index(@covered_by, @groups)
+  claim every _, group in @groups {
+    if group.shown is some(shown) { shown.has_exactly(group.covers) }
+  }
 
 // Starts with no value known, so only a group with no members is complete.
 internal fn Visible.new(plan: Plan<Name>) -> Visible<Name, Value> fails Problem<Name> {
@@ -43,12 +47,39 @@ internal fn Visible.new(plan: Plan<Name>) -> Visible<Name, Value> fails Problem<
     }
   }
 
+  claim if succeeds {
+    every name, _ in plan.groups { result.groups.has(name) }
+  }
+
+  claim if succeeds { result.is_caught_up(Map()) }
+
   var groups = Map<Name, Group<Name, Value>>(), covered_by = Map<Name, List<Name>>()
   for name, _ in plan.nodes { covered_by[name] = [] }
   for group, covers in plan.groups {
+    invariant every name: Name { covered_by.has(name) == plan.nodes.has(name) }
+    invariant every name: Name {
+      groups.has(name) == (plan.groups.has(name) and not _rest.has(name))
+    }
+
+    invariant is_index(covered_by, groups)
+    invariant every name, made in groups {
+      made.covers == plan.groups[name]
+        and made.unknown == made.covers.size
+        and (made.shown is not none) == made.covers.is_empty()
+        and if made.shown is some(empty) { empty.facts.is_empty() }
+    }
+
     shown = if covers.is_empty() { Snapshot<Name, Value> { facts: Frozen.of(Map()) } } else { none }
     groups[group] = Group { covers, unknown: covers.size, shown }
-    for name in covers { covered_by[name].push(group) }
+    spec before = covered_by
+    for at, name in covers {
+      invariant every each: Name { covered_by.has(each) == before.has(each) }
+      invariant every each, names in covered_by {
+        names == if covers[..at].has(each) { before[each] + [group] } else { before[each] }
+      }
+
+      covered_by[name].push(group)
+    }
   }
 
   for name, node in plan.nodes {
@@ -81,30 +112,68 @@ internal fn Visible.catch_up(
   edit self,
   facts: Map<Name, Fact<Name, Value>>,
   changes: Changes<Name, Value>,
+  before: ProofOnly<Map<Name, Fact<Name, Value>>>,
 ) -> List<Name> {
+  proved require @is_caught_up(before) and changes.leads(before, facts)
   proved require is_consistent(facts)
   proved require every _, group in @groups { covers_arguments(group.covers, facts) }
-  claim @follows(old self, facts)
+  claim @follows(old self, facts) and @is_caught_up(facts)
   claim if changes.is_empty() { identical(self, old self) and result.is_empty() }
 
   var touched = Set<Name>()
-  for name in changes.forgotten {
+  for at, name in changes.forgotten {
     invariant @shows_the_same(old self)
+    invariant every each, group in @groups {
+      lost = group.count_among(changes.forgotten[..at])
+      group.unknown == (old @groups)[each].unknown + lost and (lost == 0 or touched.has(each))
+    }
+
     invariant if changes.is_empty() { identical(self, old self) and touched.is_empty() }
 
     @count_unknown(name, 1, edit touched)
   }
 
-  for name in changes.learned {
+  for at, name in changes.learned {
     invariant @shows_the_same(old self)
+    invariant every each, group in @groups {
+      lost = group.count_among(changes.forgotten)
+      gained = group.count_among(changes.learned[..at])
+      group.unknown == (old @groups)[each].unknown + lost - gained
+        and (lost + gained == 0 or touched.has(each))
+    }
+
     invariant if changes.is_empty() { identical(self, old self) and touched.is_empty() }
 
     @count_unknown(name, -1, edit touched)
   }
 
-  for name in changes.failed_or_retried { touched.extend(@covered_by[name]) }
+  prove every _, group in @groups { group.unknown == count_missing(group.covers, facts) } by {
+    count_follows_changes(group.covers, changes, before, facts)
+  }
+
+  prove every each, group in @groups {
+    touched.has(each) or every name in group.covers {
+      not changes.forgotten.has(name) and not changes.learned.has(name)
+    }
+  }
+
+  prove every each, group in @groups {
+    touched.has(each) or every name in group.covers { identical(facts.get(name), before.get(name)) }
+  }
+
+  prove every each, group in @groups { touched.has(each) or identical(group, (old @groups)[each]) }
+  prove every each, group in @groups { touched.has(each) or group.is_caught_up(facts) }
+  spec counted = touched
+  for name in changes.failed_or_retried {
+    invariant every each in counted { touched.has(each) }
+
+    touched.extend(@covered_by[name])
+  }
+
   for name in touched {
     invariant @follows(old self, facts)
+    invariant every _, group in @groups { group.unknown == count_missing(group.covers, facts) }
+    invariant every each, group in @groups { _rest.has(each) or group.is_caught_up(facts) }
     invariant if changes.is_empty() { identical(self, old self) }
 
     edit group = @groups[name]
@@ -116,9 +185,25 @@ internal fn Visible.catch_up(
 
 fn Visible.count_unknown(edit self, name: Name, more: Int, edit touched: Set<Name>) {
   claim @shows_the_same(old self)
+  claim every each, group in @groups {
+    group.unknown == (old @groups)[each].unknown + if group.covers.has(name) { more } else { 0 }
+  }
 
-  for group in @covered_by[name] {
+  claim every each: Name {
+    touched.has(each)
+      == ((old touched).has(each) or (@groups.has(each) and @groups[each].covers.has(name)))
+  }
+
+  for at, group in @covered_by[name] {
     invariant @shows_the_same(old self)
+    invariant every each, counted in @groups {
+      counted.unknown
+        == (old @groups)[each].unknown + if @covered_by[name][..at].has(each) { more } else { 0 }
+    }
+
+    invariant every each: Name {
+      touched.has(each) == ((old touched).has(each) or @covered_by[name][..at].has(each))
+    }
 
     @groups[group].unknown += more
     touched.add(group)
@@ -130,7 +215,7 @@ fn snapshot<Name: Key + Copy + Owned, Value: Equal + Owned>(
   covers: [Name],
 ) -> Snapshot<Name, Value> {
   proved require is_consistent(facts) and covers_arguments(covers, facts)
-  claim result.is_taken_from(facts, covers)
+  claim result.is_taken_from(facts, covers) and result.has_exactly(covers)
 
   var chosen = Map<Name, Fact<Name, Value>>()
   for at, name in covers {
@@ -161,7 +246,51 @@ internal spec fn Visible.follows(
     }
 }
 
-spec fn Snapshot.is_taken_from(self, facts: Map<Name, Fact<Name, Value>>, covers: [Name]) -> Bool {
+// Each group knows how many of its values these facts lack, and shows them if it lacks none.
+internal spec fn Visible.is_caught_up(self, facts: Map<Name, Fact<Name, Value>>) -> Bool {
+  every _, group in @groups { group.is_caught_up(facts) }
+}
+
+spec fn Group.is_caught_up(self, facts: Map<Name, Fact<Name, Value>>) -> Bool {
+  @unknown == count_missing(@covers, facts)
+    and if @unknown == 0 {
+      @shown is some(shown) and shown.is_taken_from(facts, @covers)
+    }
+}
+
+spec fn count_missing<Name: Key + Copy + Owned, Value: Equal + Owned>(
+  covers: [Name],
+  facts: Map<Name, Fact<Name, Value>>,
+) -> Int {
+  covers.count(name => not facts.has(name))
+}
+
+spec fn Group.count_among(self, names: [Name]) -> Int { names.count(name => @covers.has(name)) }
+
+// `covered_by` lists each group once under each value that it covers, and nowhere else.
+spec fn is_index<Name: Key + Copy + Owned, Value: Equal + Owned>(
+  covered_by: Map<Name, List<Name>>,
+  groups: Map<Name, Group<Name, Value>>,
+) -> Bool {
+  (every name, names in covered_by {
+    names.all_distinct(each => each)
+      and every each in names { groups.has(each) and groups[each].covers.has(name) }
+  })
+    and every each, group in groups {
+      group.covers.all_distinct(name => name)
+        and every name in group.covers { covered_by.has(name) and covered_by[name].has(each) }
+    }
+}
+
+spec fn Snapshot.has_exactly(self, covers: [Name]) -> Bool {
+  every name: Name { @facts.has(name) == covers.has(name) }
+}
+
+internal spec fn Snapshot.is_taken_from(
+  self,
+  facts: Map<Name, Fact<Name, Value>>,
+  covers: [Name],
+) -> Bool {
   is_part_of(@facts, facts) and every name in covers { @facts.has(name) }
 }
 
@@ -183,4 +312,32 @@ internal spec fn covers_arguments<Name: Key + Copy + Owned, Value: Equal + Owned
       every need, _ in facts[name].arguments.value { covers.has(need) }
     }
   }
+}
+
+// Counting what was forgotten and learned gives the same number as counting again would.
+proof fn count_follows_changes<Name: Key + Copy + Owned, Value: Equal + Owned>(
+  covers: [Name],
+  changes: Changes<Name, Value>,
+  before: Map<Name, Fact<Name, Value>>,
+  after: Map<Name, Fact<Name, Value>>,
+) {
+  require covers.all_distinct(name => name), changes.leads(before, after)
+  claim count_missing(covers, after)
+    == count_missing(covers, before)
+      + changes.forgotten.count(name => covers.has(name))
+      - changes.learned.count(name => covers.has(name))
+
+  if covers.last() is some(last) {
+    rest = covers[..covers.size - 1]
+    count_follows_changes(rest, changes, before, after)
+    count_with_one_more(changes.forgotten, covers)
+    count_with_one_more(changes.learned, covers)
+  }
+}
+
+proof fn count_with_one_more<Name: Exact>(names: [Name], covers: [Name]) {
+  require covers.all_distinct(name => name), covers.size > 0
+  claim names.count(name => covers.has(name))
+    == names.count(name => covers[..covers.size - 1].has(name))
+      + names.count_of(covers[covers.size - 1])
 }
