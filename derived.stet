@@ -75,7 +75,7 @@ pub fn Graph.start(
 // Changes one input. Giving it the value that it has does nothing.
 pub fn Graph.set(edit self, take name: Name, take value: Value) -> Work<Name, Value>
     fails Problem<Name> {
-  claim if succeeds { @follows(old self, result) } else { identical(self, old self) }
+  claim if succeeds { @follows(old self, result, none) } else { identical(self, old self) }
   claim if succeeds { @has_input(old name, old value) }
 
   @set_all([(name, value)])
@@ -85,7 +85,7 @@ pub fn Graph.set(edit self, take name: Name, take value: Value) -> Work<Name, Va
 // If a name is repeated, its last value counts.
 pub fn Graph.set_all(edit self, take inputs: List<(Name, Value)>) -> Work<Name, Value>
     fails Problem<Name> {
-  claim if succeeds { @follows(old self, result) } else { identical(self, old self) }
+  claim if succeeds { @follows(old self, result, none) } else { identical(self, old self) }
   claim if succeeds {
     every at, input in old inputs {
       if is_last_for_its_name(old inputs, at, (old inputs).size) { @has_input(input.0, input.1) }
@@ -93,9 +93,13 @@ pub fn Graph.set_all(edit self, take inputs: List<(Name, Value)>) -> Work<Name, 
   }
 
   var changes = Changes<Name, Value> {}
-  spec before = @newest.facts
+  spec before = @newest
   @newest.set(@checked_inputs(inputs), edit changes)
-  finish(edit @newest, edit @visible, changes, proof_only(before))
+  spec changed = @newest
+  spec canceled = changes.canceled
+  work = finish(edit @newest, edit @visible, changes, proof_only(before.facts))
+  proof @newest.asks_nothing_twice(before, changed, canceled, work.start)
+  work
 }
 
 // Takes the answer to a request, even one that was canceled. It's used if it's the first answer for
@@ -105,7 +109,7 @@ pub fn Graph.reply(
   request: Request<Name, Value>,
   take value: Value,
 ) -> Work<Name, Value> {
-  claim @follows(old self, result) and is_part_of(old @newest.facts, @newest.facts)
+  claim @follows(old self, result, request) and is_part_of(old @newest.facts, @newest.facts)
   claim if is_superseded(request.arguments, old @newest.facts) {
     identical(self, old self) and result.is_empty()
   }
@@ -121,7 +125,7 @@ pub fn Graph.reply_failed(
   request: Request<Name, Value>,
   take failure: Failure,
 ) -> Work<Name, Value> {
-  claim @follows(old self, result) and is_part_of(old @newest.facts, @newest.facts)
+  claim @follows(old self, result, request) and is_part_of(old @newest.facts, @newest.facts)
   claim if is_superseded(request.arguments, old @newest.facts) {
     identical(self, old self) and result.is_empty()
   }
@@ -133,7 +137,7 @@ pub fn Graph.reply_failed(
 
 // Asks again for whatever has failed among a group's members and what they depend on.
 pub fn Graph.retry(edit self, name: Name) -> Work<Name, Value> fails Problem<Name> {
-  claim if succeeds { @follows(old self, result) } else { identical(self, old self) }
+  claim if succeeds { @follows(old self, result, none) } else { identical(self, old self) }
   claim is_part_of(old @newest.facts, @newest.facts)
 
   group = @visible.groups.get(name) else fail :not_a_group(name)
@@ -211,12 +215,19 @@ fn finish<Name: Key + Copy + Owned, Value: Equal + Owned, Failure: Copy + Owned>
   before: ProofOnly<Map<Name, Fact<Name, Value>>>,
 ) -> Work<Name, Value> {
   proved require shown.is_caught_up(before) and begun.leads(before, sought.facts)
-  proved require sought.is_under_way(begun)
+  proved require sought.is_under_way(begun) and begun.started.is_empty()
   proved require every _, group in shown.groups { is_closed(sought.nodes, group.covers) }
   claim sought.is_at_rest() and identical(sought.nodes, old sought.nodes)
   claim is_part_of(old sought.facts, sought.facts) and shown.follows(old shown, sought.facts)
   claim shown.is_caught_up(sought.facts)
   claim every request in result.cancel { sought.has_no_use_for(request) }
+  claim sought.keeps_jobs(old sought, result.cancel)
+    and sought.has_started(old sought, result.start)
+  claim (old sought).adds_running(result.cancel, (old begun).canceled)
+  claim every request in result.start {
+    not (old shown).shows_answer(request.name, request.arguments)
+  }
+
   claim if (old begun).is_empty() {
     identical(sought, old sought) and identical(shown, old shown) and result.is_empty()
   }
@@ -229,11 +240,23 @@ fn finish<Name: Key + Copy + Owned, Value: Equal + Owned, Failure: Copy + Owned>
 
 // The definitions below are for claims, and are never compiled.
 
-// What every call keeps to. Each group stays as it was or moves to a complete set for the newest
-// inputs, and a request is canceled only if it's superseded or its answer is in hand.
-spec fn Graph.follows(self, before: Graph<Name, Value, Failure>, work: Work<Name, Value>) -> Bool {
+// What every call keeps to. `ended` is the request that the call is a reply to, if any.
+spec fn Graph.follows(
+  self,
+  before: Graph<Name, Value, Failure>,
+  work: Work<Name, Value>,
+  ended: Request<Name, Value>?,
+) -> Bool {
+  // Each group stays as it was, or moves to a complete set for the newest inputs.
   @visible.follows(before.visible, @newest.facts)
-    and every request in work.cancel { @newest.has_no_use_for(request) }
+    and @newest.is_told_by(before.newest, work.start, work.cancel, ended)
+    // A request is canceled only if it's superseded or its answer is in hand.
+    and (every request in work.cancel { @newest.has_no_use_for(request) })
+    // Nothing is requested if its answer was on the way, in hand or on show.
+    and every request in work.start {
+      not before.newest.expects_answer(request)
+        and not before.visible.shows_answer(request.name, request.arguments)
+    }
 }
 
 spec fn Graph.has_input(self, name: Name, value: Value) -> Bool {

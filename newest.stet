@@ -86,7 +86,7 @@ internal fn Newest.new(
 ) -> Newest<Name, Value, Failure> {
   proved require is_wired(nodes) and changes.is_new()
   claim result.is_under_way(changes) and identical(result.nodes, old nodes)
-  claim result.facts.is_empty()
+  claim result.facts.is_empty() and result.is_idle()
 
   var unknown_needs = Map<Name, Set<Name>>()
   for name, node in nodes {
@@ -119,6 +119,8 @@ internal fn Newest.set(
   proved require every name, _ in inputs { @nodes.has(name) and @nodes[name].is_input }
   claim @is_under_way(changes) and identical(@nodes, old @nodes)
   claim changes.leads(old @facts, @facts)
+  claim @keeps_jobs(old self, changes.canceled) and @has_no_new_job(old self)
+  claim (old self).is_running_all(changes.canceled)
   claim every name, value in inputs { @facts.has(name) and @facts[name].value == value }
   claim every name, fact in old @facts {
     if @nodes[name].is_input and not inputs.has(name) { identical(@facts.get(name), some(fact)) }
@@ -141,6 +143,8 @@ internal fn Newest.set(
   for name, value in inputs {
     invariant @is_under_way(changes) and identical(@nodes, old @nodes)
     invariant changes.leads(old @facts, @facts)
+    invariant @keeps_jobs(old self, changes.canceled) and @has_no_new_job(old self)
+    invariant (old self).is_running_all(changes.canceled)
     invariant every each, wanted in inputs {
       if @facts.has(each) { @facts[each].value == wanted } else { _rest.has(each) }
     }
@@ -167,6 +171,9 @@ internal fn Newest.answer(
     identical(self, old self) and identical(changes, old changes)
   }
 
+  claim @is_told_by(old self, [], changes.canceled, request)
+  claim @keeps_other_jobs(old self, request.name)
+
   edit job = @jobs.get(request.name) else return
   if job.state is :answered(_) or not job.is_for(request) { return }
   if job.state is :running(id) and id != request.id {
@@ -191,6 +198,9 @@ internal fn Newest.record_failure(
     identical(self, old self) and identical(changes, old changes)
   }
 
+  claim @is_told_by(old self, [], changes.canceled, request)
+  claim @keeps_other_jobs(old self, request.name)
+
   edit job = @jobs.get(request.name) else return
   if job.state is :running(id) and id == request.id and job.is_for(request) {
     job.state = :failed(failure)
@@ -202,8 +212,11 @@ internal fn Newest.record_failure(
 internal fn Newest.retry(edit self, names: [Name], edit changes: Changes<Name, Value>) {
   proved require @is_at_rest() and changes.is_new()
   claim @is_under_way(changes) and identical(@nodes, old @nodes) and identical(@facts, old @facts)
+  claim @has_no_new_job(old self) and changes.canceled.is_empty()
+  claim every name, job in old @jobs { @has_job(name, job) or job.state is :failed(_) }
 
   for name in names {
+    invariant every each, job in old @jobs { @has_job(each, job) or job.state is :failed(_) }
     invariant @is_under_way(changes) and changes.canceled.is_empty()
     invariant every each: Name {
       if changes.ready.has(each) { not @jobs.has(each) }
@@ -318,6 +331,8 @@ fn Newest.learn(edit self, fact: Fact<Name, Value>, edit changes: Changes<Name, 
 
   claim @is_under_way(changes) and identical(@nodes, old @nodes)
   claim changes.learned == old changes.learned + [fact.name]
+  claim @keeps_jobs(old self, changes.canceled) and @has_no_new_job(old self)
+  claim (old self).adds_running(changes.canceled, old changes.canceled)
   claim every other: Name {
     identical(
       @facts.get(other),
@@ -359,6 +374,11 @@ fn Newest.learn(edit self, fact: Fact<Name, Value>, edit changes: Changes<Name, 
           or (users.has(each) and not _rest.has(each) and @unknown_needs[each].is_empty()))
     }
 
+    invariant (old self).adds_running(changes.canceled, old changes.canceled)
+    invariant every each, job in old @jobs {
+      @jobs.has(each) or job.state is not :running(_) or (old self).lists(changes.canceled, each)
+    }
+
     // Whatever is canceled here was asked for some other value of `name`.
     invariant every request in changes.canceled {
       (old self).has_no_use_for(request)
@@ -392,7 +412,13 @@ internal fn Newest.advance(
   visible: Visible<Name, Value>,
   edit changes: Changes<Name, Value>,
 ) {
-  proved require @is_under_way(changes)
+  proved require @is_under_way(changes) and changes.started.is_empty()
+  claim @keeps_jobs(old self, changes.canceled) and @has_started(old self, changes.started)
+  claim (old self).adds_running(changes.canceled, old changes.canceled)
+  claim every request in changes.started {
+    not visible.shows_answer(request.name, request.arguments)
+  }
+
   claim @is_at_rest() and identical(@nodes, old @nodes) and is_part_of(old @facts, @facts)
   claim adds_difference(changes.learned, old changes.learned, @facts, old @facts)
   claim every request in changes.canceled { @has_no_use_for(request) }
@@ -405,6 +431,12 @@ internal fn Newest.advance(
       and identical(@nodes, old @nodes)
       and is_part_of(old @facts, @facts)
     invariant adds_difference(changes.learned, old changes.learned, @facts, old @facts)
+    invariant @keeps_jobs(old self, changes.canceled) and @has_started(old self, changes.started)
+    invariant (old self).adds_running(changes.canceled, old changes.canceled)
+    invariant every request in changes.started {
+      not visible.shows_answer(request.name, request.arguments)
+    }
+
     invariant if (old changes.ready).is_empty() {
       identical(self, old self) and identical(changes, old changes)
     }
@@ -421,23 +453,63 @@ internal fn Newest.advance(
       other == name or changes.ready.has(other) or @is_attended_to(other)
     }
 
-    if not @jobs.has(name) {
-      arguments = @arguments_of(name)
-      if visible.recall(name, arguments) is some(fact) {
-        @jobs[name] = Job { arguments, state: :answered(fact) }
-      } else {
-        @jobs[name] = Job { arguments, state: :running(@next_id) }
-        changes.started.push(Request.new(@next_id, name, arguments))
-        @next_id += 1
-      }
-    }
-
+    if not @jobs.has(name) { @add_job(name, visible, edit changes) }
     prove @is_sound(changes)
     prove every other, _ in @nodes {
       other == name or changes.ready.has(other) or @is_attended_to(other)
     }
 
-    if @jobs[name].state is :answered(fact) { @learn(fact, edit changes) }
+    prove @keeps_jobs(old self, changes.canceled) and @has_started(old self, changes.started)
+    if @jobs[name].state is :answered(fact) {
+      spec unlearned = self
+      spec canceled = changes.canceled
+      @learn(fact, edit changes)
+      prove is_part_of(unlearned.facts, @facts)
+      proof learning_keeps_account(
+        old self,
+        unlearned,
+        self,
+        changes.started,
+        old changes.canceled,
+        canceled,
+        changes.canceled,
+      )
+    }
+  }
+}
+
+// Takes an answer that a group shows for a ready value, or else requests one.
+fn Newest.add_job(
+  edit self,
+  name: Name,
+  visible: Visible<Name, Value>,
+  edit changes: Changes<Name, Value>,
+) {
+  proved require @nodes.has(name) and not @nodes[name].is_input
+  proved require not @jobs.has(name) and not @facts.has(name)
+  proved require every need in @nodes[name].needs { @facts.has(need) }
+  claim @jobs.has(name) and agrees(@jobs[name].arguments, @facts)
+  claim @keeps_other_jobs(old self, name)
+
+  claim if @jobs[name].state is :answered(_) {
+    @next_id == old @next_id and identical(changes.started, old changes.started)
+  } else {
+    changes.started.last() is some(request)
+      and identical(changes.started, old changes.started + [request])
+      and request.name == name
+      and request.id == old @next_id
+      and @next_id == request.id + 1
+      and @is_running(request)
+      and not visible.shows_answer(name, request.arguments)
+  }
+
+  arguments = @arguments_of(name)
+  if visible.recall(name, arguments) is some(fact) {
+    @jobs[name] = Job { arguments, state: :answered(fact) }
+  } else {
+    @jobs[name] = Job { arguments, state: :running(@next_id) }
+    changes.started.push(Request.new(@next_id, name, arguments))
+    @next_id += 1
   }
 }
 
@@ -472,6 +544,122 @@ internal spec fn Newest.has_no_use_for(self, request: Request<Name, Value>) -> B
     or (@jobs.has(request.name)
       and @jobs[request.name].state is :answered(_)
       and identical(@jobs[request.name].arguments, request.arguments))
+}
+
+// The graph is waiting for this request's reply.
+internal spec fn Newest.is_running(self, request: Request<Name, Value>) -> Bool {
+  @jobs.has(request.name)
+    and @jobs[request.name].state is :running(id)
+    and id == request.id
+    and identical(@jobs[request.name].arguments, request.arguments)
+}
+
+// An answer to this question is on the way or in hand.
+internal spec fn Newest.expects_answer(self, request: Request<Name, Value>) -> Bool {
+  @jobs.has(request.name)
+    and @jobs[request.name].state is not :failed(_)
+    and @jobs[request.name].arguments == request.arguments
+}
+
+// A program that makes these starts and cancellations is then running just the requests that the
+// graph is waiting for, if it was before.
+internal spec fn Newest.is_told_by(
+  self,
+  before: Newest<Name, Value, Failure>,
+  started: [Request<Name, Value>],
+  canceled: [Request<Name, Value>],
+  ended: Request<Name, Value>?,
+) -> Bool {
+  @gives_next_ids(before, started)
+    and (every request in started { @is_running(request) and agrees(request.arguments, @facts) })
+    and (every request in canceled { before.is_running(request) and not @is_running(request) })
+    and (every name, job in @jobs {
+      if job.state is :running(_) { before.has_job(name, job) or @lists(started, name) }
+    })
+    and every name, job in before.jobs {
+      if job.state is :running(id) {
+        @has_job(name, job)
+          or before.lists(canceled, name)
+          or (ended is some(request) and request.name == name and request.id == id)
+      }
+    }
+}
+
+spec fn Newest.has_job(self, name: Name, job: Job<Name, Value, Failure>) -> Bool {
+  @jobs.has(name) and identical(@jobs[name], job)
+}
+
+spec fn Newest.gives_next_ids(
+  self,
+  before: Newest<Name, Value, Failure>,
+  started: [Request<Name, Value>],
+) -> Bool {
+  @next_id == before.next_id + started.size
+    and every at, request in started { request.id == before.next_id + at }
+}
+
+// Each value but this one has the job that it had.
+spec fn Newest.keeps_other_jobs(self, before: Newest<Name, Value, Failure>, name: Name) -> Bool {
+  every other: Name {
+    other == name or identical(@jobs.get(other), before.jobs.get(other))
+  }
+}
+
+internal spec fn Newest.is_idle(self) -> Bool { @jobs.is_empty() }
+
+// The list has the request that's running for this value.
+spec fn Newest.lists(self, requests: [Request<Name, Value>], name: Name) -> Bool {
+  any request in requests { request.name == name and @is_running(request) }
+}
+
+// A job is only dropped if it's superseded, and if its request was running, that's canceled.
+internal spec fn Newest.keeps_jobs(
+  self,
+  before: Newest<Name, Value, Failure>,
+  canceled: [Request<Name, Value>],
+) -> Bool {
+  every name, job in before.jobs {
+    @has_job(name, job)
+      or (is_superseded(job.arguments, @facts)
+        and (job.state is not :running(_) or before.lists(canceled, name)))
+  }
+}
+
+internal spec fn Newest.has_no_new_job(self, before: Newest<Name, Value, Failure>) -> Bool {
+  @next_id == before.next_id and every name, job in @jobs { before.has_job(name, job) }
+}
+
+// These are all the requests that have begun to run. They're for the newest values, and take the
+// next ids.
+internal spec fn Newest.has_started(
+  self,
+  before: Newest<Name, Value, Failure>,
+  started: [Request<Name, Value>],
+) -> Bool {
+  @gives_next_ids(before, started)
+    and (every request in started { @is_running(request) and agrees(request.arguments, @facts) })
+    and (every request in started {
+      not before.jobs.has(request.name)
+        or is_superseded(before.jobs[request.name].arguments, @facts)
+    })
+    and every name, job in @jobs {
+      job.state is :answered(_) or before.has_job(name, job) or @lists(started, name)
+    }
+}
+
+internal spec fn Newest.is_running_all(self, requests: [Request<Name, Value>]) -> Bool {
+  every request in requests { @is_running(request) }
+}
+
+// The list goes on from the earlier one, with requests that are running.
+internal spec fn Newest.adds_running(
+  self,
+  requests: [Request<Name, Value>],
+  earlier: [Request<Name, Value>],
+) -> Bool {
+  earlier.size <= requests.size
+    and (every at, request in earlier { identical(requests[at], request) })
+    and every at in earlier.size..requests.size { @is_running(requests[at]) }
 }
 
 // What holds between the steps of a call.
@@ -547,5 +735,47 @@ spec fn lists_unknown_needs<Name: Key + Copy + Owned, Value: Equal + Owned>(
     unknown_needs.has(name) and every need: Name {
       unknown_needs[name].has(need) == (node.needs.has(need) and not facts.has(need))
     }
+  }
+}
+
+// Learning a value only drops jobs that were there before `advance`, since those that it has added
+// are for values that are known.
+proof fn learning_keeps_account<Name: Key + Copy + Owned, Value: Equal + Owned, Failure: Copy + Owned>(
+  first: Newest<Name, Value, Failure>,
+  before: Newest<Name, Value, Failure>,
+  after: Newest<Name, Value, Failure>,
+  started: [Request<Name, Value>],
+  canceled_first: [Request<Name, Value>],
+  canceled_before: [Request<Name, Value>],
+  canceled: [Request<Name, Value>],
+) {
+  require before.keeps_jobs(first, canceled_before), before.has_started(first, started)
+  require first.adds_running(canceled_before, canceled_first)
+  require is_part_of(before.facts, after.facts)
+  require after.keeps_jobs(before, canceled), after.has_no_new_job(before)
+  require before.adds_running(canceled, canceled_before)
+  require every request in canceled { after.has_no_use_for(request) }
+  claim after.keeps_jobs(first, canceled) and after.has_started(first, started)
+  claim first.adds_running(canceled, canceled_first)
+
+  prove every request in started { not is_superseded(request.arguments, after.facts) }
+  prove every request in started { after.is_running(request) }
+  prove every request in started { not after.has_no_use_for(request) }
+}
+
+// A request is for the newest values, so it can't repeat one that the new inputs superseded.
+internal proof fn Newest.asks_nothing_twice(
+  self,
+  before: Newest<Name, Value, Failure>,
+  changed: Newest<Name, Value, Failure>,
+  canceled: [Request<Name, Value>],
+  started: [Request<Name, Value>],
+) {
+  require changed.keeps_jobs(before, canceled), is_part_of(changed.facts, @facts)
+  require @has_started(changed, started)
+  claim every request in started { not before.expects_answer(request) }
+
+  prove every request in started {
+    not before.jobs.has(request.name) or is_superseded(before.jobs[request.name].arguments, @facts)
   }
 }

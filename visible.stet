@@ -96,6 +96,7 @@ internal fn Visible.recall(
   arguments: Arguments<Name, Value>,
 ) -> Fact<Name, Value>? {
   claim if result is some(fact) { fact.name == name and fact.arguments == arguments }
+  claim if result is none { not @shows_answer(name, arguments) }
 
   for group in @covered_by[name] {
     shown = @groups[group].shown else continue
@@ -249,6 +250,14 @@ internal spec fn Visible.follows(
 // Each group knows how many of its values these facts lack, and shows them if it lacks none.
 internal spec fn Visible.is_caught_up(self, facts: Map<Name, Fact<Name, Value>>) -> Bool {
   every _, group in @groups { group.is_caught_up(facts) }
+}
+
+internal spec fn Visible.shows_answer(self, name: Name, arguments: Arguments<Name, Value>) -> Bool {
+  any _, group in @groups {
+    group.shown is some(shown)
+      and shown.facts.has(name)
+      and shown.facts[name].arguments == arguments
+  }
 }
 
 spec fn Group.is_caught_up(self, facts: Map<Name, Fact<Name, Value>>) -> Bool {
