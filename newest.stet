@@ -5,6 +5,8 @@
 // second, values only go from unknown to known. So no request is ever started or canceled on the
 // strength of a value that's about to change.
 
+part newest_terms
+
 import ./facts {
   Arguments, Fact, Request, agrees, is_consistent, is_for_needs, is_part_of, is_superseded,
 }
@@ -520,262 +522,4 @@ fn Newest.arguments_of(self, name: Name) -> Arguments<Name, Value> {
   var known = Map<Name, Frozen<Value>>()
   for need in @nodes[name].needs { known[need] = @facts[need].value }
   Frozen.of(known)
-}
-
-// The definitions below are for claims, and are never compiled.
-
-// No value is waiting for a request that nobody has been asked to make.
-internal spec fn Newest.is_at_rest(self) -> Bool {
-  every name, _ in @nodes { @is_attended_to(name) }
-}
-
-// The value is an input, is known, lacks one of its needs, or has a request that's running or
-// failed.
-spec fn Newest.is_attended_to(self, name: Name) -> Bool {
-  @nodes[name].is_input
-    or @facts.has(name)
-    or not @unknown_needs[name].is_empty()
-    or (@jobs.has(name) and @jobs[name].state is not :answered(_))
-}
-
-// The request can't be for the newest inputs, or else its answer is already in hand.
-internal spec fn Newest.has_no_use_for(self, request: Request<Name, Value>) -> Bool {
-  is_superseded(request.arguments, @facts)
-    or (@jobs.has(request.name)
-      and @jobs[request.name].state is :answered(_)
-      and identical(@jobs[request.name].arguments, request.arguments))
-}
-
-// The graph is waiting for this request's reply.
-internal spec fn Newest.is_running(self, request: Request<Name, Value>) -> Bool {
-  @jobs.has(request.name)
-    and @jobs[request.name].state is :running(id)
-    and id == request.id
-    and identical(@jobs[request.name].arguments, request.arguments)
-}
-
-// An answer to this question is on the way or in hand.
-internal spec fn Newest.expects_answer(self, request: Request<Name, Value>) -> Bool {
-  @jobs.has(request.name)
-    and @jobs[request.name].state is not :failed(_)
-    and @jobs[request.name].arguments == request.arguments
-}
-
-// A program that makes these starts and cancellations is then running just the requests that the
-// graph is waiting for, if it was before.
-internal spec fn Newest.is_told_by(
-  self,
-  before: Newest<Name, Value, Failure>,
-  started: [Request<Name, Value>],
-  canceled: [Request<Name, Value>],
-  ended: Request<Name, Value>?,
-) -> Bool {
-  @gives_next_ids(before, started)
-    and (every request in started { @is_running(request) and agrees(request.arguments, @facts) })
-    and (every request in canceled { before.is_running(request) and not @is_running(request) })
-    and (every name, job in @jobs {
-      if job.state is :running(_) { before.has_job(name, job) or @lists(started, name) }
-    })
-    and every name, job in before.jobs {
-      if job.state is :running(id) {
-        @has_job(name, job)
-          or before.lists(canceled, name)
-          or (ended is some(request) and request.name == name and request.id == id)
-      }
-    }
-}
-
-spec fn Newest.has_job(self, name: Name, job: Job<Name, Value, Failure>) -> Bool {
-  @jobs.has(name) and identical(@jobs[name], job)
-}
-
-spec fn Newest.gives_next_ids(
-  self,
-  before: Newest<Name, Value, Failure>,
-  started: [Request<Name, Value>],
-) -> Bool {
-  @next_id == before.next_id + started.size
-    and every at, request in started { request.id == before.next_id + at }
-}
-
-// Each value but this one has the job that it had.
-spec fn Newest.keeps_other_jobs(self, before: Newest<Name, Value, Failure>, name: Name) -> Bool {
-  every other: Name {
-    other == name or identical(@jobs.get(other), before.jobs.get(other))
-  }
-}
-
-internal spec fn Newest.is_idle(self) -> Bool { @jobs.is_empty() }
-
-// The list has the request that's running for this value.
-spec fn Newest.lists(self, requests: [Request<Name, Value>], name: Name) -> Bool {
-  any request in requests { request.name == name and @is_running(request) }
-}
-
-// A job is only dropped if it's superseded, and if its request was running, that's canceled.
-internal spec fn Newest.keeps_jobs(
-  self,
-  before: Newest<Name, Value, Failure>,
-  canceled: [Request<Name, Value>],
-) -> Bool {
-  every name, job in before.jobs {
-    @has_job(name, job)
-      or (is_superseded(job.arguments, @facts)
-        and (job.state is not :running(_) or before.lists(canceled, name)))
-  }
-}
-
-internal spec fn Newest.has_no_new_job(self, before: Newest<Name, Value, Failure>) -> Bool {
-  @next_id == before.next_id and every name, job in @jobs { before.has_job(name, job) }
-}
-
-// These are all the requests that have begun to run. They're for the newest values, and take the
-// next ids.
-internal spec fn Newest.has_started(
-  self,
-  before: Newest<Name, Value, Failure>,
-  started: [Request<Name, Value>],
-) -> Bool {
-  @gives_next_ids(before, started)
-    and (every request in started { @is_running(request) and agrees(request.arguments, @facts) })
-    and (every request in started {
-      not before.jobs.has(request.name)
-        or is_superseded(before.jobs[request.name].arguments, @facts)
-    })
-    and every name, job in @jobs {
-      job.state is :answered(_) or before.has_job(name, job) or @lists(started, name)
-    }
-}
-
-internal spec fn Newest.is_running_all(self, requests: [Request<Name, Value>]) -> Bool {
-  every request in requests { @is_running(request) }
-}
-
-// The list goes on from the earlier one, with requests that are running.
-internal spec fn Newest.adds_running(
-  self,
-  requests: [Request<Name, Value>],
-  earlier: [Request<Name, Value>],
-) -> Bool {
-  earlier.size <= requests.size
-    and (every at, request in earlier { identical(requests[at], request) })
-    and every at in earlier.size..requests.size { @is_running(requests[at]) }
-}
-
-// What holds between the steps of a call.
-internal spec fn Newest.is_under_way(self, changes: Changes<Name, Value>) -> Bool {
-  @is_sound(changes)
-    and every name, _ in @nodes { changes.ready.has(name) or @is_attended_to(name) }
-}
-
-// Each ready value is queued once and really is ready, and no canceled request is of use.
-spec fn Newest.is_sound(self, changes: Changes<Name, Value>) -> Bool {
-  is_distinct(changes.ready)
-    and (every request in changes.canceled { @has_no_use_for(request) })
-    and every name: Name {
-      if changes.ready.has(name) {
-        @nodes.has(name)
-          and not @nodes[name].is_input
-          and not @facts.has(name)
-          and @unknown_needs[name].is_empty()
-      }
-    }
-}
-
-// Nothing has happened that a program or a reader would notice.
-internal spec fn Changes.is_empty(self) -> Bool {
-  @is_new()
-    and @started.is_empty()
-    and @forgotten.is_empty()
-    and @learned.is_empty()
-    and @failed_or_retried.is_empty()
-}
-
-// `forgotten` and `learned` say how the first facts became the second, and each lists a name once.
-internal spec fn Changes.leads(
-  self,
-  before: Map<Name, Fact<Name, Value>>,
-  after: Map<Name, Fact<Name, Value>>,
-) -> Bool {
-  every name: Name {
-    lost = @forgotten.count_of(name)
-    gained = @learned.count_of(name)
-    lost <= Int(before.has(name))
-      and Int(after.has(name)) == Int(before.has(name)) - lost + gained
-      and (lost > 0 or gained > 0 or identical(after.get(name), before.get(name)))
-  }
-}
-
-// The list has gained each name that's in `more` and not in `fewer`, once.
-spec fn adds_difference<Name: Key + Copy + Owned, Value: Equal + Owned>(
-  names: [Name],
-  before: [Name],
-  more: Map<Name, Fact<Name, Value>>,
-  fewer: Map<Name, Fact<Name, Value>>,
-) -> Bool {
-  every name: Name {
-    names.count_of(name) == before.count_of(name) + Int(more.has(name) and not fewer.has(name))
-  }
-}
-
-internal spec fn Changes.is_new(self) -> Bool { @ready.is_empty() and @canceled.is_empty() }
-
-spec fn is_distinct<Name: Key + Copy + Owned>(names: Deque<Name>) -> Bool {
-  every i in 0..names.size {
-    every j in 0..i { names[i] != names[j] }
-  }
-}
-
-spec fn lists_unknown_needs<Name: Key + Copy + Owned, Value: Equal + Owned>(
-  nodes: Map<Name, Node<Name>>,
-  facts: Map<Name, Fact<Name, Value>>,
-  unknown_needs: Map<Name, Set<Name>>,
-) -> Bool {
-  every name, node in nodes {
-    unknown_needs.has(name) and every need: Name {
-      unknown_needs[name].has(need) == (node.needs.has(need) and not facts.has(need))
-    }
-  }
-}
-
-// Learning a value only drops jobs that were there before `advance`, since those that it has added
-// are for values that are known.
-proof fn learning_keeps_account<Name: Key + Copy + Owned, Value: Equal + Owned, Failure: Copy + Owned>(
-  first: Newest<Name, Value, Failure>,
-  before: Newest<Name, Value, Failure>,
-  after: Newest<Name, Value, Failure>,
-  started: [Request<Name, Value>],
-  canceled_first: [Request<Name, Value>],
-  canceled_before: [Request<Name, Value>],
-  canceled: [Request<Name, Value>],
-) {
-  require before.keeps_jobs(first, canceled_before), before.has_started(first, started)
-  require first.adds_running(canceled_before, canceled_first)
-  require is_part_of(before.facts, after.facts)
-  require after.keeps_jobs(before, canceled), after.has_no_new_job(before)
-  require before.adds_running(canceled, canceled_before)
-  require every request in canceled { after.has_no_use_for(request) }
-  claim after.keeps_jobs(first, canceled) and after.has_started(first, started)
-  claim first.adds_running(canceled, canceled_first)
-
-  prove every request in started { not is_superseded(request.arguments, after.facts) }
-  prove every request in started { after.is_running(request) }
-  prove every request in started { not after.has_no_use_for(request) }
-}
-
-// A request is for the newest values, so it can't repeat one that the new inputs superseded.
-internal proof fn Newest.asks_nothing_twice(
-  self,
-  before: Newest<Name, Value, Failure>,
-  changed: Newest<Name, Value, Failure>,
-  canceled: [Request<Name, Value>],
-  started: [Request<Name, Value>],
-) {
-  require changed.keeps_jobs(before, canceled), is_part_of(changed.facts, @facts)
-  require @has_started(changed, started)
-  claim every request in started { not before.expects_answer(request) }
-
-  prove every request in started {
-    not before.jobs.has(request.name) or is_superseded(before.jobs[request.name].arguments, @facts)
-  }
 }
