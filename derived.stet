@@ -76,7 +76,7 @@ pub fn Graph.start(
 pub fn Graph.set(edit self, take name: Name, take value: Value) -> Work<Name, Value>
     fails Problem<Name> {
   claim if succeeds { @follows(old self, result, none) } else { identical(self, old self) }
-  claim if succeeds { @has_input(old name, old value) }
+  claim if succeeds { @has_value(old name, old value) }
 
   @set_all([(name, value)])
 }
@@ -88,7 +88,7 @@ pub fn Graph.set_all(edit self, take inputs: List<(Name, Value)>) -> Work<Name, 
   claim if succeeds { @follows(old self, result, none) } else { identical(self, old self) }
   claim if succeeds {
     every at, input in old inputs {
-      if is_last_for_its_name(old inputs, at, (old inputs).size) { @has_input(input.0, input.1) }
+      if is_last_for_its_name(old inputs, at, (old inputs).size) { @has_value(input.0, input.1) }
     }
   }
 
@@ -114,9 +114,26 @@ pub fn Graph.reply(
     identical(self, old self) and result.is_empty()
   }
 
+  claim if (old @newest).awaits(request) {
+    @newest.has_answer(request.name, old value)
+  } else {
+    identical(self, old self) and result.is_empty()
+  }
+
+  // The answer for a value that's missing is never thrown away.
+  claim if (old @newest).lacks_just(request) { @has_value(request.name, old value) }
+
   var changes = Changes<Name, Value> {}
+  proof @newest.awaits_what_it_lacks(request)
   @newest.answer(request, Frozen.of(value), edit changes)
-  finish(edit @newest, edit @visible, changes, proof_only(@newest.facts))
+  spec answered = @newest
+  spec is_ready = not changes.ready.is_empty()
+  work = finish(edit @newest, edit @visible, changes, proof_only(@newest.facts))
+  proof if is_ready {
+    @newest.uses_answer(answered, work.cancel, request.name, old value)
+  }
+
+  work
 }
 
 // Takes the news that a request failed. It's ignored if the request had ended or been canceled.
@@ -130,6 +147,14 @@ pub fn Graph.reply_failed(
     identical(self, old self) and result.is_empty()
   }
 
+  claim if (old @newest).awaits(request) and (old @newest).running_id(request.name) == request.id {
+    identical(@newest.last_failure(request.name), some(old failure))
+  } else {
+    identical(self, old self) and result.is_empty()
+  }
+
+  claim result.start.is_empty() and result.cancel.is_empty()
+
   var changes = Changes<Name, Value> {}
   @newest.record_failure(request, failure, edit changes)
   finish(edit @newest, edit @visible, changes, proof_only(@newest.facts))
@@ -139,6 +164,10 @@ pub fn Graph.reply_failed(
 pub fn Graph.retry(edit self, name: Name) -> Work<Name, Value> fails Problem<Name> {
   claim if succeeds { @follows(old self, result, none) } else { identical(self, old self) }
   claim is_part_of(old @newest.facts, @newest.facts)
+  claim succeeds == @visible.groups.has(name)
+  claim if succeeds {
+    every covered in @visible.groups[name].covers { @newest.last_failure(covered) is none }
+  }
 
   group = @visible.groups.get(name) else fail :not_a_group(name)
   var changes = Changes<Name, Value> {}
@@ -228,6 +257,12 @@ fn finish<Name: Key + Copy + Owned, Value: Equal + Owned, Failure: Copy + Owned>
     not (old shown).shows_answer(request.name, request.arguments)
   }
 
+  claim if (old begun).ready.is_empty() {
+    identical(sought, old sought)
+      and result.start.is_empty()
+      and identical(result.cancel, (old begun).canceled)
+  }
+
   claim if (old begun).is_empty() {
     identical(sought, old sought) and identical(shown, old shown) and result.is_empty()
   }
@@ -250,6 +285,7 @@ spec fn Graph.follows(
   // Each group stays as it was, or moves to a complete set for the newest inputs.
   @visible.follows(before.visible, @newest.facts)
     and @newest.is_told_by(before.newest, work.start, work.cancel, ended)
+    and @newest.keeps_answers(before.newest)
     // A request is canceled only if it's superseded or its answer is in hand.
     and (every request in work.cancel { @newest.has_no_use_for(request) })
     // Nothing is requested if its answer was on the way, in hand or on show.
@@ -259,7 +295,7 @@ spec fn Graph.follows(
     }
 }
 
-spec fn Graph.has_input(self, name: Name, value: Value) -> Bool {
+spec fn Graph.has_value(self, name: Name, value: Value) -> Bool {
   @newest.facts.has(name) and @newest.facts[name].value.value == value
 }
 

@@ -75,7 +75,9 @@ internal type Newest<Name: Key + Copy + Owned, Value: Equal + Owned, Failure: Co
   claim every _, job in @jobs { not is_superseded(job.arguments, @facts) }
   claim every name, job in @jobs {
     if job.state is :answered(fact) {
-      fact.name == name and fact.arguments == job.arguments
+      fact.name == name
+        and fact.arguments == job.arguments
+        and if @facts.has(name) { identical(@facts[name], fact) }
     } else {
       not @facts.has(name)
     }
@@ -175,7 +177,15 @@ internal fn Newest.answer(
 
   claim @is_told_by(old self, [], changes.canceled, request)
   claim @keeps_other_jobs(old self, request.name)
+  claim if (old self).awaits(request) {
+    @has_answer(request.name, (old value).value)
+      and identical(@jobs[request.name].arguments, (old @jobs)[request.name].arguments)
+      and changes.ready.is_empty() != @knows_needs(request.name)
+  } else {
+    identical(self, old self) and identical(changes, old changes)
+  }
 
+  proof if @nodes.has(request.name) { @tracks_needs(request.name) }
   edit job = @jobs.get(request.name) else return
   if job.state is :answered(_) or not job.is_for(request) { return }
   if job.state is :running(id) and id != request.id {
@@ -201,7 +211,12 @@ internal fn Newest.record_failure(
   }
 
   claim @is_told_by(old self, [], changes.canceled, request)
-  claim @keeps_other_jobs(old self, request.name)
+  claim @keeps_other_jobs(old self, request.name) and changes.is_new()
+  claim if (old self).awaits(request) and (old self).running_id(request.name) == request.id {
+    identical(@last_failure(request.name), some(old failure))
+  } else {
+    identical(self, old self) and identical(changes, old changes)
+  }
 
   edit job = @jobs.get(request.name) else return
   if job.state is :running(id) and id == request.id and job.is_for(request) {
@@ -216,8 +231,10 @@ internal fn Newest.retry(edit self, names: [Name], edit changes: Changes<Name, V
   claim @is_under_way(changes) and identical(@nodes, old @nodes) and identical(@facts, old @facts)
   claim @has_no_new_job(old self) and changes.canceled.is_empty()
   claim every name, job in old @jobs { @has_job(name, job) or job.state is :failed(_) }
+  claim every name in names { @last_failure(name) is none }
 
-  for name in names {
+  for at, name in names {
+    invariant every each in names[..at] { @last_failure(each) is none }
     invariant every each, job in old @jobs { @has_job(each, job) or job.state is :failed(_) }
     invariant @is_under_way(changes) and changes.canceled.is_empty()
     invariant every each: Name {
@@ -325,7 +342,10 @@ fn Newest.learn(edit self, fact: Fact<Name, Value>, edit changes: Changes<Name, 
     and not changes.ready.has(fact.name)
   proved require is_for_needs(fact.arguments, @nodes[fact.name].needs)
     and agrees(fact.arguments, @facts)
-  proved require if @jobs.get(fact.name) is some(job) { job.state is :answered(_) }
+  proved require if @jobs.get(fact.name) is some(job) {
+    job.state is :answered(answer) and identical(answer, fact)
+  }
+
   proved require @is_sound(changes)
   proved require every other, _ in @nodes {
     other == fact.name or changes.ready.has(other) or @is_attended_to(other)

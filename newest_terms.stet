@@ -32,6 +32,46 @@ internal spec fn Newest.is_running(self, request: Request<Name, Value>) -> Bool 
     and identical(@jobs[request.name].arguments, request.arguments)
 }
 
+internal spec fn Newest.running_id(self, name: Name) -> Int? {
+  if @jobs.has(name) and @jobs[name].state is :running(id) { id } else { none }
+}
+
+// How this value's request failed, even if it's not yet known to be the one that's needed.
+internal spec fn Newest.last_failure(self, name: Name) -> Failure? {
+  if @jobs.has(name) and @jobs[name].state is :failed(failure) { failure } else { none }
+}
+
+internal spec fn Newest.has_answer(self, name: Name, value: Value) -> Bool {
+  @jobs.has(name) and @jobs[name].state is :answered(fact) and identical(fact.value.value, value)
+}
+
+// This question has been asked, may still be of use, and has no answer yet.
+internal spec fn Newest.awaits(self, request: Request<Name, Value>) -> Bool {
+  @jobs.has(request.name)
+    and @jobs[request.name].state is not :answered(_)
+    and @jobs[request.name].arguments == request.arguments
+}
+
+internal spec fn Newest.knows_needs(self, name: Name) -> Bool {
+  @nodes.has(name) and every need in @nodes[name].needs { @facts.has(need) }
+}
+
+// The request is for a derived value that's unknown, and has the newest values of all its needs.
+internal spec fn Newest.lacks_just(self, request: Request<Name, Value>) -> Bool {
+  @nodes.has(request.name)
+    and not @nodes[request.name].is_input
+    and not @facts.has(request.name)
+    and is_for_needs(request.arguments, @nodes[request.name].needs)
+    and agrees(request.arguments, @facts)
+}
+
+// An answer that's in hand stays there until it's superseded.
+internal spec fn Newest.keeps_answers(self, before: Newest<Name, Value, Failure>) -> Bool {
+  every name, job in before.jobs {
+    if job.state is :answered(_) { @has_job(name, job) or is_superseded(job.arguments, @facts) }
+  }
+}
+
 // An answer to this question is on the way or in hand.
 internal spec fn Newest.expects_answer(self, request: Request<Name, Value>) -> Bool {
   @jobs.has(request.name)
@@ -256,4 +296,41 @@ internal proof fn Newest.asks_nothing_twice(
   prove every request in started {
     not before.jobs.has(request.name) or is_superseded(before.jobs[request.name].arguments, @facts)
   }
+}
+
+proof fn Newest.tracks_needs(self, name: Name) {
+  require @nodes.has(name)
+  claim @unknown_needs[name].is_empty() == @knows_needs(name)
+
+  unknown = @unknown_needs[name]
+  prove unknown.is_empty() or unknown.has(unknown.key_at(0))
+}
+
+internal proof fn Newest.awaits_what_it_lacks(self, request: Request<Name, Value>) {
+  require @is_at_rest()
+  claim if @lacks_just(request) { @awaits(request) and @knows_needs(request.name) }
+
+  if @lacks_just(request) {
+    @tracks_needs(request.name)
+    prove @jobs.has(request.name) and agrees(@jobs[request.name].arguments, @facts)
+  }
+}
+
+// Once a value's needs are known, nothing later in the call can supersede its answer.
+internal proof fn Newest.uses_answer(
+  self,
+  answered: Newest<Name, Value, Failure>,
+  canceled: [Request<Name, Value>],
+  name: Name,
+  value: Value,
+) {
+  require answered.has_answer(name, value), answered.knows_needs(name)
+  require @is_at_rest(), identical(@nodes, answered.nodes), is_part_of(answered.facts, @facts)
+  require @keeps_jobs(answered, canceled)
+  claim @has_answer(name, value) and @facts.has(name) and identical(@facts[name].value.value, value)
+
+  prove agrees(answered.jobs[name].arguments, @facts)
+  prove @has_job(name, answered.jobs[name])
+
+  @tracks_needs(name)
 }
