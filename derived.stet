@@ -8,7 +8,7 @@ pub module
 
 import ./facts { Fact, is_part_of, is_superseded }
 import ./newest { Changes, Newest }
-import ./plan { is_closed }
+import ./plan { Node, is_closed }
 import ./visible { Visible }
 
 pub type Plan<Name: Key + Copy + Owned> = plan.Plan<Name>
@@ -56,12 +56,38 @@ pub fn Graph.start(
   declared: Plan<Name>,
   take inputs: List<(Name, Value)>,
 ) -> (Graph<Name, Value, Failure>, Work<Name, Value>) fails Problem<Name> {
+  claim succeeds == (declared.groups_every_value() and names_inputs(old inputs, declared.nodes))
+  claim if succeeds {
+    result.0.is_made_from(declared) and result.0.has_values(old inputs)
+  }
+
+  claim if succeeds {
+    every name, node in declared.nodes {
+      if node.is_input and not mentions(old inputs, name) { not result.0.newest.facts.has(name) }
+    }
+  }
+
+  claim if succeeds {
+    result.0.newest.has_only_started(result.1.start) and result.1.cancel.is_empty()
+  }
+
+  claim if succeeds {
+    every name, _ in declared.groups { result.1.redraw.has(name) }
+  }
+
   var changes = Changes<Name, Value> {}
   var shown = Visible<Name, Value>.new(declared)
   var sought = Newest<Name, Value, Failure>.new(declared.nodes, edit changes)
   first = finish(edit sought, edit shown, changes, proof_only(sought.facts))
   var graph = Graph<Name, Value, Failure> { newest: sought, visible: shown }
+  spec unset = graph.newest
+  prove unset.has_only_started(first.start)
+  prove every name, node in declared.nodes {
+    if node.is_input { not unset.facts.has(name) }
+  }
+
   second = graph.set_all(inputs)
+  proof graph.newest.goes_on_starting(unset, first.start, second.start, second.cancel)
   (
     graph,
     Work {
@@ -76,7 +102,9 @@ pub fn Graph.start(
 pub fn Graph.set(edit self, take name: Name, take value: Value) -> Work<Name, Value>
     fails Problem<Name> {
   claim if succeeds { @follows(old self, result, none) } else { identical(self, old self) }
+  claim succeeds == (@newest.nodes.has(old name) and @newest.nodes[old name].is_input)
   claim if succeeds { @has_value(old name, old value) }
+  claim @keeps_inputs(old self, [(old name, old value)])
 
   @set_all([(name, value)])
 }
@@ -86,10 +114,18 @@ pub fn Graph.set(edit self, take name: Name, take value: Value) -> Work<Name, Va
 pub fn Graph.set_all(edit self, take inputs: List<(Name, Value)>) -> Work<Name, Value>
     fails Problem<Name> {
   claim if succeeds { @follows(old self, result, none) } else { identical(self, old self) }
+  claim succeeds == names_inputs(old inputs, @newest.nodes)
   claim if succeeds {
-    every at, input in old inputs {
-      if is_last_for_its_name(old inputs, at, (old inputs).size) { @has_value(input.0, input.1) }
-    }
+    @has_values(old inputs) and @keeps_inputs(old self, old inputs)
+  }
+
+  claim if succeeds {
+    every request in result.cancel { is_superseded(request.arguments, @newest.facts) }
+  }
+
+  // Setting inputs for the first time forgets nothing.
+  claim if every input in old inputs { not (old @newest.facts).has(input.0) } {
+    is_part_of(old @newest.facts, @newest.facts)
   }
 
   var changes = Changes<Name, Value> {}
@@ -110,6 +146,7 @@ pub fn Graph.reply(
   take value: Value,
 ) -> Work<Name, Value> {
   claim @follows(old self, result, request) and is_part_of(old @newest.facts, @newest.facts)
+  claim @newest.has_same_inputs(old @newest)
   claim if is_superseded(request.arguments, old @newest.facts) {
     identical(self, old self) and result.is_empty()
   }
@@ -143,6 +180,7 @@ pub fn Graph.reply_failed(
   take failure: Failure,
 ) -> Work<Name, Value> {
   claim @follows(old self, result, request) and is_part_of(old @newest.facts, @newest.facts)
+  claim @newest.has_same_inputs(old @newest)
   claim if is_superseded(request.arguments, old @newest.facts) {
     identical(self, old self) and result.is_empty()
   }
@@ -163,7 +201,7 @@ pub fn Graph.reply_failed(
 // Asks again for whatever has failed among a group's members and what they depend on.
 pub fn Graph.retry(edit self, name: Name) -> Work<Name, Value> fails Problem<Name> {
   claim if succeeds { @follows(old self, result, none) } else { identical(self, old self) }
-  claim is_part_of(old @newest.facts, @newest.facts)
+  claim is_part_of(old @newest.facts, @newest.facts) and @newest.has_same_inputs(old @newest)
   claim succeeds == @visible.groups.has(name)
   claim if succeeds {
     every covered in @visible.groups[name].covers { @newest.last_failure(covered) is none }
@@ -214,6 +252,11 @@ pub fn Graph.view(self, name: Name) -> View<Name, Value, Failure> fails Problem<
 
 fn Graph.checked_inputs(self, take inputs: List<(Name, Value)>) -> Map<Name, Frozen<Value>>
     fails Problem<Name> {
+  claim succeeds == names_inputs(old inputs, @newest.nodes)
+  claim if succeeds {
+    every name, _ in result { mentions(old inputs, name) }
+  }
+
   claim if succeeds {
     every name, _ in result { @newest.nodes.has(name) and @newest.nodes[name].is_input }
   }
@@ -248,7 +291,7 @@ fn finish<Name: Key + Copy + Owned, Value: Equal + Owned, Failure: Copy + Owned>
   proved require every _, group in shown.groups { is_closed(sought.nodes, group.covers) }
   claim sought.is_at_rest() and identical(sought.nodes, old sought.nodes)
   claim is_part_of(old sought.facts, sought.facts) and shown.follows(old shown, sought.facts)
-  claim shown.is_caught_up(sought.facts)
+  claim shown.is_caught_up(sought.facts) and sought.has_same_inputs(old sought)
   claim every request in result.cancel { sought.has_no_use_for(request) }
   claim sought.keeps_jobs(old sought, result.cancel)
     and sought.has_started(old sought, result.start)
@@ -282,8 +325,9 @@ spec fn Graph.follows(
   work: Work<Name, Value>,
   ended: Request<Name, Value>?,
 ) -> Bool {
-  // Each group stays as it was, or moves to a complete set for the newest inputs.
-  @visible.follows(before.visible, @newest.facts)
+  identical(@newest.nodes, before.newest.nodes)
+    // Each group stays as it was, or moves to a complete set for the newest inputs.
+    and @visible.follows(before.visible, @newest.facts)
     and @newest.is_told_by(before.newest, work.start, work.cancel, ended)
     and @newest.keeps_answers(before.newest)
     // A request is canceled only if it's superseded or its answer is in hand.
@@ -297,6 +341,45 @@ spec fn Graph.follows(
 
 spec fn Graph.has_value(self, name: Name, value: Value) -> Bool {
   @newest.facts.has(name) and @newest.facts[name].value.value == value
+}
+
+spec fn Graph.has_values(self, inputs: [(Name, Value)]) -> Bool {
+  every at, input in inputs {
+    if is_last_for_its_name(inputs, at, inputs.size) { @has_value(input.0, input.1) }
+  }
+}
+
+// Each input but these is as it was, whether set or not.
+spec fn Graph.keeps_inputs(
+  self,
+  before: Graph<Name, Value, Failure>,
+  changed: [(Name, Value)],
+) -> Bool {
+  every name, node in @newest.nodes {
+    if node.is_input and not mentions(changed, name) {
+      identical(@newest.facts.get(name), before.newest.facts.get(name))
+    }
+  }
+}
+
+spec fn Graph.is_made_from(self, declared: Plan<Name>) -> Bool {
+  identical(@newest.nodes, declared.nodes)
+    and (every name: Name { @visible.groups.has(name) == declared.groups.has(name) })
+    and every name, group in @visible.groups { group.covers == declared.groups[name] }
+}
+
+spec fn names_inputs<Name: Key + Copy + Owned, Value: Equal + Owned>(
+  inputs: [(Name, Value)],
+  nodes: Map<Name, Node<Name>>,
+) -> Bool {
+  every input in inputs { nodes.has(input.0) and nodes[input.0].is_input }
+}
+
+spec fn mentions<Name: Key + Copy + Owned, Value: Equal + Owned>(
+  inputs: [(Name, Value)],
+  name: Name,
+) -> Bool {
+  any input in inputs { input.0 == name }
 }
 
 spec fn Work.is_empty(self) -> Bool {

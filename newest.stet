@@ -90,7 +90,7 @@ internal fn Newest.new(
 ) -> Newest<Name, Value, Failure> {
   proved require is_wired(nodes) and changes.is_new()
   claim result.is_under_way(changes) and identical(result.nodes, old nodes)
-  claim result.facts.is_empty() and result.is_idle()
+  claim result.facts.is_empty() and result.is_new()
 
   var unknown_needs = Map<Name, Set<Name>>()
   for name, node in nodes {
@@ -126,9 +126,8 @@ internal fn Newest.set(
   claim @keeps_jobs(old self, changes.canceled) and @has_no_new_job(old self)
   claim (old self).is_running_all(changes.canceled)
   claim every name, value in inputs { @facts.has(name) and @facts[name].value == value }
-  claim every name, fact in old @facts {
-    if @nodes[name].is_input and not inputs.has(name) { identical(@facts.get(name), some(fact)) }
-  }
+  claim @has_same_inputs_apart_from(old self, inputs)
+  claim if every name, _ in inputs { not (old @facts).has(name) } { is_part_of(old @facts, @facts) }
 
   for name, value in inputs {
     invariant @is_at_rest() and changes.is_new() and identical(@nodes, old @nodes)
@@ -137,8 +136,9 @@ internal fn Newest.set(
       _rest.has(each) or not @facts.has(each) or @facts[each].value == wanted
     }
 
-    invariant every each, fact in old @facts {
-      if @nodes[each].is_input and not inputs.has(each) { identical(@facts.get(each), some(fact)) }
+    invariant @has_same_inputs_apart_from(old self, inputs)
+    invariant if every each, _ in inputs { not (old @facts).has(each) } {
+      is_part_of(old @facts, @facts)
     }
 
     if @facts.get(name) is some(fact) and fact.value != value { @forget(name, edit changes) }
@@ -153,8 +153,9 @@ internal fn Newest.set(
       if @facts.has(each) { @facts[each].value == wanted } else { _rest.has(each) }
     }
 
-    invariant every each, fact in old @facts {
-      if @nodes[each].is_input and not inputs.has(each) { identical(@facts.get(each), some(fact)) }
+    invariant @has_same_inputs_apart_from(old self, inputs)
+    invariant if every each, _ in inputs { not (old @facts).has(each) } {
+      is_part_of(old @facts, @facts)
     }
 
     if not @facts.has(name) { @learn(Fact.of_input(name, value), edit changes) }
@@ -443,6 +444,7 @@ internal fn Newest.advance(
 
   claim @is_at_rest() and identical(@nodes, old @nodes) and is_part_of(old @facts, @facts)
   claim adds_difference(changes.learned, old changes.learned, @facts, old @facts)
+  claim @has_same_inputs(old self)
   claim every request in changes.canceled { @has_no_use_for(request) }
   claim if (old changes.ready).is_empty() {
     identical(self, old self) and identical(changes, old changes)
@@ -453,6 +455,7 @@ internal fn Newest.advance(
       and identical(@nodes, old @nodes)
       and is_part_of(old @facts, @facts)
     invariant adds_difference(changes.learned, old changes.learned, @facts, old @facts)
+    invariant @has_same_inputs(old self)
     invariant @keeps_jobs(old self, changes.canceled) and @has_started(old self, changes.started)
     invariant (old self).adds_running(changes.canceled, old changes.canceled)
     invariant every request in changes.started {

@@ -123,7 +123,35 @@ spec fn Newest.keeps_other_jobs(self, before: Newest<Name, Value, Failure>, name
   }
 }
 
-internal spec fn Newest.is_idle(self) -> Bool { @jobs.is_empty() }
+internal spec fn Newest.is_new(self) -> Bool { @jobs.is_empty() and @next_id == 1 }
+
+// These are the only requests that the graph has made. They're all running, for the newest values.
+internal spec fn Newest.has_only_started(self, started: [Request<Name, Value>]) -> Bool {
+  @next_id == 1 + started.size
+    and (every at, request in started { request.id == 1 + at })
+    and (every request in started { @is_running(request) and agrees(request.arguments, @facts) })
+    and every name, job in @jobs {
+      if job.state is :running(_) { @lists(started, name) }
+    }
+}
+
+internal spec fn Newest.has_same_inputs(self, before: Newest<Name, Value, Failure>) -> Bool {
+  every name, node in @nodes {
+    if node.is_input { identical(@facts.get(name), before.facts.get(name)) }
+  }
+}
+
+internal spec fn Newest.has_same_inputs_apart_from(
+  self,
+  before: Newest<Name, Value, Failure>,
+  changed: Map<Name, Frozen<Value>>,
+) -> Bool {
+  every name, node in @nodes {
+    if node.is_input and not changed.has(name) {
+      identical(@facts.get(name), before.facts.get(name))
+    }
+  }
+}
 
 // The list has the request that's running for this value.
 spec fn Newest.lists(self, requests: [Request<Name, Value>], name: Name) -> Bool {
@@ -333,4 +361,23 @@ internal proof fn Newest.uses_answer(
   prove @has_job(name, answered.jobs[name])
 
   @tracks_needs(name)
+}
+
+// The requests that needed no input aren't disturbed when the first inputs are set.
+internal proof fn Newest.goes_on_starting(
+  self,
+  unset: Newest<Name, Value, Failure>,
+  first: [Request<Name, Value>],
+  second: [Request<Name, Value>],
+  canceled: [Request<Name, Value>],
+) {
+  require unset.has_only_started(first), is_part_of(unset.facts, @facts)
+  require @is_told_by(unset, second, canceled, none)
+  require every request in canceled { is_superseded(request.arguments, @facts) }
+  claim canceled.is_empty() and @has_only_started(first + second)
+
+  prove every request in canceled { unset.lists(first, request.name) }
+  prove every request in canceled { agrees(request.arguments, unset.facts) }
+  prove canceled.is_empty() or not is_superseded(canceled[0].arguments, @facts)
+  prove every request in first { @is_running(request) }
 }

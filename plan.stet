@@ -81,6 +81,13 @@ spec fn is_only_for<Name: Key + Copy + Owned>(
   }
 }
 
+// Each derived value is a member of some group, or is needed by one.
+internal spec fn Plan.groups_every_value(self) -> Bool {
+  every name, node in @nodes {
+    node.is_input or any _, covers in @groups { covers.has(name) }
+  }
+}
+
 // The plan has one more value than before, and the rest is declared as it was.
 spec fn Plan.adds(self, before: Plan<Name>, name: Name) -> Bool {
   identical(@groups, before.groups)

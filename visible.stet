@@ -52,6 +52,7 @@ internal fn Visible.new(plan: Plan<Name>) -> Visible<Name, Value> fails Problem<
   }
 
   claim if succeeds { result.is_caught_up(Map()) }
+  claim succeeds == plan.groups_every_value()
 
   var groups = Map<Name, Group<Name, Value>>(), covered_by = Map<Name, List<Name>>()
   for name, _ in plan.nodes { covered_by[name] = [] }
@@ -83,6 +84,7 @@ internal fn Visible.new(plan: Plan<Name>) -> Visible<Name, Value> fails Problem<
   }
 
   for name, node in plan.nodes {
+    prove covered_by[name].is_empty() or plan.groups[covered_by[name][0]].has(name)
     if not node.is_input and covered_by[name].is_empty() { fail :in_no_group(name) }
   }
 
