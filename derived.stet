@@ -8,7 +8,7 @@ pub module
 
 import ./facts { Fact, is_part_of, is_superseded }
 import ./newest { Changes, Newest }
-import ./plan { Node, is_closed }
+import ./plan { Node, is_closed, is_in_order }
 import ./visible { Visible }
 
 pub type Plan<Name: Key + Copy + Owned> = plan.Plan<Name>
@@ -46,7 +46,9 @@ pub type Graph<Name: Key + Copy + Owned, Value: Equal + Owned, Failure: Copy + O
   visible: Visible<Name, Value>,
 }
   claim @newest.is_at_rest()
-  claim every _, group in @visible.groups { is_closed(@newest.nodes, group.covers) }
+  claim every _, group in @visible.groups {
+    is_closed(@newest.nodes, group.covers) and is_in_order(@newest.nodes, group.covers)
+  }
   // A group shows the newest values as soon as all of its own are known.
   claim @visible.is_caught_up(@newest.facts)
 
@@ -226,6 +228,21 @@ pub fn Graph.view(self, name: Name) -> View<Name, Value, Failure> fails Problem<
       }
   }
 
+  // Each value that it lacks is in one list, and no other value is in any.
+  claim if succeeds {
+    every each: Name {
+      times_listed(each, result.pending, result.failed, result.blocked)
+        == Int(@visible.groups[name].covers.has(each) and not @newest.facts.has(each))
+    }
+  }
+
+  claim if succeeds { @explains(result.pending, result.failed, result.blocked) }
+
+  // A reader who's told to wait is never waiting for nothing.
+  claim if succeeds and not result.pending.is_empty() {
+    @newest.running_id(result.pending[0]) is not none
+  }
+
   group = @visible.groups.get(name) else fail :not_a_group(name)
   var pending = List<Name>(), failed = List<(Name, Failure)>(), blocked = List<Name>()
   if group.unknown == 0 {
@@ -233,7 +250,18 @@ pub fn Graph.view(self, name: Name) -> View<Name, Value, Failure> fails Problem<
   }
 
   var stuck = Set<Name>()
-  for covered in group.covers {
+  for at, covered in group.covers {
+    invariant every each: Name {
+      times_listed(each, pending, failed, blocked)
+        == Int(group.covers[..at].has(each) and not @newest.facts.has(each))
+    }
+
+    invariant every each: Name { stuck.has(each) == is_stuck(each, failed, blocked) }
+    invariant @explains(pending, failed, blocked)
+
+    prove not group.covers[..at].has(covered)
+    prove every need in @newest.nodes[covered].needs { group.covers[..at].has(need) }
+    proof @newest.attends_to(covered)
     if @newest.facts.has(covered) { continue }
     node = @newest.nodes[covered]
     if @newest.failure(covered) is some(failure) {
@@ -380,6 +408,42 @@ spec fn mentions<Name: Key + Copy + Owned, Value: Equal + Owned>(
   name: Name,
 ) -> Bool {
   any input in inputs { input.0 == name }
+}
+
+// Each value is in its list for the right reason.
+spec fn Graph.explains(self, pending: [Name], failed: [(Name, Failure)], blocked: [Name]) -> Bool {
+  (every at, name in pending {
+    @newest.nodes.has(name)
+      and (every need in @newest.nodes[name].needs {
+        @newest.facts.has(need) or pending[..at].has(need)
+      })
+      and if @newest.knows_needs(name) { @newest.running_id(name) is not none }
+  })
+    and (every entry in failed {
+      @newest.knows_needs(entry.0) and identical(@newest.last_failure(entry.0), some(entry.1))
+    })
+    and every name in blocked {
+      @newest.nodes.has(name)
+        and (@newest.nodes[name].is_input
+          or any need in @newest.nodes[name].needs { is_stuck(need, failed, blocked) })
+    }
+}
+
+spec fn is_stuck<Name: Exact, Failure: Exact>(
+  name: Name,
+  failed: [(Name, Failure)],
+  blocked: [Name],
+) -> Bool {
+  failed.count(entry => entry.0 == name) + blocked.count_of(name) > 0
+}
+
+spec fn times_listed<Name: Exact, Failure: Exact>(
+  name: Name,
+  pending: [Name],
+  failed: [(Name, Failure)],
+  blocked: [Name],
+) -> Int {
+  pending.count_of(name) + failed.count(entry => entry.0 == name) + blocked.count_of(name)
 }
 
 spec fn Work.is_empty(self) -> Bool {

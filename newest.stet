@@ -257,7 +257,10 @@ internal fn Newest.retry(edit self, names: [Name], edit changes: Changes<Name, V
 // Why this value can't be had for the newest inputs. While one of its needs is unknown, a failure
 // may be about some other request, so it doesn't count.
 internal fn Newest.failure(self, name: Name) -> Failure? {
+  claim identical(result, if @knows_needs(name) { @last_failure(name) } else { none })
+
   job = try @jobs.get(name)
+  proof @tracks_needs(name)
   if job.state is :failed(failure) and @unknown_needs[name].is_empty() { failure } else { none }
 }
 

@@ -381,3 +381,14 @@ internal proof fn Newest.goes_on_starting(
   prove canceled.is_empty() or not is_superseded(canceled[0].arguments, @facts)
   prove every request in first { @is_running(request) }
 }
+
+internal proof fn Newest.attends_to(self, name: Name) {
+  require @is_at_rest(), @nodes.has(name)
+  claim @nodes[name].is_input
+    or @facts.has(name)
+    or not @knows_needs(name)
+    or @running_id(name) is not none
+    or @last_failure(name) is not none
+
+  @tracks_needs(name)
+}
