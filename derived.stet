@@ -6,7 +6,7 @@
 
 pub module
 
-import ./facts { Fact, is_part_of, is_superseded }
+import ./facts { is_part_of, is_superseded }
 import ./newest { Changes, Newest }
 import ./plan { Node, is_closed, is_in_order }
 import ./visible { Visible }
@@ -80,7 +80,7 @@ pub fn Graph.start(
   var changes = Changes<Name, Value> {}
   var shown = Visible<Name, Value>.new(declared)
   var sought = Newest<Name, Value, Failure>.new(declared.nodes, edit changes)
-  first = finish(edit sought, edit shown, changes, proof_only(sought.facts))
+  first = finish(edit sought, edit shown, changes, proof_only(sought))
   var graph = Graph<Name, Value, Failure> { newest: sought, visible: shown }
   spec unset = graph.newest
   prove unset.has_only_started(first.start)
@@ -131,12 +131,11 @@ pub fn Graph.set_all(edit self, take inputs: List<(Name, Value)>) -> Work<Name, 
   }
 
   var changes = Changes<Name, Value> {}
-  spec before = @newest
   @newest.set(@checked_inputs(inputs), edit changes)
   spec changed = @newest
   spec canceled = changes.canceled
-  work = finish(edit @newest, edit @visible, changes, proof_only(before.facts))
-  proof @newest.asks_nothing_twice(before, changed, canceled, work.start)
+  work = finish(edit @newest, edit @visible, changes, proof_only(old @newest))
+  proof @newest.asks_nothing_twice(old @newest, changed, canceled, work.start)
   work
 }
 
@@ -167,7 +166,7 @@ pub fn Graph.reply(
   @newest.answer(request, Frozen.of(value), edit changes)
   spec answered = @newest
   spec is_ready = not changes.ready.is_empty()
-  work = finish(edit @newest, edit @visible, changes, proof_only(@newest.facts))
+  work = finish(edit @newest, edit @visible, changes, proof_only(old @newest))
   proof if is_ready {
     @newest.uses_answer(answered, work.cancel, request.name, old value)
   }
@@ -197,7 +196,7 @@ pub fn Graph.reply_failed(
 
   var changes = Changes<Name, Value> {}
   @newest.record_failure(request, failure, edit changes)
-  finish(edit @newest, edit @visible, changes, proof_only(@newest.facts))
+  finish(edit @newest, edit @visible, changes, proof_only(old @newest))
 }
 
 // Asks again for whatever has failed among a group's members and what they depend on.
@@ -212,7 +211,7 @@ pub fn Graph.retry(edit self, name: Name) -> Work<Name, Value> fails Problem<Nam
   group = @visible.groups.get(name) else fail :not_a_group(name)
   var changes = Changes<Name, Value> {}
   @newest.retry(group.covers, edit changes)
-  finish(edit @newest, edit @visible, changes, proof_only(@newest.facts))
+  finish(edit @newest, edit @visible, changes, proof_only(old @newest))
 }
 
 pub fn Graph.view(self, name: Name) -> View<Name, Value, Failure> fails Problem<Name> {
@@ -312,9 +311,11 @@ fn finish<Name: Key + Copy + Owned, Value: Equal + Owned, Failure: Copy + Owned>
   edit sought: Newest<Name, Value, Failure>,
   edit shown: Visible<Name, Value>,
   take begun: Changes<Name, Value>,
-  before: ProofOnly<Map<Name, Fact<Name, Value>>>,
+  before: ProofOnly<Newest<Name, Value, Failure>>,
 ) -> Work<Name, Value> {
-  proved require shown.is_caught_up(before) and begun.leads(before, sought.facts)
+  proved require shown.is_caught_up(before.facts) and begun.leads(before.facts, sought.facts)
+  proved require identical(sought.nodes, before.nodes)
+  proved require sought.keeps_failures(before, begun.failed_or_retried)
   proved require sought.is_under_way(begun) and begun.started.is_empty()
   proved require every _, group in shown.groups { is_closed(sought.nodes, group.covers) }
   claim sought.is_at_rest() and identical(sought.nodes, old sought.nodes)
@@ -326,6 +327,12 @@ fn finish<Name: Key + Copy + Owned, Value: Equal + Owned, Failure: Copy + Owned>
   claim (old sought).adds_running(result.cancel, (old begun).canceled)
   claim every request in result.start {
     not (old shown).shows_answer(request.name, request.arguments)
+  }
+
+  claim every name, group in shown.groups {
+    result.redraw.has(name)
+      or (identical(group, (old shown).groups[name])
+        and sought.looks_the_same(before, group.covers))
   }
 
   claim if (old begun).ready.is_empty() {
@@ -340,7 +347,14 @@ fn finish<Name: Key + Copy + Owned, Value: Equal + Owned, Failure: Copy + Owned>
 
   var changes = begun
   sought.advance(shown, edit changes)
-  redraw = shown.catch_up(sought.facts, changes, before)
+  proof sought.goes_on_keeping_failures(before, old sought, changes)
+  redraw = shown.catch_up(sought.facts, changes, proof_only(before.facts))
+  prove every name, group in shown.groups {
+    if not redraw.has(name) { sought.looks_the_same(before, group.covers) }
+  } by {
+    sought.fails_the_same(before, group.covers, changes.failed_or_retried)
+  }
+
   Work { cancel: changes.canceled, start: changes.started, redraw }
 }
 
@@ -358,6 +372,12 @@ spec fn Graph.follows(
     and @visible.follows(before.visible, @newest.facts)
     and @newest.is_told_by(before.newest, work.start, work.cancel, ended)
     and @newest.keeps_answers(before.newest)
+    // A group is redrawn unless all that its view is made from is as it was.
+    and (every name, group in @visible.groups {
+      work.redraw.has(name)
+        or (identical(group, before.visible.groups[name])
+          and @newest.looks_the_same(before.newest, group.covers))
+    })
     // A request is canceled only if it's superseded or its answer is in hand.
     and (every request in work.cancel { @newest.has_no_use_for(request) })
     // Nothing is requested if its answer was on the way, in hand or on show.

@@ -10,7 +10,7 @@ part newest_terms
 import ./facts {
   Arguments, Fact, Request, agrees, is_consistent, is_for_needs, is_part_of, is_superseded,
 }
-import ./plan { Node, is_wired }
+import ./plan { Node, is_closed, is_wired }
 import ./visible { Visible }
 
 // A request that's still of use, and what has come of it.
@@ -122,7 +122,7 @@ internal fn Newest.set(
   proved require @is_at_rest() and changes.is_empty()
   proved require every name, _ in inputs { @nodes.has(name) and @nodes[name].is_input }
   claim @is_under_way(changes) and identical(@nodes, old @nodes)
-  claim changes.leads(old @facts, @facts)
+  claim changes.leads(old @facts, @facts) and @keeps_failures(old self, [])
   claim @keeps_jobs(old self, changes.canceled) and @has_no_new_job(old self)
   claim (old self).is_running_all(changes.canceled)
   claim every name, value in inputs { @facts.has(name) and @facts[name].value == value }
@@ -177,7 +177,7 @@ internal fn Newest.answer(
   }
 
   claim @is_told_by(old self, [], changes.canceled, request)
-  claim @keeps_other_jobs(old self, request.name)
+  claim @keeps_other_jobs(old self, request.name) and @keeps_failures(old self, [])
   claim if (old self).awaits(request) {
     @has_answer(request.name, (old value).value)
       and identical(@jobs[request.name].arguments, (old @jobs)[request.name].arguments)
@@ -213,6 +213,7 @@ internal fn Newest.record_failure(
 
   claim @is_told_by(old self, [], changes.canceled, request)
   claim @keeps_other_jobs(old self, request.name) and changes.is_new()
+  claim @keeps_failures(old self, changes.failed_or_retried)
   claim if (old self).awaits(request) and (old self).running_id(request.name) == request.id {
     identical(@last_failure(request.name), some(old failure))
   } else {
@@ -233,8 +234,10 @@ internal fn Newest.retry(edit self, names: [Name], edit changes: Changes<Name, V
   claim @has_no_new_job(old self) and changes.canceled.is_empty()
   claim every name, job in old @jobs { @has_job(name, job) or job.state is :failed(_) }
   claim every name in names { @last_failure(name) is none }
+  claim @keeps_failures(old self, changes.failed_or_retried)
 
   for at, name in names {
+    invariant every each, _ in old @jobs { @jobs.has(each) or changes.failed_or_retried.has(each) }
     invariant every each in names[..at] { @last_failure(each) is none }
     invariant every each, job in old @jobs { @has_job(each, job) or job.state is :failed(_) }
     invariant @is_under_way(changes) and changes.canceled.is_empty()

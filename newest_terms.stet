@@ -72,6 +72,41 @@ internal spec fn Newest.keeps_answers(self, before: Newest<Name, Value, Failure>
   }
 }
 
+// Apart from these values, nothing has newly failed, and a failure has only gone if it's superseded
+// or answered.
+internal spec fn Newest.keeps_failures(
+  self,
+  before: Newest<Name, Value, Failure>,
+  apart_from: [Name],
+) -> Bool {
+  (every name, job in @jobs {
+    if job.state is :failed(_) { apart_from.has(name) or before.has_job(name, job) }
+  })
+    and every name, job in before.jobs {
+      if job.state is :failed(_) {
+        apart_from.has(name)
+          or @has_job(name, job)
+          or is_superseded(job.arguments, @facts)
+          or (@jobs.has(name)
+            and @jobs[name].state is :answered(_)
+            and identical(@jobs[name].arguments, job.arguments))
+      }
+    }
+}
+
+// Each of these values is known, failed or neither, just as it was.
+internal spec fn Newest.looks_the_same(
+  self,
+  before: Newest<Name, Value, Failure>,
+  names: [Name],
+) -> Bool {
+  every name in names {
+    identical(@facts.get(name), before.facts.get(name))
+      and @knows_needs(name) == before.knows_needs(name)
+      and if @knows_needs(name) { identical(@last_failure(name), before.last_failure(name)) }
+  }
+}
+
 // An answer to this question is on the way or in hand.
 internal spec fn Newest.expects_answer(self, request: Request<Name, Value>) -> Bool {
   @jobs.has(request.name)
@@ -391,4 +426,42 @@ internal proof fn Newest.attends_to(self, name: Name) {
     or @last_failure(name) is not none
 
   @tracks_needs(name)
+}
+
+internal proof fn Newest.goes_on_keeping_failures(
+  self,
+  before: Newest<Name, Value, Failure>,
+  begun: Newest<Name, Value, Failure>,
+  changes: Changes<Name, Value>,
+) {
+  require begun.keeps_failures(before, changes.failed_or_retried), is_part_of(begun.facts, @facts)
+  require @keeps_jobs(begun, changes.canceled), @has_started(begun, changes.started)
+  claim @keeps_failures(before, changes.failed_or_retried)
+}
+
+// A failure that a reader is told of can't be superseded or answered unless some fact changes.
+internal proof fn Newest.fails_the_same(
+  self,
+  before: Newest<Name, Value, Failure>,
+  covers: [Name],
+  apart_from: [Name],
+) {
+  require @is_at_rest(), identical(@nodes, before.nodes), is_closed(@nodes, covers)
+  require @keeps_failures(before, apart_from)
+  require every name in covers {
+    identical(@facts.get(name), before.facts.get(name)) and not apart_from.has(name)
+  }
+
+  claim @looks_the_same(before, covers)
+
+  prove every name in covers { @knows_needs(name) == before.knows_needs(name) }
+  prove every name in covers {
+    if @knows_needs(name) and before.jobs.has(name) {
+      not is_superseded(before.jobs[name].arguments, @facts)
+    }
+  }
+
+  prove every name in covers { @unknown_needs[name].is_empty() == @knows_needs(name) } by {
+    @tracks_needs(name)
+  }
 }

@@ -121,6 +121,13 @@ internal fn Visible.catch_up(
   proved require is_consistent(facts)
   proved require every _, group in @groups { covers_arguments(group.covers, facts) }
   claim @follows(old self, facts) and @is_caught_up(facts)
+  claim every each, group in @groups {
+    result.has(each)
+      or (identical(group, (old @groups)[each]) and every name in group.covers {
+        identical(facts.get(name), before.get(name)) and not changes.failed_or_retried.has(name)
+      })
+  }
+
   claim if changes.is_empty() { identical(self, old self) and result.is_empty() }
 
   var touched = Set<Name>()
@@ -167,7 +174,12 @@ internal fn Visible.catch_up(
   prove every each, group in @groups { touched.has(each) or identical(group, (old @groups)[each]) }
   prove every each, group in @groups { touched.has(each) or group.is_caught_up(facts) }
   spec counted = touched
-  for name in changes.failed_or_retried {
+  for at, name in changes.failed_or_retried {
+    invariant every each, group in @groups {
+      touched.has(each)
+        or every done in 0..at { not group.covers.has(changes.failed_or_retried[done]) }
+    }
+
     invariant every each in counted { touched.has(each) }
 
     touched.extend(@covered_by[name])
@@ -175,6 +187,10 @@ internal fn Visible.catch_up(
 
   for name in touched {
     invariant @follows(old self, facts)
+    invariant every each, group in @groups {
+      touched.has(each) or identical(group, (old @groups)[each])
+    }
+
     invariant every _, group in @groups { group.unknown == count_missing(group.covers, facts) }
     invariant every each, group in @groups { _rest.has(each) or group.is_caught_up(facts) }
     invariant if changes.is_empty() { identical(self, old self) }
