@@ -3,11 +3,14 @@
 //
 // The graph never waits and reaches nothing outside. Each call that changes it returns the Work
 // that the program should do, and the program hands back each reply when it comes.
+//
+// Each call claims that it ends and doesn't panic. A `must` line here would say the same, but would
+// make each user's release prove the package again for its own types, which fails for floats.
 
 pub module
 
 import ./facts { is_part_of, is_superseded }
-import ./newest { Changes, Newest }
+import ./newest { Changes, Newest, take_id }
 import ./plan { Node, is_closed, is_in_order }
 import ./visible { Visible }
 
@@ -49,6 +52,7 @@ pub type Graph<Name: Key + Copy + Owned, Value: Equal + Owned, Failure: Copy + O
   claim every _, group in @visible.groups {
     is_closed(@newest.nodes, group.covers) and is_in_order(@newest.nodes, group.covers)
   }
+  claim @visible.indexes(@newest.nodes)
   // A group shows the newest values as soon as all of its own are known.
   claim @visible.is_caught_up(@newest.facts)
 
@@ -58,6 +62,8 @@ pub fn Graph.start(
   declared: Plan<Name>,
   take inputs: List<(Name, Value)>,
 ) -> (Graph<Name, Value, Failure>, Work<Name, Value>) fails Problem<Name> {
+  claim never panics except [take_id]
+  claim terminates
   claim succeeds == (declared.groups_every_value() and names_inputs(old inputs, declared.nodes))
   claim if succeeds {
     result.0.is_made_from(declared) and result.0.has_values(old inputs)
@@ -71,6 +77,10 @@ pub fn Graph.start(
 
   claim if succeeds {
     result.0.newest.has_only_started(result.1.start) and result.1.cancel.is_empty()
+  }
+
+  claim if succeeds {
+    every request in result.1.start { result.0.has_each_argument(request) }
   }
 
   claim if succeeds {
@@ -103,6 +113,8 @@ pub fn Graph.start(
 // Changes one input. Giving it the value that it has does nothing.
 pub fn Graph.set(edit self, take name: Name, take value: Value) -> Work<Name, Value>
     fails Problem<Name> {
+  claim never panics except [take_id]
+  claim terminates
   claim if succeeds { @follows(old self, result, none) } else { identical(self, old self) }
   claim succeeds == (@newest.nodes.has(old name) and @newest.nodes[old name].is_input)
   claim if succeeds { @has_value(old name, old value) }
@@ -115,6 +127,8 @@ pub fn Graph.set(edit self, take name: Name, take value: Value) -> Work<Name, Va
 // If a name is repeated, its last value counts.
 pub fn Graph.set_all(edit self, take inputs: List<(Name, Value)>) -> Work<Name, Value>
     fails Problem<Name> {
+  claim never panics except [take_id]
+  claim terminates
   claim if succeeds { @follows(old self, result, none) } else { identical(self, old self) }
   claim succeeds == names_inputs(old inputs, @newest.nodes)
   claim if succeeds {
@@ -146,6 +160,8 @@ pub fn Graph.reply(
   request: Request<Name, Value>,
   take value: Value,
 ) -> Work<Name, Value> {
+  claim never panics except [take_id]
+  claim terminates
   claim @follows(old self, result, request) and is_part_of(old @newest.facts, @newest.facts)
   claim @newest.has_same_inputs(old @newest)
   claim if is_superseded(request.arguments, old @newest.facts) {
@@ -180,6 +196,8 @@ pub fn Graph.reply_failed(
   request: Request<Name, Value>,
   take failure: Failure,
 ) -> Work<Name, Value> {
+  claim never panics except [take_id]
+  claim terminates
   claim @follows(old self, result, request) and is_part_of(old @newest.facts, @newest.facts)
   claim @newest.has_same_inputs(old @newest)
   claim if is_superseded(request.arguments, old @newest.facts) {
@@ -201,6 +219,8 @@ pub fn Graph.reply_failed(
 
 // Asks again for whatever has failed among a group's members and what they depend on.
 pub fn Graph.retry(edit self, name: Name) -> Work<Name, Value> fails Problem<Name> {
+  claim never panics except [take_id]
+  claim terminates
   claim if succeeds { @follows(old self, result, none) } else { identical(self, old self) }
   claim is_part_of(old @newest.facts, @newest.facts) and @newest.has_same_inputs(old @newest)
   claim succeeds == @visible.groups.has(name)
@@ -215,8 +235,15 @@ pub fn Graph.retry(edit self, name: Name) -> Work<Name, Value> fails Problem<Nam
 }
 
 pub fn Graph.view(self, name: Name) -> View<Name, Value, Failure> fails Problem<Name> {
+  claim never panics
+  claim terminates
   claim succeeds == @visible.groups.has(name)
   claim if succeeds { identical(result.shown, @visible.groups[name].shown) }
+
+  // Reading a member, or anything that one depends on, can't panic.
+  claim if succeeds and result.shown is some(shown) {
+    every each: Name { shown.has(each) == @visible.groups[name].covers.has(each) }
+  }
 
   // It's current exactly when all of its values are known, and then those are what it shows.
   claim if succeeds {
@@ -314,7 +341,8 @@ fn finish<Name: Key + Copy + Owned, Value: Equal + Owned, Failure: Copy + Owned>
   before: ProofOnly<Newest<Name, Value, Failure>>,
 ) -> Work<Name, Value> {
   proved require shown.is_caught_up(before.facts) and begun.leads(before.facts, sought.facts)
-  proved require identical(sought.nodes, before.nodes)
+  proved require identical(sought.nodes, before.nodes) and shown.indexes(sought.nodes)
+  proved require every name in begun.failed_or_retried { sought.nodes.has(name) }
   proved require sought.keeps_failures(before, begun.failed_or_retried)
   proved require sought.is_under_way(begun) and begun.started.is_empty()
   proved require every _, group in shown.groups { is_closed(sought.nodes, group.covers) }
@@ -371,6 +399,7 @@ spec fn Graph.follows(
     // Each group stays as it was, or moves to a complete set for the newest inputs.
     and @visible.follows(before.visible, @newest.facts)
     and @newest.is_told_by(before.newest, work.start, work.cancel, ended)
+    and (every request in work.start { @has_each_argument(request) })
     and @newest.keeps_answers(before.newest)
     // A group is redrawn unless all that its view is made from is as it was.
     and (every name, group in @visible.groups {
@@ -389,6 +418,13 @@ spec fn Graph.follows(
 
 spec fn Graph.has_value(self, name: Name, value: Value) -> Bool {
   @newest.facts.has(name) and @newest.facts[name].value.value == value
+}
+
+// `request.argument` takes each of the value's needs without a panic.
+spec fn Graph.has_each_argument(self, request: Request<Name, Value>) -> Bool {
+  @newest.nodes.has(request.name) and every need: Name {
+    request.has(need) == @newest.nodes[request.name].needs.has(need)
+  }
 }
 
 spec fn Graph.has_values(self, inputs: [(Name, Value)]) -> Bool {

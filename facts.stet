@@ -25,6 +25,7 @@ pub fn Request.has(self, name: Name) -> Bool { @arguments.has(name) }
 // One of the values that the requested value needs, as it was when the request was made.
 pub fn Request.argument(self, name: Name) -> read Value {
   require @has(name)
+  claim never panics
   claim identical(result, @arguments[name].value)
 
   @arguments[name].value

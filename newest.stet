@@ -229,14 +229,16 @@ internal fn Newest.record_failure(
 
 // Forgets the failures among these values, so that each is requested when its needs are known.
 internal fn Newest.retry(edit self, names: [Name], edit changes: Changes<Name, Value>) {
-  proved require @is_at_rest() and changes.is_new()
+  proved require @is_at_rest() and changes.is_empty()
   claim @is_under_way(changes) and identical(@nodes, old @nodes) and identical(@facts, old @facts)
   claim @has_no_new_job(old self) and changes.canceled.is_empty()
   claim every name, job in old @jobs { @has_job(name, job) or job.state is :failed(_) }
   claim every name in names { @last_failure(name) is none }
   claim @keeps_failures(old self, changes.failed_or_retried)
+  claim every name in changes.failed_or_retried { @nodes.has(name) }
 
   for at, name in names {
+    invariant every each in changes.failed_or_retried { @nodes.has(each) }
     invariant every each, _ in old @jobs { @jobs.has(each) or changes.failed_or_retried.has(each) }
     invariant every each in names[..at] { @last_failure(each) is none }
     invariant every each, job in old @jobs { @has_job(each, job) or job.state is :failed(_) }
@@ -298,6 +300,7 @@ fn Newest.forget(edit self, input: Name, edit changes: Changes<Name, Value>) {
     invariant every each, _ in @nodes { @is_attended_to(each) }
 
     prove name == input or (@nodes.has(name) and not @unknown_needs[name].is_empty())
+    prove name == input or @unknown_needs[name].has(@unknown_needs[name].key_at(0))
     prove name == input or not @nodes[name].is_input
     prove every each, _ in @facts {
       each == name or stale.has(each) or @unknown_needs[each].is_empty()
@@ -340,6 +343,11 @@ fn Newest.forget(edit self, input: Name, edit changes: Changes<Name, Value>) {
     prove every each, _ in @facts { stale.has(each) or @unknown_needs[each].is_empty() }
     changes.forgotten.push(name)
   }
+
+  prove every each, _ in @facts { @nodes.has(each) and @unknown_needs[each].is_empty() }
+  prove every each, _ in @facts {
+    every need in @nodes[each].needs { @facts.has(need) }
+  }
 }
 
 // Records a value that was unknown, and ends the jobs that were made for a different one.
@@ -359,7 +367,7 @@ fn Newest.learn(edit self, fact: Fact<Name, Value>, edit changes: Changes<Name, 
   }
 
   claim @is_under_way(changes) and identical(@nodes, old @nodes)
-  claim changes.learned == old changes.learned + [fact.name]
+  claim changes.learned == old changes.learned + [fact.name] and @facts.size == old @facts.size + 1
   claim @keeps_jobs(old self, changes.canceled) and @has_no_new_job(old self)
   claim (old self).adds_running(changes.canceled, old changes.canceled)
   claim every other: Name {
@@ -441,7 +449,7 @@ internal fn Newest.advance(
   visible: Visible<Name, Value>,
   edit changes: Changes<Name, Value>,
 ) {
-  proved require @is_under_way(changes) and changes.started.is_empty()
+  proved require @is_under_way(changes) and changes.started.is_empty() and visible.indexes(@nodes)
   claim @keeps_jobs(old self, changes.canceled) and @has_started(old self, changes.started)
   claim (old self).adds_running(changes.canceled, old changes.canceled)
   claim every request in changes.started {
@@ -457,6 +465,8 @@ internal fn Newest.advance(
   }
 
   while not changes.ready.is_empty() {
+    // A pass takes one value off the queue, and only adds to it by learning that value.
+    decreases (@nodes.size - @facts.size, changes.ready.size)
     invariant @is_under_way(changes)
       and identical(@nodes, old @nodes)
       and is_part_of(old @facts, @facts)
@@ -472,6 +482,7 @@ internal fn Newest.advance(
       identical(self, old self) and identical(changes, old changes)
     }
 
+    proof pigeonhole(@facts.keys(), each => each, @nodes.keys())
     spec queued = changes.ready
     name = changes.ready.remove(0)
     prove name == queued[0] and changes.ready.size == queued.size - 1
@@ -516,7 +527,7 @@ fn Newest.add_job(
   visible: Visible<Name, Value>,
   edit changes: Changes<Name, Value>,
 ) {
-  proved require @nodes.has(name) and not @nodes[name].is_input
+  proved require @nodes.has(name) and not @nodes[name].is_input and visible.indexes(@nodes)
   proved require not @jobs.has(name) and not @facts.has(name)
   proved require every need in @nodes[name].needs { @facts.has(need) }
   claim @jobs.has(name) and agrees(@jobs[name].arguments, @facts)
@@ -538,10 +549,16 @@ fn Newest.add_job(
   if visible.recall(name, arguments) is some(fact) {
     @jobs[name] = Job { arguments, state: :answered(fact) }
   } else {
-    @jobs[name] = Job { arguments, state: :running(@next_id) }
-    changes.started.push(Request.new(@next_id, name, arguments))
-    @next_id += 1
+    id = take_id(edit @next_id)
+    @jobs[name] = Job { arguments, state: :running(id) }
+    changes.started.push(Request.new(id, name, arguments))
   }
+}
+
+// This would overflow at the 2^63rd request, which is centuries away at any speed.
+internal fn take_id(edit next_id: Int) -> Int {
+  next_id += 1
+  next_id - 1
 }
 
 fn Newest.arguments_of(self, name: Name) -> Arguments<Name, Value> {

@@ -107,6 +107,8 @@ pub fn Plan.new() -> Plan<Name> {
 
 // Declares a value that the program sets.
 pub fn Plan.input(edit self, name: Name) fails Problem<Name> {
+  claim never panics
+  claim terminates
   claim fails == (old @nodes).has(name)
   claim if fails { identical(self, old self) }
   claim if succeeds { @adds(old self, name) and @nodes[name].is_input }
@@ -117,6 +119,8 @@ pub fn Plan.input(edit self, name: Name) fails Problem<Name> {
 
 // Declares a value that comes from a request, whose arguments are the values in `needs`.
 pub fn Plan.derive(edit self, name: Name, needs: [Name]) fails Problem<Name> {
+  claim never panics
+  claim terminates
   claim fails == ((old @nodes).has(name) or any need in needs { not (old @nodes).has(need) })
   claim if fails { identical(self, old self) }
   claim if succeeds {
@@ -168,6 +172,8 @@ pub fn Plan.derive(edit self, name: Name, needs: [Name]) fails Problem<Name> {
 // Declares values that must appear together. A value may be in several groups, and a group may have
 // the same name as a value.
 pub fn Plan.group(edit self, name: Name, members: [Name]) fails Problem<Name> {
+  claim never panics
+  claim terminates
   claim fails == ((old @groups).has(name) or any member in members { not @nodes.has(member) })
   claim if fails { identical(self, old self) }
   claim if succeeds {
@@ -202,6 +208,7 @@ fn Plan.with_dependencies(self, members: [Name]) -> List<Name> {
 
   var found = Set.of(members), at = 0
   while at < found.size {
+    decreases @nodes.size - at
     invariant every each in found { @nodes.has(each) }
     invariant every member in members { found.has(member) }
     invariant at <= found.size
@@ -213,6 +220,7 @@ fn Plan.with_dependencies(self, members: [Name]) -> List<Name> {
       every need in @nodes[found.key_at(done)].needs { found.has(need) }
     }
 
+    proof pigeonhole(found.keys(), each => each, @nodes.keys())
     name = copy found.key_at(at)
     found.add_all(@nodes[name].needs)
     at += 1
@@ -222,8 +230,7 @@ fn Plan.with_dependencies(self, members: [Name]) -> List<Name> {
     every need in @nodes[each].needs { found.has(need) }
   }
 
-  ordered =
-    found.keys().sorted_by(name => @nodes.position(name) else panic("every need is declared"))
+  ordered = found.keys().sorted_by(name => @nodes.position(name) else never)
   prove every each in ordered { found.has(each) }
   prove every each in found { ordered.has(each) }
   ordered

@@ -2,7 +2,7 @@
 
 import ./facts { Arguments, Fact, is_consistent, is_part_of }
 import ./newest { Changes }
-import ./plan { Plan, Problem }
+import ./plan { Node, Plan, Problem }
 
 // A group's members and all that they depend on, from one set of inputs. It never changes, and is
 // cheap to copy and keep.
@@ -16,6 +16,7 @@ pub fn Snapshot.has(self, name: Name) -> Bool { @facts.has(name) }
 
 pub fn Snapshot.get(self, name: Name) -> read Value {
   require @has(name)
+  claim never panics
   claim @facts[name].name == name and identical(result, @facts[name].value.value)
 
   @facts[name].value.value
@@ -51,7 +52,7 @@ internal fn Visible.new(plan: Plan<Name>) -> Visible<Name, Value> fails Problem<
     every name, _ in plan.groups { result.groups.has(name) }
   }
 
-  claim if succeeds { result.is_caught_up(Map()) }
+  claim if succeeds { result.is_caught_up(Map()) and result.indexes(plan.nodes) }
   claim succeeds == plan.groups_every_value()
 
   var groups = Map<Name, Group<Name, Value>>(), covered_by = Map<Name, List<Name>>()
@@ -97,6 +98,7 @@ internal fn Visible.recall(
   name: Name,
   arguments: Arguments<Name, Value>,
 ) -> Fact<Name, Value>? {
+  proved require @covered_by.has(name)
   claim if result is some(fact) { fact.name == name and fact.arguments == arguments }
   claim if result is none { not @shows_answer(name, arguments) }
 
@@ -118,20 +120,82 @@ internal fn Visible.catch_up(
   before: ProofOnly<Map<Name, Fact<Name, Value>>>,
 ) -> List<Name> {
   proved require @is_caught_up(before) and changes.leads(before, facts)
+  proved require every name in changes.forgotten { @covered_by.has(name) }
+  proved require every name in changes.learned { @covered_by.has(name) }
+  proved require every name in changes.failed_or_retried { @covered_by.has(name) }
   proved require is_consistent(facts)
   proved require every _, group in @groups { covers_arguments(group.covers, facts) }
   claim @follows(old self, facts) and @is_caught_up(facts)
   claim every each, group in @groups {
     result.has(each)
-      or (identical(group, (old @groups)[each]) and every name in group.covers {
-        identical(facts.get(name), before.get(name)) and not changes.failed_or_retried.has(name)
-      })
+      or (identical(group, (old @groups)[each]) and group.is_untouched(changes, before, facts))
+  }
+
+  claim if changes.is_empty() { identical(self, old self) and result.is_empty() }
+
+  var touched = @recount(changes, before, proof_only(facts))
+  prove every each, group in @groups { touched.has(each) or group.is_caught_up(facts) }
+  spec counted = touched
+  for at, name in changes.failed_or_retried {
+    invariant every each, group in @groups {
+      touched.has(each)
+        or every done in 0..at { not group.covers.has(changes.failed_or_retried[done]) }
+    }
+
+    invariant every each in counted { touched.has(each) }
+    invariant every each in touched { @groups.has(each) }
+
+    touched.extend(@covered_by[name])
+  }
+
+  prove every each, group in @groups {
+    touched.has(each) or group.is_untouched(changes, before, facts)
+  }
+
+  for name in touched {
+    invariant @follows(old self, facts)
+    invariant every each, group in @groups {
+      touched.has(each)
+        or (identical(group, (old @groups)[each]) and group.is_untouched(changes, before, facts))
+    }
+
+    invariant every _, group in @groups { group.unknown == count_missing(group.covers, facts) }
+    invariant every each, group in @groups { _rest.has(each) or group.is_caught_up(facts) }
+    invariant if changes.is_empty() { identical(self, old self) }
+
+    edit group = @groups[name]
+    if group.unknown == 0 { group.shown = snapshot(facts, group.covers) }
+  }
+
+  spec listed = touched
+  names = touched.into_list()
+  prove every each in listed { names.has(each) }
+  names
+}
+
+// Brings each group's count up to date, and returns those in which some value has changed.
+fn Visible.recount(
+  edit self,
+  changes: Changes<Name, Value>,
+  before: ProofOnly<Map<Name, Fact<Name, Value>>>,
+  facts: ProofOnly<Map<Name, Fact<Name, Value>>>,
+) -> Set<Name> {
+  proved require @is_caught_up(before) and changes.leads(before, facts)
+  proved require every name in changes.forgotten { @covered_by.has(name) }
+  proved require every name in changes.learned { @covered_by.has(name) }
+  claim @shows_the_same(old self) and every each in result { @groups.has(each) }
+  claim every _, group in @groups { group.unknown == count_missing(group.covers, facts) }
+  claim every each, group in @groups {
+    result.has(each)
+      or (identical(group, (old @groups)[each])
+        and every name in group.covers { identical(facts.get(name), before.get(name)) })
   }
 
   claim if changes.is_empty() { identical(self, old self) and result.is_empty() }
 
   var touched = Set<Name>()
   for at, name in changes.forgotten {
+    invariant every each in touched { @groups.has(each) }
     invariant @shows_the_same(old self)
     invariant every each, group in @groups {
       lost = group.count_among(changes.forgotten[..at])
@@ -144,6 +208,7 @@ internal fn Visible.catch_up(
   }
 
   for at, name in changes.learned {
+    invariant every each in touched { @groups.has(each) }
     invariant @shows_the_same(old self)
     invariant every each, group in @groups {
       lost = group.count_among(changes.forgotten)
@@ -171,38 +236,15 @@ internal fn Visible.catch_up(
     touched.has(each) or every name in group.covers { identical(facts.get(name), before.get(name)) }
   }
 
-  prove every each, group in @groups { touched.has(each) or identical(group, (old @groups)[each]) }
-  prove every each, group in @groups { touched.has(each) or group.is_caught_up(facts) }
-  spec counted = touched
-  for at, name in changes.failed_or_retried {
-    invariant every each, group in @groups {
-      touched.has(each)
-        or every done in 0..at { not group.covers.has(changes.failed_or_retried[done]) }
-    }
-
-    invariant every each in counted { touched.has(each) }
-
-    touched.extend(@covered_by[name])
-  }
-
-  for name in touched {
-    invariant @follows(old self, facts)
-    invariant every each, group in @groups {
-      touched.has(each) or identical(group, (old @groups)[each])
-    }
-
-    invariant every _, group in @groups { group.unknown == count_missing(group.covers, facts) }
-    invariant every each, group in @groups { _rest.has(each) or group.is_caught_up(facts) }
-    invariant if changes.is_empty() { identical(self, old self) }
-
-    edit group = @groups[name]
-    if group.unknown == 0 { group.shown = snapshot(facts, group.covers) }
-  }
-
-  touched.into_list()
+  touched
 }
 
 fn Visible.count_unknown(edit self, name: Name, more: Int, edit touched: Set<Name>) {
+  proved require @covered_by.has(name)
+  proved require every _, group in @groups {
+    Int.min_value() <= group.unknown + more <= Int.max_value()
+  }
+
   claim @shows_the_same(old self)
   claim every each, group in @groups {
     group.unknown == (old @groups)[each].unknown + if group.covers.has(name) { more } else { 0 }
@@ -234,6 +276,7 @@ fn snapshot<Name: Key + Copy + Owned, Value: Equal + Owned>(
   covers: [Name],
 ) -> Snapshot<Name, Value> {
   proved require is_consistent(facts) and covers_arguments(covers, facts)
+  proved require every name in covers { facts.has(name) }
   claim result.is_taken_from(facts, covers) and result.has_exactly(covers)
 
   var chosen = Map<Name, Fact<Name, Value>>()
@@ -265,6 +308,10 @@ internal spec fn Visible.follows(
     }
 }
 
+internal spec fn Visible.indexes(self, nodes: Map<Name, Node<Name>>) -> Bool {
+  every name, _ in nodes { @covered_by.has(name) }
+}
+
 // Each group knows how many of its values these facts lack, and shows them if it lacks none.
 internal spec fn Visible.is_caught_up(self, facts: Map<Name, Fact<Name, Value>>) -> Bool {
   every _, group in @groups { group.is_caught_up(facts) }
@@ -283,6 +330,18 @@ spec fn Group.is_caught_up(self, facts: Map<Name, Fact<Name, Value>>) -> Bool {
     and if @unknown == 0 {
       @shown is some(shown) and shown.is_taken_from(facts, @covers)
     }
+}
+
+// None of the group's values has changed, failed or been retried.
+internal spec fn Group.is_untouched(
+  self,
+  changes: Changes<Name, Value>,
+  before: Map<Name, Fact<Name, Value>>,
+  after: Map<Name, Fact<Name, Value>>,
+) -> Bool {
+  every name in @covers {
+    identical(after.get(name), before.get(name)) and not changes.failed_or_retried.has(name)
+  }
 }
 
 spec fn count_missing<Name: Key + Copy + Owned, Value: Equal + Owned>(
