@@ -149,6 +149,8 @@ pub fn Graph.set_all(edit self, take inputs: List<(Name, Value)>) -> Work<Name, 
   spec changed = @newest
   spec canceled = changes.canceled
   work = finish(edit @newest, edit @visible, changes, proof_only(old @newest))
+  prove changed.is_told_by(old @newest, [], canceled, none)
+  proof @newest.tells_it_all(old @newest, changed, canceled, work.start, work.cancel, none)
   proof @newest.asks_nothing_twice(old @newest, changed, canceled, work.start)
   work
 }
@@ -181,8 +183,10 @@ pub fn Graph.reply(
   proof @newest.awaits_what_it_lacks(request)
   @newest.answer(request, Frozen.of(value), edit changes)
   spec answered = @newest
+  spec canceled = changes.canceled
   spec is_ready = not changes.ready.is_empty()
   work = finish(edit @newest, edit @visible, changes, proof_only(old @newest))
+  proof @newest.tells_it_all(old @newest, answered, canceled, work.start, work.cancel, request)
   proof if is_ready {
     @newest.uses_answer(answered, work.cancel, request.name, old value)
   }

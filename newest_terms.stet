@@ -465,3 +465,26 @@ internal proof fn Newest.fails_the_same(
     @tracks_needs(name)
   }
 }
+
+// What a call did before `advance` and what it did there add up to the work that it returns.
+internal proof fn Newest.tells_it_all(
+  self,
+  before: Newest<Name, Value, Failure>,
+  begun: Newest<Name, Value, Failure>,
+  canceled_first: [Request<Name, Value>],
+  started: [Request<Name, Value>],
+  canceled: [Request<Name, Value>],
+  ended: Request<Name, Value>?,
+) {
+  require begun.is_told_by(before, [], canceled_first, ended), begun.keeps_answers(before)
+  require is_part_of(begun.facts, @facts), begun.adds_running(canceled, canceled_first)
+  require @keeps_jobs(begun, canceled), @has_started(begun, started)
+  require every request in canceled { @has_no_use_for(request) }
+  claim @is_told_by(before, started, canceled, ended) and @keeps_answers(before)
+
+  prove every request in canceled { before.is_running(request) }
+  prove every request in canceled { not @is_running(request) }
+  prove every name, _ in before.jobs {
+    if before.lists(canceled_first, name) { before.lists(canceled, name) }
+  }
+}

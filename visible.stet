@@ -134,7 +134,12 @@ internal fn Visible.catch_up(
   claim if changes.is_empty() { identical(self, old self) and result.is_empty() }
 
   var touched = @recount(changes, before, proof_only(facts))
-  prove every each, group in @groups { touched.has(each) or group.is_caught_up(facts) }
+  prove every each, group in @groups {
+    if not touched.has(each) { group.is_caught_up(facts) }
+  } by {
+    group.stays_caught_up(before, facts)
+  }
+
   spec counted = touched
   for at, name in changes.failed_or_retried {
     invariant every each, group in @groups {
@@ -426,4 +431,15 @@ proof fn count_with_one_more<Name: Exact>(names: [Name], covers: [Name]) {
   claim names.count(name => covers.has(name))
     == names.count(name => covers[..covers.size - 1].has(name))
       + names.count_of(covers[covers.size - 1])
+}
+
+proof fn Group.stays_caught_up(
+  self,
+  before: Map<Name, Fact<Name, Value>>,
+  after: Map<Name, Fact<Name, Value>>,
+) {
+  require @is_caught_up(before), @unknown == count_missing(@covers, after)
+  require if @shown is some(shown) { shown.has_exactly(@covers) }
+  require every name in @covers { identical(after.get(name), before.get(name)) }
+  claim @is_caught_up(after)
 }
