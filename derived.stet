@@ -93,7 +93,6 @@ pub fn Graph.start(
   first = finish(edit sought, edit shown, changes, proof_only(sought))
   var graph = Graph<Name, Value, Failure> { newest: sought, visible: shown }
   spec unset = graph.newest
-  prove unset.has_only_started(first.start)
   prove every name, node in declared.nodes {
     if node.is_input { not unset.facts.has(name) }
   }
@@ -151,6 +150,9 @@ pub fn Graph.set_all(edit self, take inputs: List<(Name, Value)>) -> Work<Name, 
   work = finish(edit @newest, edit @visible, changes, proof_only(old @newest))
   prove changed.is_told_by(old @newest, [], canceled, none)
   proof @newest.tells_it_all(old @newest, changed, canceled, work.start, work.cancel, none)
+
+  // Setting an input answers nothing, so a request can only be canceled by being superseded.
+  proof @newest.cancels_only_superseded(old @newest, changed, canceled, work.cancel)
   proof @newest.asks_nothing_twice(old @newest, changed, canceled, work.start)
   work
 }

@@ -412,9 +412,7 @@ internal proof fn Newest.goes_on_starting(
   claim canceled.is_empty() and @has_only_started(first + second)
 
   prove every request in canceled { unset.lists(first, request.name) }
-  prove every request in canceled { agrees(request.arguments, unset.facts) }
   prove canceled.is_empty() or not is_superseded(canceled[0].arguments, @facts)
-  prove every request in first { @is_running(request) }
 }
 
 internal proof fn Newest.attends_to(self, name: Name) {
@@ -487,4 +485,17 @@ internal proof fn Newest.tells_it_all(
   prove every name, _ in before.jobs {
     if before.lists(canceled_first, name) { before.lists(canceled, name) }
   }
+}
+
+internal proof fn Newest.cancels_only_superseded(
+  self,
+  before: Newest<Name, Value, Failure>,
+  changed: Newest<Name, Value, Failure>,
+  canceled_first: [Request<Name, Value>],
+  canceled: [Request<Name, Value>],
+) {
+  require changed.keeps_jobs(before, canceled_first), @keeps_jobs(changed, canceled)
+  require is_part_of(changed.facts, @facts), before.is_running_all(canceled)
+  require every request in canceled { not @is_running(request) }
+  claim every request in canceled { is_superseded(request.arguments, @facts) }
 }

@@ -421,7 +421,11 @@ proof fn count_follows_changes<Name: Key + Copy + Owned, Value: Equal + Owned>(
   if covers.last() is some(last) {
     rest = covers[..covers.size - 1]
     count_follows_changes(rest, changes, before, after)
+
+    // The last value adds to each count as often as it's in that list.
     count_with_one_more(changes.forgotten, covers)
+
+    // The same goes for what was learned.
     count_with_one_more(changes.learned, covers)
   }
 }
