@@ -521,7 +521,7 @@ internal fn Newest.advance(
 }
 
 // Takes an answer that a group shows for a ready value, or else requests one.
-fn Newest.add_job(
+inline fn Newest.add_job(
   edit self,
   name: Name,
   visible: Visible<Name, Value>,

@@ -179,7 +179,7 @@ internal fn Visible.catch_up(
 }
 
 // Brings each group's count up to date, and returns those in which some value has changed.
-fn Visible.recount(
+inline fn Visible.recount(
   edit self,
   changes: Changes<Name, Value>,
   before: ProofOnly<Map<Name, Fact<Name, Value>>>,
