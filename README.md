@@ -107,20 +107,55 @@ microseconds for each request (test/scale.stet).
 
 ## What's proved
 
-- Each value that a group shows is the answer to a request for the very values beside it. So they
-  all come from one set of inputs.
-- A call leaves a group showing what it did, or else moves it to a complete set of the newest
-  values.
-- A reply or a failure changes nothing if one of its arguments is known to be out of date. No reply
-  replaces a value that's known for the newest inputs.
-- A request is canceled only if one of its arguments is known to be out of date, or its answer is
-  already in hand.
-- After each call, a value whose needs are all known is either known too, or is recorded as
-  requested or failed.
+The numbers are those of the rules in NOTES.md.
 
-The proofs are checked for Int names and values, and for the demo's types. They don't cover a value
-that isn't equal to itself, such as a NaN, which has one test. They don't rule out a panic.
+1. Each value that a group shows is the answer to a request for the very values beside it. So they
+   all come from one set of inputs.
+2. A call leaves a group showing what it did, or else moves it to a complete set of the newest
+   values. It moves in the very call that completes that set, and `is_current` is true exactly when
+   none of the set is missing. A group waits only for its members and what they depend on. It's in
+   `redraw` unless its set, its known values and its failures are all as they were.
+3. A reply or a failure changes nothing if one of its arguments is known to be out of date. No reply
+   replaces a value that's known for the newest inputs.
+4. A request is canceled only if one of its arguments is known to be out of date, or its answer is
+   already in hand.
+5. Nobody waits for nothing:
+   - A request is running only if it was in `work.start`. The graph stops waiting for one only if it
+     has replied or is in `work.cancel`.
+   - Each value that a group lacks is in one of its view's three lists, for the reason that the list
+     gives. While anything is pending, a request for one of those values is running.
+   - The first answer to a request that's still of use is kept. If it's for the newest values, it's
+     known by the end of that call.
+   - The running request's failure is recorded, and `retry` clears each failure in its group.
+6. Nothing is requested while an answer for equal arguments is on the way, in hand or on show. An
+   answer stays in hand until one of its arguments is known to be out of date.
 
-These are only tested, mostly by running random graphs beside a slow model: that a group moves on as
-soon as it can, that `start`, `cancel` and `redraw` leave nothing out, that nothing is requested
-needlessly, retries, and a view's `is_current` and three lists.
+Beside those:
+- `start`, `set` and `set_all` set each input that they're given, and no call changes any other.
+- A plan keeps what you declare. A call is refused only for a wrong name, or for a value that no
+  group needs, and then changes nothing.
+- Each call on a plan or a graph ends, and doesn't panic before the 2^63rd request. Nor does
+  `shown.get` for a member or something that one depends on, or `request.argument` for a need. Any
+  other name is checked at run time, and panics. Running out of memory isn't covered.
+
+`stet add` still counts 27 unproved guards and 2 loops that may not end, since it doesn't read the
+claims that rule those out. `stet prove deps` checks them in your project.
+
+The proofs are checked for Int names and values, and for the demo's types. They don't hold for a
+value that isn't equal to itself, such as a NaN. They stop at the graph, so it's up to your program
+to carry out the work, and to reply to the right request.
+
+## What's only tested
+
+Random graphs of up to 35 values run beside a slow model (tests/model.tests), and tests/shop.tests
+has examples. They cover the rules above, and are the only check of these:
+- A failure stays until its group is retried, its arguments change or its answer comes.
+- Setting an input to an equal value does nothing.
+- An answer is let go once it's neither shown nor wanted.
+- No request is listed twice in `cancel`, and a view's lists are in the order declared.
+- Which `Problem` a refusal gives.
+- With NaNs, a group isn't mixed or held up, and nothing panics. Two graphs can't tell their
+  requests apart if those have the same id and differ only inside values that hold a NaN.
+
+test/scale.stet runs graphs of 100,000 values, and test/user.sh releases a program that adds the
+package.
