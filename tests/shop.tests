@@ -274,6 +274,27 @@ test "an answer that comes after its request was given up on is still used" {
   expect shop.reply("map FR 2", "north") == "" and shop.graph.view(:page).is_current
 }
 
+test "a canceled request's answer is used even if it comes before its argument is known again" {
+  var shop = Shop()
+  _ = shop.reply("currency FR", "EUR")
+  _ = shop.set(:country, "PE")
+  expect shop.reply("currency PE", "PEN") == "-prices EUR, +prices PEN"
+  _ = shop.set(:country, "FR")
+  expect shop.reply("prices EUR", "5 euros") == ""
+  expect shop.reply("currency FR", "EUR") == "-prices PEN"
+  expect shop.shown(:till) == "FR, EUR, 5 euros"
+}
+
+test "an answer that was given up on is used even if it comes while its retry has to wait" {
+  var shop = Shop()
+  _ = shop.reply("currency FR", "EUR")
+  _ = shop.reply_failed("prices EUR", "timed out")
+  _ = shop.set(:country, "ES")
+  expect shop.retry(:till) == "" and shop.reply("prices EUR", "5 euros") == ""
+  expect shop.reply("currency ES", "EUR") == ""
+  expect shop.shown(:till) == "ES, EUR, 5 euros"
+}
+
 test "a reply to another graph isn't mistaken for one with the same id" {
   (graph, work) = Graph<Name, Text>.start(shop_plan(), [(:country, "PE"), (:zoom, "1")])
   var shop = Shop { graph, requests: work.start }
