@@ -178,6 +178,9 @@ pub fn Graph.reply(
     identical(self, old self) and result.is_empty()
   }
 
+  // Whatever order replies come in, the first answer that may yet be needed is kept.
+  claim if (old self).could_use(request) { @newest.holds_reply(request, old value) }
+
   // The answer for a value that's missing is never thrown away.
   claim if (old @newest).lacks_just(request) { @has_value(request.name, old value) }
 
@@ -420,6 +423,12 @@ spec fn Graph.follows(
       not before.newest.expects_answer(request)
         and not before.visible.shows_answer(request.name, request.arguments)
     }
+}
+
+spec fn Graph.could_use(self, request: Request<Name, Value>) -> Bool {
+  @newest.may_need(request)
+    and not @newest.has_answer_to(request)
+    and not @visible.shows_answer(request.name, request.arguments)
 }
 
 spec fn Graph.has_value(self, name: Name, value: Value) -> Bool {

@@ -55,6 +55,12 @@ internal fn Fact.of_reply(
 
 // The definitions below are for claims, and are never compiled.
 
+internal spec fn Fact.is_reply(self, request: Request<Name, Value>, value: Value) -> Bool {
+  @name == request.name
+    and identical(@arguments, request.arguments)
+    and identical(@value.value, value)
+}
+
 // Each of these arguments is among the facts, with the same value.
 internal spec fn agrees<Name: Key + Copy + Owned, Value: Equal + Owned>(
   arguments: Arguments<Name, Value>,

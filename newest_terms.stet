@@ -45,6 +45,28 @@ internal spec fn Newest.has_answer(self, name: Name, value: Value) -> Bool {
   @jobs.has(name) and @jobs[name].state is :answered(fact) and identical(fact.value.value, value)
 }
 
+// This reply is in hand.
+internal spec fn Newest.holds_reply(self, request: Request<Name, Value>, value: Value) -> Bool {
+  @jobs.has(request.name)
+    and @jobs[request.name].state is :answered(fact)
+    and fact.is_reply(request, value)
+}
+
+internal spec fn Newest.has_answer_to(self, request: Request<Name, Value>) -> Bool {
+  @jobs.has(request.name)
+    and @jobs[request.name].state is :answered(_)
+    and @jobs[request.name].arguments == request.arguments
+}
+
+// The request is for a derived value that's unknown, and its arguments may be the newest ones.
+internal spec fn Newest.may_need(self, request: Request<Name, Value>) -> Bool {
+  @nodes.has(request.name)
+    and not @nodes[request.name].is_input
+    and not @facts.has(request.name)
+    and is_for_needs(request.arguments, @nodes[request.name].needs)
+    and not is_superseded(request.arguments, @facts)
+}
+
 // This question has been asked, may still be of use, and has no answer yet.
 internal spec fn Newest.awaits(self, request: Request<Name, Value>) -> Bool {
   @jobs.has(request.name)

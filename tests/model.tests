@@ -167,12 +167,13 @@ fn Run.end(edit self, request: Request<Int, Int>) -> Bool {
   @running.get(question)?.id == request.id and @running.swap_remove(question) is not none
 }
 
+// The first answer to any question is taken. Settling drops it again if it can't be needed.
 fn Run.reply(edit self, request: Request<Int, Int>, value: Int) {
   question = @model.shape.question_in(request)
   _ = @end(request)
   @replies.add((question, value))
-  if @model.wanted.get(question) is some(:running | :failed(_)) {
-    @model.wanted[question] = :answered(value)
+  if @model.wanted.get(question) is not some(:answered(_)) {
+    @model.wanted[question] = :answered(@model.answer_on_show(question) else value)
   }
 
   @check(@graph.reply(request, value))
@@ -247,12 +248,11 @@ fn random_inputs(edit rng: random.Rng, names: [Int], most: Int) -> List<(Int, In
   some_of(edit rng, names.size, most).map(at => (names[at], rng.below(3)))
 }
 
-// Starts a random graph of this many values, and takes it through random steps.
-fn run_at_random(edit rng: random.Rng, size: Int) {
-  shape = random_shape(edit rng, size)
+// Starts a graph, and takes it through random steps.
+fn run_at_random(edit rng: random.Rng, shape: Shape, steps: Int = 60) {
   inputs = shape.inputs()
   var run = Run(shape, random_inputs(edit rng, inputs, 3 * inputs.size))
-  for _ in 0..60 {
+  for _ in 0..steps {
     value = rng.below(3)
     match rng.below(12) {
       0..=2 => run.set(random_inputs(edit rng, inputs, 3))
@@ -274,14 +274,25 @@ fn run_at_random(edit rng: random.Rng, size: Int) {
 test "a graph agrees with the model, whatever order things happen in" (seed: u32) {
   var rng = random.new(seed)
   size = 2 + rng.below(7)
-  run_at_random(edit rng, size)
+  shape = random_shape(edit rng, size)
+  run_at_random(edit rng, shape)
 }
 
 test "a graph of dozens of values agrees with the model" (seed: u32) {
   set_time_limit(120s)
   var rng = random.new(seed)
   size = 12 + rng.below(24)
-  run_at_random(edit rng, size)
+  shape = random_shape(edit rng, size)
+  run_at_random(edit rng, shape)
+}
+
+// A random shape seldom has a late reply come while one of its arguments is unknown. Here most
+// values need a derived one, and the run is long enough for inputs to come back.
+test "a graph whose values wait for each other agrees with the model" (seed: u32) {
+  set_time_limit(120s)
+  var rng = random.new(seed)
+  shape = Shape { needs: [none, none, [0], [2], [1, 2], [2, 3]], groups: [[3], [4], [4, 5]] }
+  run_at_random(edit rng, shape, steps: 300)
 }
 
 // The model can't follow a value that isn't equal to itself. So in the test below, each answer is
