@@ -24,7 +24,7 @@
 - Setting an input to an equal value does nothing. If `set_all` repeats a name, the last one counts.
 - A value that isn't equal to itself, such as a NaN, counts as a change whenever it's set or worked
   out again. Only the running request can answer for it.
-- A reply to another graph's request is ignored unless it's for arguments that are wanted here.
+- A reply to another graph's request is ignored unless it's for arguments that may be wanted here.
 - The first answer for some arguments wins, even after that request was reported as failed. Any
   later request for the same thing is then canceled.
 - A failure counts only if it's from the request that's running. It stays until a retry, or until

@@ -96,7 +96,8 @@ group. Say that prices depend on the currency, which depends on the country:
 - From France to Spain, only the currency is requested, since it's euros again. If the prices were
   still on their way, that request runs on until the currency is known.
 - Going back to the country that's on show is instant.
-- A canceled request's answer is used if its arguments are wanted again.
+- A canceled request's answer is kept unless one of its arguments is known to be out of date. So
+  it's used if they're wanted again, even if it comes before the currency does.
 
 So an answer should depend only on its arguments. To fetch something afresh, give it an input that
 counts refreshes. Other answers are let go, so memory doesn't grow with the number of changes.
@@ -124,8 +125,8 @@ The numbers are those of the rules in NOTES.md.
      has replied or is in `work.cancel`.
    - Each value that a group lacks is in one of its view's three lists, for the reason that the list
      gives. While anything is pending, a request for one of those values is running.
-   - The first answer to a request that's still of use is kept. If it's for the newest values, it's
-     known by the end of that call.
+   - An answer is kept unless one of its arguments is known to be out of date, or there's already one
+     for them in hand or on show. If it's for the newest values, it's known by the end of that call.
    - The running request's failure is recorded, and `retry` clears each failure in its group.
 6. Nothing is requested while an answer for equal arguments is on the way, in hand or on show. An
    answer stays in hand until one of its arguments is known to be out of date.

@@ -157,8 +157,8 @@ pub fn Graph.set_all(edit self, take inputs: List<(Name, Value)>) -> Work<Name, 
   work
 }
 
-// Takes the answer to a request, even one that was canceled. It's used if it's the first answer for
-// arguments that are wanted now, and is otherwise ignored.
+// Takes the answer to a request, even one that was canceled. It's kept if it's the first answer for
+// arguments that aren't known to be out of date, and is otherwise ignored.
 pub fn Graph.reply(
   edit self,
   request: Request<Name, Value>,
@@ -173,8 +173,8 @@ pub fn Graph.reply(
   }
 
   claim if (old @newest).awaits(request) {
-    @newest.has_answer(request.name, old value)
-  } else {
+    @newest.has_answer(request, old value)
+  } else if not (old self).could_use(request) {
     identical(self, old self) and result.is_empty()
   }
 
@@ -186,14 +186,16 @@ pub fn Graph.reply(
 
   var changes = Changes<Name, Value> {}
   proof @newest.awaits_what_it_lacks(request)
-  @newest.answer(request, Frozen.of(value), edit changes)
+  @newest.answer(request, Frozen.of(value), @visible, edit changes)
   spec answered = @newest
   spec canceled = changes.canceled
   spec is_ready = not changes.ready.is_empty()
   work = finish(edit @newest, edit @visible, changes, proof_only(old @newest))
   proof @newest.tells_it_all(old @newest, answered, canceled, work.start, work.cancel, request)
+  prove every started in work.start { not (old @newest).expects_answer(started) }
+  prove every started in work.start { @has_each_argument(started) }
   proof if is_ready {
-    @newest.uses_answer(answered, work.cancel, request.name, old value)
+    @newest.uses_answer(answered, work.cancel, request, old value)
   }
 
   work
@@ -362,8 +364,10 @@ fn finish<Name: Key + Copy + Owned, Value: Equal + Owned, Failure: Copy + Owned>
   claim sought.keeps_jobs(old sought, result.cancel)
     and sought.has_started(old sought, result.start)
   claim (old sought).adds_running(result.cancel, (old begun).canceled)
+  claim sought.keeps_spares(old sought)
   claim every request in result.start {
     not (old shown).shows_answer(request.name, request.arguments)
+      and not (old sought).has_spare_for(request.name, request.arguments)
   }
 
   claim every name, group in shown.groups {
@@ -372,7 +376,7 @@ fn finish<Name: Key + Copy + Owned, Value: Equal + Owned, Failure: Copy + Owned>
         and sought.looks_the_same(before, group.covers))
   }
 
-  claim if (old begun).ready.is_empty() {
+  claim if (old begun).ready.is_empty() and (old begun).learned.is_empty() {
     identical(sought, old sought)
       and result.start.is_empty()
       and identical(result.cancel, (old begun).canceled)
@@ -384,6 +388,7 @@ fn finish<Name: Key + Copy + Owned, Value: Equal + Owned, Failure: Copy + Owned>
 
   var changes = begun
   sought.advance(shown, edit changes)
+  sought.drop_spares(changes.learned)
   proof sought.goes_on_keeping_failures(before, old sought, changes)
   redraw = shown.catch_up(sought.facts, changes, proof_only(before.facts))
   prove every name, group in shown.groups {
@@ -426,9 +431,7 @@ spec fn Graph.follows(
 }
 
 spec fn Graph.could_use(self, request: Request<Name, Value>) -> Bool {
-  @newest.may_need(request)
-    and not @newest.has_answer_to(request)
-    and not @visible.shows_answer(request.name, request.arguments)
+  @newest.could_use(request, @visible)
 }
 
 spec fn Graph.has_value(self, name: Name, value: Value) -> Bool {

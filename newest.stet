@@ -56,6 +56,9 @@ internal type Newest<Name: Key + Copy + Owned, Value: Equal + Owned, Failure: Co
   internal readonly facts: Map<Name, Fact<Name, Value>>,
   // A job is kept while one of its arguments is unknown, because that may come out the same again.
   jobs: Map<Name, Job<Name, Value, Failure>>,
+  // Late answers that came when no job asked their question, while one of their arguments was
+  // unknown. Like a job, each is kept until it's superseded.
+  spares: Map<Name, List<Fact<Name, Value>>>,
   // For each value, those of its needs that aren't in `facts`.
   unknown_needs: Map<Name, Set<Name>>,
   next_id: Int,
@@ -82,6 +85,7 @@ internal type Newest<Name: Key + Copy + Owned, Value: Equal + Owned, Failure: Co
       not @facts.has(name)
     }
   }
+  claim are_filed(@nodes, @spares)
 
 // Starts with no input set.
 internal fn Newest.new(
@@ -111,7 +115,7 @@ internal fn Newest.new(
     if not node.is_input and node.needs.is_empty() { changes.ready.push_back(name) }
   }
 
-  Newest { nodes, facts: Map(), jobs: Map(), unknown_needs, next_id: 1 }
+  Newest { nodes, facts: Map(), jobs: Map(), spares: Map(), unknown_needs, next_id: 1 }
 }
 
 internal fn Newest.set(
@@ -162,15 +166,16 @@ internal fn Newest.set(
   }
 }
 
-// Takes the first answer for the arguments that are wanted, even from a request that was canceled
-// or had failed. A later request for the same thing is then of no more use.
+// Takes the first answer for arguments that may be wanted, even from a request that was canceled or
+// had failed. A later request for the same thing is then of no more use.
 internal fn Newest.answer(
   edit self,
   request: Request<Name, Value>,
   take value: Frozen<Value>,
+  visible: Visible<Name, Value>,
   edit changes: Changes<Name, Value>,
 ) {
-  proved require @is_at_rest() and changes.is_new()
+  proved require @is_at_rest() and changes.is_new() and visible.indexes(@nodes)
   claim @is_under_way(changes) and identical(@nodes, old @nodes) and identical(@facts, old @facts)
   claim if is_superseded(request.arguments, @facts) {
     identical(self, old self) and identical(changes, old changes)
@@ -178,23 +183,64 @@ internal fn Newest.answer(
 
   claim @is_told_by(old self, [], changes.canceled, request)
   claim @keeps_other_jobs(old self, request.name) and @keeps_failures(old self, [])
+  claim @keeps_answers(old self)
   claim if (old self).awaits(request) {
-    @has_answer(request.name, (old value).value)
+    @has_answer(request, (old value).value)
+      and identical(@spares, old @spares)
       and identical(@jobs[request.name].arguments, (old @jobs)[request.name].arguments)
       and changes.ready.is_empty() != @knows_needs(request.name)
+  } else if (old self).could_use(request, visible) {
+    @holds_reply(request, (old value).value) and identical(changes, old changes)
   } else {
     identical(self, old self) and identical(changes, old changes)
   }
 
   proof if @nodes.has(request.name) { @tracks_needs(request.name) }
-  edit job = @jobs.get(request.name) else return
-  if job.state is :answered(_) or not job.is_for(request) { return }
-  if job.state is :running(id) and id != request.id {
-    changes.canceled.push(Request.new(id, request.name, job.arguments))
+  if edit @jobs.get(request.name) is some(job) and job.is_for(request) {
+    if job.state is :answered(_) { return }
+    if job.state is :running(id) and id != request.id {
+      changes.canceled.push(Request.new(id, request.name, job.arguments))
+    }
+
+    job.state = :answered(Fact.of_reply(request, value))
+    if @unknown_needs[request.name].is_empty() { changes.ready.push_back(request.name) }
+  } else if @may_ask(request) and @recall(request.name, request.arguments, visible) is none {
+    @spares.get_or_insert(request.name, []).push(Fact.of_reply(request, value))
+  }
+}
+
+// Whether an unknown value may come to ask this question. The request may be from another plan.
+fn Newest.may_ask(self, request: Request<Name, Value>) -> Bool {
+  claim result == @may_need(request)
+
+  node = @nodes.get(request.name) else return false
+  not node.is_input
+    and not @facts.has(request.name)
+    and request.arguments.all((need, value) => {
+      node.needs.has(need) and not (@facts.get(need) is some(fact) and fact.value != value)
+    })
+    and node.needs.all(need => request.has(need))
+}
+
+// Returns an answer for these arguments that's spare, or that some group shows.
+fn Newest.recall(
+  self,
+  name: Name,
+  arguments: Arguments<Name, Value>,
+  visible: Visible<Name, Value>,
+) -> Fact<Name, Value>? {
+  proved require @nodes.has(name) and visible.indexes(@nodes)
+  claim if result is some(fact) { fact.name == name and fact.arguments == arguments }
+  claim (result is not none)
+    == (@has_spare_for(name, arguments) or visible.shows_answer(name, arguments))
+
+  if @spares.get(name) is some(spares) {
+    for spare in spares {
+      if spare.arguments == arguments { return spare }
+    }
   }
 
-  job.state = :answered(Fact.of_reply(request, value))
-  if @unknown_needs[request.name].is_empty() { changes.ready.push_back(request.name) }
+  visible.recall(name, arguments)
 }
 
 // Only the running request's failure counts, since an earlier one may have failed by being
@@ -443,7 +489,7 @@ fn Newest.learn(edit self, fact: Fact<Name, Value>, edit changes: Changes<Name, 
 }
 
 // Takes each ready value as far as it can go without waiting, along with those that this makes
-// ready. An answer that a group shows is reused.
+// ready.
 internal fn Newest.advance(
   edit self,
   visible: Visible<Name, Value>,
@@ -454,6 +500,7 @@ internal fn Newest.advance(
   claim (old self).adds_running(changes.canceled, old changes.canceled)
   claim every request in changes.started {
     not visible.shows_answer(request.name, request.arguments)
+      and not @has_spare_for(request.name, request.arguments)
   }
 
   claim @is_at_rest() and identical(@nodes, old @nodes) and is_part_of(old @facts, @facts)
@@ -476,6 +523,7 @@ internal fn Newest.advance(
     invariant (old self).adds_running(changes.canceled, old changes.canceled)
     invariant every request in changes.started {
       not visible.shows_answer(request.name, request.arguments)
+        and not @has_spare_for(request.name, request.arguments)
     }
 
     invariant if (old changes.ready).is_empty() {
@@ -520,7 +568,31 @@ internal fn Newest.advance(
   }
 }
 
-// Takes an answer that a group shows for a ready value, or else requests one.
+// Drops each spare answer that's superseded by one of these values, which were just learned.
+internal fn Newest.drop_spares(edit self, learned: [Name]) {
+  proved require every name in learned { @facts.has(name) }
+  claim identical(self, Newest { ..old self, spares: @spares }) and @keeps_spares(old self)
+  claim if learned.is_empty() { identical(self, old self) }
+
+  for name in learned {
+    invariant are_filed(@nodes, @spares) and @keeps_spares(old self)
+    invariant if learned.is_empty() { identical(self, old self) }
+
+    for user in @nodes[name].users {
+      invariant are_filed(@nodes, @spares) and @keeps_spares(old self)
+
+      edit spares = @spares.get(user) else continue
+      spec before = spares
+      spares.retain(spare => spare.arguments[name] == @facts[name].value)
+      prove every spare in spares { is_among(spare, before) }
+      prove every spare in before {
+        is_among(spare, spares) or is_superseded(spare.arguments, @facts)
+      }
+    }
+  }
+}
+
+// Reuses an answer for a ready value, or else requests one.
 inline fn Newest.add_job(
   edit self,
   name: Name,
@@ -543,10 +615,11 @@ inline fn Newest.add_job(
       and @next_id == request.id + 1
       and @is_running(request)
       and not visible.shows_answer(name, request.arguments)
+      and not @has_spare_for(name, request.arguments)
   }
 
   arguments = @arguments_of(name)
-  if visible.recall(name, arguments) is some(fact) {
+  if @recall(name, arguments, visible) is some(fact) {
     @jobs[name] = Job { arguments, state: :answered(fact) }
   } else {
     id = take_id(edit @next_id)

@@ -30,7 +30,7 @@ fn choose(edit newest: Newest<Text, Text, Text>, inputs: [(Text, Text)]) -> Sent
 
 fn reply(edit newest: Newest<Text, Text, Text>, request: Request<Text, Text>, value: Text) -> Sent {
   var changes = Sent {}
-  newest.answer(request, Frozen.of(value), edit changes)
+  newest.answer(request, Frozen.of(value), nothing_shown(), edit changes)
   newest.advance(nothing_shown(), edit changes)
   changes
 }

@@ -41,25 +41,55 @@ internal spec fn Newest.last_failure(self, name: Name) -> Failure? {
   if @jobs.has(name) and @jobs[name].state is :failed(failure) { failure } else { none }
 }
 
-internal spec fn Newest.has_answer(self, name: Name, value: Value) -> Bool {
-  @jobs.has(name) and @jobs[name].state is :answered(fact) and identical(fact.value.value, value)
-}
-
-// This reply is in hand.
-internal spec fn Newest.holds_reply(self, request: Request<Name, Value>, value: Value) -> Bool {
+// The value's job has this reply as its answer.
+internal spec fn Newest.has_answer(self, request: Request<Name, Value>, value: Value) -> Bool {
   @jobs.has(request.name)
     and @jobs[request.name].state is :answered(fact)
     and fact.is_reply(request, value)
 }
 
-internal spec fn Newest.has_answer_to(self, request: Request<Name, Value>) -> Bool {
-  @jobs.has(request.name)
-    and @jobs[request.name].state is :answered(_)
-    and @jobs[request.name].arguments == request.arguments
+// This reply is in hand.
+internal spec fn Newest.holds_reply(self, request: Request<Name, Value>, value: Value) -> Bool {
+  @has_answer(request, value)
+    or (@spares.has(request.name)
+      and any spare in @spares[request.name] { spare.is_reply(request, value) })
+}
+
+// An answer to this request may yet be needed, and none is in hand or on show.
+internal spec fn Newest.could_use(
+  self,
+  request: Request<Name, Value>,
+  visible: Visible<Name, Value>,
+) -> Bool {
+  @may_need(request)
+    and not @has_answer_to(request)
+    and not visible.shows_answer(request.name, request.arguments)
+}
+
+spec fn Newest.has_answer_to(self, request: Request<Name, Value>) -> Bool {
+  @has_spare_for(request.name, request.arguments)
+    or (@jobs.has(request.name)
+      and @jobs[request.name].state is :answered(_)
+      and @jobs[request.name].arguments == request.arguments)
+}
+
+internal spec fn Newest.has_spare_for(self, name: Name, arguments: Arguments<Name, Value>) -> Bool {
+  @spares.has(name) and any spare in @spares[name] { spare.arguments == arguments }
+}
+
+spec fn Newest.has_spare(self, name: Name, spare: Fact<Name, Value>) -> Bool {
+  @spares.has(name) and is_among(spare, @spares[name])
+}
+
+spec fn is_among<Name: Key + Copy + Owned, Value: Equal + Owned>(
+  fact: Fact<Name, Value>,
+  facts: [Fact<Name, Value>],
+) -> Bool {
+  any each in facts { identical(each, fact) }
 }
 
 // The request is for a derived value that's unknown, and its arguments may be the newest ones.
-internal spec fn Newest.may_need(self, request: Request<Name, Value>) -> Bool {
+spec fn Newest.may_need(self, request: Request<Name, Value>) -> Bool {
   @nodes.has(request.name)
     and not @nodes[request.name].is_input
     and not @facts.has(request.name)
@@ -89,8 +119,23 @@ internal spec fn Newest.lacks_just(self, request: Request<Name, Value>) -> Bool 
 
 // An answer that's in hand stays there until it's superseded.
 internal spec fn Newest.keeps_answers(self, before: Newest<Name, Value, Failure>) -> Bool {
-  every name, job in before.jobs {
+  @loses_no_spare(before) and every name, job in before.jobs {
     if job.state is :answered(_) { @has_job(name, job) or is_superseded(job.arguments, @facts) }
+  }
+}
+
+spec fn Newest.loses_no_spare(self, before: Newest<Name, Value, Failure>) -> Bool {
+  every name, answers in before.spares {
+    every spare in answers {
+      @has_spare(name, spare) or is_superseded(spare.arguments, @facts)
+    }
+  }
+}
+
+// The spare answers are as they were, but for some that are superseded.
+internal spec fn Newest.keeps_spares(self, before: Newest<Name, Value, Failure>) -> Bool {
+  @loses_no_spare(before) and every name, answers in @spares {
+    every spare in answers { before.has_spare(name, spare) }
   }
 }
 
@@ -131,9 +176,10 @@ internal spec fn Newest.looks_the_same(
 
 // An answer to this question is on the way or in hand.
 internal spec fn Newest.expects_answer(self, request: Request<Name, Value>) -> Bool {
-  @jobs.has(request.name)
-    and @jobs[request.name].state is not :failed(_)
-    and @jobs[request.name].arguments == request.arguments
+  @has_spare_for(request.name, request.arguments)
+    or (@jobs.has(request.name)
+      and @jobs[request.name].state is not :failed(_)
+      and @jobs[request.name].arguments == request.arguments)
 }
 
 // A program that makes these starts and cancellations is then running just the requests that the
@@ -329,6 +375,18 @@ spec fn is_distinct<Name: Key + Copy + Owned>(names: Deque<Name>) -> Bool {
   }
 }
 
+// Each spare answer is kept under its own name, and has an argument for each of that value's needs.
+spec fn are_filed<Name: Key + Copy + Owned, Value: Equal + Owned>(
+  nodes: Map<Name, Node<Name>>,
+  spares: Map<Name, List<Fact<Name, Value>>>,
+) -> Bool {
+  every name, answers in spares {
+    nodes.has(name) and every spare in answers {
+      spare.name == name and is_for_needs(spare.arguments, nodes[name].needs)
+    }
+  }
+}
+
 spec fn lists_unknown_needs<Name: Key + Copy + Owned, Value: Equal + Owned>(
   nodes: Map<Name, Node<Name>>,
   facts: Map<Name, Fact<Name, Value>>,
@@ -376,6 +434,7 @@ internal proof fn Newest.asks_nothing_twice(
 ) {
   require changed.keeps_jobs(before, canceled), is_part_of(changed.facts, @facts)
   require @has_started(changed, started)
+  require every request in started { not before.has_spare_for(request.name, request.arguments) }
   claim every request in started { not before.expects_answer(request) }
 
   prove every request in started {
@@ -406,14 +465,16 @@ internal proof fn Newest.uses_answer(
   self,
   answered: Newest<Name, Value, Failure>,
   canceled: [Request<Name, Value>],
-  name: Name,
+  request: Request<Name, Value>,
   value: Value,
 ) {
-  require answered.has_answer(name, value), answered.knows_needs(name)
+  require answered.has_answer(request, value), answered.knows_needs(request.name)
   require @is_at_rest(), identical(@nodes, answered.nodes), is_part_of(answered.facts, @facts)
   require @keeps_jobs(answered, canceled)
-  claim @has_answer(name, value) and @facts.has(name) and identical(@facts[name].value.value, value)
+  claim @has_answer(request, value)
+  claim @facts.has(request.name) and identical(@facts[request.name].value.value, value)
 
+  name = request.name
   prove agrees(answered.jobs[name].arguments, @facts)
   prove @has_job(name, answered.jobs[name])
 
@@ -498,7 +559,7 @@ internal proof fn Newest.tells_it_all(
 ) {
   require begun.is_told_by(before, [], canceled_first, ended), begun.keeps_answers(before)
   require is_part_of(begun.facts, @facts), begun.adds_running(canceled, canceled_first)
-  require @keeps_jobs(begun, canceled), @has_started(begun, started)
+  require @keeps_jobs(begun, canceled), @has_started(begun, started), @keeps_spares(begun)
   require every request in canceled { @has_no_use_for(request) }
   claim @is_told_by(before, started, canceled, ended) and @keeps_answers(before)
 

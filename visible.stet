@@ -100,7 +100,7 @@ internal fn Visible.recall(
 ) -> Fact<Name, Value>? {
   proved require @covered_by.has(name)
   claim if result is some(fact) { fact.name == name and fact.arguments == arguments }
-  claim if result is none { not @shows_answer(name, arguments) }
+  claim (result is not none) == @shows_answer(name, arguments)
 
   for group in @covered_by[name] {
     shown = @groups[group].shown else continue

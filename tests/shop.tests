@@ -295,6 +295,21 @@ test "an answer that was given up on is used even if it comes while its retry ha
   expect shop.shown(:till) == "ES, EUR, 5 euros"
 }
 
+test "a late answer that's kept for later never replaces the one on show" {
+  var shop = Shop()
+  _ = shop.reply("currency FR", "EUR")
+  first = shop.request("prices EUR")
+  _ = shop.graph.reply_failed(first, "timed out")
+  _ = shop.retry(:till)
+  _ = shop.reply("prices EUR", "5 euros")
+  _ = shop.set(:country, "PE")
+  _ = shop.reply("currency PE", "PEN")
+  _ = shop.set(:country, "ES")
+  _ = shop.graph.reply(first, "4 euros")
+  _ = shop.reply("currency ES", "EUR")
+  expect shop.shown(:till) == "ES, EUR, 5 euros"
+}
+
 test "a reply to another graph isn't mistaken for one with the same id" {
   (graph, work) = Graph<Name, Text>.start(shop_plan(), [(:country, "PE"), (:zoom, "1")])
   var shop = Shop { graph, requests: work.start }
