@@ -9,7 +9,7 @@
 
 pub module
 
-import ./facts { is_part_of, is_superseded }
+import ./facts { Fact, is_part_of, is_superseded }
 import ./newest { Changes, Newest, take_id }
 import ./plan { Node, is_closed, is_in_order }
 import ./visible { Visible }
@@ -87,6 +87,10 @@ pub fn Graph.start(
     every name, _ in declared.groups { result.1.redraw.has(name) }
   }
 
+  claim if succeeds {
+    every fact: Fact<Name, Value> { not result.0.has_answer(fact) }
+  }
+
   var changes = Changes<Name, Value> {}
   var shown = Visible<Name, Value>.new(declared)
   var sought = Newest<Name, Value, Failure>.new(declared.nodes, edit changes)
@@ -97,6 +101,7 @@ pub fn Graph.start(
     if node.is_input { not unset.facts.has(name) }
   }
 
+  prove every fact: Fact<Name, Value> { not graph.has_answer(fact) }
   second = graph.set_all(inputs)
   proof graph.newest.goes_on_starting(unset, first.start, second.start, second.cancel)
   (
@@ -117,7 +122,7 @@ pub fn Graph.set(edit self, take name: Name, take value: Value) -> Work<Name, Va
   claim if succeeds { @follows(old self, result, none) } else { identical(self, old self) }
   claim succeeds == (@newest.nodes.has(old name) and @newest.nodes[old name].is_input)
   claim if succeeds { @has_value(old name, old value) }
-  claim @keeps_inputs(old self, [(old name, old value)])
+  claim @keeps_inputs(old self, [(old name, old value)]) and @has_no_new_answer(old self)
 
   @set_all([(name, value)])
 }
@@ -130,6 +135,7 @@ pub fn Graph.set_all(edit self, take inputs: List<(Name, Value)>) -> Work<Name, 
   claim terminates
   claim if succeeds { @follows(old self, result, none) } else { identical(self, old self) }
   claim succeeds == names_inputs(old inputs, @newest.nodes)
+  claim @has_no_new_answer(old self)
   claim if succeeds {
     @has_values(old inputs) and @keeps_inputs(old self, old inputs)
   }
@@ -178,6 +184,13 @@ pub fn Graph.reply(
     identical(self, old self) and result.is_empty()
   }
 
+  // No other call brings in an answer, so each is only ever shown for the arguments of its request.
+  claim every fact: Fact<Name, Value> {
+    if @has_answer(fact) {
+      (old self).has_answer(fact) or fact.is_reply(request, old value)
+    }
+  }
+
   // Whatever order replies come in, the first answer that may yet be needed is kept.
   claim if (old self).could_use(request) { @newest.holds_reply(request, old value) }
 
@@ -221,7 +234,7 @@ pub fn Graph.reply_failed(
     identical(self, old self) and result.is_empty()
   }
 
-  claim result.start.is_empty() and result.cancel.is_empty()
+  claim result.start.is_empty() and result.cancel.is_empty() and @has_no_new_answer(old self)
 
   var changes = Changes<Name, Value> {}
   @newest.record_failure(request, failure, edit changes)
@@ -235,6 +248,7 @@ pub fn Graph.retry(edit self, name: Name) -> Work<Name, Value> fails Problem<Nam
   claim if succeeds { @follows(old self, result, none) } else { identical(self, old self) }
   claim is_part_of(old @newest.facts, @newest.facts) and @newest.has_same_inputs(old @newest)
   claim succeeds == @visible.groups.has(name)
+  claim @has_no_new_answer(old self)
   claim if succeeds {
     every covered in @visible.groups[name].covers { @newest.last_failure(covered) is none }
   }
@@ -364,7 +378,14 @@ fn finish<Name: Key + Copy + Owned, Value: Equal + Owned, Failure: Copy + Owned>
   claim sought.keeps_jobs(old sought, result.cancel)
     and sought.has_started(old sought, result.start)
   claim (old sought).adds_running(result.cancel, (old begun).canceled)
-  claim sought.keeps_spares(old sought)
+  claim sought.keeps_spares(old sought) and sought.only_reuses(old sought, old shown)
+  claim every fact: Fact<Name, Value> {
+    if shown.shows(fact) {
+      (old shown).shows(fact)
+        or (sought.facts.has(fact.name) and identical(sought.facts[fact.name], fact))
+    }
+  }
+
   claim every request in result.start {
     not (old shown).shows_answer(request.name, request.arguments)
       and not (old sought).has_spare_for(request.name, request.arguments)
@@ -428,6 +449,20 @@ spec fn Graph.follows(
       not before.newest.expects_answer(request)
         and not before.visible.shows_answer(request.name, request.arguments)
     }
+}
+
+// The fact is a derived value that's on show, known or in hand.
+spec fn Graph.has_answer(self, fact: Fact<Name, Value>) -> Bool {
+  @newest.holds(fact)
+    or (@visible.shows(fact)
+      and @newest.nodes.has(fact.name)
+      and not @newest.nodes[fact.name].is_input)
+}
+
+spec fn Graph.has_no_new_answer(self, before: Graph<Name, Value, Failure>) -> Bool {
+  every fact: Fact<Name, Value> {
+    if @has_answer(fact) { before.has_answer(fact) }
+  }
 }
 
 spec fn Graph.could_use(self, request: Request<Name, Value>) -> Bool {

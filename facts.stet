@@ -31,8 +31,9 @@ pub fn Request.argument(self, name: Name) -> read Value {
   @arguments[name].value
 }
 
-// A value, with the name and the arguments that it's the answer for. Other modules can't make or
-// change one, so wherever an answer is kept or reused, it still says what was asked.
+// A value, with the name and the arguments that it's the answer for. Other modules can't change
+// one, and the claims in derived.stet only let a reply bring in a new answer. So wherever an answer
+// is kept or reused, it still says what was asked.
 internal type Fact<Name: Key + Copy + Owned, Value: Equal + Owned> {
   internal readonly name: Name,
   internal readonly arguments: Arguments<Name, Value>,

@@ -128,7 +128,7 @@ internal fn Newest.set(
   claim @is_under_way(changes) and identical(@nodes, old @nodes)
   claim changes.leads(old @facts, @facts) and @keeps_failures(old self, [])
   claim @keeps_jobs(old self, changes.canceled) and @has_no_new_job(old self)
-  claim (old self).is_running_all(changes.canceled)
+  claim (old self).is_running_all(changes.canceled) and @holds_no_more(old self)
   claim every name, value in inputs { @facts.has(name) and @facts[name].value == value }
   claim @has_same_inputs_apart_from(old self, inputs)
   claim if every name, _ in inputs { not (old @facts).has(name) } { is_part_of(old @facts, @facts) }
@@ -136,6 +136,7 @@ internal fn Newest.set(
   for name, value in inputs {
     invariant @is_at_rest() and changes.is_new() and identical(@nodes, old @nodes)
     invariant changes.leads(old @facts, @facts) and changes.learned.is_empty()
+    invariant is_part_of(@facts, old @facts)
     invariant every each, wanted in inputs {
       _rest.has(each) or not @facts.has(each) or @facts[each].value == wanted
     }
@@ -152,7 +153,7 @@ internal fn Newest.set(
     invariant @is_under_way(changes) and identical(@nodes, old @nodes)
     invariant changes.leads(old @facts, @facts)
     invariant @keeps_jobs(old self, changes.canceled) and @has_no_new_job(old self)
-    invariant (old self).is_running_all(changes.canceled)
+    invariant (old self).is_running_all(changes.canceled) and @holds_no_more(old self)
     invariant every each, wanted in inputs {
       if @facts.has(each) { @facts[each].value == wanted } else { _rest.has(each) }
     }
@@ -184,6 +185,12 @@ internal fn Newest.answer(
   claim @is_told_by(old self, [], changes.canceled, request)
   claim @keeps_other_jobs(old self, request.name) and @keeps_failures(old self, [])
   claim @keeps_answers(old self)
+  claim every fact: Fact<Name, Value> {
+    if @holds(fact) {
+      (old self).holds(fact) or fact.is_reply(request, (old value).value)
+    }
+  }
+
   claim if (old self).awaits(request) {
     @has_answer(request, (old value).value)
       and identical(@spares, old @spares)
@@ -231,6 +238,7 @@ fn Newest.recall(
 ) -> Fact<Name, Value>? {
   proved require @nodes.has(name) and visible.indexes(@nodes)
   claim if result is some(fact) { fact.name == name and fact.arguments == arguments }
+  claim if result is some(fact) { @has_spare(name, fact) or visible.shows(fact) }
   claim (result is not none)
     == (@has_spare_for(name, arguments) or visible.shows_answer(name, arguments))
 
@@ -505,7 +513,7 @@ internal fn Newest.advance(
 
   claim @is_at_rest() and identical(@nodes, old @nodes) and is_part_of(old @facts, @facts)
   claim adds_difference(changes.learned, old changes.learned, @facts, old @facts)
-  claim @has_same_inputs(old self)
+  claim @has_same_inputs(old self) and @only_reuses(old self, visible)
   claim every request in changes.canceled { @has_no_use_for(request) }
   claim if (old changes.ready).is_empty() {
     identical(self, old self) and identical(changes, old changes)
@@ -518,7 +526,7 @@ internal fn Newest.advance(
       and identical(@nodes, old @nodes)
       and is_part_of(old @facts, @facts)
     invariant adds_difference(changes.learned, old changes.learned, @facts, old @facts)
-    invariant @has_same_inputs(old self)
+    invariant @has_same_inputs(old self) and @only_reuses(old self, visible)
     invariant @keeps_jobs(old self, changes.canceled) and @has_started(old self, changes.started)
     invariant (old self).adds_running(changes.canceled, old changes.canceled)
     invariant every request in changes.started {
@@ -550,11 +558,13 @@ internal fn Newest.advance(
     }
 
     prove @keeps_jobs(old self, changes.canceled) and @has_started(old self, changes.started)
+    prove @only_reuses(old self, visible)
     if @jobs[name].state is :answered(fact) {
       spec unlearned = self
       spec canceled = changes.canceled
       @learn(fact, edit changes)
       prove is_part_of(unlearned.facts, @facts)
+      prove @holds_no_more(unlearned)
       proof learning_keeps_account(
         old self,
         unlearned,
@@ -603,7 +613,7 @@ inline fn Newest.add_job(
   proved require not @jobs.has(name) and not @facts.has(name)
   proved require every need in @nodes[name].needs { @facts.has(need) }
   claim @jobs.has(name) and agrees(@jobs[name].arguments, @facts)
-  claim @keeps_other_jobs(old self, name)
+  claim @keeps_other_jobs(old self, name) and @only_reuses(old self, visible)
 
   claim if @jobs[name].state is :answered(_) {
     @next_id == old @next_id and identical(changes.started, old changes.started)

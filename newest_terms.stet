@@ -48,6 +48,34 @@ internal spec fn Newest.has_answer(self, request: Request<Name, Value>, value: V
     and fact.is_reply(request, value)
 }
 
+// The fact is an answer that's known for the newest inputs, or is in hand.
+internal spec fn Newest.holds(self, fact: Fact<Name, Value>) -> Bool {
+  name = fact.name
+  (@facts.has(name)
+      and @nodes.has(name)
+      and not @nodes[name].is_input
+      and identical(@facts[name], fact))
+    or (@jobs.has(name) and @jobs[name].state is :answered(held) and identical(held, fact))
+    or @has_spare(name, fact)
+}
+
+internal spec fn Newest.holds_no_more(self, before: Newest<Name, Value, Failure>) -> Bool {
+  every fact: Fact<Name, Value> {
+    if @holds(fact) { before.holds(fact) }
+  }
+}
+
+// Each answer that it holds was held before, or is on show.
+internal spec fn Newest.only_reuses(
+  self,
+  before: Newest<Name, Value, Failure>,
+  visible: Visible<Name, Value>,
+) -> Bool {
+  every fact: Fact<Name, Value> {
+    if @holds(fact) { before.holds(fact) or visible.shows(fact) }
+  }
+}
+
 // This reply is in hand.
 internal spec fn Newest.holds_reply(self, request: Request<Name, Value>, value: Value) -> Bool {
   @has_answer(request, value)
@@ -226,7 +254,9 @@ spec fn Newest.keeps_other_jobs(self, before: Newest<Name, Value, Failure>, name
   }
 }
 
-internal spec fn Newest.is_new(self) -> Bool { @jobs.is_empty() and @next_id == 1 }
+internal spec fn Newest.is_new(self) -> Bool {
+  @jobs.is_empty() and @spares.is_empty() and @next_id == 1
+}
 
 // These are the only requests that the graph has made. They're all running, for the newest values.
 internal spec fn Newest.has_only_started(self, started: [Request<Name, Value>]) -> Bool {

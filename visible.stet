@@ -54,6 +54,9 @@ internal fn Visible.new(plan: Plan<Name>) -> Visible<Name, Value> fails Problem<
 
   claim if succeeds { result.is_caught_up(Map()) and result.indexes(plan.nodes) }
   claim succeeds == plan.groups_every_value()
+  claim if succeeds {
+    every fact: Fact<Name, Value> { not result.shows(fact) }
+  }
 
   var groups = Map<Name, Group<Name, Value>>(), covered_by = Map<Name, List<Name>>()
   for name, _ in plan.nodes { covered_by[name] = [] }
@@ -99,7 +102,10 @@ internal fn Visible.recall(
   arguments: Arguments<Name, Value>,
 ) -> Fact<Name, Value>? {
   proved require @covered_by.has(name)
-  claim if result is some(fact) { fact.name == name and fact.arguments == arguments }
+  claim if result is some(fact) {
+    fact.name == name and fact.arguments == arguments and @shows(fact)
+  }
+
   claim (result is not none) == @shows_answer(name, arguments)
 
   for group in @covered_by[name] {
@@ -320,6 +326,14 @@ internal spec fn Visible.indexes(self, nodes: Map<Name, Node<Name>>) -> Bool {
 // Each group knows how many of its values these facts lack, and shows them if it lacks none.
 internal spec fn Visible.is_caught_up(self, facts: Map<Name, Fact<Name, Value>>) -> Bool {
   every _, group in @groups { group.is_caught_up(facts) }
+}
+
+internal spec fn Visible.shows(self, fact: Fact<Name, Value>) -> Bool {
+  any _, group in @groups {
+    group.shown is some(shown)
+      and shown.facts.has(fact.name)
+      and identical(shown.facts[fact.name], fact)
+  }
 }
 
 internal spec fn Visible.shows_answer(self, name: Name, arguments: Arguments<Name, Value>) -> Bool {
