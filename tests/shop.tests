@@ -146,6 +146,7 @@ test "a wrong name is refused, and none of that change is made" {
   expect shop.graph.set_all([(:zoom, "2"), (:map, "mine")]) fails :not_an_input(:map)
   expect shop.graph.set(:page, "2") fails :not_declared(:page)
   expect shop.graph.view(:map) fails :not_a_group(:map)
+  expect shop.graph.retry(:map) fails :not_a_group(:map)
   expect shop.graph.view(:page).is_current and shop.set(:zoom, "1") == ""
 }
 
