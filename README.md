@@ -79,7 +79,8 @@ A wrong name fails with a `Problem`, and changes nothing.
 Each call that changes the graph returns **Work**: requests to `cancel`, requests to `start`, and
 groups to `redraw`. A **Request** has an `id`, a `name` and `argument(need)`. End each one that
 isn't canceled with `reply` or `reply_failed`, since the graph has no timeouts. If you can't stop a
-canceled request, just let it reply.
+canceled request, just let it reply. Only reply to the graph that made the request, since every
+graph counts its ids from 1, and a copy goes on from where the original was.
 
 A **View** has:
 - `shown`, the last complete set, or none before the first. `shown.get(name)` reads a member, or
@@ -102,16 +103,42 @@ group. Say that prices depend on the currency, which depends on the country:
 So an answer should depend only on its arguments. To fetch something afresh, give it an input that
 counts refreshes. Other answers are let go, so memory doesn't grow with the number of changes.
 
-A call's time goes with the values that it affects. A group adds time for all that it depends on
-when it moves on, and when it's viewed while it's behind. Graphs of 100,000 values take a few
-microseconds for each request (test/scale.stet).
+## Floats, Maps and large values
+
+The graph only knows a value by its `==`. That isn't always what you want:
+- A NaN doesn't equal itself, and nor does a value that holds one. Each time that it's set or worked
+  out again, what depends on it is canceled and requested afresh.
+- -0.0 equals 0.0, and Maps or Sets are equal whatever their order. So the answer for one can be
+  shown beside the other.
+- A large value is compared again for each value that needs it.
+
+If any of those matters, give your type an `equals` that compares a float's `bits()`, a Map's
+entries in order, or a large value's version:
+
+```stet
+type Place { country: Text, zoom: F64 }
+
+Place is Equal {
+  fn equals(self, other: Self) -> Bool {
+    @country == other.country and @zoom.bits() == other.zoom.bits()
+  }
+}
+```
+
+## Speed
+
+A call's time goes with the values that it affects, the size of their arguments, and the groups that
+depend on them. A group adds time for all that it depends on when it moves on, when it's retried,
+and when it's viewed while it's behind. A late answer is compared with the others that are kept for
+the same name. Graphs of 100,000 small values take a few microseconds for each request
+(test/scale.stet).
 
 ## What's proved
 
 The numbers are those of the rules in NOTES.md.
 
-1. Each value that a group shows is the answer to a request for the very values beside it. So they
-   all come from one set of inputs.
+1. Each derived value that a group shows was given to `reply`, with a request whose arguments equal
+   the values beside it. So they all come from one set of inputs.
 2. A call leaves a group showing what it did, or else moves it to a complete set of the newest
    values. It moves in the very call that completes that set, and `is_current` is true exactly when
    none of the set is missing. A group waits only for its members and what they depend on. It's in
@@ -121,30 +148,32 @@ The numbers are those of the rules in NOTES.md.
 4. A request is canceled only if one of its arguments is known to be out of date, or its answer is
    already in hand.
 5. Nobody waits for nothing:
-   - A request is running only if it was in `work.start`. The graph stops waiting for one only if it
-     has replied or is in `work.cancel`.
+   - A request is running only if it was in `work.start`. The graph stops waiting for one only if
+     it's in `work.cancel`, or there's a reply or a failure with its id and arguments.
    - Each value that a group lacks is in one of its view's three lists, for the reason that the list
      gives. While anything is pending, a request for one of those values is running.
-   - An answer is kept unless one of its arguments is known to be out of date, or there's already one
-     for them in hand or on show. If it's for the newest values, it's known by the end of that call.
+   - An answer is kept unless one of its arguments is known to be out of date, or there's already
+     one for them in hand or on show. If it's for the newest values, it's known by the end of that
+     call.
    - The running request's failure is recorded, and `retry` clears each failure in its group.
 6. Nothing is requested while an answer for equal arguments is on the way, in hand or on show. An
    answer stays in hand until one of its arguments is known to be out of date.
 
 Beside those:
-- `start`, `set` and `set_all` set each input that they're given, and no call changes any other.
+- After `start`, `set` or `set_all`, each input that was given equals its new value. No call changes
+  any other.
 - A plan keeps what you declare. A call is refused only for a wrong name, or for a value that no
   group needs, and then changes nothing.
 - Each call on a plan or a graph ends, and doesn't panic before the 2^63rd request. Nor does
   `shown.get` for a member or something that one depends on, or `request.argument` for a need. Any
   other name is checked at run time, and panics. Running out of memory isn't covered.
 
-`stet add` still counts 27 unproved guards and 2 loops that may not end, since it doesn't read the
+`stet add` still counts 30 unproved guards and 2 loops that may not end, since it doesn't read the
 claims that rule those out. `stet prove deps` checks them in your project.
 
-The proofs are checked for Int names and values, and for the demo's types. They don't hold for a
-value that isn't equal to itself, such as a NaN. They stop at the graph, so it's up to your program
-to carry out the work, and to reply to the right request.
+The proofs are checked for Int names and values, and for the demo's types, but not for yours. They
+don't hold for a value that isn't equal to itself, such as a NaN. They stop at the graph, so it's up
+to your program to carry out the work, and to reply to the right request.
 
 ## What's only tested
 
@@ -155,8 +184,9 @@ has examples. They cover the rules above, and are the only check of these:
 - An answer is let go once it's neither shown nor wanted.
 - No request is listed twice in `cancel`, and a view's lists are in the order declared.
 - Which `Problem` a refusal gives.
-- With NaNs, a group isn't mixed or held up, and nothing panics. Two graphs can't tell their
-  requests apart if those have the same id and differ only inside values that hold a NaN.
+- With NaNs, nothing panics, a group catches up once the inputs are left alone, and a graph's own
+  replies never mix it. Another graph's can, as NOTES.md says.
+- A type that compares floats by their bits has none of their troubles (tests/floats.tests).
 
 test/scale.stet runs graphs of 100,000 values, and test/user.sh releases a program that adds the
 package.
