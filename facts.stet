@@ -1,8 +1,28 @@
 // Requests, and the facts that their answers establish.
 
+// A value, with a number that tells it from the others that its name has had.
+internal type Stamped<Value: Equal + Owned> {
+  internal readonly stamp: Int,
+  internal readonly content: Frozen<Value>,
+}
+
+internal fn Stamped.new(stamp: Int, take content: Frozen<Value>) -> Stamped<Value> {
+  Stamped { stamp, content }
+}
+
+// Values are the same when they're equal. One that doesn't equal itself, as when it holds a NaN, is
+// known by its stamp, or else nothing that needs it could be matched with its request.
+pub Stamped<Value: Equal + Owned> is Equal {
+  fn equals(self, other: Self) -> Bool {
+    @content == other.content or (@stamp == other.stamp and @is_odd() and other.is_odd())
+  }
+}
+
+internal fn Stamped.is_odd(self) -> Bool { @content != @content }
+
 // The values that a request is made for, by name.
 internal type Arguments<Name: Key + Copy + Owned, Value: Equal + Owned> =
-  Frozen<Map<Name, Frozen<Value>>>
+  Frozen<Map<Name, Stamped<Value>>>
 
 // Asks the program to find the value called `name`. A graph never uses an id twice.
 pub type Request<Name: Key + Copy + Owned, Value: Equal + Owned> {
@@ -26,9 +46,9 @@ pub fn Request.has(self, name: Name) -> Bool { @arguments.has(name) }
 pub fn Request.argument(self, name: Name) -> read Value {
   require @has(name)
   claim never panics
-  claim identical(result, @arguments[name].value)
+  claim identical(result, @arguments[name].content.value)
 
-  @arguments[name].value
+  @arguments[name].content.value
 }
 
 // A value, with the name and the arguments that it's the answer for. Other modules can't change
@@ -37,10 +57,10 @@ pub fn Request.argument(self, name: Name) -> read Value {
 internal type Fact<Name: Key + Copy + Owned, Value: Equal + Owned> {
   internal readonly name: Name,
   internal readonly arguments: Arguments<Name, Value>,
-  internal readonly value: Frozen<Value>,
+  internal readonly value: Stamped<Value>,
 }
 
-internal fn Fact.of_input(take name: Name, take value: Frozen<Value>) -> Fact<Name, Value> {
+internal fn Fact.of_input(take name: Name, take value: Stamped<Value>) -> Fact<Name, Value> {
   Fact { name, arguments: Frozen.of(Map()), value }
 }
 
@@ -49,9 +69,9 @@ internal fn Fact.of_reply(
   take value: Frozen<Value>,
 ) -> Fact<Name, Value> {
   claim result.name == request.name and identical(result.arguments, request.arguments)
-  claim identical(result.value, old value)
+  claim identical(result.value.content, old value)
 
-  Fact { name: request.name, arguments: request.arguments, value }
+  Fact { name: request.name, arguments: request.arguments, value: Stamped.new(request.id, value) }
 }
 
 // The definitions below are for claims, and are never compiled.
@@ -59,7 +79,7 @@ internal fn Fact.of_reply(
 internal spec fn Fact.is_reply(self, request: Request<Name, Value>, value: Value) -> Bool {
   @name == request.name
     and identical(@arguments, request.arguments)
-    and identical(@value.value, value)
+    and identical(@value.content.value, value)
 }
 
 // Each of these arguments is among the facts, with the same value.

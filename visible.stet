@@ -1,8 +1,9 @@
 // Keeps the last complete set of each group, which is what readers see.
 
-import ./facts { Arguments, Fact, is_consistent, is_part_of }
-import ./newest { Changes }
+import ./facts { Fact, is_consistent, is_part_of }
+import ./ledger { Doubt }
 import ./plan { Node, Plan, Problem }
+import ./target { Changes }
 
 // A group's members and all that they depend on, from one set of inputs. It never changes, and is
 // cheap to copy and keep.
@@ -17,9 +18,9 @@ pub fn Snapshot.has(self, name: Name) -> Bool { @facts.has(name) }
 pub fn Snapshot.get(self, name: Name) -> read Value {
   require @has(name)
   claim never panics
-  claim @facts[name].name == name and identical(result, @facts[name].value.value)
+  claim @facts[name].name == name and identical(result, @facts[name].value.content.value)
 
-  @facts[name].value.value
+  @facts[name].value.content.value
 }
 
 internal data Group<Name: Key + Copy + Owned, Value: Equal + Owned> {
@@ -95,34 +96,29 @@ internal fn Visible.new(plan: Plan<Name>) -> Visible<Name, Value> fails Problem<
   Visible { groups, covered_by }
 }
 
-// Returns the answer that some group shows for a value with these arguments.
-internal fn Visible.recall(
-  self,
-  name: Name,
-  arguments: Arguments<Name, Value>,
-) -> Fact<Name, Value>? {
-  proved require @covered_by.has(name)
-  claim if result is some(fact) {
-    fact.name == name and fact.arguments == arguments and @shows(fact)
-  }
-
-  claim (result is not none) == @shows_answer(name, arguments)
-
-  for group in @covered_by[name] {
-    shown = @groups[group].shown else continue
-    fact = shown.facts[name]
-    if fact.arguments == arguments { return fact }
-  }
-
-  none
+// Returns the position of a group that shows this answer, among those that cover it.
+internal fn Visible.find_showing(self, fact: Fact<Name, Value>, first: Size) -> Size? {
+  find_from(try @covered_by.get(fact.name), first, group => {
+    @groups[group].shown is some(shown) and shown.facts[fact.name].value.stamp == fact.value.stamp
+  })
 }
 
-// Shows the newest facts in each group that these changes complete. Returns the groups that they
-// touch.
+// Searches all of the items, starting at the position `first` and then going round.
+internal fn find_from<T>(items: [T], first: Size, is_wanted: fn(T) -> Bool) -> Size? {
+  for at in first..items.size {
+    if is_wanted(items[at]) { return at }
+  }
+
+  items.first_items(first).find_where(is_wanted)
+}
+
+// Shows the facts in each group that these changes complete, and doubts the answers that they
+// replace. Returns the groups that the changes touch.
 internal fn Visible.catch_up(
   edit self,
   facts: Map<Name, Fact<Name, Value>>,
-  changes: Changes<Name, Value>,
+  changes: Changes<Name>,
+  edit doubts: List<Doubt<Name, Value>>,
   before: ProofOnly<Map<Name, Fact<Name, Value>>>,
 ) -> List<Name> {
   proved require @is_caught_up(before) and changes.leads(before, facts)
@@ -175,7 +171,10 @@ internal fn Visible.catch_up(
     invariant if changes.is_empty() { identical(self, old self) }
 
     edit group = @groups[name]
-    if group.unknown == 0 { group.shown = snapshot(facts, group.covers) }
+    if group.unknown == 0 {
+      if group.shown is some(shown) { shown.doubt_replaced(facts, edit doubts) }
+      group.shown = snapshot(facts, group.covers)
+    }
   }
 
   spec listed = touched
@@ -187,7 +186,7 @@ internal fn Visible.catch_up(
 // Brings each group's count up to date, and returns those in which some value has changed.
 inline fn Visible.recount(
   edit self,
-  changes: Changes<Name, Value>,
+  changes: Changes<Name>,
   before: ProofOnly<Map<Name, Fact<Name, Value>>>,
   facts: ProofOnly<Map<Name, Fact<Name, Value>>>,
 ) -> Set<Name> {
@@ -282,6 +281,17 @@ fn Visible.count_unknown(edit self, name: Name, more: Int, edit touched: Set<Nam
   }
 }
 
+fn Snapshot.doubt_replaced(
+  self,
+  facts: Map<Name, Fact<Name, Value>>,
+  edit doubts: List<Doubt<Name, Value>>,
+) {
+  for name, fact in @facts.value {
+    stamp = fact.value.stamp
+    if facts[name].value.stamp != stamp { doubts.push(Doubt { name, reason: :replaced(stamp) }) }
+  }
+}
+
 fn snapshot<Name: Key + Copy + Owned, Value: Equal + Owned>(
   facts: Map<Name, Fact<Name, Value>>,
   covers: [Name],
@@ -336,14 +346,6 @@ internal spec fn Visible.shows(self, fact: Fact<Name, Value>) -> Bool {
   }
 }
 
-internal spec fn Visible.shows_answer(self, name: Name, arguments: Arguments<Name, Value>) -> Bool {
-  any _, group in @groups {
-    group.shown is some(shown)
-      and shown.facts.has(name)
-      and shown.facts[name].arguments == arguments
-  }
-}
-
 spec fn Group.is_caught_up(self, facts: Map<Name, Fact<Name, Value>>) -> Bool {
   @unknown == count_missing(@covers, facts)
     and if @unknown == 0 {
@@ -354,7 +356,7 @@ spec fn Group.is_caught_up(self, facts: Map<Name, Fact<Name, Value>>) -> Bool {
 // None of the group's values has changed, failed or been retried.
 internal spec fn Group.is_untouched(
   self,
-  changes: Changes<Name, Value>,
+  changes: Changes<Name>,
   before: Map<Name, Fact<Name, Value>>,
   after: Map<Name, Fact<Name, Value>>,
 ) -> Bool {
@@ -422,7 +424,7 @@ internal spec fn covers_arguments<Name: Key + Copy + Owned, Value: Equal + Owned
 // Counting what was forgotten and learned gives the same number as counting again would.
 proof fn count_follows_changes<Name: Key + Copy + Owned, Value: Equal + Owned>(
   covers: [Name],
-  changes: Changes<Name, Value>,
+  changes: Changes<Name>,
   before: Map<Name, Fact<Name, Value>>,
   after: Map<Name, Fact<Name, Value>>,
 ) {
