@@ -12,8 +12,9 @@ pub module
 import ./facts { Stamped }
 import ./lane { Lane, News }
 import ./ledger { Ledger, take_id }
-import ./target { Changes }
+import ./parts { Part }
 import ./plan
+import ./target { Changes }
 import ./visible
 
 pub type Plan<Name: Key + Copy + Owned> = plan.Plan<Name>
@@ -62,8 +63,9 @@ pub fn Graph.start(
   claim never panics except [take_id]
   claim terminates
 
+  declared.check_grouped()
   var news = News<Name, Value> {}
-  lane = Lane<Name, Value, Failure>.new(declared, edit news)
+  lane = Lane<Name, Value, Failure>.new(Part.shared(declared), edit news)
   var graph = Graph<Name, Value, Failure> { lane, ledger: Ledger.new(), next_stamp: 1 }
   graph.lane.set(graph.checked_inputs(inputs), graph.ledger, edit news)
   work = finish(edit graph.ledger, graph.lane, news, [])

@@ -5,7 +5,7 @@
 
 import ./facts { Fact, Stamped }
 import ./ledger { Doubt, Job, Ledger }
-import ./plan { Plan, Problem }
+import ./parts { Part }
 import ./target { Changes, Target }
 import ./visible { Visible }
 
@@ -26,8 +26,7 @@ internal type Lane<Name: Key + Copy + Owned, Value: Equal + Owned, Failure: Copy
 }
 
 // Starts with no input set.
-internal fn Lane.new(plan: Plan<Name>, edit news: News<Name, Value>) -> Lane<Name, Value, Failure>
-    fails Problem<Name> {
+internal fn Lane.new(plan: Part<Name>, edit news: News<Name, Value>) -> Lane<Name, Value, Failure> {
   visible = Visible<Name, Value>.new(plan)
   target = Target<Name, Value, Failure>.new(plan.nodes)
   news.asked.append(target.questions.keys())

@@ -28,6 +28,8 @@ pub type Plan<Name: Key + Copy + Owned> {
   internal readonly nodes: Map<Name, Node<Name>>,
   // Each group's members and all that they depend on, in the order that those were declared.
   internal readonly groups: Map<Name, List<Name>>,
+  // The inputs that are live.
+  internal readonly live: Set<Name>,
 }
   claim is_wired(@nodes)
   claim has_no_cycle(@nodes)
@@ -100,9 +102,9 @@ spec fn Plan.adds(self, before: Plan<Name>, name: Name) -> Bool {
 }
 
 pub fn Plan.new() -> Plan<Name> {
-  claim result.nodes.is_empty() and result.groups.is_empty()
+  claim result.nodes.is_empty() and result.groups.is_empty() and result.live.is_empty()
 
-  Plan { nodes: Map(), groups: Map() }
+  Plan { nodes: Map(), groups: Map(), live: Set() }
 }
 
 // Declares a value that the program sets.
@@ -112,9 +114,27 @@ pub fn Plan.input(edit self, name: Name) fails Problem<Name> {
   claim fails == (old @nodes).has(name)
   claim if fails { identical(self, old self) }
   claim if succeeds { @adds(old self, name) and @nodes[name].is_input }
+  claim identical(@live, old @live)
 
   if @nodes.has(name) { fail :declared_twice(name) }
   @nodes[name] = Node { is_input: true, needs: Set(), users: Set() }
+}
+
+// Declares an input that may change faster than replies come, such as a clock. A group that's
+// waiting finishes the set that it's working on before it takes a newer value.
+pub fn Plan.live_input(edit self, name: Name) fails Problem<Name> {
+  claim never panics
+  claim terminates
+  claim fails == (old @nodes).has(name)
+  claim if fails { identical(self, old self) }
+  claim if succeeds {
+    @adds(old self, name) and @nodes[name].is_input and every other: Name {
+      @live.has(other) == (other == name or (old @live).has(other))
+    }
+  }
+
+  @input(name)
+  @live.add(name)
 }
 
 // Declares a value that comes from a request, whose arguments are the values in `needs`.
@@ -128,6 +148,8 @@ pub fn Plan.derive(edit self, name: Name, needs: [Name]) fails Problem<Name> {
       and not @nodes[name].is_input
       and every need: Name { @nodes[name].needs.has(need) == needs.has(need) }
   }
+
+  claim identical(@live, old @live)
 
   if @nodes.has(name) { fail :declared_twice(name) }
   @check_declared(needs)
@@ -182,7 +204,7 @@ pub fn Plan.group(edit self, name: Name, members: [Name]) fails Problem<Name> {
 
   // A group never waits for a value that its members don't depend on.
   claim if succeeds { is_only_for(@nodes, @groups[name], members) }
-  claim identical(@nodes, old @nodes)
+  claim identical(@nodes, old @nodes) and identical(@live, old @live)
   claim every other: Name {
     other == name or identical(@groups.get(other), (old @groups).get(other))
   }
@@ -234,4 +256,23 @@ fn Plan.with_dependencies(self, members: [Name]) -> List<Name> {
   prove every each in ordered { found.has(each) }
   prove every each in found { ordered.has(each) }
   ordered
+}
+
+internal fn Plan.check_grouped(self) fails Problem<Name> {
+  claim succeeds == @groups_every_value()
+
+  covered = covered_by_any(@groups)
+  for name, node in @nodes {
+    if not node.is_input and not covered.has(name) { fail :in_no_group(name) }
+  }
+}
+
+internal fn covered_by_any<Name: Key + Copy + Owned>(groups: Map<Name, List<Name>>) -> Set<Name> {
+  claim every name: Name {
+    result.has(name) == any _, covers in groups { covers.has(name) }
+  }
+
+  var covered = Set<Name>()
+  for _, covers in groups { covered.extend(covers) }
+  covered
 }

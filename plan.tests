@@ -25,6 +25,8 @@ test "a need that's listed twice counts once" {
 test "a name can't be declared twice, but a group can share a value's" {
   var plan = shop()
   expect plan.input("map") fails :declared_twice("map")
+  expect plan.live_input("zoom") fails :declared_twice("zoom")
+  expect plan == shop()
   expect plan.derive("zoom", []) fails :declared_twice("zoom")
   plan.group("map", ["map"])
   expect plan.group("map", ["rate"]) fails :declared_twice("map")

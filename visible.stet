@@ -2,7 +2,8 @@
 
 import ./facts { Fact, is_consistent, is_part_of }
 import ./ledger { Doubt }
-import ./plan { Node, Plan, Problem }
+import ./parts { Part }
+import ./plan { Node }
 import ./target { Changes }
 
 // A group's members and all that they depend on, from one set of inputs. It never changes, and is
@@ -42,22 +43,14 @@ internal type Visible<Name: Key + Copy + Owned, Value: Equal + Owned> {
   }
 
 // Starts with no value known, so only a group with no members is complete.
-internal fn Visible.new(plan: Plan<Name>) -> Visible<Name, Value> fails Problem<Name> {
-  claim if succeeds {
-    every name, group in result.groups {
-      plan.groups.has(name) and group.covers == plan.groups[name]
-    }
+internal fn Visible.new(plan: Part<Name>) -> Visible<Name, Value> {
+  claim every name, group in result.groups {
+    plan.groups.has(name) and group.covers == plan.groups[name]
   }
 
-  claim if succeeds {
-    every name, _ in plan.groups { result.groups.has(name) }
-  }
-
-  claim if succeeds { result.is_caught_up(Map()) and result.indexes(plan.nodes) }
-  claim succeeds == plan.groups_every_value()
-  claim if succeeds {
-    every fact: Fact<Name, Value> { not result.shows(fact) }
-  }
+  claim every name, _ in plan.groups { result.groups.has(name) }
+  claim result.is_caught_up(Map()) and result.indexes(plan.nodes)
+  claim every fact: Fact<Name, Value> { not result.shows(fact) }
 
   var groups = Map<Name, Group<Name, Value>>(), covered_by = Map<Name, List<Name>>()
   for name, _ in plan.nodes { covered_by[name] = [] }
@@ -86,11 +79,6 @@ internal fn Visible.new(plan: Plan<Name>) -> Visible<Name, Value> fails Problem<
 
       covered_by[name].push(group)
     }
-  }
-
-  for name, node in plan.nodes {
-    prove covered_by[name].is_empty() or plan.groups[covered_by[name][0]].has(name)
-    if not node.is_input and covered_by[name].is_empty() { fail :in_no_group(name) }
   }
 
   Visible { groups, covered_by }
