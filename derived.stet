@@ -10,11 +10,10 @@
 pub module
 
 import ./facts { Stamped }
-import ./lane { Lane, News }
+import ./lane { News }
+import ./lanes { Lanes }
 import ./ledger { Ledger, take_id }
-import ./parts { Part }
 import ./plan
-import ./target { Changes }
 import ./visible
 
 pub type Plan<Name: Key + Copy + Owned> = plan.Plan<Name>
@@ -30,8 +29,8 @@ pub data Work<Name: Key + Copy + Owned, Value: Equal + Owned> {
   redraw: List<Name>,
 }
 
-// What a reader sees of a group. Each value that it lacks for the newest inputs is in one of the
-// three lists, which are in the order that the values were declared.
+// What a reader sees of a group. Each value that its target lacks is pending, failed or blocked.
+// The lists are in the order that the values were declared.
 pub data View<Name: Key + Copy + Owned, Value: Equal + Owned, Failure: Copy + Owned = Text> {
   // The last complete set, or none until there has been one.
   shown: Snapshot<Name, Value>?,
@@ -48,7 +47,7 @@ pub data View<Name: Key + Copy + Owned, Value: Equal + Owned, Failure: Copy + Ow
 // Values are known by a Name, such as a variant's cases, and a request ends with a Value or a
 // Failure.
 pub type Graph<Name: Key + Copy + Owned, Value: Equal + Owned, Failure: Copy + Owned = Text> {
-  lane: Lane<Name, Value, Failure>,
+  lanes: Lanes<Name, Value, Failure>,
   ledger: Ledger<Name, Value, Failure>,
   // The stamp for the next inputs that are set.
   next_stamp: Int,
@@ -65,10 +64,10 @@ pub fn Graph.start(
 
   declared.check_grouped()
   var news = News<Name, Value> {}
-  lane = Lane<Name, Value, Failure>.new(Part.shared(declared), edit news)
-  var graph = Graph<Name, Value, Failure> { lane, ledger: Ledger.new(), next_stamp: 1 }
-  graph.lane.set(graph.checked_inputs(inputs), graph.ledger, edit news)
-  work = finish(edit graph.ledger, graph.lane, news, [])
+  lanes = Lanes<Name, Value, Failure>.new(declared, edit news)
+  var graph = Graph<Name, Value, Failure> { lanes, ledger: Ledger.new(), next_stamp: 1 }
+  graph.lanes.set(graph.checked_inputs(inputs), graph.ledger, edit news)
+  work = finish(edit graph.ledger, graph.lanes, news, [])
   (graph, Work { ..work, redraw: declared.groups.keys() })
 }
 
@@ -89,12 +88,12 @@ pub fn Graph.set_all(edit self, take inputs: List<(Name, Value)>) -> Work<Name, 
   claim terminates
 
   var news = News<Name, Value> {}
-  @lane.set(@checked_inputs(inputs), @ledger, edit news)
-  finish(edit @ledger, @lane, news, [])
+  @lanes.set(@checked_inputs(inputs), @ledger, edit news)
+  finish(edit @ledger, @lanes, news, [])
 }
 
 // Takes the answer to a request, even one that was canceled. It's kept if it's the first answer for
-// arguments that aren't known to be out of date, and is otherwise ignored.
+// arguments that some group's target could use, and is otherwise ignored.
 pub fn Graph.reply(
   edit self,
   request: Request<Name, Value>,
@@ -104,14 +103,15 @@ pub fn Graph.reply(
   claim terminates
 
   var news = News<Name, Value> {}, canceled = List<Request<Name, Value>>()
-  if @ledger.answer(request, Frozen.of(value), @lane, edit canceled) {
-    @lane.advance(Changes { ready: [request.name] }, @ledger, edit news)
+  if @ledger.answer(request, Frozen.of(value), @lanes, edit canceled) {
+    @lanes.hear(request, false, @ledger, edit news)
   }
 
-  finish(edit @ledger, @lane, news, canceled)
+  finish(edit @ledger, @lanes, news, canceled)
 }
 
-// Takes the news that a request failed. It's ignored if the request had ended or been canceled.
+// Takes the news that a request failed. It's ignored if the request had ended or been canceled. A
+// group whose target it holds up takes the newest inputs, which may start and cancel requests.
 pub fn Graph.reply_failed(
   edit self,
   request: Request<Name, Value>,
@@ -121,35 +121,33 @@ pub fn Graph.reply_failed(
   claim terminates
 
   var news = News<Name, Value> {}
-  if @ledger.record_failure(request, failure) {
-    changes = Changes { ready: [request.name], failed_or_retried: [request.name] }
-    @lane.advance(changes, @ledger, edit news)
-  }
-
-  finish(edit @ledger, @lane, news, [])
+  if @ledger.record_failure(request, failure) { @lanes.hear(request, true, @ledger, edit news) }
+  finish(edit @ledger, @lanes, news, [])
 }
 
-// Asks again for whatever has failed among a group's members and what they depend on.
+// Asks again for whatever has failed that the group's target could use.
 pub fn Graph.retry(edit self, name: Name) -> Work<Name, Value> fails Problem<Name> {
   claim never panics except [take_id]
   claim terminates
 
-  group = @lane.visible.groups.get(name) else fail :not_a_group(name)
+  lane = @lanes.of_group(name)
+  group = lane.visible.groups.get(name) else fail :not_a_group(name)
   var news = News<Name, Value> {}, retried = List<Name>()
   for covered in group.covers {
-    if @ledger.forget_failures(covered, @lane) { retried.push(covered) }
+    if @ledger.forget_failures(covered, lane.target) { retried.push(covered) }
   }
 
-  @lane.advance(Changes { ready: retried, failed_or_retried: retried }, @ledger, edit news)
-  finish(edit @ledger, @lane, news, [])
+  @lanes.retry(retried, @ledger, edit news)
+  finish(edit @ledger, @lanes, news, [])
 }
 
 pub fn Graph.view(self, name: Name) -> View<Name, Value, Failure> fails Problem<Name> {
   claim never panics
   claim terminates
 
-  group = @lane.visible.groups.get(name) else fail :not_a_group(name)
-  target = @lane.target
+  lane = @lanes.of_group(name)
+  group = lane.visible.groups.get(name) else fail :not_a_group(name)
+  target = lane.target
   var pending = List<Name>(), failed = List<(Name, Failure)>(), blocked = List<Name>()
   if group.unknown == 0 {
     return View { shown: group.shown, is_current: true, pending, failed, blocked }
@@ -175,11 +173,7 @@ pub fn Graph.view(self, name: Name) -> View<Name, Value, Failure> fails Problem<
 
 fn Graph.checked_inputs(edit self, take inputs: List<(Name, Value)>) -> Map<Name, Stamped<Value>>
     fails Problem<Name> {
-  for (name, _) in inputs {
-    node = @lane.target.nodes.get(name) else fail :not_declared(name)
-    if not node.is_input { fail :not_an_input(name) }
-  }
-
+  for (name, _) in inputs { @lanes.check_input(name) }
   stamp = take_id(edit @next_stamp)
   var checked = Map<Name, Stamped<Value>>()
   for (name, value) in take inputs { checked[name] = Stamped.new(stamp, Frozen.of(value)) }
@@ -189,14 +183,14 @@ fn Graph.checked_inputs(edit self, take inputs: List<(Name, Value)>) -> Map<Name
 // Ends a call. It cancels what's no longer needed, and starts what now is.
 fn finish<Name: Key + Copy + Owned, Value: Equal + Owned, Failure: Copy + Owned>(
   edit ledger: Ledger<Name, Value, Failure>,
-  lane: Lane<Name, Value, Failure>,
+  lanes: Lanes<Name, Value, Failure>,
   take news: News<Name, Value>,
   take canceled: List<Request<Name, Value>>,
 ) -> Work<Name, Value> {
   var cancel = canceled, start = List<Request<Name, Value>>()
-  for doubt in news.doubts { ledger.sweep(doubt, lane, edit cancel) }
-  for name in news.asked {
-    arguments = lane.target.questions.get(name) else continue
+  for doubt in news.doubts { ledger.sweep(doubt, lanes, edit cancel) }
+  for (number, name) in news.asked {
+    arguments = lanes.all[number].target.questions.get(name) else continue
     if ledger.ask(name, arguments) is some(request) { start.push(request) }
   }
 

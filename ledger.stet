@@ -2,7 +2,8 @@
 // use it or a group shows its answer. A question is a name with some arguments.
 
 import ./facts { Arguments, Fact, Request, Stamped }
-import ./lane { Keeper, Lane }
+import ./lanes { Keeper, Lanes }
+import ./target { Target }
 
 internal data Job<Name: Key + Copy + Owned, Value: Equal + Owned, Failure: Copy + Owned> {
   arguments: Arguments<Name, Value>,
@@ -81,7 +82,7 @@ internal fn Ledger.answer(
   edit self,
   request: Request<Name, Value>,
   take value: Frozen<Value>,
-  lane: Lane<Name, Value, Failure>,
+  lanes: Lanes<Name, Value, Failure>,
   edit canceled: List<Request<Name, Value>>,
 ) -> Bool {
   answer = JobState<Name, Value, Failure>.answered(Fact.of_reply(request, value))
@@ -100,7 +101,7 @@ internal fn Ledger.answer(
     return true
   }
 
-  if has_odd_argument(request) or not lane.target.could_use(request.name, request.arguments) {
+  if has_odd_argument(request) or not lanes.could_use(request.name, request.arguments) {
     return false
   }
 
@@ -134,16 +135,16 @@ internal fn Ledger.record_failure(
   true
 }
 
-// Forgets this value's failures, if the lane could use them. Returns whether there were any.
+// Forgets this value's failures, if the target could use them. Returns whether there were any.
 internal fn Ledger.forget_failures(
   edit self,
   name: Name,
-  lane: Lane<Name, Value, Failure>,
+  target: Target<Name, Value, Failure>,
 ) -> Bool {
   edit entries = @entries.get(name) else return false
   size = entries.size
   entries.retain(entry => {
-    not (entry.job.state is :failed(_) and lane.target.could_use(name, entry.job.arguments))
+    not (entry.job.state is :failed(_) and target.could_use(name, entry.job.arguments))
   })
 
   entries.size < size
@@ -153,7 +154,7 @@ internal fn Ledger.forget_failures(
 internal fn Ledger.sweep(
   edit self,
   doubt: Doubt<Name, Value>,
-  lane: Lane<Name, Value, Failure>,
+  lanes: Lanes<Name, Value, Failure>,
   edit canceled: List<Request<Name, Value>>,
 ) {
   edit entries = @entries.get(doubt.name) else return
@@ -162,7 +163,7 @@ internal fn Ledger.sweep(
     at -= 1
     job = entries[at].job
     if not job.is_doubted(doubt.reason) { continue }
-    if lane.find_keeper(doubt.name, job, entries[at].keeper) is some(keeper) {
+    if lanes.find_keeper(doubt.name, job, entries[at].keeper) is some(keeper) {
       entries[at].keeper = keeper
       continue
     }

@@ -1,6 +1,6 @@
 // Keeps the last complete set of each group, which is what readers see.
 
-import ./facts { Fact, is_consistent, is_part_of }
+import ./facts { Fact, Stamped, is_consistent, is_part_of }
 import ./ledger { Doubt }
 import ./parts { Part }
 import ./plan { Node }
@@ -24,10 +24,14 @@ pub fn Snapshot.get(self, name: Name) -> read Value {
   @facts[name].value.content.value
 }
 
+internal fn Snapshot.has_value(self, name: Name, value: Stamped<Value>) -> Bool {
+  @facts.get(name) is some(fact) and fact.value == value
+}
+
 internal data Group<Name: Key + Copy + Owned, Value: Equal + Owned> {
   // The members and all that they depend on. Each comes after its needs.
   covers: List<Name>,
-  // How many of those are unknown for the newest inputs.
+  // How many of those the target lacks.
   unknown: Int,
   shown: Snapshot<Name, Value>?,
 }
@@ -83,6 +87,8 @@ internal fn Visible.new(plan: Part<Name>) -> Visible<Name, Value> {
 
   Visible { groups, covered_by }
 }
+
+internal fn Visible.is_complete(self) -> Bool { @groups.all((_, group) => group.unknown == 0) }
 
 // Returns the position of a group that shows this answer, among those that cover it.
 internal fn Visible.find_showing(self, fact: Fact<Name, Value>, first: Size) -> Size? {

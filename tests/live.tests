@@ -1,0 +1,249 @@
+// A page with prices that depend on a live tick. The numbered cases are those of the ticket.
+import derived { Graph, Plan, Request, Work }
+import random
+
+type Name = country | tick | size | map | prices | chart | rate | total | page | ticker | panel
+
+// The graph, every request that it has made, and what the last call redrew.
+type Feed { graph: Graph<Name, Text>, requests: List<Request<Name, Text>>, redrawn: List<Name> }
+
+fn page_plan() -> Plan<Name> {
+  var plan = Plan<Name>()
+  plan.input(:country)
+  plan.live_input(:tick)
+  plan.derive(:map, [:country])
+  plan.derive(:prices, [:country, :tick])
+  plan.group(:page, [:map, :prices])
+  plan
+}
+
+fn with_ticker() -> Plan<Name> {
+  var plan = page_plan()
+  plan.group(:ticker, [:prices])
+  plan
+}
+
+const first_inputs: List<(Name, Text)> = [(:country, "FR"), (:tick, "0")]
+
+fn Feed.new(plan: Plan<Name>, inputs: [(Name, Text)] = first_inputs) -> Feed {
+  (graph, work) = Graph<Name, Text>.start(plan, inputs)
+  Feed { graph, requests: work.start, redrawn: work.redraw }
+}
+
+fn loaded(plan: Plan<Name>) -> Feed {
+  var feed = Feed(plan)
+  _ = feed.answer("map FR")
+  _ = feed.answer("prices FR 0")
+  feed
+}
+
+fn label(request: Request<Name, Text>) -> Text {
+  arguments = Name.all.filter(name => request.has(name)).map(name => request.argument(name))
+  "{request.name} {arguments.join(" ")}"
+}
+
+// Keeps the requests that were started, and describes the work.
+fn Feed.note(edit self, work: Work<Name, Text>) -> Text {
+  @requests.extend(work.start)
+  @redrawn = work.redraw
+  (work.cancel.map(each => "-{label(each)}") + work.start.map(each => "+{label(each)}")).join(", ")
+}
+
+fn Feed.request(self, wanted: Str) -> Request<Name, Text> {
+  @requests.last_where(request => label(request) == wanted) else panic("{wanted} wasn't requested")
+}
+
+fn Feed.set(edit self, name: Name, value: Str) -> Text { @note(@graph.set(name, value)) }
+
+fn Feed.reply(edit self, wanted: Str, value: Str) -> Text {
+  @note(@graph.reply(@request(wanted), value))
+}
+
+// Answers a request with its own label.
+fn Feed.answer(edit self, wanted: Str) -> Text { @reply(wanted, wanted) }
+
+fn Feed.shown(self, group: Name) -> Text {
+  shown = @graph.view(group).shown else return "nothing"
+  Name.all.filter(name => shown.has(name)).map(name => shown.get(name)).join(", ")
+}
+
+fn Feed.is_current(self, group: Name) -> Bool { @graph.view(group).is_current }
+
+test "1: a waiting group finishes its set, and then skips to the newest tick" {
+  var feed = Feed(page_plan())
+  expect feed.requests.map(label) == ["map FR", "prices FR 0"]
+  for tick in ["1", "2"] {
+    expect feed.set(:tick, tick) == "" and feed.redrawn.is_empty()
+  }
+
+  expect feed.answer("map FR") == ""
+  expect feed.answer("prices FR 0") == "+prices FR 2" and feed.redrawn == [:page]
+  expect feed.shown(:page) == "FR, 0, map FR, prices FR 0"
+  expect not feed.is_current(:page) and feed.graph.view(:page).pending == [:prices]
+  expect feed.answer("prices FR 2") == ""
+  expect feed.shown(:page) == "FR, 2, map FR, prices FR 2" and feed.is_current(:page)
+  expect feed.requests.size == 3
+}
+
+test "2: choosing Peru doesn't wait for France" {
+  var feed = loaded(page_plan())
+  expect feed.set(:tick, "1") == "+prices FR 1" and feed.set(:tick, "2") == ""
+  expect feed.set(:country, "PE") == "-prices FR 1, +map PE, +prices PE 2"
+  expect feed.shown(:page) == "FR, 0, map FR, prices FR 0"
+}
+
+test "3: coming back to the tick on show makes the group current" {
+  var feed = loaded(page_plan())
+  _ = feed.set(:tick, "1")
+  expect feed.set(:tick, "0") == "-prices FR 1"
+  expect feed.is_current(:page) and feed.redrawn == [:page]
+}
+
+test "4: a slow group doesn't hold back a fast one" {
+  var feed = Feed(with_ticker())
+  expect feed.requests.map(label) == ["map FR", "prices FR 0"]
+  _ = feed.set(:tick, "1")
+  expect feed.answer("prices FR 0") == "+prices FR 1"
+  expect feed.shown(:ticker) == "FR, 0, prices FR 0"
+  _ = feed.set(:tick, "2")
+  expect feed.answer("prices FR 1") == "+prices FR 2"
+  expect feed.shown(:ticker) == "FR, 1, prices FR 1"
+  expect feed.shown(:page) == "nothing" and feed.graph.view(:page).pending == [:map]
+  expect feed.answer("map FR") == "" and feed.shown(:page) == "FR, 0, map FR, prices FR 0"
+  expect feed.answer("prices FR 2") == ""
+  expect feed.shown(:page) == "FR, 2, map FR, prices FR 2" and feed.is_current(:page)
+  expect feed.shown(:ticker) == "FR, 2, prices FR 2" and feed.is_current(:ticker)
+}
+
+test "5: an ordinary change moves only its own groups, and the others reuse their answers" {
+  var plan = page_plan()
+  plan.input(:size)
+  plan.derive(:chart, [:size])
+  plan.group(:panel, [:prices, :chart])
+  var feed = Feed(plan, first_inputs + [(:size, "small")])
+  _ = feed.set(:tick, "1")
+  expect feed.set(:size, "large") == "-chart small, +prices FR 1, +chart large"
+  _ = feed.answer("chart large")
+  _ = feed.answer("prices FR 1")
+  expect feed.shown(:panel) == "FR, 1, large, prices FR 1, chart large"
+  _ = feed.answer("map FR")
+  expect feed.answer("prices FR 0") == ""
+  expect feed.shown(:page) == "FR, 1, map FR, prices FR 1"
+  expect feed.is_current(:page) and feed.is_current(:panel)
+}
+
+test "8: a page keeps up with a tick that's faster than any reply" (seed: u32) {
+  var rng = random.new(seed)
+  var (graph, work) = Graph<Name, Text>.start(page_plan(), first_inputs)
+  var due = List<(Int, Request<Name, Text>)>(), shown = List<Int>()
+  var now = 0, tick = 0, maps = 0
+  loop {
+    expect work.cancel.is_empty()
+    for request in work.start { due.push((now + 250 + rng.below(201), request)) }
+    maps += work.start.count(request => request.name == :map)
+    if graph.view(:page).shown?.get(:tick).to_int() is some(at) and shown.last() != at {
+      expect shown.all(earlier => earlier < at)
+      shown.push(at)
+    }
+
+    next = due.find_min_by(reply => reply.0)
+    if tick < 300 and (next is none or due[try next].0 > 200 * (tick + 1)) {
+      tick += 1
+      now = 200 * tick
+      work = graph.set(:tick, "{tick}")
+    } else {
+      (time, request) = due.remove(next else break)
+      now = time
+      work = graph.reply(request, label(request))
+    }
+  }
+
+  expect shown.size >= 130 and shown.last() == 300 and maps == 1
+  expect graph.view(:page).is_current and now <= 61_000
+}
+
+test "an ordinary input that's set to the value it has leaves the target alone" {
+  var feed = loaded(page_plan())
+  _ = feed.set(:tick, "1")
+  expect feed.note(feed.graph.set_all([(:country, "FR"), (:tick, "2")])) == ""
+  expect feed.redrawn.is_empty()
+  expect feed.note(feed.graph.set_all([(:country, "PE"), (:tick, "3")]))
+    == "-prices FR 1, +map PE, +prices PE 3"
+}
+
+test "a group that lacks an input takes each change at once" {
+  var feed = Feed(page_plan(), [(:country, "FR")])
+  expect feed.graph.view(:page).blocked == [:tick, :prices]
+  expect feed.set(:tick, "0") == "+prices FR 0" and feed.set(:tick, "1") == ""
+
+  var plan = page_plan()
+  plan.input(:size)
+  plan.group(:panel, [:prices, :size])
+  feed = Feed(plan)
+  expect feed.set(:tick, "1") == "+prices FR 1"
+  expect feed.set(:tick, "2") == "-prices FR 1, +prices FR 2"
+}
+
+test "a wrong name is refused when only a live group has it" {
+  var feed = loaded(page_plan())
+  expect feed.graph.set_all([(:tick, "1"), (:prices, "mine")]) fails :not_an_input(:prices)
+  expect feed.graph.set(:size, "large") fails :not_declared(:size)
+  expect feed.graph.view(:ticker) fails :not_a_group(:ticker)
+  expect feed.is_current(:page)
+}
+
+// The total needs a rate, which needs the tick. The page waits for its map as well.
+fn rate_plan() -> Plan<Name> {
+  var plan = Plan<Name>()
+  plan.input(:country)
+  plan.live_input(:tick)
+  plan.derive(:map, [:country])
+  plan.derive(:rate, [:tick])
+  plan.derive(:total, [:rate])
+  plan.group(:page, [:map, :total])
+  plan.group(:ticker, [:total])
+  plan
+}
+
+test "an answer that leaves the screen is kept while another target could use it, and no longer" {
+  var feed = Feed(rate_plan())
+  _ = feed.reply("rate 0", "a")
+  _ = feed.answer("total a")
+  _ = feed.set(:tick, "1")
+  _ = feed.set(:tick, "2")
+  expect feed.answer("map FR") == "+rate 2"
+  _ = feed.set(:tick, "3")
+  _ = feed.reply("rate 1", "b")
+  expect feed.answer("total b") == "+rate 3"
+  _ = feed.reply("rate 3", "c")
+  _ = feed.answer("total c")
+  expect feed.shown(:ticker) == "3, c, total c"
+
+  // The page's rate is still unknown, so it could be "b".
+  if each(true, false) {
+    expect feed.reply("rate 2", "b") == ""
+  } else {
+    expect feed.reply("rate 2", "a") == ""
+    _ = feed.set(:tick, "4")
+    expect feed.reply("rate 4", "b") == "+total b"
+  }
+
+  expect feed.shown(:page) == "FR, 3, map FR, c, total c"
+}
+
+test "a live NaN doesn't hold its group up" {
+  plan = with_ticker()
+  nan = 0.0 / 0.0
+  var (graph, work) = Graph<Name, F64>.start(plan, [(:country, nan), (:tick, nan)])
+  expect work.start.size == 2
+  _ = graph.reply(work.start[0], 7.0)
+  for round in 1..=3 {
+    request = try work.start.last()
+    expect graph.set(:tick, nan).cancel.is_empty()
+    work = graph.reply(request, F64(round))
+    expect work.start.size == 1 and graph.view(:page).shown?.get(:prices) == F64(round)
+  }
+
+  _ = graph.reply(work.start[0], 9.0)
+  expect graph.view(:page).is_current and graph.view(:ticker).is_current
+}
