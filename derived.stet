@@ -42,6 +42,9 @@ pub data View<Name: Key + Copy + Owned, Value: Equal + Owned, Failure: Copy + Ow
   failed: List<(Name, Failure)>,
   // These are inputs that have never been set, and values that depend on one or on a failure.
   blocked: List<Name>,
+  // What had failed when the group last gave up on a target for newer live inputs. It's emptied by
+  // a complete set, a retry or a change to an ordinary input.
+  setbacks: List<(Name, Failure)>,
 }
 
 // Values are known by a Name, such as a variant's cases, and a request ends with a Value or a
@@ -125,19 +128,19 @@ pub fn Graph.reply_failed(
   finish(edit @ledger, @lanes, news, [])
 }
 
-// Asks again for whatever has failed that the group's target could use.
+// Asks again for whatever has failed that the group's target could use, and empties its setbacks.
 pub fn Graph.retry(edit self, name: Name) -> Work<Name, Value> fails Problem<Name> {
   claim never panics except [take_id]
   claim terminates
 
-  lane = @lanes.of_group(name)
+  lane = @lanes.all[@lanes.number_of(name)]
   group = lane.visible.groups.get(name) else fail :not_a_group(name)
   var news = News<Name, Value> {}, retried = List<Name>()
   for covered in group.covers {
     if @ledger.forget_failures(covered, lane.target) { retried.push(covered) }
   }
 
-  @lanes.retry(retried, @ledger, edit news)
+  @lanes.retry(name, retried, @ledger, edit news)
   finish(edit @ledger, @lanes, news, [])
 }
 
@@ -145,12 +148,19 @@ pub fn Graph.view(self, name: Name) -> View<Name, Value, Failure> fails Problem<
   claim never panics
   claim terminates
 
-  lane = @lanes.of_group(name)
+  lane = @lanes.all[@lanes.number_of(name)]
   group = lane.visible.groups.get(name) else fail :not_a_group(name)
   target = lane.target
   var pending = List<Name>(), failed = List<(Name, Failure)>(), blocked = List<Name>()
   if group.unknown == 0 {
-    return View { shown: group.shown, is_current: true, pending, failed, blocked }
+    return View {
+      shown: group.shown,
+      is_current: true,
+      pending,
+      failed,
+      blocked,
+      setbacks: lane.setbacks,
+    }
   }
 
   var stuck = Set<Name>()
@@ -168,7 +178,7 @@ pub fn Graph.view(self, name: Name) -> View<Name, Value, Failure> fails Problem<
     }
   }
 
-  View { shown: group.shown, is_current: false, pending, failed, blocked }
+  View { shown: group.shown, is_current: false, pending, failed, blocked, setbacks: lane.setbacks }
 }
 
 fn Graph.checked_inputs(edit self, take inputs: List<(Name, Value)>) -> Map<Name, Stamped<Value>>

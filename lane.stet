@@ -27,6 +27,8 @@ internal type Lane<Name: Key + Copy + Owned, Value: Equal + Owned, Failure: Copy
   unset: Set<Name>,
   // The newest value of each input for which the target has another.
   internal readonly held: Map<Name, Stamped<Value>>,
+  // The failures of the last target that had any, if it was left only for newer live inputs.
+  internal readonly setbacks: List<(Name, Failure)>,
 }
 
 // Starts with no input set.
@@ -42,7 +44,15 @@ internal fn Lane.new(
     if node.is_input { unset.add(name) }
   }
 
-  Lane { number, target, visible: Visible.new(plan), live: plan.live, unset, held: Map() }
+  Lane {
+    number,
+    target,
+    visible: Visible.new(plan),
+    live: plan.live,
+    unset,
+    held: Map(),
+    setbacks: [],
+  }
 }
 
 internal fn Lane.set(
@@ -62,7 +72,12 @@ internal fn Lane.set(
   }
 
   if @held.is_empty() { return }
-  if is_ordinary or not @is_waiting() or @shows_newest() { @take_newest(ledger, edit news) }
+  if is_ordinary {
+    @replace_setbacks([], edit news)
+    @take_newest(ledger, edit news)
+  } else if not @is_waiting() or @shows_newest() {
+    @move_on(ledger, edit news)
+  }
 }
 
 // Reads these values from the ledger again. `is_trouble` says that they've failed or been retried.
@@ -77,7 +92,8 @@ internal fn Lane.look_up(
   failed_or_retried: List<Name> = if is_trouble { names } else { [] }
   changes = Changes { failed_or_retried, ready: names }
   advance(@number, edit @target, edit @visible, changes, ledger, edit news, proof_only(before))
-  if not @held.is_empty() and not @is_waiting() { @take_newest(ledger, edit news) }
+  @clear_setbacks_if_complete(edit news)
+  if not @held.is_empty() and not @is_waiting() { @move_on(ledger, edit news) }
 }
 
 // Whether the target isn't complete, but answers alone could complete it.
@@ -98,6 +114,12 @@ fn Lane.shows_newest(self) -> Bool {
   })
 }
 
+// Leaves the target for one that differs only in its live inputs.
+fn Lane.move_on(edit self, ledger: Ledger<Name, Value, Failure>, edit news: News<Name, Value>) {
+  if not @target.failures.is_empty() { @replace_setbacks(@target.failures_in_order(), edit news) }
+  @take_newest(ledger, edit news)
+}
+
 fn Lane.take_newest(edit self, ledger: Ledger<Name, Value, Failure>, edit news: News<Name, Value>) {
   spec before = @target.facts
   var changes = Changes<Name> {}
@@ -105,6 +127,21 @@ fn Lane.take_newest(edit self, ledger: Ledger<Name, Value, Failure>, edit news: 
   for name, _ in @held { @unset.swap_remove(name) }
   @held.clear()
   advance(@number, edit @target, edit @visible, changes, ledger, edit news, proof_only(before))
+  @clear_setbacks_if_complete(edit news)
+}
+
+fn Lane.clear_setbacks_if_complete(edit self, edit news: News<Name, Value>) {
+  if not @setbacks.is_empty() and @visible.is_complete() { @replace_setbacks([], edit news) }
+}
+
+internal fn Lane.replace_setbacks(
+  edit self,
+  take setbacks: List<(Name, Failure)>,
+  edit news: News<Name, Value>,
+) {
+  if setbacks.is_empty() and @setbacks.is_empty() { return }
+  @setbacks = setbacks
+  for name, _ in @visible.groups { news.redraw.add(name) }
 }
 
 // Goes as far as it can without waiting, and shows each set that's now complete.

@@ -44,10 +44,8 @@ fn Lanes.numbers_for(self, name: Name) -> [Size] {
   if @by_value.get(name) is some(numbers) { numbers } else { only_shared }
 }
 
-// The only lane that may have this group.
-internal fn Lanes.of_group(self, name: Name) -> read Lane<Name, Value, Failure> {
-  @all[@by_group.get(name) else 0]
-}
+// The number of the only lane that may have this group.
+internal fn Lanes.number_of(self, group: Name) -> Size { @by_group.get(group) else 0 }
 
 internal fn Lanes.check_input(self, name: Name) fails Problem<Name> {
   node = @all[0].target.nodes.get(name)
@@ -86,13 +84,15 @@ internal fn Lanes.hear(
   }
 }
 
-// Tells the lanes that these values' failures have been forgotten.
+// Empties a group's setbacks, and tells the lanes that these values' failures have been forgotten.
 internal fn Lanes.retry(
   edit self,
+  group: Name,
   names: [Name],
   ledger: Ledger<Name, Value, Failure>,
   edit news: News<Name, Value>,
 ) {
+  @all[@number_of(group)].replace_setbacks([], edit news)
   var shares = Map<Size, List<Name>>()
   for name in names {
     for number in @numbers_for(name) {

@@ -70,6 +70,11 @@ internal fn Target.could_use(self, name: Name, arguments: Arguments<Name, Value>
     and node.needs.all(need => arguments.has(need))
 }
 
+internal fn Target.failures_in_order(self) -> List<(Name, Failure)> {
+  names = @failures.keys().sorted_by(name => @nodes.position(name) else never)
+  names.map(name => (name, @failures[name]))
+}
+
 // Replaces these inputs.
 internal fn Target.set(edit self, inputs: Map<Name, Stamped<Value>>, edit changes: Changes<Name>) {
   for name, _ in inputs {

@@ -62,6 +62,12 @@ fn Feed.reply(edit self, wanted: Str, value: Str) -> Text {
 // Answers a request with its own label.
 fn Feed.answer(edit self, wanted: Str) -> Text { @reply(wanted, wanted) }
 
+fn Feed.reply_failed(edit self, wanted: Str, why: Str) -> Text {
+  @note(@graph.reply_failed(@request(wanted), why))
+}
+
+fn Feed.retry(edit self, group: Name) -> Text { @note(@graph.retry(group)) }
+
 fn Feed.shown(self, group: Name) -> Text {
   shown = @graph.view(group).shown else return "nothing"
   Name.all.filter(name => shown.has(name)).map(name => shown.get(name)).join(", ")
@@ -132,6 +138,37 @@ test "5: an ordinary change moves only its own groups, and the others reuse thei
   expect feed.is_current(:page) and feed.is_current(:panel)
 }
 
+test "6: a failure moves the group on, and stays in its view as a setback" {
+  var feed = loaded(page_plan())
+  _ = feed.set(:tick, "1")
+  _ = feed.set(:tick, "2")
+  expect feed.reply_failed("prices FR 1", "down") == "+prices FR 2"
+  var view = feed.graph.view(:page)
+  expect view.pending == [:prices] and view.failed.is_empty()
+  expect view.setbacks == [(:prices, "down")]
+  expect feed.reply_failed("prices FR 2", "busy") == ""
+  view = feed.graph.view(:page)
+  expect view.failed == [(:prices, "busy")] and view.setbacks == [(:prices, "down")]
+  expect feed.set(:tick, "3") == "+prices FR 3"
+  expect feed.graph.view(:page).setbacks == [(:prices, "busy")]
+  _ = feed.answer("prices FR 3")
+  expect feed.is_current(:page) and feed.graph.view(:page).setbacks.is_empty()
+}
+
+test "7: a failure that no tick mends stays listed, until a retry clears it and the setbacks" {
+  var feed = Feed(page_plan())
+  _ = feed.reply_failed("map FR", "down")
+  expect feed.set(:tick, "1") == "-prices FR 0, +prices FR 1"
+  var view = feed.graph.view(:page)
+  expect view.failed == [(:map, "down")] and view.setbacks == [(:map, "down")]
+  expect feed.retry(:page) == "+map FR"
+  view = feed.graph.view(:page)
+  expect view.failed.is_empty() and view.setbacks.is_empty()
+  expect feed.set(:tick, "2") == "" and feed.answer("map FR") == ""
+  expect feed.answer("prices FR 1") == "+prices FR 2"
+  expect feed.shown(:page) == "FR, 1, map FR, prices FR 1"
+}
+
 test "8: a page keeps up with a tick that's faster than any reply" (seed: u32) {
   var rng = random.new(seed)
   var (graph, work) = Graph<Name, Text>.start(page_plan(), first_inputs)
@@ -182,6 +219,54 @@ test "a group that lacks an input takes each change at once" {
   feed = Feed(plan)
   expect feed.set(:tick, "1") == "+prices FR 1"
   expect feed.set(:tick, "2") == "-prices FR 1, +prices FR 2"
+}
+
+test "setbacks are in the order declared, and each of four things empties them" {
+  var feed = loaded(page_plan())
+  _ = feed.set(:country, "PE")
+  _ = feed.reply_failed("prices PE 0", "busy")
+  _ = feed.reply_failed("map PE", "down")
+  _ = feed.set(:tick, "1")
+  expect feed.graph.view(:page).setbacks == [(:map, "down"), (:prices, "busy")]
+
+  feed = loaded(page_plan())
+  _ = feed.set(:tick, "1")
+  _ = feed.reply_failed("prices FR 1", "down")
+  _ = feed.set(:tick, "2")
+  _ = feed.set(:tick, "3")
+  expect feed.graph.view(:page).setbacks == [(:prices, "down")]
+  match each(0..4) {
+    0 => expect feed.answer("prices FR 2") == "+prices FR 3"
+    1 => expect feed.set(:tick, "0") == "-prices FR 2"
+    2 => expect feed.retry(:page) == ""
+    else => expect feed.set(:country, "PE") == "-prices FR 2, +map PE, +prices PE 3"
+  }
+
+  expect feed.graph.view(:page).setbacks.is_empty() and feed.redrawn == [:page]
+}
+
+test "a failure isn't a setback if the tick has come back to the target's" {
+  var feed = Feed(page_plan())
+  _ = feed.set(:tick, "1")
+  _ = feed.set(:tick, "0")
+  expect feed.reply_failed("prices FR 0", "down") == ""
+  view = feed.graph.view(:page)
+  expect view.failed == [(:prices, "down")] and view.setbacks.is_empty()
+}
+
+test "groups share a failure, and a retry only reaches those that its target could use" {
+  var feed = Feed(with_ticker())
+  _ = feed.set(:tick, "1")
+  expect feed.reply_failed("prices FR 0", "down") == "+prices FR 1"
+  expect feed.retry(:ticker) == "" and feed.redrawn == [:ticker]
+  expect feed.graph.view(:page).setbacks == [(:prices, "down")]
+
+  _ = feed.set(:tick, "2")
+  _ = feed.answer("prices FR 1")
+  _ = feed.reply_failed("prices FR 2", "busy")
+  expect feed.retry(:page) == "" and feed.graph.view(:ticker).failed == [(:prices, "busy")]
+  expect feed.answer("map FR") == "" and feed.graph.view(:page).failed == [(:prices, "busy")]
+  expect feed.retry(:page) == "+prices FR 2" and feed.graph.view(:ticker).pending == [:prices]
 }
 
 test "a wrong name is refused when only a live group has it" {
