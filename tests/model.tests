@@ -3,18 +3,27 @@
 import derived { Graph, Plan, Request, Work }
 import random
 
-// Each value's needs, or none for an input, and each group's members.
-type Shape { needs: List<List<Int>?>, groups: List<List<Int>> }
+// Each value's needs, or none for an input, each group's members, and the inputs that are live.
+type Shape { needs: List<List<Int>?>, groups: List<List<Int>>, live: List<Int> = [] }
 
 type Question { name: Int, arguments: List<Int> }
 type Outcome = running | answered(Int) | failed(Int)
 
 type Model {
   shape: Shape,
-  values: List<Int?>,
+  // The newest inputs, with none for each derived value.
+  inputs: List<Int?>,
   wanted: Map<Question, Outcome>,
-  // For each group, what all the values were when it was last complete.
-  shown: List<List<Int?>?>,
+  groups: List<Group>,
+}
+
+type Group {
+  covers: List<Int>,
+  // The target's inputs, and what's known from them.
+  values: List<Int?>,
+  // What those were when they were last complete.
+  shown: List<Int?>? = none,
+  setbacks: List<(Int, Int)> = [],
 }
 
 fn Shape.depends_on(self, name: Int, other: Int) -> Bool {
@@ -37,55 +46,98 @@ fn Shape.question_in(self, request: Request<Int, Int>) -> Question {
   Question { name: request.name, arguments: needs.map(need => request.argument(need)) }
 }
 
-fn Model.could_be_needed(self, question: Question) -> Bool {
+fn Model.could_use(self, group: Group, question: Question) -> Bool {
   needs = @shape.needs[question.name] else panic("an input was requested")
   for at, need in needs {
-    if @values[need] is some(value) and value != question.arguments[at] { return false }
+    if group.values[need] is some(value) and value != question.arguments[at] { return false }
   }
 
-  true
+  group.covers.has(question.name)
 }
 
-fn Model.answer_on_show(self, question: Question) -> Int? {
-  for group, shown in @shown {
-    values = shown else continue
-    if @shape.covers(group, question.name) and @shape.question(question.name, values) == question {
-      return values[question.name]
+fn Model.answers_on_show(self) -> Map<Question, Int> {
+  var answers = Map<Question, Int>()
+  for group in @groups {
+    values = group.shown else continue
+    for name in group.covers {
+      if @shape.question(name, values) is some(question) and values[name] is some(value) {
+        answers[question] = value
+      }
     }
   }
 
-  none
+  answers
 }
 
-fn Model.is_complete(self, group: Int) -> Bool {
-  @shape.groups[group].all(member => @values[member] is not none)
+fn Group.is_complete(self) -> Bool { @covers.all(name => @values[name] is not none) }
+
+// The group's inputs for which these values aren't the newest.
+fn Model.outdated(self, group: Group, values: [Int?]) -> List<Int> {
+  group.covers.filter(name => @shape.needs[name] is none and values[name] != @inputs[name])
+}
+
+fn Model.is_current(self, group: Group) -> Bool {
+  group.shown is some(values) and @outdated(group, values).is_empty()
+}
+
+fn Model.failure(self, group: Group, name: Int) -> Int? {
+  if @wanted.get(try @shape.question(name, group.values)) is some(:failed(why)) {
+    why
+  } else {
+    none
+  }
+}
+
+fn Model.failures(self, group: Group) -> List<(Int, Int)> {
+  group.covers.filter_map(name => (name, try @failure(group, name)))
+}
+
+fn Model.is_stuck(self, group: Group, name: Int) -> Bool {
+  needs = @shape.needs[name] else return group.values[name] is none
+  @failure(group, name) is not none or needs.any(need => @is_stuck(group, need))
+}
+
+fn Model.work_out(self, edit group: Group) {
+  for name in group.covers {
+    if @shape.needs[name] is none { continue }
+    group.values[name] = none
+    question = @shape.question(name, group.values) else continue
+    if @wanted.get(question) is some(:answered(value)) { group.values[name] = value }
+  }
+
+  if group.is_complete() {
+    group.shown = group.values
+    group.setbacks = []
+  }
+}
+
+fn Model.settled(self, take before: Group) -> Group {
+  var group = before
+  @work_out(edit group)
+  changed = @outdated(group, group.values)
+  is_ordinary = changed.any(name => not @shape.live.has(name))
+  is_stuck = group.covers.any(name => @is_stuck(group, name))
+  if not changed.is_empty()
+      and (group.is_complete() or is_ordinary or @is_current(group) or is_stuck) {
+    if not @failures(group).is_empty() { group.setbacks = @failures(group) }
+    if is_ordinary { group.setbacks = [] }
+    group.values = @inputs
+    @work_out(edit group)
+  }
+
+  group
 }
 
 fn Model.settle(edit self) {
-  for name in 0..@values.size {
-    if @shape.needs[name] is none { continue }
-    @values[name] = none
-    question = @shape.question(name, @values) else continue
-    if not @wanted.has(question) {
-      @wanted[question] = if @answer_on_show(question) is some(n) { :answered(n) } else { :running }
+  for question, value in @answers_on_show() { @wanted[question] = :answered(value) }
+  @groups = @groups.map(group => @settled(group))
+  @wanted = @wanted.filter((question, _) => @groups.any(group => @could_use(group, question)))
+  for group in @groups {
+    for name in group.covers {
+      question = @shape.question(name, group.values) else continue
+      if not @wanted.has(question) { @wanted[question] = :running }
     }
-
-    if @wanted[question] is :answered(value) { @values[name] = value }
   }
-
-  @wanted = @wanted.filter((question, _) => @could_be_needed(question))
-  for group in 0..@shown.size {
-    if @is_complete(group) { @shown[group] = @values }
-  }
-}
-
-fn Model.failure(self, name: Int) -> Int? {
-  if @wanted[try @shape.question(name, @values)] is :failed(why) { why } else { none }
-}
-
-fn Model.is_stuck(self, name: Int) -> Bool {
-  needs = @shape.needs[name] else return @values[name] is none
-  @failure(name) is not none or needs.any(need => @is_stuck(need))
 }
 
 // The graph, the model, and what the program that drives them has seen.
@@ -96,29 +148,32 @@ type Run {
   running: Map<Question, Request<Int, Int>> = Map(),
   replies: Set<(Question, Int)> = Set(),
   screen: Map<Int, Text> = Map(),
+  // The inputs after each step, and the earliest of those moments that each group can be showing.
+  moments: List<List<Int?>> = [],
+  shown_since: Map<Int, Int> = Map(),
 }
 
 fn Run.picture(self, group: Int) -> Text {
   view = @graph.view(group)
-  values = List.filled_by(@model.values.size, name => {
+  values = List.filled_by(@model.inputs.size, name => {
     if view.shown is some(shown) and shown.has(name) { "{shown.get(name)}" } else { "-" }
   })
 
-  "{view.shown is none} {values} {view.is_current} {view.pending} {view.failed} {view.blocked}"
+  lists = "{view.pending} {view.failed} {view.blocked} {view.setbacks}"
+  "{view.shown is none} {values} {view.is_current} {lists}"
 }
 
-fn Model.picture(self, group: Int) -> Text {
-  names = List.filled_by(@values.size, name => name)
-  values = names.map(name => {
-    is_covered = @shape.covers(group, name)
-    if is_covered and @shown[group] is some(shown) and shown[name] is some(n) { "{n}" } else { "-" }
+fn Model.picture(self, group: Group) -> Text {
+  values = List.filled_by(@inputs.size, name => {
+    is_covered = group.covers.has(name)
+    if is_covered and group.shown is some(shown) and shown[name] is some(n) { "{n}" } else { "-" }
   })
 
-  lacking = names.filter(name => @shape.covers(group, name) and @values[name] is none)
-  pending = lacking.filter(name => not @is_stuck(name))
-  failed = lacking.filter_map(name => (name, try @failure(name)))
-  blocked = lacking.filter(name => @is_stuck(name) and @failure(name) is none)
-  "{@shown[group] is none} {values} {@is_complete(group)} {pending} {failed} {blocked}"
+  lacking = group.covers.filter(name => group.values[name] is none)
+  pending = lacking.filter(name => not @is_stuck(group, name))
+  blocked = lacking.filter(name => @is_stuck(group, name) and @failure(group, name) is none)
+  lists = "{pending} {@failures(group)} {blocked} {group.setbacks}"
+  "{group.shown is none} {values} {@is_current(group)} {lists}"
 }
 
 // Does the work, and compares what's then running and on the screen with the model.
@@ -138,10 +193,12 @@ fn Run.check(edit self, work: Work<Int, Int>) {
 
   expect Set.of(@running.keys()) == Set.of(@model.wanted.filter((_, it) => it == :running).keys())
   for group in work.redraw { @screen[group] = @picture(group) }
-  for group in 0..@model.shown.size {
-    expect @picture(group) == @model.picture(group)
+  @moments.push(@model.inputs)
+  for group in 0..@model.groups.size {
+    expect @picture(group) == @model.picture(@model.groups[group])
     expect @screen[group] == @picture(group)
     @check_shown_was_replied(group)
+    @check_shown_is_no_earlier(group)
   }
 }
 
@@ -156,9 +213,26 @@ fn Run.check_shown_was_replied(self, group: Int) {
   }
 }
 
+// Nor does this. The inputs on show stood together, and no earlier than those that they replaced.
+fn Run.check_shown_is_no_earlier(edit self, group: Int) {
+  shown = @graph.view(group).shown else return
+  inputs = @model.shape.inputs().filter(name => shown.has(name))
+  since = @shown_since.get(group) else 0
+  later =
+    @moments[since..].find_where(moment => inputs.all(name => moment[name] == shown.get(name)))
+  @shown_since[group] = since + (later else panic("no such moment"))
+}
+
 fn Run.set(edit self, inputs: List<(Int, Int)>) {
-  for (name, value) in inputs { @model.values[name] = value }
-  @check(@graph.set_all(inputs))
+  for (name, value) in inputs { @model.inputs[name] = value }
+  before = @model.groups
+  work = @graph.set_all(inputs)
+  @check(work)
+  for group in work.redraw {
+    expect before[group].covers.any(name => {
+      before[group].values[name] != @model.groups[group].values[name]
+    })
+  }
 }
 
 // Whether this request was the one that's running for its question.
@@ -167,13 +241,14 @@ fn Run.end(edit self, request: Request<Int, Int>) -> Bool {
   @running.get(question)?.id == request.id and @running.swap_remove(question) is not none
 }
 
-// The first answer to any question is taken. Settling drops it again if it can't be needed.
+// The first answer to any question is taken. Settling drops it again if it can't be needed, or if
+// there's one on show.
 fn Run.reply(edit self, request: Request<Int, Int>, value: Int) {
   question = @model.shape.question_in(request)
   _ = @end(request)
   @replies.add((question, value))
   if @model.wanted.get(question) is not some(:answered(_)) {
-    @model.wanted[question] = :answered(@model.answer_on_show(question) else value)
+    @model.wanted[question] = :answered(value)
   }
 
   @check(@graph.reply(request, value))
@@ -189,9 +264,10 @@ fn Run.reply_failed(edit self, request: Request<Int, Int>, why: Int) {
 
 fn Run.retry(edit self, group: Int) {
   @model.wanted = @model.wanted.filter((question, outcome) => {
-    not (outcome is :failed(_) and @model.shape.covers(group, question.name))
+    not (outcome is :failed(_) and @model.could_use(@model.groups[group], question))
   })
 
+  @model.groups[group].setbacks = []
   @check(@graph.retry(group))
 }
 
@@ -217,7 +293,13 @@ fn random_shape(edit rng: random.Rng, size: Int) -> Shape {
 fn Shape.plan(self) -> Plan<Int> {
   var plan = Plan<Int>()
   for name, needs in @needs {
-    if needs is some(names) { plan.derive(name, names) } else { plan.input(name) }
+    if needs is some(names) {
+      plan.derive(name, names)
+    } else if @live.has(name) {
+      plan.live_input(name)
+    } else {
+      plan.input(name)
+    }
   }
 
   for name, members in @groups { plan.group(name, members) }
@@ -230,14 +312,14 @@ fn Shape.inputs(self) -> List<Int> {
 
 fn Run.new(shape: Shape, inputs: [(Int, Int)]) -> Run {
   (graph, work) = Graph<Int, Int, Int>.start(shape.plan(), inputs)
-  var model = Model {
-    shape,
-    values: List.filled_by(shape.needs.size, _ => none),
-    wanted: Map(),
-    shown: List.filled_by(shape.groups.size, _ => none),
-  }
+  var values = List<Int?>.filled(shape.needs.size, none)
+  for (name, value) in inputs { values[name] = value }
+  groups = List.filled_by(shape.groups.size, group => {
+    covers = List.filled_by(values.size, name => name).filter(name => shape.covers(group, name))
+    Group { covers, values }
+  })
 
-  for (name, value) in inputs { model.values[name] = value }
+  model = Model { shape, inputs: values, wanted: Map(), groups }
   var run = Run { graph, model }
   run.check(work)
   run
@@ -295,6 +377,58 @@ test "a graph whose values wait for each other agrees with the model" (seed: u32
   run_at_random(edit rng, shape, steps: 300)
 }
 
+fn with_live_inputs(edit rng: random.Rng, shape: Shape) -> Shape {
+  Shape { ..shape, live: shape.inputs().filter(_ => rng.below(3) > 0) }
+}
+
+test "a graph with live inputs agrees with the model" (seed: u32) {
+  set_time_limit(120s)
+  var rng = random.new(seed)
+  size = 2 + rng.below(16)
+  shape = random_shape(edit rng, size)
+  run_at_random(edit rng, with_live_inputs(edit rng, shape), steps: 100)
+}
+
+// Here the groups overlap and move at different speeds, so they often have different targets, and
+// one of them is in the shared part.
+test "groups that share values but not targets agree with the model" (seed: u32) {
+  set_time_limit(120s)
+  var rng = random.new(seed)
+  shape = Shape {
+    needs: [none, none, none, [0], [3], [1], [3, 5], [2, 5], [4]],
+    groups: [[4], [6, 8], [4, 7], [5], [8]],
+    live: if rng.below(2) == 0 { [0] } else { [0, 2] },
+  }
+
+  run_at_random(edit rng, shape, steps: 300)
+}
+
+// Each round answers only the requests that were running when it began, with a new tick before each
+// reply. A target takes at most one round for each value in it.
+test "a group keeps moving on, however fast its live inputs change" (seed: u32) {
+  set_time_limit(120s)
+  var rng = random.new(seed)
+  size = 2 + rng.below(7)
+  var shape = random_shape(edit rng, size)
+  shape.live = shape.inputs()
+  var run = Run(shape, shape.live.map(name => (name, 0))), tick = 0
+  for _ in 0..3 {
+    began = tick
+    for _ in 0..2 * size {
+      for request in run.running.values() {
+        tick += 1
+        run.set(shape.live.map(name => (name, tick)))
+        run.reply(request, rng.below(3))
+      }
+    }
+
+    for group in 0..shape.groups.size {
+      shown = run.graph.view(group).shown else panic("it should have shown something")
+      expect shape.live.all(name => not shown.has(name) or shown.get(name) >= began)
+    }
+  }
+}
+
 // The model can't follow a value that isn't equal to itself. So in the test below, each answer is
 // worked out from its arguments, and what's shown is checked against that.
 const floats: List<F64> = [0.0, 1.0, 0.0 / 0.0]
@@ -329,7 +463,8 @@ fn expect_unmixed(graph: Graph<Int, F64>, shape: Shape) {
 
 test "NaNs and another graph's replies never mix a group or hold it up" (seed: u32) {
   var rng = random.new(seed)
-  shape = random_shape(edit rng, float_graph_size)
+  var shape = random_shape(edit rng, float_graph_size)
+  if each(false, true) { shape = with_live_inputs(edit rng, shape) }
   shapes = [shape, if rng.below(2) == 0 { shape } else { random_shape(edit rng, float_graph_size) }]
   var graphs = List<Graph<Int, F64>>(), requests = List<Request<Int, F64>>()
   for each_shape in shapes {
