@@ -1,6 +1,6 @@
 // Runs graphs far larger than a screen needs. A step that took time in proportion to the whole
 // graph, or that recursed, would keep this from finishing.
-import derived { Graph, Plan }
+import derived { Graph, Plan, Request }
 
 const size = 100_000
 
@@ -95,10 +95,73 @@ fn many_changes() {
   Console.print("{size} changes to a small graph: {Clock.monotonic() - began}")
 }
 
+// Input 0 is live, and changes before each reply. Returns how many requests were answered.
+fn keep_up(edit graph: Graph<Int, Int>, take first: List<Request<Int, Int>>, ticks: Int) -> Int {
+  var waiting = Deque<Request<Int, Int>>(), count = 0
+  for request in first { waiting.push_back(request) }
+  while waiting.pop_front() is some(request) {
+    count += 1
+    if count <= ticks and not graph.set(0, count).cancel.is_empty() { panic("nothing is canceled") }
+    for next in graph.reply(request, request.id).start { waiting.push_back(next) }
+  }
+
+  count
+}
+
+fn exercise_live(title: Str, plan: Plan<Int>, groups: [Int], ticks: Int, requests: Int) {
+  began = Clock.monotonic()
+  var (graph, work) = Graph<Int, Int>.start(plan, [(0, 0)])
+  if keep_up(edit graph, work.start, ticks) != requests { panic("each target asks once") }
+  if not groups.all(group => graph.view(group).shown?.get(0) == ticks) {
+    panic("each group should catch up")
+  }
+
+  Console.print("{title}: {Clock.monotonic() - began}")
+}
+
+fn live_chain() {
+  var plan = Plan<Int>()
+  plan.live_input(0)
+  for name in 1..=size { plan.derive(name, [name - 1]) }
+  plan.group(0, [size])
+  exercise_live("a live chain of {size}", plan, [0], ticks: size, requests: 2 * size)
+}
+
+fn live_groups() {
+  var plan = Plan<Int>()
+  plan.live_input(0)
+  plan.derive(1, [0])
+  for name in 2..=size {
+    plan.derive(name, [1])
+    plan.group(name, [name])
+  }
+
+  groups = List.filled_by(size - 1, at => at + 2)
+  exercise_live("{size - 1} live groups that share a value", plan, groups, 1, requests: 2 * size)
+}
+
+// A job that outlived its use would be searched again at each tick.
+fn many_ticks() {
+  var plan = Plan<Int>()
+  plan.live_input(0)
+  plan.derive(1, [0])
+  plan.derive(2, [1])
+  plan.group(1, [1])
+  plan.group(2, [2])
+  began = Clock.monotonic()
+  var (graph, work) = Graph<Int, Int>.start(plan, [(0, 0)])
+  _ = keep_up(edit graph, work.start, 10 * size)
+  if not graph.view(1).is_current or not graph.view(2).is_current { panic("both should catch up") }
+  Console.print("{10 * size} ticks for two small groups: {Clock.monotonic() - began}")
+}
+
 fn main() {
   chain()
   fan()
   many_groups()
   many_inputs()
   many_changes()
+  live_chain()
+  live_groups()
+  many_ticks()
 }
