@@ -54,6 +54,8 @@ pub type Graph<Name: Key + Copy + Owned, Value: Equal + Owned, Failure: Copy + O
   ledger: Ledger<Name, Value, Failure>,
   // The stamp for the next inputs that are set.
   next_stamp: Int,
+  // This is empty between calls, and is kept so that they needn't allocate it.
+  news: News<Name, Value>,
 }
 
 // Makes a graph, and returns it with its first work. An input that isn't given here holds up
@@ -68,9 +70,9 @@ pub fn Graph.start(
   declared.check_grouped()
   var news = News<Name, Value> {}
   lanes = Lanes<Name, Value, Failure>.new(declared, edit news)
-  var graph = Graph<Name, Value, Failure> { lanes, ledger: Ledger.new(), next_stamp: 1 }
-  graph.lanes.set(graph.checked_inputs(inputs), graph.ledger, edit news)
-  work = finish(edit graph.ledger, graph.lanes, news, [])
+  var graph = Graph<Name, Value, Failure> { lanes, ledger: Ledger.new(), next_stamp: 1, news }
+  graph.lanes.set(graph.checked_inputs(inputs), graph.ledger, edit graph.news)
+  work = finish(edit graph.ledger, graph.lanes, edit graph.news, [])
   (graph, Work { ..work, redraw: declared.groups.keys() })
 }
 
@@ -90,9 +92,8 @@ pub fn Graph.set_all(edit self, take inputs: List<(Name, Value)>) -> Work<Name, 
   claim never panics except [take_id]
   claim terminates
 
-  var news = News<Name, Value> {}
-  @lanes.set(@checked_inputs(inputs), @ledger, edit news)
-  finish(edit @ledger, @lanes, news, [])
+  @lanes.set(@checked_inputs(inputs), @ledger, edit @news)
+  finish(edit @ledger, @lanes, edit @news, [])
 }
 
 // Takes the answer to a request, even one that was canceled. It's kept if it's the first answer for
@@ -105,12 +106,12 @@ pub fn Graph.reply(
   claim never panics except [take_id]
   claim terminates
 
-  var news = News<Name, Value> {}, canceled = List<Request<Name, Value>>()
+  var canceled = List<Request<Name, Value>>()
   if @ledger.answer(request, Frozen.of(value), @lanes, edit canceled) {
-    @lanes.hear(request, false, @ledger, edit news)
+    @lanes.hear(request, false, @ledger, edit @news)
   }
 
-  finish(edit @ledger, @lanes, news, canceled)
+  finish(edit @ledger, @lanes, edit @news, canceled)
 }
 
 // Takes the news that a request failed. It's ignored if the request had ended or been canceled. A
@@ -123,9 +124,8 @@ pub fn Graph.reply_failed(
   claim never panics except [take_id]
   claim terminates
 
-  var news = News<Name, Value> {}
-  if @ledger.record_failure(request, failure) { @lanes.hear(request, true, @ledger, edit news) }
-  finish(edit @ledger, @lanes, news, [])
+  if @ledger.record_failure(request, failure) { @lanes.hear(request, true, @ledger, edit @news) }
+  finish(edit @ledger, @lanes, edit @news, [])
 }
 
 // Asks again for whatever has failed that the group's target could use, and empties its setbacks.
@@ -135,13 +135,13 @@ pub fn Graph.retry(edit self, name: Name) -> Work<Name, Value> fails Problem<Nam
 
   lane = @lanes.all[@lanes.number_of(name)]
   group = lane.visible.groups.get(name) else fail :not_a_group(name)
-  var news = News<Name, Value> {}, retried = List<Name>()
+  var retried = List<Name>()
   for covered in group.covers {
     if @ledger.forget_failures(covered, lane.target) { retried.push(covered) }
   }
 
-  @lanes.retry(name, retried, @ledger, edit news)
-  finish(edit @ledger, @lanes, news, [])
+  @lanes.retry(name, retried, @ledger, edit @news)
+  finish(edit @ledger, @lanes, edit @news, [])
 }
 
 pub fn Graph.view(self, name: Name) -> View<Name, Value, Failure> fails Problem<Name> {
@@ -194,7 +194,7 @@ fn Graph.checked_inputs(edit self, take inputs: List<(Name, Value)>) -> Map<Name
 fn finish<Name: Key + Copy + Owned, Value: Equal + Owned, Failure: Copy + Owned>(
   edit ledger: Ledger<Name, Value, Failure>,
   lanes: Lanes<Name, Value, Failure>,
-  take news: News<Name, Value>,
+  edit news: News<Name, Value>,
   take canceled: List<Request<Name, Value>>,
 ) -> Work<Name, Value> {
   var cancel = canceled, start = List<Request<Name, Value>>()
@@ -204,5 +204,9 @@ fn finish<Name: Key + Copy + Owned, Value: Equal + Owned, Failure: Copy + Owned>
     if ledger.ask(name, arguments) is some(request) { start.push(request) }
   }
 
-  Work { cancel, start, redraw: (take news.redraw).into_list() }
+  news.doubts.clear()
+  news.asked.clear()
+  var redraw = replace(edit news.redraw, [])
+  redraw.dedup()
+  Work { cancel, start, redraw }
 }

@@ -14,7 +14,8 @@ internal data News<Name: Key + Copy + Owned, Value: Equal + Owned> {
   // The values that may need a request, each with the number of its lane.
   asked: List<(Size, Name)> = [],
   doubts: List<Doubt<Name, Value>> = [],
-  redraw: Set<Name> = Set(),
+  // A group may be listed several times in a row.
+  redraw: List<Name> = [],
 }
 
 internal type Lane<Name: Key + Copy + Owned, Value: Equal + Owned, Failure: Copy + Owned> {
@@ -141,7 +142,7 @@ internal fn Lane.replace_setbacks(
 ) {
   if setbacks.is_empty() and @setbacks.is_empty() { return }
   @setbacks = setbacks
-  for name, _ in @visible.groups { news.redraw.add(name) }
+  news.redraw.append(@visible.groups.keys())
 }
 
 // Goes as far as it can without waiting, and shows each set that's now complete.
@@ -166,5 +167,6 @@ fn advance<Name: Key + Copy + Owned, Value: Equal + Owned, Failure: Copy + Owned
     }
   }
 
-  news.redraw.extend(visible.catch_up(target.facts, changes, edit news.doubts, before))
+  touched = visible.catch_up(target.facts, changes, edit news.doubts, before)
+  if news.redraw.is_empty() { news.redraw = touched } else { news.redraw.append(touched) }
 }

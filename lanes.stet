@@ -40,8 +40,8 @@ internal fn Lanes.new(
 }
 
 // The numbers of the lanes that may have this value. The shared one is always first.
-fn Lanes.numbers_for(self, name: Name) -> [Size] {
-  if @by_value.get(name) is some(numbers) { numbers } else { only_shared }
+fn numbers_for<Name: Key + Copy + Owned>(by_value: Map<Name, List<Size>>, name: Name) -> [Size] {
+  if by_value.get(name) is some(numbers) { numbers } else { only_shared }
 }
 
 // The number of the only lane that may have this group.
@@ -62,7 +62,9 @@ internal fn Lanes.set(
   @all[0].set(inputs, ledger, edit news)
   var shares = Map<Size, Map<Name, Stamped<Value>>>()
   for name, value in inputs {
-    for number in @numbers_for(name)[1..] { shares.get_or_insert(number, Map())[name] = value }
+    for number in numbers_for(@by_value, name)[1..] {
+      shares.get_or_insert(number, Map())[name] = value
+    }
   }
 
   for number, share in shares { @all[number].set(share, ledger, edit news) }
@@ -76,10 +78,15 @@ internal fn Lanes.hear(
   ledger: Ledger<Name, Value, Failure>,
   edit news: News<Name, Value>,
 ) {
-  for number in copy @numbers_for(request.name) {
+  name = request.name
+  for number in numbers_for(@by_value, name) {
     edit lane = @all[number]
-    if lane.target.could_use(request.name, request.arguments) {
-      lane.look_up([request.name], has_failed, ledger, edit news)
+    if has_failed {
+      if lane.target.could_use(name, request.arguments) {
+        lane.look_up([name], true, ledger, edit news)
+      }
+    } else if lane.target.questions.has(name) {
+      lane.look_up([name], false, ledger, edit news)
     }
   }
 }
@@ -95,7 +102,7 @@ internal fn Lanes.retry(
   @all[@number_of(group)].replace_setbacks([], edit news)
   var shares = Map<Size, List<Name>>()
   for name in names {
-    for number in @numbers_for(name) {
+    for number in numbers_for(@by_value, name) {
       if @all[number].target.nodes.has(name) { shares.get_or_insert(number, []).push(name) }
     }
   }
@@ -104,7 +111,7 @@ internal fn Lanes.retry(
 }
 
 internal fn Lanes.could_use(self, name: Name, arguments: Arguments<Name, Value>) -> Bool {
-  @numbers_for(name).any(number => @all[number].target.could_use(name, arguments))
+  numbers_for(@by_value, name).any(number => @all[number].target.could_use(name, arguments))
 }
 
 // Returns none if no group shows the job's answer, and no target could use it.
@@ -114,7 +121,7 @@ internal fn Lanes.find_keeper(
   job: Job<Name, Value, Failure>,
   last: Keeper,
 ) -> Keeper? {
-  numbers = @numbers_for(name)
+  numbers = numbers_for(@by_value, name)
   var group = last.group
   lane = try find_from(numbers, last.lane, number => {
     if job.state is :answered(fact) and @all[number].visible.find_showing(fact, group) is some(at) {

@@ -62,11 +62,13 @@ internal fn Target.has_value(self, name: Name, value: Stamped<Value>) -> Bool {
 // Whether this may turn out to be the question for one of the derived values. It may be from
 // another plan.
 internal fn Target.could_use(self, name: Name, arguments: Arguments<Name, Value>) -> Bool {
+  if arguments.any((need, value) => @facts.get(need) is some(fact) and fact.value != value) {
+    return false
+  }
+
   node = @nodes.get(name) else return false
   not node.is_input
-    and arguments.all((need, value) => {
-      node.needs.has(need) and not (@facts.get(need) is some(fact) and fact.value != value)
-    })
+    and arguments.all((need, _) => node.needs.has(need))
     and node.needs.all(need => arguments.has(need))
 }
 

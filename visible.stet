@@ -166,8 +166,11 @@ internal fn Visible.catch_up(
 
     edit group = @groups[name]
     if group.unknown == 0 {
-      if group.shown is some(shown) { shown.doubt_replaced(facts, edit doubts) }
-      group.shown = snapshot(facts, group.covers)
+      group.shown = if group.shown.take() is some(shown) {
+        shown.renewed(facts, edit doubts)
+      } else {
+        snapshot(facts, group.covers)
+      }
     }
   }
 
@@ -275,15 +278,20 @@ fn Visible.count_unknown(edit self, name: Name, more: Int, edit touched: Set<Nam
   }
 }
 
-fn Snapshot.doubt_replaced(
-  self,
+// Has the same names, with these facts. It's only copied if a reader has kept it.
+fn Snapshot.renewed(
+  take self,
   facts: Map<Name, Fact<Name, Value>>,
   edit doubts: List<Doubt<Name, Value>>,
-) {
-  for name, fact in @facts.value {
+) -> Snapshot<Name, Value> {
+  var chosen = (take @facts).into_owned()
+  for name, edit fact in chosen {
     stamp = fact.value.stamp
-    if facts[name].value.stamp != stamp { doubts.push(Doubt { name, reason: :replaced(stamp) }) }
+    fact = facts[name]
+    if fact.value.stamp != stamp { doubts.push(Doubt { name, reason: :replaced(stamp) }) }
   }
+
+  Snapshot { facts: Frozen.of(chosen) }
 }
 
 fn snapshot<Name: Key + Copy + Owned, Value: Equal + Owned>(
