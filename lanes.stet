@@ -99,8 +99,12 @@ internal fn Lanes.retry(
   ledger: Ledger<Name, Value, Failure>,
   edit news: News<Name, Value>,
 ) {
-  @all[@number_of(group)].replace_setbacks([], edit news)
+  own = @number_of(group)
+  @all[own].replace_setbacks([], edit news)
+
+  // The group's own lane goes first, so that its redraws are side by side.
   var shares = Map<Size, List<Name>>()
+  shares[own] = []
   for name in names {
     for number in numbers_for(@by_value, name) {
       if @all[number].target.nodes.has(name) { shares.get_or_insert(number, []).push(name) }

@@ -192,6 +192,7 @@ fn Run.check(edit self, work: Work<Int, Int>) {
   }
 
   expect Set.of(@running.keys()) == Set.of(@model.wanted.filter((_, it) => it == :running).keys())
+  expect Set.of(work.redraw).size == work.redraw.size
   for group in work.redraw { @screen[group] = @picture(group) }
   @moments.push(@model.inputs)
   for group in 0..@model.groups.size {
