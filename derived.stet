@@ -9,11 +9,14 @@
 
 pub module
 
-import ./facts { Stamped }
+part derived_terms
+
+import ./facts { Arguments, Fact, Stamped }
 import ./lane { News }
 import ./lanes { Lanes }
 import ./ledger { Ledger, take_id }
-import ./plan
+import ./plan { Node }
+import ./target { Target }
 import ./visible
 
 pub type Plan<Name: Key + Copy + Owned> = plan.Plan<Name>
@@ -57,6 +60,12 @@ pub type Graph<Name: Key + Copy + Owned, Value: Equal + Owned, Failure: Copy + O
   // This is empty between calls, and is kept so that they needn't allocate it.
   news: News<Name, Value>,
 }
+  claim @news.is_empty()
+  // Each group's target is only behind while it waits, and has a request for whatever it can ask.
+  // Each derived value that it knows or shows is an answer in the ledger.
+  claim @lanes.is_served(@ledger, [])
+  // A request ends as soon as no target could use it.
+  claim @ledger.is_wanted(@lanes, [])
 
 // Makes a graph, and returns it with its first work. An input that isn't given here holds up
 // whatever depends on it until it's set.
@@ -66,14 +75,55 @@ pub fn Graph.start(
 ) -> (Graph<Name, Value, Failure>, Work<Name, Value>) fails Problem<Name> {
   claim never panics except [take_id]
   claim terminates
+  claim succeeds == (declared.groups_every_value() and names_inputs(old inputs, declared.nodes))
+  claim if succeeds {
+    result.0.lanes.is_made_from(declared) and has_values(result.0.lanes, old inputs)
+  }
+
+  claim if succeeds {
+    every lane in result.0.lanes.all {
+      lane.held.is_empty() and every name, node in lane.target.nodes {
+        if node.is_input and not mentions(old inputs, name) { lane.newest(name) is none }
+      }
+    }
+  }
+
+  claim if succeeds {
+    result.0.ledger.has_only_started(result.0.lanes, result.1.start) and result.1.cancel.is_empty()
+  }
+
+  claim if succeeds {
+    every request in result.1.start { has_each_argument(result.0.lanes, request) }
+  }
+
+  claim if succeeds {
+    every name, _ in declared.groups { result.1.redraw.has(name) }
+  }
+
+  claim if succeeds {
+    every fact: Fact<Name, Value> { not result.0.ledger.holds(fact) }
+  }
 
   declared.check_grouped()
-  var news = News<Name, Value> {}
-  lanes = Lanes<Name, Value, Failure>.new(declared, edit news)
-  var graph = Graph<Name, Value, Failure> { lanes, ledger: Ledger.new(), next_stamp: 1, news }
-  graph.lanes.set(graph.checked_inputs(inputs), graph.ledger, edit graph.news)
-  work = finish(edit graph.ledger, graph.lanes, edit graph.news, [])
-  (graph, Work { ..work, redraw: declared.groups.keys() })
+  var news = News<Name, Value> {}, ledger = Ledger<Name, Value, Failure>.new()
+  var lanes = Lanes<Name, Value, Failure>.new(declared, edit news)
+  unset: ProofOnly<Lanes<Name, Value, Failure>> = proof_only(lanes)
+  spec empty = ledger
+  prove names_inputs(old inputs, declared.nodes)
+    == names_inputs(old inputs, lanes.all[0].target.nodes)
+  check_inputs(inputs, lanes)
+  given = stamped(inputs, 0)
+  prove lanes.is_served(ledger, news.asked)
+  lanes.set(given, ledger, edit news)
+  proof lanes.stay_as_made(unset, declared)
+  prove every at, lane in lanes.all { lane.held.is_empty() } by {
+    lane.takes_first_inputs(unset.all[at], ledger, news)
+  }
+
+  proof gives_values(lanes, unset, given, old inputs)
+  work = finish(edit ledger, lanes, edit news, [], unset, proof_only(ledger), proof_only(none))
+  prove work.cancel.is_empty() or empty.awaits(work.cancel[0])
+  (Graph { lanes, ledger, next_stamp: 1, news }, Work { ..work, redraw: declared.groups.keys() })
 }
 
 // Changes one input. Giving it the value that it has does nothing.
@@ -81,6 +131,13 @@ pub fn Graph.set(edit self, take name: Name, take value: Value) -> Work<Name, Va
     fails Problem<Name> {
   claim never panics except [take_id]
   claim terminates
+  claim if succeeds { @follows(old self, result, none) } else { identical(self, old self) }
+  claim succeeds == @lanes.all[0].target.is_input(old name)
+  claim if succeeds {
+    has_value(@lanes, old name, old value) and @follows_inputs(old self)
+  }
+
+  claim keeps_inputs(@lanes, old @lanes, [(old name, old value)]) and @has_no_new_answer(old self)
 
   @set_all([(name, value)])
 }
@@ -91,9 +148,34 @@ pub fn Graph.set_all(edit self, take inputs: List<(Name, Value)>) -> Work<Name, 
     fails Problem<Name> {
   claim never panics except [take_id]
   claim terminates
+  claim if succeeds { @follows(old self, result, none) } else { identical(self, old self) }
+  claim succeeds == names_inputs(old inputs, @lanes.all[0].target.nodes)
+  claim @has_no_new_answer(old self)
+  claim if succeeds {
+    has_values(@lanes, old inputs)
+      and keeps_inputs(@lanes, old @lanes, old inputs)
+      and @follows_inputs(old self)
+  }
 
-  @lanes.set(@checked_inputs(inputs), @ledger, edit @news)
-  finish(edit @ledger, @lanes, edit @news, [])
+  // Setting an input answers nothing, so a request can only be canceled by being of no use.
+  claim if succeeds {
+    every request in result.cancel { not @lanes.may_use(request.name, request.arguments) }
+  }
+
+  spec outset = @outset(none)
+  check_inputs(inputs, @lanes)
+  given = stamped(inputs, take_id(edit @next_stamp))
+  @lanes.set(given, @ledger, edit @news)
+  proof gives_values(@lanes, outset.lanes, given, old inputs)
+  finish(
+    edit @ledger,
+    @lanes,
+    edit @news,
+    [],
+    proof_only(old @lanes),
+    proof_only(old @ledger),
+    proof_only(outset.ended),
+  )
 }
 
 // Takes the answer to a request, even one that was canceled. It's kept if it's the first answer for
@@ -105,13 +187,56 @@ pub fn Graph.reply(
 ) -> Work<Name, Value> {
   claim never panics except [take_id]
   claim terminates
+  claim @follows(old self, result, request)
 
-  var canceled = List<Request<Name, Value>>()
-  if @ledger.answer(request, Frozen.of(value), @lanes, edit canceled) {
-    @lanes.hear(request, false, @ledger, edit @news)
+  // A target is only left for the newest inputs, once it has been shown or has met a failure.
+  claim every at, lane in @lanes.all {
+    was = (old @lanes).all[at]
+    lane.has_same_newest(was)
+      and (lane.keeps_target(was) or lane.leaves_target(was, was.target.may_fail_in(old @ledger)))
   }
 
-  finish(edit @ledger, @lanes, edit @news, canceled)
+  // Whatever order replies come in, the first answer that may yet be needed is kept.
+  claim if (old self).could_use(request) {
+    @ledger.holds_reply(request, old value) or not @lanes.may_use(request.name, request.arguments)
+  } else {
+    identical(self, old self) and result.is_empty()
+  }
+
+  // No other call brings in an answer, so each is only ever shown for the arguments of its request.
+  claim every fact: Fact<Name, Value> {
+    if @ledger.holds(fact) {
+      (old @ledger).holds(fact) or fact.is_reply(request, old value)
+    }
+  }
+
+  // The answer for a value that a target lacks is never thrown away.
+  claim every at, lane in @lanes.all {
+    was = (old @lanes).all[at]
+    if was.target.asks(request.name, request.arguments) and lane.keeps_target(was) {
+      lane.target.facts.get(request.name) is some(fact) and fact.is_reply(request, old value)
+    }
+  }
+
+  spec outset = @outset(request)
+  var canceled = List<Request<Name, Value>>()
+  if @ledger.answer(request, Frozen.of(value), @lanes, edit canceled) {
+    proof ends_request(outset, @ledger, request, canceled)
+    @lanes.hear(request, false, @ledger, edit @news)
+    proof uses_answer(outset, @lanes, @ledger, @news, request, old value)
+  } else {
+    proof ignores_answer(outset, @news, request)
+  }
+
+  finish(
+    edit @ledger,
+    @lanes,
+    edit @news,
+    canceled,
+    proof_only(old @lanes),
+    proof_only(old @ledger),
+    proof_only(outset.ended),
+  )
 }
 
 // Takes the news that a request failed. It's ignored if the request had ended or been canceled. A
@@ -123,34 +248,141 @@ pub fn Graph.reply_failed(
 ) -> Work<Name, Value> {
   claim never panics except [take_id]
   claim terminates
+  claim @follows(old self, result, request) and @has_no_new_answer(old self)
+  claim if (old @ledger).awaits(request) {
+    identical(@ledger.failure(request.name, request.arguments), some(old failure))
+      or not @lanes.may_use(request.name, request.arguments)
+  } else {
+    identical(self, old self) and result.is_empty()
+  }
 
-  if @ledger.record_failure(request, failure) { @lanes.hear(request, true, @ledger, edit @news) }
-  finish(edit @ledger, @lanes, edit @news, [])
+  claim if not (old @lanes).may_use(request.name, request.arguments) {
+    identical(self, old self) and result.is_empty()
+  }
+
+  // It only moves a group that was behind, and whose target lacks just this answer.
+  claim every at, lane in @lanes.all {
+    was = (old @lanes).all[at]
+    lane.has_same_values(was)
+      or (was.target.asks(request.name, request.arguments)
+        and lane.has_same_newest(was)
+        and (lane.keeps_target(was) or lane.leaves_target(was, true))
+        and not was.held.is_empty())
+  }
+
+  claim if every lane in (old @lanes).all { lane.held.is_empty() } {
+    result.start.is_empty() and result.cancel.is_empty()
+  }
+
+  spec outset = @outset(request)
+  if @ledger.record_failure(request, failure) {
+    proof ends_request(outset, @ledger, request, [])
+    @lanes.hear(request, true, @ledger, edit @news)
+    proof meets_failure(outset, @lanes, @ledger, request)
+  } else {
+    proof @lanes.stay(@ledger, @news)
+  }
+
+  spec failed = @ledger
+  work = finish(
+    edit @ledger,
+    @lanes,
+    edit @news,
+    [],
+    proof_only(old @lanes),
+    proof_only(old @ledger),
+    proof_only(outset.ended),
+  )
+  proof needs_no_work(outset, @lanes, failed, work)
+  work
 }
 
 // Asks again for whatever has failed that the group's target could use, and empties its setbacks.
 pub fn Graph.retry(edit self, name: Name) -> Work<Name, Value> fails Problem<Name> {
   claim never panics except [take_id]
   claim terminates
-
-  lane = @lanes.all[@lanes.number_of(name)]
-  group = lane.visible.groups.get(name) else fail :not_a_group(name)
-  var retried = List<Name>()
-  for covered in group.covers {
-    if @ledger.forget_failures(covered, lane.target) { retried.push(covered) }
+  claim if succeeds { @follows(old self, result, none) } else { identical(self, old self) }
+  claim if succeeds {
+    every at, lane in @lanes.all { lane.has_same_values((old @lanes).all[at]) }
   }
 
+  claim succeeds == (old @lanes).has_group(name)
+  claim @has_no_new_answer(old self)
+  claim if succeeds {
+    was = (old @lanes).of_group(name)
+    @lanes.of_group(name).setbacks.is_empty() and every covered in was.visible.groups[name].covers {
+      every arguments: Arguments<Name, Value> {
+        if was.target.may_use(covered, arguments) { @ledger.failure(covered, arguments) is none }
+      }
+    }
+  }
+
+  spec outset = @outset(none)
+  lane = @lanes.of_group(name)
+  group = lane.visible.groups.get(name) else fail :not_a_group(name)
+  retried = @ledger.forget_all_failures(group.covers, lane.target)
+  proof forgets_only_failures(outset, @ledger, retried, lane.target)
   @lanes.retry(name, retried, @ledger, edit @news)
-  finish(edit @ledger, @lanes, edit @news, [])
+  finish(
+    edit @ledger,
+    @lanes,
+    edit @news,
+    [],
+    proof_only(old @lanes),
+    proof_only(old @ledger),
+    proof_only(outset.ended),
+  )
 }
 
 pub fn Graph.view(self, name: Name) -> View<Name, Value, Failure> fails Problem<Name> {
   claim never panics
   claim terminates
+  spec own = @lanes.of_group(name)
 
-  lane = @lanes.all[@lanes.number_of(name)]
+  claim succeeds == @lanes.has_group(name)
+  claim if succeeds {
+    identical(result.shown, own.visible.groups[name].shown)
+      and identical(result.setbacks, own.setbacks)
+  }
+
+  // Reading a member, or anything that one depends on, can't panic.
+  claim if succeeds and result.shown is some(shown) {
+    every each: Name { shown.has(each) == own.visible.groups[name].covers.has(each) }
+  }
+
+  // It's current exactly when all of its values are known. Then those are what it shows, and
+  // they're for the newest inputs.
+  claim if succeeds {
+    covers = own.visible.groups[name].covers
+    result.is_current == (every covered in covers { own.target.facts.has(covered) })
+      and if result.is_current {
+        own.held.is_empty()
+          and result.shown is some(shown)
+          and shown.is_taken_from(own.target.facts, covers)
+      }
+  }
+
+  // Each value that it lacks is in one list, and no other value is in any.
+  claim if succeeds {
+    every each: Name {
+      times_listed(each, result.pending, result.failed, result.blocked)
+        == Int(own.visible.groups[name].covers.has(each) and not own.target.facts.has(each))
+    }
+  }
+
+  claim if succeeds {
+    explains(own.target, @ledger, result.pending, result.failed, result.blocked)
+  }
+
+  // A reader who's told to wait is never waiting for nothing.
+  claim if succeeds and not result.pending.is_empty() {
+    is_fetched(own.target, @ledger, result.pending[0])
+  }
+
+  lane = @lanes.of_group(name)
   group = lane.visible.groups.get(name) else fail :not_a_group(name)
   target = lane.target
+  prove lane.is_settled() and lane.is_served(@ledger, [], [])
   var pending = List<Name>(), failed = List<(Name, Failure)>(), blocked = List<Name>()
   if group.unknown == 0 {
     return View {
@@ -164,7 +396,24 @@ pub fn Graph.view(self, name: Name) -> View<Name, Value, Failure> fails Problem<
   }
 
   var stuck = Set<Name>()
-  for covered in group.covers {
+  for at, covered in group.covers {
+    invariant every each: Name {
+      times_listed(each, pending, failed, blocked)
+        == Int(group.covers[..at].has(each) and not target.facts.has(each))
+    }
+
+    invariant every each: Name { stuck.has(each) == is_stuck(each, failed, blocked) }
+    invariant explains_pending(target, @ledger, pending)
+      and explains_failed(target, @ledger, failed)
+    invariant every each in blocked {
+      target.nodes.has(each)
+        and (target.nodes[each].is_input
+          or any need in target.nodes[each].needs { stuck.has(need) })
+    }
+
+    prove not group.covers[..at].has(covered)
+    prove every need in target.nodes[covered].needs { group.covers[..at].has(need) }
+    proof target.asks_when_it_can(covered)
     if target.facts.has(covered) { continue }
     node = target.nodes[covered]
     if target.failures.get(covered) is some(failure) {
@@ -181,13 +430,24 @@ pub fn Graph.view(self, name: Name) -> View<Name, Value, Failure> fails Problem<
   View { shown: group.shown, is_current: false, pending, failed, blocked, setbacks: lane.setbacks }
 }
 
-fn Graph.checked_inputs(edit self, take inputs: List<(Name, Value)>) -> Map<Name, Stamped<Value>>
-    fails Problem<Name> {
-  for (name, _) in inputs { @lanes.check_input(name) }
-  stamp = take_id(edit @next_stamp)
-  var checked = Map<Name, Stamped<Value>>()
-  for (name, value) in take inputs { checked[name] = Stamped.new(stamp, Frozen.of(value)) }
-  checked
+fn check_inputs<Name: Key + Copy + Owned, Value: Equal + Owned, Failure: Copy + Owned>(
+  inputs: [(Name, Value)],
+  lanes: Lanes<Name, Value, Failure>,
+) fails Problem<Name> {
+  claim succeeds == names_inputs(inputs, lanes.all[0].target.nodes)
+
+  for (name, _) in inputs { lanes.check_input(name) }
+}
+
+fn stamped<Name: Key + Copy + Owned, Value: Equal + Owned>(
+  take inputs: List<(Name, Value)>,
+  stamp: Int,
+) -> Map<Name, Stamped<Value>> {
+  claim has_last_values(result, old inputs)
+
+  var given = Map<Name, Stamped<Value>>()
+  for (name, value) in take inputs { given[name] = Stamped.new(stamp, Frozen.of(value)) }
+  given
 }
 
 // Ends a call. It cancels what's no longer needed, and starts what now is.
@@ -196,17 +456,41 @@ fn finish<Name: Key + Copy + Owned, Value: Equal + Owned, Failure: Copy + Owned>
   lanes: Lanes<Name, Value, Failure>,
   edit news: News<Name, Value>,
   take canceled: List<Request<Name, Value>>,
+  lanes_before: ProofOnly<Lanes<Name, Value, Failure>>,
+  before: ProofOnly<Ledger<Name, Value, Failure>>,
+  ended: ProofOnly<Request<Name, Value>?>,
 ) -> Work<Name, Value> {
-  var cancel = canceled, start = List<Request<Name, Value>>()
-  for doubt in news.doubts { ledger.sweep(doubt, lanes, edit cancel) }
-  for (number, name) in news.asked {
-    arguments = lanes.all[number].target.questions.get(name) else continue
-    if ledger.ask(name, arguments) is some(request) { start.push(request) }
+  proved require lanes.tells(lanes_before, ledger, news) and ledger.is_wanted(lanes_before, [])
+  proved require ledger.begins(before, canceled, ended)
+  claim news.is_empty() and lanes.is_served(ledger, []) and ledger.is_wanted(lanes, [])
+  claim lanes.follows(lanes_before, result.redraw)
+  claim ledger.follows(before, lanes, result.start, result.cancel, ended)
+  claim ledger.keeps_jobs(old ledger, lanes)
+  claim every request in result.start { has_each_argument(lanes, request) }
+  claim every request in result.start { not (old ledger).has(request.name, request.arguments) }
+  claim if (old canceled).is_empty() {
+    every request in result.cancel {
+      (old ledger).awaits(request) and not lanes.may_use(request.name, request.arguments)
+    }
+  }
+
+  claim if (old news).is_empty() and (old canceled).is_empty() {
+    identical(ledger, old ledger) and identical(news, old news) and result.is_empty()
+  }
+
+  var cancel = canceled, redraw = replace(edit news.redraw, [])
+  redraw.dedup()
+  proof lanes.tell_enough(lanes_before, ledger, old news, redraw)
+  ledger.sweep_all(news.doubts, lanes, edit cancel)
+  spec swept = ledger
+  start = ledger.ask_all(news.asked, lanes)
+  proof ledger.tells_it_all(before, old ledger, swept, lanes, old canceled, start, cancel, ended)
+  proof lanes.stay_served(old ledger, ledger, news.asked)
+  prove every request in start { has_each_argument(lanes, request) } by {
+    asks_with_each_argument(lanes, request)
   }
 
   news.doubts.clear()
   news.asked.clear()
-  var redraw = replace(edit news.redraw, [])
-  redraw.dedup()
   Work { cancel, start, redraw }
 }

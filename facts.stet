@@ -76,6 +76,15 @@ internal fn Fact.of_reply(
 
 // The definitions below are for claims, and are never compiled.
 
+internal spec fn Request.is_for(
+  self,
+  name: Name,
+  arguments: Arguments<Name, Value>,
+  id: Int,
+) -> Bool {
+  @name == name and @arguments == arguments and @id == id
+}
+
 internal spec fn Fact.is_reply(self, request: Request<Name, Value>, value: Value) -> Bool {
   @name == request.name
     and identical(@arguments, request.arguments)

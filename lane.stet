@@ -4,9 +4,12 @@
 // done once every lane has moved. So nothing is requested for a target that's left in the same
 // call, and nothing that one lane leaves is lost to another that's about to want it.
 
-import ./facts { Fact, Stamped }
-import ./ledger { Doubt, Ledger }
-import ./parts { Part }
+part lane_terms
+
+import ./facts { Fact, Request, Stamped, agrees, is_for_needs, is_part_of }
+import ./ledger { Doubt, Job, Ledger, goes_on_from }
+import ./parts { Part, are_among, has_one_key }
+import ./plan { Plan, is_closed, is_in_order }
 import ./target { Changes, Target }
 import ./visible { Visible }
 
@@ -31,6 +34,19 @@ internal type Lane<Name: Key + Copy + Owned, Value: Equal + Owned, Failure: Copy
   // The failures of the last target that had any, if it was left only for newer live inputs.
   internal readonly setbacks: List<(Name, Failure)>,
 }
+  claim every _, group in @visible.groups {
+    is_closed(@target.nodes, group.covers) and is_in_order(@target.nodes, group.covers)
+  }
+  claim @visible.indexes(@target.nodes)
+  // A group shows the target's values as soon as all of its own are known.
+  claim @visible.is_caught_up(@target.facts)
+  claim @live.is_empty() or has_one_key(@visible.groups)
+  claim every name: Name {
+    @unset.has(name) == (@target.is_input(name) and not @target.facts.has(name))
+  }
+  claim every name, value in @held {
+    @target.is_input(name) and not @target.has_value(name, value)
+  }
 
 // Starts with no input set.
 internal fn Lane.new(
@@ -38,8 +54,18 @@ internal fn Lane.new(
   plan: Part<Name>,
   edit news: News<Name, Value>,
 ) -> Lane<Name, Value, Failure> {
+  claim result.number == number and result.is_made_from(plan) and result.is_new(news.asked)
+  claim news.adds_to(old news, number)
+
   target = Target<Name, Value, Failure>.new(plan.nodes)
-  for name, _ in target.questions { news.asked.push((number, name)) }
+  questions = target.questions
+  for name, _ in questions {
+    invariant news.adds_to(old news, number)
+    invariant every each, _ in questions { _rest.has(each) or news.asked.has((number, each)) }
+
+    news.asked.push((number, name))
+  }
+
   var unset = Set<Name>()
   for name, node in plan.nodes {
     if node.is_input { unset.add(name) }
@@ -62,8 +88,51 @@ internal fn Lane.set(
   ledger: Ledger<Name, Value, Failure>,
   edit news: News<Name, Value>,
 ) {
+  proved require every name, _ in inputs { @target.is_input(name) }
+  proved require @is_sound(ledger) and @is_served(ledger, news.asked, [])
+  claim @has_same_shape(old self)
+  claim @tells(old self, ledger, news) and news.adds_to(old news, @number)
+  claim @takes(old self, inputs) and @follows_inputs(old self)
+
+  is_ordinary = @hold(inputs)
+  spec holding = self
+  if is_ordinary {
+    @replace_setbacks([], edit news)
+    spec emptied = self
+    spec earlier = news
+    @take_newest(ledger, edit news)
+    proof @steps_past_setbacks(emptied, holding, ledger, news, earlier, old news)
+    proof @takes_inputs(holding, old self, ledger, news)
+  } else if not @held.is_empty() and (not @is_waiting() or @shows_newest()) {
+    @move_on(ledger, edit news)
+    proof @takes_inputs(holding, old self, ledger, news)
+  } else {
+    proof @holds_inputs(old self, ledger, news)
+  }
+}
+
+// Notes the newest inputs, and returns whether an ordinary one has changed.
+fn Lane.hold(edit self, inputs: Map<Name, Stamped<Value>>) -> Bool {
+  proved require every name, _ in inputs { @target.is_input(name) }
+  proved require every name, _ in @held { @live.has(name) }
+  claim identical(self, Lane { ..old self, held: @held }) and @takes(old self, inputs)
+  claim result == @holds_ordinary()
+
   var is_ordinary = false
   for name, value in inputs {
+    invariant every each: Name {
+      if inputs.has(each) and not _rest.has(each) {
+        identical(
+          @held.get(each),
+          if @target.has_value(each, inputs[each]) { none } else { some(inputs[each]) },
+        )
+      } else {
+        identical(@held.get(each), (old @held).get(each))
+      }
+    }
+
+    invariant is_ordinary == any each, _ in @held { not @live.has(each) }
+
     if @target.has_value(name, value) {
       @held.swap_remove(name)
     } else {
@@ -72,13 +141,7 @@ internal fn Lane.set(
     }
   }
 
-  if @held.is_empty() { return }
-  if is_ordinary {
-    @replace_setbacks([], edit news)
-    @take_newest(ledger, edit news)
-  } else if not @is_waiting() or @shows_newest() {
-    @move_on(ledger, edit news)
-  }
+  is_ordinary
 }
 
 // Reads these values from the ledger again. `is_trouble` says that they've failed or been retried.
@@ -89,21 +152,54 @@ internal fn Lane.look_up(
   ledger: Ledger<Name, Value, Failure>,
   edit news: News<Name, Value>,
 ) {
-  spec before = @target.facts
+  proved require every name in names { @target.nodes.has(name) }
+  proved require @is_sound(ledger) and @is_served(ledger, news.asked, names)
+  claim @has_same_shape(old self)
+  claim @tells(old self, ledger, news) and news.adds_to(old news, @number)
+  claim @follows_replies(old self, ledger)
+
   failed_or_retried: List<Name> = if is_trouble { names } else { [] }
-  changes = Changes { failed_or_retried, ready: names }
-  advance(@number, edit @target, edit @visible, changes, ledger, edit news, proof_only(before))
-  @clear_setbacks_if_complete(edit news)
-  if not @held.is_empty() and not @is_waiting() { @move_on(ledger, edit news) }
+  @keep_target(Changes { failed_or_retried, ready: names }, ledger, edit news)
+  spec kept = self
+  spec earlier = news
+  if not @held.is_empty() and not @is_waiting() {
+    @move_on(ledger, edit news)
+    proof @reports_on(kept, old self, ledger, news, earlier, old news)
+    proof @leaves(kept, old self, ledger, news)
+  } else {
+    proof @goes_on_waiting(old self, ledger, news)
+  }
+}
+
+// Returns none if no group here shows the job's answer, and the target couldn't use it. Otherwise
+// it returns where the next search of the groups should start.
+internal fn Lane.find_keeper(
+  self,
+  name: Name,
+  job: Job<Name, Value, Failure>,
+  first: Size,
+) -> Size? {
+  claim if result is none { not @keeps(name, job) }
+  claim if result is not none and job.state is not :answered(_) {
+    @target.may_use(name, job.arguments)
+  }
+
+  if job.state is :answered(fact) and @visible.find_showing(fact, first) is some(at) { return at }
+  if @target.could_use(name, job.arguments) { first } else { none }
 }
 
 // Whether the target isn't complete, but answers alone could complete it.
 fn Lane.is_waiting(self) -> Bool {
+  claim result == @waits()
+
+  prove @unset.is_empty() or @unset.has(@unset.key_at(0))
   @unset.is_empty() and @target.failures.is_empty() and not @visible.is_complete()
 }
 
 // Whether the inputs have come back to those on show. The first test is the quick one.
 fn Lane.shows_newest(self) -> Bool {
+  claim result == @is_shown_by(@visible)
+
   @visible.groups.all((_, group) => {
     group.shown is some(shown)
       and @held.all((name, value) => shown.has_value(name, value))
@@ -117,22 +213,68 @@ fn Lane.shows_newest(self) -> Bool {
 
 // Leaves the target for one that differs only in its live inputs.
 fn Lane.move_on(edit self, ledger: Ledger<Name, Value, Failure>, edit news: News<Name, Value>) {
+  proved require @is_backed_by(ledger) and @is_served(ledger, news.asked, [])
+  claim @steps(old self, ledger, news) and news.adds_to(old news, @number)
+  claim @takes_newest(old self)
+
   if not @target.failures.is_empty() { @replace_setbacks(@target.failures_in_order(), edit news) }
+  spec noted = self
+  spec earlier = news
   @take_newest(ledger, edit news)
+  proof @steps_past_setbacks(noted, old self, ledger, news, earlier, old news)
 }
 
 fn Lane.take_newest(edit self, ledger: Ledger<Name, Value, Failure>, edit news: News<Name, Value>) {
-  spec before = @target.facts
+  proved require @is_backed_by(ledger) and @is_served(ledger, news.asked, [])
+  claim @steps(old self, ledger, news) and news.adds_to(old news, @number)
+  claim @takes_newest(old self)
+
+  claim if (old @setbacks).is_empty() { @setbacks.is_empty() }
+
+  spec before = @target
   var changes = Changes<Name> {}
   @target.set(@held, edit changes)
-  for name, _ in @held { @unset.swap_remove(name) }
+  spec changed = @target
+  for name, _ in @held {
+    invariant every each: Name {
+      @unset.has(each) == ((old @unset).has(each) and (_rest.has(each) or not @held.has(each)))
+    }
+
+    @unset.swap_remove(name)
+  }
+
   @held.clear()
+  prove every name, fact in changed.facts { changed.is_input(name) or ledger.holds(fact) }
   advance(@number, edit @target, edit @visible, changes, ledger, edit news, proof_only(before))
-  @clear_setbacks_if_complete(edit news)
+  proof @stays_backed(old self, ledger)
+  prove @reports(old self, ledger, news)
+  spec advanced = self
+  spec earlier = news
+  if not @setbacks.is_empty() and @visible.is_complete() { @replace_setbacks([], edit news) }
+  proof @ends_step(advanced, old self, ledger, news, earlier)
 }
 
-fn Lane.clear_setbacks_if_complete(edit self, edit news: News<Name, Value>) {
+fn Lane.keep_target(
+  edit self,
+  take changes: Changes<Name>,
+  ledger: Ledger<Name, Value, Failure>,
+  edit news: News<Name, Value>,
+) {
+  proved require changes.forgotten.is_empty() and changes.learned.is_empty()
+  proved require every name in changes.failed_or_retried { @target.nodes.has(name) }
+  proved require @is_backed_by(ledger) and @is_served(ledger, news.asked, changes.ready)
+  claim @steps(old self, ledger, news) and news.adds_to(old news, @number)
+  claim @keeps_target(old self)
+  claim if not (old @target).has_answer_in(ledger) { @target.has_same_values(old @target) }
+
+  spec before = @target
+  advance(@number, edit @target, edit @visible, changes, ledger, edit news, proof_only(before))
+  proof @stays_backed(old self, ledger)
+  prove @reports(old self, ledger, news)
+  spec advanced = self
+  spec earlier = news
   if not @setbacks.is_empty() and @visible.is_complete() { @replace_setbacks([], edit news) }
+  proof @ends_step(advanced, old self, ledger, news, earlier)
 }
 
 internal fn Lane.replace_setbacks(
@@ -140,9 +282,15 @@ internal fn Lane.replace_setbacks(
   take setbacks: List<(Name, Failure)>,
   edit news: News<Name, Value>,
 ) {
+  claim identical(self, Lane { ..old self, setbacks: old setbacks })
+  claim identical(news, News { ..old news, redraw: news.redraw })
+    and news.adds_to(old news, @number)
+  claim identical(@setbacks, old @setbacks)
+    or every name, _ in @visible.groups { news.redraw.has(name) }
+
   if setbacks.is_empty() and @setbacks.is_empty() { return }
   @setbacks = setbacks
-  news.redraw.append(@visible.groups.keys())
+  news.add_redraws(@visible.groups.keys())
 }
 
 // Goes as far as it can without waiting, and shows each set that's now complete.
@@ -153,20 +301,90 @@ fn advance<Name: Key + Copy + Owned, Value: Equal + Owned, Failure: Copy + Owned
   take begun: Changes<Name>,
   ledger: Ledger<Name, Value, Failure>,
   edit news: News<Name, Value>,
-  before: ProofOnly<Map<Name, Fact<Name, Value>>>,
+  before: ProofOnly<Target<Name, Value, Failure>>,
 ) {
+  proved require visible.is_caught_up(before.facts) and begun.leads(before.facts, target.facts)
+  proved require identical(target.nodes, before.nodes) and visible.indexes(target.nodes)
+  proved require every _, group in visible.groups { is_closed(target.nodes, group.covers) }
+  proved require target.notes_failures(before, begun, Changes {})
+  proved require target.is_served(number, ledger, news.asked, begun.ready)
+  claim identical(target.nodes, before.nodes) and is_part_of(old target.facts, target.facts)
+  claim target.learns_only_from(old target, ledger)
+    and target.is_served(number, ledger, news.asked, [])
+  claim if not (old target).has_answer_in(ledger) { target.has_same_values(old target) }
+  claim visible.follows(old visible, target.facts) and visible.is_caught_up(target.facts)
+  claim visible.indexes(target.nodes)
+  claim news.adds_to(old news, number) and target.doubts_what_it_left(before, news.doubts)
+  claim every name, group in visible.groups {
+    news.redraw.has(name)
+      or (identical(group, (old visible).groups[name])
+        and target.looks_the_same(before, group.covers))
+  }
+
   var changes = begun
   target.advance(ledger, edit changes)
-  for name in changes.ready {
-    if target.questions.has(name) { news.asked.push((number, name)) }
+  prove changes.leads(before.facts, target.facts)
+  prove every name in changes.learned { target.facts.has(name) }
+  news.add_questions(number, changes.ready, target)
+  prove target.is_served(number, ledger, news.asked, [])
+  news.add_doubts(changes.learned, target)
+  spec doubted = news.doubts
+  proof target.leaves_only_by_learning(before, changes, doubted)
+  touched = visible.catch_up(target.facts, changes, edit news.doubts, proof_only(before.facts))
+  news.add_redraws(touched)
+}
+
+fn News.add_questions<Name: Key + Copy + Owned, Value: Equal + Owned, Failure: Copy + Owned>(
+  edit self,
+  number: Size,
+  names: [Name],
+  target: Target<Name, Value, Failure>,
+) {
+  claim identical(self, News { ..old self, asked: @asked }) and @adds_to(old self, number)
+  claim every name in names {
+    if target.questions.has(name) { @asked.has((number, name)) }
   }
 
-  for name in changes.learned {
-    for user in target.nodes[name].users {
-      news.doubts.push(Doubt { name: user, reason: :learned(name, target.facts[name].value) })
+  for at, name in names {
+    invariant @adds_to(old self, number)
+    invariant every each in names[..at] {
+      if target.questions.has(each) { @asked.has((number, each)) }
+    }
+
+    if target.questions.has(name) { @asked.push((number, name)) }
+  }
+}
+
+// Doubts the jobs of each value that needs one of these, which have just been learned.
+fn News.add_doubts<Name: Key + Copy + Owned, Value: Equal + Owned, Failure: Copy + Owned>(
+  edit self,
+  learned: [Name],
+  target: Target<Name, Value, Failure>,
+) {
+  proved require every name in learned { target.facts.has(name) }
+  claim identical(self, News { ..old self, doubts: @doubts }) and goes_on_from(@doubts, old @doubts)
+  claim every name in learned { target.doubts_users(name, @doubts) }
+
+  for at, name in learned {
+    invariant goes_on_from(@doubts, old @doubts)
+    invariant every done in 0..at { target.doubts_users(learned[done], @doubts) }
+
+    spec earlier = @doubts
+    users = target.nodes[name].users
+    for user in users {
+      invariant goes_on_from(@doubts, earlier)
+      invariant every each in users { _rest.has(each) or target.doubts_user(name, each, @doubts) }
+
+      @doubts.push(Doubt { name: user, reason: :learned(name, target.facts[name].value) })
     }
   }
+}
 
-  touched = visible.catch_up(target.facts, changes, edit news.doubts, before)
-  if news.redraw.is_empty() { news.redraw = touched } else { news.redraw.append(touched) }
+fn News.add_redraws(edit self, take groups: List<Name>) {
+  claim identical(self, News { ..old self, redraw: @redraw })
+  claim every name: Name {
+    @redraw.has(name) == ((old @redraw).has(name) or (old groups).has(name))
+  }
+
+  if @redraw.is_empty() { @redraw = groups } else { @redraw.append(groups) }
 }

@@ -1,11 +1,12 @@
 // Passes each event to the lanes that it concerns, and no others.
 
-import ./facts { Arguments, Request, Stamped }
+part lanes_terms
+
+import ./facts { Arguments, Fact, Request, Stamped }
 import ./lane { Lane, News }
-import ./ledger { Job, Ledger }
+import ./ledger { Job, Ledger, goes_on_from }
 import ./parts { Part }
 import ./plan { Plan, Problem }
-import ./visible { find_from }
 
 // A lane's number is its position. The first is for the shared part, so it has the newest inputs.
 internal type Lanes<Name: Key + Copy + Owned, Value: Equal + Owned, Failure: Copy + Owned> {
@@ -14,6 +15,7 @@ internal type Lanes<Name: Key + Copy + Owned, Value: Equal + Owned, Failure: Cop
   by_value: Map<Name, List<Size>>,
   by_group: Map<Name, Size>,
 }
+  claim is_indexed(@all, @by_value, @by_group)
 
 const only_shared: List<Size> = [0]
 
@@ -26,17 +28,52 @@ internal fn Lanes.new(
   plan: Plan<Name>,
   edit news: News<Name, Value>,
 ) -> Lanes<Name, Value, Failure> {
+  proved require news.is_empty() and plan.groups_every_value()
+  claim result.is_made_from(plan) and news.is_for(result.all)
+  claim every lane in result.all { lane.is_new(news.asked) }
+
   var all: List<Lane<Name, Value, Failure>> = [Lane.new(0, Part.shared(plan), edit news)]
   var by_value = Map<Name, List<Size>>(), by_group = Map<Name, Size>()
-  for group, covers in plan.groups {
+  groups = plan.groups
+  for group, covers in groups {
+    invariant is_indexed(all, by_value, by_group) and all[0].is_shared_for(plan)
+    invariant every at in 1..all.size { all[at].is_own_for(plan) }
+    invariant every each: Name {
+      by_group.has(each)
+        == (groups.has(each) and not _rest.has(each) and plan.has_live_input(groups[each]))
+    }
+
+    invariant news.is_for(all) and every lane in all { lane.is_new(news.asked) }
+
     own = Part.of_group(plan, group) else continue
     number = all.size
-    all.push(Lane.new(number, own, edit news))
+    lane = Lane<Name, Value, Failure>.new(number, own, edit news)
+    prove lane.is_own_for(plan)
+    spec lanes = all
+    spec values = by_value
+    spec named = by_group
+    all.push(lane)
     by_group[group] = number
-    for name in covers { by_value.get_or_insert(name, [0]).push(number) }
+    add_to_index(edit by_value, covers, number)
+    proof indexes_one_more(lanes, all, values, by_value, named, by_group, group, covers)
   }
 
   Lanes { all, by_value, by_group }
+}
+
+fn add_to_index<Name: Key + Copy + Owned>(
+  edit by_value: Map<Name, List<Size>>,
+  names: [Name],
+  number: Size,
+) {
+  proved require names.all_distinct(name => name)
+  claim adds_number(by_value, old by_value, names, number)
+
+  for at, name in names {
+    invariant adds_number(by_value, old by_value, names[..at], number)
+
+    by_value.get_or_insert(name, [0]).push(number)
+  }
 }
 
 // The numbers of the lanes that may have this value. The shared one is always first.
@@ -45,9 +82,19 @@ fn numbers_for<Name: Key + Copy + Owned>(by_value: Map<Name, List<Size>>, name: 
 }
 
 // The number of the only lane that may have this group.
-internal fn Lanes.number_of(self, group: Name) -> Size { @by_group.get(group) else 0 }
+fn Lanes.number_of(self, group: Name) -> Size {
+  claim result < @all.size
+
+  @by_group.get(group) else 0
+}
+
+internal fn Lanes.of_group(self, group: Name) -> read Lane<Name, Value, Failure> {
+  @all[@number_of(group)]
+}
 
 internal fn Lanes.check_input(self, name: Name) fails Problem<Name> {
+  claim succeeds == @all[0].target.is_input(name)
+
   node = @all[0].target.nodes.get(name)
   if node is none and not @by_value.has(name) { fail :not_declared(name) }
   if node?.is_input != true { fail :not_an_input(name) }
@@ -59,15 +106,90 @@ internal fn Lanes.set(
   ledger: Ledger<Name, Value, Failure>,
   edit news: News<Name, Value>,
 ) {
+  proved require every name, _ in inputs { @all[0].target.is_input(name) }
+  proved require news.is_for(@all) and @is_served(ledger, news.asked)
+
+  claim @tells(old self, ledger, news)
+  claim every at, lane in @all {
+    lane.takes((old @all)[at], inputs) and lane.follows_inputs((old @all)[at])
+  }
+
+  shares = @shares_of(inputs)
   @all[0].set(inputs, ledger, edit news)
-  var shares = Map<Size, Map<Name, Stamped<Value>>>()
-  for name, value in inputs {
-    for number in numbers_for(@by_value, name)[1..] {
-      shares.get_or_insert(number, Map())[name] = value
+  for number, share in shares {
+    invariant have_same_shapes(@all, old @all) and news.is_for(@all)
+    invariant every entry in (old news).asked { news.asked.has(entry) }
+    invariant every at, lane in @all {
+      was = (old @all)[at]
+      if at == 0 or (shares.has(at) and not _rest.has(at)) {
+        lane.tells(was, ledger, news) and lane.takes(was, inputs) and lane.follows_inputs(was)
+      } else {
+        identical(lane, was)
+      }
+    }
+
+    prove every name: Name { identical(share.get(name), share_in(shares, number, name)) }
+    @all[number].set(share, ledger, edit news)
+    prove @all[number].takes((old @all)[number], inputs)
+  }
+
+  prove every at, lane in @all {
+    if at > 0 and not shares.has(at) {
+      lane.tells(lane, ledger, news) and lane.takes(lane, inputs) and lane.follows_inputs(lane)
+    }
+  } by {
+    prove every name, _ in lane.target.nodes {
+      share_in(shares, at, name) is none and not inputs.has(name)
+    }
+
+    lane.stays(ledger, news)
+  }
+}
+
+// The inputs that each lane has, apart from the shared one.
+fn Lanes.shares_of(
+  self,
+  inputs: Map<Name, Stamped<Value>>,
+) -> Map<Size, Map<Name, Stamped<Value>>> {
+  claim every number, _ in result { 0 < number < @all.size }
+  claim every number in 1..@all.size {
+    every name: Name {
+      identical(
+        share_in(result, number, name),
+        if @all[number].target.nodes.has(name) { inputs.get(name) } else { none },
+      )
     }
   }
 
-  for number, share in shares { @all[number].set(share, ledger, edit news) }
+  var shares = Map<Size, Map<Name, Stamped<Value>>>()
+  for name, value in inputs {
+    invariant every number, _ in shares { 0 < number < @all.size }
+    invariant every number in 1..@all.size {
+      every each: Name {
+        is_done = @all[number].target.nodes.has(each) and not _rest.has(each)
+        identical(share_in(shares, number, each), if is_done { inputs.get(each) } else { none })
+      }
+    }
+
+    spec before = shares
+    numbers = numbers_for(@by_value, name)
+    for at in 1..numbers.size {
+      invariant every number, _ in shares { 0 < number < @all.size }
+      invariant every number in 1..@all.size {
+        every each: Name {
+          is_done = each == name and any done in 1..at { numbers[done] == number }
+          identical(
+            share_in(shares, number, each),
+            if is_done { some(value) } else { share_in(before, number, each) },
+          )
+        }
+      }
+
+      shares.get_or_insert(numbers[at], Map())[name] = value
+    }
+  }
+
+  shares
 }
 
 // Tells the lanes that this request's question has been answered, or has failed.
@@ -78,16 +200,50 @@ internal fn Lanes.hear(
   ledger: Ledger<Name, Value, Failure>,
   edit news: News<Name, Value>,
 ) {
-  name = request.name
-  for number in numbers_for(@by_value, name) {
-    edit lane = @all[number]
-    if has_failed {
-      if lane.target.could_use(name, request.arguments) {
-        lane.look_up([name], true, ledger, edit news)
+  proved require news.is_for(@all) and every lane in @all {
+    lane.is_sound(ledger)
+      and lane.is_served(ledger, [], [request.name])
+      and (lane.target.asks(request.name, request.arguments) or lane.is_served(ledger, [], []))
+  }
+
+  claim @tells(old self, ledger, news)
+  claim every at, lane in @all { lane.follows_replies((old @all)[at], ledger) }
+
+  numbers = numbers_for(@by_value, request.name)
+  for done, number in numbers {
+    invariant have_same_shapes(@all, old @all) and news.is_for(@all)
+    invariant every at, lane in @all {
+      was = (old @all)[at]
+      if numbers[..done].has(at) {
+        lane.tells(was, ledger, news) and lane.follows_replies(was, ledger)
+      } else {
+        identical(lane, was)
       }
-    } else if lane.target.questions.has(name) {
-      lane.look_up([name], false, ledger, edit news)
     }
+
+    prove not numbers[..done].has(number)
+    edit lane = @all[number]
+    proof lane.target.may_use_what_it_asks(request.name, request.arguments)
+    is_concerned = if has_failed {
+      lane.target.could_use(request.name, request.arguments)
+    } else {
+      lane.target.questions.has(request.name)
+    }
+
+    if is_concerned {
+      lane.look_up([request.name], has_failed, ledger, edit news)
+    } else {
+      proof lane.stays(ledger, news)
+    }
+  }
+
+  prove every at, lane in @all {
+    if not numbers.has(at) {
+      lane.tells(lane, ledger, news) and lane.follows_replies(lane, ledger)
+    }
+  } by {
+    prove not lane.target.nodes.has(request.name)
+    lane.stays(ledger, news)
   }
 }
 
@@ -99,22 +255,105 @@ internal fn Lanes.retry(
   ledger: Ledger<Name, Value, Failure>,
   edit news: News<Name, Value>,
 ) {
-  own = @number_of(group)
-  @all[own].replace_setbacks([], edit news)
+  proved require news.is_for(@all) and every lane in @all {
+    lane.is_sound(ledger)
+      and lane.is_served(ledger, [], names)
+      and not lane.target.has_answer_in(ledger)
+      and (lane.held.is_empty() or not lane.target.has_failure_in(ledger))
+  }
 
-  // The group's own lane goes first, so that its redraws are side by side.
+  claim @tells(old self, ledger, news) and @of_group(group).setbacks.is_empty()
+  claim every at, lane in @all { lane.has_same_values((old @all)[at]) }
+
+  own = @number_of(group)
+  shares = @names_by_lane(names, own)
+  @all[own].replace_setbacks([], edit news)
+  spec emptied = @all
+  spec noted = news
+  prove every lane in emptied { lane.is_sound(ledger) and lane.is_served(ledger, [], names) }
+  prove every at, lane in emptied { lane.clears_setbacks((old @all)[at], noted.redraw) }
+  for number, share in shares {
+    invariant have_same_shapes(@all, old @all) and news.is_for(@all)
+    invariant every name in noted.redraw { news.redraw.has(name) }
+    invariant every at, lane in @all {
+      if shares.has(at) and not _rest.has(at) {
+        lane.tells(emptied[at], ledger, news) and lane.follows_replies(emptied[at], ledger)
+      } else {
+        identical(lane, emptied[at])
+      }
+    }
+
+    @all[number].look_up(share, true, ledger, edit news)
+  }
+
+  prove every at, lane in @all {
+    if not shares.has(at) {
+      lane.tells(lane, ledger, news) and lane.follows_replies(lane, ledger)
+    }
+  } by {
+    prove every name in names {
+      not is_in_share(shares, at, name) and not lane.target.nodes.has(name)
+    }
+
+    prove identical(lane, emptied[at]) and lane.is_sound(ledger)
+    lane.stays(ledger, news)
+  }
+
+  prove every at, lane in @all {
+    lane.tells((old @all)[at], ledger, news)
+      and lane.has_same_values((old @all)[at])
+      and (at != own or lane.setbacks.is_empty())
+  } by {
+    prove emptied[at].clears_setbacks((old @all)[at], news.redraw)
+    prove lane.tells(emptied[at], ledger, news) and lane.follows_replies(emptied[at], ledger)
+    lane.follows_retry((old @all)[at], emptied[at], ledger, news)
+  }
+}
+
+// Those of the names that each lane has. The lane `first` comes first, so that if its group has
+// just been listed for redrawing, any repeat is next to that.
+fn Lanes.names_by_lane(self, names: [Name], first: Size) -> Map<Size, List<Name>> {
+  proved require first < @all.size
+  claim every number, _ in result { number < @all.size }
+  claim every number, lane in @all {
+    every name: Name {
+      is_in_share(result, number, name) == (names.has(name) and lane.target.nodes.has(name))
+    }
+  }
+
   var shares = Map<Size, List<Name>>()
-  shares[own] = []
-  for name in names {
-    for number in numbers_for(@by_value, name) {
+  shares[first] = []
+  for done, name in names {
+    invariant every number, _ in shares { number < @all.size }
+    invariant every number, lane in @all {
+      every each: Name {
+        is_in_share(shares, number, each)
+          == (names[..done].has(each) and lane.target.nodes.has(each))
+      }
+    }
+
+    spec before = shares
+    numbers = numbers_for(@by_value, name)
+    for at, number in numbers {
+      invariant every each, _ in shares { each < @all.size }
+      invariant every other, lane in @all {
+        every each: Name {
+          is_in_share(shares, other, each)
+            == (is_in_share(before, other, each)
+              or (each == name and numbers[..at].has(other) and lane.target.nodes.has(each)))
+        }
+      }
+
       if @all[number].target.nodes.has(name) { shares.get_or_insert(number, []).push(name) }
     }
   }
 
-  for number, share in shares { @all[number].look_up(share, true, ledger, edit news) }
+  shares
 }
 
 internal fn Lanes.could_use(self, name: Name, arguments: Arguments<Name, Value>) -> Bool {
+  claim result == @may_use(name, arguments)
+
   numbers_for(@by_value, name).any(number => @all[number].target.could_use(name, arguments))
 }
 
@@ -125,16 +364,29 @@ internal fn Lanes.find_keeper(
   job: Job<Name, Value, Failure>,
   last: Keeper,
 ) -> Keeper? {
+  proved require job.is_for(name)
+  claim if result is none { not @keeps(name, job) }
+  claim if result is not none and job.state is not :answered(_) { @may_use(name, job.arguments) }
+
   numbers = numbers_for(@by_value, name)
-  var group = last.group
-  lane = try find_from(numbers, last.lane, number => {
-    if job.state is :answered(fact) and @all[number].visible.find_showing(fact, group) is some(at) {
-      group = at
-      return true
+  first = min(last.lane, numbers.size)
+  for step in 0..numbers.size {
+    invariant every at, number in numbers {
+      if first <= at < first + step or at < first + step - numbers.size {
+        not @all[number].keeps(name, job)
+      }
     }
 
-    @all[number].target.could_use(name, job.arguments)
-  })
+    lane = if first + step < numbers.size { first + step } else { first + step - numbers.size }
+    if @all[numbers[lane]].find_keeper(name, job, last.group) is some(group) {
+      return Keeper { lane, group }
+    }
+  }
 
-  Keeper { lane, group }
+  prove every number, lane in @all { not lane.keeps(name, job) } by {
+    lane.only_keeps_its_own(name, job)
+    prove numbers.has(number) or not lane.target.nodes.has(name)
+  }
+
+  none
 }

@@ -90,6 +90,10 @@ internal spec fn Plan.groups_every_value(self) -> Bool {
   }
 }
 
+internal spec fn Plan.has_live_input(self, names: [Name]) -> Bool {
+  any name in names { @live.has(name) }
+}
+
 // The plan has one more value than before, and the rest is declared as it was.
 spec fn Plan.adds(self, before: Plan<Name>, name: Name) -> Bool {
   identical(@groups, before.groups)

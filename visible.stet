@@ -1,7 +1,7 @@
 // Keeps the last complete set of each group, which is what readers see.
 
 import ./facts { Fact, Stamped, is_consistent, is_part_of }
-import ./ledger { Doubt }
+import ./ledger { Doubt, goes_on_from }
 import ./parts { Part }
 import ./plan { Node }
 import ./target { Changes }
@@ -92,13 +92,15 @@ internal fn Visible.is_complete(self) -> Bool { @groups.all((_, group) => group.
 
 // Returns the position of a group that shows this answer, among those that cover it.
 internal fn Visible.find_showing(self, fact: Fact<Name, Value>, first: Size) -> Size? {
+  claim if @shows(fact) { result is not none }
+
   find_from(try @covered_by.get(fact.name), first, group => {
     @groups[group].shown is some(shown) and shown.facts[fact.name].value.stamp == fact.value.stamp
   })
 }
 
 // Searches all of the items, starting at the position `first` and then going round.
-internal fn find_from<T>(items: [T], first: Size, is_wanted: fn(T) -> Bool) -> Size? {
+fn find_from<T>(items: [T], first: Size, is_wanted: fn(T) -> Bool) -> Size? {
   for at in first..items.size {
     if is_wanted(items[at]) { return at }
   }
@@ -127,7 +129,7 @@ internal fn Visible.catch_up(
       or (identical(group, (old @groups)[each]) and group.is_untouched(changes, before, facts))
   }
 
-  claim if changes.is_empty() { identical(self, old self) and result.is_empty() }
+  claim goes_on_from(doubts, old doubts)
 
   var touched = @recount(changes, before, proof_only(facts))
   prove every each, group in @groups {
@@ -162,12 +164,12 @@ internal fn Visible.catch_up(
 
     invariant every _, group in @groups { group.unknown == count_missing(group.covers, facts) }
     invariant every each, group in @groups { _rest.has(each) or group.is_caught_up(facts) }
-    invariant if changes.is_empty() { identical(self, old self) }
+    invariant goes_on_from(doubts, old doubts)
 
     edit group = @groups[name]
     if group.unknown == 0 {
       group.shown = if group.shown.take() is some(shown) {
-        shown.renewed(facts, edit doubts)
+        shown.renewed(facts, edit doubts, proof_only(group.covers))
       } else {
         snapshot(facts, group.covers)
       }
@@ -198,8 +200,6 @@ inline fn Visible.recount(
         and every name in group.covers { identical(facts.get(name), before.get(name)) })
   }
 
-  claim if changes.is_empty() { identical(self, old self) and result.is_empty() }
-
   var touched = Set<Name>()
   for at, name in changes.forgotten {
     invariant every each in touched { @groups.has(each) }
@@ -208,8 +208,6 @@ inline fn Visible.recount(
       lost = group.count_among(changes.forgotten[..at])
       group.unknown == (old @groups)[each].unknown + lost and (lost == 0 or touched.has(each))
     }
-
-    invariant if changes.is_empty() { identical(self, old self) and touched.is_empty() }
 
     @count_unknown(name, 1, edit touched)
   }
@@ -223,8 +221,6 @@ inline fn Visible.recount(
       group.unknown == (old @groups)[each].unknown + lost - gained
         and (lost + gained == 0 or touched.has(each))
     }
-
-    invariant if changes.is_empty() { identical(self, old self) and touched.is_empty() }
 
     @count_unknown(name, -1, edit touched)
   }
@@ -283,9 +279,17 @@ fn Snapshot.renewed(
   take self,
   facts: Map<Name, Fact<Name, Value>>,
   edit doubts: List<Doubt<Name, Value>>,
+  covers: ProofOnly<List<Name>>,
 ) -> Snapshot<Name, Value> {
+  proved require is_consistent(facts) and covers_arguments(covers, facts)
+  proved require @has_exactly(covers) and every name in covers { facts.has(name) }
+  claim result.is_taken_from(facts, covers) and result.has_exactly(covers)
+  claim goes_on_from(doubts, old doubts)
+
   var chosen = (take @facts).into_owned()
   for name, edit fact in chosen {
+    invariant goes_on_from(doubts, old doubts)
+
     stamp = fact.value.stamp
     fact = facts[name]
     if fact.value.stamp != stamp { doubts.push(Doubt { name, reason: :replaced(stamp) }) }
@@ -403,6 +407,17 @@ internal spec fn Snapshot.is_taken_from(
   is_part_of(@facts, facts) and every name in covers { @facts.has(name) }
 }
 
+// It has each of these facts that the group covers.
+internal spec fn Snapshot.completes(
+  self,
+  facts: Map<Name, Fact<Name, Value>>,
+  covers: [Name],
+) -> Bool {
+  every name in covers {
+    if facts.has(name) { identical(@facts.get(name), facts.get(name)) }
+  }
+}
+
 spec fn Visible.shows_the_same(self, before: Visible<Name, Value>) -> Bool {
   (every name: Name { @groups.has(name) == before.groups.has(name) })
     and every name, group in @groups {
@@ -464,4 +479,21 @@ proof fn Group.stays_caught_up(
   require if @shown is some(shown) { shown.has_exactly(@covers) }
   require every name in @covers { identical(after.get(name), before.get(name)) }
   claim @is_caught_up(after)
+}
+
+internal proof fn Visible.shows_the_same_until_complete(
+  self,
+  before: Visible<Name, Value>,
+  facts: Map<Name, Fact<Name, Value>>,
+) {
+  require @follows(before, facts), @is_caught_up(facts)
+  claim every name, group in @groups {
+    group.unknown == 0 or identical(group.shown, before.groups[name].shown)
+  }
+
+  prove every _, group in @groups {
+    if group.shown is some(shown) and shown.is_taken_from(facts, group.covers) {
+      (every name in group.covers { facts.has(name) }) and count_missing(group.covers, facts) == 0
+    }
+  }
 }

@@ -1,0 +1,696 @@
+// The terms that the claims in lane.stet use, and their lemmas. None of this is compiled.
+
+part of lane
+
+// The value that this input was last given.
+internal spec fn Lane.newest(self, name: Name) -> Stamped<Value>? {
+  if @held.has(name) {
+    @held[name]
+  } else if @target.facts.has(name) {
+    @target.facts[name].value
+  } else {
+    none
+  }
+}
+
+// The target isn't complete, and has no unset input and no failure.
+internal spec fn Lane.waits(self) -> Bool {
+  (every name, node in @target.nodes {
+    if node.is_input { @target.facts.has(name) }
+  })
+    and @target.failures.is_empty()
+    and not @visible.is_complete()
+}
+
+// These groups show a set for the newest inputs.
+internal spec fn Lane.is_shown_by(self, visible: Visible<Name, Value>) -> Bool {
+  every _, group in visible.groups {
+    group.shown is some(shown) and every name, node in @target.nodes {
+      if node.is_input {
+        @newest(name) is some(value) and shown.has_value(name, value)
+      }
+    }
+  }
+}
+
+// The target is only behind in live inputs, while it waits, and if those aren't back to the ones on
+// show. A complete set has no setbacks.
+internal spec fn Lane.is_settled(self) -> Bool {
+  (every name, _ in @held { @live.has(name) })
+    and (@held.is_empty() or (@waits() and not @is_shown_by(@visible)))
+    and if @visible.is_complete() { @setbacks.is_empty() }
+}
+
+// Each derived value that's known or on show is the ledger's answer to its question.
+internal spec fn Lane.is_backed_by(self, ledger: Ledger<Name, Value, Failure>) -> Bool {
+  (every name, fact in @target.facts { @target.is_input(name) or ledger.holds(fact) })
+    and every fact: Fact<Name, Value> {
+      if @visible.shows(fact) { @target.is_input(fact.name) or ledger.holds(fact) }
+    }
+}
+
+internal spec fn Lane.keeps(self, name: Name, job: Job<Name, Value, Failure>) -> Bool {
+  @target.may_use(name, job.arguments) or (job.state is :answered(fact) and @visible.shows(fact))
+}
+
+internal spec fn Lane.is_sound(self, ledger: Ledger<Name, Value, Failure>) -> Bool {
+  @is_settled() and @is_backed_by(ledger)
+}
+
+internal spec fn Lane.is_served(
+  self,
+  ledger: Ledger<Name, Value, Failure>,
+  asked: [(Size, Name)],
+  apart_from: [Name],
+) -> Bool {
+  @target.is_served(@number, ledger, asked, apart_from)
+}
+
+internal spec fn Lane.is_made_from(self, plan: Part<Name>) -> Bool {
+  identical(@target.nodes, plan.nodes)
+    and identical(@live, plan.live)
+    and (every name: Name { @visible.groups.has(name) == plan.groups.has(name) })
+    and every name, group in @visible.groups { group.covers == plan.groups[name] }
+}
+
+// Its values and groups are as the plan declares them.
+spec fn Lane.is_part_of(self, plan: Plan<Name>) -> Bool {
+  are_among(@target.nodes, plan.nodes) and every name, group in @visible.groups {
+    plan.groups.has(name) and group.covers == plan.groups[name]
+  }
+}
+
+// It has every input, and lets none of them wait. It has the groups that depend on no live one, and
+// no derived value that they don't cover.
+internal spec fn Lane.is_shared_for(self, plan: Plan<Name>) -> Bool {
+  @is_part_of(plan)
+    and @live.is_empty()
+    and (every name, node in @target.nodes {
+      node.is_input or any _, group in @visible.groups { group.covers.has(name) }
+    })
+    and (every name, node in plan.nodes {
+      if node.is_input { @target.nodes.has(name) }
+    })
+    and every name, covers in plan.groups {
+      @visible.groups.has(name) != plan.has_live_input(covers)
+    }
+}
+
+// It has one group, and just the values that the group covers.
+internal spec fn Lane.is_own_for(self, plan: Plan<Name>) -> Bool {
+  @is_part_of(plan)
+    and has_one_key(@visible.groups)
+    and (any name: Name { @visible.groups.has(name) })
+    and (every _, group in @visible.groups {
+      every name: Name { @target.nodes.has(name) == group.covers.has(name) }
+    })
+    and every name: Name {
+      @live.has(name) == (@target.nodes.has(name) and plan.live.has(name))
+    }
+}
+
+// It has nothing but questions, and those are all in the list.
+internal spec fn Lane.is_new(self, asked: [(Size, Name)]) -> Bool {
+  @target.facts.is_empty()
+    and @target.failures.is_empty()
+    and @held.is_empty()
+    and @setbacks.is_empty()
+    and (every fact: Fact<Name, Value> { not @visible.shows(fact) })
+    and every name, _ in @target.questions { asked.has((@number, name)) }
+}
+
+internal spec fn Lane.has_same_shape(self, before: Lane<Name, Value, Failure>) -> Bool {
+  @number == before.number
+    and identical(@target.nodes, before.target.nodes)
+    and identical(@live, before.live)
+    and (every name: Name { @visible.groups.has(name) == before.visible.groups.has(name) })
+    and every name, group in @visible.groups {
+      identical(group.covers, before.visible.groups[name].covers)
+    }
+}
+
+// A group is listed unless all that its view is made from is as it was.
+internal spec fn Lane.is_redrawn(self, before: Lane<Name, Value, Failure>, redraw: [Name]) -> Bool {
+  every name, group in @visible.groups {
+    redraw.has(name)
+      or (identical(some(group), before.visible.groups.get(name))
+        and @target.looks_the_same(before.target, group.covers)
+        and identical(@setbacks, before.setbacks))
+  }
+}
+
+// The lane is up to date with the ledger, and the news covers all that has changed in it.
+internal spec fn Lane.reports(
+  self,
+  before: Lane<Name, Value, Failure>,
+  ledger: Ledger<Name, Value, Failure>,
+  news: News<Name, Value>,
+) -> Bool {
+  @has_same_shape(before)
+    and @is_backed_by(ledger)
+    and @is_served(ledger, news.asked, [])
+    and @target.doubts_what_it_left(before.target, news.doubts)
+    and @is_redrawn(before, news.redraw)
+}
+
+// What holds after one step of a call.
+spec fn Lane.steps(
+  self,
+  before: Lane<Name, Value, Failure>,
+  ledger: Ledger<Name, Value, Failure>,
+  news: News<Name, Value>,
+) -> Bool {
+  @reports(before, ledger, news)
+    and @visible.follows(before.visible, @target.facts)
+    and if @visible.is_complete() { @setbacks.is_empty() }
+}
+
+// What holds once the lane has done its part in a call.
+internal spec fn Lane.tells(
+  self,
+  before: Lane<Name, Value, Failure>,
+  ledger: Ledger<Name, Value, Failure>,
+  news: News<Name, Value>,
+) -> Bool {
+  opaque
+
+  @reports(before, ledger, news) and @is_settled() and @moves_forward(before)
+}
+
+// Its target is the one that it had, or the newest inputs. Each group shows what it did, or a
+// complete set for one of those two. A complete target is always the newest, so no group goes back
+// in time.
+internal spec fn Lane.moves_forward(self, before: Lane<Name, Value, Failure>) -> Bool {
+  (@held.is_empty() or @target.has_same_inputs(before.target))
+    and every name, group in @visible.groups {
+      (before.visible.groups.get(name) is some(was) and identical(group.shown, was.shown))
+        or (group.shown is some(shown)
+          and (shown.is_taken_from(@target.facts, group.covers)
+            or (before.waits() and shown.completes(before.target.facts, group.covers))))
+    }
+}
+
+// These inputs have these values, and the others are as they were.
+internal spec fn Lane.takes(
+  self,
+  before: Lane<Name, Value, Failure>,
+  inputs: Map<Name, Stamped<Value>>,
+) -> Bool {
+  every name, node in @target.nodes {
+    if node.is_input {
+      if inputs.has(name) {
+        @newest(name) == inputs[name]
+      } else {
+        identical(@newest(name), before.newest(name))
+      }
+    }
+  }
+}
+
+internal spec fn Lane.has_same_newest(self, before: Lane<Name, Value, Failure>) -> Bool {
+  every name, node in @target.nodes {
+    if node.is_input { identical(@newest(name), before.newest(name)) }
+  }
+}
+
+// What setting inputs does. The lane either stays as it was, or takes all of the newest inputs. It
+// takes them if an ordinary one has changed. Otherwise, one that was waiting stays, unless they've
+// come back to those on show.
+internal spec fn Lane.follows_inputs(self, before: Lane<Name, Value, Failure>) -> Bool {
+  opaque
+
+  stays = identical(@target, before.target)
+    and identical(@visible, before.visible)
+    and identical(@setbacks, before.setbacks)
+  is_ordinary = @changes_ordinary(before)
+
+  @visible.follows(before.visible, @target.facts)
+    and (stays or @held.is_empty())
+    // Setting inputs for the first time forgets nothing.
+    and (if @only_sets_unset(before) { is_part_of(before.target.facts, @target.facts) })
+    and (if is_ordinary { @held.is_empty() and @setbacks.is_empty() })
+    and if not is_ordinary and before.waits() { stays or @is_shown_by(before.visible) }
+}
+
+spec fn Lane.only_sets_unset(self, before: Lane<Name, Value, Failure>) -> Bool {
+  every name, node in @target.nodes {
+    if node.is_input and before.newest(name) is not none { @newest(name) == before.newest(name) }
+  }
+}
+
+// It has the target that it had, and all that it knew of that.
+internal spec fn Lane.keeps_target(self, before: Lane<Name, Value, Failure>) -> Bool {
+  is_part_of(before.target.facts, @target.facts)
+    and (every name, _ in @target.facts {
+      before.target.facts.has(name) or not @target.is_input(name)
+    })
+    and identical(@held, before.held)
+    and (@setbacks.is_empty() or identical(@setbacks, before.setbacks))
+    and @visible.follows(before.visible, @target.facts)
+}
+
+// Only its setbacks may be different, and if they are, its groups are listed.
+internal spec fn Lane.changes_setbacks(
+  self,
+  before: Lane<Name, Value, Failure>,
+  redraw: [Name],
+) -> Bool {
+  @number == before.number
+    and identical(@target, before.target)
+    and identical(@visible, before.visible)
+    and identical(@live, before.live)
+    and identical(@held, before.held)
+    and (identical(@setbacks, before.setbacks)
+      or every name, _ in @visible.groups { redraw.has(name) })
+}
+
+internal spec fn Lane.clears_setbacks(
+  self,
+  before: Lane<Name, Value, Failure>,
+  redraw: [Name],
+) -> Bool {
+  @changes_setbacks(before, redraw)
+    and (@setbacks.is_empty() or identical(@setbacks, before.setbacks))
+}
+
+// Only the inputs that it holds back may be different.
+spec fn Lane.only_holds(self, before: Lane<Name, Value, Failure>) -> Bool {
+  @number == before.number
+    and identical(@target, before.target)
+    and identical(@visible, before.visible)
+    and identical(@live, before.live)
+    and identical(@setbacks, before.setbacks)
+}
+
+// Its target is now the newest inputs. If those that it took were unset, it has forgotten nothing.
+spec fn Lane.takes_newest(self, before: Lane<Name, Value, Failure>) -> Bool {
+  @has_same_newest(before)
+    and @held.is_empty()
+    and if every name, _ in before.held { not before.target.facts.has(name) } {
+      is_part_of(before.target.facts, @target.facts)
+    }
+}
+
+spec fn Lane.holds_ordinary(self) -> Bool {
+  any name, _ in @held { not @live.has(name) }
+}
+
+spec fn Lane.changes_ordinary(self, before: Lane<Name, Value, Failure>) -> Bool {
+  any name, node in @target.nodes {
+    node.is_input and not @live.has(name) and @newest(name) != before.newest(name)
+  }
+}
+
+// It has the inputs and the answers that it had, and no more.
+internal spec fn Lane.has_same_values(self, before: Lane<Name, Value, Failure>) -> Bool {
+  @keeps_target(before) and @has_same_newest(before) and @target.has_same_values(before.target)
+}
+
+// It was behind, and has taken the newest inputs. Its group shows those, or the target that it
+// left. It can only still show what it did if that target met a failure.
+internal spec fn Lane.leaves_target(
+  self,
+  before: Lane<Name, Value, Failure>,
+  has_failed: Bool,
+) -> Bool {
+  not before.held.is_empty() and @held.is_empty() and every name, group in @visible.groups {
+    (has_failed
+        and before.visible.groups.get(name) is some(was)
+        and identical(group.shown, was.shown))
+      or (group.shown is some(shown)
+        and (shown.is_taken_from(@target.facts, group.covers)
+          or shown.completes(before.target.facts, group.covers)))
+  }
+}
+
+// What a reply, a failure or a retry does, when it has made the ledger what it is.
+internal spec fn Lane.follows_replies(
+  self,
+  before: Lane<Name, Value, Failure>,
+  ledger: Ledger<Name, Value, Failure>,
+) -> Bool {
+  opaque
+
+  @has_same_newest(before)
+    and (@keeps_target(before) or @leaves_target(before, before.target.may_fail_in(ledger)))
+    and if not before.target.has_answer_in(ledger)
+        and (before.held.is_empty() or not before.target.has_failure_in(ledger)) {
+          @has_same_values(before)
+        }
+}
+
+internal spec fn News.is_empty(self) -> Bool {
+  @asked.is_empty() and @doubts.is_empty() and @redraw.is_empty()
+}
+
+internal spec fn News.is_for<Name: Key + Copy + Owned, Value: Equal + Owned, Failure: Copy + Owned>(
+  self,
+  lanes: [Lane<Name, Value, Failure>],
+) -> Bool {
+  every entry in @asked { entry.0 < lanes.size }
+}
+
+// It has all that it had, and whatever else is asked is for this lane.
+internal spec fn News.adds_to(self, earlier: News<Name, Value>, number: Size) -> Bool {
+  (every entry in earlier.asked { @asked.has(entry) })
+    and (every entry in @asked { entry.0 == number or earlier.asked.has(entry) })
+    and goes_on_from(@doubts, earlier.doubts)
+    and every name in earlier.redraw { @redraw.has(name) }
+}
+
+internal proof fn Lane.still_tells(
+  self,
+  before: Lane<Name, Value, Failure>,
+  ledger: Ledger<Name, Value, Failure>,
+  earlier: News<Name, Value>,
+  news: News<Name, Value>,
+  number: Size,
+) {
+  about @tells(before, ledger, earlier), news.adds_to(earlier, number)
+  claim if @tells(before, ledger, earlier) and news.adds_to(earlier, number) {
+    @tells(before, ledger, news)
+  }
+}
+
+// A lane that a call doesn't concern has nothing to tell.
+internal proof fn Lane.stays(self, ledger: Ledger<Name, Value, Failure>, news: News<Name, Value>) {
+  require @is_sound(ledger), @is_served(ledger, news.asked, [])
+  claim @tells(self, ledger, news) and @follows_replies(self, ledger) and @follows_inputs(self)
+}
+
+// Emptying the setbacks first makes no other difference.
+internal proof fn Lane.follows_retry(
+  self,
+  first: Lane<Name, Value, Failure>,
+  emptied: Lane<Name, Value, Failure>,
+  ledger: Ledger<Name, Value, Failure>,
+  news: News<Name, Value>,
+) {
+  require emptied.clears_setbacks(first, news.redraw)
+  require @tells(emptied, ledger, news), @follows_replies(emptied, ledger)
+  require not first.target.has_answer_in(ledger),
+    first.held.is_empty() or not first.target.has_failure_in(ledger)
+  claim @tells(first, ledger, news) and @has_same_values(first)
+  claim if emptied.setbacks.is_empty() { @setbacks.is_empty() }
+}
+
+// Once a value's needs are known, its answer can't be superseded unless the target is left.
+internal proof fn Lane.learns_answer(
+  self,
+  before: Lane<Name, Value, Failure>,
+  ledger: Ledger<Name, Value, Failure>,
+  news: News<Name, Value>,
+  request: Request<Name, Value>,
+  value: Value,
+) {
+  require @tells(before, ledger, news), ledger.holds_reply(request, value)
+  claim if before.target.asks(request.name, request.arguments) and @keeps_target(before) {
+    @target.facts.get(request.name) is some(fact) and fact.is_reply(request, value)
+  }
+
+  name = request.name
+  if before.target.asks(name, request.arguments) and @keeps_target(before) {
+    prove @reports(before, ledger, news)
+    prove is_for_needs(request.arguments, @target.nodes[name].needs)
+      and agrees(request.arguments, @target.facts)
+    ledger.goes_by_equality_with(name, request.arguments)
+    @target.asks_when_it_can(name)
+    prove if @target.questions.has(name) { request.arguments == @target.questions[name] }
+    prove @target.facts.has(name) and request.arguments == @target.facts[name].arguments
+  }
+}
+
+// A lane that knows no input has nothing to wait for.
+internal proof fn Lane.takes_first_inputs(
+  self,
+  unset: Lane<Name, Value, Failure>,
+  ledger: Ledger<Name, Value, Failure>,
+  news: News<Name, Value>,
+) {
+  require unset.target.facts.is_empty(), @tells(unset, ledger, news), @follows_inputs(unset)
+  claim @held.is_empty()
+
+  prove @is_settled()
+  prove @held.is_empty() or @held.has(@held.key_at(0))
+}
+
+internal proof fn Lane.outlasts_reply(
+  self,
+  before: Ledger<Name, Value, Failure>,
+  ledger: Ledger<Name, Value, Failure>,
+  request: Request<Name, Value>,
+) {
+  require @is_sound(before), @is_served(before, [], []), ledger.changes_only(before, request)
+  require not before.is_answered(request.name, request.arguments)
+  claim @is_sound(ledger) and @is_served(ledger, [], [request.name])
+  claim @target.asks(request.name, request.arguments) or @is_served(ledger, [], [])
+
+  before.goes_by_equality_with(request.name, request.arguments)
+  prove every fact: Fact<Name, Value> {
+    if before.holds(fact) { ledger.holds(fact) }
+  }
+}
+
+internal proof fn Lane.outlasts_retry(
+  self,
+  before: Ledger<Name, Value, Failure>,
+  ledger: Ledger<Name, Value, Failure>,
+  names: [Name],
+  retried: Target<Name, Value, Failure>,
+) {
+  require @is_sound(before),
+    @is_served(before, [], []),
+    ledger.forgets_failures(before, names, retried)
+  claim @is_sound(ledger) and @is_served(ledger, [], names) and not @target.has_answer_in(ledger)
+  claim @held.is_empty() or not @target.has_failure_in(ledger)
+
+  prove every fact: Fact<Name, Value> {
+    if before.holds(fact) { ledger.holds(fact) }
+  }
+}
+
+internal proof fn Lane.only_keeps_its_own(self, name: Name, job: Job<Name, Value, Failure>) {
+  require job.is_for(name)
+  claim if @keeps(name, job) { @target.nodes.has(name) }
+}
+
+proof fn Lane.stays_backed(
+  self,
+  before: Lane<Name, Value, Failure>,
+  ledger: Ledger<Name, Value, Failure>,
+) {
+  require before.is_backed_by(ledger), identical(@target.nodes, before.target.nodes)
+  require @visible.follows(before.visible, @target.facts)
+  require every name, fact in @target.facts { @target.is_input(name) or ledger.holds(fact) }
+  claim @is_backed_by(ledger)
+
+  prove every fact: Fact<Name, Value> {
+    if @visible.shows(fact) {
+      before.visible.shows(fact) or identical(@target.facts.get(fact.name), some(fact))
+    }
+  }
+}
+
+// Two steps in a row report what one would.
+proof fn Lane.reports_on(
+  self,
+  between: Lane<Name, Value, Failure>,
+  first: Lane<Name, Value, Failure>,
+  ledger: Ledger<Name, Value, Failure>,
+  news: News<Name, Value>,
+  earlier: News<Name, Value>,
+  earliest: News<Name, Value>,
+) {
+  require between.reports(first, ledger, earlier), @reports(between, ledger, news)
+  require news.adds_to(earlier, @number), earlier.adds_to(earliest, @number)
+  claim @reports(first, ledger, news) and news.adds_to(earliest, @number)
+}
+
+proof fn Lane.ends_step(
+  self,
+  advanced: Lane<Name, Value, Failure>,
+  first: Lane<Name, Value, Failure>,
+  ledger: Ledger<Name, Value, Failure>,
+  news: News<Name, Value>,
+  earlier: News<Name, Value>,
+) {
+  require advanced.reports(first, ledger, earlier),
+    advanced.visible.follows(first.visible, advanced.target.facts)
+  require @changes_setbacks(advanced, news.redraw), news.adds_to(earlier, @number)
+  require if @visible.is_complete() { @setbacks.is_empty() }
+  claim @steps(first, ledger, news)
+}
+
+proof fn Lane.steps_past_setbacks(
+  self,
+  between: Lane<Name, Value, Failure>,
+  first: Lane<Name, Value, Failure>,
+  ledger: Ledger<Name, Value, Failure>,
+  news: News<Name, Value>,
+  earlier: News<Name, Value>,
+  earliest: News<Name, Value>,
+) {
+  require between.changes_setbacks(first, earlier.redraw),
+    @steps(between, ledger, news),
+    @takes_newest(between)
+  require news.adds_to(earlier, @number), earlier.adds_to(earliest, @number)
+  claim @steps(first, ledger, news) and @takes_newest(first) and news.adds_to(earliest, @number)
+}
+
+// A target has an ordinary input's newest value, so a change to one is held until it's taken.
+proof fn Lane.holds_each_change(self, first: Lane<Name, Value, Failure>) {
+  require @only_holds(first), first.is_settled()
+  claim @changes_ordinary(first) == @holds_ordinary()
+
+  prove every name, _ in @held {
+    @live.has(name)
+      or (@target.is_input(name)
+        and not first.held.has(name)
+        and @newest(name) != first.newest(name))
+  }
+}
+
+proof fn Lane.holds_inputs(
+  self,
+  first: Lane<Name, Value, Failure>,
+  ledger: Ledger<Name, Value, Failure>,
+  news: News<Name, Value>,
+) {
+  require @only_holds(first), first.is_sound(ledger), first.is_served(ledger, news.asked, [])
+  require not @holds_ordinary(), @held.is_empty() or (@waits() and not @is_shown_by(@visible))
+  claim @tells(first, ledger, news) and @follows_inputs(first)
+
+  @holds_each_change(first)
+  prove @reports(first, ledger, news) and @is_settled() and @moves_forward(first)
+}
+
+proof fn Lane.takes_inputs(
+  self,
+  holding: Lane<Name, Value, Failure>,
+  first: Lane<Name, Value, Failure>,
+  ledger: Ledger<Name, Value, Failure>,
+  news: News<Name, Value>,
+) {
+  require holding.only_holds(first),
+    first.is_settled(),
+    @steps(holding, ledger, news),
+    @takes_newest(holding)
+  require if holding.holds_ordinary() {
+    @setbacks.is_empty()
+  } else {
+    not holding.waits() or holding.is_shown_by(holding.visible)
+  }
+
+  claim @tells(first, ledger, news) and @follows_inputs(first)
+
+  holding.holds_each_change(first)
+  prove @changes_ordinary(first) == holding.changes_ordinary(first)
+  prove @reports(first, ledger, news) and @is_settled() and @moves_forward(first)
+  prove if holding.is_shown_by(holding.visible) { @is_shown_by(first.visible) }
+  prove first.waits() == holding.waits()
+  if @only_sets_unset(first) {
+    prove holding.only_sets_unset(first)
+    holding.holds_only_unset(first)
+    prove is_part_of(first.target.facts, @target.facts)
+  }
+}
+
+// A lane that was behind had no unset input, so it isn't moved by setting only those.
+proof fn Lane.holds_only_unset(self, first: Lane<Name, Value, Failure>) {
+  require @only_holds(first), first.is_settled(), @only_sets_unset(first)
+  require @holds_ordinary() or not @waits() or @is_shown_by(@visible)
+  claim every name, _ in @held { not @target.facts.has(name) }
+
+  if first.held.is_empty() {
+    prove every name, value in @held {
+      @target.is_input(name) and not @target.has_value(name, value)
+    }
+  } else {
+    prove first.waits() and @waits()
+    prove every name, node in @target.nodes {
+      if node.is_input { @newest(name) == first.newest(name) }
+    }
+
+    @holds_each_change(first)
+    prove not @holds_ordinary() and not @is_shown_by(@visible)
+  }
+}
+
+proof fn Lane.goes_on_waiting(
+  self,
+  first: Lane<Name, Value, Failure>,
+  ledger: Ledger<Name, Value, Failure>,
+  news: News<Name, Value>,
+) {
+  require first.is_settled(),
+    @steps(first, ledger, news),
+    @keeps_target(first),
+    @held.is_empty() or @waits()
+  require if not first.target.has_answer_in(ledger) { @target.has_same_values(first.target) }
+  claim @tells(first, ledger, news) and @follows_replies(first, ledger)
+
+  prove @target.has_same_inputs(first.target) and @has_same_newest(first)
+
+  if not @held.is_empty() {
+    prove @live.has(@held.key_at(0))
+    prove has_one_key(@visible.groups) and every _, group in @visible.groups { group.unknown != 0 }
+    @visible.shows_the_same_until_complete(first.visible, @target.facts)
+
+    prove not @is_shown_by(@visible)
+  }
+
+  prove @is_settled() and @moves_forward(first)
+}
+
+proof fn Lane.leaves(
+  self,
+  kept: Lane<Name, Value, Failure>,
+  first: Lane<Name, Value, Failure>,
+  ledger: Ledger<Name, Value, Failure>,
+  news: News<Name, Value>,
+) {
+  require first.is_settled(),
+    kept.keeps_target(first),
+    kept.has_same_shape(first),
+    not kept.held.is_empty(),
+    not kept.waits()
+  require kept.target.reflects(ledger, [])
+  require if not first.target.has_answer_in(ledger) { kept.target.has_same_values(first.target) }
+  require @steps(kept, ledger, news), @takes_newest(kept), @reports(first, ledger, news)
+  claim @tells(first, ledger, news) and @follows_replies(first, ledger)
+
+  prove first.waits() and kept.target.has_same_inputs(first.target) and @has_same_newest(first)
+  prove every _, group in kept.visible.groups {
+    if group.shown is some(shown) and shown.is_taken_from(kept.target.facts, group.covers) {
+      shown.completes(first.target.facts, group.covers)
+    }
+  }
+
+  if kept.visible.is_complete() {
+    prove every _, group in kept.visible.groups {
+      group.shown is some(shown) and shown.is_taken_from(kept.target.facts, group.covers)
+    }
+
+    prove @leaves_target(first, false)
+    prove first.target.has_answer_in(ledger)
+  } else {
+    failed = kept.target.failures.key_at(0)
+    kept.target.may_use_what_it_asks(failed, kept.target.questions[failed])
+    prove ledger.failure(failed, kept.target.questions[failed]) is not none
+    prove first.target.may_use(failed, kept.target.questions[failed])
+    prove first.target.may_fail_in(ledger) and @leaves_target(first, true)
+    prove first.target.has_answer_in(ledger) or first.target.has_failure_in(ledger)
+  }
+
+  prove @is_settled() and @moves_forward(first)
+}
+
+internal proof fn Lane.stays_as_made(self, before: Lane<Name, Value, Failure>, plan: Plan<Name>) {
+  require @has_same_shape(before)
+  claim if before.is_shared_for(plan) { @is_shared_for(plan) }
+  claim if before.is_own_for(plan) { @is_own_for(plan) }
+
+  prove every name, group in before.visible.groups {
+    @visible.groups.has(name) and identical(@visible.groups[name].covers, group.covers)
+  }
+}
