@@ -279,8 +279,6 @@ pub fn Graph.reply_failed(
     proof ends_request(outset, @ledger, request, [])
     @lanes.hear(request, true, @ledger, edit @news)
     proof meets_failure(outset, @lanes, @ledger, request)
-  } else {
-    proof @lanes.stay(@ledger, @news)
   }
 
   spec failed = @ledger

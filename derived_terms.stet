@@ -294,6 +294,7 @@ proof fn meets_failure<Name: Key + Copy + Owned, Value: Equal + Owned, Failure: 
   request: Request<Name, Value>,
 ) {
   require outset.is_at_rest(), ledger.changes_only(outset.ledger, request)
+  require not outset.ledger.is_answered(request.name, request.arguments)
   require not ledger.is_answered(request.name, request.arguments),
     lanes.all.size == outset.lanes.all.size
   require every at, lane in lanes.all { lane.follows_replies(outset.lanes.all[at], ledger) }
@@ -316,6 +317,8 @@ proof fn meets_failure<Name: Key + Copy + Owned, Value: Equal + Owned, Failure: 
     was.held.is_empty()
       or was.target.asks(request.name, request.arguments)
       or not was.target.has_failure_in(ledger)
+  } by {
+    was.outlasts_reply(outset.ledger, ledger, request)
   }
 }
 
@@ -354,7 +357,9 @@ proof fn needs_no_work<Name: Key + Copy + Owned, Value: Equal + Owned, Failure: 
 
     if work.start.first() is some(request) {
       ledger.goes_by_equality_with(request.name, request.arguments)
+      outset.ledger.goes_by_equality_with(request.name, request.arguments)
       prove outset.lanes.asks(request.name, request.arguments)
+      prove outset.ledger.has(request.name, request.arguments)
     }
 
     if work.cancel.first() is some(request) {

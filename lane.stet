@@ -61,7 +61,6 @@ internal fn Lane.new(
   questions = target.questions
   for name, _ in questions {
     invariant news.adds_to(old news, number)
-    invariant every each, _ in questions { _rest.has(each) or news.asked.has((number, each)) }
 
     news.asked.push((number, name))
   }
@@ -105,9 +104,6 @@ internal fn Lane.set(
     proof @takes_inputs(holding, old self, ledger, news)
   } else if not @held.is_empty() and (not @is_waiting() or @shows_newest()) {
     @move_on(ledger, edit news)
-    proof @takes_inputs(holding, old self, ledger, news)
-  } else {
-    proof @holds_inputs(old self, ledger, news)
   }
 }
 
@@ -345,12 +341,7 @@ fn News.add_questions<Name: Key + Copy + Owned, Value: Equal + Owned, Failure: C
     if target.questions.has(name) { @asked.has((number, name)) }
   }
 
-  for at, name in names {
-    invariant @adds_to(old self, number)
-    invariant every each in names[..at] {
-      if target.questions.has(each) { @asked.has((number, each)) }
-    }
-
+  for name in names {
     if target.questions.has(name) { @asked.push((number, name)) }
   }
 }

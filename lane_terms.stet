@@ -358,6 +358,7 @@ internal spec fn News.adds_to(self, earlier: News<Name, Value>, number: Size) ->
     and every name in earlier.redraw { @redraw.has(name) }
 }
 
+// The prover applies this by itself, each time that another lane adds to the news.
 internal proof fn Lane.still_tells(
   self,
   before: Lane<Name, Value, Failure>,
@@ -429,9 +430,6 @@ internal proof fn Lane.takes_first_inputs(
 ) {
   require unset.target.facts.is_empty(), @tells(unset, ledger, news), @follows_inputs(unset)
   claim @held.is_empty()
-
-  prove @is_settled()
-  prove @held.is_empty() or @held.has(@held.key_at(0))
 }
 
 internal proof fn Lane.outlasts_reply(
@@ -467,11 +465,6 @@ internal proof fn Lane.outlasts_retry(
   prove every fact: Fact<Name, Value> {
     if before.holds(fact) { ledger.holds(fact) }
   }
-}
-
-internal proof fn Lane.only_keeps_its_own(self, name: Name, job: Job<Name, Value, Failure>) {
-  require job.is_for(name)
-  claim if @keeps(name, job) { @target.nodes.has(name) }
 }
 
 proof fn Lane.stays_backed(
@@ -550,20 +543,6 @@ proof fn Lane.holds_each_change(self, first: Lane<Name, Value, Failure>) {
   }
 }
 
-proof fn Lane.holds_inputs(
-  self,
-  first: Lane<Name, Value, Failure>,
-  ledger: Ledger<Name, Value, Failure>,
-  news: News<Name, Value>,
-) {
-  require @only_holds(first), first.is_sound(ledger), first.is_served(ledger, news.asked, [])
-  require not @holds_ordinary(), @held.is_empty() or (@waits() and not @is_shown_by(@visible))
-  claim @tells(first, ledger, news) and @follows_inputs(first)
-
-  @holds_each_change(first)
-  prove @reports(first, ledger, news) and @is_settled() and @moves_forward(first)
-}
-
 proof fn Lane.takes_inputs(
   self,
   holding: Lane<Name, Value, Failure>,
@@ -588,11 +567,7 @@ proof fn Lane.takes_inputs(
   prove @reports(first, ledger, news) and @is_settled() and @moves_forward(first)
   prove if holding.is_shown_by(holding.visible) { @is_shown_by(first.visible) }
   prove first.waits() == holding.waits()
-  if @only_sets_unset(first) {
-    prove holding.only_sets_unset(first)
-    holding.holds_only_unset(first)
-    prove is_part_of(first.target.facts, @target.facts)
-  }
+  if @only_sets_unset(first) { holding.holds_only_unset(first) }
 }
 
 // A lane that was behind had no unset input, so it isn't moved by setting only those.

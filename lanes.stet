@@ -384,7 +384,6 @@ internal fn Lanes.find_keeper(
   }
 
   prove every number, lane in @all { not lane.keeps(name, job) } by {
-    lane.only_keeps_its_own(name, job)
     prove numbers.has(number) or not lane.target.nodes.has(name)
   }
 

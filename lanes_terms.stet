@@ -206,12 +206,6 @@ internal proof fn Lanes.may_use_what_it_asks(self, name: Name, arguments: Argume
 internal proof fn Lanes.stay(self, ledger: Ledger<Name, Value, Failure>, news: News<Name, Value>) {
   require @is_served(ledger, []), news.is_empty()
   claim @tells(self, ledger, news) and every lane in @all { lane.follows_replies(lane, ledger) }
-
-  prove every lane in @all {
-    lane.tells(lane, ledger, news) and lane.follows_replies(lane, ledger)
-  } by {
-    lane.stays(ledger, news)
-  }
 }
 
 internal proof fn Lanes.tell_enough(

@@ -86,7 +86,6 @@ internal fn Ledger.ask_all(
   var started = List<Request<Name, Value>>()
   for at, (number, name) in asked {
     invariant @only_starts(old self, lanes, started)
-    invariant if at == 0 { identical(self, old self) and started.is_empty() }
     invariant every done in 0..at { @has_question(lanes, asked[done]) }
 
     arguments = lanes.all[number].target.questions.get(name) else continue
@@ -119,7 +118,9 @@ fn Ledger.ask(edit self, name: Name, arguments: Arguments<Name, Value>) -> Reque
   edit entries = @entries.get_or_insert(name, [])
   if position_of(entries, arguments) is not none { return none }
   id = take_id(edit @next_id)
+  spec before = entries
   entries.push(Entry { job: Job { arguments, state: :running(id) } })
+  proof pushing_puts(before, entries)
   Request.new(id, name, arguments)
 }
 
@@ -291,11 +292,6 @@ internal fn Ledger.sweep_all(
   }
 
   for at, doubt in doubts {
-    invariant @only_drops(old self, lanes, canceled, old canceled)
-    invariant if at == 0 {
-      identical(self, old self) and identical(canceled, old canceled)
-    }
-
     invariant every name: Name {
       every arguments: Arguments<Name, Value> {
         if @is_open(name, arguments) and not lanes.may_use(name, arguments) {
@@ -332,7 +328,6 @@ fn Ledger.sweep(
   spec before = entries
   for at in reverse 0..entries.size {
     invariant at <= entries.size and are_distinct(entries)
-    invariant every entry in entries { entry.job.is_for(doubt.name) }
     invariant every i in at..entries.size {
       job = entries[i].job
       job.state is :answered(_)
@@ -378,7 +373,6 @@ fn Ledger.sweep(
   } by {
     if job_in(entries, arguments) is some(job) {
       prove doubt.is_against(job.arguments)
-      prove lanes.may_use(doubt.name, job.arguments)
       lanes.goes_by_equality(doubt.name, job.arguments, arguments)
     }
   }

@@ -428,7 +428,6 @@ proof fn replacing_puts<Name: Key + Copy + Owned, Value: Equal + Owned, Failure:
     }
   }
 
-  finds_each(before)
   finds_each(after)
 }
 

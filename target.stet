@@ -192,7 +192,9 @@ fn Target.forget(edit self, inputs: Map<Name, Stamped<Value>>, edit changes: Cha
     @questions.has(each) == has_needs_of(@nodes, @facts, each)
   }
 
-  prove every each, arguments in @questions { agrees(arguments, @facts) } by {
+  prove every each, arguments in @questions {
+    is_for_needs(arguments, @nodes[each].needs) and agrees(arguments, @facts)
+  } by {
     prove (old @questions).has(each) and identical((old @questions)[each], arguments)
     still_agrees(arguments, @nodes[each].needs, old @facts, @facts)
   }
@@ -307,11 +309,8 @@ fn drop_questions<Name: Key + Copy + Owned, Value: Equal + Owned, Failure: Copy 
     questions.has(name) != any need in forgotten { nodes[need].users.has(name) }
   }
 
-  for at, need in forgotten {
+  for need in forgotten {
     invariant drops_only(questions, failures, dropped, old questions, old failures, old dropped)
-    invariant every name, _ in old questions {
-      questions.has(name) != any done in 0..at { nodes[forgotten[done]].users.has(name) }
-    }
 
     if questions.is_empty() { continue }
     spec before = questions

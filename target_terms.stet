@@ -313,10 +313,6 @@ internal proof fn Target.leaves_only_by_learning(
   require every name in changes.learned { @doubts_users(name, doubts) }
   claim @doubts_what_it_left(before, doubts)
 
-  prove every name, fact in @facts {
-    changes.learned.has(name) or identical(before.facts.get(name), some(fact))
-  }
-
   prove every need in changes.learned {
     every name, node in @nodes {
       if node.needs.has(need) { @doubts_user(need, name, doubts) }

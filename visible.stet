@@ -202,7 +202,6 @@ inline fn Visible.recount(
 
   var touched = Set<Name>()
   for at, name in changes.forgotten {
-    invariant every each in touched { @groups.has(each) }
     invariant @shows_the_same(old self)
     invariant every each, group in @groups {
       lost = group.count_among(changes.forgotten[..at])
@@ -233,10 +232,6 @@ inline fn Visible.recount(
     touched.has(each) or every name in group.covers {
       not changes.forgotten.has(name) and not changes.learned.has(name)
     }
-  }
-
-  prove every each, group in @groups {
-    touched.has(each) or every name in group.covers { identical(facts.get(name), before.get(name)) }
   }
 
   touched
@@ -295,6 +290,7 @@ fn Snapshot.renewed(
     if fact.value.stamp != stamp { doubts.push(Doubt { name, reason: :replaced(stamp) }) }
   }
 
+  prove is_part_of(chosen, facts) and every name: Name { chosen.has(name) == covers.has(name) }
   Snapshot { facts: Frozen.of(chosen) }
 }
 
