@@ -95,6 +95,28 @@ fn many_changes() {
   Console.print("{size} changes to a small graph: {Clock.monotonic() - began}")
 }
 
+// A change to one input mustn't pay for the many that were set at the start.
+fn one_of_many_inputs() {
+  var plan = Plan<Int>()
+  names = List.filled_by(size, name => name)
+  for name in names {
+    plan.input(name)
+    plan.derive(size + name, [name])
+    plan.group(name, [size + name])
+  }
+
+  var (graph, _) = Graph<Int, Int>.start(plan, names.map(name => (name, 0)))
+  began = Clock.monotonic()
+  for name in names {
+    work = graph.set(name, 1)
+    if work.cancel.size != 1 or work.redraw != [name] {
+      panic("only one group should be disturbed")
+    }
+  }
+
+  Console.print("{size} changes, each to one of {size} inputs: {Clock.monotonic() - began}")
+}
+
 // Input 0 is live, and changes before each reply. Returns how many requests were answered.
 fn keep_up(edit graph: Graph<Int, Int>, take first: List<Request<Int, Int>>, ticks: Int) -> Int {
   var waiting = Deque<Request<Int, Int>>(), count = 0
@@ -161,6 +183,7 @@ fn main() {
   many_groups()
   many_inputs()
   many_changes()
+  one_of_many_inputs()
   live_chain()
   live_groups()
   many_ticks()
