@@ -69,7 +69,8 @@ fn position_of<Name: Key + Copy + Owned, Value: Equal + Owned, Failure: Copy + O
   entries: [Entry<Name, Value, Failure>],
   arguments: Arguments<Name, Value>,
 ) -> Int? {
-  entries.find_where(entry => entry.job.arguments == arguments)
+  // The newest question is the likeliest, and a large value is slow to compare.
+  entries.find_last_where(entry => entry.job.arguments == arguments)
 }
 
 // Returns a request for each of these values' questions that hasn't been asked already.

@@ -27,7 +27,7 @@ spec fn job_in<Name: Key + Copy + Owned, Value: Equal + Owned, Failure: Copy + O
     every entry in entries { entry.job.arguments != arguments }
   }
 
-  if entries.find_where(entry => entry.job.arguments == arguments) is some(at) {
+  if entries.find_last_where(entry => entry.job.arguments == arguments) is some(at) {
     entries[at].job
   } else {
     none
