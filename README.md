@@ -65,13 +65,14 @@ variant for values of several kinds. Failure is Text unless you give another typ
 | Call | What it does |
 |-|-|
 | `plan.input(name)` | Declares a value that you set. |
+| `plan.live_input(name)` | Declares one that may change faster than replies come. See "Live inputs". |
 | `plan.derive(name, needs)` | Declares a value that's requested. Its needs must be declared first, so there are no cycles. |
 | `plan.group(name, members)` | Declares values that appear together. Groups may overlap, and each moves on by itself. |
 | `Graph.start(plan, inputs)` | Returns a graph and its first work. Some group has to need each derived value, even a group of one. |
 | `graph.set(name, value)` | Changes an input. `set_all(pairs)` changes several at once. |
 | `graph.reply(request, value)` | Hands back an answer. |
 | `graph.reply_failed(request, why)` | Reports a failure. The group keeps what it was showing. |
-| `graph.retry(group)` | Asks again for what has failed in a group. |
+| `graph.retry(group)` | Asks again for what has failed in a group, and empties its setbacks. |
 | `graph.view(group)` | Returns what a reader sees. |
 
 A wrong name fails with a `Problem`, and changes nothing.
@@ -89,6 +90,32 @@ A **View** has:
 - `is_current`, which says whether that's the set for the newest inputs.
 - `pending`, `failed` and `blocked`, which list what the next set lacks. A value is blocked if it
   can't come until you retry a failure or set an input.
+- `setbacks`, which is always empty unless the group depends on a live input.
+
+## Live inputs
+
+A group that waited for the newest tick of a clock or a price feed might never appear. Declare such
+an input with `live_input`, and the group shows consistent sets that are a moment old. You set and
+read it like any other. The other inputs are **ordinary**.
+
+Each group works toward its own **target**: its inputs, as they all stood at one moment. A group
+that's waiting keeps its target when only live inputs change, and isn't redrawn. Once that set is
+complete it's shown, and in the same call the group takes the newest inputs, skipping any in
+between. A group also takes all of the newest inputs at once when:
+- it's current, and one of its inputs changes;
+- one of its ordinary inputs changes, so choosing Peru never waits for France;
+- its inputs come back to those that it shows, which makes it current with no request;
+- its view would list a failure or an unset input. So carry out the work from `reply_failed` too.
+
+A slow group never holds back a fast one. Nothing is requested for inputs that are no group's
+target, and targets that need a value for equal arguments share one request, and its answer or
+failure.
+
+A view's `pending`, `failed` and `blocked` describe the target. A group soon leaves a target that
+has failed, so **draw `setbacks` as well as `failed`**, or a dead server will look like endless
+loading. It has the names and reasons from the last target that was left with failures, in the order
+declared. It's emptied when the group completes a set, becomes current or is retried, or when one of
+its ordinary inputs changes.
 
 ## What's reused
 
@@ -97,11 +124,18 @@ group. Say that prices depend on the currency, which depends on the country:
 - From France to Spain, only the currency is requested, since it's euros again. If the prices were
   still on their way, that request runs on until the currency is known.
 - Going back to the country that's on show is instant.
-- A canceled request's answer is kept unless one of its arguments is known to be out of date. So
-  it's used if they're wanted again, even if it comes before the currency does.
+- A canceled request's answer is kept if some group's target could use it, which means that none of
+  its arguments is known to be different there. So it's used if they're wanted again, even if it
+  comes before the currency does.
 
 So an answer should depend only on its arguments. To fetch something afresh, give it an input that
-counts refreshes. Other answers are let go, so memory doesn't grow with the number of changes.
+counts refreshes. A set that's on show needs no request, so the graph never refreshes one by itself.
+
+Other answers are let go, so memory doesn't grow with the number of changes. There's one exception.
+While a group's target lacks a derived value, it could use any answer that's computed from one, so
+it keeps each that a faster group passes through. That lasts for as long as a request hangs, or a
+failure has the group leave every target before the value comes. With five ticks a second and one
+such value, it came to about 1 MB an hour, and each call slows as they build up. NOTES.md has more.
 
 ## Floats, Maps and large values
 
@@ -129,46 +163,62 @@ Place is Equal {
 
 A call's time goes with the values that it affects, the size of their arguments, and the groups that
 depend on them. A group adds time for all that it depends on when it moves on, when it's retried,
-and when it's viewed while it's behind. A late answer is compared with the others that are kept for
-the same name. Graphs of 100,000 small values take a few microseconds for each request
+and when it's viewed while it's behind. A question is compared with the others that are kept for the
+same name. Graphs of 100,000 small values take a few microseconds for each request
 (test/scale.stet).
+
+Groups that depend on no live input work out their values together. Each of the others does that for
+itself, and has its own copy of the part of the plan that it covers. If two groups with different
+targets share a value that has thousands of derived needs, each reply may check all of those again.
 
 ## What's proved
 
 The numbers are those of the rules in NOTES.md.
 
 1. Each derived value that a group shows was given to `reply`, with a request whose arguments equal
-   the values beside it. So they all come from one set of inputs.
-2. A call leaves a group showing what it did, or else moves it to a complete set of the newest
-   values. It moves in the very call that completes that set, and `is_current` is true exactly when
-   none of the set is missing. A group waits only for its members and what they depend on. It's in
-   `redraw` unless its set, its known values and its failures are all as they were.
-3. A reply or a failure changes nothing if one of its arguments is known to be out of date. No reply
-   replaces a value that's known for the newest inputs.
-4. A request is canceled only if one of its arguments is known to be out of date, or its answer is
-   already in hand.
+   the values beside it. Its inputs are those of one target, and a target only changes by taking all
+   of the newest inputs at once.
+2. A call leaves a group showing what it did, or else moves it to a complete set for the target that
+   it had, or for the newest inputs. It moves in the very call that completes that set. `is_current`
+   is true exactly when none of its target is missing, and that target is then the newest inputs. A
+   group waits only for its members and what they depend on. It's in `redraw` unless its set, its
+   known values, its failures and its setbacks are all as they were.
+3. A reply or a failure changes nothing if no target could use it. No reply replaces a value that's
+   known for a target that the group keeps. A group never goes back to a target that it has left,
+   unless those are the newest inputs again.
+4. A request is canceled only if no target could use it, or its answer is already in hand. It does
+   end as soon as no target could use it.
 5. Nobody waits for nothing:
    - A request is running only if it was in `work.start`. The graph stops waiting for one only if
      it's in `work.cancel`, or there's a reply or a failure with its id and arguments.
    - Each value that a group lacks is in one of its view's three lists, for the reason that the list
      gives. While anything is pending, a request for one of those values is running.
-   - An answer is kept unless one of its arguments is known to be out of date, or there's already
-     one for them in hand or on show. If it's for the newest values, it's known by the end of that
-     call.
-   - The running request's failure is recorded, and `retry` clears each failure in its group.
-6. Nothing is requested while an answer for equal arguments is on the way, in hand or on show. An
-   answer stays in hand until one of its arguments is known to be out of date.
+   - The first answer that a target could use is kept. If a target lacks just that value, it's known
+     by the end of that call, unless the group has moved on.
+   - The running request's failure is recorded, unless no target could use it by the end of that
+     call. `retry` clears each failure that the group's target could use, and its setbacks.
+6. Each request is for a value that some target lacks, and nothing is requested while an answer for
+   equal arguments is on the way, in hand or on show. An answer stays in hand while a target could
+   use it or a group shows it.
+7. Each step of keeping up is proved, but that they add up to it is only tested:
+   - A group that depends on a live input has a target to itself.
+   - One that's waiting keeps its target when only live inputs change, unless they come back to
+     those on show. It takes the newest inputs when an ordinary one changes, and has no setbacks.
+   - A reply only makes it leave a target if it then shows that set or the newest, or if a request
+     that the target could use has failed.
+   - Its target is the newest inputs unless it's still waiting, with no failure and no unset input,
+     and the newest aren't those on show.
 
 Beside those:
-- After `start`, `set` or `set_all`, each input that was given equals its new value. No call changes
-  any other.
+- After `start`, `set` or `set_all`, the newest value of each input that was given is equal to
+  that. No call changes any other.
 - A plan keeps what you declare. A call is refused only for a wrong name, or for a value that no
   group needs, and then changes nothing.
-- Each call on a plan or a graph ends, and doesn't panic before the 2^63rd request. Nor does
-  `shown.get` for a member or something that one depends on, or `request.argument` for a need. Any
-  other name is checked at run time, and panics. Running out of memory isn't covered.
+- Each call on a plan or a graph ends, and doesn't panic before the 2^63rd request or change. Nor
+  does `shown.get` for a member or something that one depends on, or `request.argument` for a need.
+  Any other name is checked at run time, and panics. Running out of memory isn't covered.
 
-`stet add` still counts 30 unproved guards and 2 loops that may not end, since it doesn't read the
+`stet add` still counts 48 unproved guards and 2 loops that may not end, since it doesn't read the
 claims that rule those out. `stet prove deps` checks them in your project.
 
 The proofs are checked for Int names and values, and for the demo's types, but not for yours. They
@@ -177,12 +227,18 @@ to your program to carry out the work, and to reply to the right request.
 
 ## What's only tested
 
-Random graphs of up to 35 values run beside a slow model (tests/model.tests), and tests/shop.tests
-has examples. They cover the rules above, and are the only check of these:
-- A failure stays until its group is retried, its arguments change or its answer comes.
-- Setting an input to an equal value does nothing.
+Random graphs of up to 35 values run beside a slow model (tests/model.tests), with and without live
+inputs, and the other files in tests/ have examples. They cover the rules above, and are the only
+check of these:
+- A group keeps moving on under live inputs, and becomes current once they stop.
+- Going back to the inputs on show makes a group current, with no request.
+- Which setbacks a view lists, and that they stay until they're replaced or emptied.
+- A failure stays until it's retried, no target could use it or its answer comes.
+- Setting an input to an equal value does nothing, and a live change that leaves a group's target
+  alone doesn't redraw it.
 - An answer is let go once it's neither shown nor wanted.
-- No request is listed twice in `cancel`, and a view's lists are in the order declared.
+- No request is listed twice in `cancel`, nor a group in `redraw`, and a view's lists are in the
+  order declared.
 - Which `Problem` a refusal gives.
 - With NaNs, nothing panics, a group catches up once the inputs are left alone, and a graph's own
   replies never mix it. Another graph's can, as NOTES.md says.
