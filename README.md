@@ -132,7 +132,7 @@ So an answer should depend only on its arguments. To fetch something afresh, giv
 counts refreshes. A set that's on show needs no request, so the graph never refreshes one by itself.
 
 Other answers are let go, so memory doesn't grow with the number of changes. There's one exception.
-While a group's target lacks a derived value, it could use any answer that's computed from one, so
+While a group's target lacks a derived value, it could use any answer that's computed from that, so
 it keeps each that a faster group passes through. That lasts for as long as a request hangs, or a
 failure has the group leave every target before the value comes. With five ticks a second and one
 such value, it came to about 1 MB an hour, and each call slows as they build up. NOTES.md has more.
@@ -203,7 +203,7 @@ The numbers are those of the rules in NOTES.md.
 7. Each step of keeping up is proved, but that they add up to it is only tested:
    - A group that depends on a live input has a target to itself.
    - One that's waiting keeps its target when only live inputs change, unless they come back to
-     those on show. It takes the newest inputs when an ordinary one changes, and has no setbacks.
+     those on show. An ordinary change makes it take the newest inputs, and empties its setbacks.
    - A reply only makes it leave a target if it then shows that set or the newest, or if a request
      that the target could use has failed.
    - Its target is the newest inputs unless it's still waiting, with no failure and no unset input,
