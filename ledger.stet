@@ -214,6 +214,11 @@ internal fn Ledger.record_failure(
   spec before = entries
   entries[at].job.state = :failed(failure)
   proof replacing_puts(before, entries, at)
+  prove every arguments: Arguments<Name, Value> {
+    (entries[at].job.arguments == arguments) == (request.arguments == arguments)
+  }
+
+  prove @changes_only(old self, request)
   true
 }
 

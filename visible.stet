@@ -94,6 +94,12 @@ internal fn Visible.is_complete(self) -> Bool { @groups.all((_, group) => group.
 internal fn Visible.find_showing(self, fact: Fact<Name, Value>, first: Size) -> Size? {
   claim if @shows(fact) { result is not none }
 
+  prove every name, group in @groups {
+    if group.shown is some(shown) and shown.has(fact.name) {
+      @covered_by.has(fact.name) and @covered_by[fact.name].has(name)
+    }
+  }
+
   find_from(try @covered_by.get(fact.name), first, group => {
     @groups[group].shown is some(shown) and shown.facts[fact.name].value.stamp == fact.value.stamp
   })
