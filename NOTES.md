@@ -1,17 +1,16 @@
 # Notes
 
 ## Open questions about the spec
-- **May a target miss an answer that it could still use, so that memory stays bounded?** We say no,
-  since the ticket on live inputs says that nothing it could use is requested twice. But it also
-  says that memory doesn't grow, and in one case those clash. Say that two groups share prices,
-  which need a rate, which needs a live tick. While one group's rate is unknown it could come out as
-  anything, so each price that the other group passes through is kept. They're let go as soon as
-  that rate is known. That's soon, unless its request hangs, or the group takes new targets faster
-  than rates come, as it does while it has a failure. The alternative is a limit on the answers that
-  are kept for one name.
+- **What does pausing do to a value that an unpaused group needs too?** We say nothing. The ticket on
+  pausing says that the requests for a paused group's values are canceled, that its failures are
+  dropped, and that nothing is requested for them. For a shared value that would break rules 4 and 5
+  below, and leave a group in sight waiting for ever. So a request, an answer or a failure stays
+  while another group's target could use it, and that group goes on asking for what it needs. A
+  group that's resumed lists such a failure again, until either of them is retried.
 
 ## Rules that must always hold
 A group's target is the inputs that it's working toward. With no live input, those are the newest.
+A paused group has no target, and waits for nothing, so rules 2, 5 and 7 apply once it's resumed.
 
 1. What I see in one group all comes from inputs that stood together at one moment. France's map is
    never beside Peru's prices.
@@ -23,6 +22,9 @@ A group's target is the inputs that it's working toward. With no live input, tho
 6. Nothing is requested again while its answer is on the way, in hand for some target, or on show.
 7. However fast live inputs change, a group whose requests are answered keeps moving on, and it
    becomes current once they stop.
+8. What a paused group shows never changes.
+9. A resumed group catches up with whatever changed while it was paused, once its requests are
+   answered.
 
 ## Other rules
 - An input that's left out of `start` blocks whatever depends on it until it's set.
@@ -44,3 +46,7 @@ A group's target is the inputs that it's working toward. With no live input, tho
 - A group whose live inputs come back to its target has no other to move to, so a failure is then
   listed as failed, and isn't a setback.
 - A group may have the same name as a value. One with no members is complete from the start.
+- A paused group's set still counts as on show, so other groups reuse its answers.
+- Pausing lets go of the answers for a set that wasn't complete, unless they're on show or another
+  target could use them. So resuming requests them again.
+- A paused group stays as it is even if it needs no request, or other groups fetch all its values.
