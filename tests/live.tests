@@ -1,79 +1,7 @@
 // A page with prices that depend on a live tick. The numbered cases are those of the ticket.
-import derived { Graph, Plan, Request, Work }
+import derived { Graph, Plan, Request }
 import random
-
-type Name = country | tick | size | map | prices | chart | rate | total | page | ticker | panel
-
-// The graph, every request that it has made, and what the last call redrew.
-type Feed { graph: Graph<Name, Text>, requests: List<Request<Name, Text>>, redrawn: List<Name> }
-
-fn page_plan() -> Plan<Name> {
-  var plan = Plan<Name>()
-  plan.input(:country)
-  plan.live_input(:tick)
-  plan.derive(:map, [:country])
-  plan.derive(:prices, [:country, :tick])
-  plan.group(:page, [:map, :prices])
-  plan
-}
-
-fn with_ticker() -> Plan<Name> {
-  var plan = page_plan()
-  plan.group(:ticker, [:prices])
-  plan
-}
-
-const first_inputs: List<(Name, Text)> = [(:country, "FR"), (:tick, "0")]
-
-fn Feed.new(plan: Plan<Name>, inputs: [(Name, Text)] = first_inputs) -> Feed {
-  (graph, work) = Graph<Name, Text>.start(plan, inputs)
-  Feed { graph, requests: work.start, redrawn: work.redraw }
-}
-
-fn loaded(plan: Plan<Name>) -> Feed {
-  var feed = Feed(plan)
-  _ = feed.answer("map FR")
-  _ = feed.answer("prices FR 0")
-  feed
-}
-
-fn label(request: Request<Name, Text>) -> Text {
-  arguments = Name.all.filter(name => request.has(name)).map(name => request.argument(name))
-  "{request.name} {arguments.join(" ")}"
-}
-
-// Keeps the requests that were started, and describes the work.
-fn Feed.note(edit self, work: Work<Name, Text>) -> Text {
-  @requests.extend(work.start)
-  @redrawn = work.redraw
-  (work.cancel.map(each => "-{label(each)}") + work.start.map(each => "+{label(each)}")).join(", ")
-}
-
-fn Feed.request(self, wanted: Str) -> Request<Name, Text> {
-  @requests.last_where(request => label(request) == wanted) else panic("{wanted} wasn't requested")
-}
-
-fn Feed.set(edit self, name: Name, value: Str) -> Text { @note(@graph.set(name, value)) }
-
-fn Feed.reply(edit self, wanted: Str, value: Str) -> Text {
-  @note(@graph.reply(@request(wanted), value))
-}
-
-// Answers a request with its own label.
-fn Feed.answer(edit self, wanted: Str) -> Text { @reply(wanted, wanted) }
-
-fn Feed.reply_failed(edit self, wanted: Str, why: Str) -> Text {
-  @note(@graph.reply_failed(@request(wanted), why))
-}
-
-fn Feed.retry(edit self, group: Name) -> Text { @note(@graph.retry(group)) }
-
-fn Feed.shown(self, group: Name) -> Text {
-  shown = @graph.view(group).shown else return "nothing"
-  Name.all.filter(name => shown.has(name)).map(name => shown.get(name)).join(", ")
-}
-
-fn Feed.is_current(self, group: Name) -> Bool { @graph.view(group).is_current }
+import ./feed { Feed, Name, first_inputs, label, loaded, page_plan, with_ticker }
 
 test "1: a waiting group finishes its set, and then skips to the newest tick" {
   var feed = Feed(page_plan())
