@@ -48,6 +48,8 @@ pub data View<Name: Key + Copy + Owned, Value: Equal + Owned, Failure: Copy + Ow
   // What had failed when the group last gave up on a target for newer live inputs. It's emptied by
   // a complete set, a retry or a change to an ordinary input.
   setbacks: List<(Name, Failure)>,
+  // A paused group keeps the set that it showed. It's never current, and its lists are empty.
+  is_paused: Bool = false,
 }
 
 // Values are known by a Name, such as a variant's cases, and a request ends with a Value or a
@@ -296,6 +298,7 @@ pub fn Graph.reply_failed(
 }
 
 // Asks again for whatever has failed that the group's target could use, and empties its setbacks.
+// It does nothing if the group is paused.
 pub fn Graph.retry(edit self, name: Name) -> Work<Name, Value> fails Problem<Name> {
   claim never panics except [take_id]
   claim terminates
@@ -318,6 +321,7 @@ pub fn Graph.retry(edit self, name: Name) -> Work<Name, Value> fails Problem<Nam
   spec outset = @outset(none)
   lane = @lanes.of_group(name)
   group = lane.visible.groups.get(name) else fail :not_a_group(name)
+  if group.is_paused { return Work.nothing() }
   retried = @ledger.forget_all_failures(group.covers, lane.target)
   proof forgets_only_failures(outset, @ledger, retried, lane.target)
   @lanes.retry(name, retried, @ledger, edit @news)
@@ -331,6 +335,44 @@ pub fn Graph.retry(edit self, name: Name) -> Work<Name, Value> fails Problem<Nam
     proof_only(outset.ended),
   )
 }
+
+// Keeps a group showing what it does, and stops the work that no other group needs. It does nothing
+// if the group is paused already.
+pub fn Graph.pause(edit self, name: Name) -> Work<Name, Value> fails Problem<Name> {
+  if @is_paused(name) { return Work.nothing() }
+  @lanes.pause(name, edit @news)
+  finish(
+    edit @ledger,
+    @lanes,
+    edit @news,
+    [],
+    proof_only(old @lanes),
+    proof_only(old @ledger),
+    proof_only(none),
+  )
+}
+
+// Gives a paused group the newest inputs as its target. It does nothing if the group isn't paused.
+pub fn Graph.resume(edit self, name: Name) -> Work<Name, Value> fails Problem<Name> {
+  if not @is_paused(name) { return Work.nothing() }
+  @lanes.resume(name, @ledger, edit @news)
+  finish(
+    edit @ledger,
+    @lanes,
+    edit @news,
+    [],
+    proof_only(old @lanes),
+    proof_only(old @ledger),
+    proof_only(none),
+  )
+}
+
+fn Graph.is_paused(self, name: Name) -> Bool fails Problem<Name> {
+  group = @lanes.of_group(name).visible.groups.get(name) else fail :not_a_group(name)
+  group.is_paused
+}
+
+fn Work.nothing() -> Work<Name, Value> { Work { cancel: [], start: [], redraw: [] } }
 
 pub fn Graph.view(self, name: Name) -> View<Name, Value, Failure> fails Problem<Name> {
   claim never panics
@@ -382,14 +424,15 @@ pub fn Graph.view(self, name: Name) -> View<Name, Value, Failure> fails Problem<
   target = lane.target
   prove lane.is_settled() and lane.is_served(@ledger, [], [])
   var pending = List<Name>(), failed = List<(Name, Failure)>(), blocked = List<Name>()
-  if group.unknown == 0 {
+  if group.is_paused or group.unknown == 0 {
     return View {
       shown: group.shown,
-      is_current: true,
+      is_current: not group.is_paused,
       pending,
       failed,
       blocked,
       setbacks: lane.setbacks,
+      is_paused: group.is_paused,
     }
   }
 

@@ -102,7 +102,7 @@ internal fn Lane.set(
     @take_newest(ledger, edit news)
     proof @steps_past_setbacks(emptied, holding, ledger, news, earlier, old news)
     proof @takes_inputs(holding, old self, ledger, news)
-  } else if not @held.is_empty() and (not @is_waiting() or @shows_newest()) {
+  } else if @is_behind() and (not @is_waiting() or @shows_newest()) {
     @move_on(ledger, edit news)
   }
 }
@@ -158,13 +158,43 @@ internal fn Lane.look_up(
   @keep_target(Changes { failed_or_retried, ready: names }, ledger, edit news)
   spec kept = self
   spec earlier = news
-  if not @held.is_empty() and not @is_waiting() {
+  if @is_behind() and not @is_waiting() {
     @move_on(ledger, edit news)
     proof @reports_on(kept, old self, ledger, news, earlier, old news)
     proof @leaves(kept, old self, ledger, news)
   } else {
     proof @goes_on_waiting(old self, ledger, news)
   }
+}
+
+// Stops working on the group's values, apart from those that another group here needs.
+internal fn Lane.pause(edit self, group: Name, edit news: News<Name, Value>) {
+  @setbacks.clear()
+  @visible.pause(group)
+  unneeded = @visible.groups[group].covers.filter(name => {
+    not @target.nodes[name].is_input and not @visible.is_needed(name)
+  })
+
+  spec before = @target.facts
+  changes = @target.make_idle(unneeded)
+  _ = @visible.catch_up(@target.facts, changes, edit news.doubts, proof_only(before))
+  for name in unneeded { news.doubts.push(Doubt { name, reason: :idle }) }
+  news.redraw.push(group)
+}
+
+internal fn Lane.resume(
+  edit self,
+  group: Name,
+  ledger: Ledger<Name, Value, Failure>,
+  edit news: News<Name, Value>,
+) {
+  // This comes first, so that the group can't show a set for the target that it gave up.
+  @take_newest(ledger, edit news)
+  woken = @visible.groups[group].covers.filter(name => @target.idle.has(name))
+  @visible.resume(group, @target.facts, edit news.doubts)
+  @target.wake(woken)
+  news.redraw.push(group)
+  @keep_target(Changes { ready: woken }, ledger, edit news)
 }
 
 // Returns none if no group here shows the job's answer, and the target couldn't use it. Otherwise
@@ -183,6 +213,9 @@ internal fn Lane.find_keeper(
   if job.state is :answered(fact) and @visible.find_showing(fact, first) is some(at) { return at }
   if @target.could_use(name, job.arguments) { first } else { none }
 }
+
+// Whether there are newer inputs to move on to. A paused group leaves them until it's resumed.
+fn Lane.is_behind(self) -> Bool { not @held.is_empty() and not @visible.has_paused() }
 
 // Whether the target isn't complete, but answers alone could complete it.
 fn Lane.is_waiting(self) -> Bool {

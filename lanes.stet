@@ -351,6 +351,19 @@ fn Lanes.names_by_lane(self, names: [Name], first: Size) -> Map<Size, List<Name>
   shares
 }
 
+internal fn Lanes.pause(edit self, group: Name, edit news: News<Name, Value>) {
+  @all[@number_of(group)].pause(group, edit news)
+}
+
+internal fn Lanes.resume(
+  edit self,
+  group: Name,
+  ledger: Ledger<Name, Value, Failure>,
+  edit news: News<Name, Value>,
+) {
+  @all[@number_of(group)].resume(group, ledger, edit news)
+}
+
 internal fn Lanes.could_use(self, name: Name, arguments: Arguments<Name, Value>) -> Bool {
   claim result == @may_use(name, arguments)
 

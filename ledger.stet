@@ -28,6 +28,8 @@ internal type Reason<Name: Key + Copy + Owned, Value: Equal + Owned> =
   | learned(Name, Stamped<Value>)
   // A group has stopped showing the answer with this stamp.
   | replaced(Int)
+  // A target has stopped needing the value, since its groups are paused.
+  | idle
 
 type Entry<Name: Key + Copy + Owned, Value: Equal + Owned, Failure: Copy + Owned> {
   job: Job<Name, Value, Failure>,
@@ -413,5 +415,6 @@ fn Job.is_doubted(self, reason: Reason<Name, Value>) -> Bool {
   match reason {
     :learned(need, value) => @arguments.get(need) is some(ours) and ours != value
     :replaced(stamp) => @state is :answered(fact) and fact.value.stamp == stamp
+    :idle => true
   }
 }

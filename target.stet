@@ -29,6 +29,8 @@ internal type Target<Name: Key + Copy + Owned, Value: Equal + Owned, Failure: Co
   internal readonly questions: Map<Name, Arguments<Name, Value>>,
   // Those of the questions whose requests have failed, and why.
   internal readonly failures: Map<Name, Failure>,
+  // The derived values that only paused groups need. They stay unknown, and have no questions.
+  internal readonly idle: Set<Name>,
   // For each value, those of its needs that aren't in `facts`.
   unknown_needs: Map<Name, Set<Name>>,
 }
@@ -73,7 +75,7 @@ internal fn Target.new(take nodes: Map<Name, Node<Name>>) -> Target<Name, Value,
     if not node.is_input and node.needs.is_empty() { questions[name] = Frozen.of(Map()) }
   }
 
-  Target { nodes, facts: Map(), questions, failures: Map(), unknown_needs }
+  Target { nodes, facts: Map(), questions, failures: Map(), idle: Set(), unknown_needs }
 }
 
 internal fn Target.has_value(self, name: Name, value: Stamped<Value>) -> Bool {
@@ -91,6 +93,7 @@ internal fn Target.could_use(self, name: Name, arguments: Arguments<Name, Value>
 
   node = @nodes.get(name) else return false
   not node.is_input
+    and not @idle.has(name)
     and arguments.all((need, _) => node.needs.has(need))
     and node.needs.all(need => arguments.has(need))
 }
@@ -327,6 +330,31 @@ fn drop_questions<Name: Key + Copy + Owned, Value: Equal + Owned, Failure: Copy 
   }
 }
 
+// Forgets these values, and stops asking for them.
+internal fn Target.make_idle(edit self, names: [Name]) -> Changes<Name> {
+  var forgotten = List<Name>()
+  for name in names {
+    @idle.add(name)
+    @questions.swap_remove(name)
+    @failures.swap_remove(name)
+    if @facts.swap_remove(name) is none { continue }
+    for user in @nodes[name].users { @unknown_needs[user].add(name) }
+    forgotten.push(name)
+  }
+
+  Changes { forgotten }
+}
+
+// Wants these idle values again. They then have to be looked up.
+internal fn Target.wake(edit self, names: [Name]) {
+  for name in names {
+    @idle.swap_remove(name)
+    if @unknown_needs[name].is_empty() {
+      @questions[name] = arguments_for(@nodes[name].needs, @facts)
+    }
+  }
+}
+
 // Records a value that was unknown.
 fn Target.learn(edit self, fact: Fact<Name, Value>, edit changes: Changes<Name>) {
   proved require @nodes.has(fact.name) and not @facts.has(fact.name)
@@ -351,14 +379,23 @@ fn Target.learn(edit self, fact: Fact<Name, Value>, edit changes: Changes<Name>)
     }
   }
 
-  add_questions(@nodes, @facts, name, edit @unknown_needs, edit @questions, edit changes.ready)
+  add_questions(
+    @nodes,
+    @facts,
+    @idle,
+    name,
+    edit @unknown_needs,
+    edit @questions,
+    edit changes.ready,
+  )
   changes.learned.push(name)
 }
 
-// Adds a question for each value whose last unknown need was `name`.
+// Adds a question for each value whose last unknown need was `name`, unless it's idle.
 fn add_questions<Name: Key + Copy + Owned, Value: Equal + Owned>(
   nodes: Map<Name, Node<Name>>,
   facts: Map<Name, Fact<Name, Value>>,
+  idle: Set<Name>,
   name: Name,
   edit unknown_needs: Map<Name, Set<Name>>,
   edit questions: Map<Name, Arguments<Name, Value>>,
@@ -422,7 +459,7 @@ fn add_questions<Name: Key + Copy + Owned, Value: Equal + Owned>(
     }
 
     unknown_needs[user].swap_remove(name)
-    if unknown_needs[user].is_empty() {
+    if unknown_needs[user].is_empty() and not idle.has(user) {
       questions[user] = arguments_for(nodes[user].needs, facts)
       ready.push(user)
     }

@@ -2,11 +2,12 @@
 
 part of target
 
-// The question is for one of the derived values, and none of its arguments is known to be
+// The question is for a derived value that isn't idle, and none of its arguments is known to be
 // different.
 internal spec fn Target.may_use(self, name: Name, arguments: Arguments<Name, Value>) -> Bool {
   @nodes.has(name)
     and not @nodes[name].is_input
+    and not @idle.has(name)
     and is_for_needs(arguments, @nodes[name].needs)
     and not is_superseded(arguments, @facts)
 }

@@ -34,12 +34,15 @@ internal data Group<Name: Key + Copy + Owned, Value: Equal + Owned> {
   // How many of those the target lacks.
   unknown: Int,
   shown: Snapshot<Name, Value>?,
+  is_paused: Bool = false,
 }
 
 internal type Visible<Name: Key + Copy + Owned, Value: Equal + Owned> {
   internal readonly groups: Map<Name, Group<Name, Value>>,
   // The groups that cover each value.
   covered_by: Map<Name, List<Name>>,
+  // How many of those are paused. It's empty until one has been.
+  paused_counts: Map<Name, Int>,
 }
   claim is_index(@covered_by, @groups)
   claim every _, group in @groups {
@@ -85,10 +88,37 @@ internal fn Visible.new(plan: Part<Name>) -> Visible<Name, Value> {
     }
   }
 
-  Visible { groups, covered_by }
+  Visible { groups, covered_by, paused_counts: Map() }
 }
 
 internal fn Visible.is_complete(self) -> Bool { @groups.all((_, group) => group.unknown == 0) }
+
+internal fn Visible.has_paused(self) -> Bool { @groups.any((_, group) => group.is_paused) }
+
+// Whether a group that isn't paused covers this value.
+internal fn Visible.is_needed(self, name: Name) -> Bool {
+  (@paused_counts.get(name) else 0) < @covered_by[name].size
+}
+
+internal fn Visible.pause(edit self, name: Name) { @set_paused(name, true) }
+
+// Other groups may have fetched all of its values, and then it shows those.
+internal fn Visible.resume(
+  edit self,
+  name: Name,
+  facts: Map<Name, Fact<Name, Value>>,
+  edit doubts: List<Doubt<Name, Value>>,
+) {
+  @set_paused(name, false)
+  @groups[name].show_if_complete(facts, edit doubts)
+}
+
+fn Visible.set_paused(edit self, group: Name, is_paused: Bool) {
+  @groups[group].is_paused = is_paused
+  for name in @groups[group].covers {
+    @paused_counts.get_or_insert(name, 0) += if is_paused { 1 } else { -1 }
+  }
+}
 
 // Returns the position of a group that shows this answer, among those that cover it.
 internal fn Visible.find_showing(self, fact: Fact<Name, Value>, first: Size) -> Size? {
@@ -115,7 +145,7 @@ fn find_from<T>(items: [T], first: Size, is_wanted: fn(T) -> Bool) -> Size? {
 }
 
 // Shows the facts in each group that these changes complete, and doubts the answers that they
-// replace. Returns the groups that the changes touch.
+// replace. Returns the groups that the changes touch. Paused groups only keep count.
 internal fn Visible.catch_up(
   edit self,
   facts: Map<Name, Fact<Name, Value>>,
@@ -161,6 +191,7 @@ internal fn Visible.catch_up(
     touched.has(each) or group.is_untouched(changes, before, facts)
   }
 
+  if not @paused_counts.is_empty() { touched.retain(name => not @groups[name].is_paused) }
   for name in touched {
     invariant @follows(old self, facts)
     invariant every each, group in @groups {
@@ -172,20 +203,26 @@ internal fn Visible.catch_up(
     invariant every each, group in @groups { _rest.has(each) or group.is_caught_up(facts) }
     invariant goes_on_from(doubts, old doubts)
 
-    edit group = @groups[name]
-    if group.unknown == 0 {
-      group.shown = if group.shown.take() is some(shown) {
-        shown.renewed(facts, edit doubts, proof_only(group.covers))
-      } else {
-        snapshot(facts, group.covers)
-      }
-    }
+    @groups[name].show_if_complete(facts, edit doubts)
   }
 
   spec listed = touched
   names = touched.into_list()
   prove every each in listed { names.has(each) }
   names
+}
+
+fn Group.show_if_complete(
+  edit self,
+  facts: Map<Name, Fact<Name, Value>>,
+  edit doubts: List<Doubt<Name, Value>>,
+) {
+  if @unknown != 0 { return }
+  @shown = if @shown.take() is some(shown) {
+    shown.renewed(facts, edit doubts, proof_only(@covers))
+  } else {
+    snapshot(facts, @covers)
+  }
 }
 
 // Brings each group's count up to date, and returns those in which some value has changed.

@@ -1,7 +1,22 @@
 // Helpers for a page with prices that depend on a live tick.
 import derived { Graph, Plan, Request, Work }
 
-pub type Name = country | tick | size | map | prices | chart | rate | total | page | ticker | panel
+pub type Name =
+  | country
+  | tick
+  | size
+  | map
+  | prices
+  | chart
+  | rate
+  | total
+  | regions
+  | news
+  | page
+  | ticker
+  | panel
+  | atlas
+  | paper
 
 // The graph, every request that it has made, and what the last call redrew.
 pub data Feed { graph: Graph<Name, Text>, requests: List<Request<Name, Text>>, redrawn: List<Name> }
@@ -66,6 +81,10 @@ pub fn Feed.reply_failed(edit self, wanted: Str, why: Str) -> Text {
 }
 
 pub fn Feed.retry(edit self, group: Name) -> Text { @note(@graph.retry(group)) }
+
+pub fn Feed.pause(edit self, group: Name) -> Text { @note(@graph.pause(group)) }
+
+pub fn Feed.resume(edit self, group: Name) -> Text { @note(@graph.resume(group)) }
 
 pub fn Feed.shown(self, group: Name) -> Text {
   shown = @graph.view(group).shown else return "nothing"
