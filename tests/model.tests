@@ -24,6 +24,8 @@ type Group {
   // What those were when they were last complete.
   shown: List<Int?>? = none,
   setbacks: List<(Int, Int)> = [],
+  // A paused group has no target, and its values mean nothing.
+  is_paused: Bool = false,
 }
 
 fn Shape.depends_on(self, name: Int, other: Int) -> Bool {
@@ -52,7 +54,7 @@ fn Model.could_use(self, group: Group, question: Question) -> Bool {
     if group.values[need] is some(value) and value != question.arguments[at] { return false }
   }
 
-  group.covers.has(question.name)
+  not group.is_paused and group.covers.has(question.name)
 }
 
 fn Model.answers_on_show(self) -> Map<Question, Int> {
@@ -77,7 +79,7 @@ fn Model.outdated(self, group: Group, values: [Int?]) -> List<Int> {
 }
 
 fn Model.is_current(self, group: Group) -> Bool {
-  group.shown is some(values) and @outdated(group, values).is_empty()
+  not group.is_paused and group.shown is some(values) and @outdated(group, values).is_empty()
 }
 
 fn Model.failure(self, group: Group, name: Int) -> Int? {
@@ -89,6 +91,7 @@ fn Model.failure(self, group: Group, name: Int) -> Int? {
 }
 
 fn Model.failures(self, group: Group) -> List<(Int, Int)> {
+  if group.is_paused { return [] }
   group.covers.filter_map(name => (name, try @failure(group, name)))
 }
 
@@ -112,6 +115,7 @@ fn Model.work_out(self, edit group: Group) {
 }
 
 fn Model.settled(self, take before: Group) -> Group {
+  if before.is_paused { return before }
   var group = before
   @work_out(edit group)
   changed = @outdated(group, group.values)
@@ -133,6 +137,7 @@ fn Model.settle(edit self) {
   @groups = @groups.map(group => @settled(group))
   @wanted = @wanted.filter((question, _) => @groups.any(group => @could_use(group, question)))
   for group in @groups {
+    if group.is_paused { continue }
     for name in group.covers {
       question = @shape.question(name, group.values) else continue
       if not @wanted.has(question) { @wanted[question] = :running }
@@ -151,6 +156,8 @@ type Run {
   // The inputs after each step, and the earliest of those moments that each group can be showing.
   moments: List<List<Int?>> = [],
   shown_since: Map<Int, Int> = Map(),
+  // The groups that were paused after the last step.
+  paused: Set<Int> = Set(),
 }
 
 fn Run.picture(self, group: Int) -> Text {
@@ -160,7 +167,7 @@ fn Run.picture(self, group: Int) -> Text {
   })
 
   lists = "{view.pending} {view.failed} {view.blocked} {view.setbacks}"
-  "{view.shown is none} {values} {view.is_current} {lists}"
+  "{view.shown is none} {values} {view.is_current} {view.is_paused} {lists}"
 }
 
 fn Model.picture(self, group: Group) -> Text {
@@ -169,11 +176,11 @@ fn Model.picture(self, group: Group) -> Text {
     if is_covered and group.shown is some(shown) and shown[name] is some(n) { "{n}" } else { "-" }
   })
 
-  lacking = group.covers.filter(name => group.values[name] is none)
+  lacking = group.covers.filter(name => not group.is_paused and group.values[name] is none)
   pending = lacking.filter(name => not @is_stuck(group, name))
   blocked = lacking.filter(name => @is_stuck(group, name) and @failure(group, name) is none)
   lists = "{pending} {@failures(group)} {blocked} {group.setbacks}"
-  "{group.shown is none} {values} {@is_current(group)} {lists}"
+  "{group.shown is none} {values} {@is_current(group)} {group.is_paused} {lists}"
 }
 
 // Does the work, and compares what's then running and on the screen with the model.
@@ -193,6 +200,7 @@ fn Run.check(edit self, work: Work<Int, Int>) {
 
   expect Set.of(@running.keys()) == Set.of(@model.wanted.filter((_, it) => it == :running).keys())
   expect Set.of(work.redraw).size == work.redraw.size
+  expect not work.redraw.any(group => @paused.has(group) and @model.groups[group].is_paused)
   for group in work.redraw { @screen[group] = @picture(group) }
   @moments.push(@model.inputs)
   for group in 0..@model.groups.size {
@@ -200,6 +208,7 @@ fn Run.check(edit self, work: Work<Int, Int>) {
     expect @screen[group] == @picture(group)
     @check_shown_was_replied(group)
     @check_shown_is_no_earlier(group)
+    if @model.groups[group].is_paused { @paused.add(group) } else { @paused.swap_remove(group) }
   }
 }
 
@@ -264,12 +273,36 @@ fn Run.reply_failed(edit self, request: Request<Int, Int>, why: Int) {
 }
 
 fn Run.retry(edit self, group: Int) {
+  if @model.groups[group].is_paused { return @check_nothing(@graph.retry(group)) }
   @model.wanted = @model.wanted.filter((question, outcome) => {
     not (outcome is :failed(_) and @model.could_use(@model.groups[group], question))
   })
 
   @model.groups[group].setbacks = []
   @check(@graph.retry(group))
+}
+
+fn Run.pause(edit self, group: Int) {
+  work = @graph.pause(group)
+  if @model.groups[group].is_paused { return @check_nothing(work) }
+  @model.groups[group].is_paused = true
+  @model.groups[group].setbacks = []
+  expect work.redraw == [group] and work.start.is_empty()
+  @check(work)
+}
+
+fn Run.resume(edit self, group: Int) {
+  work = @graph.resume(group)
+  if not @model.groups[group].is_paused { return @check_nothing(work) }
+  @model.groups[group].is_paused = false
+  @model.groups[group].values = @model.inputs
+  expect work.redraw == [group] and work.cancel.is_empty()
+  @check(work)
+}
+
+fn Run.check_nothing(edit self, work: Work<Int, Int>) {
+  expect work.cancel.is_empty() and work.start.is_empty() and work.redraw.is_empty()
+  @check(work)
 }
 
 fn some_of(edit rng: random.Rng, count: Int, most: Int) -> List<Int> {
@@ -332,10 +365,15 @@ fn random_inputs(edit rng: random.Rng, names: [Int], most: Int) -> List<(Int, In
 }
 
 // Starts a graph, and takes it through random steps.
-fn run_at_random(edit rng: random.Rng, shape: Shape, steps: Int = 60) {
+fn run_at_random(edit rng: random.Rng, shape: Shape, steps: Int = 60, has_pauses: Bool = false) {
   inputs = shape.inputs()
   var run = Run(shape, random_inputs(edit rng, inputs, 3 * inputs.size))
   for _ in 0..steps {
+    if has_pauses and rng.below(3) == 0 {
+      group = rng.below(shape.groups.size)
+      if rng.below(5) < 2 { run.pause(group) } else { run.resume(group) }
+    }
+
     value = rng.below(3)
     match rng.below(12) {
       0..=2 => run.set(random_inputs(edit rng, inputs, 3))
@@ -349,6 +387,7 @@ fn run_at_random(edit rng: random.Rng, shape: Shape, steps: Int = 60) {
 
   // Once the inputs stop changing and each request is answered, every group catches up.
   run.set(inputs.map(name => (name, 0)))
+  for group in 0..shape.groups.size { run.resume(group) }
   for group in 0..shape.groups.size { run.retry(group) }
   while rng.choice(run.running.values()) is some(request) { run.reply(request, rng.below(3)) }
   for group in 0..shape.groups.size { expect run.graph.view(group).is_current }
@@ -402,6 +441,28 @@ test "groups that share values but not targets agree with the model" (seed: u32)
   }
 
   run_at_random(edit rng, shape, steps: 300)
+}
+
+test "a graph whose groups are paused and resumed agrees with the model" (seed: u32) {
+  set_time_limit(120s)
+  var rng = random.new(seed)
+  size = 2 + rng.below(12)
+  var shape = random_shape(edit rng, size)
+  if rng.below(3) > 0 { shape = with_live_inputs(edit rng, shape) }
+  run_at_random(edit rng, shape, steps: 100, has_pauses: true)
+}
+
+// Two of these groups are the same, one is inside another, and one needs no request.
+test "paused groups that share values with others agree with the model" (seed: u32) {
+  set_time_limit(120s)
+  var rng = random.new(seed)
+  shape = Shape {
+    needs: [none, none, none, [0], [3], [1], [3, 5], [2, 5]],
+    groups: [[4], [4], [4, 6], [5, 7], [5], [0, 2]],
+    live: some_of(edit rng, 3, 2),
+  }
+
+  run_at_random(edit rng, shape, steps: 200, has_pauses: true)
 }
 
 // Each round answers only the requests that were running when it began, with a new tick before each

@@ -1,6 +1,6 @@
 // Pausing and resuming groups. The numbered cases are those of the ticket.
-import derived { Plan }
-import ./feed { Feed, Name, label, loaded, page_plan }
+import derived { Graph, Plan }
+import ./feed { Feed, Name, label, loaded, page_plan, with_ticker }
 
 // It says that it's paused, isn't current, and lists nothing.
 fn looks_paused(feed: Feed, group: Name) -> Bool {
@@ -93,4 +93,56 @@ test "6: a group with no live input is paused alone" {
     == "-news FR, -map FR, -prices FR 0, +news PE, +map PE, +prices PE 0"
   expect feed.redrawn == [:paper, :page]
   expect feed.resume(:atlas) == "+regions PE" and feed.redrawn == [:atlas]
+}
+
+test "a request that two groups share runs until both are paused" {
+  var plan = page_plan()
+  plan.group(:atlas, [:map])
+  plan.group(:panel, [:map])
+  var feed = Feed(plan)
+  expect feed.pause(:page) == "-prices FR 0" and feed.pause(:atlas) == ""
+  expect feed.set(:country, "PE") == "-map FR, +map PE" and feed.redrawn == [:panel]
+  expect feed.pause(:panel) == "-map PE"
+  expect feed.resume(:atlas) == "+map PE" and feed.resume(:page) == "+prices PE 0"
+}
+
+test "a paused group doesn't show what another fetches until it's resumed" {
+  var plan = with_atlas_and_paper()
+  plan.group(:panel, [:regions])
+  var feed = Feed(plan)
+  _ = feed.answer("regions FR")
+  _ = feed.pause(:atlas)
+  _ = feed.set(:country, "PE")
+  expect feed.answer("regions PE") == "" and feed.redrawn == [:panel]
+  expect feed.shown(:atlas) == "FR, regions FR" and looks_paused(feed, :atlas)
+  if each(true, false) {
+    expect feed.resume(:atlas) == "" and feed.shown(:atlas) == "PE, regions PE"
+  } else {
+    // France's regions are still on show, so the panel reuses them.
+    _ = feed.set(:country, "FR")
+    expect feed.is_current(:panel) and feed.shown(:panel) == "FR, regions FR"
+  }
+}
+
+test "a failure that another group lists outlasts a pause, and the paused group's retry" {
+  var feed = Feed(with_ticker())
+  _ = feed.reply_failed("prices FR 0", "down")
+  _ = feed.pause(:ticker)
+  expect feed.retry(:ticker) == "" and looks_paused(feed, :ticker)
+  expect feed.graph.view(:page).failed == [(:prices, "down")]
+  expect feed.resume(:ticker) == "" and feed.graph.view(:ticker).failed == [(:prices, "down")]
+}
+
+test "pausing lets go of the answers for a set that wasn't complete" {
+  var feed = Feed(page_plan())
+  _ = feed.answer("map FR")
+  expect feed.pause(:page) == "-prices FR 0" and feed.resume(:page) == "+map FR, +prices FR 0"
+}
+
+test "a group that shows NaNs is current as soon as it's resumed" {
+  nan = 0.0 / 0.0
+  var (graph, work) = Graph<Name, F64>.start(page_plan(), [(:country, nan), (:tick, nan)])
+  for request in work.start { _ = graph.reply(request, nan) }
+  _ = graph.pause(:page)
+  expect graph.resume(:page).start.is_empty() and graph.view(:page).is_current
 }
