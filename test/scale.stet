@@ -4,15 +4,41 @@ import derived { Graph, Plan, Request }
 
 const size = 100_000
 
-// Sets input 0, answers each request with the same number, and returns how many there were.
-fn change_to(edit graph: Graph<Int, Int>, value: Int) -> Int {
-  var waiting = graph.set(0, value).start, count = 0
+// Answers each request with the same number, and returns how many there were.
+fn answer_all(edit graph: Graph<Int, Int>, take first: List<Request<Int, Int>>, value: Int) -> Int {
+  var waiting = first, count = 0
   while waiting.pop() is some(request) {
     waiting.append(graph.reply(request, value).start)
     count += 1
   }
 
   count
+}
+
+fn change_to(edit graph: Graph<Int, Int>, value: Int) -> Int {
+  work = graph.set(0, value)
+  answer_all(edit graph, work.start, value)
+}
+
+// Pauses each group of a graph like those below while it waits, and then resumes them all.
+fn exercise_pauses(edit graph: Graph<Int, Int>, groups: [Int]) {
+  began = Clock.monotonic()
+  started = graph.set(0, -1).start.size
+  var canceled = 0
+  for group in groups { canceled += graph.pause(group).cancel.size }
+  if canceled != started { panic("pausing every group should cancel everything") }
+
+  ignored = graph.set(0, -2)
+  if not ignored.start.is_empty() or not ignored.redraw.is_empty() { panic("all are paused") }
+
+  var waiting = List<Request<Int, Int>>()
+  for group in groups { waiting.append(graph.resume(group).start) }
+  if answer_all(edit graph, waiting, -2) != size { panic("each value should be requested once") }
+  if not groups.all(group => graph.view(group).shown?.get(0) == -2) {
+    panic("each group should catch up")
+  }
+
+  Console.print("  paused and resumed: {Clock.monotonic() - began}")
 }
 
 // The plan has to have `size` derived values, which all depend on input 0 and are all in `groups`.
@@ -33,6 +59,7 @@ fn exercise(title: Str, plan: Plan<Int>, groups: [Int]) {
   }
 
   Console.print("{title}: {Clock.monotonic() - began}")
+  exercise_pauses(edit graph, groups)
 }
 
 fn chain() {
@@ -139,6 +166,7 @@ fn exercise_live(title: Str, plan: Plan<Int>, groups: [Int], ticks: Int, request
   }
 
   Console.print("{title}: {Clock.monotonic() - began}")
+  exercise_pauses(edit graph, groups)
 }
 
 fn live_chain() {
@@ -177,6 +205,47 @@ fn many_ticks() {
   Console.print("{10 * size} ticks for two small groups: {Clock.monotonic() - began}")
 }
 
+// A tick mustn't pay for the values of a group that's paused.
+fn ticks_while_paused() {
+  var plan = Plan<Int>()
+  plan.live_input(0)
+  for name in 1..=size { plan.derive(name, [0]) }
+  plan.group(0, List.filled_by(size, at => at + 1))
+  var (graph, _) = Graph<Int, Int>.start(plan, [(0, 0)])
+  began = Clock.monotonic()
+  if graph.pause(0).cancel.size != size { panic("each request should be canceled") }
+  for tick in 1..=size { _ = graph.set(0, tick) }
+  if graph.resume(0).start.count(request => request.argument(0) == size) != size {
+    panic("each value should be requested for the last tick")
+  }
+
+  Console.print("{size} ticks for a paused group of {size}: {Clock.monotonic() - began}")
+}
+
+// Each tab is left with half of a set. An answer that outlived its pause would slow the next ones.
+fn many_switches() {
+  var plan = Plan<Int>()
+  plan.live_input(0)
+  for tab in 0..6 {
+    plan.derive(10 + tab, [0])
+    plan.derive(20 + tab, [10 + tab])
+    plan.derive(30 + tab, [20 + tab])
+    plan.group(tab, [30 + tab])
+  }
+
+  var (graph, _) = Graph<Int, Int>.start(plan, [])
+  for tab in 0..6 { _ = graph.pause(tab) }
+  began = Clock.monotonic()
+  for tick in 0..size {
+    _ = graph.set(0, tick)
+    var work = graph.resume(tick % 6)
+    for _ in 0..2 { work = graph.reply(work.start[0], tick) }
+    if graph.pause(tick % 6).cancel.size != 1 { panic("the last request should be canceled") }
+  }
+
+  Console.print("{size} switches among six tabs: {Clock.monotonic() - began}")
+}
+
 fn main() {
   chain()
   fan()
@@ -187,4 +256,6 @@ fn main() {
   live_chain()
   live_groups()
   many_ticks()
+  ticks_while_paused()
+  many_switches()
 }
