@@ -321,7 +321,7 @@ pub fn Graph.retry(edit self, name: Name) -> Work<Name, Value> fails Problem<Nam
   spec outset = @outset(none)
   lane = @lanes.of_group(name)
   group = lane.visible.groups.get(name) else fail :not_a_group(name)
-  if group.is_paused { return Work.nothing() }
+  if lane.visible.paused.has(name) { return Work.nothing() }
   retried = @ledger.forget_all_failures(group.covers, lane.target)
   proof forgets_only_failures(outset, @ledger, retried, lane.target)
   @lanes.retry(name, retried, @ledger, edit @news)
@@ -368,8 +368,9 @@ pub fn Graph.resume(edit self, name: Name) -> Work<Name, Value> fails Problem<Na
 }
 
 fn Graph.is_paused(self, name: Name) -> Bool fails Problem<Name> {
-  group = @lanes.of_group(name).visible.groups.get(name) else fail :not_a_group(name)
-  group.is_paused
+  lane = @lanes.of_group(name)
+  if not lane.visible.groups.has(name) { fail :not_a_group(name) }
+  lane.visible.paused.has(name)
 }
 
 fn Work.nothing() -> Work<Name, Value> { Work { cancel: [], start: [], redraw: [] } }
@@ -424,15 +425,16 @@ pub fn Graph.view(self, name: Name) -> View<Name, Value, Failure> fails Problem<
   target = lane.target
   prove lane.is_settled() and lane.is_served(@ledger, [], [])
   var pending = List<Name>(), failed = List<(Name, Failure)>(), blocked = List<Name>()
-  if group.is_paused or group.unknown == 0 {
+  is_paused = lane.visible.paused.has(name)
+  if is_paused or group.unknown == 0 {
     return View {
       shown: group.shown,
-      is_current: not group.is_paused,
+      is_current: not is_paused,
       pending,
       failed,
       blocked,
       setbacks: lane.setbacks,
-      is_paused: group.is_paused,
+      is_paused,
     }
   }
 

@@ -34,14 +34,14 @@ internal data Group<Name: Key + Copy + Owned, Value: Equal + Owned> {
   // How many of those the target lacks.
   unknown: Int,
   shown: Snapshot<Name, Value>?,
-  is_paused: Bool = false,
 }
 
 internal type Visible<Name: Key + Copy + Owned, Value: Equal + Owned> {
   internal readonly groups: Map<Name, Group<Name, Value>>,
+  internal readonly paused: Set<Name>,
   // The groups that cover each value.
   covered_by: Map<Name, List<Name>>,
-  // How many of those are paused. It's empty until one has been.
+  // How many of those are paused. A value is left out until one has been.
   paused_counts: Map<Name, Int>,
 }
   claim is_index(@covered_by, @groups)
@@ -88,12 +88,12 @@ internal fn Visible.new(plan: Part<Name>) -> Visible<Name, Value> {
     }
   }
 
-  Visible { groups, covered_by, paused_counts: Map() }
+  Visible { groups, paused: Set(), covered_by, paused_counts: Map() }
 }
 
 internal fn Visible.is_complete(self) -> Bool { @groups.all((_, group) => group.unknown == 0) }
 
-internal fn Visible.has_paused(self) -> Bool { @groups.any((_, group) => group.is_paused) }
+internal fn Visible.has_paused(self) -> Bool { not @paused.is_empty() }
 
 // Whether a group that isn't paused covers this value.
 internal fn Visible.is_needed(self, name: Name) -> Bool {
@@ -114,7 +114,7 @@ internal fn Visible.resume(
 }
 
 fn Visible.set_paused(edit self, group: Name, is_paused: Bool) {
-  @groups[group].is_paused = is_paused
+  if is_paused { @paused.add(group) } else { @paused.swap_remove(group) }
   for name in @groups[group].covers {
     @paused_counts.get_or_insert(name, 0) += if is_paused { 1 } else { -1 }
   }
@@ -191,7 +191,7 @@ internal fn Visible.catch_up(
     touched.has(each) or group.is_untouched(changes, before, facts)
   }
 
-  if not @paused_counts.is_empty() { touched.retain(name => not @groups[name].is_paused) }
+  if @has_paused() { touched.retain(name => not @paused.has(name)) }
   for name in touched {
     invariant @follows(old self, facts)
     invariant every each, group in @groups {
