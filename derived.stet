@@ -15,7 +15,7 @@ import ./facts { Arguments, Fact, Stamped }
 import ./lane { News }
 import ./lanes { Lanes }
 import ./ledger { Ledger, take_id }
-import ./plan { Node }
+import ./plan { Node, is_closed, is_in_order }
 import ./target { Target }
 import ./visible
 
@@ -84,9 +84,11 @@ pub fn Graph.start(
 
   claim if succeeds {
     every lane in result.0.lanes.all {
-      lane.held.is_empty() and every name, node in lane.target.nodes {
-        if node.is_input and not mentions(old inputs, name) { lane.newest(name) is none }
-      }
+      lane.held.is_empty()
+        and not lane.visible.has_paused()
+        and every name, node in lane.target.nodes {
+          if node.is_input and not mentions(old inputs, name) { lane.newest(name) is none }
+        }
     }
   }
 
@@ -135,6 +137,7 @@ pub fn Graph.set(edit self, take name: Name, take value: Value) -> Work<Name, Va
   claim terminates
   claim if succeeds { @follows(old self, result, none) } else { identical(self, old self) }
   claim succeeds == @lanes.all[0].target.is_input(old name)
+  claim @lanes.keeps_pauses(old @lanes)
   claim if succeeds {
     has_value(@lanes, old name, old value) and @follows_inputs(old self)
   }
@@ -152,6 +155,7 @@ pub fn Graph.set_all(edit self, take inputs: List<(Name, Value)>) -> Work<Name, 
   claim terminates
   claim if succeeds { @follows(old self, result, none) } else { identical(self, old self) }
   claim succeeds == names_inputs(old inputs, @lanes.all[0].target.nodes)
+  claim @lanes.keeps_pauses(old @lanes)
   claim @has_no_new_answer(old self)
   claim if succeeds {
     has_values(@lanes, old inputs)
@@ -190,6 +194,7 @@ pub fn Graph.reply(
   claim never panics except [take_id]
   claim terminates
   claim @follows(old self, result, request)
+  claim @lanes.keeps_pauses(old @lanes)
 
   // A target is only left for the newest inputs, once it has been shown or has met a failure.
   claim every at, lane in @lanes.all {
@@ -251,6 +256,7 @@ pub fn Graph.reply_failed(
   claim never panics except [take_id]
   claim terminates
   claim @follows(old self, result, request) and @has_no_new_answer(old self)
+  claim @lanes.keeps_pauses(old @lanes)
   claim if (old @ledger).awaits(request) {
     identical(@ledger.failure(request.name, request.arguments), some(old failure))
       or not @lanes.may_use(request.name, request.arguments)
@@ -309,7 +315,11 @@ pub fn Graph.retry(edit self, name: Name) -> Work<Name, Value> fails Problem<Nam
 
   claim succeeds == (old @lanes).has_group(name)
   claim @has_no_new_answer(old self)
-  claim if succeeds {
+  claim if succeeds and (old @lanes).is_paused(name) {
+    identical(self, old self) and result.is_empty()
+  }
+
+  claim if succeeds and not (old @lanes).is_paused(name) {
     was = (old @lanes).of_group(name)
     @lanes.of_group(name).setbacks.is_empty() and every covered in was.visible.groups[name].covers {
       every arguments: Arguments<Name, Value> {
@@ -339,8 +349,25 @@ pub fn Graph.retry(edit self, name: Name) -> Work<Name, Value> fails Problem<Nam
 // Keeps a group showing what it does, and stops the work that no other group needs. It does nothing
 // if the group is paused already.
 pub fn Graph.pause(edit self, name: Name) -> Work<Name, Value> fails Problem<Name> {
+  claim never panics except [take_id]
+  claim terminates
+  claim if succeeds { @follows(old self, result, none) } else { identical(self, old self) }
+  claim succeeds == (old @lanes).has_group(name)
+  claim @has_no_new_answer(old self)
+  claim if succeeds {
+    @lanes.sets_paused(old @lanes, name, true) and result.start.is_empty()
+  }
+
+  claim if succeeds {
+    every at, lane in @lanes.all { lane.spares_unpaused((old @lanes).all[at]) }
+  }
+
+  claim if succeeds and (old @lanes).is_paused(name) {
+    identical(self, old self) and result.is_empty()
+  }
+
   if @is_paused(name) { return Work.nothing() }
-  @lanes.pause(name, edit @news)
+  @lanes.pause(name, edit @news, proof_only(@ledger))
   finish(
     edit @ledger,
     @lanes,
@@ -354,6 +381,20 @@ pub fn Graph.pause(edit self, name: Name) -> Work<Name, Value> fails Problem<Nam
 
 // Gives a paused group the newest inputs as its target. It does nothing if the group isn't paused.
 pub fn Graph.resume(edit self, name: Name) -> Work<Name, Value> fails Problem<Name> {
+  claim never panics except [take_id]
+  claim terminates
+  claim if succeeds { @follows(old self, result, none) } else { identical(self, old self) }
+  claim succeeds == (old @lanes).has_group(name)
+  claim @has_no_new_answer(old self)
+  claim if succeeds { @lanes.sets_paused(old @lanes, name, false) }
+  claim if succeeds {
+    if (old @lanes).is_paused(name) {
+      @lanes.of_group(name).held.is_empty() and @lanes.of_group(name).setbacks.is_empty()
+    } else {
+      identical(self, old self) and result.is_empty()
+    }
+  }
+
   if not @is_paused(name) { return Work.nothing() }
   @lanes.resume(name, @ledger, edit @news)
   finish(
@@ -391,9 +432,18 @@ pub fn Graph.view(self, name: Name) -> View<Name, Value, Failure> fails Problem<
     every each: Name { shown.has(each) == own.visible.groups[name].covers.has(each) }
   }
 
-  // It's current exactly when all of its values are known. Then those are what it shows, and
-  // they're for the newest inputs.
-  claim if succeeds {
+  claim if succeeds { result.is_paused == @lanes.is_paused(name) }
+  claim if succeeds and result.is_paused {
+    not result.is_current
+      and result.pending.is_empty()
+      and result.failed.is_empty()
+      and result.blocked.is_empty()
+      and result.setbacks.is_empty()
+  }
+
+  // Otherwise it's current exactly when all of its values are known. Then those are what it shows,
+  // and they're for the newest inputs.
+  claim if succeeds and not result.is_paused {
     covers = own.visible.groups[name].covers
     result.is_current == (every covered in covers { own.target.facts.has(covered) })
       and if result.is_current {
@@ -404,7 +454,7 @@ pub fn Graph.view(self, name: Name) -> View<Name, Value, Failure> fails Problem<
   }
 
   // Each value that it lacks is in one list, and no other value is in any.
-  claim if succeeds {
+  claim if succeeds and not result.is_paused {
     every each: Name {
       times_listed(each, result.pending, result.failed, result.blocked)
         == Int(own.visible.groups[name].covers.has(each) and not own.target.facts.has(each))
@@ -424,6 +474,7 @@ pub fn Graph.view(self, name: Name) -> View<Name, Value, Failure> fails Problem<
   group = lane.visible.groups.get(name) else fail :not_a_group(name)
   target = lane.target
   prove lane.is_settled() and lane.is_served(@ledger, [], [])
+  proof lane.works_for(name)
   var pending = List<Name>(), failed = List<(Name, Failure)>(), blocked = List<Name>()
   is_paused = lane.visible.paused.has(name)
   if is_paused or group.unknown == 0 {
@@ -455,7 +506,7 @@ pub fn Graph.view(self, name: Name) -> View<Name, Value, Failure> fails Problem<
     }
 
     prove not group.covers[..at].has(covered)
-    prove every need in target.nodes[covered].needs { group.covers[..at].has(need) }
+    proof needs_come_first(target.nodes, group.covers, at)
     proof target.asks_when_it_can(covered)
     if target.facts.has(covered) { continue }
     node = target.nodes[covered]
@@ -471,6 +522,23 @@ pub fn Graph.view(self, name: Name) -> View<Name, Value, Failure> fails Problem<
   }
 
   View { shown: group.shown, is_current: false, pending, failed, blocked, setbacks: lane.setbacks }
+}
+
+// No request is ever running, and no failure is kept, for a value that only paused groups need.
+internal proof fn Graph.works_only_for_unpaused(
+  self,
+  name: Name,
+  arguments: Arguments<Name, Value>,
+) {
+  claim if @ledger.is_open(name, arguments) {
+    any lane in @lanes.all { lane.has_unpaused_for(name) }
+  }
+
+  prove every lane in @lanes.all {
+    if lane.target.may_use(name, arguments) { lane.has_unpaused_for(name) }
+  } by {
+    lane.visible.needs_what_is_covered()
+  }
 }
 
 fn check_inputs<Name: Key + Copy + Owned, Value: Equal + Owned, Failure: Copy + Owned>(
@@ -511,6 +579,7 @@ fn finish<Name: Key + Copy + Owned, Value: Equal + Owned, Failure: Copy + Owned>
   claim ledger.keeps_jobs(old ledger, lanes)
   claim every request in result.start { has_each_argument(lanes, request) }
   claim every request in result.start { not (old ledger).has(request.name, request.arguments) }
+  claim if (old news).asked.is_empty() { result.start.is_empty() }
   claim if (old canceled).is_empty() {
     every request in result.cancel {
       (old ledger).awaits(request) and not lanes.may_use(request.name, request.arguments)

@@ -319,6 +319,7 @@ proof fn meets_failure<Name: Key + Copy + Owned, Value: Equal + Owned, Failure: 
       or not was.target.has_failure_in(ledger)
   } by {
     was.outlasts_reply(outset.ledger, ledger, request)
+    was.rests_while_paused()
   }
 }
 
@@ -396,4 +397,13 @@ proof fn asks_with_each_argument<Name: Key + Copy + Owned, Value: Equal + Owned,
 
   lanes.may_use_what_it_asks(request.name, request.arguments)
   prove lanes.may_use(request.name, request.arguments)
+}
+
+proof fn needs_come_first<Name: Key + Copy + Owned>(
+  nodes: Map<Name, Node<Name>>,
+  names: [Name],
+  at: Int,
+) {
+  require is_closed(nodes, names), is_in_order(nodes, names), 0 <= at < names.size
+  claim every need in nodes[names[at]].needs { names[..at].has(need) }
 }

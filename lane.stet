@@ -10,7 +10,7 @@ import ./facts { Fact, Request, Stamped, agrees, is_for_needs, is_part_of }
 import ./ledger { Doubt, Job, Ledger, goes_on_from }
 import ./parts { Part, are_among, has_one_key }
 import ./plan { Plan, is_closed, is_in_order }
-import ./target { Changes, Target }
+import ./target { Changes, Target, is_without }
 import ./visible { Visible }
 
 internal data News<Name: Key + Copy + Owned, Value: Equal + Owned> {
@@ -38,8 +38,12 @@ internal type Lane<Name: Key + Copy + Owned, Value: Equal + Owned, Failure: Copy
     is_closed(@target.nodes, group.covers) and is_in_order(@target.nodes, group.covers)
   }
   claim @visible.indexes(@target.nodes)
-  // A group shows the target's values as soon as all of its own are known.
+  // A group that isn't paused shows the target's values as soon as all of its own are known.
   claim @visible.is_caught_up(@target.facts)
+  // The target works on a derived value exactly when a group that isn't paused covers it.
+  claim every name, node in @target.nodes {
+    node.is_input or @target.idle.has(name) != @visible.needs(name)
+  }
   claim @live.is_empty() or has_one_key(@visible.groups)
   claim every name: Name {
     @unset.has(name) == (@target.is_input(name) and not @target.facts.has(name))
@@ -168,18 +172,41 @@ internal fn Lane.look_up(
 }
 
 // Stops working on the group's values, apart from those that another group here needs.
-internal fn Lane.pause(edit self, group: Name, edit news: News<Name, Value>) {
-  @setbacks.clear()
-  @visible.pause(group)
-  unneeded = @visible.groups[group].covers.filter(name => {
-    not @target.nodes[name].is_input and not @visible.is_needed(name)
-  })
+internal fn Lane.pause(
+  edit self,
+  group: Name,
+  edit news: News<Name, Value>,
+  ledger: ProofOnly<Ledger<Name, Value, Failure>>,
+) {
+  proved require @visible.groups.has(group) and not @visible.paused.has(group)
+  proved require @is_sound(ledger) and @is_served(ledger, news.asked, [])
+  claim @has_same_shape(old self)
+  claim @tells(old self, ledger, news) and identical(news.asked, old news.asked)
+  claim @sets_paused(old self, group, true) and @spares_unpaused(old self)
 
+  @setbacks.clear()
+  spec unpaused = @visible
+  @visible.pause(group)
+  covers = @visible.groups[group].covers
+  var unneeded = List<Name>()
+  for at, name in covers {
+    invariant every each: Name {
+      unneeded.has(each)
+        == (covers[..at].has(each) and not @target.is_input(each) and not @visible.needs(each))
+    }
+
+    if not @target.nodes[name].is_input and not @visible.is_needed(name) { unneeded.push(name) }
+  }
+
+  prove every name in unneeded { covers.has(name) and @target.nodes.has(name) }
+  proof unpaused.needs_more(@visible, group)
+  proof @visible.needs_each_need(@target.nodes)
   spec before = @target.facts
   changes = @target.make_idle(unneeded)
-  _ = @visible.catch_up(@target.facts, changes, edit news.doubts, proof_only(before))
-  for name in unneeded { news.doubts.push(Doubt { name, reason: :idle }) }
+  @visible.count_idle(changes, proof_only(before), proof_only(@target.facts))
+  news.add_idle(unneeded)
   news.redraw.push(group)
+  proof @ends_pause(old self, group, unneeded, ledger, news)
 }
 
 internal fn Lane.resume(
@@ -188,13 +215,44 @@ internal fn Lane.resume(
   ledger: Ledger<Name, Value, Failure>,
   edit news: News<Name, Value>,
 ) {
+  proved require @visible.paused.has(group)
+  proved require @is_sound(ledger) and @is_served(ledger, news.asked, [])
+  claim @has_same_shape(old self)
+  claim @tells(old self, ledger, news) and news.adds_to(old news, @number)
+  claim @sets_paused(old self, group, false) and @held.is_empty() and @setbacks.is_empty()
+
   // This comes first, so that the group can't show a set for the target that it gave up.
   @take_newest(ledger, edit news)
+  spec moved = self
+  spec earliest = news
+  ready = @wake(group, edit news)
+  spec woken = self
+  spec earlier = news
+  proof @stays_served(moved, group, ready, ledger, news)
+  @keep_target(Changes { ready }, ledger, edit news)
+  proof @ends_resume(woken, moved, old self, group, ledger, news, earlier, earliest)
+}
+
+// Ends the group's pause, and returns those of its values that were idle.
+fn Lane.wake(edit self, group: Name, edit news: News<Name, Value>) -> List<Name> {
+  proved require @visible.paused.has(group)
+  claim @wakes(old self, group)
+  claim every name: Name {
+    result.has(name) or identical(@target.questions.get(name), (old @target).questions.get(name))
+  }
+
+  claim news.adds_to(old news, @number) and news.redraw.has(group)
+
   woken = @visible.groups[group].covers.filter(name => @target.idle.has(name))
+  prove every name: Name {
+    woken.has(name) == (@visible.groups[group].covers.has(name) and @target.idle.has(name))
+  }
+
   @visible.resume(group, @target.facts, edit news.doubts)
   @target.wake(woken)
   news.redraw.push(group)
-  @keep_target(Changes { ready: woken }, ledger, edit news)
+  proof @visible.needs_more(old @visible, group)
+  woken
 }
 
 // Returns none if no group here shows the job's answer, and the target couldn't use it. Otherwise
@@ -334,6 +392,7 @@ fn advance<Name: Key + Copy + Owned, Value: Equal + Owned, Failure: Copy + Owned
 ) {
   proved require visible.is_caught_up(before.facts) and begun.leads(before.facts, target.facts)
   proved require identical(target.nodes, before.nodes) and visible.indexes(target.nodes)
+  proved require identical(target.idle, before.idle)
   proved require every _, group in visible.groups { is_closed(target.nodes, group.covers) }
   proved require target.notes_failures(before, begun, Changes {})
   proved require target.is_served(number, ledger, news.asked, begun.ready)
@@ -342,10 +401,11 @@ fn advance<Name: Key + Copy + Owned, Value: Equal + Owned, Failure: Copy + Owned
     and target.is_served(number, ledger, news.asked, [])
   claim if not (old target).has_answer_in(ledger) { target.has_same_values(old target) }
   claim visible.follows(old visible, target.facts) and visible.is_caught_up(target.facts)
-  claim visible.indexes(target.nodes)
+  claim visible.indexes(target.nodes) and identical(target.idle, before.idle)
   claim news.adds_to(old news, number) and target.doubts_what_it_left(before, news.doubts)
   claim every name, group in visible.groups {
     news.redraw.has(name)
+      or visible.paused.has(name)
       or (identical(group, (old visible).groups[name])
         and target.looks_the_same(before, group.covers))
   }
@@ -401,6 +461,18 @@ fn News.add_doubts<Name: Key + Copy + Owned, Value: Equal + Owned, Failure: Copy
 
       @doubts.push(Doubt { name: user, reason: :learned(name, target.facts[name].value) })
     }
+  }
+}
+
+// Doubts all the jobs of these values, which have just become idle.
+fn News.add_idle(edit self, names: [Name]) {
+  claim identical(self, News { ..old self, doubts: @doubts })
+  claim every name in names { @doubts_all(name) }
+
+  for at, name in names {
+    invariant every done in 0..at { @doubts_all(names[done]) }
+
+    @doubts.push(Doubt { name, reason: :idle })
   }
 }
 

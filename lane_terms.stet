@@ -33,12 +33,15 @@ internal spec fn Lane.is_shown_by(self, visible: Visible<Name, Value>) -> Bool {
   }
 }
 
-// The target is only behind in live inputs, while it waits, and if those aren't back to the ones on
-// show. A complete set has no setbacks.
+// The target is only behind in live inputs. Unless its group is paused, that's only while it waits,
+// and if those aren't back to the ones on show. A complete set has no setbacks, and nor has a group
+// that's paused or has no live input.
 internal spec fn Lane.is_settled(self) -> Bool {
   (every name, _ in @held { @live.has(name) })
-    and (@held.is_empty() or (@waits() and not @is_shown_by(@visible)))
-    and if @visible.is_complete() { @setbacks.is_empty() }
+    and (not @is_behind() or (@waits() and not @is_shown_by(@visible)))
+    and if @visible.is_complete() or @visible.has_paused() or @live.is_empty() {
+      @setbacks.is_empty()
+    }
 }
 
 // Each derived value that's known or on show is the ledger's answer to its question.
@@ -115,6 +118,8 @@ internal spec fn Lane.is_new(self, asked: [(Size, Name)]) -> Bool {
     and @target.failures.is_empty()
     and @held.is_empty()
     and @setbacks.is_empty()
+    and not @visible.has_paused()
+    and @target.idle.is_empty()
     and (every fact: Fact<Name, Value> { not @visible.shows(fact) })
     and every name, _ in @target.questions { asked.has((@number, name)) }
 }
@@ -129,11 +134,13 @@ internal spec fn Lane.has_same_shape(self, before: Lane<Name, Value, Failure>) -
     }
 }
 
-// A group is listed unless all that its view is made from is as it was.
+// A group is listed unless it stays paused, or all that its view is made from is as it was.
 internal spec fn Lane.is_redrawn(self, before: Lane<Name, Value, Failure>, redraw: [Name]) -> Bool {
   every name, group in @visible.groups {
     redraw.has(name)
-      or (identical(some(group), before.visible.groups.get(name))
+      or (@visible.paused.has(name) and before.visible.paused.has(name))
+      or (@visible.paused.has(name) == before.visible.paused.has(name)
+        and identical(some(group), before.visible.groups.get(name))
         and @target.looks_the_same(before.target, group.covers)
         and identical(@setbacks, before.setbacks))
   }
@@ -179,12 +186,13 @@ internal spec fn Lane.tells(
 
 // Its target is the one that it had, or the newest inputs. Each group shows what it did, or a
 // complete set for one of those two. A complete target is always the newest, so no group goes back
-// in time.
+// in time. A paused group shows what it did.
 internal spec fn Lane.moves_forward(self, before: Lane<Name, Value, Failure>) -> Bool {
   (@held.is_empty() or @target.has_same_inputs(before.target))
     and every name, group in @visible.groups {
       (before.visible.groups.get(name) is some(was) and identical(group.shown, was.shown))
-        or (group.shown is some(shown)
+        or (not @visible.paused.has(name)
+          and group.shown is some(shown)
           and (shown.is_taken_from(@target.facts, group.covers)
             or (before.waits() and shown.completes(before.target.facts, group.covers))))
     }
@@ -227,7 +235,9 @@ internal spec fn Lane.follows_inputs(self, before: Lane<Name, Value, Failure>) -
   @visible.follows(before.visible, @target.facts)
     and (stays or @held.is_empty())
     // Setting inputs for the first time forgets nothing.
-    and (if @only_sets_unset(before) { is_part_of(before.target.facts, @target.facts) })
+    and (if @only_sets_unset(before) and not @visible.has_paused() {
+      is_part_of(before.target.facts, @target.facts)
+    })
     and (if is_ordinary { @held.is_empty() and @setbacks.is_empty() })
     and if not is_ordinary and before.waits() { stays or @is_shown_by(before.visible) }
 }
@@ -244,6 +254,7 @@ internal spec fn Lane.keeps_target(self, before: Lane<Name, Value, Failure>) -> 
     and (every name, _ in @target.facts {
       before.target.facts.has(name) or not @target.is_input(name)
     })
+    and identical(@target.idle, before.target.idle)
     and identical(@held, before.held)
     and (@setbacks.is_empty() or identical(@setbacks, before.setbacks))
     and @visible.follows(before.visible, @target.facts)
@@ -332,11 +343,54 @@ internal spec fn Lane.follows_replies(
   opaque
 
   @has_same_newest(before)
+    and identical(@visible.paused, before.visible.paused)
     and (@keeps_target(before) or @leaves_target(before, before.target.may_fail_in(ledger)))
     and if not before.target.has_answer_in(ledger)
         and (before.held.is_empty() or not before.target.has_failure_in(ledger)) {
           @has_same_values(before)
         }
+}
+
+// This group is paused or not. The other groups, and the newest inputs, are as they were.
+internal spec fn Lane.sets_paused(
+  self,
+  before: Lane<Name, Value, Failure>,
+  group: Name,
+  is_paused: Bool,
+) -> Bool {
+  @visible.sets_paused(before.visible, group, is_paused) and @has_same_newest(before)
+}
+
+internal spec fn Lane.has_unpaused_for(self, value: Name) -> Bool {
+  any name, group in @visible.groups { not @visible.paused.has(name) and group.covers.has(value) }
+}
+
+// Each group that isn't paused shows what it did, and has the values and failures that it had.
+internal spec fn Lane.spares_unpaused(self, before: Lane<Name, Value, Failure>) -> Bool {
+  every name, group in @visible.groups {
+    @visible.paused.has(name)
+      or (identical(some(group), before.visible.groups.get(name))
+        and @target.looks_the_same(before.target, group.covers))
+  }
+}
+
+// The group is no longer paused, but nothing has been looked up for it yet.
+spec fn Lane.wakes(self, before: Lane<Name, Value, Failure>, group: Name) -> Bool {
+  @has_same_shape(before)
+    and identical(@held, before.held)
+    and identical(@setbacks, before.setbacks)
+    and identical(@target.facts, before.target.facts)
+    and identical(@target.failures, before.target.failures)
+    and (every name in @target.idle { before.target.idle.has(name) })
+    and @visible.sets_paused(before.visible, group, false)
+    and @visible.shows_only(before.visible, @target.facts)
+    and every name, other in @visible.groups {
+      name == group or identical(other, before.visible.groups[name])
+    }
+}
+
+spec fn News.doubts_all(self, name: Name) -> Bool {
+  any doubt in @doubts { doubt.name == name and doubt.reason is :idle }
 }
 
 internal spec fn News.is_empty(self) -> Bool {
@@ -428,7 +482,8 @@ internal proof fn Lane.takes_first_inputs(
   ledger: Ledger<Name, Value, Failure>,
   news: News<Name, Value>,
 ) {
-  require unset.target.facts.is_empty(), @tells(unset, ledger, news), @follows_inputs(unset)
+  require unset.target.facts.is_empty(), not unset.visible.has_paused()
+  require @tells(unset, ledger, news), @follows_inputs(unset)
   claim @held.is_empty()
 }
 
@@ -462,6 +517,7 @@ internal proof fn Lane.outlasts_retry(
   claim @is_sound(ledger) and @is_served(ledger, [], names) and not @target.has_answer_in(ledger)
   claim @held.is_empty() or not @target.has_failure_in(ledger)
 
+  @rests_while_paused()
   prove every fact: Fact<Name, Value> {
     if before.holds(fact) { ledger.holds(fact) }
   }
@@ -473,7 +529,7 @@ proof fn Lane.stays_backed(
   ledger: Ledger<Name, Value, Failure>,
 ) {
   require before.is_backed_by(ledger), identical(@target.nodes, before.target.nodes)
-  require @visible.follows(before.visible, @target.facts)
+  require @visible.shows_only(before.visible, @target.facts)
   require every name, fact in @target.facts { @target.is_input(name) or ledger.holds(fact) }
   claim @is_backed_by(ledger)
 
@@ -557,22 +613,23 @@ proof fn Lane.takes_inputs(
   require if holding.holds_ordinary() {
     @setbacks.is_empty()
   } else {
-    not holding.waits() or holding.is_shown_by(holding.visible)
+    holding.is_behind() and (not holding.waits() or holding.is_shown_by(holding.visible))
   }
 
   claim @tells(first, ledger, news) and @follows_inputs(first)
 
   holding.holds_each_change(first)
+  prove holding.holds_ordinary() or @live.has(holding.held.key_at(0))
   prove @changes_ordinary(first) == holding.changes_ordinary(first)
   prove @reports(first, ledger, news) and @is_settled() and @moves_forward(first)
   prove if holding.is_shown_by(holding.visible) { @is_shown_by(first.visible) }
   prove first.waits() == holding.waits()
-  if @only_sets_unset(first) { holding.holds_only_unset(first) }
+  if @only_sets_unset(first) and not @visible.has_paused() { holding.holds_only_unset(first) }
 }
 
 // A lane that was behind had no unset input, so it isn't moved by setting only those.
 proof fn Lane.holds_only_unset(self, first: Lane<Name, Value, Failure>) {
-  require @only_holds(first), first.is_settled(), @only_sets_unset(first)
+  require @only_holds(first), first.is_settled(), @only_sets_unset(first), not @visible.has_paused()
   require @holds_ordinary() or not @waits() or @is_shown_by(@visible)
   claim every name, _ in @held { not @target.facts.has(name) }
 
@@ -600,13 +657,13 @@ proof fn Lane.goes_on_waiting(
   require first.is_settled(),
     @steps(first, ledger, news),
     @keeps_target(first),
-    @held.is_empty() or @waits()
+    not @is_behind() or @waits()
   require if not first.target.has_answer_in(ledger) { @target.has_same_values(first.target) }
   claim @tells(first, ledger, news) and @follows_replies(first, ledger)
 
   prove @target.has_same_inputs(first.target) and @has_same_newest(first)
 
-  if not @held.is_empty() {
+  if @is_behind() {
     prove @live.has(@held.key_at(0))
     prove has_one_key(@visible.groups) and every _, group in @visible.groups { group.unknown != 0 }
     @visible.shows_the_same_until_complete(first.visible, @target.facts)
@@ -627,13 +684,14 @@ proof fn Lane.leaves(
   require first.is_settled(),
     kept.keeps_target(first),
     kept.has_same_shape(first),
-    not kept.held.is_empty(),
+    kept.is_behind(),
     not kept.waits()
   require kept.target.reflects(ledger, [])
   require if not first.target.has_answer_in(ledger) { kept.target.has_same_values(first.target) }
   require @steps(kept, ledger, news), @takes_newest(kept), @reports(first, ledger, news)
   claim @tells(first, ledger, news) and @follows_replies(first, ledger)
 
+  prove @live.has(kept.held.key_at(0))
   prove first.waits() and kept.target.has_same_inputs(first.target) and @has_same_newest(first)
   prove every _, group in kept.visible.groups {
     if group.shown is some(shown) and shown.is_taken_from(kept.target.facts, group.covers) {
@@ -668,4 +726,122 @@ internal proof fn Lane.stays_as_made(self, before: Lane<Name, Value, Failure>, p
   prove every name, group in before.visible.groups {
     @visible.groups.has(name) and identical(@visible.groups[name].covers, group.covers)
   }
+}
+
+// A lane that holds inputs back has only one group, so if that's paused, all its values are idle.
+internal proof fn Lane.rests_while_paused(self) {
+  require @is_settled()
+  claim if not @held.is_empty() and @visible.has_paused() {
+    every name: Name { not @target.questions.has(name) }
+  }
+
+  if not @held.is_empty() and @visible.has_paused() {
+    prove @live.has(@held.key_at(0)) and @visible.groups.has(@visible.paused.key_at(0))
+    prove every name, _ in @visible.groups { @visible.paused.has(name) }
+    @visible.needs_what_is_covered()
+  }
+}
+
+// Other groups' pauses make no difference to this one.
+internal proof fn Lane.works_for(self, group: Name) {
+  require @is_settled(), @visible.groups.has(group)
+  claim if not @visible.paused.has(group) {
+    (@held.is_empty() or @visible.groups[group].unknown != 0)
+      and every name in @visible.groups[group].covers { not @target.idle.has(name) }
+  }
+
+  @visible.needs_what_is_covered()
+  prove @held.is_empty() or @live.has(@held.key_at(0))
+  prove not @visible.has_paused() or @visible.groups.has(@visible.paused.key_at(0))
+}
+
+proof fn Lane.ends_pause(
+  self,
+  first: Lane<Name, Value, Failure>,
+  group: Name,
+  unneeded: [Name],
+  ledger: Ledger<Name, Value, Failure>,
+  news: News<Name, Value>,
+) {
+  require first.is_sound(ledger), first.is_served(ledger, news.asked, []), @has_same_shape(first)
+  require identical(@held, first.held), @setbacks.is_empty(), news.redraw.has(group)
+  require @visible.sets_paused(first.visible, group, true),
+    @visible.shows_only(first.visible, @target.facts)
+  require is_without(@target.facts, first.target.facts, unneeded),
+    is_without(@target.questions, first.target.questions, unneeded),
+    is_without(@target.failures, first.target.failures, unneeded)
+  require every name: Name {
+    @target.idle.has(name) == (first.target.idle.has(name) or unneeded.has(name))
+  }
+
+  require every name in unneeded { news.doubts_all(name) }
+  require every name, other in @visible.groups {
+    @visible.paused.has(name) or identical(other, first.visible.groups[name])
+  }
+
+  claim @tells(first, ledger, news) and @has_same_newest(first) and @spares_unpaused(first)
+
+  @stays_backed(first, ledger)
+  prove @target.has_same_inputs(first.target)
+  prove every name, other in @visible.groups {
+    @visible.paused.has(name) or every covered in other.covers { not unneeded.has(covered) }
+  } by {
+    @visible.needs_what_is_covered()
+  }
+
+  prove @visible.paused.has(group) and @visible.groups.has(group)
+  prove @spares_unpaused(first) and @is_redrawn(first, news.redraw)
+  prove every name, arguments in @target.questions {
+    not unneeded.has(name) and identical(first.target.questions.get(name), some(arguments))
+  }
+
+  prove @is_served(ledger, news.asked, [])
+  prove @target.doubts_what_it_left(first.target, news.doubts)
+  prove @reports(first, ledger, news) and @is_settled() and @moves_forward(first)
+}
+
+proof fn Lane.stays_served(
+  self,
+  before: Lane<Name, Value, Failure>,
+  group: Name,
+  woken: [Name],
+  ledger: Ledger<Name, Value, Failure>,
+  news: News<Name, Value>,
+) {
+  require @wakes(before, group),
+    before.is_backed_by(ledger),
+    before.is_served(ledger, news.asked, [])
+  require every name: Name {
+    woken.has(name) or identical(@target.questions.get(name), before.target.questions.get(name))
+  }
+
+  claim @is_backed_by(ledger) and @is_served(ledger, news.asked, woken)
+
+  @stays_backed(before, ledger)
+}
+
+proof fn Lane.ends_resume(
+  self,
+  woken: Lane<Name, Value, Failure>,
+  moved: Lane<Name, Value, Failure>,
+  first: Lane<Name, Value, Failure>,
+  group: Name,
+  ledger: Ledger<Name, Value, Failure>,
+  news: News<Name, Value>,
+  earlier: News<Name, Value>,
+  earliest: News<Name, Value>,
+) {
+  require moved.steps(first, ledger, earliest), moved.takes_newest(first), moved.setbacks.is_empty()
+  require woken.wakes(moved, group), earlier.adds_to(earliest, @number), earlier.redraw.has(group)
+  require @steps(woken, ledger, news), @keeps_target(woken), news.adds_to(earlier, @number)
+  claim @has_same_shape(first) and @tells(first, ledger, news) and @sets_paused(first, group, false)
+
+  prove @has_same_shape(moved) and @has_same_newest(moved)
+  prove @is_redrawn(moved, news.redraw)
+  prove @reports(moved, ledger, news) and news.adds_to(earliest, @number)
+
+  @reports_on(moved, first, ledger, news, earliest, earliest)
+  prove @visible.shows_only(moved.visible, @target.facts)
+  prove @visible.shows_only(first.visible, @target.facts)
+  prove @is_settled() and @moves_forward(first)
 }

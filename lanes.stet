@@ -35,6 +35,12 @@ internal fn Lanes.new(
   var all: List<Lane<Name, Value, Failure>> = [Lane.new(0, Part.shared(plan), edit news)]
   var by_value = Map<Name, List<Size>>(), by_group = Map<Name, Size>()
   groups = plan.groups
+  prove every name, node in all[0].target.nodes {
+    node.is_input or any _, group in all[0].visible.groups { group.covers.has(name) }
+  } by {
+    all[0].visible.needs_what_is_covered()
+  }
+
   for group, covers in groups {
     invariant is_indexed(all, by_value, by_group) and all[0].is_shared_for(plan)
     invariant every at in 1..all.size { all[at].is_own_for(plan) }
@@ -351,8 +357,21 @@ fn Lanes.names_by_lane(self, names: [Name], first: Size) -> Map<Size, List<Name>
   shares
 }
 
-internal fn Lanes.pause(edit self, group: Name, edit news: News<Name, Value>) {
-  @all[@number_of(group)].pause(group, edit news)
+internal fn Lanes.pause(
+  edit self,
+  group: Name,
+  edit news: News<Name, Value>,
+  ledger: ProofOnly<Ledger<Name, Value, Failure>>,
+) {
+  proved require @has_group(group) and not @is_paused(group)
+  proved require news.is_empty() and @is_served(ledger, [])
+  claim @tells(old self, ledger, news) and news.asked.is_empty()
+  claim @sets_paused(old self, group, true)
+  claim every at, lane in @all { lane.spares_unpaused((old @all)[at]) }
+
+  own = @number_of(group)
+  @all[own].pause(group, edit news, ledger)
+  proof others_stay(@all, old @all, own, ledger, news)
 }
 
 internal fn Lanes.resume(
@@ -361,7 +380,13 @@ internal fn Lanes.resume(
   ledger: Ledger<Name, Value, Failure>,
   edit news: News<Name, Value>,
 ) {
-  @all[@number_of(group)].resume(group, ledger, edit news)
+  proved require @is_paused(group) and news.is_empty() and @is_served(ledger, [])
+  claim @tells(old self, ledger, news) and @sets_paused(old self, group, false)
+  claim @of_group(group).held.is_empty() and @of_group(group).setbacks.is_empty()
+
+  own = @number_of(group)
+  @all[own].resume(group, ledger, edit news)
+  proof others_stay(@all, old @all, own, ledger, news)
 }
 
 internal fn Lanes.could_use(self, name: Name, arguments: Arguments<Name, Value>) -> Bool {

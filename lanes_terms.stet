@@ -86,6 +86,30 @@ internal spec fn Lanes.has_group(self, name: Name) -> Bool {
   @all[@number_of(name)].visible.groups.has(name)
 }
 
+internal spec fn Lanes.is_paused(self, name: Name) -> Bool {
+  @all[@number_of(name)].visible.paused.has(name)
+}
+
+// This group is paused or not. The other groups, and the newest inputs, are as they were.
+internal spec fn Lanes.sets_paused(
+  self,
+  before: Lanes<Name, Value, Failure>,
+  group: Name,
+  is_paused: Bool,
+) -> Bool {
+  @all.size == before.all.size
+    and (every at, lane in @all { lane.has_same_newest(before.all[at]) })
+    and every name: Name {
+      @is_paused(name) == if name == group { is_paused } else { before.is_paused(name) }
+    }
+}
+
+internal spec fn Lanes.keeps_pauses(self, before: Lanes<Name, Value, Failure>) -> Bool {
+  @all.size == before.all.size and every at, lane in @all {
+    identical(lane.visible.paused, before.all[at].visible.paused)
+  }
+}
+
 // Each lane has done its part in a call.
 internal spec fn Lanes.tells(
   self,
@@ -277,5 +301,22 @@ internal proof fn Lanes.stay_as_made(self, unset: Lanes<Name, Value, Failure>, p
     if at == 0 { lane.is_shared_for(plan) } else { lane.is_own_for(plan) }
   } by {
     lane.stays_as_made(unset.all[at], plan)
+  }
+}
+
+proof fn others_stay<Name: Key + Copy + Owned, Value: Equal + Owned, Failure: Copy + Owned>(
+  all: [Lane<Name, Value, Failure>],
+  before: [Lane<Name, Value, Failure>],
+  own: Size,
+  ledger: Ledger<Name, Value, Failure>,
+  news: News<Name, Value>,
+) {
+  require all.size == before.size,
+    every at, lane in all { at == own or identical(lane, before[at]) }
+  require every lane in before { lane.is_sound(ledger) and lane.is_served(ledger, [], []) }
+  claim every at, lane in all {
+    if at != own { lane.tells(before[at], ledger, news) }
+  } by {
+    lane.stays(ledger, news)
   }
 }

@@ -386,9 +386,10 @@ internal spec fn lists<Name: Key + Copy + Owned, Value: Equal + Owned>(
   any request in requests { request.is_for(name, arguments, id) }
 }
 
-// The doubt is about a value that contradicts one of these arguments.
+// The doubt is about any arguments, or about a value that contradicts one of these.
 internal spec fn Doubt.is_against(self, arguments: Arguments<Name, Value>) -> Bool {
-  @reason is :learned(need, value) and arguments.has(need) and arguments[need] != value
+  @reason is :idle
+    or (@reason is :learned(need, value) and arguments.has(need) and arguments[need] != value)
 }
 
 spec fn Job.is_failure_for(self, name: Name, target: Target<Name, Value, Failure>) -> Bool {

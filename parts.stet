@@ -14,15 +14,14 @@ internal type Part<Name: Key + Copy + Owned> {
   claim is_wired(@nodes)
   claim every _, covers in @groups { is_closed(@nodes, covers) and is_in_order(@nodes, covers) }
   claim @live.is_empty() or has_one_key(@groups)
+  claim every name, node in @nodes {
+    node.is_input or any _, covers in @groups { covers.has(name) }
+  }
 
 // The groups that depend on no live input. It has every input too, and lets none of them wait.
 internal fn Part.shared(plan: Plan<Name>) -> Part<Name> {
   proved require plan.groups_every_value()
   claim result.is_part_of(plan) and result.live.is_empty()
-  claim every name, node in result.nodes {
-    node.is_input or any _, covers in result.groups { covers.has(name) }
-  }
-
   claim every name, node in plan.nodes {
     if node.is_input { result.nodes.has(name) }
   }
@@ -42,7 +41,15 @@ internal fn Part.shared(plan: Plan<Name>) -> Part<Name> {
     plan.nodes.has(name) and every need in plan.nodes[name].needs { covered.has(need) }
   }
 
-  Part { nodes: nodes_among(plan.nodes, names), groups, live: Set() }
+  nodes = nodes_among(plan.nodes, names)
+  prove every group, covers in groups {
+    is_closed(nodes, covers) and is_in_order(nodes, covers)
+  } by {
+    prove plan.groups.has(group) and identical(plan.groups[group], covers)
+    prove every name in covers { covered.has(name) and nodes.has(name) }
+  }
+
+  Part { nodes, groups, live: Set() }
 }
 
 // Returns none if the group is in the shared part.

@@ -42,18 +42,24 @@ internal type Target<Name: Key + Copy + Owned, Value: Equal + Owned, Failure: Co
   claim lists_unknown_needs(@nodes, @facts, @unknown_needs)
   claim every name, node in @nodes {
     @questions.has(name)
-      == (not node.is_input and not @facts.has(name) and @unknown_needs[name].is_empty())
+      == (not node.is_input
+        and not @idle.has(name)
+        and not @facts.has(name)
+        and @unknown_needs[name].is_empty())
   }
   claim every name, arguments in @questions {
     @nodes.has(name) and is_for_needs(arguments, @nodes[name].needs) and agrees(arguments, @facts)
   }
   claim every name, _ in @failures { @questions.has(name) }
+  claim every name in @idle {
+    @nodes.has(name) and not @nodes[name].is_input and not @facts.has(name)
+  }
 
 // Starts with no input set.
 internal fn Target.new(take nodes: Map<Name, Node<Name>>) -> Target<Name, Value, Failure> {
   proved require is_wired(nodes)
   claim identical(result.nodes, old nodes) and result.facts.is_empty()
-  claim result.failures.is_empty()
+  claim result.failures.is_empty() and result.idle.is_empty()
 
   var unknown_needs = Map<Name, Set<Name>>(), questions = Map<Name, Arguments<Name, Value>>()
   for name, node in nodes {
@@ -332,14 +338,65 @@ fn drop_questions<Name: Key + Copy + Owned, Value: Equal + Owned, Failure: Copy 
 
 // Forgets these values, and stops asking for them.
 internal fn Target.make_idle(edit self, names: [Name]) -> Changes<Name> {
+  proved require every name in names {
+    @nodes.has(name)
+      and not @nodes[name].is_input
+      and every user in @nodes[name].users { names.has(user) or @idle.has(user) }
+  }
+
+  claim every name: Name {
+    @idle.has(name) == ((old @idle).has(name) or names.has(name))
+  }
+
+  claim identical(@nodes, old @nodes) and is_without(@facts, old @facts, names)
+  claim is_without(@questions, old @questions, names)
+    and is_without(@failures, old @failures, names)
+  claim result.leads(old @facts, @facts) and every name in result.forgotten { names.has(name) }
+  claim result.learned.is_empty() and result.failed_or_retried.is_empty()
+
   var forgotten = List<Name>()
-  for name in names {
+  for at, name in names {
+    invariant every each: Name {
+      @idle.has(each) == ((old @idle).has(each) or names[..at].has(each))
+    }
+
+    invariant is_without(@facts, old @facts, names[..at])
+    invariant is_without(@questions, old @questions, names[..at])
+    invariant is_without(@failures, old @failures, names[..at])
+    invariant lists_unknown_needs(@nodes, @facts, @unknown_needs)
+    invariant adds_difference(forgotten, [], old @facts, @facts)
+
     @idle.add(name)
     @questions.swap_remove(name)
     @failures.swap_remove(name)
     if @facts.swap_remove(name) is none { continue }
-    for user in @nodes[name].users { @unknown_needs[user].add(name) }
+    users = @nodes[name].users
+    prove every each, node in @nodes { users.has(each) == node.needs.has(name) }
+    for user in users {
+      invariant every each, node in @nodes {
+        @unknown_needs.has(each) and every need: Name {
+          @unknown_needs[each].has(need)
+            == (node.needs.has(need)
+              and not @facts.has(need)
+              and (need != name or not _rest.has(each)))
+        }
+      }
+
+      @unknown_needs[user].add(name)
+    }
+
     forgotten.push(name)
+  }
+
+  prove every each, node in @nodes {
+    @idle.has(each) or every need in node.needs { not names.has(need) }
+  }
+
+  prove every each, _ in @nodes {
+    @idle.has(each) or @unknown_needs[each].is_empty() == (old @unknown_needs)[each].is_empty()
+  } by {
+    tracks_needs(@nodes, @facts, @unknown_needs, each)
+    tracks_needs(@nodes, old @facts, old @unknown_needs, each)
   }
 
   Changes { forgotten }
@@ -347,7 +404,36 @@ internal fn Target.make_idle(edit self, names: [Name]) -> Changes<Name> {
 
 // Wants these idle values again. They then have to be looked up.
 internal fn Target.wake(edit self, names: [Name]) {
-  for name in names {
+  proved require every name in names { @idle.has(name) }
+  claim every name: Name {
+    @idle.has(name) == ((old @idle).has(name) and not names.has(name))
+  }
+
+  claim identical(@nodes, old @nodes)
+    and identical(@facts, old @facts)
+    and identical(@failures, old @failures)
+  claim every name: Name {
+    names.has(name) or identical(@questions.get(name), (old @questions).get(name))
+  }
+
+  for at, name in names {
+    invariant every each: Name {
+      @idle.has(each) == ((old @idle).has(each) and not names[..at].has(each))
+    }
+
+    invariant every each: Name {
+      if names[..at].has(each) {
+        @questions.has(each) == @unknown_needs[each].is_empty()
+      } else {
+        identical(@questions.get(each), (old @questions).get(each))
+      }
+    }
+
+    invariant every each, arguments in @questions {
+      @nodes.has(each) and is_for_needs(arguments, @nodes[each].needs) and agrees(arguments, @facts)
+    }
+
+    proof tracks_needs(@nodes, @facts, @unknown_needs, name)
     @idle.swap_remove(name)
     if @unknown_needs[name].is_empty() {
       @questions[name] = arguments_for(@nodes[name].needs, @facts)
@@ -357,7 +443,7 @@ internal fn Target.wake(edit self, names: [Name]) {
 
 // Records a value that was unknown.
 fn Target.learn(edit self, fact: Fact<Name, Value>, edit changes: Changes<Name>) {
-  proved require @nodes.has(fact.name) and not @facts.has(fact.name)
+  proved require @nodes.has(fact.name) and not @facts.has(fact.name) and not @idle.has(fact.name)
   proved require is_for_needs(fact.arguments, @nodes[fact.name].needs)
     and agrees(fact.arguments, @facts)
   claim @follows(old self, changes, old changes)
@@ -388,6 +474,15 @@ fn Target.learn(edit self, fact: Fact<Name, Value>, edit changes: Changes<Name>)
     edit @questions,
     edit changes.ready,
   )
+  prove every each, arguments in @questions {
+    @nodes.has(each) and is_for_needs(arguments, @nodes[each].needs) and agrees(arguments, @facts)
+  } by {
+    if not @nodes[name].users.has(each) {
+      prove (old @questions).has(each) and identical((old @questions)[each], arguments)
+      prove is_for_needs(arguments, @nodes[each].needs) and agrees(arguments, old @facts)
+    }
+  }
+
   changes.learned.push(name)
 }
 
@@ -413,7 +508,7 @@ fn add_questions<Name: Key + Copy + Owned, Value: Equal + Owned>(
   claim lists_unknown_needs(nodes, facts, unknown_needs) and (old ready).is_prefix_of(ready)
   claim every each: Name {
     if nodes[name].users.has(each) {
-      questions.has(each) == unknown_needs[each].is_empty()
+      questions.has(each) == (unknown_needs[each].is_empty() and not idle.has(each))
     } else {
       identical(unknown_needs.get(each), (old unknown_needs).get(each))
         and identical(questions.get(each), (old questions).get(each))
@@ -443,7 +538,7 @@ fn add_questions<Name: Key + Copy + Owned, Value: Equal + Owned>(
         identical(unknown_needs.get(each), (old unknown_needs).get(each))
           and identical(questions.get(each), (old questions).get(each))
       } else {
-        questions.has(each) == unknown_needs[each].is_empty()
+        questions.has(each) == (unknown_needs[each].is_empty() and not idle.has(each))
       }
     }
 
@@ -473,7 +568,7 @@ internal fn Target.advance(
   edit changes: Changes<Name>,
 ) {
   proved require @reflects(ledger, changes.ready)
-  claim @reflects(ledger, []) and identical(@nodes, old @nodes)
+  claim @reflects(ledger, []) and identical(@nodes, old @nodes) and identical(@idle, old @idle)
   claim is_part_of(old @facts, @facts) and @learns_only_from(old self, ledger)
   claim adds_difference(changes.learned, old changes.learned, @facts, old @facts)
   claim identical(changes.forgotten, old changes.forgotten)

@@ -161,6 +161,7 @@ internal spec fn Target.follows(
   earlier: Changes<Name>,
 ) -> Bool {
   identical(@nodes, before.nodes)
+    and identical(@idle, before.idle)
     and @notes_failures(before, changes, earlier)
     and earlier.ready.is_prefix_of(changes.ready)
     and every name, arguments in @questions {
@@ -204,6 +205,17 @@ spec fn drops_only<Name: Key + Copy + Owned, Value: Equal + Owned, Failure: Copy
       not failures.has(name)
         and dropped.has(name) == (earlier.has(name) or failures_before.has(name))
     }
+  }
+}
+
+// These names have gone, and the others are as they were.
+internal spec fn is_without<Name: Key + Copy + Owned, T: Copy + Owned>(
+  map: Map<Name, T>,
+  before: Map<Name, T>,
+  names: [Name],
+) -> Bool {
+  every name: Name {
+    if names.has(name) { not map.has(name) } else { identical(map.get(name), before.get(name)) }
   }
 }
 
@@ -276,7 +288,10 @@ spec fn lists_unknown_needs<Name: Key + Copy + Owned, Value: Equal + Owned>(
 internal proof fn Target.asks_when_it_can(self, name: Name) {
   require @nodes.has(name)
   claim @questions.has(name)
-    == (not @nodes[name].is_input and not @facts.has(name) and @knows_needs(name))
+    == (not @nodes[name].is_input
+      and not @idle.has(name)
+      and not @facts.has(name)
+      and @knows_needs(name))
 
   tracks_needs(@nodes, @facts, @unknown_needs, name)
 }
@@ -310,7 +325,9 @@ internal proof fn Target.leaves_only_by_learning(
   changes: Changes<Name>,
   doubts: [Doubt<Name, Value>],
 ) {
-  require identical(@nodes, before.nodes), changes.leads(before.facts, @facts)
+  require identical(@nodes, before.nodes),
+    identical(@idle, before.idle),
+    changes.leads(before.facts, @facts)
   require every name in changes.learned { @doubts_users(name, doubts) }
   claim @doubts_what_it_left(before, doubts)
 

@@ -3,7 +3,7 @@
 import ./facts { Fact, Stamped, is_consistent, is_part_of }
 import ./ledger { Doubt, goes_on_from }
 import ./parts { Part }
-import ./plan { Node }
+import ./plan { Node, is_closed, is_wired }
 import ./target { Changes }
 
 // A group's members and all that they depend on, from one set of inputs. It never changes, and is
@@ -45,6 +45,10 @@ internal type Visible<Name: Key + Copy + Owned, Value: Equal + Owned> {
   paused_counts: Map<Name, Int>,
 }
   claim is_index(@covered_by, @groups)
+  claim every name in @paused { @groups.has(name) }
+  claim every name, names in @covered_by {
+    (@paused_counts.get(name) else 0) == count_paused(names, @paused)
+  }
   claim every _, group in @groups {
     if group.shown is some(shown) { shown.has_exactly(group.covers) }
   }
@@ -58,6 +62,8 @@ internal fn Visible.new(plan: Part<Name>) -> Visible<Name, Value> {
   claim every name, _ in plan.groups { result.groups.has(name) }
   claim result.is_caught_up(Map()) and result.indexes(plan.nodes)
   claim every fact: Fact<Name, Value> { not result.shows(fact) }
+  claim result.paused.is_empty()
+    and every name, node in plan.nodes { node.is_input or result.needs(name) }
 
   var groups = Map<Name, Group<Name, Value>>(), covered_by = Map<Name, List<Name>>()
   for name, _ in plan.nodes { covered_by[name] = [] }
@@ -97,10 +103,18 @@ internal fn Visible.has_paused(self) -> Bool { not @paused.is_empty() }
 
 // Whether a group that isn't paused covers this value.
 internal fn Visible.is_needed(self, name: Name) -> Bool {
+  proved require @covered_by.has(name)
+  claim result == @needs(name)
+
   (@paused_counts.get(name) else 0) < @covered_by[name].size
 }
 
-internal fn Visible.pause(edit self, name: Name) { @set_paused(name, true) }
+internal fn Visible.pause(edit self, name: Name) {
+  proved require @groups.has(name) and not @paused.has(name)
+  claim @sets_paused(old self, name, true) and identical(@groups, old @groups)
+
+  @set_paused(name, true)
+}
 
 // Other groups may have fetched all of its values, and then it shows those.
 internal fn Visible.resume(
@@ -109,14 +123,40 @@ internal fn Visible.resume(
   facts: Map<Name, Fact<Name, Value>>,
   edit doubts: List<Doubt<Name, Value>>,
 ) {
+  proved require @paused.has(name) and @is_caught_up(facts)
+  proved require is_consistent(facts) and covers_arguments(@groups[name].covers, facts)
+  claim @sets_paused(old self, name, false)
+    and @shows_only(old self, facts)
+    and @is_caught_up(facts)
+  claim every each, group in @groups { each == name or identical(group, (old @groups)[each]) }
+  claim goes_on_from(doubts, old doubts)
+
   @set_paused(name, false)
   @groups[name].show_if_complete(facts, edit doubts)
 }
 
 fn Visible.set_paused(edit self, group: Name, is_paused: Bool) {
+  proved require @groups.has(group) and @paused.has(group) != is_paused
+  claim @sets_paused(old self, group, is_paused) and identical(@groups, old @groups)
+
   if is_paused { @paused.add(group) } else { @paused.swap_remove(group) }
-  for name in @groups[group].covers {
-    @paused_counts.get_or_insert(name, 0) += if is_paused { 1 } else { -1 }
+  more = if is_paused { 1 } else { -1 }
+  covers = @groups[group].covers
+  for at, name in covers {
+    invariant every each: Name {
+      (@paused_counts.get(each) else 0)
+        == ((old @paused_counts).get(each) else 0) + if covers[..at].has(each) { more } else { 0 }
+    }
+
+    prove not covers[..at].has(name) and @covered_by.has(name)
+    @paused_counts.get_or_insert(name, 0) += more
+  }
+
+  prove every name, names in @covered_by {
+    (@paused_counts.get(name) else 0) == count_paused(names, @paused)
+  } by {
+    count_follows_pause(names, old @paused, @paused, group)
+    prove names.has(group) == covers.has(name)
   }
 }
 
@@ -162,6 +202,7 @@ internal fn Visible.catch_up(
   claim @follows(old self, facts) and @is_caught_up(facts)
   claim every each, group in @groups {
     result.has(each)
+      or @paused.has(each)
       or (identical(group, (old @groups)[each]) and group.is_untouched(changes, before, facts))
   }
 
@@ -169,7 +210,7 @@ internal fn Visible.catch_up(
 
   var touched = @recount(changes, before, proof_only(facts))
   prove every each, group in @groups {
-    if not touched.has(each) { group.is_caught_up(facts) }
+    if not touched.has(each) and not @paused.has(each) { group.is_caught_up(facts) }
   } by {
     group.stays_caught_up(before, facts)
   }
@@ -191,16 +232,29 @@ internal fn Visible.catch_up(
     touched.has(each) or group.is_untouched(changes, before, facts)
   }
 
+  spec with_paused = touched
   if @has_paused() { touched.retain(name => not @paused.has(name)) }
+  prove every each: Name {
+    touched.has(each) == (with_paused.has(each) and not @paused.has(each))
+  }
+
+  prove every each, group in @groups {
+    touched.has(each) or @paused.has(each) or group.is_caught_up(facts)
+  }
+
   for name in touched {
     invariant @follows(old self, facts)
     invariant every each, group in @groups {
       touched.has(each)
+        or @paused.has(each)
         or (identical(group, (old @groups)[each]) and group.is_untouched(changes, before, facts))
     }
 
     invariant every _, group in @groups { group.unknown == count_missing(group.covers, facts) }
-    invariant every each, group in @groups { _rest.has(each) or group.is_caught_up(facts) }
+    invariant every each, group in @groups {
+      _rest.has(each) or @paused.has(each) or group.is_caught_up(facts)
+    }
+
     invariant goes_on_from(doubts, old doubts)
 
     @groups[name].show_if_complete(facts, edit doubts)
@@ -217,11 +271,48 @@ fn Group.show_if_complete(
   facts: Map<Name, Fact<Name, Value>>,
   edit doubts: List<Doubt<Name, Value>>,
 ) {
+  proved require is_consistent(facts) and covers_arguments(@covers, facts)
+  proved require @unknown == count_missing(@covers, facts)
+  proved require if @shown is some(shown) { shown.has_exactly(@covers) }
+  claim identical(@covers, old @covers)
+    and @is_caught_up(facts)
+    and goes_on_from(doubts, old doubts)
+  claim @unknown == 0 or identical(@shown, old @shown)
+  claim if @shown is some(shown) { shown.has_exactly(@covers) }
+
   if @unknown != 0 { return }
   @shown = if @shown.take() is some(shown) {
     shown.renewed(facts, edit doubts, proof_only(@covers))
   } else {
     snapshot(facts, @covers)
+  }
+}
+
+// Counts values that have been forgotten since only paused groups cover them.
+internal fn Visible.count_idle(
+  edit self,
+  changes: Changes<Name>,
+  before: ProofOnly<Map<Name, Fact<Name, Value>>>,
+  facts: ProofOnly<Map<Name, Fact<Name, Value>>>,
+) {
+  proved require @is_caught_up(before)
+    and changes.leads(before, facts)
+    and changes.learned.is_empty()
+  proved require every name in changes.forgotten { @covered_by.has(name) and not @needs(name) }
+  claim @follows(old self, facts) and @is_caught_up(facts)
+  claim every each, group in @groups { @paused.has(each) or identical(group, (old @groups)[each]) }
+
+  proof @needs_what_is_covered()
+  _ = @recount(changes, before, facts)
+  prove every each, group in @groups {
+    if not @paused.has(each) {
+      identical(group, (old @groups)[each]) and group.is_caught_up(facts)
+    }
+  } by {
+    prove every name in changes.forgotten { not group.covers.has(name) }
+    count_follows_changes(group.covers, changes, before, facts)
+    prove identical(group, (old @groups)[each])
+    group.stays_caught_up(before, facts)
   }
 }
 
@@ -359,8 +450,47 @@ fn snapshot<Name: Key + Copy + Owned, Value: Equal + Owned>(
 
 // The definitions below are for claims, and are never compiled.
 
-// Each group shows what it did before, or else a complete set of these facts.
+// What holds after any change but a pause or a resume.
 internal spec fn Visible.follows(
+  self,
+  before: Visible<Name, Value>,
+  facts: Map<Name, Fact<Name, Value>>,
+) -> Bool {
+  identical(@paused, before.paused)
+    and identical(@covered_by, before.covered_by)
+    and @shows_only(before, facts)
+}
+
+// This group is paused or not, and the others are as they were.
+internal spec fn Visible.sets_paused(
+  self,
+  before: Visible<Name, Value>,
+  group: Name,
+  is_paused: Bool,
+) -> Bool {
+  identical(@covered_by, before.covered_by) and every name: Name {
+    @paused.has(name) == if name == group { is_paused } else { before.paused.has(name) }
+  }
+}
+
+// Some group that isn't paused covers this value.
+internal spec fn Visible.needs(self, name: Name) -> Bool {
+  @covered_by.has(name) and has_unpaused(@covered_by[name], @paused)
+}
+
+spec fn has_unpaused<Name: Key + Copy + Owned>(groups: [Name], paused: Set<Name>) -> Bool {
+  opaque
+
+  any group in groups { not paused.has(group) }
+}
+
+spec fn count_paused<Name: Key + Copy + Owned>(groups: [Name], paused: Set<Name>) -> Int {
+  groups.count(group => paused.has(group))
+}
+
+// Each group shows what it did before, or else it isn't paused, and shows a complete set of these
+// facts.
+internal spec fn Visible.shows_only(
   self,
   before: Visible<Name, Value>,
   facts: Map<Name, Fact<Name, Value>>,
@@ -370,7 +500,9 @@ internal spec fn Visible.follows(
       was = before.groups[name]
       identical(group.covers, was.covers)
         and (identical(group.shown, was.shown)
-          or (group.shown is some(shown) and shown.is_taken_from(facts, group.covers)))
+          or (not @paused.has(name)
+            and group.shown is some(shown)
+            and shown.is_taken_from(facts, group.covers)))
     }
 }
 
@@ -378,9 +510,13 @@ internal spec fn Visible.indexes(self, nodes: Map<Name, Node<Name>>) -> Bool {
   every name, _ in nodes { @covered_by.has(name) }
 }
 
-// Each group knows how many of its values these facts lack, and shows them if it lacks none.
+// Each group knows how many of its values these facts lack, and shows them if it lacks none and
+// isn't paused.
 internal spec fn Visible.is_caught_up(self, facts: Map<Name, Fact<Name, Value>>) -> Bool {
-  every _, group in @groups { group.is_caught_up(facts) }
+  every name, group in @groups {
+    group.unknown == count_missing(group.covers, facts)
+      and (@paused.has(name) or group.is_caught_up(facts))
+  }
 }
 
 internal spec fn Visible.shows(self, fact: Fact<Name, Value>) -> Bool {
@@ -534,5 +670,50 @@ internal proof fn Visible.shows_the_same_until_complete(
     if group.shown is some(shown) and shown.is_taken_from(facts, group.covers) {
       (every name in group.covers { facts.has(name) }) and count_missing(group.covers, facts) == 0
     }
+  }
+}
+
+proof fn count_follows_pause<Name: Key + Copy + Owned>(
+  groups: [Name],
+  before: Set<Name>,
+  after: Set<Name>,
+  group: Name,
+) {
+  require groups.all_distinct(name => name)
+  require every name: Name { name == group or after.has(name) == before.has(name) }
+  claim count_paused(groups, after) - count_paused(groups, before)
+    == if groups.has(group) { Int(after.has(group)) - Int(before.has(group)) } else { 0 }
+
+  if not groups.is_empty() {
+    count_follows_pause(groups[..groups.size - 1], before, after, group)
+  }
+}
+
+internal proof fn Visible.needs_what_is_covered(self) {
+  claim every name: Name {
+    @needs(name) == any each, group in @groups { not @paused.has(each) and group.covers.has(name) }
+  }
+}
+
+internal proof fn Visible.needs_more(self, before: Visible<Name, Value>, group: Name) {
+  require before.groups.has(group), @sets_paused(before, group, false)
+  claim every name: Name {
+    @needs(name) == (before.needs(name) or before.groups[group].covers.has(name))
+  }
+}
+
+internal proof fn Visible.needs_each_need(self, nodes: Map<Name, Node<Name>>) {
+  require is_wired(nodes), every _, group in @groups { is_closed(nodes, group.covers) }
+  claim every name, node in nodes {
+    every user in node.users {
+      if @needs(user) { @needs(name) }
+    }
+  } by {
+    prove nodes[user].needs.has(name)
+    prove every _, group in @groups {
+      if group.covers.has(user) { group.covers.has(name) }
+    }
+
+    @needs_what_is_covered()
   }
 }
