@@ -73,6 +73,8 @@ variant for values of several kinds. Failure is Text unless you give another typ
 | `graph.reply(request, value)` | Hands back an answer. |
 | `graph.reply_failed(request, why)` | Reports a failure. The group keeps what it was showing. |
 | `graph.retry(group)` | Asks again for what has failed in a group, and empties its setbacks. |
+| `graph.pause(group)` | Stops work for a group, which keeps showing what it did. See "Pausing". |
+| `graph.resume(group)` | Has a paused group catch up with the newest inputs. |
 | `graph.view(group)` | Returns what a reader sees. |
 
 A wrong name fails with a `Problem`, and changes nothing.
@@ -91,6 +93,7 @@ A **View** has:
 - `pending`, `failed` and `blocked`, which list what the next set lacks. A value is blocked if it
   can't come until you retry a failure or set an input.
 - `setbacks`, which is always empty unless the group depends on a live input.
+- `is_paused`. A paused group is never current, and those four lists are empty.
 
 ## Live inputs
 
@@ -116,6 +119,20 @@ has failed, so **draw `setbacks` as well as `failed`**, or a dead server will lo
 loading. It has the names and reasons from the last target that was left with failures, in the order
 declared. It's emptied when the group completes a set, becomes current or is retried, or when one of
 its ordinary inputs changes.
+
+## Pausing
+
+Pause any group that's out of sight, such as a hidden tab. It gives up its target, so its requests
+are canceled, and its failures, its setbacks and the answers that it doesn't show are dropped. It
+keeps showing the set that it had, if any. Until you resume it, nothing is requested for it, it
+isn't redrawn, and retrying it does nothing.
+
+Other groups carry on. If one shares a value with the paused group, it keeps each request, answer
+and failure that its own target could use, and goes on asking for that value.
+
+A group that's resumed takes the newest inputs as its target. If it already shows those, it's
+current at once, with no request. Both calls redraw the group, unless it was already paused or
+already running, and then they do nothing. Pauses aren't counted, so one resume ends them all.
 
 ## What's reused
 
@@ -163,9 +180,12 @@ Place is Equal {
 
 A call's time goes with the values that it affects, the size of their arguments, and the groups that
 depend on them. A group adds time for all that it depends on when it moves on, when it's retried,
-and when it's viewed while it's behind. A question is compared with the others that are kept for the
-same name. Graphs of 100,000 small values take a few microseconds for each request
-(test/scale.stet).
+paused or resumed, and when it's viewed while it's behind. A question is compared with the others
+that are kept for the same name. Graphs of 100,000 small values take a few microseconds for each
+request (test/scale.stet).
+
+A paused group only notes a live change, however large the group is. An ordinary change still visits
+those of its values that need that input directly.
 
 Groups that depend on no live input work out their values together. Each of the others does that for
 itself, and has its own copy of the part of the plan that it covers. If two groups with different
@@ -173,7 +193,8 @@ targets share a value that has thousands of derived needs, each reply may check 
 
 ## What's proved
 
-The numbers are those of the rules in NOTES.md.
+The numbers are those of the rules in NOTES.md. A paused group has no target, so what's said here of
+a group's target, its lists and its moving on is for groups that aren't paused.
 
 1. Each derived value that a group shows was given to `reply`, with a request whose arguments equal
    the values beside it. Its inputs are those of one target, and a target only changes by taking all
@@ -182,7 +203,7 @@ The numbers are those of the rules in NOTES.md.
    it had, or for the newest inputs. It moves in the very call that completes that set. `is_current`
    is true exactly when none of its target is missing, and that target is then the newest inputs. A
    group waits only for its members and what they depend on. It's in `redraw` unless its set, its
-   known values, its failures and its setbacks are all as they were.
+   known values, its failures and its setbacks are all as they were, or it stays paused.
 3. A reply or a failure changes nothing if no target could use it. No reply replaces a value that's
    known for a target that the group keeps. A group never goes back to a target that it has left,
    unless those are the newest inputs again.
@@ -208,8 +229,16 @@ The numbers are those of the rules in NOTES.md.
      that the target could use has failed.
    - Its target is the newest inputs unless it's still waiting, with no failure and no unset input,
      and the newest aren't those on show.
+8. Any call that leaves a group paused, including `pause`, leaves it showing what it did. Its view
+   says that it's paused, isn't current, and lists nothing.
+9. `resume` makes the newest inputs a paused group's target, with no setbacks, and rules 2 and 5
+   then hold for it. As with rule 7, that those steps add up to catching up is only tested.
 
 Beside those:
+- Groups start unpaused. Only `pause` and `resume` change that, for just the group that's named, and
+  they redraw it. A repeat of either does nothing, and nor does retrying a paused group.
+- No request is running, and no failure is kept, for a value that only paused groups need.
+- Pausing starts nothing. Each unpaused group keeps its set, its known values and its failures.
 - After `start`, `set` or `set_all`, the newest value of each input that was given is equal to
   that. No call changes any other.
 - A plan keeps what you declare. A call is refused only for a wrong name, or for a value that no
@@ -221,17 +250,19 @@ Beside those:
 `stet add` still counts 48 unproved guards and 2 loops that may not end, since it doesn't read the
 claims that rule those out. `stet prove deps` checks them in your project.
 
-The proofs are checked for Int names and values, and for the demo's types, but not for yours. They
-don't hold for a value that isn't equal to itself, such as a NaN. They stop at the graph, so it's up
-to your program to carry out the work, and to reply to the right request.
+The proofs are checked for Int names and values, and for the demo's types in the calls it makes,
+but not for yours. They don't hold for a value that isn't equal to itself, such as a NaN. They stop
+at the graph, so it's up to your program to carry out the work, and to reply to the right request.
 
 ## What's only tested
 
 Random graphs of up to 35 values run beside a slow model (tests/model.tests), with and without live
-inputs, and the other files in tests/ have examples. They cover the rules above, and are the only
-check of these:
+inputs and pauses, and the other files in tests/ have examples. They cover the rules above, and are
+the only check of these:
 - A group keeps moving on under live inputs, and becomes current once they stop.
-- Going back to the inputs on show makes a group current, with no request.
+- A resumed group becomes current once its requests are answered.
+- Going back to the inputs on show, or resuming with them, makes a group current, with no request.
+- A group isn't redrawn while it stays paused. Pausing or resuming one redraws no other.
 - Which setbacks a view lists, and that they stay until they're replaced or emptied.
 - A failure stays until it's retried, no target could use it or its answer comes.
 - Setting an input to an equal value does nothing, and a live change that leaves a group's target
