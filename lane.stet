@@ -469,11 +469,7 @@ fn News.add_idle(edit self, names: [Name]) {
   claim identical(self, News { ..old self, doubts: @doubts })
   claim every name in names { @doubts_all(name) }
 
-  for at, name in names {
-    invariant every done in 0..at { @doubts_all(names[done]) }
-
-    @doubts.push(Doubt { name, reason: :idle })
-  }
+  for name in names { @doubts.push(Doubt { name, reason: :idle }) }
 }
 
 fn News.add_redraws(edit self, take groups: List<Name>) {

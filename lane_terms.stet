@@ -623,7 +623,6 @@ proof fn Lane.takes_inputs(
   prove @changes_ordinary(first) == holding.changes_ordinary(first)
   prove @reports(first, ledger, news) and @is_settled() and @moves_forward(first)
   prove if holding.is_shown_by(holding.visible) { @is_shown_by(first.visible) }
-  prove first.waits() == holding.waits()
   if @only_sets_unset(first) and not @visible.has_paused() { holding.holds_only_unset(first) }
 }
 
@@ -737,7 +736,6 @@ internal proof fn Lane.rests_while_paused(self) {
 
   if not @held.is_empty() and @visible.has_paused() {
     prove @live.has(@held.key_at(0)) and @visible.groups.has(@visible.paused.key_at(0))
-    prove every name, _ in @visible.groups { @visible.paused.has(name) }
     @visible.needs_what_is_covered()
   }
 }

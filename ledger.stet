@@ -335,7 +335,6 @@ fn Ledger.sweep(
   edit entries = @entries.get(doubt.name) else return
   spec before = entries
   for at in reverse 0..entries.size {
-    invariant at <= entries.size and are_distinct(entries)
     invariant every i in at..entries.size {
       job = entries[i].job
       job.state is :answered(_)

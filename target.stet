@@ -134,15 +134,6 @@ internal fn Target.set(edit self, inputs: Map<Name, Stamped<Value>>, edit change
       }
     }
 
-    invariant @has_same_inputs_apart_from(old self, inputs)
-    invariant if every each, _ in inputs { not (old @facts).has(each) } {
-      is_part_of(old @facts, @facts)
-    }
-
-    invariant every each, fact in @facts {
-      inputs.has(each) or identical((old @facts).get(each), some(fact))
-    }
-
     @learn(Fact.of_input(name, value), edit changes)
   }
 }

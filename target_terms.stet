@@ -292,8 +292,6 @@ internal proof fn Target.asks_when_it_can(self, name: Name) {
       and not @idle.has(name)
       and not @facts.has(name)
       and @knows_needs(name))
-
-  tracks_needs(@nodes, @facts, @unknown_needs, name)
 }
 
 proof fn tracks_needs<Name: Key + Copy + Owned, Value: Equal + Owned>(

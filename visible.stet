@@ -346,7 +346,6 @@ inline fn Visible.recount(
   }
 
   for at, name in changes.learned {
-    invariant every each in touched { @groups.has(each) }
     invariant @shows_the_same(old self)
     invariant every each, group in @groups {
       lost = group.count_among(changes.forgotten)
@@ -709,11 +708,6 @@ internal proof fn Visible.needs_each_need(self, nodes: Map<Name, Node<Name>>) {
       if @needs(user) { @needs(name) }
     }
   } by {
-    prove nodes[user].needs.has(name)
-    prove every _, group in @groups {
-      if group.covers.has(user) { group.covers.has(name) }
-    }
-
     @needs_what_is_covered()
   }
 }
