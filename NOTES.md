@@ -1,7 +1,7 @@
 # Notes
 
 ## Open questions about the spec
-- **What does pausing do to a value that an unpaused group needs too?** We say nothing. The ticket on
+- **Should pausing stop work on a value that an unpaused group needs?** We say no. The ticket on
   pausing says that the requests for a paused group's values are canceled, that its failures are
   dropped, and that nothing is requested for them. For a shared value that would break rules 4 and 5
   below, and leave a group in sight waiting for ever. So a request, an answer or a failure stays

@@ -131,8 +131,8 @@ Other groups carry on. If one shares a value with the paused group, it keeps eac
 and failure that its own target could use, and goes on asking for that value.
 
 A group that's resumed takes the newest inputs as its target. If it already shows those, it's
-current at once, with no request. Both calls redraw the group, unless it was already paused or
-already running, and then they do nothing. Pauses aren't counted, so one resume ends them all.
+current at once, with no request. Both calls redraw the group. Pausing a paused group, or resuming
+one that isn't paused, does nothing. Pauses aren't counted, so one resume ends them all.
 
 ## What's reused
 
@@ -152,7 +152,8 @@ Other answers are let go, so memory doesn't grow with the number of changes. The
 While a group's target lacks a derived value, it could use any answer that's computed from that, so
 it keeps each that a faster group passes through. That lasts for as long as a request hangs, or a
 failure has the group leave every target before the value comes. With five ticks a second and one
-such value, it came to about 1 MB an hour, and each call slows as they build up. NOTES.md has more.
+such value, it came to about 1 MB an hour, and each call slows as they build up. There's no cap on
+them, since one would sometimes have an answer requested twice.
 
 ## Floats, Maps and large values
 
@@ -247,7 +248,7 @@ Beside those:
   does `shown.get` for a member or something that one depends on, or `request.argument` for a need.
   Any other name is checked at run time, and panics. Running out of memory isn't covered.
 
-`stet add` still counts 48 unproved guards and 2 loops that may not end, since it doesn't read the
+`stet add` still counts 61 unproved guards and 2 loops that may not end, since it doesn't read the
 claims that rule those out. `stet prove deps` checks them in your project.
 
 The proofs are checked for Int names and values, and for the demo's types in the calls it makes,
