@@ -194,22 +194,25 @@ targets share a value that has thousands of derived needs, each reply may check 
 
 ## What's proved
 
-The numbers are those of the rules in NOTES.md. A paused group has no target, so what's said here of
-a group's target, its lists and its moving on is for groups that aren't paused.
+The numbers are those of the rules in NOTES.md. A group's target is the inputs that it's working
+toward. A target **could use** a request, or its answer or failure, if it needs that value and none
+of the arguments is known to be different there. A paused group has no target, so what's said here
+of a group's target, its lists and its moving on is for groups that aren't paused.
 
-1. Each derived value that a group shows was given to `reply`, with a request whose arguments equal
-   the values beside it. Its inputs are those of one target, and a target only changes by taking all
-   of the newest inputs at once.
-2. A call leaves a group showing what it did, or else moves it to a complete set for the target that
-   it had, or for the newest inputs. It moves in the very call that completes that set. `is_current`
-   is true exactly when none of its target is missing, and that target is then the newest inputs. A
-   group waits only for its members and what they depend on. It's in `redraw` unless its set, its
-   known values, its failures and its setbacks are all as they were, or it stays paused.
-3. A reply or a failure changes nothing if no target could use it. No reply replaces a value that's
-   known for a target that the group keeps. A group never goes back to a target that it has left,
-   unless those are the newest inputs again.
-4. A request is canceled only if no target could use it, or its answer is already in hand. It does
-   end as soon as no target could use it.
+1. A group never mixes sets. Each derived value that it shows was given to `reply`, with a request
+   whose arguments equal the values beside it. Its inputs are those of one target, and a target only
+   changes by taking all of the newest inputs at once.
+2. A group shows its last complete set until the next is ready:
+   - It only moves to a complete set, for the target that it had or for the newest inputs, and it
+     does so in the very call that completes that set.
+   - It waits only for its members and what they depend on.
+   - `is_current` is true exactly when its target lacks nothing. It then shows the newest inputs.
+   - It's in `redraw` whenever its view changes.
+3. A late reply never replaces a newer result. A reply or a failure changes nothing if no target
+   could use it. While a group keeps its target, no reply replaces a value that's known for it. A
+   group never goes back to a target that it has left, unless those are the newest inputs again.
+4. A request is canceled only if no target could use it, or its answer is already in hand. None is
+   left running once no target could use it.
 5. Nobody waits for nothing:
    - A request is running only if it was in `work.start`. The graph stops waiting for one only if
      it's in `work.cancel`, or there's a reply or a failure with its id and arguments.
@@ -217,23 +220,24 @@ a group's target, its lists and its moving on is for groups that aren't paused.
      gives. While anything is pending, a request for one of those values is running.
    - The first answer that a target could use is kept. If a target lacks just that value, it's known
      by the end of that call, unless the group has moved on.
-   - The running request's failure is recorded, unless no target could use it by the end of that
-     call. `retry` clears each failure that the group's target could use, and its setbacks.
+   - The running request's failure is recorded if a target could still use it after that call. If
+     the group moves on to newer live inputs, the failure becomes a setback, but that's only tested.
+   - `retry` clears each failure that the group's target could use, and its setbacks.
 6. Each request is for a value that some target lacks, and nothing is requested while an answer for
    equal arguments is on the way, in hand or on show. An answer stays in hand while a target could
    use it or a group shows it.
-7. Each step of keeping up is proved, but that they add up to it is only tested:
+7. That a group keeps up with live inputs is only tested. These steps toward it are proved:
    - A group that depends on a live input has a target to itself.
    - One that's waiting keeps its target when only live inputs change, unless they come back to
      those on show. An ordinary change makes it take the newest inputs, and empties its setbacks.
    - A reply only makes it leave a target if it then shows that set or the newest, or if a request
      that the target could use has failed.
-   - Its target is the newest inputs unless it's still waiting, with no failure and no unset input,
-     and the newest aren't those on show.
+   - It takes the newest inputs as soon as its target is complete, has a failure or lacks an input,
+     or the newest are those on show.
 8. Any call that leaves a group paused, including `pause`, leaves it showing what it did. Its view
    says that it's paused, isn't current, and lists nothing.
-9. `resume` makes the newest inputs a paused group's target, with no setbacks, and rules 2 and 5
-   then hold for it. As with rule 7, that those steps add up to catching up is only tested.
+9. That a resumed group catches up is only tested. It's proved that `resume` makes the newest inputs
+   its target, with no setbacks, and that rules 2 and 5 then hold for it.
 
 Beside those:
 - Groups start unpaused. Only `pause` and `resume` change that, for just the group that's named, and
@@ -249,11 +253,12 @@ Beside those:
   Any other name is checked at run time, and panics. Running out of memory isn't covered.
 
 `stet add` still counts 61 unproved guards and 2 loops that may not end, since it doesn't read the
-claims that rule those out. `stet prove deps` checks them in your project.
+claims that rule those out. `stet prove deps` runs the package's proofs again in your project.
 
 The proofs are checked for Int names and values, and for the demo's types in the calls it makes,
-but not for yours. They don't hold for a value that isn't equal to itself, such as a NaN. They stop
-at the graph, so it's up to your program to carry out the work, and to reply to the right request.
+but not for yours, even by `stet prove deps`. They don't hold for a value that isn't equal to
+itself, such as a NaN, and they set no limit on time or memory. They stop at the graph, so it's up
+to your program to carry out the work, and to reply to the right request.
 
 ## What's only tested
 
@@ -264,7 +269,9 @@ the only check of these:
 - A resumed group becomes current once its requests are answered.
 - Going back to the inputs on show, or resuming with them, makes a group current, with no request.
 - A group isn't redrawn while it stays paused. Pausing or resuming one redraws no other.
-- Which setbacks a view lists, and that they stay until they're replaced or emptied.
+- Resuming a group cancels nothing, and makes no other group give up its target.
+- A group that leaves a failed target for newer live inputs lists those failures as setbacks, until
+  they're replaced or emptied.
 - A failure stays until it's retried, no target could use it or its answer comes.
 - Setting an input to an equal value does nothing, and a live change that leaves a group's target
   alone doesn't redraw it.
