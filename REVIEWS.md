@@ -74,3 +74,98 @@ I tried the gaps that README.md and NOTES.md name. These behave as described, bu
 - **Two limits that you've already accepted can show a wrong set as current.** The answer for 0.0 is
   shown for -0.0. With a NaN in the country's value, another graph's reply put France's map beside
   Peru.
+
+## 2027-01-07, a second review, at 546cf0d
+
+I found four more bugs, numbered on from those above, which are still open. One mixes a set, in a
+narrow case. The others give right answers slowly, and only matter for large graphs.
+
+I looked where the first review didn't: at users' own types, other builds, a request that's answered
+twice, and single calls that are slow. I ran 10,000 random graphs of 120 calls each, with Ints and
+then with optionals, tuples, Lists, Maps, recursive variants, a custom `equals` and NaN failures.
+The work and the views always matched, and no snapshot that a reader kept ever changed. The first
+300 gave the same results in JavaScript and Wasm. Times are from `stet build`, on a busy machine.
+
+### Bug 3: one reply takes quadratic time if two groups share a value with many live inputs
+
+**Input.** There are 20,000 live prices, total needs all of them, and chart needs total. The group
+ticker has total, and page has total and chart. Start with each price at 0. Then for k = 1 to 30:
+set every price to k with `set_all`, and answer the running total with its first price. In every
+fifth round, also answer the chart that was running when the round began.
+
+**Right answer.** About as long as it takes without ticker, since that adds just 24 replies.
+README.md says that a call's time goes with the values that it affects and the size of their
+arguments. It warns of a shared value with thousands of *derived* needs, which "each reply may check
+again". These needs are inputs, and one reply costs far more than checking each of them once.
+
+**What it did.** It showed the right sets and canceled nothing, but took 135 s for 36 replies.
+
+| Prices | Page alone | With ticker | Slowest `reply`, with ticker |
+|-|-|-|-|
+| 1,000 | 0.006 s | 0.3 s | 0.018 s |
+| 5,000 | 0.03 s | 8.5 s | 0.47 s |
+| 20,000 | 0.15 s | 135 s | 7.9 s |
+
+It's nearly as slow if a chart is answered in every round. With 5,000 prices, it took 1.3 s when 500
+of them changed each round, and 0.017 s when one did.
+
+### Bug 4: with a NaN, a second answer to one request can mix a set
+
+**Input.** A value is a record of a price and a float. Country is ordinary, rate needs country,
+total needs rate, and the group page has total. Start with France.
+1. Answer rate(France) with (10, NaN), which starts total for that rate.
+2. Set country to Peru, and then back to France.
+3. Answer the request from step 1 again, with (20, NaN). A program that sends a slow request to a
+   second server could do this.
+4. Answer the total from step 1 with 1,000, which is 100 times its rate's price.
+
+**Right answer.** Page doesn't show that total beside a rate of 20. SPEC.md says that a group's
+values come from one set, and README.md says that with NaNs "a graph's own replies never mix it".
+NOTES.md says that such an answer is only reused until its argument is worked out again. With 0.0
+for the NaN, step 3 cancels that total and requests another.
+
+**What it did.** Step 3 started nothing. Page then showed a rate of 20 beside the total for 10, and
+was current.
+
+It takes two different answers to one request, and README.md says that an answer should depend only
+on its arguments. But NOTES.md allows for that ("the first answer for some arguments wins"), and so
+does the model test, except with NaNs.
+
+### Bug 5: one ordinary change takes quadratic time in the number of paused live groups
+
+**Input.** Country is ordinary, tick is live, and rate needs both. There are 10,000 rows, each a
+group with its own value that needs rate. Start with a country, and pause every row. Scroll through
+them: for row k, set tick to k, resume the row, answer its two requests with k, and pause it. Then
+set country ten times, each to a new value.
+
+**Right answer.** Milliseconds. README.md says that an ordinary change visits only those of a paused
+group's values that need that input directly, which here is rate. If tick is declared as ordinary,
+the ten calls take 0.012 s.
+
+**What it did.** They took 89 s, or 9 s each, with nothing to start, cancel or redraw. It was 8.6 s
+for 3,000 rows, and 0.44 s for 1,000. The first review timed the scrolling, which is a few
+milliseconds a call, but not a change of country after it.
+
+### Bug 6: an ordinary change makes a paused group pay for the live changes that it only noted
+
+**Input.** Tick is live and size is ordinary. One group has 100,000 values that need tick, and one
+that needs size. Answer every request, and pause the group. Then for k = 1 to 5,000, set tick to k,
+and size to k.
+
+**Right answer.** About 0.03 s, since the ticks alone take 0.012 s, and the sizes alone 0.014 s.
+README.md says that a paused group only notes a live change, "however large the group is", and that
+an ordinary change visits the values that need that input. Here that's one value.
+
+**What it did.** It took 83 s, or 17 ms a round. With 10,000 values it's 0.9 ms a round.
+
+### For the owner to decide
+
+I timed three gaps under "Speed" in README.md that the first review doesn't list. Each behaves as
+described, but could hurt a user with a large graph.
+- **Drawing at each redraw is quadratic in the size of a group.** The README's example and the demo
+  both do it. Loading a group of 10,000 values took 1.6 s, against 0.005 s without the views, and
+  30,000 took 16 s.
+- **So is a shared value with many derived needs.** With 10,000 needs and one group two ticks behind
+  the other, a set took 2.6 s. It took 0.024 s with the slow group paused.
+- **A large value is compared for each value that needs it.** With a list of 100,000 lines that
+  1,000 values need, changing the last line and answering those took 1.7 s.
