@@ -555,3 +555,55 @@ test "NaNs and another graph's replies never mix a group or hold it up" (seed: u
   expect_unmixed(graphs[0], shape)
   for group in 0..shape.groups.size { expect graphs[0].view(group).is_current }
 }
+
+// With a NaN for its error, it doesn't equal itself, but a test can still read its price.
+data Quote { price: Int, error: F64 }
+
+fn random_quote(edit rng: random.Rng, prices: Int, nan_percent: Int) -> Quote {
+  price = rng.below(prices)
+  Quote { price, error: if rng.below(100) < nan_percent { 0.0 / 0.0 } else { 0.0 } }
+}
+
+fn Shape.quoted(self, name: Int, quote_for: fn(Int) -> Quote) -> Question? {
+  Question { name, arguments: (try @needs[name]).map(need => quote_for(need).price) }
+}
+
+// Any request may be answered any number of times, and seldom with the same value twice.
+test "each value on show was a reply for those beside it, whatever they hold" (seed: u32) {
+  set_time_limit(120s)
+  var rng = random.new(seed)
+  size = 5
+  var shape = Shape { needs: [none, [0], [1], [1, 2], [0, 3]], groups: [[2], [4]] }
+  if rng.below(2) == 0 { shape = random_shape(edit rng, size) }
+  if rng.below(2) == 0 { shape = with_live_inputs(edit rng, shape) }
+  inputs = shape.inputs().map(name => (name, Quote { price: 0, error: 0.0 }))
+  var (graph, work) = Graph<Int, Quote>.start(shape.plan(), inputs)
+  var requests = List<Request<Int, Quote>>(), replies = Set<(Question, Int)>()
+  for _ in 0..300 {
+    requests.extend(work.start)
+    step = rng.below(12)
+    work = if step < 8 and rng.choice(requests.last_items(8)) is some(request) {
+      if step == 0 {
+        graph.reply_failed(request, "down")
+      } else {
+        answer = random_quote(edit rng, prices: 1_000, nan_percent: 75)
+        replies.add((try shape.quoted(request.name, need => request.argument(need)), answer.price))
+        graph.reply(request, answer)
+      }
+    } else if step == 8 {
+      group = rng.below(shape.groups.size)
+      if rng.below(3) == 0 { graph.pause(group) } else { graph.resume(group) }
+    } else {
+      graph.set(try rng.choice(shape.inputs()), random_quote(edit rng, prices: 2, nan_percent: 10))
+    }
+
+    for group in work.redraw {
+      shown = graph.view(group).shown else continue
+      for name in 0..size {
+        if shown.has(name) and shape.quoted(name, need => shown.get(need)) is some(question) {
+          expect replies.has((question, shown.get(name).price))
+        }
+      }
+    }
+  }
+}
