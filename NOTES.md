@@ -13,7 +13,7 @@ A group's target is the inputs that it's working toward. With no live input, tho
 A paused group has no target, and waits for nothing, so rules 2, 5 and 7 apply once it's resumed.
 
 1. What I see in one group all comes from inputs that stood together at one moment. France's map is
-   never beside Peru's prices.
+   never beside Peru's prices, whatever the values hold and however often a request is answered.
 2. I keep seeing the last complete set until all of the next is ready, and then I see that at once.
 3. A late reply for something I chose earlier never replaces a newer result, and a group never goes
    back to an earlier moment than the one that it showed.
@@ -33,7 +33,7 @@ A paused group has no target, and waits for nothing, so rules 2, 5 and 7 apply o
   That answer is shared and reused until the argument is set or worked out again.
 - A reply to another graph's request is ignored unless it's for arguments that may be wanted here.
   Then an answer is taken, and so is a failure with the running request's id. If ids match too, an
-  answer is also taken whose arguments differ only inside values that hold a NaN.
+  answer may also be taken whose arguments differ only inside values that hold a NaN.
 - The first answer for some arguments wins, even after that request was reported as failed. Any
   later request for the same thing is then canceled.
 - A late answer for the newest inputs is let go if no group's target could use it.

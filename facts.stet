@@ -67,11 +67,12 @@ internal fn Fact.of_input(take name: Name, take value: Stamped<Value>) -> Fact<N
 internal fn Fact.of_reply(
   request: Request<Name, Value>,
   take value: Frozen<Value>,
+  stamp: Int,
 ) -> Fact<Name, Value> {
   claim result.name == request.name and identical(result.arguments, request.arguments)
   claim identical(result.value.content, old value)
 
-  Fact { name: request.name, arguments: request.arguments, value: Stamped.new(request.id, value) }
+  Fact { name: request.name, arguments: request.arguments, value: Stamped.new(stamp, value) }
 }
 
 // The definitions below are for claims, and are never compiled.

@@ -40,6 +40,8 @@ internal type Ledger<Name: Key + Copy + Owned, Value: Equal + Owned, Failure: Co
   // Values can't be hashed, so the questions for one name are searched in turn.
   entries: Map<Name, List<Entry<Name, Value, Failure>>>,
   internal readonly next_id: Int,
+  // The stamp for the next answer. A request's id wouldn't do, since it may be answered twice.
+  next_stamp: Int,
 }
   // No question is there twice.
   claim every _, entries in @entries { are_distinct(entries) }
@@ -50,7 +52,7 @@ internal type Ledger<Name: Key + Copy + Owned, Value: Equal + Owned, Failure: Co
 internal fn Ledger.new() -> Ledger<Name, Value, Failure> {
   claim result.is_new()
 
-  Ledger { entries: Map(), next_id: 1 }
+  Ledger { entries: Map(), next_id: 1, next_stamp: 1 }
 }
 
 internal fn Ledger.find(
@@ -151,7 +153,6 @@ internal fn Ledger.answer(
     identical(self, old self) and canceled.is_empty()
   }
 
-  answer = JobState<Name, Value, Failure>.answered(Fact.of_reply(request, value))
   if edit @entries.get(request.name) is some(entries)
       and position_of(entries, request.arguments) is some(at) {
     spec before = entries
@@ -164,7 +165,7 @@ internal fn Ledger.answer(
       canceled.push(Request.new(id, request.name, job.arguments))
     }
 
-    job.state = answer
+    job.state = :answered(Fact.of_reply(request, value, take_id(edit @next_stamp)))
     proof replacing_puts(before, entries, at)
     prove every arguments: Arguments<Name, Value> {
       (entries[at].job.arguments == arguments) == (request.arguments == arguments)
@@ -179,7 +180,8 @@ internal fn Ledger.answer(
 
   edit entries = @entries.get_or_insert(request.name, [])
   spec before = entries
-  entries.push(Entry { job: Job { arguments: request.arguments, state: answer } })
+  fact = Fact.of_reply(request, value, take_id(edit @next_stamp))
+  entries.push(Entry { job: Job { arguments: request.arguments, state: :answered(fact) } })
   proof pushing_puts(before, entries)
   true
 }
