@@ -1,12 +1,19 @@
 // Times calls that have little to do in a large graph. The limits leave room for a busy machine,
 // and a call whose time is quadratic misses them by far.
-import derived { Graph, Plan, Request }
+import derived { Graph, Plan, Problem, Request }
+import random
 
 fn expect_within(limit: Duration, took: Duration, title: Str) {
   Console.print("{title}: {took}")
   if took > limit {
     panic("{title} should take at most {limit}, and took {took}")
   }
+}
+
+// A run that's 32 times as large may take six times as long for each item.
+fn expect_linear(size: Int, title: Str, run: fn(Int) -> Duration fails Problem<Int>) {
+  small = run(size / 32)
+  expect_within(small * 32 * 6 + 200ms, run(size), title)
 }
 
 fn numbers(count: Int, first: Int = 0) -> List<Int> { List.filled_by(count, at => first + at) }
@@ -51,6 +58,58 @@ fn shared_total() -> Duration {
   Clock.monotonic() - began
 }
 
+// Five values, which each need all of some banks of inputs, in four groups that overlap. Every bank
+// but the first is live.
+fn random_plan(edit rng: random.Rng, banks: [List<Int>]) -> Plan<Int> {
+  var plan = Plan<Int>()
+  for at, bank in banks {
+    for name in bank {
+      if at == 0 { plan.input(name) } else { plan.live_input(name) }
+    }
+  }
+
+  values = numbers(5, first: -5)
+  for at, name in values {
+    inputs = banks.filter(_ => rng.below(2) == 0).flat_map(bank => bank)
+    plan.derive(name, inputs + values[..at].filter(_ => rng.below(3) == 0))
+  }
+
+  plan.group(0, values)
+  for group in 1..4 { plan.group(group, values.filter(_ => rng.below(2) == 0)) }
+  plan
+}
+
+// Takes a random graph through random calls. The seed alone decides those, whatever the width.
+fn run_wide_graph(seed: Int, width: Int) {
+  var rng = random.new(seed)
+  banks = List.filled_by(3, at => numbers(width, first: at * width))
+  plan = random_plan(edit rng, banks)
+  var (graph, work) = Graph<Int, Int>.start(plan, numbers(3 * width).map(name => (name, 0)))
+  var unanswered = List<Request<Int, Int>>()
+  for _ in 0..80 {
+    unanswered.extend(work.start)
+    (step, value, group) = (rng.below(16), rng.below(3), rng.below(4))
+    work = if step < 9 and not unanswered.is_empty() {
+      request = unanswered.remove(rng.below(unanswered.size))
+      if step == 0 { graph.reply_failed(request, "down") } else { graph.reply(request, value) }
+    } else {
+      match step {
+        9 => graph.pause(group)
+        10 | 11 => graph.resume(group)
+        12 => graph.retry(group)
+        else => graph.set_all(banks[rng.below(3)].map(name => (name, value)))
+      }
+    }
+  }
+}
+
+fn wide_graphs(width: Int) -> Duration {
+  began = Clock.monotonic()
+  for seed in 0..8 { run_wide_graph(seed, width) }
+  Clock.monotonic() - began
+}
+
 fn main() {
   expect_within(5s, shared_total(), "two groups that share a total of 20,000 prices")
+  expect_linear(3_200, "random graphs whose values have thousands of needs", wide_graphs)
 }
