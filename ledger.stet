@@ -34,6 +34,8 @@ internal type Reason<Name: Key + Copy + Owned, Value: Equal + Owned> =
 type Entry<Name: Key + Copy + Owned, Value: Equal + Owned, Failure: Copy + Owned> {
   job: Job<Name, Value, Failure>,
   keeper: Keeper = Keeper {},
+  // The number of the last sweep that looked for its keeper.
+  sweep: Int = 0,
 }
 
 internal type Ledger<Name: Key + Copy + Owned, Value: Equal + Owned, Failure: Copy + Owned> {
@@ -42,6 +44,7 @@ internal type Ledger<Name: Key + Copy + Owned, Value: Equal + Owned, Failure: Co
   internal readonly next_id: Int,
   // The stamp for the next answer. A request's id wouldn't do, since it may be answered twice.
   next_stamp: Int,
+  next_sweep: Int,
 }
   // No question is there twice.
   claim every _, entries in @entries { are_distinct(entries) }
@@ -52,7 +55,7 @@ internal type Ledger<Name: Key + Copy + Owned, Value: Equal + Owned, Failure: Co
 internal fn Ledger.new() -> Ledger<Name, Value, Failure> {
   claim result.is_new()
 
-  Ledger { entries: Map(), next_id: 1, next_stamp: 1 }
+  Ledger { entries: Map(), next_id: 1, next_stamp: 1, next_sweep: 1 }
 }
 
 internal fn Ledger.find(
@@ -289,6 +292,8 @@ fn Ledger.forget_failures(edit self, name: Name, target: Target<Name, Value, Fai
 }
 
 // Drops each job that's in doubt and that nothing keeps, and cancels its request if that's running.
+// A job may be doubted for each of its arguments, and finding its keeper may compare them all, so
+// that's only done once.
 internal fn Ledger.sweep_all(
   edit self,
   doubts: [Doubt<Name, Value>],
@@ -301,6 +306,8 @@ internal fn Ledger.sweep_all(
     identical(self, old self) and identical(canceled, old canceled)
   }
 
+  if doubts.is_empty() { return }
+  number = take_id(edit @next_sweep)
   for at, doubt in doubts {
     invariant every name: Name {
       every arguments: Arguments<Name, Value> {
@@ -314,13 +321,14 @@ internal fn Ledger.sweep_all(
 
     spec before = self
     spec earlier = canceled
-    @sweep(doubt, lanes, edit canceled)
+    @sweep(number, doubt, lanes, edit canceled)
     proof @drops_more(before, old self, lanes, old canceled, earlier, canceled)
   }
 }
 
 fn Ledger.sweep(
   edit self,
+  number: Int,
   doubt: Doubt<Name, Value>,
   lanes: Lanes<Name, Value, Failure>,
   edit canceled: List<Request<Name, Value>>,
@@ -361,10 +369,11 @@ fn Ledger.sweep(
     }
 
     job = entries[at].job
-    if not job.is_doubted(doubt.reason) { continue }
+    if entries[at].sweep == number or not job.is_doubted(doubt.reason) { continue }
     if lanes.find_keeper(doubt.name, job, entries[at].keeper) is some(keeper) {
       spec unmarked = entries
       entries[at].keeper = keeper
+      entries[at].sweep = number
       proof replacing_puts(unmarked, entries, at)
       continue
     }

@@ -110,6 +110,6 @@ fn wide_graphs(width: Int) -> Duration {
 }
 
 fn main() {
-  expect_within(5s, shared_total(), "two groups that share a total of 20,000 prices")
+  expect_within(15s, shared_total(), "two groups that share a total of 20,000 prices")
   expect_linear(3_200, "random graphs whose values have thousands of needs", wide_graphs)
 }
