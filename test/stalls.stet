@@ -1,6 +1,6 @@
 // Times calls that have little to do in a large graph. The limits leave room for a busy machine,
 // and a call whose time is quadratic misses them by far.
-import derived { Graph, Plan, Problem, Request }
+import derived { Graph, Plan, Problem, Request, Work }
 import random
 
 fn expect_within(limit: Duration, took: Duration, title: Str) {
@@ -109,7 +109,50 @@ fn wide_graphs(width: Int) -> Duration {
   Clock.monotonic() - began
 }
 
+// Answers these requests, and those that they lead to. Returns how many there were.
+fn answer_all(edit graph: Graph<Int, Int>, take first: List<Request<Int, Int>>, value: Int) -> Int {
+  var waiting = first, count = 0
+  while waiting.pop() is some(request) {
+    waiting.append(graph.reply(request, value).start)
+    count += 1
+  }
+
+  count
+}
+
+fn expect_no_work(work: Work<Int, Int>) {
+  if work.start.size + work.cancel.size + work.redraw.size > 0 { panic("there should be no work") }
+}
+
+// Each row was paused at a different tick. Only the changes of country are timed.
+fn paused_rows() -> Duration {
+  rows = numbers(10_000)
+  (country, tick, rate) = (-1, -2, -3)
+  var plan = Plan<Int>()
+  plan.input(country)
+  plan.live_input(tick)
+  plan.derive(rate, [country, tick])
+  for row in rows {
+    plan.derive(row, [rate])
+    plan.group(row, [row])
+  }
+
+  var (graph, _) = Graph<Int, Int>.start(plan, [(country, 0)])
+  for row in rows { _ = graph.pause(row) }
+  for row in rows {
+    _ = graph.set(tick, row)
+    work = graph.resume(row)
+    if answer_all(edit graph, work.start, row) != 2 { panic("each row should make two requests") }
+    _ = graph.pause(row)
+  }
+
+  began = Clock.monotonic()
+  for choice in 1..=10 { expect_no_work(graph.set(country, choice)) }
+  Clock.monotonic() - began
+}
+
 fn main() {
   expect_within(15s, shared_total(), "two groups that share a total of 20,000 prices")
   expect_linear(3_200, "random graphs whose values have thousands of needs", wide_graphs)
+  expect_within(1s, paused_rows(), "ten changes of country for 10,000 paused rows")
 }
