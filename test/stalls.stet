@@ -151,8 +151,48 @@ fn paused_rows() -> Duration {
   Clock.monotonic() - began
 }
 
+// Each group has the same values, and was paused at a different moment. Some of the inputs that the
+// values need are live. Then any inputs change, which is all that's timed.
+fn changes_while_paused(seed: Int, groups: Int, values: Int, changes: Int) -> Duration {
+  var rng = random.new(seed), plan = Plan<Int>()
+  inputs = numbers(4, first: -4)
+  for at, name in inputs {
+    if at < 2 { plan.live_input(name) } else { plan.input(name) }
+  }
+
+  for name in 0..values {
+    plan.derive(name, inputs.filter(input => input == inputs[0] or rng.below(2) == 0))
+  }
+
+  for group in 0..groups { plan.group(group, numbers(values)) }
+  var (graph, _) = Graph<Int, Int>.start(plan, inputs.map(name => (name, 0)))
+  for group in 0..groups { _ = graph.pause(group) }
+  for group in 0..groups {
+    _ = graph.set(inputs[rng.below(4)], group)
+    work = graph.resume(group)
+    _ = answer_all(edit graph, work.start, group)
+    _ = graph.pause(group)
+  }
+
+  began = Clock.monotonic()
+  for _ in 0..changes {
+    expect_no_work(graph.set(inputs[rng.below(4)], rng.below(100)))
+  }
+
+  Clock.monotonic() - began
+}
+
 fn main() {
   expect_within(15s, shared_total(), "two groups that share a total of 20,000 prices")
   expect_linear(3_200, "random graphs whose values have thousands of needs", wide_graphs)
   expect_within(1s, paused_rows(), "ten changes of country for 10,000 paused rows")
+  for seed in 0..3 {
+    expect_linear(1_280, "a few changes for many paused groups", size => {
+      changes_while_paused(seed, groups: size, values: 2, changes: 40)
+    })
+
+    expect_linear(6_400, "many changes for a large paused group", size => {
+      changes_while_paused(seed, groups: 1, values: size, changes: size)
+    })
+  }
 }
