@@ -99,7 +99,7 @@ internal fn Lane.set(
 
   is_ordinary = @hold(inputs)
   spec holding = self
-  if is_ordinary {
+  if is_ordinary and not @is_asleep() {
     @replace_setbacks([], edit news)
     spec emptied = self
     spec earlier = news
@@ -271,6 +271,9 @@ internal fn Lane.find_keeper(
   if job.state is :answered(fact) and @visible.find_showing(fact, first) is some(at) { return at }
   if @target.could_use(name, job.arguments) { first } else { none }
 }
+
+// Whether it's for one live group, which is paused. It then only notes each change of input.
+fn Lane.is_asleep(self) -> Bool { not @live.is_empty() and @visible.has_paused() }
 
 // Whether there are newer inputs to move on to. A paused group leaves them until it's resumed.
 fn Lane.is_behind(self) -> Bool { not @held.is_empty() and not @visible.has_paused() }

@@ -125,8 +125,8 @@ fn expect_no_work(work: Work<Int, Int>) {
 }
 
 // Each row was paused at a different tick. Only the changes of country are timed.
-fn paused_rows() -> Duration {
-  rows = numbers(10_000)
+fn paused_rows(count: Int) -> Duration {
+  rows = numbers(count)
   (country, tick, rate) = (-1, -2, -3)
   var plan = Plan<Int>()
   plan.input(country)
@@ -182,10 +182,12 @@ fn changes_while_paused(seed: Int, groups: Int, values: Int, changes: Int) -> Du
   Clock.monotonic() - began
 }
 
+// Scrolling through a long list is slow, so only slow/rows.sh asks for the full number of rows.
 fn main() {
+  rows = Env.args().first()?.to_int() else 3_000
   expect_within(15s, shared_total(), "two groups that share a total of 20,000 prices")
   expect_linear(3_200, "random graphs whose values have thousands of needs", wide_graphs)
-  expect_within(1s, paused_rows(), "ten changes of country for 10,000 paused rows")
+  expect_within(1s, paused_rows(rows), "ten changes of country for {rows} paused rows")
   for seed in 0..3 {
     expect_linear(1_280, "a few changes for many paused groups", size => {
       changes_while_paused(seed, groups: size, values: 2, changes: 40)
