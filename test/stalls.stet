@@ -182,6 +182,35 @@ fn changes_while_paused(seed: Int, groups: Int, values: Int, changes: Int) -> Du
   Clock.monotonic() - began
 }
 
+// One group, with a value for each of these live inputs. It shows the set for which they're all 0.
+fn loaded_group(inputs: [Int]) -> Graph<Int, Int> {
+  var plan = Plan<Int>()
+  for name in inputs {
+    plan.live_input(name)
+    plan.derive(inputs.size + name, [name])
+  }
+
+  plan.group(0, inputs.map(name => inputs.size + name))
+  var (graph, work) = Graph<Int, Int>.start(plan, inputs.map(name => (name, 0)))
+  _ = answer_all(edit graph, work.start, 0)
+  graph
+}
+
+fn inputs_put_back() -> Duration {
+  inputs = numbers(100_000)
+  began = Clock.monotonic()
+  var graph = loaded_group(inputs)
+  _ = graph.set_all(inputs.map(name => (name, 1)))
+  last = inputs.size - 1
+  for name in inputs[..last] { expect_no_work(graph.set(name, 0)) }
+  work = graph.set(inputs[last], 0)
+  if work.cancel.size != inputs.size or not work.start.is_empty() or not graph.view(0).is_current {
+    panic("the last call should cancel every request, and make the group current")
+  }
+
+  Clock.monotonic() - began
+}
+
 // Scrolling through a long list is slow, so only slow/rows.sh asks for the full number of rows.
 fn main() {
   rows = Env.args().first()?.to_int() else 3_000
@@ -197,4 +226,6 @@ fn main() {
       changes_while_paused(seed, groups: 1, values: size, changes: size)
     })
   }
+
+  expect_within(15s, inputs_put_back(), "100,000 live inputs that are put back one at a time")
 }
