@@ -211,6 +211,34 @@ fn inputs_put_back() -> Duration {
   Clock.monotonic() - began
 }
 
+// Each pass gives every input the same value, all at once or one at a time in some order. That may
+// be the value on show, the target's or neither.
+fn passes_over_inputs(size: Int) -> Duration {
+  var rng = random.new(0), inputs = numbers(size)
+  var graph = loaded_group(inputs), unanswered = List<Request<Int, Int>>()
+  began = Clock.monotonic()
+  for _ in 0..30 {
+    match rng.below(3) {
+      0 => inputs.sort()
+      1 => inputs.reverse()
+      else => rng.shuffle(edit inputs)
+    }
+
+    value = rng.below(3)
+    if rng.below(3) == 0 {
+      unanswered.append(graph.set_all(inputs.map(name => (name, value))).start)
+    } else {
+      for name in inputs { unanswered.append(graph.set(name, value).start) }
+    }
+
+    if rng.below(4) == 0 {
+      _ = answer_all(edit graph, replace(edit unanswered, []), value)
+    }
+  }
+
+  Clock.monotonic() - began
+}
+
 // Scrolling through a long list is slow, so only slow/rows.sh asks for the full number of rows.
 fn main() {
   rows = Env.args().first()?.to_int() else 3_000
@@ -228,4 +256,5 @@ fn main() {
   }
 
   expect_within(15s, inputs_put_back(), "100,000 live inputs that are put back one at a time")
+  expect_linear(9_600, "passes over thousands of live inputs", passes_over_inputs)
 }
