@@ -31,6 +31,8 @@ internal type Lane<Name: Key + Copy + Owned, Value: Equal + Owned, Failure: Copy
   unset: Set<Name>,
   // The newest value of each input for which the target has another.
   internal readonly held: Map<Name, Stamped<Value>>,
+  // The inputs whose newest values aren't on show. A lane with no live input doesn't keep this up.
+  unshown: Set<Name>,
   // The failures of the last target that had any, if it was left only for newer live inputs.
   internal readonly setbacks: List<(Name, Failure)>,
 }
@@ -51,6 +53,7 @@ internal type Lane<Name: Key + Copy + Owned, Value: Equal + Owned, Failure: Copy
   claim every name, value in @held {
     @target.is_input(name) and not @target.has_value(name, value)
   }
+  claim @live.is_empty() or lists_unshown(@unshown, @target, @held, @visible)
 
 // Starts with no input set.
 internal fn Lane.new(
@@ -74,6 +77,7 @@ internal fn Lane.new(
     if node.is_input { unset.add(name) }
   }
 
+  unshown = if plan.live.is_empty() { Set<Name>() } else { unset }
   Lane {
     number,
     target,
@@ -81,6 +85,7 @@ internal fn Lane.new(
     live: plan.live,
     unset,
     held: Map(),
+    unshown,
     setbacks: [],
   }
 }
@@ -115,7 +120,8 @@ internal fn Lane.set(
 fn Lane.hold(edit self, inputs: Map<Name, Stamped<Value>>) -> Bool {
   proved require every name, _ in inputs { @target.is_input(name) }
   proved require every name, _ in @held { @live.has(name) }
-  claim identical(self, Lane { ..old self, held: @held }) and @takes(old self, inputs)
+  claim identical(self, Lane { ..old self, held: @held, unshown: @unshown })
+    and @takes(old self, inputs)
   claim result == @holds_ordinary()
 
   var is_ordinary = false
@@ -139,6 +145,9 @@ fn Lane.hold(edit self, inputs: Map<Name, Stamped<Value>>) -> Bool {
       @held[name] = value
       if not @live.has(name) { is_ordinary = true }
     }
+
+    if @live.is_empty() { continue }
+    if @visible.shows_value(name, value) { @unshown.swap_remove(name) } else { @unshown.add(name) }
   }
 
   is_ordinary
@@ -250,6 +259,7 @@ fn Lane.wake(edit self, group: Name, edit news: News<Name, Value>) -> List<Name>
 
   @visible.resume(group, @target.facts, edit news.doubts)
   @target.wake(woken)
+  if not @live.is_empty() { update_unshown(edit @unshown, @held, @visible) }
   news.redraw.push(group)
   proof @visible.needs_more(old @visible, group)
   woken
@@ -286,19 +296,22 @@ fn Lane.is_waiting(self) -> Bool {
   @unset.is_empty() and @target.failures.is_empty() and not @visible.is_complete()
 }
 
-// Whether the inputs have come back to those on show. The first test is the quick one.
+// Whether the inputs have come back to those on show.
 fn Lane.shows_newest(self) -> Bool {
-  claim result == @is_shown_by(@visible)
+  claim @live.is_empty() or result == @is_shown_by(@visible)
 
-  @visible.groups.all((_, group) => {
-    group.shown is some(shown)
-      and @held.all((name, value) => shown.has_value(name, value))
-      and @target.nodes.all((name, node) => {
-        not node.is_input
-          or @held.has(name)
-          or (@target.facts.get(name) is some(fact) and shown.has_value(name, fact.value))
-      })
-  })
+  @visible.groups.all((_, group) => group.shown is not none and @unshown.is_empty())
+}
+
+// Once a group shows its target, the only inputs that it doesn't show are those that are held.
+fn update_unshown<Name: Key + Copy + Owned, Value: Equal + Owned>(
+  edit unshown: Set<Name>,
+  held: Map<Name, Stamped<Value>>,
+  visible: Visible<Name, Value>,
+) {
+  if not visible.shows_target() { return }
+  unshown.clear()
+  for name, _ in held { unshown.add(name) }
 }
 
 // Leaves the target for one that differs only in its live inputs.
@@ -336,6 +349,7 @@ fn Lane.take_newest(edit self, ledger: Ledger<Name, Value, Failure>, edit news: 
   @held.clear()
   prove every name, fact in changed.facts { changed.is_input(name) or ledger.holds(fact) }
   advance(@number, edit @target, edit @visible, changes, ledger, edit news, proof_only(before))
+  if not @live.is_empty() { update_unshown(edit @unshown, @held, @visible) }
   proof @stays_backed(old self, ledger)
   prove @reports(old self, ledger, news)
   spec advanced = self
@@ -359,6 +373,7 @@ fn Lane.keep_target(
 
   spec before = @target
   advance(@number, edit @target, edit @visible, changes, ledger, edit news, proof_only(before))
+  if not @live.is_empty() { update_unshown(edit @unshown, @held, @visible) }
   proof @stays_backed(old self, ledger)
   prove @reports(old self, ledger, news)
   spec advanced = self

@@ -4,12 +4,38 @@ part of lane
 
 // The value that this input was last given.
 internal spec fn Lane.newest(self, name: Name) -> Stamped<Value>? {
-  if @held.has(name) {
-    @held[name]
-  } else if @target.facts.has(name) {
-    @target.facts[name].value
+  newest_of(@target, @held, name)
+}
+
+spec fn newest_of<Name: Key + Copy + Owned, Value: Equal + Owned, Failure: Copy + Owned>(
+  target: Target<Name, Value, Failure>,
+  held: Map<Name, Stamped<Value>>,
+  name: Name,
+) -> Stamped<Value>? {
+  if held.has(name) {
+    held[name]
+  } else if target.facts.has(name) {
+    target.facts[name].value
   } else {
     none
+  }
+}
+
+spec fn lists_unshown<Name: Key + Copy + Owned, Value: Equal + Owned, Failure: Copy + Owned>(
+  unshown: Set<Name>,
+  target: Target<Name, Value, Failure>,
+  held: Map<Name, Stamped<Value>>,
+  visible: Visible<Name, Value>,
+) -> Bool {
+  opaque
+
+  every _, group in visible.groups {
+    every name: Name {
+      is_shown = group.shown is some(shown)
+        and newest_of(target, held, name) is some(value)
+        and shown.has_value(name, value)
+      unshown.has(name) == (target.is_input(name) and not is_shown)
+    }
   }
 }
 

@@ -101,6 +101,14 @@ internal fn Visible.is_complete(self) -> Bool { @groups.all((_, group) => group.
 
 internal fn Visible.has_paused(self) -> Bool { not @paused.is_empty() }
 
+// Whether every group shows the target's values, as it does once they're known unless it's paused.
+internal fn Visible.shows_target(self) -> Bool { not @has_paused() and @is_complete() }
+
+// Whether every group shows this value.
+internal fn Visible.shows_value(self, name: Name, value: Stamped<Value>) -> Bool {
+  @groups.all((_, group) => group.shown is some(shown) and shown.has_value(name, value))
+}
+
 // Whether a group that isn't paused covers this value.
 internal fn Visible.is_needed(self, name: Name) -> Bool {
   proved require @covered_by.has(name)

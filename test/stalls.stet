@@ -211,32 +211,33 @@ fn inputs_put_back() -> Duration {
   Clock.monotonic() - began
 }
 
-// Each pass gives every input the same value, all at once or one at a time in some order. That may
-// be the value on show, the target's or neither.
-fn passes_over_inputs(size: Int) -> Duration {
-  var rng = random.new(0), inputs = numbers(size)
-  var graph = loaded_group(inputs), unanswered = List<Request<Int, Int>>()
+fn set_each(take graph: Graph<Int, Int>, inputs: [Int], value: Int) -> Duration {
   began = Clock.monotonic()
-  for _ in 0..30 {
-    match rng.below(3) {
-      0 => inputs.sort()
-      1 => inputs.reverse()
-      else => rng.shuffle(edit inputs)
-    }
+  for name in inputs { _ = graph.set(name, value) }
+  Clock.monotonic() - began
+}
 
-    value = rng.below(3)
-    if rng.below(3) == 0 {
-      unanswered.append(graph.set_all(inputs.map(name => (name, value))).start)
-    } else {
-      for name in inputs { unanswered.append(graph.set(name, value).start) }
-    }
-
-    if rng.below(4) == 0 {
-      _ = answer_all(edit graph, replace(edit unanswered, []), value)
+// A group shows 0 for each input, and waits for a target in which some of them are 1. Setting them
+// all to either should take no longer than a new value does, in whatever order.
+fn check_passes_over_inputs() {
+  inputs = numbers(40_000)
+  var rng = random.new(0), shuffled = copy inputs
+  rng.shuffle(edit shuffled)
+  orders = [inputs, inputs.reversed(), shuffled]
+  for changed in [inputs[..], inputs[..inputs.size / 2], shuffled[..inputs.size / 2]] {
+    var graph = loaded_group(inputs)
+    _ = graph.set_all(changed.map(name => (name, 1)))
+    for order in orders {
+      limit = set_each(copy graph, order, 2) * 5 + 1s
+      for value in 0..=1 {
+        expect_within(
+          limit,
+          set_each(copy graph, order, value),
+          "setting each live input to {value}",
+        )
+      }
     }
   }
-
-  Clock.monotonic() - began
 }
 
 // Scrolling through a long list is slow, so only slow/rows.sh asks for the full number of rows.
@@ -256,5 +257,5 @@ fn main() {
   }
 
   expect_within(15s, inputs_put_back(), "100,000 live inputs that are put back one at a time")
-  expect_linear(9_600, "passes over thousands of live inputs", passes_over_inputs)
+  check_passes_over_inputs()
 }
