@@ -17,6 +17,8 @@ pub type Name =
   | panel
   | atlas
   | paper
+  | left
+  | right
 
 // The graph, every request that it has made, and what the last call redrew.
 pub data Feed { graph: Graph<Name, Text>, requests: List<Request<Name, Text>>, redrawn: List<Name> }
