@@ -1,7 +1,8 @@
 // Runs random graphs beside a slow model, which works everything out again after each step. Names
-// are positions, and there are only three values, so that different inputs often agree.
+// are positions, and most runs have only three values, so that different inputs often agree.
 import derived { Graph, Plan, Request, Work }
 import random
+import sim
 
 // Each value's needs, or none for an input, each group's members, and the inputs that are live.
 type Shape { needs: List<List<Int>?>, groups: List<List<Int>>, live: List<Int> = [] }
@@ -15,6 +16,8 @@ type Model {
   inputs: List<Int?>,
   wanted: Map<Question, Outcome>,
   groups: List<Group>,
+  // The questions that have had an answer or a failure, in the order that those came.
+  arrivals: List<Question> = [],
 }
 
 type Group {
@@ -132,10 +135,39 @@ fn Model.settled(self, take before: Group) -> Group {
   group
 }
 
+fn Model.record(edit self, question: Question, outcome: Outcome) {
+  @wanted[question] = outcome
+  @arrivals.retain(earlier => earlier != question)
+  @arrivals.push(question)
+}
+
+// The answers and failures that no group shows, and for which each target that could use them lacks
+// an argument, in the order that they came.
+fn Model.spares(self) -> List<Question> {
+  on_show = @answers_on_show()
+  @arrivals.filter(question => {
+    @wanted.get(question) is some(:answered(_) | :failed(_))
+      and not on_show.has(question)
+      and @groups.all(group => {
+        not @could_use(group, question) or @shape.question(question.name, group.values) is none
+      })
+  })
+}
+
+// A graph with few groups does this at once.
+fn Model.let_go_of_earlier_spares(edit self) {
+  var counts = Map<Int, Int>()
+  for question in reverse @spares() {
+    counts.increment(question.name)
+    if counts[question.name] > 32 { @wanted.swap_remove(question) }
+  }
+}
+
 fn Model.settle(edit self) {
   for question, value in @answers_on_show() { @wanted[question] = :answered(value) }
   @groups = @groups.map(group => @settled(group))
   @wanted = @wanted.filter((question, _) => @groups.any(group => @could_use(group, question)))
+  if @wanted.size > 32 { @let_go_of_earlier_spares() }
   for group in @groups {
     if group.is_paused { continue }
     for name in group.covers {
@@ -251,14 +283,14 @@ fn Run.end(edit self, request: Request<Int, Int>) -> Bool {
   @running.get(question)?.id == request.id and @running.swap_remove(question) is not none
 }
 
-// The first answer to any question is taken. Settling drops it again if it can't be needed, or if
-// there's one on show.
+// The first answer to any question is taken. Settling drops it again if it can't be needed.
 fn Run.reply(edit self, request: Request<Int, Int>, value: Int) {
   question = @model.shape.question_in(request)
   _ = @end(request)
   @replies.add((question, value))
-  if @model.wanted.get(question) is not some(:answered(_)) {
-    @model.wanted[question] = :answered(value)
+  is_answered = @model.wanted.get(question) is some(:answered(_))
+  if not is_answered and not @model.answers_on_show().has(question) {
+    @model.record(question, :answered(value))
   }
 
   @check(@graph.reply(request, value))
@@ -266,7 +298,7 @@ fn Run.reply(edit self, request: Request<Int, Int>, value: Int) {
 
 fn Run.reply_failed(edit self, request: Request<Int, Int>, why: Int) {
   if @end(request) {
-    @model.wanted[@model.shape.question_in(request)] = :failed(why)
+    @model.record(@model.shape.question_in(request), :failed(why))
   }
 
   @check(@graph.reply_failed(request, why))
@@ -463,6 +495,78 @@ test "paused groups that share values with others agree with the model" (seed: u
   }
 
   run_at_random(edit rng, shape, steps: 200, has_pauses: true)
+}
+
+// The groups share values that need derived ones, and there are enough different answers for those
+// to have more than 32 spares. One group or another nearly always lacks an argument.
+test "groups whose values have many spares agree with the model" (seed: u32) {
+  set_time_limit(120s)
+  var rng = random.new(seed)
+  shape = Shape {
+    needs: [none, none, [0], [2], [3], [1]],
+    groups: [[3], [3], [4], [4], [3, 5], [4, 5]],
+    live: [0],
+  }
+
+  var run = Run(shape, [(0, 0), (1, 0)])
+  for tick in 1..=400 {
+    run.set([(0, tick)])
+    (group, value) = (rng.below(shape.groups.size), rng.below(60))
+    match rng.below(30) {
+      0 => run.pause(group)
+      1..=4 => run.resume(group)
+      5 => run.retry(group)
+      6 => run.set([(1, value)])
+      7 | 8 => if rng.choice(run.running.values()) is some(request) { run.reply_failed(request, 0) }
+      9..=11 => if rng.choice(run.requests) is some(request) { run.reply(request, value) }
+      else => {}
+    }
+
+    if rng.choice(run.running.values()) is some(request) { run.reply(request, rng.below(60)) }
+  }
+}
+
+// Leaves out the values themselves, which a copy shares.
+fn size_of(graph: Graph<Int, Int, Int>) -> Int {
+  var copies = List<Graph<Int, Int, Int>>()
+  sim.bytes_allocated(() => copies.push(graph))
+}
+
+// No value is ever repeated. An input may never be set, and the first few requests may hang.
+test "a graph stops growing, however long it runs" (seed: u32) {
+  set_time_limit(120s)
+  var rng = random.new(seed)
+  var shape = random_shape(edit rng, 6)
+  shape.groups.push(shape.groups[0])
+  shape = with_live_inputs(edit rng, shape)
+  inputs = shape.inputs().filter(name => name == 0 or rng.below(4) > 0)
+  var (graph, work) = Graph<Int, Int, Int>.start(shape.plan(), inputs.map(name => (name, 0)))
+  last_to_hang = rng.below(3)
+
+  // This leaves room for a few dozen answers for each value.
+  limit = size_of(graph) + shape.needs.size * 10_000
+  var unanswered = List<Request<Int, Int>>()
+  for step in 1..=10_000 {
+    unanswered.extend(work.start.filter(request => request.id > last_to_hang))
+    group = rng.below(shape.groups.size)
+    work = if rng.below(1 + unanswered.size) > 0 {
+      request = unanswered.swap_remove(rng.below(unanswered.size))
+      if rng.below(10) == 0 {
+        graph.reply_failed(request, step)
+      } else {
+        graph.reply(request, step)
+      }
+    } else {
+      match rng.below(20) {
+        0 if group > 0 => graph.pause(group)
+        1..=3 => graph.resume(group)
+        4 => graph.retry(group)
+        else => graph.set(if rng.below(1_000) == 0 { try rng.choice(inputs) } else { 0 }, step)
+      }
+    }
+
+    if step % 1_000 == 0 { expect size_of(graph) < limit }
+  }
 }
 
 // Each round answers only the requests that were running when it began, with a new tick before each
