@@ -593,7 +593,7 @@ fn finish<Name: Key + Copy + Owned, Value: Equal + Owned, Failure: Copy + Owned>
   var cancel = canceled, redraw = replace(edit news.redraw, [])
   redraw.dedup()
   proof lanes.tell_enough(lanes_before, ledger, old news, redraw)
-  ledger.sweep_all(news.doubts, lanes, edit cancel)
+  crowded = ledger.sweep_all(news.doubts, lanes, edit cancel)
   spec swept = ledger
   start = ledger.ask_all(news.asked, lanes)
   proof ledger.tells_it_all(before, old ledger, swept, lanes, old canceled, start, cancel, ended)
@@ -602,6 +602,7 @@ fn finish<Name: Key + Copy + Owned, Value: Equal + Owned, Failure: Copy + Owned>
     asks_with_each_argument(lanes, request)
   }
 
+  ledger.trim_all(crowded, lanes)
   news.doubts.clear()
   news.asked.clear()
   Work { cancel, start, redraw }

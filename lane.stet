@@ -266,20 +266,23 @@ fn Lane.wake(edit self, group: Name, edit news: News<Name, Value>) -> List<Name>
 }
 
 // Returns none if no group here shows the job's answer, and the target couldn't use it. Otherwise
-// it returns where the next search of the groups should start.
+// it returns where the next search of the groups should start, and whether one shows it.
 internal fn Lane.find_keeper(
   self,
   name: Name,
   job: Job<Name, Value, Failure>,
   first: Size,
-) -> Size? {
+) -> (Size, Bool)? {
   claim if result is none { not @keeps(name, job) }
   claim if result is not none and job.state is not :answered(_) {
     @target.may_use(name, job.arguments)
   }
 
-  if job.state is :answered(fact) and @visible.find_showing(fact, first) is some(at) { return at }
-  if @target.could_use(name, job.arguments) { first } else { none }
+  if job.state is :answered(fact) and @visible.find_showing(fact, first) is some(at) {
+    return (at, true)
+  }
+
+  if @target.could_use(name, job.arguments) { (first, false) } else { none }
 }
 
 // Whether it's for one live group, which is paused. It then only notes each change of input.
@@ -429,6 +432,8 @@ fn advance<Name: Key + Copy + Owned, Value: Equal + Owned, Failure: Copy + Owned
   }
 
   var changes = begun
+  news.add_spared(changes.forgotten, ledger)
+  news.add_spared(changes.failed_or_retried, ledger)
   target.advance(ledger, edit changes)
   prove changes.leads(before.facts, target.facts)
   prove every name in changes.learned { target.facts.has(name) }
@@ -488,6 +493,21 @@ fn News.add_idle(edit self, names: [Name]) {
   claim every name in names { @doubts_all(name) }
 
   for name in names { @doubts.push(Doubt { name, reason: :idle }) }
+}
+
+// Notes that each of these values may have another spare, if it could then have too many.
+internal fn News.add_spared<Name: Key + Copy + Owned, Value: Equal + Owned, Failure: Copy + Owned>(
+  edit self,
+  names: [Name],
+  ledger: Ledger<Name, Value, Failure>,
+) {
+  claim identical(self, News { ..old self, doubts: @doubts }) and goes_on_from(@doubts, old @doubts)
+
+  for name in names {
+    invariant goes_on_from(@doubts, old @doubts)
+
+    if ledger.is_crowded(name) { @doubts.push(Doubt { name, reason: :spared }) }
+  }
 }
 
 fn News.add_redraws(edit self, take groups: List<Name>) {

@@ -21,7 +21,15 @@ const only_shared: List<Size> = [0]
 
 // Where a job was last found to be needed. The next search starts there, since otherwise each of
 // many groups that move on in turn would search all those that had moved before it.
-internal data Keeper { lane: Size = 0, group: Size = 0 }
+internal data Keeper { lane: Size = 0, group: Size = 0, is_showing: Bool = false }
+
+// Those of one value's answers and failures that aren't spare.
+internal data InUse<Name: Key + Copy + Owned, Value: Equal + Owned> {
+  // The stamps of the answers that groups show or targets know.
+  answers: Set<Int> = Set(),
+  // The arguments of the failures that targets have met.
+  failures: List<Arguments<Name, Value>> = [],
+}
 
 // Starts with no input set.
 internal fn Lanes.new(
@@ -215,6 +223,7 @@ internal fn Lanes.hear(
   claim @tells(old self, ledger, news)
   claim every at, lane in @all { lane.follows_replies((old @all)[at], ledger) }
 
+  news.add_spared([request.name], ledger)
   numbers = numbers_for(@by_value, request.name)
   for done, number in numbers {
     invariant have_same_shapes(@all, old @all) and news.is_for(@all)
@@ -416,8 +425,8 @@ internal fn Lanes.find_keeper(
     }
 
     lane = if first + step < numbers.size { first + step } else { first + step - numbers.size }
-    if @all[numbers[lane]].find_keeper(name, job, last.group) is some(group) {
-      return Keeper { lane, group }
+    if @all[numbers[lane]].find_keeper(name, job, last.group) is some((group, is_showing)) {
+      return Keeper { lane, group, is_showing }
     }
   }
 
@@ -426,4 +435,21 @@ internal fn Lanes.find_keeper(
   }
 
   none
+}
+
+// How many groups have this value. Each lane but the shared one has a single group.
+internal fn Lanes.count_groups(self, name: Name) -> Int {
+  @all[0].visible.count_covering(name) + numbers_for(@by_value, name).size - 1
+}
+
+internal fn Lanes.in_use(self, name: Name) -> InUse<Name, Value> {
+  var in_use = InUse<Name, Value> {}
+  for number in numbers_for(@by_value, name) {
+    lane = @all[number]
+    lane.visible.add_stamps(name, edit in_use.answers)
+    if lane.target.facts.get(name) is some(fact) { in_use.answers.add(fact.value.stamp) }
+    if lane.target.failures.has(name) { in_use.failures.push_unique(lane.target.questions[name]) }
+  }
+
+  in_use
 }

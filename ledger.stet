@@ -1,15 +1,23 @@
 // Keeps each question that has been asked, and what has come of it, for as long as a target could
 // use it or a group shows its answer. A question is a name with some arguments.
+//
+// A target that lacks an argument could use any number of answers, so there's a limit on spares.
+// Those are the answers and failures that no group shows, and whose arguments no target knows.
 
 part ledger_terms
 
 import ./facts { Arguments, Fact, Request, Stamped }
-import ./lanes { Keeper, Lanes }
+import ./lanes { Keeper, Lanes, InUse }
 import ./target { Target }
+
+// How many of its spares each value keeps.
+const spares_kept = 32
 
 internal data Job<Name: Key + Copy + Owned, Value: Equal + Owned, Failure: Copy + Owned> {
   arguments: Arguments<Name, Value>,
   state: JobState<Name, Value, Failure>,
+  // The stamp of its answer or failure, which is greater for one that came later.
+  stamp: Int = 0,
 }
 
 internal type JobState<Name: Key + Copy + Owned, Value: Equal + Owned, Failure: Owned> =
@@ -30,6 +38,8 @@ internal type Reason<Name: Key + Copy + Owned, Value: Equal + Owned> =
   | replaced(Int)
   // A target has stopped needing the value, since its groups are paused.
   | idle
+  // It may have another spare, since a reply has come or a target has forgotten one.
+  | spared
 
 type Entry<Name: Key + Copy + Owned, Value: Equal + Owned, Failure: Copy + Owned> {
   job: Job<Name, Value, Failure>,
@@ -42,9 +52,11 @@ internal type Ledger<Name: Key + Copy + Owned, Value: Equal + Owned, Failure: Co
   // Values can't be hashed, so the questions for one name are searched in turn.
   entries: Map<Name, List<Entry<Name, Value, Failure>>>,
   internal readonly next_id: Int,
-  // The stamp for the next answer. A request's id wouldn't do, since it may be answered twice.
+  // The stamp for the next reply. A request's id wouldn't do, since it may be answered twice.
   next_stamp: Int,
   next_sweep: Int,
+  // For a value that's waiting to be trimmed, how many jobs have been searched meanwhile.
+  searched: Map<Name, Size>,
 }
   // No question is there twice.
   claim every _, entries in @entries { are_distinct(entries) }
@@ -55,7 +67,7 @@ internal type Ledger<Name: Key + Copy + Owned, Value: Equal + Owned, Failure: Co
 internal fn Ledger.new() -> Ledger<Name, Value, Failure> {
   claim result.is_new()
 
-  Ledger { entries: Map(), next_id: 1, next_stamp: 1, next_sweep: 1 }
+  Ledger { entries: Map(), next_id: 1, next_stamp: 1, next_sweep: 1, searched: Map() }
 }
 
 internal fn Ledger.find(
@@ -168,7 +180,8 @@ internal fn Ledger.answer(
       canceled.push(Request.new(id, request.name, job.arguments))
     }
 
-    job.state = :answered(Fact.of_reply(request, value, take_id(edit @next_stamp)))
+    job.stamp = take_id(edit @next_stamp)
+    job.state = :answered(Fact.of_reply(request, value, job.stamp))
     proof replacing_puts(before, entries, at)
     prove every arguments: Arguments<Name, Value> {
       (entries[at].job.arguments == arguments) == (request.arguments == arguments)
@@ -183,8 +196,9 @@ internal fn Ledger.answer(
 
   edit entries = @entries.get_or_insert(request.name, [])
   spec before = entries
-  fact = Fact.of_reply(request, value, take_id(edit @next_stamp))
-  entries.push(Entry { job: Job { arguments: request.arguments, state: :answered(fact) } })
+  stamp = take_id(edit @next_stamp)
+  fact = Fact.of_reply(request, value, stamp)
+  entries.push(Entry { job: Job { arguments: request.arguments, state: :answered(fact), stamp } })
   proof pushing_puts(before, entries)
   true
 }
@@ -219,6 +233,7 @@ internal fn Ledger.record_failure(
   at = position_of(entries, request.arguments) else return false
   if not entries[at].job.runs(request) { return false }
   spec before = entries
+  entries[at].job.stamp = take_id(edit @next_stamp)
   entries[at].job.state = :failed(failure)
   proof replacing_puts(before, entries, at)
   prove every arguments: Arguments<Name, Value> {
@@ -293,20 +308,21 @@ fn Ledger.forget_failures(edit self, name: Name, target: Target<Name, Value, Fai
 
 // Drops each job that's in doubt and that nothing keeps, and cancels its request if that's running.
 // A job may be doubted for each of its arguments, and finding its keeper may compare them all, so
-// that's only done once.
+// that's only done once. Returns those of the values that are still crowded.
 internal fn Ledger.sweep_all(
   edit self,
   doubts: [Doubt<Name, Value>],
   lanes: Lanes<Name, Value, Failure>,
   edit canceled: List<Request<Name, Value>>,
-) {
+) -> Set<Name> {
   proved require @is_wanted(lanes, doubts)
   claim @only_drops(old self, lanes, canceled, old canceled) and @is_wanted(lanes, [])
   claim if doubts.is_empty() {
-    identical(self, old self) and identical(canceled, old canceled)
+    identical(self, old self) and identical(canceled, old canceled) and result.is_empty()
   }
 
-  if doubts.is_empty() { return }
+  var crowded = Set<Name>()
+  if doubts.is_empty() { return crowded }
   number = take_id(edit @next_sweep)
   for at, doubt in doubts {
     invariant every name: Name {
@@ -321,18 +337,21 @@ internal fn Ledger.sweep_all(
 
     spec before = self
     spec earlier = canceled
-    @sweep(number, doubt, lanes, edit canceled)
+    if @sweep(number, doubt, lanes, edit canceled) > spares_kept { crowded.add(doubt.name) }
     proof @drops_more(before, old self, lanes, old canceled, earlier, canceled)
   }
+
+  crowded
 }
 
+// Returns how many jobs the value has left.
 fn Ledger.sweep(
   edit self,
   number: Int,
   doubt: Doubt<Name, Value>,
   lanes: Lanes<Name, Value, Failure>,
   edit canceled: List<Request<Name, Value>>,
-) {
+) -> Size {
   claim @only_drops(old self, lanes, canceled, old canceled)
   claim every arguments: Arguments<Name, Value> {
     if @job(doubt.name, arguments) is some(job)
@@ -342,7 +361,7 @@ fn Ledger.sweep(
     }
   }
 
-  edit entries = @entries.get(doubt.name) else return
+  edit entries = @entries.get(doubt.name) else return 0
   spec before = entries
   for at in reverse 0..entries.size {
     invariant every i in at..entries.size {
@@ -369,7 +388,7 @@ fn Ledger.sweep(
     }
 
     job = entries[at].job
-    if entries[at].sweep == number or not job.is_doubted(doubt.reason) { continue }
+    if entries[at].sweep == number or not entries[at].is_doubted(doubt.reason) { continue }
     if lanes.find_keeper(doubt.name, job, entries[at].keeper) is some(keeper) {
       spec unmarked = entries
       entries[at].keeper = keeper
@@ -393,6 +412,52 @@ fn Ledger.sweep(
       prove doubt.is_against(job.arguments)
       lanes.goes_by_equality(doubt.name, job.arguments, arguments)
     }
+  }
+
+  entries.size
+}
+
+// Whether the value has so many jobs that some may be spares that it shouldn't keep.
+internal fn Ledger.is_crowded(self, name: Name) -> Bool {
+  @entries.get(name) is some(entries) and entries.size > spares_kept
+}
+
+// Lets go of these values' earlier spares, now or within a few more calls.
+internal fn Ledger.trim_all(edit self, crowded: Set<Name>, lanes: Lanes<Name, Value, Failure>) {
+  for name in crowded {
+    if @is_due_for_trim(name, lanes.count_groups(name)) { @trim(name, lanes) }
+  }
+}
+
+// Trimming visits each group that has the value, and a visit takes as long as searching about four
+// jobs. So that it isn't done each time that one of many groups moves, it waits until calls have
+// spent that long searching. With up to eight groups, that's at once.
+fn Ledger.is_due_for_trim(edit self, name: Name, groups: Int) -> Bool {
+  entries = @entries.get(name) else return false
+  unshown =
+    entries.count(entry => not entry.keeper.is_showing and entry.job.state is not :running(_))
+  if unshown <= spares_kept { return false }
+  searched = (@searched.swap_remove(name) else 0) + unshown
+  if searched / 4 >= groups { return true }
+  @searched[name] = searched
+  false
+}
+
+fn Ledger.trim(edit self, name: Name, lanes: Lanes<Name, Value, Failure>) {
+  in_use = lanes.in_use(name)
+  edit entries = @entries.get(name) else return
+  stamps =
+    entries.filter(entry => entry.job.is_spare(in_use)).map(entry => entry.job.stamp).sorted()
+  if stamps.size <= spares_kept { return }
+  first_kept = stamps[stamps.size - spares_kept]
+  entries.retain(entry => entry.job.stamp >= first_kept or not entry.job.is_spare(in_use))
+}
+
+fn Job.is_spare(self, in_use: InUse<Name, Value>) -> Bool {
+  match @state {
+    :running(_) => false
+    :answered(fact) => not in_use.answers.has(fact.value.stamp)
+    :failed(_) => not in_use.failures.has(@arguments)
   }
 }
 
@@ -421,10 +486,14 @@ fn remove<Name: Key + Copy + Owned, Value: Equal + Owned, Failure: Copy + Owned>
   proof finds_each(entries)
 }
 
-fn Job.is_doubted(self, reason: Reason<Name, Value>) -> Bool {
+// An answer that's on show is safe until it's replaced.
+fn Entry.is_doubted(self, reason: Reason<Name, Value>) -> Bool {
+  is_shown = @keeper.is_showing and @job.state is :answered(_)
   match reason {
-    :learned(need, value) => @arguments.get(need) is some(ours) and ours != value
-    :replaced(stamp) => @state is :answered(fact) and fact.value.stamp == stamp
-    :idle => true
+    :learned(need, value) =>
+      not is_shown and @job.arguments.get(need) is some(ours) and ours != value
+    :replaced(stamp) => @job.state is :answered(fact) and fact.value.stamp == stamp
+    :idle => not is_shown
+    :spared => false
   }
 }

@@ -183,6 +183,16 @@ internal fn Visible.find_showing(self, fact: Fact<Name, Value>, first: Size) -> 
   })
 }
 
+internal fn Visible.count_covering(self, name: Name) -> Size { @covered_by.get(name)?.size else 0 }
+
+// Adds the stamp of each answer that a group shows for this value.
+internal fn Visible.add_stamps(self, name: Name, edit stamps: Set<Int>) {
+  covering = @covered_by.get(name) else return
+  for group in covering {
+    if @groups[group].shown is some(shown) { stamps.add(shown.facts[name].value.stamp) }
+  }
+}
+
 // Searches all of the items, starting at the position `first` and then going round.
 fn find_from<T>(items: [T], first: Size, is_wanted: fn(T) -> Bool) -> Size? {
   for at in first..items.size {
