@@ -561,7 +561,7 @@ fn stamped<Name: Key + Copy + Owned, Value: Equal + Owned>(
   given
 }
 
-// Ends a call. It cancels what's no longer needed, and starts what now is.
+// Ends a call. It cancels what's no longer needed, starts what now is, and lets go of old spares.
 fn finish<Name: Key + Copy + Owned, Value: Equal + Owned, Failure: Copy + Owned>(
   edit ledger: Ledger<Name, Value, Failure>,
   lanes: Lanes<Name, Value, Failure>,
@@ -576,7 +576,7 @@ fn finish<Name: Key + Copy + Owned, Value: Equal + Owned, Failure: Copy + Owned>
   claim news.is_empty() and lanes.is_served(ledger, []) and ledger.is_wanted(lanes, [])
   claim lanes.follows(lanes_before, result.redraw)
   claim ledger.follows(before, lanes, result.start, result.cancel, ended)
-  claim ledger.keeps_jobs(old ledger, lanes)
+  claim ledger.keeps_jobs_but_early_spares(old ledger, lanes)
   claim every request in result.start { has_each_argument(lanes, request) }
   claim every request in result.start { not (old ledger).has(request.name, request.arguments) }
   claim if (old news).asked.is_empty() { result.start.is_empty() }
@@ -602,7 +602,19 @@ fn finish<Name: Key + Copy + Owned, Value: Equal + Owned, Failure: Copy + Owned>
     asks_with_each_argument(lanes, request)
   }
 
+  spec asked = ledger
   ledger.trim_all(crowded, lanes)
+  proof lanes.outlast_trim(asked, ledger)
+  proof ledger.follows_after_trim(
+    before,
+    old ledger,
+    asked,
+    lanes,
+    old canceled,
+    start,
+    cancel,
+    ended,
+  )
   news.doubts.clear()
   news.asked.clear()
   Work { cancel, start, redraw }

@@ -6,7 +6,7 @@
 
 part lane_terms
 
-import ./facts { Fact, Request, Stamped, agrees, is_for_needs, is_part_of }
+import ./facts { Arguments, Fact, Request, Stamped, agrees, is_for_needs, is_part_of }
 import ./ledger { Doubt, Job, Ledger, goes_on_from }
 import ./parts { Part, are_among, has_one_key }
 import ./plan { Plan, is_closed, is_in_order }
@@ -61,6 +61,10 @@ internal fn Lane.new(
   plan: Part<Name>,
   edit news: News<Name, Value>,
 ) -> Lane<Name, Value, Failure> {
+  proved require plan.live.is_empty() or every _, covers in plan.groups {
+    every name, _ in plan.nodes { covers.has(name) }
+  }
+
   claim result.number == number and result.is_made_from(plan) and result.is_new(news.asked)
   claim news.adds_to(old news, number)
 
@@ -112,17 +116,21 @@ internal fn Lane.set(
     proof @steps_past_setbacks(emptied, holding, ledger, news, earlier, old news)
     proof @takes_inputs(holding, old self, ledger, news)
   } else if @is_behind() and (not @is_waiting() or @shows_newest()) {
+    prove @live.has(@held.key_at(0))
     @move_on(ledger, edit news)
+    proof @takes_inputs(holding, old self, ledger, news)
+  } else {
+    proof @holds_inputs(old self, ledger, news)
   }
 }
 
 // Notes the newest inputs, and returns whether an ordinary one has changed.
 fn Lane.hold(edit self, inputs: Map<Name, Stamped<Value>>) -> Bool {
   proved require every name, _ in inputs { @target.is_input(name) }
-  proved require every name, _ in @held { @live.has(name) }
+  proved require every name, _ in @held { @live.has(name) or @is_asleep() }
   claim identical(self, Lane { ..old self, held: @held, unshown: @unshown })
     and @takes(old self, inputs)
-  claim result == @holds_ordinary()
+  claim @is_asleep() or result == @holds_ordinary()
 
   var is_ordinary = false
   for name, value in inputs {
@@ -137,7 +145,15 @@ fn Lane.hold(edit self, inputs: Map<Name, Stamped<Value>>) -> Bool {
       }
     }
 
-    invariant is_ordinary == any each, _ in @held { not @live.has(each) }
+    invariant (old self).is_asleep() or is_ordinary == any each, _ in @held { not @live.has(each) }
+    invariant @live.is_empty() or every each: Name {
+      @unshown.has(each)
+        == if inputs.has(each) and not _rest.has(each) {
+          not @visible.shows_value(each, inputs[each])
+        } else {
+          (old @unshown).has(each)
+        }
+    }
 
     if @target.has_value(name, value) {
       @held.swap_remove(name)
@@ -260,6 +276,7 @@ fn Lane.wake(edit self, group: Name, edit news: News<Name, Value>) -> List<Name>
   @visible.resume(group, @target.facts, edit news.doubts)
   @target.wake(woken)
   if not @live.is_empty() { update_unshown(edit @unshown, @held, @visible) }
+  proof still_lists_unshown(old self, @unshown, @target, @held, @visible)
   news.redraw.push(group)
   proof @visible.needs_more(old @visible, group)
   woken
@@ -303,6 +320,7 @@ fn Lane.is_waiting(self) -> Bool {
 fn Lane.shows_newest(self) -> Bool {
   claim @live.is_empty() or result == @is_shown_by(@visible)
 
+  proof @tracks_unshown()
   @visible.groups.all((_, group) => group.shown is not none and @unshown.is_empty())
 }
 
@@ -312,6 +330,11 @@ fn update_unshown<Name: Key + Copy + Owned, Value: Equal + Owned>(
   held: Map<Name, Stamped<Value>>,
   visible: Visible<Name, Value>,
 ) {
+  claim every name: Name {
+    unshown.has(name)
+      == if visible.shows_target() { held.has(name) } else { (old unshown).has(name) }
+  }
+
   if not visible.shows_target() { return }
   unshown.clear()
   for name, _ in held { unshown.add(name) }
@@ -353,6 +376,7 @@ fn Lane.take_newest(edit self, ledger: Ledger<Name, Value, Failure>, edit news: 
   prove every name, fact in changed.facts { changed.is_input(name) or ledger.holds(fact) }
   advance(@number, edit @target, edit @visible, changes, ledger, edit news, proof_only(before))
   if not @live.is_empty() { update_unshown(edit @unshown, @held, @visible) }
+  proof still_lists_unshown(old self, @unshown, @target, @held, @visible)
   proof @stays_backed(old self, ledger)
   prove @reports(old self, ledger, news)
   spec advanced = self
@@ -377,6 +401,7 @@ fn Lane.keep_target(
   spec before = @target
   advance(@number, edit @target, edit @visible, changes, ledger, edit news, proof_only(before))
   if not @live.is_empty() { update_unshown(edit @unshown, @held, @visible) }
+  proof still_lists_unshown(old self, @unshown, @target, @held, @visible)
   proof @stays_backed(old self, ledger)
   prove @reports(old self, ledger, news)
   spec advanced = self

@@ -21,6 +21,7 @@ spec fn newest_of<Name: Key + Copy + Owned, Value: Equal + Owned, Failure: Copy 
   }
 }
 
+// Each group covers every input, and the set has just those whose newest values it doesn't show.
 spec fn lists_unshown<Name: Key + Copy + Owned, Value: Equal + Owned, Failure: Copy + Owned>(
   unshown: Set<Name>,
   target: Target<Name, Value, Failure>,
@@ -34,7 +35,11 @@ spec fn lists_unshown<Name: Key + Copy + Owned, Value: Equal + Owned, Failure: C
       is_shown = group.shown is some(shown)
         and newest_of(target, held, name) is some(value)
         and shown.has_value(name, value)
-      unshown.has(name) == (target.is_input(name) and not is_shown)
+      if target.is_input(name) {
+        group.covers.has(name) and unshown.has(name) != is_shown
+      } else {
+        not unshown.has(name)
+      }
     }
   }
 }
@@ -59,11 +64,11 @@ internal spec fn Lane.is_shown_by(self, visible: Visible<Name, Value>) -> Bool {
   }
 }
 
-// The target is only behind in live inputs. Unless its group is paused, that's only while it waits,
+// Unless its group is paused, the target is only behind in live inputs. That's only while it waits,
 // and if those aren't back to the ones on show. A complete set has no setbacks, and nor has a group
 // that's paused or has no live input.
 internal spec fn Lane.is_settled(self) -> Bool {
-  (every name, _ in @held { @live.has(name) })
+  (every name, _ in @held { @live.has(name) or @is_asleep() })
     and (not @is_behind() or (@waits() and not @is_shown_by(@visible)))
     and if @visible.is_complete() or @visible.has_paused() or @live.is_empty() {
       @setbacks.is_empty()
@@ -248,15 +253,15 @@ internal spec fn Lane.has_same_newest(self, before: Lane<Name, Value, Failure>) 
 }
 
 // What setting inputs does. The lane either stays as it was, or takes all of the newest inputs. It
-// takes them if an ordinary one has changed. Otherwise, one that was waiting stays, unless they've
-// come back to those on show.
+// takes them if an ordinary one has changed and it isn't asleep. Otherwise, one that was waiting
+// stays, unless they've come back to those on show.
 internal spec fn Lane.follows_inputs(self, before: Lane<Name, Value, Failure>) -> Bool {
   opaque
 
   stays = identical(@target, before.target)
     and identical(@visible, before.visible)
     and identical(@setbacks, before.setbacks)
-  is_ordinary = @changes_ordinary(before)
+  is_ordinary = @changes_ordinary(before) and not @is_asleep()
 
   @visible.follows(before.visible, @target.facts)
     and (stays or @held.is_empty())
@@ -614,7 +619,7 @@ proof fn Lane.steps_past_setbacks(
 
 // A target has an ordinary input's newest value, so a change to one is held until it's taken.
 proof fn Lane.holds_each_change(self, first: Lane<Name, Value, Failure>) {
-  require @only_holds(first), first.is_settled()
+  require @only_holds(first), first.is_settled(), not first.is_asleep()
   claim @changes_ordinary(first) == @holds_ordinary()
 
   prove every name, _ in @held {
@@ -634,6 +639,7 @@ proof fn Lane.takes_inputs(
 ) {
   require holding.only_holds(first),
     first.is_settled(),
+    not first.is_asleep(),
     @steps(holding, ledger, news),
     @takes_newest(holding)
   require if holding.holds_ordinary() {
@@ -650,6 +656,22 @@ proof fn Lane.takes_inputs(
   prove @reports(first, ledger, news) and @is_settled() and @moves_forward(first)
   prove if holding.is_shown_by(holding.visible) { @is_shown_by(first.visible) }
   if @only_sets_unset(first) and not @visible.has_paused() { holding.holds_only_unset(first) }
+}
+
+proof fn Lane.holds_inputs(
+  self,
+  first: Lane<Name, Value, Failure>,
+  ledger: Ledger<Name, Value, Failure>,
+  news: News<Name, Value>,
+) {
+  require @only_holds(first), first.is_sound(ledger), first.is_served(ledger, news.asked, [])
+  require @is_asleep() or not @holds_ordinary()
+  require not @is_behind() or (@waits() and (@live.is_empty() or not @is_shown_by(@visible)))
+  claim @tells(first, ledger, news) and @follows_inputs(first)
+
+  if not @is_asleep() { @holds_each_change(first) }
+  prove @held.is_empty() or @live.has(@held.key_at(0)) or @is_asleep()
+  prove @reports(first, ledger, news) and @is_settled() and @moves_forward(first)
 }
 
 // A lane that was behind had no unset input, so it isn't moved by setting only those.
@@ -761,7 +783,8 @@ internal proof fn Lane.rests_while_paused(self) {
   }
 
   if not @held.is_empty() and @visible.has_paused() {
-    prove @live.has(@held.key_at(0)) and @visible.groups.has(@visible.paused.key_at(0))
+    prove (@live.has(@held.key_at(0)) or @is_asleep())
+      and @visible.groups.has(@visible.paused.key_at(0))
     @visible.needs_what_is_covered()
   }
 }
@@ -775,7 +798,7 @@ internal proof fn Lane.works_for(self, group: Name) {
   }
 
   @visible.needs_what_is_covered()
-  prove @held.is_empty() or @live.has(@held.key_at(0))
+  prove @held.is_empty() or @live.has(@held.key_at(0)) or @is_asleep()
   prove not @visible.has_paused() or @visible.groups.has(@visible.paused.key_at(0))
 }
 
@@ -868,4 +891,86 @@ proof fn Lane.ends_resume(
   prove @visible.shows_only(moved.visible, @target.facts)
   prove @visible.shows_only(first.visible, @target.facts)
   prove @is_settled() and @moves_forward(first)
+}
+
+internal proof fn Lane.outlasts_trim(
+  self,
+  before: Ledger<Name, Value, Failure>,
+  ledger: Ledger<Name, Value, Failure>,
+) {
+  require @is_backed_by(before), @is_served(before, [], [])
+  require every name: Name {
+    every arguments: Arguments<Name, Value> {
+      if @target.may_use(name, arguments) and @target.knows_needs(name) {
+        identical(ledger.job(name, arguments), before.job(name, arguments))
+      }
+    }
+  }
+
+  require every fact: Fact<Name, Value> {
+    if before.holds(fact) and @visible.shows(fact) { ledger.holds(fact) }
+  }
+
+  claim @is_backed_by(ledger) and @is_served(ledger, [], [])
+
+  prove every name, arguments in @target.questions {
+    @target.may_use(name, arguments) and @target.knows_needs(name)
+  }
+
+  prove every name, fact in @target.facts {
+    @target.is_input(name)
+      or (@target.may_use(fact.name, fact.arguments) and @target.knows_needs(fact.name))
+  }
+}
+
+// A live group shows what it did, unless it now shows its target.
+proof fn still_lists_unshown<Name: Key + Copy + Owned, Value: Equal + Owned, Failure: Copy + Owned>(
+  before: Lane<Name, Value, Failure>,
+  unshown: Set<Name>,
+  target: Target<Name, Value, Failure>,
+  held: Map<Name, Stamped<Value>>,
+  visible: Visible<Name, Value>,
+) {
+  require identical(target.nodes, before.target.nodes)
+  require every name, value in held { target.is_input(name) and not target.has_value(name, value) }
+  require every name, node in target.nodes {
+    if node.is_input {
+      identical(newest_of(target, held, name), before.newest(name))
+    }
+  }
+
+  require visible.shows_only(before.visible, target.facts), visible.is_caught_up(target.facts)
+  require before.live.is_empty() or every name: Name {
+    unshown.has(name)
+      == if visible.shows_target() { held.has(name) } else { before.unshown.has(name) }
+  }
+
+  claim before.live.is_empty() or lists_unshown(unshown, target, held, visible)
+
+  if not before.live.is_empty() {
+    prove has_one_key(visible.groups)
+    unfold lists_unshown(before.unshown, before.target, before.held, before.visible)
+    unfold lists_unshown(unshown, target, held, visible)
+    visible.shows_target_or_the_same(before.visible, target.facts)
+  }
+}
+
+proof fn Lane.tracks_unshown(self) {
+  claim @live.is_empty()
+    or @is_shown_by(@visible)
+      == every _, group in @visible.groups { group.shown is not none and @unshown.is_empty() }
+
+  if not @live.is_empty() {
+    unfold lists_unshown(@unshown, @target, @held, @visible)
+    if not @unshown.is_empty() {
+      name = @unshown.key_at(0)
+      prove @unshown.has(name)
+      prove every _, group in @visible.groups {
+        @target.is_input(name)
+          and not (group.shown is some(shown)
+            and @newest(name) is some(value)
+            and shown.has_value(name, value))
+      }
+    }
+  }
 }

@@ -438,17 +438,26 @@ internal fn Lanes.find_keeper(
 }
 
 // How many groups have this value. Each lane but the shared one has a single group.
-internal fn Lanes.count_groups(self, name: Name) -> Int {
+internal fn Lanes.count_groups(self, name: Name) -> Size {
   @all[0].visible.count_covering(name) + numbers_for(@by_value, name).size - 1
 }
 
 internal fn Lanes.in_use(self, name: Name) -> InUse<Name, Value> {
+  claim result.lists(self, name)
+
   var in_use = InUse<Name, Value> {}
-  for number in numbers_for(@by_value, name) {
+  numbers = numbers_for(@by_value, name)
+  for at, number in numbers {
+    invariant every done in 0..at { in_use.lists_lane(@all[numbers[done]], name) }
+
     lane = @all[number]
     lane.visible.add_stamps(name, edit in_use.answers)
     if lane.target.facts.get(name) is some(fact) { in_use.answers.add(fact.value.stamp) }
     if lane.target.failures.has(name) { in_use.failures.push_unique(lane.target.questions[name]) }
+  }
+
+  prove every number, lane in @all { in_use.lists_lane(lane, name) } by {
+    prove numbers.has(number) or not lane.target.nodes.has(name)
   }
 
   in_use

@@ -161,6 +161,40 @@ internal spec fn Lanes.keeps(self, name: Name, job: Job<Name, Value, Failure>) -
   @may_use(name, job.arguments) or (job.state is :answered(fact) and @shows(fact))
 }
 
+// It's an answer or a failure that no group shows, and each target that could use it still lacks
+// one of its arguments.
+internal spec fn Lanes.is_spare(self, name: Name, job: Job<Name, Value, Failure>) -> Bool {
+  job.state is not :running(_) and @can_do_without(name, job)
+}
+
+spec fn Lanes.can_do_without(self, name: Name, job: Job<Name, Value, Failure>) -> Bool {
+  opaque
+
+  not (job.state is :answered(fact) and @shows(fact)) and every lane in @all {
+    if lane.target.may_use(name, job.arguments) { not lane.target.knows_needs(name) }
+  }
+}
+
+internal spec fn InUse.lists<Name: Key + Copy + Owned, Value: Equal + Owned, Failure: Copy + Owned>(
+  self,
+  lanes: Lanes<Name, Value, Failure>,
+  name: Name,
+) -> Bool {
+  every lane in lanes.all { @lists_lane(lane, name) }
+}
+
+spec fn InUse.lists_lane<Name: Key + Copy + Owned, Value: Equal + Owned, Failure: Copy + Owned>(
+  self,
+  lane: Lane<Name, Value, Failure>,
+  name: Name,
+) -> Bool {
+  lane.visible.shows_only_stamps(name, @answers)
+    and (if lane.target.facts.has(name) { @answers.has(lane.target.facts[name].value.stamp) })
+    and if lane.target.failures.has(name) and lane.target.questions.get(name) is some(arguments) {
+      @failures.has(arguments)
+    }
+}
+
 internal proof fn Lanes.goes_by_equality(
   self,
   name: Name,
@@ -318,5 +352,64 @@ proof fn others_stay<Name: Key + Copy + Owned, Value: Equal + Owned, Failure: Co
     if at != own { lane.tells(before[at], ledger, news) }
   } by {
     lane.stays(ledger, news)
+  }
+}
+
+// A target that has all of a job's arguments either knows its answer or has met its failure.
+internal proof fn Lanes.leave_spare(
+  self,
+  ledger: Ledger<Name, Value, Failure>,
+  name: Name,
+  job: Job<Name, Value, Failure>,
+  in_use: InUse<Name, Value>,
+) {
+  require @is_served(ledger, []), in_use.lists(self, name), job.is_spare(in_use)
+  require identical(ledger.job(name, job.arguments), some(job)), job.is_for(name)
+  claim @is_spare(name, job)
+
+  ledger.goes_by_equality_with(name, job.arguments)
+  prove every lane in @all {
+    if lane.target.may_use(name, job.arguments) { not lane.target.knows_needs(name) }
+  } by {
+    lane.target.asks_or_knows(name, job.arguments)
+    prove in_use.lists_lane(lane, name)
+      and lane.is_backed_by(ledger)
+      and lane.is_served(ledger, [], [])
+    prove not lane.target.asks(name, job.arguments)
+  }
+
+  prove not (job.state is :answered(fact) and @shows(fact))
+}
+
+// Letting go of spares takes nothing from a lane.
+internal proof fn Lanes.outlast_trim(
+  self,
+  before: Ledger<Name, Value, Failure>,
+  ledger: Ledger<Name, Value, Failure>,
+) {
+  require @is_served(before, []), ledger.only_trims(before, self)
+  claim @is_served(ledger, [])
+
+  prove every lane in @all {
+    every name: Name {
+      every arguments: Arguments<Name, Value> {
+        if lane.target.may_use(name, arguments) and lane.target.knows_needs(name) {
+          identical(ledger.job(name, arguments), before.job(name, arguments))
+        }
+      }
+    }
+  } by {
+    if before.job(name, arguments) is some(job) {
+      lane.target.goes_by_equality(name, job.arguments, arguments)
+      prove not @can_do_without(name, job)
+    }
+  }
+
+  prove every fact: Fact<Name, Value> {
+    if before.holds(fact) and @shows(fact) { ledger.holds(fact) }
+  }
+
+  prove every lane in @all { lane.is_backed_by(ledger) and lane.is_served(ledger, [], []) } by {
+    lane.outlasts_trim(before, ledger)
   }
 }

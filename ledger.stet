@@ -2,12 +2,13 @@
 // use it or a group shows its answer. A question is a name with some arguments.
 //
 // A target that lacks an argument could use any number of answers, so there's a limit on spares.
-// Those are the answers and failures that no group shows, and whose arguments no target knows.
+// Those are the answers and failures that no group shows, and for which no target has all the
+// arguments.
 
 part ledger_terms
 
 import ./facts { Arguments, Fact, Request, Stamped }
-import ./lanes { Keeper, Lanes, InUse }
+import ./lanes { InUse, Keeper, Lanes }
 import ./target { Target }
 
 // How many of its spares each value keeps.
@@ -56,13 +57,15 @@ internal type Ledger<Name: Key + Copy + Owned, Value: Equal + Owned, Failure: Co
   next_stamp: Int,
   next_sweep: Int,
   // For a value that's waiting to be trimmed, how many jobs have been searched meanwhile.
-  searched: Map<Name, Size>,
+  searched: Map<Name, Int>,
 }
   // No question is there twice.
   claim every _, entries in @entries { are_distinct(entries) }
   claim every name, entries in @entries {
     every entry in entries { entry.job.is_for(name) }
   }
+  claim @next_stamp > 0 and @next_sweep > 0
+  claim every _, entries in @entries { are_before(entries, @next_stamp, @next_sweep) }
 
 internal fn Ledger.new() -> Ledger<Name, Value, Failure> {
   claim result.is_new()
@@ -124,7 +127,7 @@ internal fn Ledger.ask_all(
 
 // Returns a request for this question, unless it has been asked already.
 fn Ledger.ask(edit self, name: Name, arguments: Arguments<Name, Value>) -> Request<Name, Value>? {
-  claim (result is none) == (old self).has(name, arguments)
+  claim (result is none) == (old self).has(name, arguments) and @next_stamp == old @next_stamp
   claim if result is some(request) {
     request.name == name
       and identical(request.arguments, arguments)
@@ -183,10 +186,7 @@ internal fn Ledger.answer(
     job.stamp = take_id(edit @next_stamp)
     job.state = :answered(Fact.of_reply(request, value, job.stamp))
     proof replacing_puts(before, entries, at)
-    prove every arguments: Arguments<Name, Value> {
-      (entries[at].job.arguments == arguments) == (request.arguments == arguments)
-    }
-
+    proof @changes_one_job(old self, request, at)
     return true
   }
 
@@ -200,6 +200,7 @@ internal fn Ledger.answer(
   fact = Fact.of_reply(request, value, stamp)
   entries.push(Entry { job: Job { arguments: request.arguments, state: :answered(fact), stamp } })
   proof pushing_puts(before, entries)
+  prove @changes_only(old self, request) and @is_latest(request.name, request.arguments)
   true
 }
 
@@ -236,11 +237,7 @@ internal fn Ledger.record_failure(
   entries[at].job.stamp = take_id(edit @next_stamp)
   entries[at].job.state = :failed(failure)
   proof replacing_puts(before, entries, at)
-  prove every arguments: Arguments<Name, Value> {
-    (entries[at].job.arguments == arguments) == (request.arguments == arguments)
-  }
-
-  prove @changes_only(old self, request)
+  proof @changes_one_job(old self, request, at)
   true
 }
 
@@ -273,6 +270,7 @@ fn Ledger.forget_failures(edit self, name: Name, target: Target<Name, Value, Fai
     invariant at <= entries.size <= size and are_distinct(entries)
     invariant every i in 0..at { identical(entries[i], before[i]) }
     invariant every entry in entries { entry.job.is_for(name) }
+    invariant are_before(entries, @next_stamp, @next_sweep)
     invariant every i in at..entries.size { not entries[i].job.is_failure_for(name, target) }
     invariant every arguments: Arguments<Name, Value> {
       identical(job_in(entries, arguments), job_in(before, arguments))
@@ -325,6 +323,7 @@ internal fn Ledger.sweep_all(
   if doubts.is_empty() { return crowded }
   number = take_id(edit @next_sweep)
   for at, doubt in doubts {
+    invariant number < @next_sweep and @has_found_keepers(number, lanes)
     invariant every name: Name {
       every arguments: Arguments<Name, Value> {
         if @is_open(name, arguments) and not lanes.may_use(name, arguments) {
@@ -352,6 +351,8 @@ fn Ledger.sweep(
   lanes: Lanes<Name, Value, Failure>,
   edit canceled: List<Request<Name, Value>>,
 ) -> Size {
+  proved require number < @next_sweep and @has_found_keepers(number, lanes)
+  claim number < @next_sweep and @has_found_keepers(number, lanes)
   claim @only_drops(old self, lanes, canceled, old canceled)
   claim every arguments: Arguments<Name, Value> {
     if @job(doubt.name, arguments) is some(job)
@@ -364,6 +365,8 @@ fn Ledger.sweep(
   edit entries = @entries.get(doubt.name) else return 0
   spec before = entries
   for at in reverse 0..entries.size {
+    invariant are_before(entries, @next_stamp, @next_sweep)
+    invariant every entry in entries { entry.is_kept_if_swept(doubt.name, number, lanes) }
     invariant every i in at..entries.size {
       job = entries[i].job
       job.state is :answered(_)
@@ -424,36 +427,79 @@ internal fn Ledger.is_crowded(self, name: Name) -> Bool {
 
 // Lets go of these values' earlier spares, now or within a few more calls.
 internal fn Ledger.trim_all(edit self, crowded: Set<Name>, lanes: Lanes<Name, Value, Failure>) {
+  proved require lanes.is_served(self, [])
+  claim @only_trims(old self, lanes)
+  claim if crowded.is_empty() { identical(self, old self) }
+
   for name in crowded {
-    if @is_due_for_trim(name, lanes.count_groups(name)) { @trim(name, lanes) }
+    invariant @only_trims(old self, lanes)
+    invariant every each: Name { not _rest.has(each) or @has_same_jobs_for(old self, each) }
+
+    proof lanes.outlast_trim(old self, self)
+    spec before = self
+    @trim(name, lanes)
+    proof @trims_more(before, old self, lanes, name)
   }
+}
+
+fn Ledger.trim(edit self, name: Name, lanes: Lanes<Name, Value, Failure>) {
+  proved require lanes.is_served(self, [])
+  claim @only_trims(old self, lanes) and @has_same_entries_but_for(old self, name)
+
+  spec before = self
+  edit entries = @entries.get(name) else return
+  if not is_due_for_trim(edit @searched, name, entries, lanes.count_groups(name)) { return }
+  in_use = lanes.in_use(name)
+  proof before.finds_spares(name, lanes, in_use)
+  drop_earlier_spares(edit entries, in_use, proof_only(name), proof_only(lanes))
 }
 
 // Trimming visits each group that has the value, and a visit takes as long as searching about four
 // jobs. So that it isn't done each time that one of many groups moves, it waits until calls have
 // spent that long searching. With up to eight groups, that's at once.
-fn Ledger.is_due_for_trim(edit self, name: Name, groups: Int) -> Bool {
-  entries = @entries.get(name) else return false
+fn is_due_for_trim<Name: Key + Copy + Owned, Value: Equal + Owned, Failure: Copy + Owned>(
+  edit searched: Map<Name, Int>,
+  name: Name,
+  entries: [Entry<Name, Value, Failure>],
+  groups: Size,
+) -> Bool {
   unshown =
     entries.count(entry => not entry.keeper.is_showing and entry.job.state is not :running(_))
   if unshown <= spares_kept { return false }
-  searched = (@searched.swap_remove(name) else 0) + unshown
-  if searched / 4 >= groups { return true }
-  @searched[name] = searched
+  earlier = searched.swap_remove(name) else 0
+  if earlier >= 4 * groups - unshown { return true }
+  searched[name] = earlier + unshown
   false
 }
 
-fn Ledger.trim(edit self, name: Name, lanes: Lanes<Name, Value, Failure>) {
-  in_use = lanes.in_use(name)
-  edit entries = @entries.get(name) else return
-  stamps =
-    entries.filter(entry => entry.job.is_spare(in_use)).map(entry => entry.job.stamp).sorted()
-  if stamps.size <= spares_kept { return }
-  first_kept = stamps[stamps.size - spares_kept]
+fn drop_earlier_spares<Name: Key + Copy + Owned, Value: Equal + Owned, Failure: Copy + Owned>(
+  edit entries: List<Entry<Name, Value, Failure>>,
+  in_use: InUse<Name, Value>,
+  name: ProofOnly<Name>,
+  lanes: ProofOnly<Lanes<Name, Value, Failure>>,
+) {
+  proved require are_distinct(entries) and are_spare_unless(entries, in_use, name, lanes)
+  claim are_trimmed(entries, old entries, name, lanes)
+
+  stamps = entries.filter(entry => entry.job.is_spare(in_use)).map(entry => entry.job.stamp)
+  first_kept = first_to_keep(stamps) else return
   entries.retain(entry => entry.job.stamp >= first_kept or not entry.job.is_spare(in_use))
+  proof keeps_last_spares(old entries, entries, in_use, first_kept, name, lanes)
 }
 
-fn Job.is_spare(self, in_use: InUse<Name, Value>) -> Bool {
+// Returns none if all of these spares are to be kept.
+fn first_to_keep(stamps: [Int]) -> Int? {
+  claim if result is some(first) { stamps.count(stamp => stamp >= first) >= spares_kept }
+
+  if stamps.size <= spares_kept { return none }
+  sorted = stamps.sorted()
+  at = sorted.size - spares_kept
+  prove sorted[at..].count(stamp => stamp >= sorted[at]) == spares_kept
+  prove sorted.count(stamp => stamp >= sorted[at]) >= spares_kept
+  sorted[at]
+}
+
+internal fn Job.is_spare(self, in_use: InUse<Name, Value>) -> Bool {
   match @state {
     :running(_) => false
     :answered(fact) => not in_use.answers.has(fact.value.stamp)

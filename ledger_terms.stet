@@ -44,6 +44,30 @@ spec fn are_distinct<Name: Key + Copy + Owned, Value: Equal + Owned, Failure: Co
   }
 }
 
+spec fn are_before<Name: Key + Copy + Owned, Value: Equal + Owned, Failure: Copy + Owned>(
+  entries: [Entry<Name, Value, Failure>],
+  next_stamp: Int,
+  next_sweep: Int,
+) -> Bool {
+  every entry in entries { entry.job.stamp < next_stamp and entry.sweep < next_sweep }
+}
+
+// This sweep needn't look again at a job that it has marked.
+spec fn Ledger.has_found_keepers(self, number: Int, lanes: Lanes<Name, Value, Failure>) -> Bool {
+  every name, entries in @entries {
+    every entry in entries { entry.is_kept_if_swept(name, number, lanes) }
+  }
+}
+
+spec fn Entry.is_kept_if_swept(
+  self,
+  name: Name,
+  number: Int,
+  lanes: Lanes<Name, Value, Failure>,
+) -> Bool {
+  @sweep != number or @job.state is :answered(_) or lanes.may_use(name, @job.arguments)
+}
+
 internal spec fn Job.is_for(self, name: Name) -> Bool {
   if @state is :answered(fact) { fact.name == name and fact.arguments == @arguments }
 }
@@ -68,6 +92,11 @@ internal spec fn Ledger.failure(self, name: Name, arguments: Arguments<Name, Val
 
 internal spec fn Ledger.running_id(self, name: Name, arguments: Arguments<Name, Value>) -> Int? {
   if @job(name, arguments) is some(job) and job.state is :running(id) { id } else { none }
+}
+
+// This question's answer or failure is the last that came.
+internal spec fn Ledger.is_latest(self, name: Name, arguments: Arguments<Name, Value>) -> Bool {
+  @job(name, arguments) is some(job) and job.stamp == @next_stamp - 1
 }
 
 // The fact is the answer to its question.
@@ -170,6 +199,7 @@ internal spec fn Ledger.ends(
   @next_id == before.next_id
     and @changes_only(before, request)
     and not before.is_answered(name, arguments)
+    and @is_latest(name, arguments)
     and (@is_answered(name, arguments)
       or (before.awaits(request) and @failure(name, arguments) is not none))
     and if before.running_id(name, arguments) is some(id) and id != request.id {
@@ -209,6 +239,7 @@ internal spec fn Ledger.only_drops(
   earlier: [Request<Name, Value>],
 ) -> Bool {
   @next_id == before.next_id
+    and @next_stamp == before.next_stamp
     and (every name: Name {
       every arguments: Arguments<Name, Value> {
         identical(@job(name, arguments), before.job(name, arguments))
@@ -264,6 +295,7 @@ internal spec fn Ledger.only_starts(
   started: [Request<Name, Value>],
 ) -> Bool {
   @next_id == before.next_id + started.size
+    and @next_stamp == before.next_stamp
     and (every at, request in started { request.id == before.next_id + at })
     and (every request in started {
       @awaits(request)
@@ -289,7 +321,9 @@ internal spec fn Ledger.begins(
   ended: Request<Name, Value>?,
 ) -> Bool {
   @is_told_by(before, [], canceled, ended)
-    and (every request in canceled { @is_answered(request.name, request.arguments) })
+    and (every request in canceled {
+      @is_answered(request.name, request.arguments) and @is_latest(request.name, request.arguments)
+    })
     and every name: Name {
       every arguments: Arguments<Name, Value> {
         (if before.is_answered(name, arguments) {
@@ -320,7 +354,105 @@ internal spec fn Ledger.follows(
         and before.running_id(request.name, request.arguments) is none
         and not before.is_answered(request.name, request.arguments)
     })
-    and @keeps_answers(before, lanes)
+    and @keeps_answers_but_early_spares(before, lanes)
+}
+
+// An answer that a target could use or a group shows is only let go if it's crowded out.
+spec fn Ledger.keeps_answers_but_early_spares(
+  self,
+  before: Ledger<Name, Value, Failure>,
+  lanes: Lanes<Name, Value, Failure>,
+) -> Bool {
+  every fact: Fact<Name, Value> {
+    if before.holds(fact) and (lanes.may_use(fact.name, fact.arguments) or lanes.shows(fact)) {
+      @holds(fact) or @crowds_out(before, fact.name, fact.arguments, lanes)
+    }
+  }
+}
+
+// This question's job has gone. It's spare, and its value still has 32 spares that came later.
+internal spec fn Ledger.crowds_out(
+  self,
+  before: Ledger<Name, Value, Failure>,
+  name: Name,
+  arguments: Arguments<Name, Value>,
+  lanes: Lanes<Name, Value, Failure>,
+) -> Bool {
+  not @has(name, arguments)
+    and before.job(name, arguments) is some(job)
+    and lanes.is_spare(name, job)
+    and job.stamp < @next_stamp - 1
+    and @entries.has(name)
+    and count_later_spares(@entries[name], job.stamp, name, lanes) >= 32
+}
+
+spec fn count_later_spares<Name: Key + Copy + Owned, Value: Equal + Owned, Failure: Copy + Owned>(
+  entries: [Entry<Name, Value, Failure>],
+  stamp: Int,
+  name: Name,
+  lanes: Lanes<Name, Value, Failure>,
+) -> Int {
+  opaque
+
+  claim result == 0 or any entry in entries { entry.job.stamp > stamp }
+
+  entries.count(entry => lanes.is_spare(name, entry.job) and entry.job.stamp > stamp)
+}
+
+internal spec fn Ledger.only_trims(
+  self,
+  before: Ledger<Name, Value, Failure>,
+  lanes: Lanes<Name, Value, Failure>,
+) -> Bool {
+  @next_id == before.next_id and @next_stamp == before.next_stamp and every name: Name {
+    every arguments: Arguments<Name, Value> {
+      identical(@job(name, arguments), before.job(name, arguments))
+        or @crowds_out(before, name, arguments, lanes)
+    }
+  }
+}
+
+spec fn Ledger.has_same_jobs_for(self, before: Ledger<Name, Value, Failure>, name: Name) -> Bool {
+  identical(@entries.get(name), before.entries.get(name))
+}
+
+spec fn Ledger.has_same_entries_but_for(
+  self,
+  before: Ledger<Name, Value, Failure>,
+  name: Name,
+) -> Bool {
+  every other: Name { other == name or @has_same_jobs_for(before, other) }
+}
+
+spec fn are_spare_unless<Name: Key + Copy + Owned, Value: Equal + Owned, Failure: Copy + Owned>(
+  entries: [Entry<Name, Value, Failure>],
+  in_use: InUse<Name, Value>,
+  name: Name,
+  lanes: Lanes<Name, Value, Failure>,
+) -> Bool {
+  every entry in entries {
+    if entry.job.is_spare(in_use) { lanes.is_spare(name, entry.job) }
+  }
+}
+
+// What `only_trims` says of one value's entries.
+spec fn are_trimmed<Name: Key + Copy + Owned, Value: Equal + Owned, Failure: Copy + Owned>(
+  entries: [Entry<Name, Value, Failure>],
+  before: [Entry<Name, Value, Failure>],
+  name: Name,
+  lanes: Lanes<Name, Value, Failure>,
+) -> Bool {
+  are_distinct(entries)
+    and (every entry in entries {
+      any earlier in before { identical(earlier, entry) }
+    })
+    and every arguments: Arguments<Name, Value> {
+      identical(job_in(entries, arguments), job_in(before, arguments))
+        or (job_in(entries, arguments) is none
+          and job_in(before, arguments) is some(job)
+          and lanes.is_spare(name, job)
+          and count_later_spares(entries, job.stamp, name, lanes) >= 32)
+    }
 }
 
 // An answer is only let go if no target could use it, and no group shows it.
@@ -342,11 +474,27 @@ internal spec fn Ledger.keeps_jobs(
   before: Ledger<Name, Value, Failure>,
   lanes: Lanes<Name, Value, Failure>,
 ) -> Bool {
-  every name: Name {
+  @next_stamp == before.next_stamp and every name: Name {
     every arguments: Arguments<Name, Value> {
       identical(@job(name, arguments), before.job(name, arguments))
         or (not @has(name, arguments) and not lanes.may_use(name, arguments))
         or (not before.has(name, arguments) and @running_id(name, arguments) is not none)
+    }
+  }
+}
+
+// The same, apart from the jobs that are crowded out.
+internal spec fn Ledger.keeps_jobs_but_early_spares(
+  self,
+  before: Ledger<Name, Value, Failure>,
+  lanes: Lanes<Name, Value, Failure>,
+) -> Bool {
+  @next_stamp == before.next_stamp and every name: Name {
+    every arguments: Arguments<Name, Value> {
+      identical(@job(name, arguments), before.job(name, arguments))
+        or (not @has(name, arguments) and not lanes.may_use(name, arguments))
+        or (not before.has(name, arguments) and @running_id(name, arguments) is not none)
+        or @crowds_out(before, name, arguments, lanes)
     }
   }
 }
@@ -451,6 +599,35 @@ proof fn pushing_puts<Name: Key + Copy + Owned, Value: Equal + Owned, Failure: C
   finds_each(after)
 }
 
+proof fn Ledger.changes_one_job(
+  self,
+  before: Ledger<Name, Value, Failure>,
+  request: Request<Name, Value>,
+  at: Int,
+) {
+  require @has_same_entries_but_for(before, request.name)
+  require @entries.get(request.name) is some(entries)
+    and before.entries.get(request.name) is some(earlier)
+    and 0 <= at < entries.size
+    and entries[at].job.arguments == request.arguments
+    and every arguments: Arguments<Name, Value> {
+      entries[at].job.arguments == arguments
+        or identical(job_in(entries, arguments), job_in(earlier, arguments))
+    }
+
+  claim @changes_only(before, request)
+
+  equal_the_same(@entries[request.name][at].job.arguments, request.arguments)
+}
+
+proof fn equal_the_same<Name: Key + Copy + Owned, Value: Equal + Owned>(
+  one: Arguments<Name, Value>,
+  other: Arguments<Name, Value>,
+) {
+  require one == other
+  claim every arguments: Arguments<Name, Value> { (one == arguments) == (other == arguments) }
+}
+
 // Equal arguments ask the same question.
 internal proof fn Ledger.goes_by_equality(
   self,
@@ -484,7 +661,7 @@ proof fn Ledger.starts_one_more(
   require started.size == earlier.size + 1, identical(started[earlier.size], request)
   require lanes.asks(request.name, request.arguments),
     not before.has(request.name, request.arguments)
-  require request.id == before.next_id, @next_id == request.id + 1
+  require request.id == before.next_id, @next_id == request.id + 1, @next_stamp == before.next_stamp
   require @puts(before, request.name, Job {
     arguments: request.arguments,
     state: :running(request.id),
@@ -586,4 +763,126 @@ internal proof fn Ledger.goes_by_equality_with(self, name: Name, one: Arguments<
   } by {
     @goes_by_equality(name, one, other)
   }
+}
+
+proof fn Ledger.finds_spares(
+  self,
+  name: Name,
+  lanes: Lanes<Name, Value, Failure>,
+  in_use: InUse<Name, Value>,
+) {
+  require lanes.is_served(self, []), in_use.lists(lanes, name), @entries.has(name)
+  claim are_spare_unless(@entries[name], in_use, name, lanes)
+
+  finds_each(@entries[name])
+  prove every entry in @entries[name] {
+    if entry.job.is_spare(in_use) { lanes.is_spare(name, entry.job) }
+  } by {
+    prove identical(@job(name, entry.job.arguments), some(entry.job))
+    lanes.leave_spare(self, name, entry.job, in_use)
+  }
+}
+
+proof fn keeps_last_spares<Name: Key + Copy + Owned, Value: Equal + Owned, Failure: Copy + Owned>(
+  before: [Entry<Name, Value, Failure>],
+  entries: [Entry<Name, Value, Failure>],
+  in_use: InUse<Name, Value>,
+  first_kept: Int,
+  name: Name,
+  lanes: Lanes<Name, Value, Failure>,
+) {
+  require are_distinct(before), are_spare_unless(before, in_use, name, lanes)
+  require before.count(entry => entry.job.is_spare(in_use) and entry.job.stamp >= first_kept) >= 32
+  require identical(
+    entries,
+    before.filter(entry => entry.job.stamp >= first_kept or not entry.job.is_spare(in_use)),
+  )
+
+  claim are_trimmed(entries, before, name, lanes)
+
+  stay_distinct(before, entry => entry.job.stamp >= first_kept or not entry.job.is_spare(in_use))
+  finds_each(before)
+  finds_each(entries)
+  prove entries.count(entry => entry.job.is_spare(in_use) and entry.job.stamp >= first_kept) >= 32
+  prove are_spare_unless(entries, in_use, name, lanes)
+  prove every gone in before {
+    if gone.job.stamp < first_kept {
+      count_later_spares(entries, gone.job.stamp, name, lanes) >= 32
+    }
+  } by {
+    prove entries.count(
+      entry => lanes.is_spare(name, entry.job) and entry.job.stamp > gone.job.stamp
+    ) >= entries.count(entry => entry.job.is_spare(in_use) and entry.job.stamp >= first_kept)
+  }
+
+  prove every entry in before {
+    if entry.job.stamp >= first_kept or not entry.job.is_spare(in_use) {
+      any kept in entries { identical(kept, entry) }
+    }
+  }
+}
+
+proof fn stay_distinct<Name: Key + Copy + Owned, Value: Equal + Owned, Failure: Copy + Owned>(
+  entries: [Entry<Name, Value, Failure>],
+  is_kept: fn(Entry<Name, Value, Failure>) -> Bool,
+) {
+  require are_distinct(entries)
+  claim are_distinct(entries.filter(is_kept))
+}
+
+proof fn Ledger.trims_more(
+  self,
+  before: Ledger<Name, Value, Failure>,
+  first: Ledger<Name, Value, Failure>,
+  lanes: Lanes<Name, Value, Failure>,
+  name: Name,
+) {
+  require before.only_trims(first, lanes), before.has_same_jobs_for(first, name)
+  require @only_trims(before, lanes), @has_same_entries_but_for(before, name)
+  claim @only_trims(first, lanes)
+
+  prove every arguments: Arguments<Name, Value> {
+    identical(before.job(name, arguments), first.job(name, arguments))
+  }
+
+  prove every other: Name {
+    every arguments: Arguments<Name, Value> {
+      other == name or identical(@job(other, arguments), before.job(other, arguments))
+    }
+  }
+}
+
+// Trimming makes no difference to what a call has started and canceled.
+internal proof fn Ledger.follows_after_trim(
+  self,
+  before: Ledger<Name, Value, Failure>,
+  begun: Ledger<Name, Value, Failure>,
+  asked: Ledger<Name, Value, Failure>,
+  lanes: Lanes<Name, Value, Failure>,
+  canceled_first: [Request<Name, Value>],
+  started: [Request<Name, Value>],
+  canceled: [Request<Name, Value>],
+  ended: Request<Name, Value>?,
+) {
+  require begun.begins(before, canceled_first, ended), @only_trims(asked, lanes)
+  require asked.follows(before, lanes, started, canceled, ended), asked.is_wanted(lanes, [])
+  require asked.keeps_jobs(begun, lanes), asked.keeps_answers(begun, lanes)
+  require every request in canceled {
+    not lanes.may_use(request.name, request.arguments)
+      or begun.is_latest(request.name, request.arguments)
+  }
+
+  claim @follows(before, lanes, started, canceled, ended) and @is_wanted(lanes, [])
+  claim @keeps_jobs_but_early_spares(begun, lanes)
+
+  prove every name: Name {
+    every arguments: Arguments<Name, Value> {
+      @running_id(name, arguments) == asked.running_id(name, arguments)
+        and (identical(@job(name, arguments), asked.job(name, arguments))
+          or @crowds_out(begun, name, arguments, lanes))
+    }
+  }
+
+  prove @is_told_by(before, started, canceled, ended)
+  prove @keeps_answers_but_early_spares(before, lanes)
 }

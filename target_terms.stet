@@ -373,3 +373,15 @@ proof fn still_agrees<Name: Key + Copy + Owned, Value: Equal + Owned>(
   require every need in needs { facts.has(need) }
   claim agrees(arguments, facts)
 }
+
+internal proof fn Target.asks_or_knows(self, name: Name, arguments: Arguments<Name, Value>) {
+  claim if @may_use(name, arguments) and @knows_needs(name) {
+    @asks(name, arguments) or (@facts.has(name) and arguments == @facts[name].arguments)
+  }
+
+  if @may_use(name, arguments) and @knows_needs(name) {
+    @asks_when_it_can(name)
+    prove agrees(arguments, @facts)
+    prove if @questions.has(name) { @questions[name] == arguments }
+  }
+}

@@ -2,7 +2,7 @@
 
 import ./facts { Fact, Stamped, is_consistent, is_part_of }
 import ./ledger { Doubt, goes_on_from }
-import ./parts { Part }
+import ./parts { Part, has_one_key }
 import ./plan { Node, is_closed, is_wired }
 import ./target { Changes }
 
@@ -60,6 +60,7 @@ internal fn Visible.new(plan: Part<Name>) -> Visible<Name, Value> {
   }
 
   claim every name, _ in plan.groups { result.groups.has(name) }
+  claim every _, group in result.groups { group.shown is none or group.covers.is_empty() }
   claim result.is_caught_up(Map()) and result.indexes(plan.nodes)
   claim every fact: Fact<Name, Value> { not result.shows(fact) }
   claim result.paused.is_empty()
@@ -187,8 +188,21 @@ internal fn Visible.count_covering(self, name: Name) -> Size { @covered_by.get(n
 
 // Adds the stamp of each answer that a group shows for this value.
 internal fn Visible.add_stamps(self, name: Name, edit stamps: Set<Int>) {
+  claim @shows_only_stamps(name, stamps) and every stamp in old stamps { stamps.has(stamp) }
+
+  prove every each, group in @groups {
+    if group.shown is some(shown) and shown.has(name) {
+      @covered_by.has(name) and @covered_by[name].has(each)
+    }
+  }
+
   covering = @covered_by.get(name) else return
-  for group in covering {
+  for at, group in covering {
+    invariant every stamp in old stamps { stamps.has(stamp) }
+    invariant every done in 0..at {
+      if @groups[covering[done]].shown is some(shown) { stamps.has(shown.facts[name].value.stamp) }
+    }
+
     if @groups[group].shown is some(shown) { stamps.add(shown.facts[name].value.stamp) }
   }
 }
@@ -544,6 +558,12 @@ internal spec fn Visible.shows(self, fact: Fact<Name, Value>) -> Bool {
   }
 }
 
+internal spec fn Visible.shows_only_stamps(self, name: Name, stamps: Set<Int>) -> Bool {
+  every fact: Fact<Name, Value> {
+    if fact.name == name and @shows(fact) { stamps.has(fact.value.stamp) }
+  }
+}
+
 spec fn Group.is_caught_up(self, facts: Map<Name, Fact<Name, Value>>) -> Bool {
   @unknown == count_missing(@covers, facts)
     and if @unknown == 0 {
@@ -683,6 +703,28 @@ internal proof fn Visible.shows_the_same_until_complete(
     group.unknown == 0 or identical(group.shown, before.groups[name].shown)
   }
 
+  prove every _, group in @groups {
+    if group.shown is some(shown) and shown.is_taken_from(facts, group.covers) {
+      (every name in group.covers { facts.has(name) }) and count_missing(group.covers, facts) == 0
+    }
+  }
+}
+
+internal proof fn Visible.shows_target_or_the_same(
+  self,
+  before: Visible<Name, Value>,
+  facts: Map<Name, Fact<Name, Value>>,
+) {
+  require has_one_key(@groups), @shows_only(before, facts), @is_caught_up(facts)
+  claim every name, group in @groups {
+    if @shows_target() {
+      group.shown is some(shown) and shown.is_taken_from(facts, group.covers)
+    } else {
+      identical(group.shown, before.groups[name].shown)
+    }
+  }
+
+  prove not @has_paused() or @groups.has(@paused.key_at(0))
   prove every _, group in @groups {
     if group.shown is some(shown) and shown.is_taken_from(facts, group.covers) {
       (every name in group.covers { facts.has(name) }) and count_missing(group.covers, facts) == 0
