@@ -2,11 +2,11 @@
 
 ## Open questions about the spec
 - **Should requests that never end count against the limit on memory?** We say no. The limit on
-  spares never cancels a running request, and nor does rule 4. So while one target lacks a rate, each
-  total that another group asked for and then left stays running until the program ends it. A program
-  that never ends those grows, despite rule 10.
-- **Is the answer for 0.0 beside -0.0 a mixed set?** We say no. Rule 1 holds whatever the values hold,
-  but the graph only knows a value by its `==`, which says that these are the same.
+  spares never cancels a running request, and nor does rule 4. So while one target lacks a rate,
+  each total that another group asked for and then left stays running until the program ends it. A
+  program that never ends those grows, despite rule 10.
+- **Is the answer for 0.0 beside -0.0 a mixed set?** We say no. Rule 1 holds whatever the values
+  hold, but the graph only knows a value by its `==`, which says that these are the same.
 
 ## Rules that must always hold
 A group's target is the inputs that it's working toward. With no live input, those are the newest.

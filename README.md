@@ -134,6 +134,9 @@ A group that's resumed takes the newest inputs as its target. If it already show
 current at once, with no request. Both calls redraw the group. Pausing a paused group, or resuming
 one that isn't paused, does nothing. Pauses aren't counted, so one resume ends them all.
 
+When you switch tabs, **resume the new tab before you pause the old one.** The other order cancels
+any request that they share, and then starts it again.
+
 ## What's reused
 
 A value isn't requested if an answer for equal arguments is on the way, in hand, or shown by some
@@ -148,12 +151,16 @@ group. Say that prices depend on the currency, which depends on the country:
 So an answer should depend only on its arguments. To fetch something afresh, give it an input that
 counts refreshes. A set that's on show needs no request, so the graph never refreshes one by itself.
 
-Other answers are let go, so memory doesn't grow with the number of changes. There's one exception.
-While a group's target lacks a derived value, it could use any answer that's computed from that, so
-it keeps each that a faster group passes through. That lasts for as long as a request hangs, or a
-failure has the group leave every target before the value comes. With five ticks a second and one
-such value, it came to about 1 MB an hour, and each call slows as they build up. There's no cap on
-them, since one would sometimes have an answer requested twice.
+Other answers are let go, so memory and the time for a call don't grow with the number of changes.
+
+That takes one limit, since a target that lacks its currency could use the prices for any. An answer
+or a failure is **spare** if no group shows it, and each target that could use it still lacks one of
+its arguments. **Each value keeps the 32 of its spares that came last.** Earlier ones are let go,
+and are requested afresh if they're wanted. That's done at once, unless more than eight groups share
+the value. Then it may wait for one call that affects the value for every eight groups.
+
+The limit never cancels a request. One that a target could use stays running until you end it, so
+give your requests a timeout, or those that hang can build up.
 
 ## Floats, Maps and large values
 
@@ -179,18 +186,31 @@ Place is Equal {
 
 ## Speed
 
-A call's time goes with the values that it affects, the size of their arguments, and the groups that
-depend on them. A group adds time for all that it depends on when it moves on, when it's retried,
-paused or resumed, and when it's viewed while it's behind. A question is compared with the others
-that are kept for the same name. Graphs of 100,000 small values take a few microseconds for each
-request (test/scale.stet).
+Apart from the slow cases below, a call's time goes with the values that it affects, the size of
+their arguments, and the groups that depend on them. A group adds time for all that it depends on
+when it moves on, when it's retried, paused or resumed, and when it's viewed while it's behind. A
+question is compared with the others that are kept for the same name. Graphs of 100,000 small values
+take a few microseconds for each request (test/scale.stet).
 
-A paused group only notes a live change, however large the group is. An ordinary change still visits
-those of its values that need that input directly.
+A paused group that depends on a live input only notes a change, however large the group is. For any
+other paused group, a change still visits those of its values that need that input directly.
 
 Groups that depend on no live input work out their values together. Each of the others does that for
-itself, and has its own copy of the part of the plan that it covers. If two groups with different
-targets share a value that has thousands of derived needs, each reply may check all of those again.
+itself, and has its own copy of the part of the plan that it covers.
+
+These are slow in a large graph:
+- **Scrolling through a long list of live groups is quadratic.** Even a paused group adds to the
+  time for each change to its inputs, and each reply for a value that it shares. Pausing and
+  resuming 10,000 rows in turn, with a tick for each, takes several milliseconds a row.
+- **So is one change that moves thousands of groups from different targets,** if they share a value
+  and aren't paused. It takes about half a second for 3,000.
+- **Drawing at each redraw is quadratic in the size of a group,** and the examples here do that.
+  Loading 10,000 values that way takes seconds, so draw a large group once a frame.
+- **So is a value with thousands of derived needs,** if it's shared by groups with different
+  targets, or has spares. Each reply may check all of those needs again, and with 10,000 a set takes
+  seconds.
+- **A large value is compared for each value that needs it.** Changing a list of 100,000 lines that
+  1,000 values need takes seconds, unless its `equals` compares a version.
 
 ## What's proved
 
@@ -225,7 +245,8 @@ of a group's target, its lists and its moving on is for groups that aren't pause
    - `retry` clears each failure that the group's target could use, and its setbacks.
 6. Each request is for a value that some target lacks, and nothing is requested while an answer for
    equal arguments is on the way, in hand or on show. An answer stays in hand while a target could
-   use it or a group shows it.
+   use it or a group shows it. The only exception is a spare whose value still has 32 spares that
+   came later.
 7. That a group keeps up with live inputs is only tested. These steps toward it are proved:
    - A group that depends on a live input has a target to itself.
    - One that's waiting keeps its target when only live inputs change, unless they come back to
@@ -238,6 +259,9 @@ of a group's target, its lists and its moving on is for groups that aren't pause
    says that it's paused, isn't current, and lists nothing.
 9. That a resumed group catches up is only tested. It's proved that `resume` makes the newest inputs
    its target, with no setbacks, and that rules 2 and 5 then hold for it.
+10. That memory and time stay level is only tested.
+11. An answer that a group shows, or whose arguments are all known for a target that needs it, is
+    never let go or requested again.
 
 Beside those:
 - Groups start unpaused. Only `pause` and `resume` change that, for just the group that's named, and
@@ -248,11 +272,11 @@ Beside those:
   that. No call changes any other.
 - A plan keeps what you declare. A call is refused only for a wrong name, or for a value that no
   group needs, and then changes nothing.
-- Each call on a plan or a graph ends, and doesn't panic before the 2^63rd request or change. Nor
+- Each call on a plan or a graph ends, and doesn't panic before the 2^63rd request or call. Nor
   does `shown.get` for a member or something that one depends on, or `request.argument` for a need.
   Any other name is checked at run time, and panics. Running out of memory isn't covered.
 
-`stet add` still counts 61 unproved guards and 2 loops that may not end, since it doesn't read the
+`stet add` still counts 66 unproved guards and 2 loops that may not end, since it doesn't read the
 claims that rule those out. `stet prove deps` runs the package's proofs again in your project.
 
 The proofs are checked for Int names and values, and for the demo's types in the calls it makes,
@@ -272,16 +296,20 @@ the only check of these:
 - Resuming a group cancels nothing, and makes no other group give up its target.
 - A group that leaves a failed target for newer live inputs lists those failures as setbacks, until
   they're replaced or emptied.
-- A failure stays until it's retried, no target could use it or its answer comes.
+- A failure stays until it's retried, no target could use it, its answer comes or it's let go as a
+  spare.
 - Setting an input to an equal value does nothing, and a live change that leaves a group's target
   alone doesn't redraw it.
-- An answer is let go once it's neither shown nor wanted.
+- An answer is let go once it's neither shown nor wanted, and so are the spares before the last 32.
+  So a graph stops growing.
 - No request is listed twice in `cancel`, nor a group in `redraw`, and a view's lists are in the
   order declared.
 - Which `Problem` a refusal gives.
 - With NaNs, nothing panics, a group catches up once the inputs are left alone, and a graph's own
-  replies never mix it. Another graph's can, as NOTES.md says.
+  replies never mix it, however often a request is answered. Another graph's can, as NOTES.md says.
 - A type that compares floats by their bits has none of their troubles (tests/floats.tests).
 
-test/scale.stet runs graphs of 100,000 values, and test/user.sh releases a program that adds the
+test/scale.stet runs graphs of 100,000 values, and test/stalls.stet times calls that have little to
+do in a large graph. slow/rows.sh runs that with a longer list, and isn't part of the gate.
+test/long_runs.stet plays 100,000 ticks in 1 MB, and test/user.sh releases a program that adds the
 package.

@@ -1,5 +1,7 @@
 # Reviews
 
+Bugs 1 to 6 below have been fixed. README.md lists the slow cases that remain, under "Speed".
+
 ## 2027-01-07, at 14a261b
 
 I found two bugs, both of time or memory. I found no mixed set, wrong cancellation or panic.
