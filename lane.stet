@@ -114,7 +114,6 @@ internal fn Lane.set(
     spec earlier = news
     @take_newest(ledger, edit news)
     proof @steps_past_setbacks(emptied, holding, ledger, news, earlier, old news)
-    proof @takes_inputs(holding, old self, ledger, news)
   } else if @is_behind() and (not @is_waiting() or @shows_newest()) {
     prove @live.has(@held.key_at(0))
     @move_on(ledger, edit news)
@@ -529,8 +528,6 @@ internal fn News.add_spared<Name: Key + Copy + Owned, Value: Equal + Owned, Fail
   claim identical(self, News { ..old self, doubts: @doubts }) and goes_on_from(@doubts, old @doubts)
 
   for name in names {
-    invariant goes_on_from(@doubts, old @doubts)
-
     if ledger.is_crowded(name) { @doubts.push(Doubt { name, reason: :spared }) }
   }
 }

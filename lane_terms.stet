@@ -669,7 +669,6 @@ proof fn Lane.holds_inputs(
   require not @is_behind() or (@waits() and (@live.is_empty() or not @is_shown_by(@visible)))
   claim @tells(first, ledger, news) and @follows_inputs(first)
 
-  if not @is_asleep() { @holds_each_change(first) }
   prove @held.is_empty() or @live.has(@held.key_at(0)) or @is_asleep()
   prove @reports(first, ledger, news) and @is_settled() and @moves_forward(first)
 }

@@ -405,10 +405,6 @@ internal proof fn Lanes.outlast_trim(
     }
   }
 
-  prove every fact: Fact<Name, Value> {
-    if before.holds(fact) and @shows(fact) { ledger.holds(fact) }
-  }
-
   prove every lane in @all { lane.is_backed_by(ledger) and lane.is_served(ledger, [], []) } by {
     lane.outlasts_trim(before, ledger)
   }

@@ -323,6 +323,7 @@ internal fn Ledger.sweep_all(
   if doubts.is_empty() { return crowded }
   number = take_id(edit @next_sweep)
   for at, doubt in doubts {
+    // No lane moves during a sweep, so a job that it has marked is still needed.
     invariant number < @next_sweep and @has_found_keepers(number, lanes)
     invariant every name: Name {
       every arguments: Arguments<Name, Value> {
@@ -495,7 +496,6 @@ fn first_to_keep(stamps: [Int]) -> Int? {
   sorted = stamps.sorted()
   at = sorted.size - spares_kept
   prove sorted[at..].count(stamp => stamp >= sorted[at]) == spares_kept
-  prove sorted.count(stamp => stamp >= sorted[at]) >= spares_kept
   sorted[at]
 }
 

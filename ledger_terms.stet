@@ -774,11 +774,9 @@ proof fn Ledger.finds_spares(
   require lanes.is_served(self, []), in_use.lists(lanes, name), @entries.has(name)
   claim are_spare_unless(@entries[name], in_use, name, lanes)
 
-  finds_each(@entries[name])
   prove every entry in @entries[name] {
     if entry.job.is_spare(in_use) { lanes.is_spare(name, entry.job) }
   } by {
-    prove identical(@job(name, entry.job.arguments), some(entry.job))
     lanes.leave_spare(self, name, entry.job, in_use)
   }
 }
@@ -802,22 +800,9 @@ proof fn keeps_last_spares<Name: Key + Copy + Owned, Value: Equal + Owned, Failu
 
   stay_distinct(before, entry => entry.job.stamp >= first_kept or not entry.job.is_spare(in_use))
   finds_each(before)
-  finds_each(entries)
-  prove entries.count(entry => entry.job.is_spare(in_use) and entry.job.stamp >= first_kept) >= 32
-  prove are_spare_unless(entries, in_use, name, lanes)
   prove every gone in before {
     if gone.job.stamp < first_kept {
       count_later_spares(entries, gone.job.stamp, name, lanes) >= 32
-    }
-  } by {
-    prove entries.count(
-      entry => lanes.is_spare(name, entry.job) and entry.job.stamp > gone.job.stamp
-    ) >= entries.count(entry => entry.job.is_spare(in_use) and entry.job.stamp >= first_kept)
-  }
-
-  prove every entry in before {
-    if entry.job.stamp >= first_kept or not entry.job.is_spare(in_use) {
-      any kept in entries { identical(kept, entry) }
     }
   }
 }
@@ -840,16 +825,6 @@ proof fn Ledger.trims_more(
   require before.only_trims(first, lanes), before.has_same_jobs_for(first, name)
   require @only_trims(before, lanes), @has_same_entries_but_for(before, name)
   claim @only_trims(first, lanes)
-
-  prove every arguments: Arguments<Name, Value> {
-    identical(before.job(name, arguments), first.job(name, arguments))
-  }
-
-  prove every other: Name {
-    every arguments: Arguments<Name, Value> {
-      other == name or identical(@job(other, arguments), before.job(other, arguments))
-    }
-  }
 }
 
 // Trimming makes no difference to what a call has started and canceled.

@@ -724,7 +724,6 @@ internal proof fn Visible.shows_target_or_the_same(
     }
   }
 
-  prove not @has_paused() or @groups.has(@paused.key_at(0))
   prove every _, group in @groups {
     if group.shown is some(shown) and shown.is_taken_from(facts, group.covers) {
       (every name in group.covers { facts.has(name) }) and count_missing(group.covers, facts) == 0
