@@ -10,10 +10,14 @@ fn expect_within(limit: Duration, took: Duration, title: Str) {
   }
 }
 
-// A run that's 32 times as large may take six times as long for each item.
+// A run that's 32 times as large may take six times as long for each item. The small runs are
+// timed on both sides of it, since the machine's load may change.
 fn expect_linear(size: Int, title: Str, run: fn(Int) -> Duration fails Problem<Int>) {
-  small = run(size / 32)
-  expect_within(small * 32 * 6 + 200ms, run(size), title)
+  var small = 0s
+  for _ in 0..16 { small += run(size / 32) }
+  large = run(size)
+  for _ in 0..16 { small += run(size / 32) }
+  expect_within(small * 6 + 200ms, large, title)
 }
 
 fn numbers(count: Int, first: Int = 0) -> List<Int> { List.filled_by(count, at => first + at) }
