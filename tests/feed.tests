@@ -1,18 +1,23 @@
-// Helpers for a page with prices that depend on a live tick.
+// Drives a graph for the tests that give examples. A request is known by a label, such as "map FR",
+// and work is described by what it cancels and starts, as in "-map FR, +map PE".
 import derived { Graph, Plan, Request, Work }
 
 pub type Name =
   | country
   | tick
+  | zoom
   | size
   | map
+  | regions
+  | currency
   | prices
   | chart
   | rate
   | total
-  | regions
   | news
+  | caption
   | page
+  | till
   | ticker
   | panel
   | atlas
@@ -23,6 +28,7 @@ pub type Name =
 // The graph, every request that it has made, and what the last call redrew.
 pub data Feed { graph: Graph<Name, Text>, requests: List<Request<Name, Text>>, redrawn: List<Name> }
 
+// A page with a map, and with prices that depend on a live tick.
 pub fn page_plan() -> Plan<Name> {
   var plan = Plan<Name>()
   plan.input(:country)
@@ -65,11 +71,14 @@ pub fn Feed.note(edit self, work: Work<Name, Text>) -> Text {
   (work.cancel.map(each => "-{label(each)}") + work.start.map(each => "+{label(each)}")).join(", ")
 }
 
-fn Feed.request(self, wanted: Str) -> Request<Name, Text> {
+// The last request that had this label.
+pub fn Feed.request(self, wanted: Str) -> Request<Name, Text> {
   @requests.last_where(request => label(request) == wanted) else panic("{wanted} wasn't requested")
 }
 
 pub fn Feed.set(edit self, name: Name, value: Str) -> Text { @note(@graph.set(name, value)) }
+
+pub fn Feed.set_all(edit self, inputs: [(Name, Text)]) -> Text { @note(@graph.set_all(inputs)) }
 
 pub fn Feed.reply(edit self, wanted: Str, value: Str) -> Text {
   @note(@graph.reply(@request(wanted), value))

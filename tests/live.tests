@@ -130,10 +130,9 @@ test "8: a page keeps up with a tick that's faster than any reply" (seed: u32) {
 test "an ordinary input that's set to the value it has leaves the target alone" {
   var feed = loaded(page_plan())
   _ = feed.set(:tick, "1")
-  expect feed.note(feed.graph.set_all([(:country, "FR"), (:tick, "2")])) == ""
+  expect feed.set_all([(:country, "FR"), (:tick, "2")]) == ""
   expect feed.redrawn.is_empty()
-  expect feed.note(feed.graph.set_all([(:country, "PE"), (:tick, "3")]))
-    == "-prices FR 1, +map PE, +prices PE 3"
+  expect feed.set_all([(:country, "PE"), (:tick, "3")]) == "-prices FR 1, +map PE, +prices PE 3"
 }
 
 test "a group that lacks an input takes each change at once" {

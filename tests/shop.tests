@@ -1,10 +1,6 @@
 // A shop's page, as a user of the package would drive it.
-import derived { Graph, Plan, Request, Work }
-
-type Name = country | zoom | regions | currency | prices | map | page | till
-
-// The graph, and every request that it has made.
-type Shop { graph: Graph<Name, Text>, requests: List<Request<Name, Text>> }
+import derived { Graph, Plan }
+import ./feed { Feed, Name, label }
 
 fn shop_plan() -> Plan<Name> {
   var plan = Plan<Name>()
@@ -19,14 +15,11 @@ fn shop_plan() -> Plan<Name> {
   plan
 }
 
-fn Shop.new() -> Shop {
-  (graph, work) = Graph<Name, Text>.start(shop_plan(), [(:country, "FR"), (:zoom, "1")])
-  Shop { graph, requests: work.start }
-}
+fn new_shop(country: Str = "FR") -> Feed { Feed(shop_plan(), [(:country, country), (:zoom, "1")]) }
 
 // A shop that shows France, with nothing pending.
-fn in_france() -> Shop {
-  var shop = Shop()
+fn in_france() -> Feed {
+  var shop = new_shop()
   _ = shop.reply("regions FR", "Alsace")
   _ = shop.reply("currency FR", "EUR")
   _ = shop.reply("prices EUR", "5 euros")
@@ -34,43 +27,11 @@ fn in_france() -> Shop {
   shop
 }
 
-fn label(request: Request<Name, Text>) -> Text {
-  arguments = Name.all.filter(name => request.has(name)).map(name => request.argument(name))
-  "{request.name} {arguments.join(" ")}"
-}
-
-// Keeps the requests that were started, and describes the work.
-fn Shop.note(edit self, work: Work<Name, Text>) -> Text {
-  @requests.extend(work.start)
-  (work.cancel.map(each => "-{label(each)}") + work.start.map(each => "+{label(each)}")).join(", ")
-}
-
-fn Shop.request(self, wanted: Str) -> Request<Name, Text> {
-  @requests.last_where(request => label(request) == wanted) else panic("{wanted} wasn't requested")
-}
-
-fn Shop.set(edit self, name: Name, value: Str) -> Text { @note(@graph.set(name, value)) }
-
-fn Shop.reply(edit self, wanted: Str, value: Str) -> Text {
-  @note(@graph.reply(@request(wanted), value))
-}
-
-fn Shop.shown(self, group: Name) -> Text {
-  shown = @graph.view(group).shown else return "nothing"
-  Name.all.filter(name => shown.has(name)).map(name => shown.get(name)).join(", ")
-}
-
-fn Shop.reply_failed(edit self, wanted: Str, why: Str) -> Text {
-  @note(@graph.reply_failed(@request(wanted), why))
-}
-
-fn Shop.retry(edit self, group: Name) -> Text { @note(@graph.retry(group)) }
-
-const france = "FR, 1, Alsace, EUR, 5 euros, hexagon"
-const peru = "PE, 1, Cusco, PEN, 20 soles, coast"
+const france = "FR, 1, hexagon, Alsace, EUR, 5 euros"
+const peru = "PE, 1, coast, Cusco, PEN, 20 soles"
 
 test "a group shows nothing until its first set is complete" {
-  var shop = Shop()
+  var shop = new_shop()
   expect shop.requests.map(label) == ["regions FR", "currency FR", "map FR 1"]
   _ = shop.reply("regions FR", "Alsace")
   expect shop.shown(:page) == "nothing" and not shop.graph.view(:page).is_current
@@ -124,7 +85,7 @@ test "a late reply doesn't replace a newer result" {
   expect shop.set(:zoom, "3") == "-map FR 2, +map FR 3"
   _ = shop.reply("map FR 3", "Paris")
   expect shop.reply("map FR 2", "north") == ""
-  expect shop.shown(:page) == "FR, 3, Alsace, EUR, 5 euros, Paris"
+  expect shop.shown(:page) == "FR, 3, Paris, Alsace, EUR, 5 euros"
 }
 
 test "a snapshot that a reader keeps doesn't change" {
@@ -137,8 +98,8 @@ test "a snapshot that a reader keeps doesn't change" {
 
 test "the last value of a repeated input counts" {
   var shop = in_france()
-  expect shop.note(shop.graph.set_all([(:zoom, "2"), (:zoom, "3")])) == "+map FR 3"
-  expect shop.note(shop.graph.set_all([(:zoom, "2"), (:zoom, "3")])) == ""
+  expect shop.set_all([(:zoom, "2"), (:zoom, "3")]) == "+map FR 3"
+  expect shop.set_all([(:zoom, "2"), (:zoom, "3")]) == ""
 }
 
 test "a wrong name is refused, and none of that change is made" {
@@ -202,7 +163,7 @@ test "a retry asks again for only what failed in that group" {
 }
 
 test "the failure of an earlier try doesn't count against the retry" {
-  var shop = Shop()
+  var shop = new_shop()
   first = shop.request("map FR 1")
   _ = shop.graph.reply_failed(first, "down")
   _ = shop.retry(:page)
@@ -211,7 +172,7 @@ test "the failure of an earlier try doesn't count against the retry" {
 }
 
 test "a failure isn't reported until its request turns out to be the one that's needed" {
-  var shop = Shop()
+  var shop = new_shop()
   _ = shop.reply("currency FR", "EUR")
   _ = shop.reply_failed("prices EUR", "down")
   _ = shop.set(:country, "ES")
@@ -265,7 +226,7 @@ test "a canceled request's answer is used if its inputs have come back" {
   expect shop.graph.reply_failed(first, "canceled").redraw.is_empty()
   expect shop.graph.reply(first, "north").cancel.map(request => request.id) == [second.id]
   expect shop.reply("map FR 2", "too late") == ""
-  expect shop.shown(:page) == "FR, 2, Alsace, EUR, 5 euros, north"
+  expect shop.shown(:page) == "FR, 2, north, Alsace, EUR, 5 euros"
 }
 
 test "an answer that comes after its request was given up on is still used" {
@@ -276,7 +237,7 @@ test "an answer that comes after its request was given up on is still used" {
 }
 
 test "a canceled request's answer is used even if it comes before its argument is known again" {
-  var shop = Shop()
+  var shop = new_shop()
   _ = shop.reply("currency FR", "EUR")
   _ = shop.set(:country, "PE")
   expect shop.reply("currency PE", "PEN") == "-prices EUR, +prices PEN"
@@ -287,7 +248,7 @@ test "a canceled request's answer is used even if it comes before its argument i
 }
 
 test "an answer that was given up on is used even if it comes while its retry has to wait" {
-  var shop = Shop()
+  var shop = new_shop()
   _ = shop.reply("currency FR", "EUR")
   _ = shop.reply_failed("prices EUR", "timed out")
   _ = shop.set(:country, "ES")
@@ -297,7 +258,7 @@ test "an answer that was given up on is used even if it comes while its retry ha
 }
 
 test "a late answer that's kept for later never replaces the one on show" {
-  var shop = Shop()
+  var shop = new_shop()
   _ = shop.reply("currency FR", "EUR")
   first = shop.request("prices EUR")
   _ = shop.graph.reply_failed(first, "timed out")
@@ -312,9 +273,8 @@ test "a late answer that's kept for later never replaces the one on show" {
 }
 
 test "a reply to another graph isn't mistaken for one with the same id" {
-  (graph, work) = Graph<Name, Text>.start(shop_plan(), [(:country, "PE"), (:zoom, "1")])
-  var shop = Shop { graph, requests: work.start }
-  stray = Shop().request("regions FR")
+  var shop = new_shop("PE")
+  stray = new_shop().request("regions FR")
   expect stray.id == shop.request("regions PE").id
   expect shop.graph.reply(stray, "Alsace").redraw.is_empty()
   expect shop.graph.reply_failed(stray, "down").redraw.is_empty()
