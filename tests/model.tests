@@ -2,12 +2,8 @@
 // are positions, and most runs have only three values, so that different inputs often agree.
 import derived { Graph, Plan, Request, Work }
 import random
-import sim
+import ./shapes { Question, Shape, random_shape, some_of, with_live_inputs }
 
-// Each value's needs, or none for an input, each group's members, and the inputs that are live.
-type Shape { needs: List<List<Int>?>, groups: List<List<Int>>, live: List<Int> = [] }
-
-type Question { name: Int, arguments: List<Int> }
 type Outcome = running | answered(Int) | failed(Int)
 
 type Model {
@@ -29,14 +25,6 @@ type Group {
   setbacks: List<(Int, Int)> = [],
   // A paused group has no target, and its values mean nothing.
   is_paused: Bool = false,
-}
-
-fn Shape.depends_on(self, name: Int, other: Int) -> Bool {
-  name == other or (@needs[name] is some(needs) and needs.any(need => @depends_on(need, other)))
-}
-
-fn Shape.covers(self, group: Int, name: Int) -> Bool {
-  @groups[group].any(member => @depends_on(member, name))
 }
 
 // What a derived value has to ask, given these values.
@@ -337,45 +325,6 @@ fn Run.check_nothing(edit self, work: Work<Int, Int>) {
   @check(work)
 }
 
-fn some_of(edit rng: random.Rng, count: Int, most: Int) -> List<Int> {
-  List.filled_by(rng.below(most + 1), _ => rng.below(count))
-}
-
-fn random_shape(edit rng: random.Rng, size: Int) -> Shape {
-  var shape = Shape { needs: [none], groups: [] }
-  for name in 1..size {
-    shape.needs.push(if rng.below(4) == 0 { none } else { some_of(edit rng, name, 3) })
-  }
-
-  for _ in 0..1 + rng.below(3) { shape.groups.push(some_of(edit rng, shape.needs.size, 3)) }
-  for name in reverse 0..shape.needs.size {
-    is_covered = List.filled_by(shape.groups.size, group => shape.covers(group, name)).has(true)
-    if not is_covered { shape.groups[rng.below(shape.groups.size)].push(name) }
-  }
-
-  shape
-}
-
-fn Shape.plan(self) -> Plan<Int> {
-  var plan = Plan<Int>()
-  for name, needs in @needs {
-    if needs is some(names) {
-      plan.derive(name, names)
-    } else if @live.has(name) {
-      plan.live_input(name)
-    } else {
-      plan.input(name)
-    }
-  }
-
-  for name, members in @groups { plan.group(name, members) }
-  plan
-}
-
-fn Shape.inputs(self) -> List<Int> {
-  List.filled_by(@needs.size, name => name).filter(name => @needs[name] is none)
-}
-
 fn Run.new(shape: Shape, inputs: [(Int, Int)]) -> Run {
   (graph, work) = Graph<Int, Int, Int>.start(shape.plan(), inputs)
   var values = List<Int?>.filled(shape.needs.size, none)
@@ -449,10 +398,6 @@ test "a graph whose values wait for each other agrees with the model" (seed: u32
   run_at_random(edit rng, shape, steps: 300)
 }
 
-fn with_live_inputs(edit rng: random.Rng, shape: Shape) -> Shape {
-  Shape { ..shape, live: shape.inputs().filter(_ => rng.below(3) > 0) }
-}
-
 test "a graph with live inputs agrees with the model" (seed: u32) {
   set_time_limit(120s)
   var rng = random.new(seed)
@@ -523,49 +468,6 @@ test "groups whose values have many spares agree with the model" (seed: u32) {
     }
 
     if rng.choice(run.running.values()) is some(request) { run.reply(request, rng.below(60)) }
-  }
-}
-
-// Leaves out the values themselves, which a copy shares.
-fn size_of(graph: Graph<Int, Int, Int>) -> Int {
-  var copies = List<Graph<Int, Int, Int>>()
-  sim.bytes_allocated(() => copies.push(graph))
-}
-
-// No value is ever repeated. An input may never be set, and the first few requests may hang.
-test "a graph stops growing, however long it runs" (seed: u32) {
-  set_time_limit(120s)
-  var rng = random.new(seed)
-  var shape = random_shape(edit rng, 6)
-  shape.groups.push(shape.groups[0])
-  shape = with_live_inputs(edit rng, shape)
-  inputs = shape.inputs().filter(name => name == 0 or rng.below(4) > 0)
-  var (graph, work) = Graph<Int, Int, Int>.start(shape.plan(), inputs.map(name => (name, 0)))
-  last_to_hang = rng.below(3)
-
-  // This leaves room for a few dozen answers for each value.
-  limit = size_of(graph) + shape.needs.size * 10_000
-  var unanswered = List<Request<Int, Int>>()
-  for step in 1..=10_000 {
-    unanswered.extend(work.start.filter(request => request.id > last_to_hang))
-    group = rng.below(shape.groups.size)
-    work = if rng.below(1 + unanswered.size) > 0 {
-      request = unanswered.swap_remove(rng.below(unanswered.size))
-      if rng.below(10) == 0 {
-        graph.reply_failed(request, step)
-      } else {
-        graph.reply(request, step)
-      }
-    } else {
-      match rng.below(20) {
-        0 if group > 0 => graph.pause(group)
-        1..=3 => graph.resume(group)
-        4 => graph.retry(group)
-        else => graph.set(if rng.below(1_000) == 0 { try rng.choice(inputs) } else { 0 }, step)
-      }
-    }
-
-    if step % 1_000 == 0 { expect size_of(graph) < limit }
   }
 }
 
