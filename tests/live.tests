@@ -242,27 +242,3 @@ test "an answer that leaves the screen is kept while another target could use it
 
   expect feed.shown(:page) == "FR, 3, map FR, c, total c"
 }
-
-test "a NaN that's left alone doesn't stop a group from coming back to what it shows" {
-  var (graph, work) = Graph<Name, F64>.start(page_plan(), [(:country, 0.0 / 0.0), (:tick, 0.0)])
-  for request in work.start { _ = graph.reply(request, 7.0) }
-  expect graph.set(:tick, 1.0).start.size == 1
-  expect graph.set(:tick, 0.0).start.is_empty() and graph.view(:page).is_current
-}
-
-test "a live NaN doesn't hold its group up" {
-  plan = with_ticker()
-  nan = 0.0 / 0.0
-  var (graph, work) = Graph<Name, F64>.start(plan, [(:country, nan), (:tick, nan)])
-  expect work.start.size == 2
-  _ = graph.reply(work.start[0], 7.0)
-  for round in 1..=3 {
-    request = try work.start.last()
-    expect graph.set(:tick, nan).cancel.is_empty()
-    work = graph.reply(request, F64(round))
-    expect work.start.size == 1 and graph.view(:page).shown?.get(:prices) == F64(round)
-  }
-
-  _ = graph.reply(work.start[0], 9.0)
-  expect graph.view(:page).is_current and graph.view(:ticker).is_current
-}

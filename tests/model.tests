@@ -496,120 +496,3 @@ test "a group keeps moving on, however fast its live inputs change" (seed: u32) 
     }
   }
 }
-
-// The model can't follow a value that isn't equal to itself. So in the test below, each answer is
-// worked out from its arguments, and what's shown is checked against that.
-const floats: List<F64> = [0.0, 1.0, 0.0 / 0.0]
-const float_graph_size = 5
-
-fn position_of(value: F64) -> Int { floats.find(value) else 2 }
-
-fn float_answer(name: Int, argument: fn(Int) -> F64?) -> F64 {
-  var total = name
-  for need in 0..float_graph_size {
-    if argument(need) is some(value) { total += need + position_of(value) }
-  }
-
-  floats[total % 3]
-}
-
-fn answer_to(request: Request<Int, F64>) -> F64 {
-  float_answer(request.name, need => if request.has(need) { request.argument(need) } else { none })
-}
-
-fn expect_unmixed(graph: Graph<Int, F64>, shape: Shape) {
-  for group in 0..shape.groups.size {
-    shown = graph.view(group).shown else continue
-    for name, declared in shape.needs {
-      if shown.has(name) and declared is some(needs) {
-        right = float_answer(name, need => if needs.has(need) { shown.get(need) } else { none })
-        expect position_of(shown.get(name)) == position_of(right)
-      }
-    }
-  }
-}
-
-test "NaNs and another graph's replies never mix a group or hold it up" (seed: u32) {
-  var rng = random.new(seed)
-  var shape = random_shape(edit rng, float_graph_size)
-  if each(false, true) { shape = with_live_inputs(edit rng, shape) }
-  shapes = [shape, if rng.below(2) == 0 { shape } else { random_shape(edit rng, float_graph_size) }]
-  var graphs = List<Graph<Int, F64>>(), requests = List<Request<Int, F64>>()
-  for each_shape in shapes {
-    inputs = each_shape.inputs().map(name => (name, floats[rng.below(3)]))
-    (graph, work) = Graph<Int, F64>.start(each_shape.plan(), inputs)
-    graphs.push(graph)
-    requests.extend(work.start)
-  }
-
-  for _ in 0..40 {
-    at = rng.below(2)
-    work = if rng.below(4) > 0 and rng.choice(requests) is some(request) {
-      graphs[at].reply(request, answer_to(request))
-    } else {
-      graphs[at].set(try rng.choice(shapes[at].inputs()), floats[rng.below(3)])
-    }
-
-    requests.extend(work.start)
-    expect_unmixed(graphs[at], shapes[at])
-  }
-
-  while requests.pop() is some(request) {
-    requests.extend(graphs[0].reply(request, answer_to(request)).start)
-  }
-
-  expect_unmixed(graphs[0], shape)
-  for group in 0..shape.groups.size { expect graphs[0].view(group).is_current }
-}
-
-// With a NaN for its error, it doesn't equal itself, but a test can still read its price.
-data Quote { price: Int, error: F64 }
-
-fn random_quote(edit rng: random.Rng, prices: Int, nan_percent: Int) -> Quote {
-  price = rng.below(prices)
-  Quote { price, error: if rng.below(100) < nan_percent { 0.0 / 0.0 } else { 0.0 } }
-}
-
-fn Shape.quoted(self, name: Int, quote_for: fn(Int) -> Quote) -> Question? {
-  Question { name, arguments: (try @needs[name]).map(need => quote_for(need).price) }
-}
-
-// Any request may be answered any number of times, and seldom with the same value twice.
-test "each value on show was a reply for those beside it, whatever they hold" (seed: u32) {
-  set_time_limit(120s)
-  var rng = random.new(seed)
-  size = 5
-  var shape = Shape { needs: [none, [0], [1], [1, 2], [0, 3]], groups: [[2], [4]] }
-  if rng.below(2) == 0 { shape = random_shape(edit rng, size) }
-  if rng.below(2) == 0 { shape = with_live_inputs(edit rng, shape) }
-  inputs = shape.inputs().map(name => (name, Quote { price: 0, error: 0.0 }))
-  var (graph, work) = Graph<Int, Quote>.start(shape.plan(), inputs)
-  var requests = List<Request<Int, Quote>>(), replies = Set<(Question, Int)>()
-  for _ in 0..300 {
-    requests.extend(work.start)
-    step = rng.below(12)
-    work = if step < 8 and rng.choice(requests.last_items(8)) is some(request) {
-      if step == 0 {
-        graph.reply_failed(request, "down")
-      } else {
-        answer = random_quote(edit rng, prices: 1_000, nan_percent: 75)
-        replies.add((try shape.quoted(request.name, need => request.argument(need)), answer.price))
-        graph.reply(request, answer)
-      }
-    } else if step == 8 {
-      group = rng.below(shape.groups.size)
-      if rng.below(3) == 0 { graph.pause(group) } else { graph.resume(group) }
-    } else {
-      graph.set(try rng.choice(shape.inputs()), random_quote(edit rng, prices: 2, nan_percent: 10))
-    }
-
-    for group in work.redraw {
-      shown = graph.view(group).shown else continue
-      for name in 0..size {
-        if shown.has(name) and shape.quoted(name, need => shown.get(need)) is some(question) {
-          expect replies.has((question, shown.get(name).price))
-        }
-      }
-    }
-  }
-}

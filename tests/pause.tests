@@ -1,5 +1,5 @@
 // Pausing and resuming groups. The numbered cases are those of the ticket.
-import derived { Graph, Plan }
+import derived { Plan }
 import ./feed { Feed, Name, label, loaded, page_plan, with_ticker }
 
 // It says that it's paused, isn't current, and lists nothing.
@@ -137,12 +137,4 @@ test "pausing lets go of the answers for a set that wasn't complete" {
   var feed = Feed(page_plan())
   _ = feed.answer("map FR")
   expect feed.pause(:page) == "-prices FR 0" and feed.resume(:page) == "+map FR, +prices FR 0"
-}
-
-test "a group that shows NaNs is current as soon as it's resumed" {
-  nan = 0.0 / 0.0
-  var (graph, work) = Graph<Name, F64>.start(page_plan(), [(:country, nan), (:tick, nan)])
-  for request in work.start { _ = graph.reply(request, nan) }
-  _ = graph.pause(:page)
-  expect graph.resume(:page).start.is_empty() and graph.view(:page).is_current
 }

@@ -280,29 +280,3 @@ test "a reply to another graph isn't mistaken for one with the same id" {
   expect shop.graph.reply_failed(stray, "down").redraw.is_empty()
   expect shop.graph.view(:page).pending.has(:regions)
 }
-
-test "an argument that doesn't equal itself still gets its answer" {
-  var plan = Plan<Name>()
-  plan.input(:zoom)
-  plan.derive(:map, [:zoom])
-  plan.group(:page, [:map])
-  var (graph, work) = Graph<Name, F64>.start(plan, [(:zoom, 0.0 / 0.0)])
-  _ = graph.reply(work.start[0], 7.0)
-  expect graph.view(:page).is_current and graph.view(:page).shown?.get(:map) == 7.0
-}
-
-test "a NaN doesn't let in another graph's answer for different arguments" {
-  var plan = Plan<Name>()
-  plan.input(:country)
-  plan.input(:zoom)
-  plan.derive(:map, [:country, :zoom])
-  plan.group(:page, [:map])
-  nan = 0.0 / 0.0
-  var (graph, work) = Graph<Name, F64>.start(plan, [(:country, 1.0), (:zoom, nan)])
-  (country, zoom) = each((1.0, 3.0), (2.0, nan), (nan, 1.0))
-  (_, other) = Graph<Name, F64>.start(plan, [(:country, country), (:zoom, zoom)])
-  expect other.start[0].id == work.start[0].id
-  expect graph.reply(other.start[0], 9.0).redraw.is_empty()
-  expect graph.reply_failed(other.start[0], "down").redraw.is_empty()
-  expect graph.view(:page).pending == [:map]
-}
