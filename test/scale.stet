@@ -1,19 +1,9 @@
 // Runs graphs far larger than a screen needs. A step that took time in proportion to the whole
 // graph, or that recursed, would keep this from finishing.
 import derived { Graph, Plan, Request }
+import ./replies { answer_all }
 
 const size = 100_000
-
-// Answers each request with the same number, and returns how many there were.
-fn answer_all(edit graph: Graph<Int, Int>, take first: List<Request<Int, Int>>, value: Int) -> Int {
-  var waiting = first, count = 0
-  while waiting.pop() is some(request) {
-    waiting.append(graph.reply(request, value).start)
-    count += 1
-  }
-
-  count
-}
 
 fn change_to(edit graph: Graph<Int, Int>, value: Int) -> Int {
   work = graph.set(0, value)

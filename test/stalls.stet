@@ -2,6 +2,7 @@
 // and a call whose time is quadratic misses them by far.
 import derived { Graph, Plan, Problem, Request, Work }
 import random
+import ./replies { answer_all }
 
 fn expect_within(limit: Duration, took: Duration, title: Str) {
   Console.print("{title}: {took}")
@@ -111,17 +112,6 @@ fn wide_graphs(width: Int) -> Duration {
   began = Clock.monotonic()
   for seed in 0..8 { run_wide_graph(seed, width) }
   Clock.monotonic() - began
-}
-
-// Answers these requests, and those that they lead to. Returns how many there were.
-fn answer_all(edit graph: Graph<Int, Int>, take first: List<Request<Int, Int>>, value: Int) -> Int {
-  var waiting = first, count = 0
-  while waiting.pop() is some(request) {
-    waiting.append(graph.reply(request, value).start)
-    count += 1
-  }
-
-  count
 }
 
 fn expect_no_work(work: Work<Int, Int>) {
