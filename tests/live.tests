@@ -1,9 +1,9 @@
-// A page with prices that depend on a live tick. The numbered cases are those of the ticket.
+// A page with prices that depend on a live tick.
 import derived { Graph, Plan, Request }
 import random
 import ./feed { Feed, Name, first_inputs, label, loaded, page_plan, with_ticker }
 
-test "1: a waiting group finishes its set, and then skips to the newest tick" {
+test "a waiting group finishes its set, and then skips to the newest tick" {
   var feed = Feed(page_plan())
   expect feed.requests.map(label) == ["map FR", "prices FR 0"]
   for tick in ["1", "2"] {
@@ -19,21 +19,21 @@ test "1: a waiting group finishes its set, and then skips to the newest tick" {
   expect feed.requests.size == 3
 }
 
-test "2: choosing Peru doesn't wait for France" {
+test "choosing Peru doesn't wait for France" {
   var feed = loaded(page_plan())
   expect feed.set(:tick, "1") == "+prices FR 1" and feed.set(:tick, "2") == ""
   expect feed.set(:country, "PE") == "-prices FR 1, +map PE, +prices PE 2"
   expect feed.shown(:page) == "FR, 0, map FR, prices FR 0"
 }
 
-test "3: coming back to the tick on show makes the group current" {
+test "coming back to the tick on show makes the group current" {
   var feed = loaded(page_plan())
   _ = feed.set(:tick, "1")
   expect feed.set(:tick, "0") == "-prices FR 1"
   expect feed.is_current(:page) and feed.redrawn == [:page]
 }
 
-test "4: a slow group doesn't hold back a fast one" {
+test "a slow group doesn't hold back a fast one" {
   var feed = Feed(with_ticker())
   expect feed.requests.map(label) == ["map FR", "prices FR 0"]
   _ = feed.set(:tick, "1")
@@ -49,7 +49,7 @@ test "4: a slow group doesn't hold back a fast one" {
   expect feed.shown(:ticker) == "FR, 2, prices FR 2" and feed.is_current(:ticker)
 }
 
-test "5: an ordinary change moves only its own groups, and the others reuse their answers" {
+test "an ordinary change moves only its own groups, and the others reuse their answers" {
   var plan = page_plan()
   plan.input(:size)
   plan.derive(:chart, [:size])
@@ -66,7 +66,7 @@ test "5: an ordinary change moves only its own groups, and the others reuse thei
   expect feed.is_current(:page) and feed.is_current(:panel)
 }
 
-test "6: a failure moves the group on, and stays in its view as a setback" {
+test "a failure moves the group on, and stays in its view as a setback" {
   var feed = loaded(page_plan())
   _ = feed.set(:tick, "1")
   _ = feed.set(:tick, "2")
@@ -83,7 +83,7 @@ test "6: a failure moves the group on, and stays in its view as a setback" {
   expect feed.is_current(:page) and feed.graph.view(:page).setbacks.is_empty()
 }
 
-test "7: a failure that no tick mends stays listed, until a retry clears it and the setbacks" {
+test "a failure that no tick mends stays listed, until a retry clears it and the setbacks" {
   var feed = Feed(page_plan())
   _ = feed.reply_failed("map FR", "down")
   expect feed.set(:tick, "1") == "-prices FR 0, +prices FR 1"
@@ -97,7 +97,7 @@ test "7: a failure that no tick mends stays listed, until a retry clears it and 
   expect feed.shown(:page) == "FR, 1, map FR, prices FR 1"
 }
 
-test "8: a page keeps up with a tick that's faster than any reply" (seed: u32) {
+test "a page keeps up with a tick that's faster than any reply" (seed: u32) {
   var rng = random.new(seed)
   var (graph, work) = Graph<Name, Text>.start(page_plan(), first_inputs)
   var due = List<(Int, Request<Name, Text>)>(), shown = List<Int>()

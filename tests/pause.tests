@@ -1,4 +1,4 @@
-// Pausing and resuming groups. The numbered cases are those of the ticket.
+// Pausing and resuming groups.
 import derived { Plan }
 import ./feed { Feed, Name, label, loaded, page_plan, with_ticker }
 
@@ -13,7 +13,7 @@ fn looks_paused(feed: Feed, group: Name) -> Bool {
     and view.setbacks.is_empty()
 }
 
-test "1: a paused group ignores changes, and catches up when it's resumed" {
+test "a paused group ignores changes, and catches up when it's resumed" {
   var feed = loaded(page_plan())
   expect feed.set(:tick, "1") == "+prices FR 1" and not feed.graph.view(:page).is_paused
   expect feed.pause(:page) == "-prices FR 1" and feed.redrawn == [:page]
@@ -27,7 +27,7 @@ test "1: a paused group ignores changes, and catches up when it's resumed" {
   expect feed.shown(:page) == "PE, 2, map PE, prices PE 2" and feed.is_current(:page)
 }
 
-test "2: resuming with the inputs on show needs no request" {
+test "resuming with the inputs on show needs no request" {
   var feed = loaded(page_plan())
   expect feed.pause(:page) == "" and looks_paused(feed, :page)
   _ = feed.set(:country, "PE")
@@ -38,7 +38,7 @@ test "2: resuming with the inputs on show needs no request" {
   expect feed.resume(:page) == "+prices FR 1"
 }
 
-test "3: answers that come while a group is paused are ignored" {
+test "answers that come while a group is paused are ignored" {
   var feed = Feed(page_plan())
   expect feed.pause(:page) == "-map FR, -prices FR 0"
   for request in ["map FR", "prices FR 0"] {
@@ -49,7 +49,7 @@ test "3: answers that come while a group is paused are ignored" {
   expect feed.resume(:page) == "+map FR, +prices FR 0"
 }
 
-test "4: pausing drops failures and setbacks" {
+test "pausing drops failures and setbacks" {
   var feed = loaded(page_plan())
   _ = feed.set(:tick, "1")
   _ = feed.set(:tick, "2")
@@ -64,7 +64,7 @@ test "4: pausing drops failures and setbacks" {
   expect view.pending == [:prices] and view.failed.is_empty() and view.setbacks.is_empty()
 }
 
-test "5: pauses aren't counted, and only a group can be paused" {
+test "pauses aren't counted, and only a group can be paused" {
   var feed = Feed(page_plan())
   _ = feed.set(:tick, "1")
   expect feed.resume(:page) == "" and feed.redrawn.is_empty()
@@ -85,7 +85,7 @@ fn with_atlas_and_paper() -> Plan<Name> {
   plan
 }
 
-test "6: a group with no live input is paused alone" {
+test "a group with no live input is paused alone" {
   var feed = Feed(with_atlas_and_paper())
   expect feed.requests.map(label) == ["regions FR", "news FR", "map FR", "prices FR 0"]
   expect feed.pause(:atlas) == "-regions FR" and feed.redrawn == [:atlas]
