@@ -45,6 +45,17 @@ pub fn with_ticker() -> Plan<Name> {
   plan
 }
 
+// Two groups share a total, which needs a rate, which needs a live tick.
+pub fn total_plan() -> Plan<Name> {
+  var plan = Plan<Name>()
+  plan.live_input(:tick)
+  plan.derive(:rate, [:tick])
+  plan.derive(:total, [:rate])
+  plan.group(:left, [:total])
+  plan.group(:right, [:total])
+  plan
+}
+
 pub const first_inputs: List<(Name, Text)> = [(:country, "FR"), (:tick, "0")]
 
 pub fn Feed.new(plan: Plan<Name>, inputs: [(Name, Text)] = first_inputs) -> Feed {

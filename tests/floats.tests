@@ -14,6 +14,17 @@ fn map_plan() -> Plan<Name> {
   plan
 }
 
+test "the answer for 0.0 is shown beside -0.0, since they're equal" {
+  var (graph, work) = Graph<Name, F64>.start(map_plan(), [(:zoom, 0.0)])
+  _ = graph.reply(work.start[0], 7.0)
+  _ = graph.set(:zoom, 1.0)
+  work = graph.set(:zoom, -0.0)
+  expect work.cancel.map(request => request.argument(:zoom)) == [1.0] and work.start.is_empty()
+  shown = try graph.view(:page).shown
+  expect shown.get(:zoom).bits() == (-0.0).bits() and shown.get(:map) == 7.0
+  expect graph.view(:page).is_current
+}
+
 test "an argument that doesn't equal itself still gets its answer" {
   var plan = Plan<Name>()
   plan.input(:zoom)

@@ -33,6 +33,15 @@ test "coming back to the tick on show makes the group current" {
   expect feed.is_current(:page) and feed.redrawn == [:page]
 }
 
+test "a canceled request's answer for the newest tick is let go if the target has another" {
+  var feed = loaded(page_plan())
+  expect feed.set(:tick, "1") == "+prices FR 1" and feed.set(:tick, "0") == "-prices FR 1"
+  expect feed.set(:tick, "2") == "+prices FR 2" and feed.set(:tick, "1") == ""
+  expect feed.answer("prices FR 1") == "" and feed.redrawn.is_empty()
+  expect feed.answer("prices FR 2") == "+prices FR 1"
+  expect feed.shown(:page) == "FR, 2, map FR, prices FR 2"
+}
+
 test "a slow group doesn't hold back a fast one" {
   var feed = Feed(with_ticker())
   expect feed.requests.map(label) == ["map FR", "prices FR 0"]

@@ -1,6 +1,6 @@
 // Pausing and resuming groups.
 import derived { Plan }
-import ./feed { Feed, Name, label, loaded, page_plan, with_ticker }
+import ./feed { Feed, Name, label, loaded, page_plan, total_plan, with_ticker }
 
 // It says that it's paused, isn't current, and lists nothing.
 fn looks_paused(feed: Feed, group: Name) -> Bool {
@@ -137,4 +137,36 @@ test "pausing lets go of the answers for a set that wasn't complete" {
   var feed = Feed(page_plan())
   _ = feed.answer("map FR")
   expect feed.pause(:page) == "-prices FR 0" and feed.resume(:page) == "+map FR, +prices FR 0"
+}
+
+test "an input that's first set during a pause blocks nothing once the group is resumed" {
+  var feed = Feed(page_plan(), [(:country, "FR")])
+  expect feed.pause(:page) == "-map FR"
+  expect feed.set(:tick, "1") == "" and feed.redrawn.is_empty()
+  expect feed.set(:country, "PE") == "" and feed.redrawn.is_empty()
+  expect feed.resume(:page) == "+map PE, +prices PE 1"
+  expect feed.graph.view(:page).blocked.is_empty()
+  expect feed.set(:tick, "2") == "" and feed.redrawn.is_empty()
+  expect feed.answer("map PE") == "" and feed.answer("prices PE 1") == "+prices PE 2"
+  expect feed.shown(:page) == "PE, 1, map PE, prices PE 1"
+}
+
+test "a resumed group is current once its inputs come back to those on show, one at a time" {
+  var feed = loaded(page_plan())
+  _ = feed.pause(:page)
+  _ = feed.set(:country, "PE")
+  _ = feed.set(:tick, "1")
+  expect feed.resume(:page) == "+map PE, +prices PE 1"
+  expect feed.set(:country, "FR") == "-map PE, -prices PE 1, +prices FR 1"
+  expect feed.set(:tick, "0") == "-prices FR 1" and feed.is_current(:page)
+}
+
+test "resuming one group before pausing another keeps the request that they share" {
+  var feed = Feed(total_plan(), [(:tick, "0")])
+  _ = feed.pause(:right)
+  if each(true, false) {
+    expect feed.resume(:right) == "" and feed.pause(:left) == ""
+  } else {
+    expect feed.pause(:left) == "-rate 0" and feed.resume(:right) == "+rate 0"
+  }
 }

@@ -1,21 +1,11 @@
 // Two groups share a total, which needs a rate, which needs a live tick. While either lacks its
 // rate it could use any total, so those that the other has passed through are spare.
 import derived { Graph, Plan }
-import ./feed { Feed, Name }
-
-fn total_plan() -> Plan<Name> {
-  var plan = Plan<Name>()
-  plan.live_input(:tick)
-  plan.derive(:rate, [:tick])
-  plan.derive(:total, [:rate])
-  plan.group(:left, [:total])
-  plan.group(:right, [:total])
-  plan
-}
+import ./feed { Feed, Name, first_inputs, label, total_plan }
 
 // Left is waiting for rate 0, and right for rate 1.
-fn a_tick_apart(plan: Plan<Name>) -> Feed {
-  var feed = Feed(plan, [(:tick, "0")])
+fn a_tick_apart(plan: Plan<Name>, inputs: [(Name, Text)] = [(:tick, "0")]) -> Feed {
+  var feed = Feed(plan, inputs)
   _ = feed.pause(:right)
   _ = feed.set(:tick, "1")
   expect feed.resume(:right) == "+rate 1"
@@ -128,4 +118,44 @@ test "answers that many groups stop showing are let go, though no other comes" {
   for row in 0..rows { expect graph.resume(row).start.is_empty() }
   (earlier, requests) = each((rows - 33, 0), (rows - 65, 1), (0, 1))
   expect graph.reply(first.start[0], earlier).start.size == requests
+}
+
+test "being shown doesn't make a spare newer" {
+  var feed = a_tick_apart(total_plan())
+  play(edit feed, 100)
+  _ = feed.set(:tick, "102")
+  expect feed.reply("rate 100", "66") == "+rate 102" and feed.shown(:left) == "100, 66, 66"
+  go_on_alone(edit feed, 102)
+  if each(true, false) {
+    expect feed.reply("rate 101", "66") == "+total 66"
+  } else {
+    // Right then takes tick 103, whose rate left has asked for already.
+    expect feed.reply("rate 101", "67") == "" and feed.shown(:right) == "101, 67, 67"
+  }
+}
+
+test "an answer that a target gives up becomes a spare, and goes if it's the earliest of 33" {
+  var plan = total_plan()
+  plan.input(:country)
+  plan.derive(:map, [:country])
+  plan.group(:page, [:total, :map])
+  var feed = a_tick_apart(plan, first_inputs)
+  play(edit feed, 100)
+  expect feed.set(:country, "PE") == "-map FR, +map PE"
+  expect feed.reply("rate 100", "0") == "+total 0" and feed.graph.view(:left).pending == [:total]
+}
+
+test "requests that are never ended run on until no target could use them" {
+  var feed = a_tick_apart(total_plan())
+  for tick in 1..=50 {
+    expect feed.reply("rate {tick}", "{tick}") == "+total {tick}"
+    expect feed.pause(:right) == "" and feed.set(:tick, "{tick + 1}") == ""
+    expect feed.resume(:right) == "+rate {tick + 1}"
+  }
+
+  expect feed.reply("rate 0", "5") == ""
+  work = feed.graph.reply(feed.request("rate 51"), "6")
+  others = List.filled_by(50, at => at + 1).filter(rate => rate != 5 and rate != 6)
+  expect work.start.is_empty()
+  expect work.cancel.map(label).sorted() == others.map(rate => "total {rate}").sorted()
 }
