@@ -84,7 +84,7 @@ pub fn Graph.start(
 
   claim if succeeds {
     every lane in result.0.lanes.all {
-      lane.held.is_empty()
+      lane.held().is_empty()
         and not lane.visible.has_paused()
         and every name, node in lane.target.nodes {
           if node.is_input and not mentions(old inputs, name) { lane.newest(name) is none }
@@ -117,14 +117,15 @@ pub fn Graph.start(
     == names_inputs(old inputs, lanes.all[0].target.nodes)
   check_inputs(inputs, lanes)
   given = stamped(inputs, 0)
+  spec values = given
   prove lanes.is_served(ledger, news.asked)
   lanes.set(given, ledger, edit news)
   proof lanes.stay_as_made(unset, declared)
-  prove every at, lane in lanes.all { lane.held.is_empty() } by {
+  prove every at, lane in lanes.all { lane.held().is_empty() } by {
     lane.takes_first_inputs(unset.all[at], ledger, news)
   }
 
-  proof gives_values(lanes, unset, given, old inputs)
+  proof gives_values(lanes, unset, values, old inputs)
   work = finish(edit ledger, lanes, edit news, [], unset, proof_only(ledger), proof_only(none))
   prove work.cancel.is_empty() or empty.awaits(work.cancel[0])
   (Graph { lanes, ledger, next_stamp: 1, news }, Work { ..work, redraw: declared.groups.keys() })
@@ -171,8 +172,9 @@ pub fn Graph.set_all(edit self, take inputs: List<(Name, Value)>) -> Work<Name, 
   spec outset = @outset(none)
   check_inputs(inputs, @lanes)
   given = stamped(inputs, take_id(edit @next_stamp))
+  spec values = given
   @lanes.set(given, @ledger, edit @news)
-  proof gives_values(@lanes, outset.lanes, given, old inputs)
+  proof gives_values(@lanes, outset.lanes, values, old inputs)
   finish(
     edit @ledger,
     @lanes,
@@ -275,10 +277,10 @@ pub fn Graph.reply_failed(
       or (was.target.asks(request.name, request.arguments)
         and lane.has_same_newest(was)
         and (lane.keeps_target(was) or lane.leaves_target(was, true))
-        and not was.held.is_empty())
+        and not was.held().is_empty())
   }
 
-  claim if every lane in (old @lanes).all { lane.held.is_empty() } {
+  claim if every lane in (old @lanes).all { lane.held().is_empty() } {
     result.start.is_empty() and result.cancel.is_empty()
   }
 
@@ -321,11 +323,12 @@ pub fn Graph.retry(edit self, name: Name) -> Work<Name, Value> fails Problem<Nam
 
   claim if succeeds and not (old @lanes).is_paused(name) {
     was = (old @lanes).of_group(name)
-    @lanes.of_group(name).setbacks.is_empty() and every covered in was.visible.groups[name].covers {
-      every arguments: Arguments<Name, Value> {
-        if was.target.may_use(covered, arguments) { @ledger.failure(covered, arguments) is none }
+    @lanes.of_group(name).setbacks().is_empty()
+      and every covered in was.visible.groups[name].covers {
+        every arguments: Arguments<Name, Value> {
+          if was.target.may_use(covered, arguments) { @ledger.failure(covered, arguments) is none }
+        }
       }
-    }
   }
 
   spec outset = @outset(none)
@@ -389,7 +392,7 @@ pub fn Graph.resume(edit self, name: Name) -> Work<Name, Value> fails Problem<Na
   claim if succeeds { @lanes.sets_paused(old @lanes, name, false) }
   claim if succeeds {
     if (old @lanes).is_paused(name) {
-      @lanes.of_group(name).held.is_empty() and @lanes.of_group(name).setbacks.is_empty()
+      @lanes.of_group(name).held().is_empty() and @lanes.of_group(name).setbacks().is_empty()
     } else {
       identical(self, old self) and result.is_empty()
     }
@@ -424,7 +427,7 @@ pub fn Graph.view(self, name: Name) -> View<Name, Value, Failure> fails Problem<
   claim succeeds == @lanes.has_group(name)
   claim if succeeds {
     identical(result.shown, own.visible.groups[name].shown)
-      and identical(result.setbacks, own.setbacks)
+      and identical(result.setbacks, own.setbacks())
   }
 
   // Reading a member, or anything that one depends on, can't panic.
@@ -447,7 +450,7 @@ pub fn Graph.view(self, name: Name) -> View<Name, Value, Failure> fails Problem<
     covers = own.visible.groups[name].covers
     result.is_current == (every covered in covers { own.target.facts.has(covered) })
       and if result.is_current {
-        own.held.is_empty()
+        own.held().is_empty()
           and result.shown is some(shown)
           and shown.is_taken_from(own.target.facts, covers)
       }
@@ -484,7 +487,7 @@ pub fn Graph.view(self, name: Name) -> View<Name, Value, Failure> fails Problem<
       pending,
       failed,
       blocked,
-      setbacks: lane.setbacks,
+      setbacks: lane.setbacks(),
       is_paused,
     }
   }
@@ -521,7 +524,14 @@ pub fn Graph.view(self, name: Name) -> View<Name, Value, Failure> fails Problem<
     }
   }
 
-  View { shown: group.shown, is_current: false, pending, failed, blocked, setbacks: lane.setbacks }
+  View {
+    shown: group.shown,
+    is_current: false,
+    pending,
+    failed,
+    blocked,
+    setbacks: lane.setbacks(),
+  }
 }
 
 // No request is ever running, and no failure is kept, for a value that only paused groups need.

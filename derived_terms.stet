@@ -304,7 +304,7 @@ proof fn meets_failure<Name: Key + Copy + Owned, Value: Equal + Owned, Failure: 
       or (was.target.asks(request.name, request.arguments)
         and lane.has_same_newest(was)
         and (lane.keeps_target(was) or lane.leaves_target(was, true))
-        and not was.held.is_empty())
+        and not was.held().is_empty())
   }
 
   claim every fact: Fact<Name, Value> {
@@ -314,7 +314,7 @@ proof fn meets_failure<Name: Key + Copy + Owned, Value: Equal + Owned, Failure: 
   ledger.goes_by_equality_with(request.name, request.arguments)
   prove every was in outset.lanes.all { not was.target.has_answer_in(ledger) }
   prove every was in outset.lanes.all {
-    was.held.is_empty()
+    was.held().is_empty()
       or was.target.asks(request.name, request.arguments)
       or not was.target.has_failure_in(ledger)
   } by {
@@ -382,7 +382,7 @@ proof fn forgets_only_failures<Name: Key + Copy + Owned, Value: Equal + Owned, F
     lane.is_sound(ledger)
       and lane.is_served(ledger, [], names)
       and not lane.target.has_answer_in(ledger)
-      and (lane.held.is_empty() or not lane.target.has_failure_in(ledger))
+      and (lane.held().is_empty() or not lane.target.has_failure_in(ledger))
   } by {
     lane.outlasts_retry(outset.ledger, ledger, names, target)
   }

@@ -8,6 +8,7 @@ part lane_terms
 
 import ./facts { Arguments, Fact, Request, Stamped, agrees, is_for_needs, is_part_of }
 import ./ledger { Doubt, Job, Ledger, goes_on_from }
+import ./live { LiveGroup }
 import ./parts { Part, are_among, has_one_key }
 import ./plan { Plan, is_closed, is_in_order }
 import ./target { Changes, Target, is_without }
@@ -21,20 +22,17 @@ internal data News<Name: Key + Copy + Owned, Value: Equal + Owned> {
   redraw: List<Name> = [],
 }
 
+internal type Kind<Name: Key + Copy + Owned, Value: Equal + Owned, Failure: Copy + Owned> =
+  // The lane has all the groups that depend on no live input, so its target is the newest inputs.
+  | shared
+  // It has just this group, whose target may be behind.
+  | live(LiveGroup<Name, Value, Failure>)
+
 internal type Lane<Name: Key + Copy + Owned, Value: Equal + Owned, Failure: Copy + Owned> {
   internal readonly number: Size,
   internal readonly target: Target<Name, Value, Failure>,
   internal readonly visible: Visible<Name, Value>,
-  // The inputs whose changes can wait.
-  internal readonly live: Set<Name>,
-  // The inputs that have never been set.
-  unset: Set<Name>,
-  // The newest value of each input for which the target has another.
-  internal readonly held: Map<Name, Stamped<Value>>,
-  // The inputs whose newest values aren't on show. A lane with no live input doesn't keep this up.
-  unshown: Set<Name>,
-  // The failures of the last target that had any, if it was left only for newer live inputs.
-  internal readonly setbacks: List<(Name, Failure)>,
+  internal readonly kind: Kind<Name, Value, Failure>,
 }
   claim every _, group in @visible.groups {
     is_closed(@target.nodes, group.covers) and is_in_order(@target.nodes, group.covers)
@@ -46,29 +44,34 @@ internal type Lane<Name: Key + Copy + Owned, Value: Equal + Owned, Failure: Copy
   claim every name, node in @target.nodes {
     node.is_input or @target.idle.has(name) != @visible.needs(name)
   }
-  claim @live.is_empty() or has_one_key(@visible.groups)
-  claim every name: Name {
-    @unset.has(name) == (@target.is_input(name) and not @target.facts.has(name))
-  }
-  claim every name, value in @held {
+  claim every name, value in @held() {
     @target.is_input(name) and not @target.has_value(name, value)
   }
-  claim @live.is_empty() or lists_unshown(@unshown, @target, @held, @visible)
+  claim if @kind is :live(live) {
+    live.is_alone_in(@visible)
+      and lists_unset(live.unset, @target)
+      and lists_unshown(live.unshown, @target, live.held, @visible)
+  }
 
 // Starts with no input set.
 internal fn Lane.new(
   number: Size,
-  plan: Part<Name>,
+  part: Part<Name>,
+  take kind: Kind<Name, Value, Failure>,
   edit news: News<Name, Value>,
 ) -> Lane<Name, Value, Failure> {
-  proved require plan.live.is_empty() or every _, covers in plan.groups {
-    every name, _ in plan.nodes { covers.has(name) }
+  proved require if kind is :live(live) {
+    live.is_new(part)
+      and has_one_key(part.groups)
+      and part.groups.has(live.name)
+      and every name, _ in part.nodes { part.groups[live.name].has(name) }
   }
 
-  claim result.number == number and result.is_made_from(plan) and result.is_new(news.asked)
+  claim result.number == number and identical(result.kind, old kind)
+  claim result.is_made_from(part) and result.is_new(news.asked)
   claim news.adds_to(old news, number)
 
-  target = Target<Name, Value, Failure>.new(plan.nodes)
+  target = Target<Name, Value, Failure>.new(part.nodes)
   questions = target.questions
   for name, _ in questions {
     invariant news.adds_to(old news, number)
@@ -76,96 +79,75 @@ internal fn Lane.new(
     news.asked.push((number, name))
   }
 
-  var unset = Set<Name>()
-  for name, node in plan.nodes {
-    if node.is_input { unset.add(name) }
-  }
-
-  unshown = if plan.live.is_empty() { Set<Name>() } else { unset }
-  Lane {
-    number,
-    target,
-    visible: Visible.new(plan),
-    live: plan.live,
-    unset,
-    held: Map(),
-    unshown,
-    setbacks: [],
-  }
+  Lane { number, target, visible: Visible.new(part), kind }
 }
 
-internal fn Lane.set(
+internal fn Lane.setbacks(self) -> [(Name, Failure)] {
+  if @kind is :live(live) { live.setbacks } else { [] }
+}
+
+// The shared lane takes each change at once.
+internal fn Lane.set_shared(
+  edit self,
+  take inputs: Map<Name, Stamped<Value>>,
+  ledger: Ledger<Name, Value, Failure>,
+  edit news: News<Name, Value>,
+) {
+  proved require @kind is :shared and every name, _ in inputs { @target.is_input(name) }
+  proved require @is_sound(ledger) and @is_served(ledger, news.asked, [])
+  claim @has_same_shape(old self)
+  claim @tells(old self, ledger, news) and news.adds_to(old news, @number)
+  claim @takes(old self, old inputs) and @follows_inputs(old self)
+
+  var changed = inputs
+  changed.retain((name, value) => not @target.has_value(name, value))
+  if changed.is_empty() {
+    proof @stays(ledger, news)
+    return
+  }
+
+  spec before = @target
+  var changes = Changes<Name> {}
+  @target.set(changed, edit changes)
+  prove every name, fact in @target.facts { @target.is_input(name) or ledger.holds(fact) }
+  advance(@number, edit @target, edit @visible, changes, ledger, edit news, proof_only(before))
+  proof @stays_backed(old self, ledger)
+  proof @takes_changes(old self, changed, ledger, news)
+}
+
+// A live lane holds each change, and only takes the newest inputs if it has a reason to.
+internal fn Lane.set_live(
   edit self,
   inputs: Map<Name, Stamped<Value>>,
   ledger: Ledger<Name, Value, Failure>,
   edit news: News<Name, Value>,
 ) {
-  proved require every name, _ in inputs { @target.is_input(name) }
+  proved require @kind is :live(_) and every name, _ in inputs { @target.is_input(name) }
   proved require @is_sound(ledger) and @is_served(ledger, news.asked, [])
   claim @has_same_shape(old self)
   claim @tells(old self, ledger, news) and news.adds_to(old news, @number)
   claim @takes(old self, inputs) and @follows_inputs(old self)
 
-  is_ordinary = @hold(inputs)
+  :live(live) = edit @kind else never
+  live.hold(inputs, @target, @visible)
   spec holding = self
-  if is_ordinary and not @is_asleep() {
-    @replace_setbacks([], edit news)
+  prove holding.takes(old self, inputs) and holding.only_holds(old self)
+  is_behind = live.is_behind(@visible)
+  if is_behind and live.holds_ordinary(inputs) {
+    @clear_setbacks(edit news)
     spec emptied = self
     spec earlier = news
     @take_newest(ledger, edit news)
     proof @steps_past_setbacks(emptied, holding, ledger, news, earlier, old news)
-  } else if @is_behind() and (not @is_waiting() or @shows_newest()) {
-    prove @live.has(@held.key_at(0))
+    proof @takes_inputs(holding, old self, ledger, news)
+  } else if is_behind and (not live.is_waiting(@target, @visible) or live.shows_newest(@visible)) {
+    proof @agrees_with_live_group()
     @move_on(ledger, edit news)
     proof @takes_inputs(holding, old self, ledger, news)
   } else {
+    proof @agrees_with_live_group()
     proof @holds_inputs(old self, ledger, news)
   }
-}
-
-// Notes the newest inputs, and returns whether an ordinary one has changed.
-fn Lane.hold(edit self, inputs: Map<Name, Stamped<Value>>) -> Bool {
-  proved require every name, _ in inputs { @target.is_input(name) }
-  proved require every name, _ in @held { @live.has(name) or @is_asleep() }
-  claim identical(self, Lane { ..old self, held: @held, unshown: @unshown })
-    and @takes(old self, inputs)
-  claim @is_asleep() or result == @holds_ordinary()
-
-  var is_ordinary = false
-  for name, value in inputs {
-    invariant every each: Name {
-      if inputs.has(each) and not _rest.has(each) {
-        identical(
-          @held.get(each),
-          if @target.has_value(each, inputs[each]) { none } else { some(inputs[each]) },
-        )
-      } else {
-        identical(@held.get(each), (old @held).get(each))
-      }
-    }
-
-    invariant (old self).is_asleep() or is_ordinary == any each, _ in @held { not @live.has(each) }
-    invariant @live.is_empty() or every each: Name {
-      @unshown.has(each)
-        == if inputs.has(each) and not _rest.has(each) {
-          not @visible.shows_value(each, inputs[each])
-        } else {
-          (old @unshown).has(each)
-        }
-    }
-
-    if @target.has_value(name, value) {
-      @held.swap_remove(name)
-    } else {
-      @held[name] = value
-      if not @live.has(name) { is_ordinary = true }
-    }
-
-    if @live.is_empty() { continue }
-    if @visible.shows_value(name, value) { @unshown.swap_remove(name) } else { @unshown.add(name) }
-  }
-
-  is_ordinary
 }
 
 // Reads these values from the ledger again. `is_trouble` says that they've failed or been retried.
@@ -186,7 +168,8 @@ internal fn Lane.look_up(
   @keep_target(Changes { failed_or_retried, ready: names }, ledger, edit news)
   spec kept = self
   spec earlier = news
-  if @is_behind() and not @is_waiting() {
+  proof @agrees_with_live_group()
+  if @kind is :live(live) and live.is_behind(@visible) and not live.is_waiting(@target, @visible) {
     @move_on(ledger, edit news)
     proof @reports_on(kept, old self, ledger, news, earlier, old news)
     proof @leaves(kept, old self, ledger, news)
@@ -208,7 +191,7 @@ internal fn Lane.pause(
   claim @tells(old self, ledger, news) and identical(news.asked, old news.asked)
   claim @sets_paused(old self, group, true) and @spares_unpaused(old self)
 
-  @setbacks.clear()
+  @clear_setbacks(edit news)
   spec unpaused = @visible
   @visible.pause(group)
   covers = @visible.groups[group].covers
@@ -243,10 +226,10 @@ internal fn Lane.resume(
   proved require @is_sound(ledger) and @is_served(ledger, news.asked, [])
   claim @has_same_shape(old self)
   claim @tells(old self, ledger, news) and news.adds_to(old news, @number)
-  claim @sets_paused(old self, group, false) and @held.is_empty() and @setbacks.is_empty()
+  claim @sets_paused(old self, group, false) and @held().is_empty() and @setbacks().is_empty()
 
   // This comes first, so that the group can't show a set for the target that it gave up.
-  @take_newest(ledger, edit news)
+  if @kind is :live(_) { @take_newest(ledger, edit news) }
   spec moved = self
   spec earliest = news
   ready = @wake(group, edit news)
@@ -259,7 +242,7 @@ internal fn Lane.resume(
 
 // Ends the group's pause, and returns those of its values that were idle.
 fn Lane.wake(edit self, group: Name, edit news: News<Name, Value>) -> List<Name> {
-  proved require @visible.paused.has(group)
+  proved require @visible.paused.has(group) and @setbacks().is_empty()
   claim @wakes(old self, group)
   claim every name: Name {
     result.has(name) or identical(@target.questions.get(name), (old @target).questions.get(name))
@@ -274,8 +257,8 @@ fn Lane.wake(edit self, group: Name, edit news: News<Name, Value>) -> List<Name>
 
   @visible.resume(group, @target.facts, edit news.doubts)
   @target.wake(woken)
-  if not @live.is_empty() { update_unshown(edit @unshown, @held, @visible) }
-  proof still_lists_unshown(old self, @unshown, @target, @held, @visible)
+  if edit @kind is :live(live) { live.note_shown(@visible, edit news.redraw) }
+  proof still_lists_unshown(old self, @kind, @target, @visible)
   news.redraw.push(group)
   proof @visible.needs_more(old @visible, group)
   woken
@@ -301,51 +284,17 @@ internal fn Lane.find_keeper(
   if @target.could_use(name, job.arguments) { (first, false) } else { none }
 }
 
-// Whether it's for one live group, which is paused. It then only notes each change of input.
-fn Lane.is_asleep(self) -> Bool { not @live.is_empty() and @visible.has_paused() }
-
-// Whether there are newer inputs to move on to. A paused group leaves them until it's resumed.
-fn Lane.is_behind(self) -> Bool { not @held.is_empty() and not @visible.has_paused() }
-
-// Whether the target isn't complete, but answers alone could complete it.
-fn Lane.is_waiting(self) -> Bool {
-  claim result == @waits()
-
-  prove @unset.is_empty() or @unset.has(@unset.key_at(0))
-  @unset.is_empty() and @target.failures.is_empty() and not @visible.is_complete()
-}
-
-// Whether the inputs have come back to those on show.
-fn Lane.shows_newest(self) -> Bool {
-  claim @live.is_empty() or result == @is_shown_by(@visible)
-
-  proof @tracks_unshown()
-  @visible.groups.all((_, group) => group.shown is not none and @unshown.is_empty())
-}
-
-// Once a group shows its target, the only inputs that it doesn't show are those that are held.
-fn update_unshown<Name: Key + Copy + Owned, Value: Equal + Owned>(
-  edit unshown: Set<Name>,
-  held: Map<Name, Stamped<Value>>,
-  visible: Visible<Name, Value>,
-) {
-  claim every name: Name {
-    unshown.has(name)
-      == if visible.shows_target() { held.has(name) } else { (old unshown).has(name) }
-  }
-
-  if not visible.shows_target() { return }
-  unshown.clear()
-  for name, _ in held { unshown.add(name) }
-}
-
 // Leaves the target for one that differs only in its live inputs.
 fn Lane.move_on(edit self, ledger: Ledger<Name, Value, Failure>, edit news: News<Name, Value>) {
-  proved require @is_backed_by(ledger) and @is_served(ledger, news.asked, [])
+  proved require @kind is :live(_) and @is_backed_by(ledger) and @is_served(ledger, news.asked, [])
   claim @steps(old self, ledger, news) and news.adds_to(old news, @number)
   claim @takes_newest(old self)
 
-  if not @target.failures.is_empty() { @replace_setbacks(@target.failures_in_order(), edit news) }
+  :live(live) = edit @kind else never
+  if not @target.failures.is_empty() {
+    live.replace_setbacks(@target.failures_in_order(), edit news.redraw)
+  }
+
   spec noted = self
   spec earlier = news
   @take_newest(ledger, edit news)
@@ -353,35 +302,21 @@ fn Lane.move_on(edit self, ledger: Ledger<Name, Value, Failure>, edit news: News
 }
 
 fn Lane.take_newest(edit self, ledger: Ledger<Name, Value, Failure>, edit news: News<Name, Value>) {
-  proved require @is_backed_by(ledger) and @is_served(ledger, news.asked, [])
+  proved require @kind is :live(_) and @is_backed_by(ledger) and @is_served(ledger, news.asked, [])
   claim @steps(old self, ledger, news) and news.adds_to(old news, @number)
   claim @takes_newest(old self)
+  claim if (old self).setbacks().is_empty() { @setbacks().is_empty() }
 
-  claim if (old @setbacks).is_empty() { @setbacks.is_empty() }
-
+  :live(live) = edit @kind else never
   spec before = @target
   var changes = Changes<Name> {}
-  @target.set(@held, edit changes)
-  spec changed = @target
-  for name, _ in @held {
-    invariant every each: Name {
-      @unset.has(each) == ((old @unset).has(each) and (_rest.has(each) or not @held.has(each)))
-    }
-
-    @unset.swap_remove(name)
-  }
-
-  @held.clear()
-  prove every name, fact in changed.facts { changed.is_input(name) or ledger.holds(fact) }
+  @target.set(live.held, edit changes)
+  live.release()
+  prove every name, fact in @target.facts { @target.is_input(name) or ledger.holds(fact) }
   advance(@number, edit @target, edit @visible, changes, ledger, edit news, proof_only(before))
-  if not @live.is_empty() { update_unshown(edit @unshown, @held, @visible) }
-  proof still_lists_unshown(old self, @unshown, @target, @held, @visible)
+  live.note_shown(@visible, edit news.redraw)
+  proof still_lists_unshown(old self, @kind, @target, @visible)
   proof @stays_backed(old self, ledger)
-  prove @reports(old self, ledger, news)
-  spec advanced = self
-  spec earlier = news
-  if not @setbacks.is_empty() and @visible.is_complete() { @replace_setbacks([], edit news) }
-  proof @ends_step(advanced, old self, ledger, news, earlier)
 }
 
 fn Lane.keep_target(
@@ -399,30 +334,17 @@ fn Lane.keep_target(
 
   spec before = @target
   advance(@number, edit @target, edit @visible, changes, ledger, edit news, proof_only(before))
-  if not @live.is_empty() { update_unshown(edit @unshown, @held, @visible) }
-  proof still_lists_unshown(old self, @unshown, @target, @held, @visible)
+  if edit @kind is :live(live) { live.note_shown(@visible, edit news.redraw) }
+  proof still_lists_unshown(old self, @kind, @target, @visible)
   proof @stays_backed(old self, ledger)
-  prove @reports(old self, ledger, news)
-  spec advanced = self
-  spec earlier = news
-  if not @setbacks.is_empty() and @visible.is_complete() { @replace_setbacks([], edit news) }
-  proof @ends_step(advanced, old self, ledger, news, earlier)
 }
 
-internal fn Lane.replace_setbacks(
-  edit self,
-  take setbacks: List<(Name, Failure)>,
-  edit news: News<Name, Value>,
-) {
-  claim identical(self, Lane { ..old self, setbacks: old setbacks })
+internal fn Lane.clear_setbacks(edit self, edit news: News<Name, Value>) {
+  claim @changes_setbacks(old self, news.redraw) and @setbacks().is_empty()
   claim identical(news, News { ..old news, redraw: news.redraw })
     and news.adds_to(old news, @number)
-  claim identical(@setbacks, old @setbacks)
-    or every name, _ in @visible.groups { news.redraw.has(name) }
 
-  if setbacks.is_empty() and @setbacks.is_empty() { return }
-  @setbacks = setbacks
-  news.add_redraws(@visible.groups.keys())
+  if edit @kind is :live(live) { live.replace_setbacks([], edit news.redraw) }
 }
 
 // Goes as far as it can without waiting, and shows each set that's now complete.

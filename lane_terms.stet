@@ -2,9 +2,34 @@
 
 part of lane
 
+// The newest value of each input for which the target has another.
+internal spec fn Lane.held(self) -> Map<Name, Stamped<Value>> {
+  if @kind is :live(live) { live.held } else { Map() }
+}
+
+internal spec fn Lane.is_live_input(self, name: Name) -> Bool {
+  @kind is :live(live) and live.live_inputs.has(name)
+}
+
+// It's for one live group, which is paused. It then only notes each change of input.
+spec fn Lane.is_asleep(self) -> Bool { @kind is :live(_) and @visible.has_paused() }
+
+// There are newer inputs to move on to, and no pause stands in the way.
+spec fn Lane.is_behind(self) -> Bool { not @held().is_empty() and not @visible.has_paused() }
+
+spec fn Lane.has_same_kind(self, before: Lane<Name, Value, Failure>) -> Bool {
+  if @kind is :live(live) {
+    before.kind is :live(was)
+      and live.name == was.name
+      and identical(live.live_inputs, was.live_inputs)
+  } else {
+    before.kind is :shared
+  }
+}
+
 // The value that this input was last given.
 internal spec fn Lane.newest(self, name: Name) -> Stamped<Value>? {
-  newest_of(@target, @held, name)
+  newest_of(@target, @held(), name)
 }
 
 spec fn newest_of<Name: Key + Copy + Owned, Value: Equal + Owned, Failure: Copy + Owned>(
@@ -18,6 +43,15 @@ spec fn newest_of<Name: Key + Copy + Owned, Value: Equal + Owned, Failure: Copy 
     target.facts[name].value
   } else {
     none
+  }
+}
+
+spec fn lists_unset<Name: Key + Copy + Owned, Value: Equal + Owned, Failure: Copy + Owned>(
+  unset: Set<Name>,
+  target: Target<Name, Value, Failure>,
+) -> Bool {
+  every name: Name {
+    unset.has(name) == (target.is_input(name) and not target.facts.has(name))
   }
 }
 
@@ -66,13 +100,11 @@ internal spec fn Lane.is_shown_by(self, visible: Visible<Name, Value>) -> Bool {
 
 // Unless its group is paused, the target is only behind in live inputs. That's only while it waits,
 // and if those aren't back to the ones on show. A complete set has no setbacks, and nor has a group
-// that's paused or has no live input.
+// that's paused.
 internal spec fn Lane.is_settled(self) -> Bool {
-  (every name, _ in @held { @live.has(name) or @is_asleep() })
+  (every name, _ in @held() { @is_live_input(name) or @is_asleep() })
     and (not @is_behind() or (@waits() and not @is_shown_by(@visible)))
-    and if @visible.is_complete() or @visible.has_paused() or @live.is_empty() {
-      @setbacks.is_empty()
-    }
+    and if @visible.is_complete() or @visible.has_paused() { @setbacks().is_empty() }
 }
 
 // Each derived value that's known or on show is the ledger's answer to its question.
@@ -100,11 +132,10 @@ internal spec fn Lane.is_served(
   @target.is_served(@number, ledger, asked, apart_from)
 }
 
-internal spec fn Lane.is_made_from(self, plan: Part<Name>) -> Bool {
-  identical(@target.nodes, plan.nodes)
-    and identical(@live, plan.live)
-    and (every name: Name { @visible.groups.has(name) == plan.groups.has(name) })
-    and every name, group in @visible.groups { group.covers == plan.groups[name] }
+internal spec fn Lane.is_made_from(self, part: Part<Name>) -> Bool {
+  identical(@target.nodes, part.nodes)
+    and (every name: Name { @visible.groups.has(name) == part.groups.has(name) })
+    and every name, group in @visible.groups { group.covers == part.groups[name] }
 }
 
 // Its values and groups are as the plan declares them.
@@ -118,7 +149,7 @@ spec fn Lane.is_part_of(self, plan: Plan<Name>) -> Bool {
 // no derived value that they don't cover.
 internal spec fn Lane.is_shared_for(self, plan: Plan<Name>) -> Bool {
   @is_part_of(plan)
-    and @live.is_empty()
+    and @kind is :shared
     and (every name, node in @target.nodes {
       node.is_input or any _, group in @visible.groups { group.covers.has(name) }
     })
@@ -133,13 +164,12 @@ internal spec fn Lane.is_shared_for(self, plan: Plan<Name>) -> Bool {
 // It has one group, and just the values that the group covers.
 internal spec fn Lane.is_own_for(self, plan: Plan<Name>) -> Bool {
   @is_part_of(plan)
-    and has_one_key(@visible.groups)
-    and (any name: Name { @visible.groups.has(name) })
+    and (@kind is :live(live) and live.is_alone_in(@visible))
     and (every _, group in @visible.groups {
       every name: Name { @target.nodes.has(name) == group.covers.has(name) }
     })
     and every name: Name {
-      @live.has(name) == (@target.nodes.has(name) and plan.live.has(name))
+      @is_live_input(name) == (@target.nodes.has(name) and plan.live.has(name))
     }
 }
 
@@ -147,8 +177,8 @@ internal spec fn Lane.is_own_for(self, plan: Plan<Name>) -> Bool {
 internal spec fn Lane.is_new(self, asked: [(Size, Name)]) -> Bool {
   @target.facts.is_empty()
     and @target.failures.is_empty()
-    and @held.is_empty()
-    and @setbacks.is_empty()
+    and @held().is_empty()
+    and @setbacks().is_empty()
     and not @visible.has_paused()
     and @target.idle.is_empty()
     and (every fact: Fact<Name, Value> { not @visible.shows(fact) })
@@ -158,7 +188,7 @@ internal spec fn Lane.is_new(self, asked: [(Size, Name)]) -> Bool {
 internal spec fn Lane.has_same_shape(self, before: Lane<Name, Value, Failure>) -> Bool {
   @number == before.number
     and identical(@target.nodes, before.target.nodes)
-    and identical(@live, before.live)
+    and @has_same_kind(before)
     and (every name: Name { @visible.groups.has(name) == before.visible.groups.has(name) })
     and every name, group in @visible.groups {
       identical(group.covers, before.visible.groups[name].covers)
@@ -173,7 +203,7 @@ internal spec fn Lane.is_redrawn(self, before: Lane<Name, Value, Failure>, redra
       or (@visible.paused.has(name) == before.visible.paused.has(name)
         and identical(some(group), before.visible.groups.get(name))
         and @target.looks_the_same(before.target, group.covers)
-        and identical(@setbacks, before.setbacks))
+        and identical(@setbacks(), before.setbacks()))
   }
 }
 
@@ -200,7 +230,7 @@ spec fn Lane.steps(
 ) -> Bool {
   @reports(before, ledger, news)
     and @visible.follows(before.visible, @target.facts)
-    and if @visible.is_complete() { @setbacks.is_empty() }
+    and if @visible.is_complete() { @setbacks().is_empty() }
 }
 
 // What holds once the lane has done its part in a call.
@@ -219,7 +249,7 @@ internal spec fn Lane.tells(
 // complete set for one of those two. A complete target is always the newest, so no group goes back
 // in time. A paused group shows what it did.
 internal spec fn Lane.moves_forward(self, before: Lane<Name, Value, Failure>) -> Bool {
-  (@held.is_empty() or @target.has_same_inputs(before.target))
+  (@held().is_empty() or @target.has_same_inputs(before.target))
     and every name, group in @visible.groups {
       (before.visible.groups.get(name) is some(was) and identical(group.shown, was.shown))
         or (not @visible.paused.has(name)
@@ -260,16 +290,16 @@ internal spec fn Lane.follows_inputs(self, before: Lane<Name, Value, Failure>) -
 
   stays = identical(@target, before.target)
     and identical(@visible, before.visible)
-    and identical(@setbacks, before.setbacks)
+    and identical(@setbacks(), before.setbacks())
   is_ordinary = @changes_ordinary(before) and not @is_asleep()
 
   @visible.follows(before.visible, @target.facts)
-    and (stays or @held.is_empty())
+    and (stays or @held().is_empty())
     // Setting inputs for the first time forgets nothing.
     and (if @only_sets_unset(before) and not @visible.has_paused() {
       is_part_of(before.target.facts, @target.facts)
     })
-    and (if is_ordinary { @held.is_empty() and @setbacks.is_empty() })
+    and (if is_ordinary { @held().is_empty() and @setbacks().is_empty() })
     and if not is_ordinary and before.waits() { stays or @is_shown_by(before.visible) }
 }
 
@@ -286,8 +316,8 @@ internal spec fn Lane.keeps_target(self, before: Lane<Name, Value, Failure>) -> 
       before.target.facts.has(name) or not @target.is_input(name)
     })
     and identical(@target.idle, before.target.idle)
-    and identical(@held, before.held)
-    and (@setbacks.is_empty() or identical(@setbacks, before.setbacks))
+    and identical(@held(), before.held())
+    and (@setbacks().is_empty() or identical(@setbacks(), before.setbacks()))
     and @visible.follows(before.visible, @target.facts)
 }
 
@@ -300,9 +330,9 @@ internal spec fn Lane.changes_setbacks(
   @number == before.number
     and identical(@target, before.target)
     and identical(@visible, before.visible)
-    and identical(@live, before.live)
-    and identical(@held, before.held)
-    and (identical(@setbacks, before.setbacks)
+    and @has_same_kind(before)
+    and identical(@held(), before.held())
+    and (identical(@setbacks(), before.setbacks())
       or every name, _ in @visible.groups { redraw.has(name) })
 }
 
@@ -312,7 +342,7 @@ internal spec fn Lane.clears_setbacks(
   redraw: [Name],
 ) -> Bool {
   @changes_setbacks(before, redraw)
-    and (@setbacks.is_empty() or identical(@setbacks, before.setbacks))
+    and (@setbacks().is_empty() or identical(@setbacks(), before.setbacks()))
 }
 
 // Only the inputs that it holds back may be different.
@@ -320,26 +350,26 @@ spec fn Lane.only_holds(self, before: Lane<Name, Value, Failure>) -> Bool {
   @number == before.number
     and identical(@target, before.target)
     and identical(@visible, before.visible)
-    and identical(@live, before.live)
-    and identical(@setbacks, before.setbacks)
+    and @has_same_kind(before)
+    and identical(@setbacks(), before.setbacks())
 }
 
 // Its target is now the newest inputs. If those that it took were unset, it has forgotten nothing.
 spec fn Lane.takes_newest(self, before: Lane<Name, Value, Failure>) -> Bool {
   @has_same_newest(before)
-    and @held.is_empty()
-    and if every name, _ in before.held { not before.target.facts.has(name) } {
+    and @held().is_empty()
+    and if every name, _ in before.held() { not before.target.facts.has(name) } {
       is_part_of(before.target.facts, @target.facts)
     }
 }
 
 spec fn Lane.holds_ordinary(self) -> Bool {
-  any name, _ in @held { not @live.has(name) }
+  any name, _ in @held() { not @is_live_input(name) }
 }
 
 spec fn Lane.changes_ordinary(self, before: Lane<Name, Value, Failure>) -> Bool {
   any name, node in @target.nodes {
-    node.is_input and not @live.has(name) and @newest(name) != before.newest(name)
+    node.is_input and not @is_live_input(name) and @newest(name) != before.newest(name)
   }
 }
 
@@ -355,7 +385,7 @@ internal spec fn Lane.leaves_target(
   before: Lane<Name, Value, Failure>,
   has_failed: Bool,
 ) -> Bool {
-  not before.held.is_empty() and @held.is_empty() and every name, group in @visible.groups {
+  not before.held().is_empty() and @held().is_empty() and every name, group in @visible.groups {
     (has_failed
         and before.visible.groups.get(name) is some(was)
         and identical(group.shown, was.shown))
@@ -377,7 +407,7 @@ internal spec fn Lane.follows_replies(
     and identical(@visible.paused, before.visible.paused)
     and (@keeps_target(before) or @leaves_target(before, before.target.may_fail_in(ledger)))
     and if not before.target.has_answer_in(ledger)
-        and (before.held.is_empty() or not before.target.has_failure_in(ledger)) {
+        and (before.held().is_empty() or not before.target.has_failure_in(ledger)) {
           @has_same_values(before)
         }
 }
@@ -408,8 +438,8 @@ internal spec fn Lane.spares_unpaused(self, before: Lane<Name, Value, Failure>) 
 // The group is no longer paused, but nothing has been looked up for it yet.
 spec fn Lane.wakes(self, before: Lane<Name, Value, Failure>, group: Name) -> Bool {
   @has_same_shape(before)
-    and identical(@held, before.held)
-    and identical(@setbacks, before.setbacks)
+    and identical(@held(), before.held())
+    and identical(@setbacks(), before.setbacks())
     and identical(@target.facts, before.target.facts)
     and identical(@target.failures, before.target.failures)
     and (every name in @target.idle { before.target.idle.has(name) })
@@ -475,9 +505,9 @@ internal proof fn Lane.follows_retry(
   require emptied.clears_setbacks(first, news.redraw)
   require @tells(emptied, ledger, news), @follows_replies(emptied, ledger)
   require not first.target.has_answer_in(ledger),
-    first.held.is_empty() or not first.target.has_failure_in(ledger)
+    first.held().is_empty() or not first.target.has_failure_in(ledger)
   claim @tells(first, ledger, news) and @has_same_values(first)
-  claim if emptied.setbacks.is_empty() { @setbacks.is_empty() }
+  claim if emptied.setbacks().is_empty() { @setbacks().is_empty() }
 }
 
 // Once a value's needs are known, its answer can't be superseded unless the target is left.
@@ -515,7 +545,7 @@ internal proof fn Lane.takes_first_inputs(
 ) {
   require unset.target.facts.is_empty(), not unset.visible.has_paused()
   require @tells(unset, ledger, news), @follows_inputs(unset)
-  claim @held.is_empty()
+  claim @held().is_empty()
 }
 
 internal proof fn Lane.outlasts_reply(
@@ -546,7 +576,7 @@ internal proof fn Lane.outlasts_retry(
     @is_served(before, [], []),
     ledger.forgets_failures(before, names, retried)
   claim @is_sound(ledger) and @is_served(ledger, [], names) and not @target.has_answer_in(ledger)
-  claim @held.is_empty() or not @target.has_failure_in(ledger)
+  claim @held().is_empty() or not @target.has_failure_in(ledger)
 
   @rests_while_paused()
   prove every fact: Fact<Name, Value> {
@@ -586,21 +616,6 @@ proof fn Lane.reports_on(
   claim @reports(first, ledger, news) and news.adds_to(earliest, @number)
 }
 
-proof fn Lane.ends_step(
-  self,
-  advanced: Lane<Name, Value, Failure>,
-  first: Lane<Name, Value, Failure>,
-  ledger: Ledger<Name, Value, Failure>,
-  news: News<Name, Value>,
-  earlier: News<Name, Value>,
-) {
-  require advanced.reports(first, ledger, earlier),
-    advanced.visible.follows(first.visible, advanced.target.facts)
-  require @changes_setbacks(advanced, news.redraw), news.adds_to(earlier, @number)
-  require if @visible.is_complete() { @setbacks.is_empty() }
-  claim @steps(first, ledger, news)
-}
-
 proof fn Lane.steps_past_setbacks(
   self,
   between: Lane<Name, Value, Failure>,
@@ -622,10 +637,10 @@ proof fn Lane.holds_each_change(self, first: Lane<Name, Value, Failure>) {
   require @only_holds(first), first.is_settled(), not first.is_asleep()
   claim @changes_ordinary(first) == @holds_ordinary()
 
-  prove every name, _ in @held {
-    @live.has(name)
+  prove every name, _ in @held() {
+    @is_live_input(name)
       or (@target.is_input(name)
-        and not first.held.has(name)
+        and not first.held().has(name)
         and @newest(name) != first.newest(name))
   }
 }
@@ -643,7 +658,7 @@ proof fn Lane.takes_inputs(
     @steps(holding, ledger, news),
     @takes_newest(holding)
   require if holding.holds_ordinary() {
-    @setbacks.is_empty()
+    @setbacks().is_empty()
   } else {
     holding.is_behind() and (not holding.waits() or holding.is_shown_by(holding.visible))
   }
@@ -651,11 +666,36 @@ proof fn Lane.takes_inputs(
   claim @tells(first, ledger, news) and @follows_inputs(first)
 
   holding.holds_each_change(first)
-  prove holding.holds_ordinary() or @live.has(holding.held.key_at(0))
+  prove holding.holds_ordinary() or @is_live_input(holding.held().key_at(0))
   prove @changes_ordinary(first) == holding.changes_ordinary(first)
   prove @reports(first, ledger, news) and @is_settled() and @moves_forward(first)
   prove if holding.is_shown_by(holding.visible) { @is_shown_by(first.visible) }
   if @only_sets_unset(first) and not @visible.has_paused() { holding.holds_only_unset(first) }
+}
+
+proof fn Lane.takes_changes(
+  self,
+  first: Lane<Name, Value, Failure>,
+  changed: Map<Name, Stamped<Value>>,
+  ledger: Ledger<Name, Value, Failure>,
+  news: News<Name, Value>,
+) {
+  require @kind is :shared, @steps(first, ledger, news), not changed.is_empty()
+  require every name, value in changed {
+    @target.is_input(name)
+      and @target.has_value(name, value)
+      and not first.target.has_value(name, value)
+  }
+
+  require if every name, _ in changed { not first.target.facts.has(name) } {
+    is_part_of(first.target.facts, @target.facts)
+  }
+
+  claim @tells(first, ledger, news) and @follows_inputs(first)
+
+  prove every name, _ in changed { @newest(name) != first.newest(name) }
+  prove changed.has(changed.key_at(0)) and @changes_ordinary(first)
+  prove @reports(first, ledger, news) and @is_settled() and @moves_forward(first)
 }
 
 proof fn Lane.holds_inputs(
@@ -666,10 +706,10 @@ proof fn Lane.holds_inputs(
 ) {
   require @only_holds(first), first.is_sound(ledger), first.is_served(ledger, news.asked, [])
   require @is_asleep() or not @holds_ordinary()
-  require not @is_behind() or (@waits() and (@live.is_empty() or not @is_shown_by(@visible)))
+  require not @is_behind() or (@waits() and not @is_shown_by(@visible))
   claim @tells(first, ledger, news) and @follows_inputs(first)
 
-  prove @held.is_empty() or @live.has(@held.key_at(0)) or @is_asleep()
+  prove @held().is_empty() or @is_live_input(@held().key_at(0)) or @is_asleep()
   prove @reports(first, ledger, news) and @is_settled() and @moves_forward(first)
 }
 
@@ -677,10 +717,10 @@ proof fn Lane.holds_inputs(
 proof fn Lane.holds_only_unset(self, first: Lane<Name, Value, Failure>) {
   require @only_holds(first), first.is_settled(), @only_sets_unset(first), not @visible.has_paused()
   require @holds_ordinary() or not @waits() or @is_shown_by(@visible)
-  claim every name, _ in @held { not @target.facts.has(name) }
+  claim every name, _ in @held() { not @target.facts.has(name) }
 
-  if first.held.is_empty() {
-    prove every name, value in @held {
+  if first.held().is_empty() {
+    prove every name, value in @held() {
       @target.is_input(name) and not @target.has_value(name, value)
     }
   } else {
@@ -710,7 +750,7 @@ proof fn Lane.goes_on_waiting(
   prove @target.has_same_inputs(first.target) and @has_same_newest(first)
 
   if @is_behind() {
-    prove @live.has(@held.key_at(0))
+    prove @is_live_input(@held().key_at(0))
     prove has_one_key(@visible.groups) and every _, group in @visible.groups { group.unknown != 0 }
     @visible.shows_the_same_until_complete(first.visible, @target.facts)
 
@@ -737,7 +777,7 @@ proof fn Lane.leaves(
   require @steps(kept, ledger, news), @takes_newest(kept), @reports(first, ledger, news)
   claim @tells(first, ledger, news) and @follows_replies(first, ledger)
 
-  prove @live.has(kept.held.key_at(0))
+  prove @is_live_input(kept.held().key_at(0))
   prove first.waits() and kept.target.has_same_inputs(first.target) and @has_same_newest(first)
   prove every _, group in kept.visible.groups {
     if group.shown is some(shown) and shown.is_taken_from(kept.target.facts, group.covers) {
@@ -777,12 +817,12 @@ internal proof fn Lane.stays_as_made(self, before: Lane<Name, Value, Failure>, p
 // A lane that holds inputs back has only one group, so if that's paused, all its values are idle.
 internal proof fn Lane.rests_while_paused(self) {
   require @is_settled()
-  claim if not @held.is_empty() and @visible.has_paused() {
+  claim if not @held().is_empty() and @visible.has_paused() {
     every name: Name { not @target.questions.has(name) }
   }
 
-  if not @held.is_empty() and @visible.has_paused() {
-    prove (@live.has(@held.key_at(0)) or @is_asleep())
+  if not @held().is_empty() and @visible.has_paused() {
+    prove (@is_live_input(@held().key_at(0)) or @is_asleep())
       and @visible.groups.has(@visible.paused.key_at(0))
     @visible.needs_what_is_covered()
   }
@@ -792,12 +832,12 @@ internal proof fn Lane.rests_while_paused(self) {
 internal proof fn Lane.works_for(self, group: Name) {
   require @is_settled(), @visible.groups.has(group)
   claim if not @visible.paused.has(group) {
-    (@held.is_empty() or @visible.groups[group].unknown != 0)
+    (@held().is_empty() or @visible.groups[group].unknown != 0)
       and every name in @visible.groups[group].covers { not @target.idle.has(name) }
   }
 
   @visible.needs_what_is_covered()
-  prove @held.is_empty() or @live.has(@held.key_at(0)) or @is_asleep()
+  prove @held().is_empty() or @is_live_input(@held().key_at(0)) or @is_asleep()
   prove not @visible.has_paused() or @visible.groups.has(@visible.paused.key_at(0))
 }
 
@@ -810,7 +850,7 @@ proof fn Lane.ends_pause(
   news: News<Name, Value>,
 ) {
   require first.is_sound(ledger), first.is_served(ledger, news.asked, []), @has_same_shape(first)
-  require identical(@held, first.held), @setbacks.is_empty(), news.redraw.has(group)
+  require identical(@held(), first.held()), @setbacks().is_empty(), news.redraw.has(group)
   require @visible.sets_paused(first.visible, group, true),
     @visible.shows_only(first.visible, @target.facts)
   require is_without(@target.facts, first.target.facts, unneeded),
@@ -877,7 +917,9 @@ proof fn Lane.ends_resume(
   earlier: News<Name, Value>,
   earliest: News<Name, Value>,
 ) {
-  require moved.steps(first, ledger, earliest), moved.takes_newest(first), moved.setbacks.is_empty()
+  require moved.steps(first, ledger, earliest),
+    moved.takes_newest(first),
+    moved.setbacks().is_empty()
   require woken.wakes(moved, group), earlier.adds_to(earliest, @number), earlier.redraw.has(group)
   require @steps(woken, ledger, news), @keeps_target(woken), news.adds_to(earlier, @number)
   claim @has_same_shape(first) and @tells(first, ledger, news) and @sets_paused(first, group, false)
@@ -925,45 +967,48 @@ internal proof fn Lane.outlasts_trim(
 // A live group shows what it did, unless it now shows its target.
 proof fn still_lists_unshown<Name: Key + Copy + Owned, Value: Equal + Owned, Failure: Copy + Owned>(
   before: Lane<Name, Value, Failure>,
-  unshown: Set<Name>,
+  kind: Kind<Name, Value, Failure>,
   target: Target<Name, Value, Failure>,
-  held: Map<Name, Stamped<Value>>,
   visible: Visible<Name, Value>,
 ) {
   require identical(target.nodes, before.target.nodes)
-  require every name, value in held { target.is_input(name) and not target.has_value(name, value) }
-  require every name, node in target.nodes {
-    if node.is_input {
-      identical(newest_of(target, held, name), before.newest(name))
-    }
-  }
-
   require visible.shows_only(before.visible, target.facts), visible.is_caught_up(target.facts)
-  require before.live.is_empty() or every name: Name {
-    unshown.has(name)
-      == if visible.shows_target() { held.has(name) } else { before.unshown.has(name) }
+  require if kind is :live(live) {
+    before.kind is :live(was)
+      and (every name, value in live.held {
+        target.is_input(name) and not target.has_value(name, value)
+      })
+      and (every name, node in target.nodes {
+        if node.is_input {
+          identical(newest_of(target, live.held, name), before.newest(name))
+        }
+      })
+      and every name: Name {
+        live.unshown.has(name)
+          == if visible.shows_target() { live.held.has(name) } else { was.unshown.has(name) }
+      }
   }
 
-  claim before.live.is_empty() or lists_unshown(unshown, target, held, visible)
+  claim if kind is :live(live) { lists_unshown(live.unshown, target, live.held, visible) }
 
-  if not before.live.is_empty() {
-    prove has_one_key(visible.groups)
-    unfold lists_unshown(before.unshown, before.target, before.held, before.visible)
-    unfold lists_unshown(unshown, target, held, visible)
+  if kind is :live(live) and before.kind is :live(was) {
+    unfold lists_unshown(was.unshown, before.target, was.held, before.visible)
+    unfold lists_unshown(live.unshown, target, live.held, visible)
     visible.shows_target_or_the_same(before.visible, target.facts)
   }
 }
 
-proof fn Lane.tracks_unshown(self) {
-  claim @live.is_empty()
-    or @is_shown_by(@visible)
-      == every _, group in @visible.groups { group.shown is not none and @unshown.is_empty() }
+// What a live group reads from its own sets is what a search of all its inputs would find.
+proof fn Lane.agrees_with_live_group(self) {
+  claim if @kind is :live(live) { live.is_waiting(@target, @visible) == @waits() }
+  claim if @kind is :live(live) { live.shows_newest(@visible) == @is_shown_by(@visible) }
 
-  if not @live.is_empty() {
-    unfold lists_unshown(@unshown, @target, @held, @visible)
-    if not @unshown.is_empty() {
-      name = @unshown.key_at(0)
-      prove @unshown.has(name)
+  if @kind is :live(live) {
+    prove live.unset.is_empty() or live.unset.has(live.unset.key_at(0))
+    unfold lists_unshown(live.unshown, @target, live.held, @visible)
+    if not live.unshown.is_empty() {
+      name = live.unshown.key_at(0)
+      prove live.unshown.has(name)
       prove every _, group in @visible.groups {
         @target.is_input(name)
           and not (group.shown is some(shown)

@@ -5,10 +5,11 @@ part lanes_terms
 import ./facts { Arguments, Fact, Request, Stamped }
 import ./lane { Lane, News }
 import ./ledger { Job, Ledger, goes_on_from }
+import ./live { LiveGroup }
 import ./parts { Part }
 import ./plan { Plan, Problem }
 
-// A lane's number is its position. The first is for the shared part, so it has the newest inputs.
+// A lane's number is its position. The first is the shared lane, and the others are live.
 internal type Lanes<Name: Key + Copy + Owned, Value: Equal + Owned, Failure: Copy + Owned> {
   internal readonly all: List<Lane<Name, Value, Failure>>,
   // These leave out whatever is only in the shared lane, so they're empty with no live input.
@@ -40,7 +41,7 @@ internal fn Lanes.new(
   claim result.is_made_from(plan) and news.is_for(result.all)
   claim every lane in result.all { lane.is_new(news.asked) }
 
-  var all: List<Lane<Name, Value, Failure>> = [Lane.new(0, Part.shared(plan), edit news)]
+  var all: List<Lane<Name, Value, Failure>> = [Lane.new(0, Part.shared(plan), :shared, edit news)]
   var by_value = Map<Name, List<Size>>(), by_group = Map<Name, Size>()
   groups = plan.groups
   prove every name, node in all[0].target.nodes {
@@ -61,7 +62,7 @@ internal fn Lanes.new(
 
     own = Part.of_group(plan, group) else continue
     number = all.size
-    lane = Lane<Name, Value, Failure>.new(number, own, edit news)
+    lane = Lane<Name, Value, Failure>.new(number, own, :live(LiveGroup.new(group, own)), edit news)
     prove lane.is_own_for(plan)
     spec lanes = all
     spec values = by_value
@@ -116,7 +117,7 @@ internal fn Lanes.check_input(self, name: Name) fails Problem<Name> {
 
 internal fn Lanes.set(
   edit self,
-  inputs: Map<Name, Stamped<Value>>,
+  take inputs: Map<Name, Stamped<Value>>,
   ledger: Ledger<Name, Value, Failure>,
   edit news: News<Name, Value>,
 ) {
@@ -125,35 +126,35 @@ internal fn Lanes.set(
 
   claim @tells(old self, ledger, news)
   claim every at, lane in @all {
-    lane.takes((old @all)[at], inputs) and lane.follows_inputs((old @all)[at])
+    lane.takes((old @all)[at], old inputs) and lane.follows_inputs((old @all)[at])
   }
 
   shares = @shares_of(inputs)
-  @all[0].set(inputs, ledger, edit news)
+  @all[0].set_shared(inputs, ledger, edit news)
   for number, share in shares {
     invariant have_same_shapes(@all, old @all) and news.is_for(@all)
     invariant every entry in (old news).asked { news.asked.has(entry) }
     invariant every at, lane in @all {
       was = (old @all)[at]
       if at == 0 or (shares.has(at) and not _rest.has(at)) {
-        lane.tells(was, ledger, news) and lane.takes(was, inputs) and lane.follows_inputs(was)
+        lane.tells(was, ledger, news) and lane.takes(was, old inputs) and lane.follows_inputs(was)
       } else {
         identical(lane, was)
       }
     }
 
     prove every name: Name { identical(share.get(name), share_in(shares, number, name)) }
-    @all[number].set(share, ledger, edit news)
-    prove @all[number].takes((old @all)[number], inputs)
+    @all[number].set_live(share, ledger, edit news)
+    prove @all[number].takes((old @all)[number], old inputs)
   }
 
   prove every at, lane in @all {
     if at > 0 and not shares.has(at) {
-      lane.tells(lane, ledger, news) and lane.takes(lane, inputs) and lane.follows_inputs(lane)
+      lane.tells(lane, ledger, news) and lane.takes(lane, old inputs) and lane.follows_inputs(lane)
     }
   } by {
     prove every name, _ in lane.target.nodes {
-      share_in(shares, at, name) is none and not inputs.has(name)
+      share_in(shares, at, name) is none and not (old inputs).has(name)
     }
 
     lane.stays(ledger, news)
@@ -274,15 +275,15 @@ internal fn Lanes.retry(
     lane.is_sound(ledger)
       and lane.is_served(ledger, [], names)
       and not lane.target.has_answer_in(ledger)
-      and (lane.held.is_empty() or not lane.target.has_failure_in(ledger))
+      and (lane.held().is_empty() or not lane.target.has_failure_in(ledger))
   }
 
-  claim @tells(old self, ledger, news) and @of_group(group).setbacks.is_empty()
+  claim @tells(old self, ledger, news) and @of_group(group).setbacks().is_empty()
   claim every at, lane in @all { lane.has_same_values((old @all)[at]) }
 
   own = @number_of(group)
   shares = @names_by_lane(names, own)
-  @all[own].replace_setbacks([], edit news)
+  @all[own].clear_setbacks(edit news)
   spec emptied = @all
   spec noted = news
   prove every lane in emptied { lane.is_sound(ledger) and lane.is_served(ledger, [], names) }
@@ -317,7 +318,7 @@ internal fn Lanes.retry(
   prove every at, lane in @all {
     lane.tells((old @all)[at], ledger, news)
       and lane.has_same_values((old @all)[at])
-      and (at != own or lane.setbacks.is_empty())
+      and (at != own or lane.setbacks().is_empty())
   } by {
     prove emptied[at].clears_setbacks((old @all)[at], news.redraw)
     prove lane.tells(emptied[at], ledger, news) and lane.follows_replies(emptied[at], ledger)
@@ -391,7 +392,7 @@ internal fn Lanes.resume(
 ) {
   proved require @is_paused(group) and news.is_empty() and @is_served(ledger, [])
   claim @tells(old self, ledger, news) and @sets_paused(old self, group, false)
-  claim @of_group(group).held.is_empty() and @of_group(group).setbacks.is_empty()
+  claim @of_group(group).held().is_empty() and @of_group(group).setbacks().is_empty()
 
   own = @number_of(group)
   @all[own].resume(group, ledger, edit news)

@@ -9,7 +9,7 @@ spec fn is_indexed<Name: Key + Copy + Owned, Value: Equal + Owned, Failure: Copy
   by_group: Map<Name, Size>,
 ) -> Bool {
   all.size > 0
-    and (every at, lane in all { lane.number == at })
+    and (every at, lane in all { lane.number == at and (lane.kind is :shared) == (at == 0) })
     and (every name, numbers in by_value {
       numbers.size > 0
         and numbers[0] == 0
@@ -225,7 +225,8 @@ proof fn indexes_one_more<Name: Key + Copy + Owned, Value: Equal + Owned, Failur
   require is_indexed(before, values_before, groups_before)
   require all.size == before.size + 1,
     goes_on_from(all, before),
-    all[before.size].number == before.size
+    all[before.size].number == before.size,
+    all[before.size].kind is :live(_)
   require adds_number(by_value, values_before, covers, all[before.size].number)
   require not groups_before.has(group), not before[0].visible.groups.has(group)
   require every name, node in all[before.size].target.nodes {

@@ -36,6 +36,10 @@ internal data Group<Name: Key + Copy + Owned, Value: Equal + Owned> {
   shown: Snapshot<Name, Value>?,
 }
 
+internal fn Group.shows_value(self, name: Name, value: Stamped<Value>) -> Bool {
+  @shown is some(shown) and shown.has_value(name, value)
+}
+
 internal type Visible<Name: Key + Copy + Owned, Value: Equal + Owned> {
   internal readonly groups: Map<Name, Group<Name, Value>>,
   internal readonly paused: Set<Name>,
@@ -98,17 +102,16 @@ internal fn Visible.new(plan: Part<Name>) -> Visible<Name, Value> {
   Visible { groups, paused: Set(), covered_by, paused_counts: Map() }
 }
 
-internal fn Visible.is_complete(self) -> Bool { @groups.all((_, group) => group.unknown == 0) }
+// A live lane has one group, which this finds without looking up its name.
+internal fn Visible.only_group(self) -> read Group<Name, Value> {
+  proved require has_one_key(@groups) and not @groups.is_empty()
+  claim every _, group in @groups { identical(result, group) }
+
+  prove @groups.has(@groups.key_at(0))
+  @groups.value_at(0)
+}
 
 internal fn Visible.has_paused(self) -> Bool { not @paused.is_empty() }
-
-// Whether every group shows the target's values, as it does once they're known unless it's paused.
-internal fn Visible.shows_target(self) -> Bool { not @has_paused() and @is_complete() }
-
-// Whether every group shows this value.
-internal fn Visible.shows_value(self, name: Name, value: Stamped<Value>) -> Bool {
-  @groups.all((_, group) => group.shown is some(shown) and shown.has_value(name, value))
-}
 
 // Whether a group that isn't paused covers this value.
 internal fn Visible.is_needed(self, name: Name) -> Bool {
@@ -480,6 +483,11 @@ fn snapshot<Name: Key + Copy + Owned, Value: Equal + Owned>(
 }
 
 // The definitions below are for claims, and are never compiled.
+
+internal spec fn Visible.is_complete(self) -> Bool { @groups.all((_, group) => group.unknown == 0) }
+
+// Every group shows the target's values, as it does once they're known unless it's paused.
+internal spec fn Visible.shows_target(self) -> Bool { not @has_paused() and @is_complete() }
 
 // What holds after any change but a pause or a resume.
 internal spec fn Visible.follows(
