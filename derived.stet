@@ -603,7 +603,7 @@ fn finish<Name: Key + Copy + Owned, Value: Equal + Owned, Failure: Copy + Owned>
   var cancel = canceled, redraw = replace(edit news.redraw, [])
   redraw.dedup()
   proof lanes.tell_enough(lanes_before, ledger, old news, redraw)
-  crowded = ledger.sweep_all(news.doubts, lanes, edit cancel)
+  ledger.sweep_all(news.doubts, lanes, edit cancel)
   spec swept = ledger
   start = ledger.ask_all(news.asked, lanes)
   proof ledger.tells_it_all(before, old ledger, swept, lanes, old canceled, start, cancel, ended)
@@ -613,7 +613,7 @@ fn finish<Name: Key + Copy + Owned, Value: Equal + Owned, Failure: Copy + Owned>
   }
 
   spec asked = ledger
-  ledger.trim_all(crowded, lanes)
+  ledger.trim_all(ledger.find_crowded(news.doubts, news.spared), lanes)
   proof lanes.outlast_trim(asked, ledger)
   proof ledger.follows_after_trim(
     before,
@@ -627,5 +627,6 @@ fn finish<Name: Key + Copy + Owned, Value: Equal + Owned, Failure: Copy + Owned>
   )
   news.doubts.clear()
   news.asked.clear()
+  news.spared.clear()
   Work { cancel, start, redraw }
 }

@@ -18,6 +18,8 @@ internal data News<Name: Key + Copy + Owned, Value: Equal + Owned> {
   // The values that may need a request, each with the number of its lane.
   asked: List<(Size, Name)> = [],
   doubts: List<Doubt<Name, Value>> = [],
+  // The values that may have gained a spare, since a reply has come or a target has left one.
+  spared: List<Name> = [],
   // A group may be listed several times in a row.
   redraw: List<Name> = [],
 }
@@ -378,8 +380,7 @@ fn advance<Name: Key + Copy + Owned, Value: Equal + Owned, Failure: Copy + Owned
   }
 
   var changes = begun
-  news.add_spared(changes.forgotten, ledger)
-  news.add_spared(changes.failed_or_retried, ledger)
+  news.spared.extend(changes.failed_or_retried)
   target.advance(ledger, edit changes)
   prove changes.leads(before.facts, target.facts)
   prove every name in changes.learned { target.facts.has(name) }
@@ -390,6 +391,7 @@ fn advance<Name: Key + Copy + Owned, Value: Equal + Owned, Failure: Copy + Owned
   proof target.leaves_only_by_learning(before, changes, doubted)
   touched = visible.catch_up(target.facts, changes, edit news.doubts, proof_only(before.facts))
   news.add_redraws(touched)
+  news.spared.append(take changes.forgotten)
 }
 
 fn News.add_questions<Name: Key + Copy + Owned, Value: Equal + Owned, Failure: Copy + Owned>(
@@ -439,19 +441,6 @@ fn News.add_idle(edit self, names: [Name]) {
   claim every name in names { @doubts_all(name) }
 
   for name in names { @doubts.push(Doubt { name, reason: :idle }) }
-}
-
-// Notes that each of these values may have another spare, if it could then have too many.
-internal fn News.add_spared<Name: Key + Copy + Owned, Value: Equal + Owned, Failure: Copy + Owned>(
-  edit self,
-  names: [Name],
-  ledger: Ledger<Name, Value, Failure>,
-) {
-  claim identical(self, News { ..old self, doubts: @doubts }) and goes_on_from(@doubts, old @doubts)
-
-  for name in names {
-    if ledger.is_crowded(name) { @doubts.push(Doubt { name, reason: :spared }) }
-  }
 }
 
 fn News.add_redraws(edit self, take groups: List<Name>) {

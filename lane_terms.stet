@@ -455,7 +455,7 @@ spec fn News.doubts_all(self, name: Name) -> Bool {
 }
 
 internal spec fn News.is_empty(self) -> Bool {
-  @asked.is_empty() and @doubts.is_empty() and @redraw.is_empty()
+  @asked.is_empty() and @doubts.is_empty() and @spared.is_empty() and @redraw.is_empty()
 }
 
 internal spec fn News.is_for<Name: Key + Copy + Owned, Value: Equal + Owned, Failure: Copy + Owned>(

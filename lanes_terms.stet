@@ -297,8 +297,8 @@ internal proof fn Lanes.stay_served(
   asked: [(Size, Name)],
 ) {
   require @is_served(begun, asked),
-    ledger.keeps_jobs(begun, self),
-    ledger.keeps_answers(begun, self)
+    ledger.keeps_jobs_until_trim(begun, self),
+    ledger.keeps_answers_until_trim(begun, self)
   require every entry in asked { ledger.has_question(self, entry) }
   claim @is_served(ledger, [])
 

@@ -1,18 +1,11 @@
 // Keeps each question that has been asked, and what has come of it, for as long as a target could
 // use it or a group shows its answer. A question is a name with some arguments.
-//
-// A target that lacks an argument could use any number of answers, so there's a limit on spares.
-// Those are the answers and failures that no group shows, and for which no target has all the
-// arguments.
 
-part ledger_terms
+part ledger_spares, ledger_terms
 
 import ./facts { Arguments, Fact, Request, Stamped }
 import ./lanes { InUse, Keeper, Lanes }
 import ./target { Target }
-
-// How many of its spares each value keeps.
-const spares_kept = 32
 
 internal data Job<Name: Key + Copy + Owned, Value: Equal + Owned, Failure: Copy + Owned> {
   arguments: Arguments<Name, Value>,
@@ -39,8 +32,6 @@ internal type Reason<Name: Key + Copy + Owned, Value: Equal + Owned> =
   | replaced(Int)
   // A target has stopped needing the value, since its groups are paused.
   | idle
-  // It may have another spare, since a reply has come or a target has forgotten one.
-  | spared
 
 type Entry<Name: Key + Copy + Owned, Value: Equal + Owned, Failure: Copy + Owned> {
   job: Job<Name, Value, Failure>,
@@ -56,8 +47,9 @@ internal type Ledger<Name: Key + Copy + Owned, Value: Equal + Owned, Failure: Co
   // The stamp for the next reply. A request's id wouldn't do, since it may be answered twice.
   next_stamp: Int,
   next_sweep: Int,
-  // For a value that's waiting to be trimmed, how many jobs have been searched meanwhile.
-  searched: Map<Name, Int>,
+  // The values that have had enough jobs for the limit on spares to matter, each with how many have
+  // been searched while it waits to be trimmed.
+  watched: Map<Name, Int>,
 }
   // No question is there twice.
   claim every _, entries in @entries { are_distinct(entries) }
@@ -70,7 +62,7 @@ internal type Ledger<Name: Key + Copy + Owned, Value: Equal + Owned, Failure: Co
 internal fn Ledger.new() -> Ledger<Name, Value, Failure> {
   claim result.is_new()
 
-  Ledger { entries: Map(), next_id: 1, next_stamp: 1, next_sweep: 1, searched: Map() }
+  Ledger { entries: Map(), next_id: 1, next_stamp: 1, next_sweep: 1, watched: Map() }
 }
 
 internal fn Ledger.find(
@@ -144,6 +136,7 @@ fn Ledger.ask(edit self, name: Name, arguments: Arguments<Name, Value>) -> Reque
   spec before = entries
   entries.push(Entry { job: Job { arguments, state: :running(id) } })
   proof pushing_puts(before, entries)
+  watch_if_large(edit @watched, name, entries.size)
   Request.new(id, name, arguments)
 }
 
@@ -200,6 +193,7 @@ internal fn Ledger.answer(
   fact = Fact.of_reply(request, value, stamp)
   entries.push(Entry { job: Job { arguments: request.arguments, state: :answered(fact), stamp } })
   proof pushing_puts(before, entries)
+  watch_if_large(edit @watched, request.name, entries.size)
   prove @changes_only(old self, request) and @is_latest(request.name, request.arguments)
   true
 }
@@ -306,21 +300,20 @@ fn Ledger.forget_failures(edit self, name: Name, target: Target<Name, Value, Fai
 
 // Drops each job that's in doubt and that nothing keeps, and cancels its request if that's running.
 // A job may be doubted for each of its arguments, and finding its keeper may compare them all, so
-// that's only done once. Returns those of the values that are still crowded.
+// that's only done once.
 internal fn Ledger.sweep_all(
   edit self,
   doubts: [Doubt<Name, Value>],
   lanes: Lanes<Name, Value, Failure>,
   edit canceled: List<Request<Name, Value>>,
-) -> Set<Name> {
+) {
   proved require @is_wanted(lanes, doubts)
   claim @only_drops(old self, lanes, canceled, old canceled) and @is_wanted(lanes, [])
   claim if doubts.is_empty() {
-    identical(self, old self) and identical(canceled, old canceled) and result.is_empty()
+    identical(self, old self) and identical(canceled, old canceled)
   }
 
-  var crowded = Set<Name>()
-  if doubts.is_empty() { return crowded }
+  if doubts.is_empty() { return }
   number = take_id(edit @next_sweep)
   for at, doubt in doubts {
     // No lane moves during a sweep, so a job that it has marked is still needed.
@@ -337,21 +330,18 @@ internal fn Ledger.sweep_all(
 
     spec before = self
     spec earlier = canceled
-    if @sweep(number, doubt, lanes, edit canceled) > spares_kept { crowded.add(doubt.name) }
+    @sweep(number, doubt, lanes, edit canceled)
     proof @drops_more(before, old self, lanes, old canceled, earlier, canceled)
   }
-
-  crowded
 }
 
-// Returns how many jobs the value has left.
 fn Ledger.sweep(
   edit self,
   number: Int,
   doubt: Doubt<Name, Value>,
   lanes: Lanes<Name, Value, Failure>,
   edit canceled: List<Request<Name, Value>>,
-) -> Size {
+) {
   proved require number < @next_sweep and @has_found_keepers(number, lanes)
   claim number < @next_sweep and @has_found_keepers(number, lanes)
   claim @only_drops(old self, lanes, canceled, old canceled)
@@ -363,7 +353,7 @@ fn Ledger.sweep(
     }
   }
 
-  edit entries = @entries.get(doubt.name) else return 0
+  edit entries = @entries.get(doubt.name) else return
   spec before = entries
   for at in reverse 0..entries.size {
     invariant are_before(entries, @next_stamp, @next_sweep)
@@ -417,94 +407,6 @@ fn Ledger.sweep(
       lanes.goes_by_equality(doubt.name, job.arguments, arguments)
     }
   }
-
-  entries.size
-}
-
-// Whether the value has so many jobs that some may be spares that it shouldn't keep.
-internal fn Ledger.is_crowded(self, name: Name) -> Bool {
-  @entries.get(name) is some(entries) and entries.size > spares_kept
-}
-
-// Lets go of these values' earlier spares, now or within a few more calls.
-internal fn Ledger.trim_all(edit self, crowded: Set<Name>, lanes: Lanes<Name, Value, Failure>) {
-  proved require lanes.is_served(self, [])
-  claim @only_trims(old self, lanes)
-  claim if crowded.is_empty() { identical(self, old self) }
-
-  for name in crowded {
-    invariant @only_trims(old self, lanes)
-    invariant every each: Name { not _rest.has(each) or @has_same_jobs_for(old self, each) }
-
-    proof lanes.outlast_trim(old self, self)
-    spec before = self
-    @trim(name, lanes)
-    proof @trims_more(before, old self, lanes, name)
-  }
-}
-
-fn Ledger.trim(edit self, name: Name, lanes: Lanes<Name, Value, Failure>) {
-  proved require lanes.is_served(self, [])
-  claim @only_trims(old self, lanes) and @has_same_entries_but_for(old self, name)
-
-  spec before = self
-  edit entries = @entries.get(name) else return
-  if not is_due_for_trim(edit @searched, name, entries, lanes.count_groups(name)) { return }
-  in_use = lanes.in_use(name)
-  proof before.finds_spares(name, lanes, in_use)
-  drop_earlier_spares(edit entries, in_use, proof_only(name), proof_only(lanes))
-}
-
-// Trimming visits each group that has the value, and a visit takes as long as searching about four
-// jobs. So that it isn't done each time that one of many groups moves, it waits until calls have
-// spent that long searching. With up to eight groups, that's at once.
-fn is_due_for_trim<Name: Key + Copy + Owned, Value: Equal + Owned, Failure: Copy + Owned>(
-  edit searched: Map<Name, Int>,
-  name: Name,
-  entries: [Entry<Name, Value, Failure>],
-  groups: Size,
-) -> Bool {
-  unshown =
-    entries.count(entry => not entry.keeper.is_showing and entry.job.state is not :running(_))
-  if unshown <= spares_kept { return false }
-  earlier = searched.swap_remove(name) else 0
-  if earlier >= 4 * groups - unshown { return true }
-  searched[name] = earlier + unshown
-  false
-}
-
-fn drop_earlier_spares<Name: Key + Copy + Owned, Value: Equal + Owned, Failure: Copy + Owned>(
-  edit entries: List<Entry<Name, Value, Failure>>,
-  in_use: InUse<Name, Value>,
-  name: ProofOnly<Name>,
-  lanes: ProofOnly<Lanes<Name, Value, Failure>>,
-) {
-  proved require are_distinct(entries) and are_spare_unless(entries, in_use, name, lanes)
-  claim are_trimmed(entries, old entries, name, lanes)
-
-  stamps = entries.filter(entry => entry.job.is_spare(in_use)).map(entry => entry.job.stamp)
-  first_kept = first_to_keep(stamps) else return
-  entries.retain(entry => entry.job.stamp >= first_kept or not entry.job.is_spare(in_use))
-  proof keeps_last_spares(old entries, entries, in_use, first_kept, name, lanes)
-}
-
-// Returns none if all of these spares are to be kept.
-fn first_to_keep(stamps: [Int]) -> Int? {
-  claim if result is some(first) { stamps.count(stamp => stamp >= first) >= spares_kept }
-
-  if stamps.size <= spares_kept { return none }
-  sorted = stamps.sorted()
-  at = sorted.size - spares_kept
-  prove sorted[at..].count(stamp => stamp >= sorted[at]) == spares_kept
-  sorted[at]
-}
-
-internal fn Job.is_spare(self, in_use: InUse<Name, Value>) -> Bool {
-  match @state {
-    :running(_) => false
-    :answered(fact) => not in_use.answers.has(fact.value.stamp)
-    :failed(_) => not in_use.failures.has(@arguments)
-  }
 }
 
 // The last entry takes its place.
@@ -540,6 +442,5 @@ fn Entry.is_doubted(self, reason: Reason<Name, Value>) -> Bool {
       not is_shown and @job.arguments.get(need) is some(ours) and ours != value
     :replaced(stamp) => @job.state is :answered(fact) and fact.value.stamp == stamp
     :idle => not is_shown
-    :spared => false
   }
 }

@@ -455,8 +455,9 @@ spec fn are_trimmed<Name: Key + Copy + Owned, Value: Equal + Owned, Failure: Cop
     }
 }
 
-// An answer is only let go if no target could use it, and no group shows it.
-internal spec fn Ledger.keeps_answers(
+// An answer has only gone if no target could use it, and no group shows it. This holds partway
+// through a call, until spares are trimmed. The package's rule is `keeps_answers_but_early_spares`.
+internal spec fn Ledger.keeps_answers_until_trim(
   self,
   before: Ledger<Name, Value, Failure>,
   lanes: Lanes<Name, Value, Failure>,
@@ -468,8 +469,9 @@ internal spec fn Ledger.keeps_answers(
   }
 }
 
-// It has each job that some target could use, and no new answer.
-internal spec fn Ledger.keeps_jobs(
+// It has each job that some target could use, and no new answer. This too only holds until spares
+// are trimmed.
+internal spec fn Ledger.keeps_jobs_until_trim(
   self,
   before: Ledger<Name, Value, Failure>,
   lanes: Lanes<Name, Value, Failure>,
@@ -483,7 +485,7 @@ internal spec fn Ledger.keeps_jobs(
   }
 }
 
-// The same, apart from the jobs that are crowded out.
+// What a whole call keeps to. It's the same, apart from the jobs that are crowded out.
 internal spec fn Ledger.keeps_jobs_but_early_spares(
   self,
   before: Ledger<Name, Value, Failure>,
@@ -728,8 +730,8 @@ internal proof fn Ledger.tells_it_all(
   require begun.begins(before, canceled_first, ended),
     swept.only_drops(begun, lanes, canceled, canceled_first)
   require @only_starts(swept, lanes, started), swept.is_wanted(lanes, [])
-  claim @follows(before, lanes, started, canceled, ended) and @keeps_jobs(begun, lanes)
-  claim @keeps_answers(begun, lanes) and @is_wanted(lanes, [])
+  claim @follows(before, lanes, started, canceled, ended) and @keeps_jobs_until_trim(begun, lanes)
+  claim @keeps_answers_until_trim(begun, lanes) and @is_wanted(lanes, [])
   claim every request in started { not begun.has(request.name, request.arguments) }
   claim every at in canceled_first.size..canceled.size {
     begun.awaits(canceled[at]) and not lanes.may_use(canceled[at].name, canceled[at].arguments)
@@ -751,8 +753,8 @@ internal proof fn Ledger.tells_it_all(
     }
   }
 
-  prove @keeps_jobs(begun, lanes)
-  prove @keeps_answers(begun, lanes)
+  prove @keeps_jobs_until_trim(begun, lanes)
+  prove @keeps_answers_until_trim(begun, lanes)
   prove every request in canceled { before.awaits(request) and not @awaits(request) }
   prove @is_told_by(before, started, canceled, ended)
 }
@@ -841,7 +843,7 @@ internal proof fn Ledger.follows_after_trim(
 ) {
   require begun.begins(before, canceled_first, ended), @only_trims(asked, lanes)
   require asked.follows(before, lanes, started, canceled, ended), asked.is_wanted(lanes, [])
-  require asked.keeps_jobs(begun, lanes), asked.keeps_answers(begun, lanes)
+  require asked.keeps_jobs_until_trim(begun, lanes), asked.keeps_answers_until_trim(begun, lanes)
   require every request in canceled {
     not lanes.may_use(request.name, request.arguments)
       or begun.is_latest(request.name, request.arguments)
