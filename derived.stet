@@ -13,7 +13,7 @@ part derived_terms
 
 import ./facts { Arguments, Fact, Stamped }
 import ./lane { News }
-import ./lanes { Lanes }
+import ./lanes { FoundGroup, Lanes }
 import ./ledger { Ledger, take_id }
 import ./plan { Node, is_closed, is_in_order }
 import ./target { Target }
@@ -111,8 +111,7 @@ pub fn Graph.start(
   declared.check_grouped()
   var news = News<Name, Value> {}, ledger = Ledger<Name, Value, Failure>.new()
   var lanes = Lanes<Name, Value, Failure>.new(declared, edit news)
-  unset: ProofOnly<Lanes<Name, Value, Failure>> = proof_only(lanes)
-  spec empty = ledger
+  spec outset = Outset { lanes, ledger, ended: none }
   prove names_inputs(old inputs, declared.nodes)
     == names_inputs(old inputs, lanes.all[0].target.nodes)
   check_inputs(inputs, lanes)
@@ -120,14 +119,14 @@ pub fn Graph.start(
   spec values = given
   prove lanes.is_served(ledger, news.asked)
   lanes.set(given, ledger, edit news)
-  proof lanes.stay_as_made(unset, declared)
+  proof lanes.stay_as_made(outset.lanes, declared)
   prove every at, lane in lanes.all { lane.held().is_empty() } by {
-    lane.takes_first_inputs(unset.all[at], ledger, news)
+    lane.takes_first_inputs(outset.lanes.all[at], ledger, news)
   }
 
-  proof gives_values(lanes, unset, values, old inputs)
-  work = finish(edit ledger, lanes, edit news, [], unset, proof_only(ledger), proof_only(none))
-  prove work.cancel.is_empty() or empty.awaits(work.cancel[0])
+  proof gives_values(lanes, outset.lanes, values, old inputs)
+  work = finish(edit ledger, lanes, edit news, proof_only(outset))
+  prove work.cancel.is_empty() or outset.ledger.awaits(work.cancel[0])
   (Graph { lanes, ledger, next_stamp: 1, news }, Work { ..work, redraw: declared.groups.keys() })
 }
 
@@ -175,15 +174,7 @@ pub fn Graph.set_all(edit self, take inputs: List<(Name, Value)>) -> Work<Name, 
   spec values = given
   @lanes.set(given, @ledger, edit @news)
   proof gives_values(@lanes, outset.lanes, values, old inputs)
-  finish(
-    edit @ledger,
-    @lanes,
-    edit @news,
-    [],
-    proof_only(old @lanes),
-    proof_only(old @ledger),
-    proof_only(outset.ended),
-  )
+  finish(edit @ledger, @lanes, edit @news, proof_only(outset))
 }
 
 // Takes the answer to a request, even one that was canceled. It's kept if it's the first answer for
@@ -237,15 +228,7 @@ pub fn Graph.reply(
     proof ignores_answer(outset, @news, request)
   }
 
-  finish(
-    edit @ledger,
-    @lanes,
-    edit @news,
-    canceled,
-    proof_only(old @lanes),
-    proof_only(old @ledger),
-    proof_only(outset.ended),
-  )
+  finish(edit @ledger, @lanes, edit @news, proof_only(outset), canceled)
 }
 
 // Takes the news that a request failed. It's ignored if the request had ended or been canceled. A
@@ -292,15 +275,7 @@ pub fn Graph.reply_failed(
   }
 
   spec failed = @ledger
-  work = finish(
-    edit @ledger,
-    @lanes,
-    edit @news,
-    [],
-    proof_only(old @lanes),
-    proof_only(old @ledger),
-    proof_only(outset.ended),
-  )
+  work = finish(edit @ledger, @lanes, edit @news, proof_only(outset))
   proof needs_no_work(outset, @lanes, failed, work)
   work
 }
@@ -332,21 +307,12 @@ pub fn Graph.retry(edit self, name: Name) -> Work<Name, Value> fails Problem<Nam
   }
 
   spec outset = @outset(none)
-  lane = @lanes.of_group(name)
-  group = lane.visible.groups.get(name) else fail :not_a_group(name)
-  if lane.visible.paused.has(name) { return Work.nothing() }
+  FoundGroup { lane, group, is_paused } = @lanes.find_group(name)
+  if is_paused { return Work.nothing() }
   retried = @ledger.forget_all_failures(group.covers, lane.target)
   proof forgets_only_failures(outset, @ledger, retried, lane.target)
   @lanes.retry(name, retried, @ledger, edit @news)
-  finish(
-    edit @ledger,
-    @lanes,
-    edit @news,
-    [],
-    proof_only(old @lanes),
-    proof_only(old @ledger),
-    proof_only(outset.ended),
-  )
+  finish(edit @ledger, @lanes, edit @news, proof_only(outset))
 }
 
 // Keeps a group showing what it does, and stops the work that no other group needs. It does nothing
@@ -369,17 +335,10 @@ pub fn Graph.pause(edit self, name: Name) -> Work<Name, Value> fails Problem<Nam
     identical(self, old self) and result.is_empty()
   }
 
-  if @is_paused(name) { return Work.nothing() }
+  if @lanes.find_group(name).is_paused { return Work.nothing() }
+  spec outset = @outset(none)
   @lanes.pause(name, edit @news, proof_only(@ledger))
-  finish(
-    edit @ledger,
-    @lanes,
-    edit @news,
-    [],
-    proof_only(old @lanes),
-    proof_only(old @ledger),
-    proof_only(none),
-  )
+  finish(edit @ledger, @lanes, edit @news, proof_only(outset))
 }
 
 // Gives a paused group the newest inputs as its target. It does nothing if the group isn't paused.
@@ -398,23 +357,10 @@ pub fn Graph.resume(edit self, name: Name) -> Work<Name, Value> fails Problem<Na
     }
   }
 
-  if not @is_paused(name) { return Work.nothing() }
+  if not @lanes.find_group(name).is_paused { return Work.nothing() }
+  spec outset = @outset(none)
   @lanes.resume(name, @ledger, edit @news)
-  finish(
-    edit @ledger,
-    @lanes,
-    edit @news,
-    [],
-    proof_only(old @lanes),
-    proof_only(old @ledger),
-    proof_only(none),
-  )
-}
-
-fn Graph.is_paused(self, name: Name) -> Bool fails Problem<Name> {
-  lane = @lanes.of_group(name)
-  if not lane.visible.groups.has(name) { fail :not_a_group(name) }
-  lane.visible.paused.has(name)
+  finish(edit @ledger, @lanes, edit @news, proof_only(outset))
 }
 
 fn Work.nothing() -> Work<Name, Value> { Work { cancel: [], start: [], redraw: [] } }
@@ -473,13 +419,11 @@ pub fn Graph.view(self, name: Name) -> View<Name, Value, Failure> fails Problem<
     is_fetched(own.target, @ledger, result.pending[0])
   }
 
-  lane = @lanes.of_group(name)
-  group = lane.visible.groups.get(name) else fail :not_a_group(name)
+  FoundGroup { lane, group, is_paused } = @lanes.find_group(name)
   target = lane.target
   prove lane.is_settled() and lane.is_served(@ledger, [], [])
   proof lane.works_for(name)
   var pending = List<Name>(), failed = List<(Name, Failure)>(), blocked = List<Name>()
-  is_paused = lane.visible.paused.has(name)
   if is_paused or group.unknown == 0 {
     return View {
       shown: group.shown,
@@ -572,20 +516,19 @@ fn stamped<Name: Key + Copy + Owned, Value: Equal + Owned>(
 }
 
 // Ends a call. It cancels what's no longer needed, starts what now is, and lets go of old spares.
+// It's given the graph's fields, since the claims on Graph don't hold until it returns.
 fn finish<Name: Key + Copy + Owned, Value: Equal + Owned, Failure: Copy + Owned>(
   edit ledger: Ledger<Name, Value, Failure>,
   lanes: Lanes<Name, Value, Failure>,
   edit news: News<Name, Value>,
-  take canceled: List<Request<Name, Value>>,
-  lanes_before: ProofOnly<Lanes<Name, Value, Failure>>,
-  before: ProofOnly<Ledger<Name, Value, Failure>>,
-  ended: ProofOnly<Request<Name, Value>?>,
+  outset: ProofOnly<Outset<Name, Value, Failure>>,
+  take canceled: List<Request<Name, Value>> = [],
 ) -> Work<Name, Value> {
-  proved require lanes.tells(lanes_before, ledger, news) and ledger.is_wanted(lanes_before, [])
-  proved require ledger.begins(before, canceled, ended)
+  proved require lanes.tells(outset.lanes, ledger, news) and ledger.is_wanted(outset.lanes, [])
+  proved require ledger.begins(outset.ledger, canceled, outset.ended)
   claim news.is_empty() and lanes.is_served(ledger, []) and ledger.is_wanted(lanes, [])
-  claim lanes.follows(lanes_before, result.redraw)
-  claim ledger.follows(before, lanes, result.start, result.cancel, ended)
+  claim lanes.follows(outset.lanes, result.redraw)
+  claim ledger.follows(outset.ledger, lanes, result.start, result.cancel, outset.ended)
   claim ledger.keeps_jobs_but_early_spares(old ledger, lanes)
   claim every request in result.start { has_each_argument(lanes, request) }
   claim every request in result.start { not (old ledger).has(request.name, request.arguments) }
@@ -602,11 +545,20 @@ fn finish<Name: Key + Copy + Owned, Value: Equal + Owned, Failure: Copy + Owned>
 
   var cancel = canceled, redraw = replace(edit news.redraw, [])
   redraw.dedup()
-  proof lanes.tell_enough(lanes_before, ledger, old news, redraw)
+  proof lanes.tell_enough(outset.lanes, ledger, old news, redraw)
   ledger.sweep_all(news.doubts, lanes, edit cancel)
   spec swept = ledger
   start = ledger.ask_all(news.asked, lanes)
-  proof ledger.tells_it_all(before, old ledger, swept, lanes, old canceled, start, cancel, ended)
+  proof ledger.tells_it_all(
+    outset.ledger,
+    old ledger,
+    swept,
+    lanes,
+    old canceled,
+    start,
+    cancel,
+    outset.ended,
+  )
   proof lanes.stay_served(old ledger, ledger, news.asked)
   prove every request in start { has_each_argument(lanes, request) } by {
     asks_with_each_argument(lanes, request)
@@ -616,14 +568,14 @@ fn finish<Name: Key + Copy + Owned, Value: Equal + Owned, Failure: Copy + Owned>
   ledger.trim_all(ledger.find_crowded(news.doubts, news.spared), lanes)
   proof lanes.outlast_trim(asked, ledger)
   proof ledger.follows_after_trim(
-    before,
+    outset.ledger,
     old ledger,
     asked,
     lanes,
     old canceled,
     start,
     cancel,
-    ended,
+    outset.ended,
   )
   news.doubts.clear()
   news.asked.clear()

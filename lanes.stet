@@ -8,6 +8,7 @@ import ./ledger { Job, Ledger, goes_on_from }
 import ./live { LiveGroup }
 import ./parts { Part }
 import ./plan { Plan, Problem }
+import ./visible { Group }
 
 // A lane's number is its position. The first is the shared lane, and the others are live.
 internal type Lanes<Name: Key + Copy + Owned, Value: Equal + Owned, Failure: Copy + Owned> {
@@ -105,6 +106,19 @@ fn Lanes.number_of(self, group: Name) -> Size {
 
 internal fn Lanes.of_group(self, group: Name) -> read Lane<Name, Value, Failure> {
   @all[@number_of(group)]
+}
+
+internal data FoundGroup<Name: Key + Copy + Owned, Value: Equal + Owned, Failure: Copy + Owned> {
+  lane: read Lane<Name, Value, Failure>,
+  group: read Group<Name, Value>,
+  is_paused: Bool,
+}
+
+internal fn Lanes.find_group(self, name: Name) -> FoundGroup<Name, Value, Failure>
+    fails Problem<Name> {
+  lane = @of_group(name)
+  group = lane.visible.groups.get(name) else fail :not_a_group(name)
+  FoundGroup { lane, group, is_paused: lane.visible.paused.has(name) }
 }
 
 internal fn Lanes.check_input(self, name: Name) fails Problem<Name> {
