@@ -14,7 +14,7 @@ part derived_terms
 import ./facts { Arguments, Fact, Stamped }
 import ./lane { News }
 import ./lanes { FoundGroup, Lanes }
-import ./ledger { Ledger, take_id }
+import ./ledger { Ledger, take_next }
 import ./plan { Node, is_closed, is_in_order }
 import ./target { Target }
 import ./visible
@@ -57,8 +57,7 @@ pub data View<Name: Key + Copy + Owned, Value: Equal + Owned, Failure: Copy + Ow
 pub type Graph<Name: Key + Copy + Owned, Value: Equal + Owned, Failure: Copy + Owned = Text> {
   lanes: Lanes<Name, Value, Failure>,
   ledger: Ledger<Name, Value, Failure>,
-  // The stamp for the next inputs that are set.
-  next_stamp: Int,
+  next_input_stamp: Int,
   // This is empty between calls, and is kept so that they needn't allocate it.
   news: News<Name, Value>,
 }
@@ -75,7 +74,7 @@ pub fn Graph.start(
   declared: Plan<Name>,
   take inputs: List<(Name, Value)>,
 ) -> (Graph<Name, Value, Failure>, Work<Name, Value>) fails Problem<Name> {
-  claim never panics except [take_id]
+  claim never panics except [take_next]
   claim terminates
   claim succeeds == (declared.groups_every_value() and names_inputs(old inputs, declared.nodes))
   claim if succeeds {
@@ -127,13 +126,16 @@ pub fn Graph.start(
   proof gives_values(lanes, outset.lanes, values, old inputs)
   work = finish(edit ledger, lanes, edit news, proof_only(outset))
   prove work.cancel.is_empty() or outset.ledger.awaits(work.cancel[0])
-  (Graph { lanes, ledger, next_stamp: 1, news }, Work { ..work, redraw: declared.groups.keys() })
+  (
+    Graph { lanes, ledger, next_input_stamp: 1, news },
+    Work { ..work, redraw: declared.groups.keys() },
+  )
 }
 
 // Changes one input. Giving it the value that it has does nothing.
 pub fn Graph.set(edit self, take name: Name, take value: Value) -> Work<Name, Value>
     fails Problem<Name> {
-  claim never panics except [take_id]
+  claim never panics except [take_next]
   claim terminates
   claim if succeeds { @follows(old self, result, none) } else { identical(self, old self) }
   claim succeeds == @lanes.all[0].target.is_input(old name)
@@ -151,7 +153,7 @@ pub fn Graph.set(edit self, take name: Name, take value: Value) -> Work<Name, Va
 // If a name is repeated, its last value counts.
 pub fn Graph.set_all(edit self, take inputs: List<(Name, Value)>) -> Work<Name, Value>
     fails Problem<Name> {
-  claim never panics except [take_id]
+  claim never panics except [take_next]
   claim terminates
   claim if succeeds { @follows(old self, result, none) } else { identical(self, old self) }
   claim succeeds == names_inputs(old inputs, @lanes.all[0].target.nodes)
@@ -170,7 +172,7 @@ pub fn Graph.set_all(edit self, take inputs: List<(Name, Value)>) -> Work<Name, 
 
   spec outset = @outset(none)
   check_inputs(inputs, @lanes)
-  given = stamped(inputs, take_id(edit @next_stamp))
+  given = stamped(inputs, take_next(edit @next_input_stamp))
   spec values = given
   @lanes.set(given, @ledger, edit @news)
   proof gives_values(@lanes, outset.lanes, values, old inputs)
@@ -184,7 +186,7 @@ pub fn Graph.reply(
   request: Request<Name, Value>,
   take value: Value,
 ) -> Work<Name, Value> {
-  claim never panics except [take_id]
+  claim never panics except [take_next]
   claim terminates
   claim @follows(old self, result, request)
   claim @lanes.keeps_pauses(old @lanes)
@@ -238,7 +240,7 @@ pub fn Graph.reply_failed(
   request: Request<Name, Value>,
   take failure: Failure,
 ) -> Work<Name, Value> {
-  claim never panics except [take_id]
+  claim never panics except [take_next]
   claim terminates
   claim @follows(old self, result, request) and @has_no_new_answer(old self)
   claim @lanes.keeps_pauses(old @lanes)
@@ -283,7 +285,7 @@ pub fn Graph.reply_failed(
 // Asks again for whatever has failed that the group's target could use, and empties its setbacks.
 // It does nothing if the group is paused.
 pub fn Graph.retry(edit self, name: Name) -> Work<Name, Value> fails Problem<Name> {
-  claim never panics except [take_id]
+  claim never panics except [take_next]
   claim terminates
   claim if succeeds { @follows(old self, result, none) } else { identical(self, old self) }
   claim if succeeds {
@@ -318,7 +320,7 @@ pub fn Graph.retry(edit self, name: Name) -> Work<Name, Value> fails Problem<Nam
 // Keeps a group showing what it does, and stops the work that no other group needs. It does nothing
 // if the group is paused already.
 pub fn Graph.pause(edit self, name: Name) -> Work<Name, Value> fails Problem<Name> {
-  claim never panics except [take_id]
+  claim never panics except [take_next]
   claim terminates
   claim if succeeds { @follows(old self, result, none) } else { identical(self, old self) }
   claim succeeds == (old @lanes).has_group(name)
@@ -328,7 +330,7 @@ pub fn Graph.pause(edit self, name: Name) -> Work<Name, Value> fails Problem<Nam
   }
 
   claim if succeeds {
-    every at, lane in @lanes.all { lane.spares_unpaused((old @lanes).all[at]) }
+    every at, lane in @lanes.all { lane.leaves_unpaused_alone((old @lanes).all[at]) }
   }
 
   claim if succeeds and (old @lanes).is_paused(name) {
@@ -343,7 +345,7 @@ pub fn Graph.pause(edit self, name: Name) -> Work<Name, Value> fails Problem<Nam
 
 // Gives a paused group the newest inputs as its target. It does nothing if the group isn't paused.
 pub fn Graph.resume(edit self, name: Name) -> Work<Name, Value> fails Problem<Name> {
-  claim never panics except [take_id]
+  claim never panics except [take_next]
   claim terminates
   claim if succeeds { @follows(old self, result, none) } else { identical(self, old self) }
   claim succeeds == (old @lanes).has_group(name)

@@ -61,7 +61,7 @@ spec fn has_values<Name: Key + Copy + Owned, Value: Equal + Owned, Failure: Copy
   inputs: [(Name, Value)],
 ) -> Bool {
   every at, input in inputs {
-    if is_last_for_its_name(inputs, at, inputs.size) { has_value(lanes, input.0, input.1) }
+    if is_last_for_its_name(inputs, at) { has_value(lanes, input.0, input.1) }
   }
 }
 
@@ -85,7 +85,7 @@ spec fn has_last_values<Name: Key + Copy + Owned, Value: Equal + Owned>(
   inputs: [(Name, Value)],
 ) -> Bool {
   (every name, _ in given { mentions(inputs, name) }) and every at, input in inputs {
-    if is_last_for_its_name(inputs, at, inputs.size) {
+    if is_last_for_its_name(inputs, at) {
       given.has(input.0) and given[input.0].content.value == input.1
     }
   }
@@ -180,9 +180,8 @@ spec fn Work.is_empty(self) -> Bool {
 spec fn is_last_for_its_name<Name: Key + Copy + Owned, Value: Equal + Owned>(
   inputs: [(Name, Value)],
   at: Int,
-  end: Int,
 ) -> Bool {
-  every later in at + 1..end { inputs[later].0 != inputs[at].0 }
+  every later in at + 1..inputs.size { inputs[later].0 != inputs[at].0 }
 }
 
 // How things stood when a call began, and the request that it's a reply to, if any.

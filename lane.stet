@@ -191,7 +191,7 @@ internal fn Lane.pause(
   proved require @is_sound(ledger) and @is_served(ledger, news.asked, [])
   claim @has_same_shape(old self)
   claim @tells(old self, ledger, news) and identical(news.asked, old news.asked)
-  claim @sets_paused(old self, group, true) and @spares_unpaused(old self)
+  claim @sets_paused(old self, group, true) and @leaves_unpaused_alone(old self)
 
   @clear_setbacks(edit news)
   spec unpaused = @visible
@@ -234,18 +234,18 @@ internal fn Lane.resume(
   if @kind is :live(_) { @take_newest(ledger, edit news) }
   spec moved = self
   spec earliest = news
-  ready = @wake(group, edit news)
-  spec woken = self
+  ready = @unpause(group, edit news)
+  spec unpaused = self
   spec earlier = news
   proof @stays_served(moved, group, ready, ledger, news)
   @keep_target(Changes { ready }, ledger, edit news)
-  proof @ends_resume(woken, moved, old self, group, ledger, news, earlier, earliest)
+  proof @ends_resume(unpaused, moved, old self, group, ledger, news, earlier, earliest)
 }
 
 // Ends the group's pause, and returns those of its values that were idle.
-fn Lane.wake(edit self, group: Name, edit news: News<Name, Value>) -> List<Name> {
+fn Lane.unpause(edit self, group: Name, edit news: News<Name, Value>) -> List<Name> {
   proved require @visible.paused.has(group) and @setbacks().is_empty()
-  claim @wakes(old self, group)
+  claim @unpauses(old self, group)
   claim every name: Name {
     result.has(name) or identical(@target.questions.get(name), (old @target).questions.get(name))
   }

@@ -427,7 +427,7 @@ internal spec fn Lane.has_unpaused_for(self, value: Name) -> Bool {
 }
 
 // Each group that isn't paused shows what it did, and has the values and failures that it had.
-internal spec fn Lane.spares_unpaused(self, before: Lane<Name, Value, Failure>) -> Bool {
+internal spec fn Lane.leaves_unpaused_alone(self, before: Lane<Name, Value, Failure>) -> Bool {
   every name, group in @visible.groups {
     @visible.paused.has(name)
       or (identical(some(group), before.visible.groups.get(name))
@@ -436,7 +436,7 @@ internal spec fn Lane.spares_unpaused(self, before: Lane<Name, Value, Failure>) 
 }
 
 // The group is no longer paused, but nothing has been looked up for it yet.
-spec fn Lane.wakes(self, before: Lane<Name, Value, Failure>, group: Name) -> Bool {
+spec fn Lane.unpauses(self, before: Lane<Name, Value, Failure>, group: Name) -> Bool {
   @has_same_shape(before)
     and identical(@held(), before.held())
     and identical(@setbacks(), before.setbacks())
@@ -865,7 +865,7 @@ proof fn Lane.ends_pause(
     @visible.paused.has(name) or identical(other, first.visible.groups[name])
   }
 
-  claim @tells(first, ledger, news) and @has_same_newest(first) and @spares_unpaused(first)
+  claim @tells(first, ledger, news) and @has_same_newest(first) and @leaves_unpaused_alone(first)
 
   @stays_backed(first, ledger)
   prove @target.has_same_inputs(first.target)
@@ -876,7 +876,7 @@ proof fn Lane.ends_pause(
   }
 
   prove @visible.paused.has(group) and @visible.groups.has(group)
-  prove @spares_unpaused(first) and @is_redrawn(first, news.redraw)
+  prove @leaves_unpaused_alone(first) and @is_redrawn(first, news.redraw)
   prove every name, arguments in @target.questions {
     not unneeded.has(name) and identical(first.target.questions.get(name), some(arguments))
   }
@@ -894,7 +894,7 @@ proof fn Lane.stays_served(
   ledger: Ledger<Name, Value, Failure>,
   news: News<Name, Value>,
 ) {
-  require @wakes(before, group),
+  require @unpauses(before, group),
     before.is_backed_by(ledger),
     before.is_served(ledger, news.asked, [])
   require every name: Name {
@@ -908,7 +908,7 @@ proof fn Lane.stays_served(
 
 proof fn Lane.ends_resume(
   self,
-  woken: Lane<Name, Value, Failure>,
+  unpaused: Lane<Name, Value, Failure>,
   moved: Lane<Name, Value, Failure>,
   first: Lane<Name, Value, Failure>,
   group: Name,
@@ -920,8 +920,10 @@ proof fn Lane.ends_resume(
   require moved.steps(first, ledger, earliest),
     moved.takes_newest(first),
     moved.setbacks().is_empty()
-  require woken.wakes(moved, group), earlier.adds_to(earliest, @number), earlier.redraw.has(group)
-  require @steps(woken, ledger, news), @keeps_target(woken), news.adds_to(earlier, @number)
+  require unpaused.unpauses(moved, group),
+    earlier.adds_to(earliest, @number),
+    earlier.redraw.has(group)
+  require @steps(unpaused, ledger, news), @keeps_target(unpaused), news.adds_to(earlier, @number)
   claim @has_same_shape(first) and @tells(first, ledger, news) and @sets_paused(first, group, false)
 
   prove @has_same_shape(moved) and @has_same_newest(moved)

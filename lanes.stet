@@ -23,7 +23,12 @@ const only_shared: List<Size> = [0]
 
 // Where a job was last found to be needed. The next search starts there, since otherwise each of
 // many groups that move on in turn would search all those that had moved before it.
-internal data Keeper { lane: Size = 0, group: Size = 0, is_showing: Bool = false }
+internal data Keeper {
+  // These are positions among the lanes that have the job's value, and that lane's groups that do.
+  lane_position: Size = 0,
+  group_position: Size = 0,
+  is_showing: Bool = false,
+}
 
 // Those of one value's answers and failures that aren't spare.
 internal data InUse<Name: Key + Copy + Owned, Value: Equal + Owned> {
@@ -391,7 +396,7 @@ internal fn Lanes.pause(
   proved require news.is_empty() and @is_served(ledger, [])
   claim @tells(old self, ledger, news) and news.asked.is_empty()
   claim @sets_paused(old self, group, true)
-  claim every at, lane in @all { lane.spares_unpaused((old @all)[at]) }
+  claim every at, lane in @all { lane.leaves_unpaused_alone((old @all)[at]) }
 
   own = @number_of(group)
   @all[own].pause(group, edit news, ledger)
@@ -431,7 +436,7 @@ internal fn Lanes.find_keeper(
   claim if result is not none and job.state is not :answered(_) { @may_use(name, job.arguments) }
 
   numbers = numbers_for(@by_value, name)
-  first = min(last.lane, numbers.size)
+  first = min(last.lane_position, numbers.size)
   for step in 0..numbers.size {
     invariant every at, number in numbers {
       if first <= at < first + step or at < first + step - numbers.size {
@@ -439,9 +444,15 @@ internal fn Lanes.find_keeper(
       }
     }
 
-    lane = if first + step < numbers.size { first + step } else { first + step - numbers.size }
-    if @all[numbers[lane]].find_keeper(name, job, last.group) is some((group, is_showing)) {
-      return Keeper { lane, group, is_showing }
+    lane_position = if first + step < numbers.size {
+      first + step
+    } else {
+      first + step - numbers.size
+    }
+
+    lane = @all[numbers[lane_position]]
+    if lane.find_keeper(name, job, last.group_position) is some((group_position, is_showing)) {
+      return Keeper { lane_position, group_position, is_showing }
     }
   }
 

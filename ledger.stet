@@ -44,8 +44,8 @@ internal type Ledger<Name: Key + Copy + Owned, Value: Equal + Owned, Failure: Co
   // Values can't be hashed, so the questions for one name are searched in turn.
   entries: Map<Name, List<Entry<Name, Value, Failure>>>,
   internal readonly next_id: Int,
-  // The stamp for the next reply. A request's id wouldn't do, since it may be answered twice.
-  next_stamp: Int,
+  // A request's id wouldn't do as its reply's stamp, since it may be answered twice.
+  next_reply_stamp: Int,
   next_sweep: Int,
   // The values that have had enough jobs for the limit on spares to matter, each with how many have
   // been searched while it waits to be trimmed.
@@ -56,13 +56,13 @@ internal type Ledger<Name: Key + Copy + Owned, Value: Equal + Owned, Failure: Co
   claim every name, entries in @entries {
     every entry in entries { entry.job.is_for(name) }
   }
-  claim @next_stamp > 0 and @next_sweep > 0
-  claim every _, entries in @entries { are_before(entries, @next_stamp, @next_sweep) }
+  claim @next_reply_stamp > 0 and @next_sweep > 0
+  claim every _, entries in @entries { are_before(entries, @next_reply_stamp, @next_sweep) }
 
 internal fn Ledger.new() -> Ledger<Name, Value, Failure> {
   claim result.is_new()
 
-  Ledger { entries: Map(), next_id: 1, next_stamp: 1, next_sweep: 1, watched: Map() }
+  Ledger { entries: Map(), next_id: 1, next_reply_stamp: 1, next_sweep: 1, watched: Map() }
 }
 
 internal fn Ledger.find(
@@ -119,7 +119,8 @@ internal fn Ledger.ask_all(
 
 // Returns a request for this question, unless it has been asked already.
 fn Ledger.ask(edit self, name: Name, arguments: Arguments<Name, Value>) -> Request<Name, Value>? {
-  claim (result is none) == (old self).has(name, arguments) and @next_stamp == old @next_stamp
+  claim (result is none) == (old self).has(name, arguments)
+    and @next_reply_stamp == old @next_reply_stamp
   claim if result is some(request) {
     request.name == name
       and identical(request.arguments, arguments)
@@ -132,7 +133,7 @@ fn Ledger.ask(edit self, name: Name, arguments: Arguments<Name, Value>) -> Reque
 
   edit entries = @entries.get_or_insert(name, [])
   if position_of(entries, arguments) is not none { return none }
-  id = take_id(edit @next_id)
+  id = take_next(edit @next_id)
   spec before = entries
   entries.push(Entry { job: Job { arguments, state: :running(id) } })
   proof pushing_puts(before, entries)
@@ -141,9 +142,9 @@ fn Ledger.ask(edit self, name: Name, arguments: Arguments<Name, Value>) -> Reque
 }
 
 // This would overflow at the 2^63rd call, which is centuries away at any speed.
-internal fn take_id(edit next_id: Int) -> Int {
-  next_id += 1
-  next_id - 1
+internal fn take_next(edit counter: Int) -> Int {
+  counter += 1
+  counter - 1
 }
 
 // Takes the first answer to a question that may be wanted, even from a request that was canceled or
@@ -176,7 +177,7 @@ internal fn Ledger.answer(
       canceled.push(Request.new(id, request.name, job.arguments))
     }
 
-    job.stamp = take_id(edit @next_stamp)
+    job.stamp = take_next(edit @next_reply_stamp)
     job.state = :answered(Fact.of_reply(request, value, job.stamp))
     proof replacing_puts(before, entries, at)
     proof @changes_one_job(old self, request, at)
@@ -189,7 +190,7 @@ internal fn Ledger.answer(
 
   edit entries = @entries.get_or_insert(request.name, [])
   spec before = entries
-  stamp = take_id(edit @next_stamp)
+  stamp = take_next(edit @next_reply_stamp)
   fact = Fact.of_reply(request, value, stamp)
   entries.push(Entry { job: Job { arguments: request.arguments, state: :answered(fact), stamp } })
   proof pushing_puts(before, entries)
@@ -228,7 +229,7 @@ internal fn Ledger.record_failure(
   at = position_of(entries, request.arguments) else return false
   if not entries[at].job.runs(request) { return false }
   spec before = entries
-  entries[at].job.stamp = take_id(edit @next_stamp)
+  entries[at].job.stamp = take_next(edit @next_reply_stamp)
   entries[at].job.state = :failed(failure)
   proof replacing_puts(before, entries, at)
   proof @changes_one_job(old self, request, at)
@@ -264,7 +265,7 @@ fn Ledger.forget_failures(edit self, name: Name, target: Target<Name, Value, Fai
     invariant at <= entries.size <= size and are_distinct(entries)
     invariant every i in 0..at { identical(entries[i], before[i]) }
     invariant every entry in entries { entry.job.is_for(name) }
-    invariant are_before(entries, @next_stamp, @next_sweep)
+    invariant are_before(entries, @next_reply_stamp, @next_sweep)
     invariant every i in at..entries.size { not entries[i].job.is_failure_for(name, target) }
     invariant every arguments: Arguments<Name, Value> {
       identical(job_in(entries, arguments), job_in(before, arguments))
@@ -314,7 +315,7 @@ internal fn Ledger.sweep_all(
   }
 
   if doubts.is_empty() { return }
-  number = take_id(edit @next_sweep)
+  number = take_next(edit @next_sweep)
   for at, doubt in doubts {
     // No lane moves during a sweep, so a job that it has marked is still needed.
     invariant number < @next_sweep and @has_found_keepers(number, lanes)
@@ -356,7 +357,7 @@ fn Ledger.sweep(
   edit entries = @entries.get(doubt.name) else return
   spec before = entries
   for at in reverse 0..entries.size {
-    invariant are_before(entries, @next_stamp, @next_sweep)
+    invariant are_before(entries, @next_reply_stamp, @next_sweep)
     invariant every entry in entries { entry.is_kept_if_swept(doubt.name, number, lanes) }
     invariant every i in at..entries.size {
       job = entries[i].job

@@ -46,10 +46,12 @@ spec fn are_distinct<Name: Key + Copy + Owned, Value: Equal + Owned, Failure: Co
 
 spec fn are_before<Name: Key + Copy + Owned, Value: Equal + Owned, Failure: Copy + Owned>(
   entries: [Entry<Name, Value, Failure>],
-  next_stamp: Int,
+  next_reply_stamp: Int,
   next_sweep: Int,
 ) -> Bool {
-  every entry in entries { entry.job.stamp < next_stamp and entry.sweep < next_sweep }
+  every entry in entries {
+    entry.job.stamp < next_reply_stamp and entry.sweep < next_sweep
+  }
 }
 
 // This sweep needn't look again at a job that it has marked.
@@ -96,7 +98,7 @@ internal spec fn Ledger.running_id(self, name: Name, arguments: Arguments<Name, 
 
 // This question's answer or failure is the last that came.
 internal spec fn Ledger.is_latest(self, name: Name, arguments: Arguments<Name, Value>) -> Bool {
-  @job(name, arguments) is some(job) and job.stamp == @next_stamp - 1
+  @job(name, arguments) is some(job) and job.stamp == @next_reply_stamp - 1
 }
 
 // The fact is the answer to its question.
@@ -239,7 +241,7 @@ internal spec fn Ledger.only_drops(
   earlier: [Request<Name, Value>],
 ) -> Bool {
   @next_id == before.next_id
-    and @next_stamp == before.next_stamp
+    and @next_reply_stamp == before.next_reply_stamp
     and (every name: Name {
       every arguments: Arguments<Name, Value> {
         identical(@job(name, arguments), before.job(name, arguments))
@@ -295,7 +297,7 @@ internal spec fn Ledger.only_starts(
   started: [Request<Name, Value>],
 ) -> Bool {
   @next_id == before.next_id + started.size
-    and @next_stamp == before.next_stamp
+    and @next_reply_stamp == before.next_reply_stamp
     and (every at, request in started { request.id == before.next_id + at })
     and (every request in started {
       @awaits(request)
@@ -381,7 +383,7 @@ internal spec fn Ledger.crowds_out(
   not @has(name, arguments)
     and before.job(name, arguments) is some(job)
     and lanes.is_spare(name, job)
-    and job.stamp < @next_stamp - 1
+    and job.stamp < @next_reply_stamp - 1
     and @entries.has(name)
     and count_later_spares(@entries[name], job.stamp, name, lanes) >= 32
 }
@@ -404,7 +406,7 @@ internal spec fn Ledger.only_trims(
   before: Ledger<Name, Value, Failure>,
   lanes: Lanes<Name, Value, Failure>,
 ) -> Bool {
-  @next_id == before.next_id and @next_stamp == before.next_stamp and every name: Name {
+  @next_id == before.next_id and @next_reply_stamp == before.next_reply_stamp and every name: Name {
     every arguments: Arguments<Name, Value> {
       identical(@job(name, arguments), before.job(name, arguments))
         or @crowds_out(before, name, arguments, lanes)
@@ -476,7 +478,7 @@ internal spec fn Ledger.keeps_jobs_until_trim(
   before: Ledger<Name, Value, Failure>,
   lanes: Lanes<Name, Value, Failure>,
 ) -> Bool {
-  @next_stamp == before.next_stamp and every name: Name {
+  @next_reply_stamp == before.next_reply_stamp and every name: Name {
     every arguments: Arguments<Name, Value> {
       identical(@job(name, arguments), before.job(name, arguments))
         or (not @has(name, arguments) and not lanes.may_use(name, arguments))
@@ -491,7 +493,7 @@ internal spec fn Ledger.keeps_jobs_but_early_spares(
   before: Ledger<Name, Value, Failure>,
   lanes: Lanes<Name, Value, Failure>,
 ) -> Bool {
-  @next_stamp == before.next_stamp and every name: Name {
+  @next_reply_stamp == before.next_reply_stamp and every name: Name {
     every arguments: Arguments<Name, Value> {
       identical(@job(name, arguments), before.job(name, arguments))
         or (not @has(name, arguments) and not lanes.may_use(name, arguments))
@@ -663,7 +665,9 @@ proof fn Ledger.starts_one_more(
   require started.size == earlier.size + 1, identical(started[earlier.size], request)
   require lanes.asks(request.name, request.arguments),
     not before.has(request.name, request.arguments)
-  require request.id == before.next_id, @next_id == request.id + 1, @next_stamp == before.next_stamp
+  require request.id == before.next_id,
+    @next_id == request.id + 1,
+    @next_reply_stamp == before.next_reply_stamp
   require @puts(before, request.name, Job {
     arguments: request.arguments,
     state: :running(request.id),

@@ -58,29 +58,29 @@ internal type Visible<Name: Key + Copy + Owned, Value: Equal + Owned> {
   }
 
 // Starts with no value known, so only a group with no members is complete.
-internal fn Visible.new(plan: Part<Name>) -> Visible<Name, Value> {
+internal fn Visible.new(part: Part<Name>) -> Visible<Name, Value> {
   claim every name, group in result.groups {
-    plan.groups.has(name) and group.covers == plan.groups[name]
+    part.groups.has(name) and group.covers == part.groups[name]
   }
 
-  claim every name, _ in plan.groups { result.groups.has(name) }
+  claim every name, _ in part.groups { result.groups.has(name) }
   claim every _, group in result.groups { group.shown is none or group.covers.is_empty() }
-  claim result.is_caught_up(Map()) and result.indexes(plan.nodes)
+  claim result.is_caught_up(Map()) and result.indexes(part.nodes)
   claim every fact: Fact<Name, Value> { not result.shows(fact) }
   claim result.paused.is_empty()
-    and every name, node in plan.nodes { node.is_input or result.needs(name) }
+    and every name, node in part.nodes { node.is_input or result.needs(name) }
 
   var groups = Map<Name, Group<Name, Value>>(), covered_by = Map<Name, List<Name>>()
-  for name, _ in plan.nodes { covered_by[name] = [] }
-  for group, covers in plan.groups {
-    invariant every name: Name { covered_by.has(name) == plan.nodes.has(name) }
+  for name, _ in part.nodes { covered_by[name] = [] }
+  for group, covers in part.groups {
+    invariant every name: Name { covered_by.has(name) == part.nodes.has(name) }
     invariant every name: Name {
-      groups.has(name) == (plan.groups.has(name) and not _rest.has(name))
+      groups.has(name) == (part.groups.has(name) and not _rest.has(name))
     }
 
     invariant is_index(covered_by, groups)
     invariant every name, made in groups {
-      made.covers == plan.groups[name]
+      made.covers == part.groups[name]
         and made.unknown == made.covers.size
         and (made.shown is not none) == made.covers.is_empty()
         and if made.shown is some(empty) { empty.facts.is_empty() }
