@@ -35,76 +35,6 @@ pub type Plan<Name: Key + Copy + Owned> {
   claim has_no_cycle(@nodes)
   claim every _, covers in @groups { is_closed(@nodes, covers) and is_in_order(@nodes, covers) }
 
-// Each value's needs are declared, and `users` has the same links in the other direction.
-internal spec fn is_wired<Name: Key + Copy + Owned>(nodes: Map<Name, Node<Name>>) -> Bool {
-  every name, node in nodes {
-    (if node.is_input { node.needs.is_empty() })
-      and (every need in node.needs { nodes.has(need) and nodes[need].users.has(name) })
-      and every user in node.users { nodes.has(user) and nodes[user].needs.has(name) }
-  }
-}
-
-spec fn has_no_cycle<Name: Key + Copy + Owned>(nodes: Map<Name, Node<Name>>) -> Bool {
-  every name, node in nodes {
-    every need in node.needs {
-      (nodes.position(need) else 0) < (nodes.position(name) else 0)
-    }
-  }
-}
-
-// These names are declared, and include all that they depend on.
-internal spec fn is_closed<Name: Key + Copy + Owned>(
-  nodes: Map<Name, Node<Name>>,
-  names: [Name],
-) -> Bool {
-  every name in names {
-    nodes.has(name) and every need in nodes[name].needs { names.has(need) }
-  }
-}
-
-// No name is repeated, and none needs itself or a later one.
-internal spec fn is_in_order<Name: Key + Copy + Owned>(
-  nodes: Map<Name, Node<Name>>,
-  names: [Name],
-) -> Bool {
-  names.all_distinct(name => name) and every at, name in names {
-    nodes.has(name) and every later in at..names.size { not nodes[name].needs.has(names[later]) }
-  }
-}
-
-// Each of these names is a member, or is needed by another of them.
-spec fn is_only_for<Name: Key + Copy + Owned>(
-  nodes: Map<Name, Node<Name>>,
-  names: [Name],
-  members: [Name],
-) -> Bool {
-  every name in names {
-    members.has(name) or any user in names { nodes.has(user) and nodes[user].needs.has(name) }
-  }
-}
-
-// Each derived value is a member of some group, or is needed by one.
-internal spec fn Plan.groups_every_value(self) -> Bool {
-  every name, node in @nodes {
-    node.is_input or any _, covers in @groups { covers.has(name) }
-  }
-}
-
-internal spec fn Plan.has_live_input(self, names: [Name]) -> Bool {
-  any name in names { @live.has(name) }
-}
-
-// The plan has one more value than before, and the rest is declared as it was.
-spec fn Plan.adds(self, before: Plan<Name>, name: Name) -> Bool {
-  identical(@groups, before.groups)
-    and (every other: Name {
-      @nodes.has(other) == (other == name or before.nodes.has(other))
-    })
-    and every other, node in before.nodes {
-      @nodes[other].is_input == node.is_input and identical(@nodes[other].needs, node.needs)
-    }
-}
-
 pub fn Plan.new() -> Plan<Name> {
   claim result.nodes.is_empty() and result.groups.is_empty() and result.live.is_empty()
 
@@ -279,4 +209,76 @@ internal fn covered_by_any<Name: Key + Copy + Owned>(groups: Map<Name, List<Name
   var covered = Set<Name>()
   for _, covers in groups { covered.extend(covers) }
   covered
+}
+
+// The definitions below are for claims, and are never compiled.
+
+// Each value's needs are declared, and `users` has the same links in the other direction.
+internal spec fn is_wired<Name: Key + Copy + Owned>(nodes: Map<Name, Node<Name>>) -> Bool {
+  every name, node in nodes {
+    (if node.is_input { node.needs.is_empty() })
+      and (every need in node.needs { nodes.has(need) and nodes[need].users.has(name) })
+      and every user in node.users { nodes.has(user) and nodes[user].needs.has(name) }
+  }
+}
+
+spec fn has_no_cycle<Name: Key + Copy + Owned>(nodes: Map<Name, Node<Name>>) -> Bool {
+  every name, node in nodes {
+    every need in node.needs {
+      (nodes.position(need) else 0) < (nodes.position(name) else 0)
+    }
+  }
+}
+
+// These names are declared, and include all that they depend on.
+internal spec fn is_closed<Name: Key + Copy + Owned>(
+  nodes: Map<Name, Node<Name>>,
+  names: [Name],
+) -> Bool {
+  every name in names {
+    nodes.has(name) and every need in nodes[name].needs { names.has(need) }
+  }
+}
+
+// No name is repeated, and none needs itself or a later one.
+internal spec fn is_in_order<Name: Key + Copy + Owned>(
+  nodes: Map<Name, Node<Name>>,
+  names: [Name],
+) -> Bool {
+  names.all_distinct(name => name) and every at, name in names {
+    nodes.has(name) and every later in at..names.size { not nodes[name].needs.has(names[later]) }
+  }
+}
+
+// Each of these names is a member, or is needed by another of them.
+spec fn is_only_for<Name: Key + Copy + Owned>(
+  nodes: Map<Name, Node<Name>>,
+  names: [Name],
+  members: [Name],
+) -> Bool {
+  every name in names {
+    members.has(name) or any user in names { nodes.has(user) and nodes[user].needs.has(name) }
+  }
+}
+
+// Each derived value is a member of some group, or is needed by one.
+internal spec fn Plan.groups_every_value(self) -> Bool {
+  every name, node in @nodes {
+    node.is_input or any _, covers in @groups { covers.has(name) }
+  }
+}
+
+internal spec fn Plan.has_live_input(self, names: [Name]) -> Bool {
+  any name in names { @live.has(name) }
+}
+
+// The plan has one more value than before, and the rest is declared as it was.
+spec fn Plan.adds(self, before: Plan<Name>, name: Name) -> Bool {
+  identical(@groups, before.groups)
+    and (every other: Name {
+      @nodes.has(other) == (other == name or before.nodes.has(other))
+    })
+    and every other, node in before.nodes {
+      @nodes[other].is_input == node.is_input and identical(@nodes[other].needs, node.needs)
+    }
 }
