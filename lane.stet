@@ -46,11 +46,12 @@ internal type Lane<Name: Key + Copy + Owned, Value: Equal + Owned, Failure: Copy
   claim every name, node in @target.nodes {
     node.is_input or @target.idle.has(name) != @visible.needs(name)
   }
-  claim every name, value in @held() {
-    @target.is_input(name) and not @target.has_value(name, value)
-  }
+  // A live lane has no other group, and what it keeps for that one is up to date.
   claim if @kind is :live(live) {
     live.is_alone_in(@visible)
+      and (every name, value in live.held {
+        @target.is_input(name) and not @target.has_value(name, value)
+      })
       and lists_unset(live.unset, @target)
       and lists_unshown(live.unshown, @target, live.held, @visible)
   }
@@ -103,6 +104,11 @@ internal fn Lane.set_shared(
 
   var changed = inputs
   changed.retain((name, value) => not @target.has_value(name, value))
+  prove every name: Name {
+    is_changed = (old inputs).get(name) is some(value) and not @target.has_value(name, value)
+    identical(changed.get(name), if is_changed { (old inputs).get(name) } else { none })
+  }
+
   if changed.is_empty() {
     proof @stays(ledger, news)
     return
@@ -115,6 +121,9 @@ internal fn Lane.set_shared(
   advance(@number, edit @target, edit @visible, changes, ledger, edit news, proof_only(before))
   proof @stays_backed(old self, ledger)
   proof @takes_changes(old self, changed, ledger, news)
+  prove every name: Name { not @held().has(name) and not (old self).held().has(name) }
+  prove @target.has_same_inputs_apart_from(before, changed)
+  prove @takes(old self, changed)
 }
 
 // A live lane holds each change, and only takes the newest inputs if it has a reason to.
@@ -132,8 +141,10 @@ internal fn Lane.set_live(
 
   :live(live) = edit @kind else never
   live.hold(inputs, @target, @visible)
+  proof holding_lists_unshown(old self, live, inputs)
   spec holding = self
   prove holding.takes(old self, inputs) and holding.only_holds(old self)
+  prove @is_asleep() or live.holds_ordinary(inputs) == @holds_ordinary()
   is_behind = live.is_behind(@visible)
   if is_behind and live.holds_ordinary(inputs) {
     @clear_setbacks(edit news)

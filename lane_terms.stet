@@ -966,6 +966,32 @@ internal proof fn Lane.outlasts_trim(
   }
 }
 
+proof fn holding_lists_unshown<Name: Key + Copy + Owned, Value: Equal + Owned, Failure: Copy + Owned>(
+  before: Lane<Name, Value, Failure>,
+  live: LiveGroup<Name, Value, Failure>,
+  inputs: Map<Name, Stamped<Value>>,
+) {
+  require every name, _ in inputs { before.target.is_input(name) }
+  require before.kind is :live(was) and live.name == was.name and every name: Name {
+    live.notes(was, name, inputs.get(name), before.target, before.visible)
+  }
+
+  claim lists_unshown(live.unshown, before.target, live.held, before.visible)
+
+  if before.kind is :live(was) {
+    unfold lists_unshown(was.unshown, before.target, was.held, before.visible)
+    unfold lists_unshown(live.unshown, before.target, live.held, before.visible)
+    prove every _, group in before.visible.groups {
+      identical(group, before.visible.groups[live.name])
+    }
+
+    prove every name, value in inputs { newest_of(before.target, live.held, name) == value }
+    prove every name: Name {
+      inputs.has(name) or identical(newest_of(before.target, live.held, name), before.newest(name))
+    }
+  }
+}
+
 // A live group shows what it did, unless it now shows its target.
 proof fn still_lists_unshown<Name: Key + Copy + Owned, Value: Equal + Owned, Failure: Copy + Owned>(
   before: Lane<Name, Value, Failure>,

@@ -113,7 +113,7 @@ internal fn LiveGroup.release(edit self) {
   @held.clear()
 }
 
-// Once the group shows its target, it has no setbacks, and shows each input that isn't held.
+// A complete target ends the setbacks. Once it's on show, so is each input that isn't held.
 internal fn LiveGroup.note_shown(
   edit self,
   visible: Visible<Name, Value>,
@@ -122,10 +122,11 @@ internal fn LiveGroup.note_shown(
   proved require @is_alone_in(visible)
   claim @notes_shown(old self, visible) and @tells_setbacks(old self, redraw, old redraw)
 
-  if visible.only_group().unknown != 0 or @is_paused(visible) { return }
+  if visible.only_group().unknown != 0 { return }
+  @replace_setbacks([], edit redraw)
+  if @is_paused(visible) { return }
   @unshown.clear()
   for name, _ in @held { @unshown.add(name) }
-  @replace_setbacks([], edit redraw)
 }
 
 internal fn LiveGroup.replace_setbacks(
@@ -178,13 +179,16 @@ internal spec fn LiveGroup.notes_shown(
   before: LiveGroup<Name, Value, Failure>,
   visible: Visible<Name, Value>,
 ) -> Bool {
-  if visible.shows_target() {
-    identical(self, LiveGroup { ..before, unshown: @unshown, setbacks: @setbacks })
-      and @setbacks.is_empty()
-      and every name: Name { @unshown.has(name) == @held.has(name) }
-  } else {
-    identical(self, before)
-  }
+  identical(self, LiveGroup { ..before, unshown: @unshown, setbacks: @setbacks })
+    and (if visible.is_complete() {
+      @setbacks.is_empty()
+    } else {
+      identical(@setbacks, before.setbacks)
+    })
+    and every name: Name {
+      @unshown.has(name)
+        == if visible.shows_target() { @held.has(name) } else { before.unshown.has(name) }
+    }
 }
 
 // The list has all that it had, and has this group if its setbacks have changed.
