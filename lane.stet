@@ -1,4 +1,4 @@
-// A target, the groups that work toward it, and the rules for when they take a newer one.
+// A target, the groups that work toward it, and the steps by which they take a newer one.
 //
 // A lane only reads the ledger, and leaves News of what may have to be started or canceled. That's
 // done once every lane has moved. So nothing is requested for a target that's left in the same
@@ -18,7 +18,8 @@ internal data News<Name: Key + Copy + Owned, Value: Equal + Owned> {
   // The values that may need a request, each with the number of its lane.
   asked: List<(Size, Name)> = [],
   doubts: List<Doubt<Name, Value>> = [],
-  // The values that may have gained a spare, since a reply has come or a target has left one.
+  // The watched values that may have gained a spare, since a reply has come or a target has left
+  // one.
   spared: List<Name> = [],
   // A group may be listed several times in a row.
   redraw: List<Name> = [],
@@ -391,7 +392,8 @@ fn advance<Name: Key + Copy + Owned, Value: Equal + Owned, Failure: Copy + Owned
   }
 
   var changes = begun
-  news.spared.extend(changes.failed_or_retried)
+  ledger.list_watched(changes.forgotten, edit news.spared)
+  ledger.list_watched(changes.failed_or_retried, edit news.spared)
   target.advance(ledger, edit changes)
   prove changes.leads(before.facts, target.facts)
   prove every name in changes.learned { target.facts.has(name) }
@@ -402,7 +404,6 @@ fn advance<Name: Key + Copy + Owned, Value: Equal + Owned, Failure: Copy + Owned
   proof target.leaves_only_by_learning(before, changes, doubted)
   touched = visible.catch_up(target.facts, changes, edit news.doubts, proof_only(before.facts))
   news.add_redraws(touched)
-  news.spared.append(take changes.forgotten)
 }
 
 fn News.add_questions<Name: Key + Copy + Owned, Value: Equal + Owned, Failure: Copy + Owned>(

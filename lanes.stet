@@ -243,7 +243,7 @@ internal fn Lanes.hear(
   claim @tells(old self, ledger, news)
   claim every at, lane in @all { lane.follows_replies((old @all)[at], ledger) }
 
-  news.spared.push(request.name)
+  ledger.list_watched([request.name], edit news.spared)
   numbers = numbers_for(@by_value, request.name)
   for done, number in numbers {
     invariant have_same_shapes(@all, old @all) and news.is_for(@all)

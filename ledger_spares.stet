@@ -12,6 +12,14 @@ fn watch_if_large<Name: Key + Copy + Owned>(edit watched: Map<Name, Int>, name: 
   if jobs > spares_kept and not watched.has(name) { watched[name] = 0 }
 }
 
+// Adds those of these values that are watched to the list.
+internal fn Ledger.list_watched(self, names: [Name], edit listed: List<Name>) {
+  if @watched.is_empty() { return }
+  for name in names {
+    if @watched.has(name) { listed.push(name) }
+  }
+}
+
 // The values that may have too many spares, each with how many it may have. Only those that are in
 // doubt or may have gained one are looked at.
 internal fn Ledger.find_crowded(

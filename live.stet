@@ -62,12 +62,13 @@ internal fn LiveGroup.holds_ordinary(self, inputs: Map<Name, Stamped<Value>>) ->
   inputs.any((name, _) => not @live_inputs.has(name) and @held.has(name))
 }
 
+// Each tick asks this, so it doesn't look up the name. The lane has no other group to be paused.
 internal fn LiveGroup.is_paused(self, visible: Visible<Name, Value>) -> Bool {
   proved require @is_alone_in(visible)
-  claim result == visible.has_paused()
+  claim result == visible.paused.has(@name)
 
   prove visible.paused.is_empty() or visible.groups.has(visible.paused.key_at(0))
-  visible.paused.has(@name)
+  visible.has_paused()
 }
 
 // Whether there are newer inputs to move on to. A paused group leaves them until it's resumed.
