@@ -532,6 +532,10 @@ fn finish<Name: Key + Copy + Owned, Value: Equal + Owned, Failure: Copy + Owned>
   claim lanes.follows(outset.lanes, result.redraw)
   claim ledger.follows(outset.ledger, lanes, result.start, result.cancel, outset.ended)
   claim ledger.keeps_jobs_but_early_spares(old ledger, lanes)
+  claim every fact: Fact<Name, Value> {
+    if ledger.holds(fact) { (old ledger).holds(fact) }
+  }
+
   claim every request in result.start { has_each_argument(lanes, request) }
   claim every request in result.start { not (old ledger).has(request.name, request.arguments) }
   claim if (old news).asked.is_empty() { result.start.is_empty() }

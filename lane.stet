@@ -6,7 +6,7 @@
 
 part lane_terms
 
-import ./facts { Arguments, Fact, Request, Stamped, agrees, is_for_needs, is_part_of }
+import ./facts { Arguments, Fact, Request, Stamped, is_part_of }
 import ./ledger { Doubt, Job, Ledger, goes_on_from }
 import ./live { LiveGroup }
 import ./parts { Part, are_among, has_one_key }

@@ -527,11 +527,9 @@ internal proof fn Lane.learns_answer(
   name = request.name
   if before.target.asks(name, request.arguments) and @keeps_target(before) {
     prove @reports(before, ledger, news)
-    prove is_for_needs(request.arguments, @target.nodes[name].needs)
-      and agrees(request.arguments, @target.facts)
+    @target.still_asks_or_knows(before.target, name, request.arguments)
     ledger.goes_by_equality_with(name, request.arguments)
-    @target.asks_when_it_can(name)
-    prove if @target.questions.has(name) { request.arguments == @target.questions[name] }
+    prove not @target.asks(name, request.arguments)
     prove @target.facts.has(name) and request.arguments == @target.facts[name].arguments
   }
 }

@@ -181,6 +181,9 @@ internal fn Ledger.answer(
     job.state = :answered(Fact.of_reply(request, value, job.stamp))
     proof replacing_puts(before, entries, at)
     proof @changes_one_job(old self, request, at)
+    prove @is_latest(request.name, request.arguments)
+      and @is_answered(request.name, request.arguments)
+    prove identical((old self).job(request.name, request.arguments), some(before[at].job))
     return true
   }
 

@@ -385,3 +385,23 @@ internal proof fn Target.asks_or_knows(self, name: Name, arguments: Arguments<Na
     prove if @questions.has(name) { @questions[name] == arguments }
   }
 }
+
+// A target that has forgotten nothing only stops asking a question by learning its answer.
+internal proof fn Target.still_asks_or_knows(
+  self,
+  before: Target<Name, Value, Failure>,
+  name: Name,
+  arguments: Arguments<Name, Value>,
+) {
+  require before.asks(name, arguments),
+    identical(@nodes, before.nodes),
+    is_part_of(before.facts, @facts)
+  require identical(@idle, before.idle)
+  claim @asks(name, arguments) or (@facts.has(name) and arguments == @facts[name].arguments)
+
+  prove is_for_needs(arguments, @nodes[name].needs) and agrees(arguments, before.facts)
+  prove agrees(arguments, @facts)
+  prove @may_use(name, arguments) and @knows_needs(name)
+
+  @asks_or_knows(name, arguments)
+}
