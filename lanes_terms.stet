@@ -351,8 +351,6 @@ proof fn others_stay<Name: Key + Copy + Owned, Value: Equal + Owned, Failure: Co
   require every lane in before { lane.is_sound(ledger) and lane.is_served(ledger, [], []) }
   claim every at, lane in all {
     if at != own { lane.tells(before[at], ledger, news) }
-  } by {
-    lane.stays(ledger, news)
   }
 }
 

@@ -806,6 +806,8 @@ proof fn keeps_last_spares<Name: Key + Copy + Owned, Value: Equal + Owned, Failu
 
   stay_distinct(before, entry => entry.job.stamp >= first_kept or not entry.job.is_spare(in_use))
   finds_each(before)
+
+  // Each spare that goes is earlier than the 32 that were counted, and those all stay.
   prove every gone in before {
     if gone.job.stamp < first_kept {
       count_later_spares(entries, gone.job.stamp, name, lanes) >= 32

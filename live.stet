@@ -67,7 +67,6 @@ internal fn LiveGroup.is_paused(self, visible: Visible<Name, Value>) -> Bool {
   proved require @is_alone_in(visible)
   claim result == visible.paused.has(@name)
 
-  prove visible.paused.is_empty() or visible.groups.has(visible.paused.key_at(0))
   visible.has_paused()
 }
 
@@ -103,14 +102,7 @@ internal fn LiveGroup.release(edit self) {
     @unset.has(name) == ((old @unset).has(name) and not (old @held).has(name))
   }
 
-  for name, _ in @held {
-    invariant every each: Name {
-      @unset.has(each) == ((old @unset).has(each) and (_rest.has(each) or not @held.has(each)))
-    }
-
-    @unset.swap_remove(name)
-  }
-
+  for name, _ in @held { @unset.swap_remove(name) }
   @held.clear()
 }
 

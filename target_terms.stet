@@ -401,7 +401,6 @@ internal proof fn Target.still_asks_or_knows(
 
   prove is_for_needs(arguments, @nodes[name].needs) and agrees(arguments, before.facts)
   prove agrees(arguments, @facts)
-  prove @may_use(name, arguments) and @knows_needs(name)
 
   @asks_or_knows(name, arguments)
 }

@@ -109,7 +109,6 @@ internal fn Visible.only_group(self) -> read Group<Name, Value> {
   proved require has_one_key(@groups) and not @groups.is_empty()
   claim every _, group in @groups { identical(result, group) }
 
-  prove @groups.has(@groups.key_at(0))
   @groups.value_at(0)
 }
 
