@@ -2,7 +2,8 @@
 // until everything needed for the next is ready.
 //
 // The graph never waits and reaches nothing outside. Each call that changes it returns the Work
-// that the program should do, and the program hands back each reply when it comes.
+// that the program should do, and the program hands back each reply when it comes. AGENTS.md says
+// how the modules fit together.
 //
 // Each call claims that it ends and doesn't panic. A `must` line here would say the same, but would
 // make each user's release prove the package again for its own types, which fails for floats.
