@@ -87,6 +87,8 @@ internal fn Lane.new(
 }
 
 internal fn Lane.setbacks(self) -> [(Name, Failure)] {
+  claim if @kind is :live(live) { identical(result, live.setbacks) } else { result.is_empty() }
+
   if @kind is :live(live) { live.setbacks } else { [] }
 }
 
